@@ -1,0 +1,31 @@
+// Rectangles of values. Positions count from 0, with x to the right and y downward.
+
+pub data Point { x: Int, y: Int }
+
+pub type Grid<T> { pub readonly width: Size, pub readonly height: Size, cells: List<T> }
+
+pub fn Grid.filled_by<T>(width: Size, height: Size, value_at: fn(Point) -> T) -> Grid<T> {
+  var cells = List<T>()
+  cells.reserve(width * height)
+  for y in 0..height {
+    for x in 0..width { cells.push(value_at(Point { x, y })) }
+  }
+
+  Grid { width, height, cells }
+}
+
+pub fn Grid.contains(self, point: Point) -> Bool {
+  0 <= point.x < @width and 0 <= point.y < @height
+}
+
+pub fn Grid.at<T: Copy>(self, point: Point) -> T {
+  require @contains(point)
+
+  @cells[point.y * @width + point.x]
+}
+
+pub fn Grid.row(self, y: Int) -> [T] {
+  require 0 <= y < @height
+
+  @cells[y * @width..(y + 1) * @width]
+}

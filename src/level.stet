@@ -1,0 +1,109 @@
+// A level, and the text file that holds one. README.md describes the format.
+
+import unicode
+import ./grid { Grid }
+
+// What each symbol means. Several symbols may mean the same thing.
+pub type Legend = Map<Char, Text>
+
+pub data Level { legend: Legend, map: Grid<Char> }
+
+pub data FormatError { line: Int, problem: Problem }
+
+pub type Problem =
+  | no_legend
+  | bad_entry
+  | repeated_symbol(Char)
+  | no_map
+  | empty_map
+  | unknown_symbol(Char)
+  | uneven_row(width: Int, expected: Int)
+
+pub fn Problem.message(self) -> Text {
+  match self {
+    :no_legend => "a level has to begin with [legend]"
+    :bad_entry => "expected one printable character, = and its meaning, as in '# = wall'"
+    :repeated_symbol(symbol) => "'{symbol}' is already in the legend"
+    :no_map => "expected [map] after the legend"
+    :empty_map => "the map has no rows"
+    :unknown_symbol(symbol) => "'{symbol}' isn't in the legend"
+    :uneven_row(width, expected) => "this row is {width} wide, but the first is {expected} wide"
+  }
+}
+
+const legend_heading = "[legend]"
+const map_heading = "[map]"
+
+pub fn parse(text: Str) -> Level {
+  lines = text.trim_prefix("\u{feff}").lines()
+  legend_at = lines.find_where(line => not line.is_blank()) else 0
+  if lines.get(legend_at)?.trim_end() != legend_heading {
+    fail FormatError { line: legend_at + 1, problem: :no_legend }
+  }
+
+  map_at = lines.find_where(line => line.trim_end() == map_heading)
+    else fail FormatError { line: lines.size, problem: :no_map }
+  legend = parse_legend(lines[legend_at + 1..map_at], legend_at + 2)
+  Level { legend, map: parse_map(lines[map_at + 1..], map_at + 2, legend) }
+}
+
+fn parse_legend(lines: [Str], first_line: Int) -> Legend {
+  var legend = Legend()
+  for index, text in lines {
+    if text.is_blank() { continue }
+    line = first_line + index
+    (symbol, meaning) = parse_entry(text) else fail FormatError { line, problem: :bad_entry }
+    if legend.has(symbol) { fail FormatError { line, problem: :repeated_symbol(symbol) } }
+    legend[symbol] = meaning
+  }
+
+  legend
+}
+
+// The symbol is the line's first character, even if that's a space or an equals sign.
+fn parse_entry(line: Str) -> (Char, Text)? {
+  symbol = try line.char_list().first()
+  meaning = unicode.trim(try line[symbol.utf8_size()..].trim_start().strip_prefix("="))
+  if meaning.is_empty() or not unicode.is_printable(symbol) { return none }
+  (symbol, meaning)
+}
+
+fn parse_map(lines: [Str], first_line: Int, legend: Legend) -> Grid<Char> {
+  last = lines.find_last_where(line => not line.is_empty())
+    else fail FormatError { line: first_line - 1, problem: :empty_map }
+  rows = lines[..=last].map(line => line.char_list())
+
+  // Editors often strip spaces from the ends of lines, so those are put back if a space is a tile.
+  is_padded = legend.has(' ')
+  var width = rows[0].size
+  for index, row in rows {
+    line = first_line + index
+    if row.first_where(symbol => not legend.has(symbol)) is some(symbol) {
+      fail FormatError { line, problem: :unknown_symbol(symbol) }
+    }
+
+    if row.size != width and not is_padded {
+      fail FormatError { line, problem: :uneven_row(row.size, width) }
+    }
+
+    width = max(width, row.size)
+  }
+
+  Grid.filled_by(width, rows.size, point => rows[point.y].get(point.x) else ' ')
+}
+
+pub fn Level.to_text(self) -> Text {
+  var text = "{legend_heading}\n"
+  for symbol, meaning in @legend { text.add("{symbol} = {meaning}\n") }
+  text + "\n{map_heading}\n" + draw(@map)
+}
+
+pub fn draw(symbols: Grid<Char>) -> Text {
+  var text = ""
+  for y in 0..symbols.height {
+    for symbol in symbols.row(y) { text.push_char(symbol) }
+    text.push('\n')
+  }
+
+  text
+}
