@@ -29,3 +29,9 @@ pub fn Grid.row(self, y: Int) -> [T] {
 
   @cells[y * @width..(y + 1) * @width]
 }
+
+pub fn Grid.values(self) -> [T] { @cells }
+
+pub fn Grid.map<T, U>(self, convert: fn(T) -> U) -> Grid<U> {
+  Grid { width: @width, height: @height, cells: @cells.map(convert) }
+}

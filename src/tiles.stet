@@ -1,0 +1,35 @@
+// Tiles as a merge sees them: by what they mean, and not by how they're drawn.
+
+import ./grid { Grid }
+import ./level { Legend, Level }
+
+// A meaning's number in a Glossary.
+pub type Meaning = u32
+
+pub data Tile { meaning: Meaning, symbol: Char }
+
+// Numbers the meanings of several legends, so that their tiles can be compared.
+pub type Glossary { numbers: Map<Text, Meaning> }
+
+pub fn Glossary.new(legends: [Legend]) -> Glossary {
+  var numbers = Map<Text, Meaning>()
+  for legend in legends {
+    for _, name in legend {
+      if not numbers.has(name) { numbers[name] = Meaning(numbers.size) }
+    }
+  }
+
+  Glossary { numbers }
+}
+
+pub fn Glossary.name(self, meaning: Meaning) -> Text { @numbers.key_at(meaning) }
+
+// Returns a tile for each line of the legend.
+pub fn Glossary.entries(self, legend: Legend) -> List<Tile> {
+  legend.map((symbol, name) => Tile { meaning: @numbers[name], symbol })
+}
+
+pub fn Glossary.tiles(self, level: Level) -> Grid<Tile> {
+  by_symbol = Map.of(@entries(level.legend), tile => (tile.symbol, tile))
+  level.map.map(symbol => by_symbol[symbol])
+}
