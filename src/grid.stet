@@ -24,6 +24,12 @@ pub fn Grid.at<T: Copy>(self, point: Point) -> T {
   @cells[point.y * @width + point.x]
 }
 
+pub fn Grid.set<T>(edit self, point: Point, take value: T) {
+  require @contains(point)
+
+  @cells[point.y * @width + point.x] = value
+}
+
 pub fn Grid.row(self, y: Int) -> [T] {
   require 0 <= y < @height
 

@@ -18,6 +18,7 @@ pub type Problem =
   | empty_map
   | unknown_symbol(Char)
   | uneven_row(width: Int, expected: Int)
+  | unresolved_conflicts
 
 pub fn Problem.message(self) -> Text {
   match self {
@@ -28,11 +29,14 @@ pub fn Problem.message(self) -> Text {
     :empty_map => "the map has no rows"
     :unknown_symbol(symbol) => "'{symbol}' isn't in the legend"
     :uneven_row(width, expected) => "this row is {width} wide, but the first is {expected} wide"
+    :unresolved_conflicts => "resolve the conflicts, and then delete the [conflicts] section"
   }
 }
 
 const legend_heading = "[legend]"
 const map_heading = "[map]"
+pub const conflicts_heading = "[conflicts]"
+pub const no_conflict: Char = '.'
 
 pub fn parse(text: Str) -> Level {
   lines = text.trim_prefix("\u{feff}").lines()
@@ -44,7 +48,24 @@ pub fn parse(text: Str) -> Level {
   map_at = lines.find_where(line => line.trim_end() == map_heading)
     else fail FormatError { line: lines.size, problem: :no_map }
   legend = parse_legend(lines[legend_at + 1..map_at], legend_at + 2)
-  Level { legend, map: parse_map(lines[map_at + 1..], map_at + 2, legend) }
+  map_end = find_conflicts(lines, map_at)
+  for at in map_end + 1..lines.size {
+    if lines[at].trim().char_list().any(mark => mark != no_conflict) {
+      fail FormatError { line: at + 1, problem: :unresolved_conflicts }
+    }
+  }
+
+  Level { legend, map: parse_map(lines[map_at + 1..map_end], map_at + 2, legend) }
+}
+
+// Returns the index of the [conflicts] heading, or the number of lines if there's none. The empty
+// line before it tells it from a row of the map.
+fn find_conflicts(lines: [Str], map_at: Int) -> Int {
+  for at in map_at + 1..lines.size {
+    if lines[at].trim_end() == conflicts_heading and lines[at - 1].is_empty() { return at }
+  }
+
+  lines.size
 }
 
 fn parse_legend(lines: [Str], first_line: Int) -> Legend {

@@ -21,6 +21,12 @@ test "short rows are padded if a space is a tile" {
   expect draw(level.map) == " # \n   \n###\n"
 }
 
+test "a merge's result is a level only if it marks no conflict" {
+  expect parse(small + "\n[conflicts]\n...\n...\n") == parse(small)
+  expect problem_in(small + "\n[conflicts]\n...\n.X.\n")
+    == "11: resolve the conflicts, and then delete the [conflicts] section"
+}
+
 test "a mistake is reported with its line" {
   expect problem_in("") == "1: a level has to begin with [legend]"
   expect problem_in("\n[map]\n#") == "2: a level has to begin with [legend]"

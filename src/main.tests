@@ -1,0 +1,104 @@
+// These tests run the real main on a simulated machine.
+import server/scenarios { CommandResult, check_all_or_nothing, read_file, run_command }
+
+const plain = "[legend]\n# = wall\n. = floor\n\n[map]\n#...#\n"
+const with_gold = "[legend]\n# = wall\n. = floor\n$ = gold\n\n[map]\n#$..#\n"
+const with_shop = "[legend]\n# = wall\n. = floor\n$ = shop\n\n[map]\n#..$#\n"
+const with_trap = "[legend]\n# = wall\n. = floor\n^ = trap\n\n[map]\n#^..#\n"
+
+const gold_and_shop = """
+  [legend]
+  # = wall
+  . = floor
+  $ = gold
+  ! = shop
+
+  [map]
+  #$.!#
+
+  [conflicts]
+  .....
+
+  """
+
+const gold_or_trap = """
+  [legend]
+  # = wall
+  . = floor
+  $ = gold
+  ^ = trap
+
+  [map]
+  #$..#
+
+  [conflicts]
+  .X...
+
+  X at row 1, column 2: both changed this tile (ours: gold, theirs: trap)
+
+  """
+
+fn with_levels(scene: fn()) {
+  files: [(Str, [u8])] = [
+    ("plain", plain),
+    ("gold", with_gold),
+    ("shop", with_shop),
+    ("trap", with_trap),
+    ("broken", "[legend]\n# = wall\n[map]\n#?\n"),
+    ("binary", [0xff]),
+    ("earlier", "an earlier result\n"),
+  ]
+
+  scenarios.run(main, autostart: false, files: files, scene)
+}
+
+fn trouble(message: Str) -> CommandResult {
+  CommandResult { exit_code: 2, stderr: "levelmerge: {message}\n" }
+}
+
+test "a clean merge exits with 0" with scenarios {
+  with_levels(() => {
+    expect run_command("plain gold shop") == CommandResult {
+      stdout: gold_and_shop,
+      stderr: "legend: shop is now '!', since '$' is taken\nno conflicts\n",
+    }
+  })
+}
+
+test "a conflict is marked and described, and exits with 1" with scenarios {
+  with_levels(() => {
+    expect run_command("plain gold trap")
+      == CommandResult { exit_code: 1, stdout: gold_or_trap, stderr: "1 conflict\n" }
+  })
+}
+
+test "--out saves a result that can be merged again" with scenarios {
+  with_levels(() => {
+    expect run_command("plain gold shop -o merged").stdout == ""
+    expect read_file("merged") == gold_and_shop
+    expect run_command("plain merged gold").stdout == gold_and_shop
+  })
+}
+
+test "--out never replaces an input" with scenarios {
+  with_levels(() => {
+    (name, text) = each(("plain", plain), ("gold", with_gold), ("shop", with_shop))
+    expect run_command("plain gold shop -o ./{name}")
+      == trouble("{name} is an input, so --out can't replace it")
+    expect read_file(name) == text
+  })
+}
+
+test "whatever fails, the output is the old file or the new one" with scenarios {
+  with_levels(() => check_all_or_nothing("plain gold shop -o earlier"))
+}
+
+test "trouble exits with 2, and says where it is" with scenarios {
+  with_levels(() => {
+    expect run_command("plain broken gold") == trouble("broken:4: '?' isn't in the legend")
+    expect run_command("plain gold lost") == trouble("lost: no such file or folder")
+    expect run_command("binary gold shop").exit_code == 2
+    expect run_command("plain gold shop -o lost/merged").exit_code == 2
+    expect run_command("plain gold").exit_code == 2
+  })
+}
