@@ -1,0 +1,99 @@
+// Pairs the lines of an original with those of a copy, in one direction. A line is a row or a
+// column.
+
+pub data Pair { before: Int, after: Int }
+
+// Lines that aren't in a pair were deleted or inserted.
+pub data Pairing { before_size: Int, after_size: Int, pairs: List<Pair> }
+  where every i in 1..pairs.size {
+    pairs[i - 1].before < pairs[i].before and pairs[i - 1].after < pairs[i].after
+  }
+
+// Pairs each line with the one at the same position.
+pub fn in_place(before_size: Int, after_size: Int) -> Pairing {
+  pairs = List.filled_by(min(before_size, after_size), at => Pair { before: at, after: at })
+  Pairing { before_size, after_size, pairs }
+}
+
+pub fn Pairing.unpaired_count(self) -> Int { @before_size + @after_size - 2 * @pairs.size }
+
+// For each line of the original, where it is in the copy.
+pub fn Pairing.forward(self) -> List<Int?> {
+  var places: List<Int?> = List.filled(@before_size, none)
+  for pair in @pairs { places[pair.before] = pair.after }
+  places
+}
+
+// For each line of the copy, where it was in the original.
+pub fn Pairing.backward(self) -> List<Int?> {
+  var places: List<Int?> = List.filled(@after_size, none)
+  for pair in @pairs { places[pair.after] = pair.before }
+  places
+}
+
+type Step = pair | delete | insert
+
+// Returns the pairing with the highest total score. In a tie, lines are inserted or deleted as late
+// as possible, so that two people who made the same change are seen to have made it at one place.
+//
+// `slack` is how far lines may shift beyond what the change of size forces. If it's 0, lines are
+// only inserted or only deleted.
+pub fn best(before_size: Size, after_size: Size, slack: Size, score: fn(Pair) -> Int) -> Pairing {
+  growth = after_size - before_size
+  may_insert = slack > 0 or growth > 0
+  may_delete = slack > 0 or growth < 0
+
+  // A line's shift is `after - before`. The tables have a slot for each shift that's allowed.
+  least_shift = max(min(growth, 0) - slack, -before_size)
+  slots = min(max(growth, 0) + slack, after_size) - least_shift + 1
+  var steps = List.filled((before_size + 1) * slots, Step.pair)
+
+  // The best score for the lines from `before` and `after` on, or none if they can't be paired.
+  var totals: List<Int?> = List.filled(slots, none)
+  for before in reverse 0..=before_size {
+    next_totals = replace(edit totals, List.filled(slots, none))
+    for slot in reverse 0..slots {
+      after = before + least_shift + slot
+      if after < 0 or after > after_size { continue }
+      var total: Int? = if before == before_size and after == after_size { 0 } else { none }
+      var step = Step.pair
+      if next_totals[slot] is some(rest) { total = rest + score(Pair { before, after }) }
+      if may_delete and slot > 0 and is_higher(next_totals[slot - 1], total) {
+        (total, step) = (next_totals[slot - 1], :delete)
+      }
+
+      if may_insert and slot + 1 < slots and is_higher(totals[slot + 1], total) {
+        (total, step) = (totals[slot + 1], :insert)
+      }
+
+      totals[slot] = total
+      steps[before * slots + slot] = step
+    }
+  }
+
+  follow(
+    before_size,
+    after_size,
+    at => steps[at.before * slots + at.after - at.before - least_shift],
+  )
+}
+
+fn is_higher(total: Int?, other: Int?) -> Bool {
+  total is some(value) and (other is not some(rival) or value > rival)
+}
+
+fn follow(before_size: Size, after_size: Size, step_at: fn(Pair) -> Step) -> Pairing {
+  var pairs = List<Pair>(), at = Pair { before: 0, after: 0 }
+  while at.before < before_size and at.after < after_size {
+    match step_at(at) {
+      :pair => {
+        pairs.push(at)
+        at = Pair { before: at.before + 1, after: at.after + 1 }
+      }
+      :delete => at.before += 1
+      :insert => at.after += 1
+    }
+  }
+
+  Pairing { before_size, after_size, pairs }
+}
