@@ -41,3 +41,15 @@ pub fn Grid.values(self) -> [T] { @cells }
 pub fn Grid.map<T, U>(self, convert: fn(T) -> U) -> Grid<U> {
   Grid { width: @width, height: @height, cells: @cells.map(convert) }
 }
+
+pub fn Grid.transposed<T: Copy>(self) -> Grid<T> {
+  Grid.filled_by(@height, @width, point => @at(Point { x: point.y, y: point.x }))
+}
+
+// Returns the grid that's left where these columns and rows cross.
+pub fn Grid.select<T: Copy>(self, columns: [Int], rows: [Int]) -> Grid<T> {
+  Grid.filled_by(columns.size, rows.size, point => @at(Point {
+    x: columns[point.x],
+    y: rows[point.y],
+  }))
+}

@@ -33,3 +33,10 @@ pub fn Glossary.tiles(self, level: Level) -> Grid<Tile> {
   by_symbol = Map.of(@entries(level.legend), tile => (tile.symbol, tile))
   level.map.map(symbol => by_symbol[symbol])
 }
+
+// Returns the meaning that occurs most often, or the first of those that do.
+pub fn commonest(meanings: [Meaning]) -> Meaning? {
+  var counts = Map<Meaning, Int>()
+  for meaning in meanings { counts.increment(meaning) }
+  counts.into_list().min_by(((_, count)) => -count)?.0
+}
