@@ -1,6 +1,7 @@
 // Maps for tests. A picture has a row on each line, and each of its bytes is its own meaning.
 import random { Rng }
 import ./grid { Grid, Point }
+import ./level { Level }
 import ./tiles { Meaning }
 
 pub type Picture = Grid<Meaning>
@@ -16,4 +17,10 @@ pub fn cluttered_hall(edit rng: Rng, width: Size, height: Size) -> Picture {
     is_inside = 0 < point.x < width - 1 and 0 < point.y < height - 1
     Meaning(if is_inside { "......#~^o"[rng.below(10)] } else { '#' })
   })
+}
+
+// A level whose legend says that each symbol means itself.
+pub fn level_of(map: Picture) -> Level {
+  symbols = map.map(meaning => Char(u8(meaning)))
+  Level { legend: Map.of(symbols.values(), symbol => (symbol, "{symbol}")), map: symbols }
 }

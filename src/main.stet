@@ -3,6 +3,7 @@
 import cli
 import io
 import system
+import ./legend
 import ./level { Level }
 import ./merge
 import ./report
@@ -42,11 +43,8 @@ fn run(options: Options) -> u8 {
   base = read_level(options.base.path(), "{options.base}", out)
   ours = read_level(options.ours.path(), "{options.ours}", out)
   theirs = read_level(options.theirs.path(), "{options.theirs}", out)
-  merged = merge.merge(base, ours, theirs) catch e {
-    fail match e {
-      merge.DifferentSizes(_) => Trouble { message: "the maps have different sizes" }
-      else => Trouble { message: "the legends use every character, and another is needed" }
-    }
+  merged = merge.merge(base, ours, theirs) catch legend.OutOfSymbols(_) {
+    fail Trouble { message: "the legends use every character, and another is needed" }
   }
 
   io.save_or_print(out, add => add(report.merged_file(merged)))

@@ -1,0 +1,154 @@
+import random
+import ./helpers { Picture, cluttered_hall, level_of, picture }
+import ./report
+
+fn merge_pictures(base: Picture, ours: Picture, theirs: Picture) -> Merged {
+  merge(level_of(base), level_of(ours), level_of(theirs))
+}
+
+// Each line of a scene has five pictures side by side: the base, ours, theirs, the merged map and
+// its conflict grid. They're separated by |, and may have different heights.
+fn check(scene: Str) {
+  panels = List.filled_by(5, panel => {
+    picture(scene.lines().filter_map(line => line.split('|').get(panel)).join(" "))
+  })
+
+  merged = merge_pictures(panels[0], panels[1], panels[2])
+  expect level.draw(merged.level.map) == level.draw(level_of(panels[3]).map)
+  expect level.draw(report.conflict_grid(merged)) == level.draw(level_of(panels[4]).map)
+
+  // Which copy is ours only affects what's drawn at a conflict.
+  swapped = merge_pictures(panels[0], panels[2], panels[1])
+  expect report.conflict_grid(swapped) == report.conflict_grid(merged)
+  if merged.conflicts.is_empty() { expect swapped.level == merged.level }
+}
+
+test "edits follow the lines that the other person inserted and deleted" {
+  check("""
+    ###### | ######## | ###### | ######## | ........
+    #a..b# | #a....b# | #a..b# | #a....b# | ........
+    #.cd.# | #.c..d.# | #.cd$# | #.c..d$# | ........
+    #e..f# | ######## | #e..f# | ######## | ........
+    ###### |          | ###### |          |
+    """)
+}
+
+test "lines inserted at different places are all kept" {
+  check("""
+    abc | a1bc | abc2 | a1bc2 | .....
+    def | d1ef | def2 | d1ef2 | .....
+    """)
+}
+
+test "lines inserted at the same place are merged tile by tile" {
+  check("""
+    abc | a1bc | a13bc | a13bc | .....
+    def | d1ef | d23ef | d13ef | .X...
+    """)
+}
+
+test "a deleted line stays if the other person changed it" {
+  check("""
+    abcd | ad | abcd | abd | ...
+    efgh | eh | e$gh | e$h | .D.
+    """)
+}
+
+test "a deleted row stays if the other person's new column has something of note on it" {
+  check("""
+    abc | abc | a.bc | a.bc | ....
+    def | ghi | d$ef | d$ef | .D..
+    ghi |     | g.hi | g.hi | ....
+    """)
+
+  check("""
+    abc | abc | a#bc | a#bc | ....
+    def | ghi | d#ef | g#hi | ....
+    ghi |     | g#hi |      |
+    """)
+}
+
+test "deleting the whole map between them is a conflict" { check("ab | a | b | ab | 00") }
+
+type Extent = Int where 1 <= it <= 7
+type Ink = Int where 0 <= it < 3
+
+// Any small map. With so few kinds of tile, chance likenesses are common.
+data Doodle { width: Extent, height: Extent, inks: [Ink; 49] }
+
+fn Doodle.picture(self) -> Picture {
+  Grid.filled_by(@width, @height, at => u32(".#$"[@inks[at.y * 7 + at.x]]))
+}
+
+fn meanings(level: Level) -> Grid<Text> { level.map.map(symbol => level.legend[symbol]) }
+
+// The same level, drawn with other symbols.
+fn restyled(level: Level) -> Level {
+  restyle = Map.of(level.legend.keys(), symbol => (symbol, Char.of(u32(Int(symbol) + 1)) else '?'))
+  Level {
+    legend: Map.of(level.legend.into_list(), ((symbol, meaning)) => (restyle[symbol], meaning)),
+    map: level.map.map(symbol => restyle[symbol]),
+  }
+}
+
+test "if only one person changed any tiles, the result has exactly theirs" (
+  base: Doodle,
+  edited: Doodle,
+) {
+  original = level_of(base.picture())
+  changed = level_of(edited.picture())
+  for merged in [
+    merge(original, changed, restyled(original)),
+    merge(original, restyled(original), changed),
+  ] {
+    expect merged.conflicts == []
+    expect meanings(merged.level) == meanings(changed)
+  }
+}
+
+test "if both made the same changes, they're made once" (base: Doodle, edited: Doodle) {
+  changed = level_of(edited.picture())
+  merged = merge(level_of(base.picture()), changed, restyled(changed))
+  expect merged.conflicts == []
+  expect meanings(merged.level) == meanings(changed)
+}
+
+test "swapping the copies gives the same conflicts" (base: Doodle, ours: Doodle, theirs: Doodle) {
+  merged = merge_pictures(base.picture(), ours.picture(), theirs.picture())
+  swapped = merge_pictures(base.picture(), theirs.picture(), ours.picture())
+  expect swapped.conflicts.map(conflict => conflict.at)
+    == merged.conflicts.map(conflict => conflict.at)
+  if merged.conflicts.is_empty() { expect swapped.level.map == merged.level.map }
+}
+
+test "a new item is never lost without a conflict" (
+  base: Doodle,
+  ours: Doodle,
+  theirs: Doodle,
+  spot: u8,
+) {
+  var with_item = theirs.picture()
+  with_item.set(Point { x: spot % theirs.width, y: spot / 7 % theirs.height }, '!')
+  merged = merge_pictures(base.picture(), ours.picture(), with_item)
+  expect merged.level.map.values().has('!')
+    or merged.conflicts.any(conflict => conflict.theirs == "!")
+}
+
+test "scattered edits merge as they would one tile at a time" {
+  var rng = random.new(each(0..50))
+  base = cluttered_hall(edit rng, 16, 12)
+  ours = base.map(tile => if rng.below(8) == 0 { u32("$^."[rng.below(3)]) } else { tile })
+  theirs = base.map(tile => if rng.below(8) == 0 { u32("$^."[rng.below(3)]) } else { tile })
+  var expected = copy ours, clashes = List<Point>()
+  for y in 0..12 {
+    for x in 0..16 {
+      at = Point { x, y }
+      if theirs.at(at) == base.at(at) or theirs.at(at) == ours.at(at) { continue }
+      if ours.at(at) == base.at(at) { expected.set(at, theirs.at(at)) } else { clashes.push(at) }
+    }
+  }
+
+  merged = merge_pictures(base, ours, theirs)
+  expect merged.level.map == level_of(expected).map
+  expect merged.conflicts.map(conflict => conflict.at) == clashes
+}
