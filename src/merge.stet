@@ -3,6 +3,7 @@
 import ./actions
 import ./align { Maps }
 import ./canvas { Axis, Canvas }
+import ./crossing
 import ./grid { Grid, Point }
 import ./legend { Legends, Reassignment }
 import ./level { Level }
@@ -35,10 +36,7 @@ pub fn merge(base: Level, ours: Level, theirs: Level) -> Merged {
     rules.decide(original.at(at), our_actions.at(at), their_actions.at(at))
   })
 
-  outcomes = cut_out(canvas, decided).map(outcome => {
-    if outcome is :blank { Outcome.undecided(:crossing, none) } else { outcome }
-  })
-
+  outcomes = cut_out(canvas, decided)
   legends = Legends {
     base: glossary.entries(base.legend),
     ours: glossary.entries(ours.legend),
@@ -62,15 +60,18 @@ fn compare(base: Grid<Tile>, edited: Grid<Tile>) -> align.Alignment {
   align.align(Maps { before, after: edited.map(tile => tile.meaning), background }, :any_lines)
 }
 
-// Leaves out the deleted lines, apart from those that have a conflict to show.
+// Leaves out the deleted lines, apart from those that have a conflict to show, and fills in
+// the blanks in what's left.
 fn cut_out(canvas: Canvas, outcomes: Grid<Outcome>) -> Grid<Outcome> {
   columns = lines_to_keep(canvas.columns, outcomes.transposed())
   rows = lines_to_keep(canvas.rows, outcomes)
-  if not columns.is_empty() and not rows.is_empty() { return outcomes.select(columns, rows) }
+  if columns.is_empty() or rows.is_empty() {
+    return outcomes.map(outcome => Outcome.undecided(:emptied, outcome.shown()))
+  }
 
-  outcomes.map(outcome => match outcome {
-    :conflict(_) => outcome
-    :settled(_) | :blank => Outcome.undecided(:emptied, outcome.shown())
+  Grid.filled_by(columns.size, rows.size, point => {
+    at = Point { x: columns[point.x], y: rows[point.y] }
+    if outcomes.at(at) is :blank { crossing.fill(canvas, outcomes, at) } else { outcomes.at(at) }
   })
 }
 

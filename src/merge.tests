@@ -68,6 +68,39 @@ test "a deleted row stays if the other person's new column has something of note
     """)
 }
 
+test "a wider and a taller room make one that's both" {
+  check("""
+    #### | ###### | #### | ###### | ......
+    #$.# | #$...# | #$.# | #$...# | ......
+    #..# | #....# | #..# | #....# | ......
+    #### | ###### | #..# | #....# | ......
+         |        | #### | ###### | ......
+    """)
+}
+
+test "a new wall goes on across a new column of floor" {
+  check("""
+    a..b | a...b | a..b | a...b | .....
+    c..d | c...d | #### | ##### | .....
+         |       | c..d | c...d | .....
+    """)
+}
+
+test "a new wall that crosses a new river is a conflict" {
+  check("""
+    ab | a~b | ab | a~b | ...
+    cd | c~d | ## | ### | .+.
+       |     | cd | c~d | ...
+    """)
+}
+
+test "a tile that's in conflict has no say in a crossing" {
+  check("""
+    .... | ...## | ...$ | ...## | ...X.
+         |       | .#.. | .#... | ....+
+    """)
+}
+
 test "deleting the whole map between them is a conflict" { check("ab | a | b | ab | 00") }
 
 type Extent = Int where 1 <= it <= 7

@@ -5,7 +5,7 @@ import ./tiles { Tile }
 pub table Reason | mark: Char | description: Str {
   clash          | 'X'        | "both changed this tile"
   deleted        | 'D'        | "one changed this tile, and the other deleted it"
-  crossing       | '+'        | "neither has a tile where these lines cross"
+  crossing       | '+'        | "it's unclear what goes where these lines cross"
   emptied        | '0'        | "between them, they deleted the whole map"
 }
 
@@ -18,6 +18,10 @@ pub type Outcome = settled(Tile) | blank | conflict(Conflict)
 // A conflict that isn't between two tiles.
 pub fn Outcome.undecided(reason: Reason, shown: Tile?) -> Outcome {
   :conflict(Conflict { reason, ours: none, theirs: none, shown })
+}
+
+pub fn Outcome.settled_tile(self) -> Tile? {
+  if self is :settled(tile) { tile } else { none }
 }
 
 pub fn Outcome.shown(self) -> Tile? {
@@ -68,6 +72,29 @@ pub fn decide(base: Tile?, ours: Action, theirs: Action) -> Outcome {
   if ours is :kept(_) { return :settled(their_tile) }
   if theirs is :kept(_) { return :settled(our_tile) }
   conflict(:clash, ours, theirs)
+}
+
+// Merges two versions of one tile. Returns none if they're different changes.
+pub fn reconcile(base: Tile, ours: Tile, theirs: Tile) -> Tile? {
+  claim (result is none)
+    == (ours.meaning != base.meaning
+      and theirs.meaning != base.meaning
+      and ours.meaning != theirs.meaning)
+
+  // Nobody's change is lost, and nothing is made up.
+  claim if result is some(tile) {
+    (tile == ours or tile == theirs)
+      and (ours.meaning == base.meaning or tile.meaning == ours.meaning)
+      and (theirs.meaning == base.meaning or tile.meaning == theirs.meaning)
+  }
+
+  if ours.meaning == theirs.meaning {
+    return if ours == base { theirs } else { ours }
+  }
+
+  if ours.meaning == base.meaning { return theirs }
+  if theirs.meaning == base.meaning { return ours }
+  none
 }
 
 fn conflict(reason: Reason, ours: Action, theirs: Action) -> Outcome {

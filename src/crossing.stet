@@ -1,0 +1,45 @@
+// Where one person's new row crosses the other's new column, there's a tile that nobody drew. It's
+// filled in from the tiles around it.
+
+import ./canvas { Canvas }
+import ./grid { Grid, Point }
+import ./rules { Outcome }
+import ./tiles { Tile }
+
+// Returns the tile that has the most votes, or a conflict if no single one has.
+pub fn fill(canvas: Canvas, outcomes: Grid<Outcome>, at: Point) -> Outcome {
+  columns = canvas.columns.neighbors_of(at.x)
+  rows = canvas.rows.neighbors_of(at.y)
+  beside = columns.map(x => outcomes.at(Point { ..at, x }).settled_tile())
+  above_and_below = rows.map(y => outcomes.at(Point { ..at, y }).settled_tile())
+
+  // A line votes for itself if it's the same on both sides of the gap.
+  var votes = List<Tile>()
+  for ends in [beside, above_and_below] {
+    if ends is [some(one), some(other)] and one.meaning == other.meaning { votes.push(one) }
+  }
+
+  // A diagonal neighbor votes as if the new row and the new column were two edits of it. So a new
+  // wall goes on through a column that merely widens the map.
+  for i, x in columns {
+    for j, y in rows {
+      corner = outcomes.at(Point { x, y }).settled_tile() else continue
+      (some(in_row), some(in_column)) = (beside[i], above_and_below[j]) else continue
+      if rules.reconcile(corner, in_row, in_column) is some(tile) { votes.push(tile) }
+    }
+  }
+
+  tile = winner(votes) else return Outcome.undecided(:crossing, votes.first())
+  :settled(tile)
+}
+
+fn winner(votes: [Tile]) -> Tile? {
+  leader = try votes.max_by(tile => support(votes, tile))
+  is_tied = votes.any(tile => {
+    tile.meaning != leader.meaning and support(votes, tile) == support(votes, leader)
+  })
+
+  if is_tied { none } else { leader }
+}
+
+fn support(votes: [Tile], tile: Tile) -> Int { votes.count(vote => vote.meaning == tile.meaning) }
