@@ -53,3 +53,99 @@ pub fn Grid.select<T: Copy>(self, columns: [Int], rows: [Int]) -> Grid<T> {
     y: rows[point.y],
   }))
 }
+
+pub fn Point.plus(self, offset: Point) -> Point { Point { x: @x + offset.x, y: @y + offset.y } }
+
+pub fn Point.minus(self, offset: Point) -> Point { Point { x: @x - offset.x, y: @y - offset.y } }
+
+// The right and bottom edges are just outside it.
+pub data Rect { left: Int, top: Int, right: Int, bottom: Int }
+
+pub type Edge = left | top | right | bottom
+
+pub fn Rect.square(corner: Point, size: Int) -> Rect {
+  Rect { left: corner.x, top: corner.y, right: corner.x + size, bottom: corner.y + size }
+}
+
+pub fn Rect.width(self) -> Int { @right - @left }
+pub fn Rect.height(self) -> Int { @bottom - @top }
+pub fn Rect.area(self) -> Int { @width() * @height() }
+pub fn Rect.corner(self) -> Point { Point { x: @left, y: @top } }
+
+pub fn Rect.shifted(self, offset: Point) -> Rect {
+  Rect {
+    left: @left + offset.x,
+    top: @top + offset.y,
+    right: @right + offset.x,
+    bottom: @bottom + offset.y,
+  }
+}
+
+pub fn Rect.encloses(self, other: Rect) -> Bool {
+  @left <= other.left and @top <= other.top and other.right <= @right and other.bottom <= @bottom
+}
+
+pub fn Rect.overlaps(self, other: Rect) -> Bool {
+  @left < other.right and other.left < @right and @top < other.bottom and other.top < @bottom
+}
+
+// Moves one edge outward, or inward if `lines` is negative.
+pub fn Rect.grown(self, edge: Edge, lines: Int) -> Rect {
+  match edge {
+    :left => Rect { ..self, left: @left - lines }
+    :top => Rect { ..self, top: @top - lines }
+    :right => Rect { ..self, right: @right + lines }
+    :bottom => Rect { ..self, bottom: @bottom + lines }
+  }
+}
+
+// The outermost row or column at one edge.
+pub fn Rect.line_at(self, edge: Edge) -> Rect {
+  match edge {
+    :left => Rect { ..self, right: @left + 1 }
+    :top => Rect { ..self, bottom: @top + 1 }
+    :right => Rect { ..self, left: @right - 1 }
+    :bottom => Rect { ..self, top: @bottom - 1 }
+  }
+}
+
+pub fn Rect.each_point(self, visit: fn(Point)) {
+  for y in @top..@bottom {
+    for x in @left..@right { visit(Point { x, y }) }
+  }
+}
+
+pub fn Rect.any(self, is_wanted: fn(Point) -> Bool) -> Bool {
+  for y in @top..@bottom {
+    for x in @left..@right {
+      if is_wanted(Point { x, y }) { return true }
+    }
+  }
+
+  false
+}
+
+pub fn Grid.bounds(self) -> Rect { Rect { left: 0, top: 0, right: @width, bottom: @height } }
+
+// The points of the grid that share an edge with `rect`.
+pub fn Grid.around(self, rect: Rect) -> List<Point> {
+  var points = List<Point>()
+  for edge in Edge.all {
+    rect.grown(edge, 1)
+      .line_at(edge)
+      .each_point(point => if @contains(point) { points.push(point) })
+  }
+
+  points
+}
+
+pub fn Grid.is_uniform<T: Equal + Copy>(self, rect: Rect) -> Bool {
+  first = @at(rect.corner())
+  not rect.any(point => @at(point) != first)
+}
+
+pub fn Grid.fill<T: Copy>(edit self, rect: Rect, value: T) {
+  from value
+
+  rect.each_point(point => @set(point, value))
+}

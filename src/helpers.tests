@@ -1,7 +1,10 @@
 // Maps for tests. A picture has a row on each line, and each of its bytes is its own meaning.
 import random { Rng }
+import ./align { Alignment, Maps }
+import ./blocks { Block, Differences }
 import ./grid { Grid, Point }
 import ./level { Level }
+import ./pairing
 import ./tiles { Meaning }
 
 pub type Picture = Grid<Meaning>
@@ -23,4 +26,25 @@ pub fn cluttered_hall(edit rng: Rng, width: Size, height: Size) -> Picture {
 pub fn level_of(map: Picture) -> Level {
   symbols = map.map(meaning => Char(u8(meaning)))
   Level { legend: Map.of(symbols.values(), symbol => (symbol, "{symbol}")), map: symbols }
+}
+
+// Reads pictures that are side by side, with | between them. They may have different heights.
+pub fn panels(scene: Str) -> List<Picture> {
+  List.filled_by(scene.lines()[0].count("|") + 1, panel => {
+    picture(scene.lines().filter_map(line => line.split('|').get(panel)).join(" "))
+  })
+}
+
+// Compares the two pictures of a scene, as if no line had been inserted or deleted.
+pub fn differences_in(scene: Str) -> Differences {
+  [before, after] = panels(scene) else panic("a scene has two pictures")
+  rows = pairing.in_place(before.height, after.height)
+  columns = pairing.in_place(before.width, after.width)
+  Differences(Maps { before, after, background: '.' }, Alignment { rows, columns })
+}
+
+// As in "4x3 at 1,0 by 5,1".
+pub fn describe(block: Block) -> Text {
+  Block { source, offset } = block
+  "{source.width()}x{source.height()} at {source.left},{source.top} by {offset.x},{offset.y}"
 }

@@ -1,18 +1,15 @@
 import random
-import ./helpers { Picture, cluttered_hall, level_of, picture }
+import ./helpers { Picture, cluttered_hall, level_of }
 import ./report
 
 fn merge_pictures(base: Picture, ours: Picture, theirs: Picture) -> Merged {
   merge(level_of(base), level_of(ours), level_of(theirs))
 }
 
-// Each line of a scene has five pictures side by side: the base, ours, theirs, the merged map and
-// its conflict grid. They're separated by |, and may have different heights.
+// A scene has five pictures side by side: the base, ours, theirs, the merged map and
+// its conflict grid.
 fn check(scene: Str) {
-  panels = List.filled_by(5, panel => {
-    picture(scene.lines().filter_map(line => line.split('|').get(panel)).join(" "))
-  })
-
+  panels = helpers.panels(scene)
   merged = merge_pictures(panels[0], panels[1], panels[2])
   expect level.draw(merged.level.map) == level.draw(level_of(panels[3]).map)
   expect level.draw(report.conflict_grid(merged)) == level.draw(level_of(panels[4]).map)

@@ -1,0 +1,217 @@
+// Looks for blocks of tiles that vanished from one place and appeared at another. These are only
+// candidates, and moves.stet chooses among them.
+
+import ./align { Alignment, Maps }
+import ./grid { Edge, Grid, Point, Rect }
+import ./tiles { Meaning }
+
+// `source` is in the original, and `offset` takes it to its place in the copy.
+pub data Block { source: Rect, offset: Point }
+
+pub fn Block.target(self) -> Rect { @source.shifted(@offset) }
+
+// One of two aligned maps. `columns` and `rows` say where its lines are in the other.
+pub data Version {
+  map: Grid<Meaning>,
+  is_changed: Grid<Bool>,
+  columns: List<Int?>,
+  rows: List<Int?>,
+}
+
+// A tile on a line that `other` lacks is no change if it only stretches what's on both sides.
+fn Version.new(map: Grid<Meaning>, other: Grid<Meaning>, columns: [Int?], rows: [Int?]) -> Version {
+  is_changed = Grid.filled_by(map.width, map.height, at => {
+    if (columns[at.x], rows[at.y]) is (some(x), some(y)) {
+      return map.at(at) != other.at(Point { x, y })
+    }
+
+    across = if columns[at.x] is none { Point { x: 1, y: 0 } } else { Point { x: 0, y: 1 } }
+    [at.minus(across), at.plus(across)].any(
+      near => map.contains(near) and map.at(near) != map.at(at)
+    )
+  })
+
+  Version { map, is_changed, columns, rows }
+}
+
+pub data Differences { before: Version, after: Version }
+
+pub fn Differences.new(maps: Maps, alignment: Alignment) -> Differences {
+  Alignment { rows, columns } = alignment
+  Differences {
+    before: Version(maps.before, maps.after, columns.forward(), rows.forward()),
+    after: Version(maps.after, maps.before, columns.backward(), rows.backward()),
+  }
+}
+
+// How well a move would account for the differences. Only tiles that are the same at both ends
+// count as `vanished` or `appeared`.
+pub data Evidence { vanished: Int = 0, appeared: Int = 0, mismatches: Int = 0 }
+
+const mismatch_penalty = 3
+
+pub fn Evidence.gain(self) -> Int { @vanished + @appeared - mismatch_penalty * @mismatches }
+
+// A move has to account for this many tiles at each end, or it could well be chance.
+const least_evidence = 3
+
+pub fn Evidence.is_enough(self) -> Bool {
+  min(@vanished, @appeared) >= least_evidence and @gain() > 0
+}
+
+pub fn Differences.fits(self, block: Block) -> Bool {
+  @before.map.bounds().encloses(block.source) and @after.map.bounds().encloses(block.target())
+}
+
+pub fn Differences.evidence(self, block: Block) -> Evidence {
+  var evidence = Evidence {}
+  block.source.each_point(from => {
+    to = from.plus(block.offset)
+    if @before.map.at(from) != @after.map.at(to) {
+      evidence.mismatches += 1
+      return
+    }
+
+    if @before.is_changed.at(from) { evidence.vanished += 1 }
+    if @after.is_changed.at(to) { evidence.appeared += 1 }
+  })
+
+  evidence
+}
+
+// What the block mostly stands on, at its two ends. It's none if the block fills both maps.
+pub fn Differences.ground(self, block: Block) -> Meaning? {
+  tiles.commonest(
+    @before.map.around(block.source).map(at => @before.map.at(at))
+      + @after.map.around(block.target()).map(at => @after.map.at(at))
+  )
+}
+
+// A search starts from a square that's the same at both ends. Large squares are rarer, so they
+// still work among many changes. Small ones still fit in a little room that was edited as it moved.
+const seed_sizes = [3, 2]
+
+// How many starts of each size to try from squares that aren't unique. It only runs out if changes
+// repeat on a huge scale, and then the commonest squares are left out.
+const max_repeated_seeds = 100_000
+
+pub fn Differences.candidates(self) -> List<Block> {
+  var found = Set<Block>(), searched = Map<Point, List<Rect>>()
+  for seed in seed_sizes.flat_map(size => @seeds(size)) {
+    edit done = searched.get_or_insert(seed.offset, [])
+    if done.any(rect => rect.encloses(seed.source)) { continue }
+    grown = @grow(seed)
+    done.push(grown.source)
+    if @trim(grown) is some(block) and @is_candidate(block) { found.add(block) }
+  }
+
+  found.keys()
+}
+
+fn Differences.seeds(self, size: Int) -> List<Block> {
+  targets = changed_squares(@after, size)
+  var groups = changed_squares(@before, size)
+    .filter_map((pattern, sources) => { (copy sources, copy try targets.get(pattern)) })
+
+  groups.sort_by_int(((sources, places)) => sources.size * places.size)
+  var seeds = List<Block>(), repeats = 0
+  for (sources, places) in groups {
+    repeats += sources.size * places.size - 1
+    if repeats > max_repeated_seeds { break }
+    for source in sources {
+      for place in places {
+        seeds.push(Block { source: Rect.square(source, size), offset: place.minus(source) })
+      }
+    }
+  }
+
+  seeds
+}
+
+type Pattern = [Meaning; 9]
+
+// The corners of the squares that hold a change and more than one kind of tile, by their pattern.
+fn changed_squares(version: Version, size: Int) -> Map<Pattern, List<Point>> {
+  Version { map, is_changed, .. } = version
+  var squares = Map<Pattern, List<Point>>()
+  corners = map.bounds().grown(:right, 1 - size).grown(:bottom, 1 - size)
+  corners.each_point(corner => {
+    square = Rect.square(corner, size)
+    if not square.any(at => is_changed.at(at)) or map.is_uniform(square) { return }
+    var pattern: Pattern = [0; 9]
+    for i in 0..size * size {
+      pattern[i] = map.at(corner.plus(Point { x: i % size, y: i / size }))
+    }
+
+    squares.get_or_insert(pattern, []).push(corner)
+  })
+
+  squares
+}
+
+// Growth can cross a doorway this wide, or a stretch that loses this much, to reach more evidence.
+const max_gap = 2
+const max_loss = 2 * mismatch_penalty
+
+fn Differences.grow(self, seed: Block) -> Block {
+  var block = seed
+  loop {
+    start = block
+    for edge in Edge.all { block = @grow_at(block, edge) }
+    if block == start { return block }
+  }
+}
+
+// Moves one edge out to where the block gains most.
+fn Differences.grow_at(self, block: Block, edge: Edge) -> Block {
+  var best = block, reach = block, gain_over_best = 0, gap = 0
+  while gap <= max_gap and gain_over_best >= -max_loss {
+    reach.source = reach.source.grown(edge, 1)
+    if not @fits(reach) { break }
+    line = reach.line_at(edge)
+    gain = @evidence(line).gain()
+    gap = if gain <= 0 and @before.map.is_uniform(line.source) { gap + 1 } else { 0 }
+    gain_over_best += gain
+    if gain_over_best > 0 { (best, gain_over_best) = (reach, 0) }
+  }
+
+  best
+}
+
+fn Block.line_at(self, edge: Edge) -> Block { Block { ..self, source: @source.line_at(edge) } }
+
+// Drops outer lines that aren't part of what moved. Returns none if that leaves a mere line, which
+// is no room.
+fn Differences.trim(self, grown: Block) -> Block? {
+  var block = grown
+  while Edge.all.first_where(edge => @has_margin(block, edge)) is some(edge) {
+    block.source = block.source.grown(edge, -1)
+    if min(block.source.width(), block.source.height()) < 2 { return none }
+  }
+
+  block
+}
+
+// Bare ground can seem to have moved, just because one of its ends was built on or cleared. It's
+// told from a room's edge by going on beyond the block.
+fn Differences.has_margin(self, block: Block, edge: Edge) -> Bool {
+  line = block.line_at(edge)
+  evidence = @evidence(line)
+  if evidence.gain() <= 0 { return true }
+  min(evidence.vanished, evidence.appeared) == 0
+    and (goes_on(@before.map, line.source, edge) or goes_on(@after.map, line.target(), edge))
+}
+
+fn goes_on(map: Grid<Meaning>, line: Rect, edge: Edge) -> Bool {
+  beyond = line.grown(edge, 1).line_at(edge)
+  step = beyond.corner().minus(line.corner())
+  map.bounds().encloses(beyond) and not line.any(at => map.at(at) != map.at(at.plus(step)))
+}
+
+// When a room moves one way, a patch of bare ground seems to move the other way.
+fn Differences.is_candidate(self, block: Block) -> Bool {
+  ground = @ground(block)
+  @evidence(block).is_enough() and block.source.any(at => {
+    @before.map.at(at) != ground and @before.map.at(at) == @after.map.at(at.plus(block.offset))
+  })
+}
