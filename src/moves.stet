@@ -1,0 +1,129 @@
+// Decides which of the candidate blocks really moved.
+
+import ./blocks { Block, Differences, Version }
+import ./grid { Edge, Grid, Point, Rect }
+import ./tiles { Meaning }
+
+// No two recognized blocks overlap at the same end. `unclear` marks the tiles of the original that
+// seem to have gone somewhere, though it's not certain where.
+pub data Moves { recognized: List<Block>, unclear: Grid<Bool> }
+
+pub fn find(take differences: Differences) -> Moves {
+  candidates = differences.candidates().sorted_by(block => -rank(differences, block))
+  unclear = differences.before.map.map(_ => false)
+  var chooser = Chooser { differences, moves: Moves { recognized: [], unclear } }
+  for block in candidates { chooser.consider(block, candidates) }
+  chooser.moves
+}
+
+// A room lands on bare ground, and leaves bare ground behind. That tells it from the space beside
+// it, which can account for just as many tiles by moving the other way.
+fn rank(differences: Differences, block: Block) -> Int {
+  Differences { before, after } = differences
+  left_behind = footprint(before, block.source, block.target())
+  built_on = footprint(after, block.target(), block.source)
+  differences.evidence(block).gain()
+    - clutter(after.map, left_behind)
+    - clutter(before.map, built_on)
+}
+
+// Where one end of a block lies in the other map, leaving out what the other end covers there.
+fn footprint(version: Version, end: Rect, other_end: Rect) -> List<Point> {
+  var points = List<Point>()
+  end.each_point(at => {
+    (some(x), some(y)) = (version.columns[at.x], version.rows[at.y]) else return
+    if not other_end.encloses(Rect.square(Point { x, y }, 1)) { points.push(Point { x, y }) }
+  })
+
+  points
+}
+
+// How many of these tiles aren't of the commonest kind among them.
+fn clutter(map: Grid<Meaning>, points: [Point]) -> Int {
+  usual = tiles.commonest(points.map(at => map.at(at)))
+  points.count(at => map.at(at) != usual)
+}
+
+// `differences` holds only the changes that the recognized moves haven't accounted for.
+type Chooser { differences: Differences, moves: Moves }
+
+fn Chooser.consider(edit self, candidate: Block, candidates: [Block]) {
+  if not @differences.evidence(candidate).is_enough() { return }
+  if @unclaimed_part(candidate) is some(block)
+      and not block.source.any(at => @moves.unclear.at(at))
+      and @is_convincing(block)
+      and not candidates.any(rival => @fits_as_well(block, rival)) {
+    @recognize(block)
+  } else {
+    @moves.unclear.fill(candidate.source, true)
+  }
+}
+
+fn Chooser.is_unclaimed(self, block: Block) -> Bool {
+  not @moves.recognized.any(other => {
+    other.source.overlaps(block.source) or other.target().overlaps(block.target())
+  })
+}
+
+// Two rooms may share a wall, which goes with the one that was recognized first.
+fn Chooser.unclaimed_part(self, block: Block) -> Block? {
+  if @is_unclaimed(block) { return block }
+  Edge.all
+    .map(edge => Block { ..block, source: block.source.grown(edge, -1) })
+    .first_where(part => @is_unclaimed(part))
+}
+
+const least_margin = 6
+const loose_end_penalty = 3
+
+// Changes right next to a block suggest that it's a chance likeness within some larger change.
+fn Chooser.is_convincing(self, block: Block) -> Bool {
+  ground = @differences.ground(block)
+  loose_ends = count_loose_ends(@differences.before, block.source, ground)
+    + count_loose_ends(@differences.after, block.target(), ground)
+  @differences.evidence(block).gain() - loose_end_penalty * loose_ends >= least_margin
+}
+
+fn count_loose_ends(version: Version, end: Rect, ground: Meaning?) -> Int {
+  version.map.around(end).count(at => version.is_changed.at(at) and version.map.at(at) != ground)
+}
+
+// Whether the block could just as well have gone where the rival went, or come from where it came.
+fn Chooser.fits_as_well(self, block: Block, rival: Block) -> Bool {
+  if rival.offset == block.offset { return false }
+  same_source = Block { source: block.source, offset: rival.offset }
+  same_target = Block {
+    source: block.source.shifted(block.offset.minus(rival.offset)),
+    offset: rival.offset,
+  }
+
+  (rival.source.overlaps(block.source) and @is_alternative(block, same_source))
+    or (rival.target().overlaps(block.target()) and @is_alternative(block, same_target))
+}
+
+fn Chooser.is_alternative(self, block: Block, other: Block) -> Bool {
+  if not @differences.fits(other) or not @is_unclaimed(other) { return false }
+  evidence = @differences.evidence(other)
+  if not evidence.is_enough() or evidence.mismatches > @differences.evidence(block).mismatches {
+    return false
+  }
+
+  // A patch of one kind of tile fits anywhere inside a larger one, so its outline has to fit too.
+  not @differences.before.map.is_uniform(block.source) or @is_convincing(other)
+}
+
+fn Chooser.recognize(edit self, block: Block) {
+  left_behind = footprint(@differences.before, block.source, block.target())
+  built_on = footprint(@differences.after, block.target(), block.source)
+  account_for(edit @differences.before, block.source, built_on)
+  account_for(edit @differences.after, block.target(), left_behind)
+  @moves.recognized.push(block)
+}
+
+// Bare ground at the other end is accounted for too. Anything more may be another room that moved.
+fn account_for(edit version: Version, end: Rect, other_end: [Point]) {
+  version.is_changed.fill(end, false)
+  if clutter(version.map, other_end) * 10 <= other_end.size {
+    for at in other_end { version.is_changed.set(at, false) }
+  }
+}

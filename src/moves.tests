@@ -1,0 +1,98 @@
+import ./helpers { describe, differences_in }
+
+fn moves_in(scene: Str) -> Text {
+  moves = find(differences_in(scene))
+  unclear = moves.unclear.values().count(is_unclear => is_unclear)
+  var found = moves.recognized.map(describe).sorted()
+  if unclear > 0 { found.push("{unclear} unclear") }
+  found.join(", ")
+}
+
+test "a room moved, and not the hall beside it" {
+  expect moves_in("""
+    ############## | ##############
+    #.#####......# | #......#####.#
+    #.#...#......# | #......#...#.#
+    #.#####......# | #......#####.#
+    ############## | ##############
+    """)
+    == "5x3 at 2,1 by 5,0"
+}
+
+test "a twin that stayed put doesn't confuse a move" {
+  expect moves_in("""
+    ###..###...... | ###.......###.
+    #.#..#.#...... | #.#.......#.#.
+    ###..###...... | ###.......###.
+    """)
+    == "3x3 at 5,0 by 5,0"
+}
+
+test "twins that both moved are unclear" {
+  expect moves_in("""
+    ###...###... | ............
+    #.#...#.#... | ............
+    ###...###... | ............
+    ............ | ###.........
+    ............ | #.#.....###.
+    ............ | ###.....#.#.
+    ............ | ........###.
+    """)
+    == "18 unclear"
+}
+
+test "a room that became two is unclear" {
+  expect moves_in("""
+    ###........... | .....###...###
+    #.#........... | .....#.#...#.#
+    ###........... | .....###...###
+    """)
+    == "9 unclear"
+}
+
+test "one tile is enough to tell two rooms apart" {
+  expect moves_in("""
+    ###...###... | ............
+    #k#...#.#... | ............
+    ###...###... | ............
+    ............ | ###.........
+    ............ | #.#.....###.
+    ............ | ###.....#k#.
+    ............ | ........###.
+    """)
+    == "3x3 at 0,0 by 8,4, 3x3 at 6,0 by -6,3"
+}
+
+test "rooms of different shapes can trade places" {
+  // Each takes along the strip of ground that the other now covers.
+  expect moves_in("""
+    .####.....###... | .###......####..
+    .#a.#.....#b#... | .#b#......#a.#..
+    .####.....#.#... | .#.#......####..
+    ..........###... | .###............
+    """)
+    == "4x4 at 1,0 by 9,0, 4x4 at 10,0 by -9,0"
+}
+
+test "rooms that shared a wall can go separate ways" {
+  expect moves_in("""
+    ......########........ | ......................
+    ......#a..#.b#........ | ......................
+    ......########........ | ......................
+    ...................... | #####............####.
+    ...................... | #a..#............#.b#.
+    ...................... | #####............####.
+    """)
+    == "3x3 at 11,0 by 7,3, 5x3 at 6,0 by -6,3"
+}
+
+test "a room isn't taken for a new one of another size" {
+  expect moves_in("""
+    .#####.......... | ........#######.
+    .#...#.......... | ........#.....#.
+    .#...#.......... | ........#.....#.
+    .#####.......... | ........#.....#.
+    ................ | ........#######.
+    """)
+    == "20 unclear"
+}
