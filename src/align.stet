@@ -20,7 +20,7 @@ Cost is Ordered
 
 // An inserted or deleted line costs this much, and 1 more for each tile that isn't background. So
 // redrawing a line in place is always cheaper than deleting it and inserting another.
-const line_effort = 2
+const line_effort = 3
 
 // In a large map, the slack shrinks until a pass compares about this many tiles.
 const comparisons_per_pass = 100_000_000

@@ -1,24 +1,9 @@
 import random
-import ./helpers { cluttered_hall, picture }
-
-// Lists deleted lines as -N and inserted ones as +N.
-fn unpaired(lines: Pairing) -> Text {
-  var found = List<Text>()
-  for at, place in lines.forward() {
-    if place is none { found.push("-{at}") }
-  }
-
-  for at, place in lines.backward() {
-    if place is none { found.push("+{at}") }
-  }
-
-  found.join(" ")
-}
+import ./helpers { cluttered_hall, describe_lines, picture }
 
 fn changes(before: Str, after: Str) -> Text {
   maps = Maps { before: picture(before), after: picture(after), background: '.' }
-  found = align(maps, :any_lines)
-  "rows({unpaired(found.rows)}) columns({unpaired(found.columns)})"
+  describe_lines(align(maps, :any_lines))
 }
 
 test "finds rows and columns that were inserted together" {

@@ -4,7 +4,7 @@ import ./align { Alignment, Maps }
 import ./blocks { Block, Differences }
 import ./grid { Grid, Point }
 import ./level { Level }
-import ./pairing
+import ./pairing { Pairing }
 import ./tiles { Meaning }
 
 pub type Picture = Grid<Meaning>
@@ -47,4 +47,23 @@ pub fn differences_in(scene: Str) -> Differences {
 pub fn describe(block: Block) -> Text {
   Block { source, offset } = block
   "{source.width()}x{source.height()} at {source.left},{source.top} by {offset.x},{offset.y}"
+}
+
+// As in "rows(-0 +3) columns()".
+pub fn describe_lines(alignment: Alignment) -> Text {
+  "rows({unpaired(alignment.rows)}) columns({unpaired(alignment.columns)})"
+}
+
+// Lists deleted lines as -N and inserted ones as +N.
+fn unpaired(lines: Pairing) -> Text {
+  var found = List<Text>()
+  for at, place in lines.forward() {
+    if place is none { found.push("-{at}") }
+  }
+
+  for at, place in lines.backward() {
+    if place is none { found.push("+{at}") }
+  }
+
+  found.join(" ")
 }
