@@ -2,10 +2,37 @@
 
 import ./canvas { Canvas, Side }
 import ./grid { Grid, Point }
+import ./routes { Route }
 import ./rules { Action }
 import ./tiles { Tile }
+import ./travel { Arrival, Fate, Part }
+
+// One person's work. Both grids are the size of the canvas.
+pub data Work { actions: Grid<Action>, routes: Grid<Route> }
 
 // `original` is the base map, laid on the canvas.
+pub fn Work.part_at(self, at: Point, other: Work, original: Grid<Tile?>) -> Part {
+  route = @routes.at(at)
+  Part {
+    action: @actions.at(at),
+    arrival: route.came_from.map(from => Arrival {
+      original: original.at(from),
+      fate: other.fate(from, at),
+    }),
+    has_left: route.went_to is not none,
+    is_unclear: route.is_unclear,
+    is_split: route.is_split,
+  }
+}
+
+// What this person did with a tile that the other moved.
+fn Work.fate(self, from: Point, to: Point) -> Fate {
+  route = @routes.at(from)
+  if route.went_to == to { return :moved_here_too }
+  if route.went_to is not none or route.is_unclear { return :moved_elsewhere }
+  if route.came_from is not none { :covered } else { :left_in_place(@actions.at(from)) }
+}
+
 pub fn lay_out(
   canvas: Canvas,
   side: Side,

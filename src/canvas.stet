@@ -2,7 +2,7 @@
 // has, including those that somebody deleted.
 
 import ./align { Alignment }
-import ./grid { Point }
+import ./grid { Point, Rect }
 import ./pairing { Pairing }
 
 pub type Side = ours | theirs
@@ -114,4 +114,19 @@ pub fn Canvas.is_deleted_by(self, side: Side, at: Point) -> Bool {
 pub fn Canvas.neighbors_of(self, at: Point) -> List<Point> {
   @columns.neighbors_of(at.x).map(x => Point { ..at, x })
     + @rows.neighbors_of(at.y).map(y => Point { ..at, y })
+}
+
+// The part of the canvas that a rectangle of one map is spread over. `index` gives a line's index
+// in that map.
+pub fn Canvas.cover(self, rect: Rect, index: fn(Line) -> Int?) -> Rect {
+  Rect {
+    left: @columns.find(rect.left, index),
+    top: @rows.find(rect.top, index),
+    right: @columns.find(rect.right - 1, index) + 1,
+    bottom: @rows.find(rect.bottom - 1, index) + 1,
+  }
+}
+
+fn Axis.find(self, wanted: Int, index: fn(Line) -> Int?) -> Int {
+  @lines.find_where(line => index(line) == wanted) else panic("the canvas has every map's lines")
 }

@@ -1,14 +1,16 @@
 // The three-way merge of levels.
 
-import ./actions
-import ./align { Maps }
+import ./actions { Work }
 import ./canvas { Axis, Canvas }
 import ./crossing
+import ./explain { Explanation }
 import ./grid { Grid, Point }
 import ./legend { Legends, Reassignment }
 import ./level { Level }
+import ./routes
 import ./rules { Outcome, Reason }
 import ./tiles { Glossary, Tile }
+import ./travel
 
 // `ours` and `theirs` are the meanings that each person has there, if any.
 pub data Conflict { at: Point, reason: Reason, ours: Text?, theirs: Text? }
@@ -25,15 +27,26 @@ pub fn merge(base: Level, ours: Level, theirs: Level) -> Merged {
   our_tiles = glossary.tiles(ours)
   their_tiles = glossary.tiles(theirs)
 
-  canvas = Canvas(compare(base_tiles, our_tiles), compare(base_tiles, their_tiles))
+  our_edit = explain_copy(base_tiles, our_tiles)
+  their_edit = explain_copy(base_tiles, their_tiles)
+  canvas = Canvas(our_edit.alignment, their_edit.alignment)
   original = Grid.filled_by(canvas.width(), canvas.height(), at => {
     canvas.in_base(at).map(point => base_tiles.at(point))
   })
 
-  our_actions = actions.lay_out(canvas, :ours, original, our_tiles)
-  their_actions = actions.lay_out(canvas, :theirs, original, their_tiles)
+  our_work = Work {
+    actions: actions.lay_out(canvas, :ours, original, our_tiles),
+    routes: routes.lay_out(canvas, :ours, our_edit.moves, their_edit.moves),
+  }
+
+  their_work = Work {
+    actions: actions.lay_out(canvas, :theirs, original, their_tiles),
+    routes: routes.lay_out(canvas, :theirs, their_edit.moves, our_edit.moves),
+  }
+
   decided = Grid.filled_by(canvas.width(), canvas.height(), at => {
-    rules.decide(original.at(at), our_actions.at(at), their_actions.at(at))
+    our_part = our_work.part_at(at, their_work, original)
+    travel.decide(original.at(at), our_part, their_work.part_at(at, our_work, original))
   })
 
   outcomes = cut_out(canvas, decided)
@@ -54,10 +67,8 @@ pub fn merge(base: Level, ours: Level, theirs: Level) -> Merged {
   }
 }
 
-fn compare(base: Grid<Tile>, edited: Grid<Tile>) -> align.Alignment {
-  before = base.map(tile => tile.meaning)
-  background = tiles.commonest(before.values()) else panic("a map isn't empty")
-  align.align(Maps { before, after: edited.map(tile => tile.meaning), background }, :any_lines)
+fn explain_copy(base: Grid<Tile>, edited: Grid<Tile>) -> Explanation {
+  explain.explain(base.map(tile => tile.meaning), edited.map(tile => tile.meaning))
 }
 
 // Leaves out the deleted lines, apart from those that have a conflict to show, and fills in

@@ -100,6 +100,127 @@ test "a tile that's in conflict has no say in a crossing" {
 
 test "deleting the whole map between them is a conflict" { check("ab | a | b | ab | 00") }
 
+test "an edit inside a moved room travels with it" {
+  check("""
+    ####....... | ........... | ##+#....... | ........... | ...........
+    #..#....... | ......####. | #$.#....... | ......##+#. | ...........
+    ####....... | ......#..#. | ####....... | ......#$.#. | ...........
+    ........... | ......####. | .o......... | .o....####. | ...........
+    """)
+}
+
+test "an edit travels with a room that overlaps its old place" {
+  check("""
+    .#####... | ..#####.. | .#####... | ..#####.. | .........
+    .#...#... | ..#...#.. | .#$.^#... | ..#$.^#.. | .........
+    .#####... | ..#####.. | .#####... | ..#####.. | .........
+    ......... | ......... | ......... | ......... | .........
+    """)
+}
+
+test "each person's edit travels with the other's room" {
+  check("""
+    ####.###. | .....###. | ####..... | ......... | .........
+    #..#.#.#. | .....#o#. | #$.#..... | ......... | .........
+    ####.###. | .....###. | ####..... | ......... | .........
+    ......... | ####..... | ......### | ####..### | .........
+    ......... | #..#..... | ......#.# | #$.#..#o# | .........
+    ......... | ####..... | ......### | ####..### | .........
+    """)
+}
+
+test "two changes to one tile of a moved room are a conflict where the room now is" {
+  check("""
+    #####...... | ......##### | #####...... | ......##### | ...........
+    #...#...... | ......#^..# | #$.o#...... | ......#^.o# | .......X...
+    #####...... | ......##### | #####...... | ......##### | ...........
+    ~~......... | ~~......... | ~~......... | ~~......... | ...........
+    """)
+}
+
+test "a room that both moved to one place has both their edits" {
+  check("""
+    #####...... | ......##### | ......##### | ......##### | ...........
+    #...#...... | ......#^..# | ......#..$# | ......#^.$# | ...........
+    #####...... | ......##### | ......##### | ......##### | ...........
+    ~~......... | ~~......... | ~~......... | ~~......... | ...........
+    """)
+}
+
+test "a room that was moved to two places is a conflict at both" {
+  check("""
+    ....###.... | ###........ | ........### | ###.....### | MMM.....MMM
+    ....#.#.... | #.#........ | ........#.# | #.#.....#.# | MMM.....MMM
+    ....###.... | ###........ | ........### | ###.....### | MMM.....MMM
+    ~~.......~~ | ~~.......~~ | ~~.......~~ | ~~.......~~ | ...........
+    """)
+}
+
+test "a room that lands on the other person's edit is a conflict" {
+  check("""
+    ###..... | .....### | ###..... | .....### | ........
+    #.#..... | .....#.# | #.#...$. | .....#.# | ......C.
+    ###..... | .....### | ###..... | .....### | ........
+    ~~...... | ~~...... | ~~...... | ~~...... | ........
+    """)
+}
+
+test "an edit inside one of two twins that both moved is a conflict" {
+  check("""
+    ###..###... | ........... | ###..###... | ........... | ...........
+    #.#..#.#... | ........... | #$#..#.#... | ........... | .?.........
+    ###..###... | .......###. | ###..###... | .......###. | ...........
+    ~~.......~~ | ~~.....#.#~ | ~~.......~~ | ~~.....#.#~ | ...........
+    ........... | ###....###. | ........... | ###....###. | ...........
+    ........... | #.#........ | ........... | #.#........ | ...........
+    ........... | ###........ | ........... | ###........ | ...........
+    """)
+}
+
+test "furniture that's moved within a moved room travels with it" {
+  check("""
+    ########......... | .........######## | ########......... | .........######## | .................
+    #ab....#......... | .........#ab....# | #....ab#......... | .........#....ab# | .................
+    #cd....#......... | .........#cd....# | #....cd#......... | .........#....cd# | .................
+    ########......... | .........######## | ########......... | .........######## | .................
+    ~~~~..........^^^ | ~~~~..........^^^ | ~~~~..........^^^ | ~~~~..........^^^ | .................
+    """)
+}
+
+test "a row that's inserted or deleted through both ends of a move resizes the room" {
+  check("""
+    ####...... | ......#### | ####...... | ......#### | ..........
+    #a.#...... | ......#a.# | #a.#...... | ......#a.# | ..........
+    ####...... | ......#### | #.$#...... | ......#.$# | ..........
+    ~~......^^ | ~~......^^ | ####...... | ......#### | ..........
+               |            | ~~......^^ | ~~......^^ | ..........
+    """)
+
+  check("""
+    ####...... | ......#### | ####...... | ......#### | ..........
+    #a.#...... | ......#a.# | #a.#...... | ......#a.# | ..........
+    #..#...... | ......#..# | ####...... | ......#### | ..........
+    ####...... | ......#### | ~~......^^ | ~~......^^ | ..........
+    ~~......^^ | ~~......^^ |            |            |
+    """)
+}
+
+test "a column that's inserted or deleted through one end of a move is a conflict" {
+  check("""
+    ####...... | ......#### | #####...... | ..#....#### | ..S........
+    #ab#...... | ......#ab# | #a$b#...... | ..$....#ab# | ..S........
+    ####...... | ......#### | #####...... | ..#....#### | ..S........
+    ~~......^^ | ~~......^^ | ~~.......^^ | ~~.......^^ | ...........
+    """)
+
+  check("""
+    ####...... | ......#### | ###...... | .....#### | .......D.
+    #ab#...... | ......#ab# | #a#...... | .....#ab# | .......D.
+    ####...... | ......#### | ###...... | .....#### | .......D.
+    ~~......^^ | ~~......^^ | ~~.....^^ | ~~.....^^ | .........
+    """)
+}
+
 type Extent = Int where 1 <= it <= 7
 type Ink = Int where 0 <= it < 3
 

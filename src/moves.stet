@@ -4,14 +4,14 @@ import ./blocks { Block, Differences, Version }
 import ./grid { Edge, Grid, Point, Rect }
 import ./tiles { Meaning }
 
-// No two recognized blocks overlap at the same end. `unclear` marks the tiles of the original that
-// seem to have gone somewhere, though it's not certain where.
-pub data Moves { recognized: List<Block>, unclear: Grid<Bool> }
+// No two recognized blocks overlap at the same end. The `unclear` ones seem to have gone somewhere,
+// but perhaps not to their targets.
+pub data Moves { recognized: List<Block> = [], unclear: List<Block> = [] }
 
 pub fn find(take differences: Differences) -> Moves {
   candidates = differences.candidates().sorted_by(block => -rank(differences, block))
-  unclear = differences.before.map.map(_ => false)
-  var chooser = Chooser { differences, moves: Moves { recognized: [], unclear } }
+  is_unclear = differences.before.map.map(_ => false)
+  var chooser = Chooser { differences, moves: Moves {}, is_unclear }
   for block in candidates { chooser.consider(block, candidates) }
   chooser.moves
 }
@@ -45,17 +45,18 @@ fn clutter(map: Grid<Meaning>, points: [Point]) -> Int {
 }
 
 // `differences` holds only the changes that the recognized moves haven't accounted for.
-type Chooser { differences: Differences, moves: Moves }
+type Chooser { differences: Differences, moves: Moves, is_unclear: Grid<Bool> }
 
 fn Chooser.consider(edit self, candidate: Block, candidates: [Block]) {
   if not @differences.evidence(candidate).is_enough() { return }
   if @unclaimed_part(candidate) is some(block)
-      and not block.source.any(at => @moves.unclear.at(at))
+      and not block.source.any(at => @is_unclear.at(at))
       and @is_convincing(block)
       and not candidates.any(rival => @fits_as_well(block, rival)) {
     @recognize(block)
-  } else {
-    @moves.unclear.fill(candidate.source, true)
+  } else if candidate.source.any(at => not @is_unclear.at(at)) {
+    @is_unclear.fill(candidate.source, true)
+    @moves.unclear.push(candidate)
   }
 }
 

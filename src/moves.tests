@@ -2,9 +2,13 @@ import ./helpers { describe, differences_in }
 
 fn moves_in(scene: Str) -> Text {
   moves = find(differences_in(scene))
-  unclear = moves.unclear.values().count(is_unclear => is_unclear)
+  var unclear = Set<Point>()
+  for block in moves.unclear {
+    block.source.each_point(at => { unclear.add(at) })
+  }
+
   var found = moves.recognized.map(describe).sorted()
-  if unclear > 0 { found.push("{unclear} unclear") }
+  if unclear.size > 0 { found.push("{unclear.size} unclear") }
   found.join(", ")
 }
 

@@ -1,10 +1,14 @@
-// Decides what goes at one position of the canvas, from what each person has there.
+// Combines what two people did at one position of the canvas. travel.stet allows for moves first.
 
 import ./tiles { Tile }
 
 pub table Reason | mark: Char | description: Str {
   clash          | 'X'        | "both changed this tile"
   deleted        | 'D'        | "one changed this tile, and the other deleted it"
+  covered        | 'C'        | "a moved room landed on something that the other changed or moved"
+  moved_apart    | 'M'        | "both moved this room, to different places"
+  unclear        | '?'        | "one changed this tile, and it's unclear where the other moved its room"
+  split          | 'S'        | "one moved a room, and the other inserted a line through one of its ends"
   crossing       | '+'        | "it's unclear what goes where these lines cross"
   emptied        | '0'        | "between them, they deleted the whole map"
 }
@@ -14,6 +18,10 @@ pub data Conflict { reason: Reason, ours: Tile?, theirs: Tile?, shown: Tile? }
 
 // A tile that's settled is still left out of the result if its row or column is.
 pub type Outcome = settled(Tile) | blank | conflict(Conflict)
+
+pub fn Outcome.between(reason: Reason, ours: Tile?, theirs: Tile?) -> Outcome {
+  :conflict(Conflict { reason, ours, theirs, shown: ours else theirs })
+}
 
 // A conflict that isn't between two tiles.
 pub fn Outcome.undecided(reason: Reason, shown: Tile?) -> Outcome {
@@ -37,17 +45,26 @@ pub type Action =
   | kept(Tile)      // left the meaning as it was
   | changed(Tile)   // changed the tile, or put something of note on a new line
   | extended(Tile)  // inserted a line, which here only continues what's next to it
+  | arrived(Tile)   // moved a room here
   | deleted         // deleted the row or the column
   | unaware         // never saw it, since it's on a line that the other inserted
 
 pub fn Action.tile(self) -> Tile? {
   match self {
-    :kept(tile) | :changed(tile) | :extended(tile) => tile
+    :kept(tile) | :changed(tile) | :extended(tile) | :arrived(tile) => tile
     :deleted | :unaware => none
   }
 }
 
-pub fn decide(base: Tile?, ours: Action, theirs: Action) -> Outcome {
+// The tile that this person put here on purpose, if any.
+pub fn Action.new_tile(self) -> Tile? {
+  match self {
+    :changed(tile) | :arrived(tile) => tile
+    :kept(_) | :extended(_) | :deleted | :unaware => none
+  }
+}
+
+pub fn combine(base: Tile?, ours: Action, theirs: Action) -> Outcome {
   // Two different changes are always a conflict, and so are a change and a deletion.
   claim if ours is :changed(a) and theirs is :changed(b) {
     (result is :conflict(_)) == (a.meaning != b.meaning)
@@ -56,8 +73,9 @@ pub fn decide(base: Tile?, ours: Action, theirs: Action) -> Outcome {
   claim if ours is :changed(_) and theirs is :deleted { result is :conflict(_) }
 
   (some(our_tile), some(their_tile)) = (ours.tile(), theirs.tile()) else {
-    if (ours, theirs) is (:changed(_), :deleted) | (:deleted, :changed(_)) {
-      return conflict(:deleted, ours, theirs)
+    is_deleted = ours is :deleted or theirs is :deleted
+    if is_deleted and (ours.new_tile() else theirs.new_tile()) is not none {
+      return Outcome.between(:deleted, ours.tile(), theirs.tile())
     }
 
     only = (ours.tile() else theirs.tile()) else base
@@ -69,9 +87,12 @@ pub fn decide(base: Tile?, ours: Action, theirs: Action) -> Outcome {
     return :settled(if our_tile == base { their_tile } else { our_tile })
   }
 
-  if ours is :kept(_) { return :settled(their_tile) }
-  if theirs is :kept(_) { return :settled(our_tile) }
-  conflict(:clash, ours, theirs)
+  match (ours, theirs) {
+    (:kept(_), _) | (:extended(_), :arrived(_)) => :settled(their_tile)
+    (_, :kept(_)) | (:arrived(_), :extended(_)) => :settled(our_tile)
+    (:arrived(_), _) | (_, :arrived(_)) => Outcome.between(:covered, our_tile, their_tile)
+    else => Outcome.between(:clash, our_tile, their_tile)
+  }
 }
 
 // Merges two versions of one tile. Returns none if they're different changes.
@@ -95,9 +116,4 @@ pub fn reconcile(base: Tile, ours: Tile, theirs: Tile) -> Tile? {
   if ours.meaning == base.meaning { return theirs }
   if theirs.meaning == base.meaning { return ours }
   none
-}
-
-fn conflict(reason: Reason, ours: Action, theirs: Action) -> Outcome {
-  shown = ours.tile() else theirs.tile()
-  :conflict(Conflict { reason, ours: ours.tile(), theirs: theirs.tile(), shown })
 }
