@@ -34,14 +34,30 @@ fn Version.new(map: Grid<Meaning>, other: Grid<Meaning>, columns: [Int?], rows: 
   Version { map, is_changed, columns, rows }
 }
 
-pub data Differences { before: Version, after: Version }
+// `backdrop` is the tile that most often borders on a change.
+pub data Differences { before: Version, after: Version, backdrop: Meaning? }
 
 pub fn Differences.new(maps: Maps, alignment: Alignment) -> Differences {
   Alignment { rows, columns } = alignment
-  Differences {
-    before: Version(maps.before, maps.after, columns.forward(), rows.forward()),
-    after: Version(maps.after, maps.before, columns.backward(), rows.backward()),
-  }
+  before = Version(maps.before, maps.after, columns.forward(), rows.forward())
+  after = Version(maps.after, maps.before, columns.backward(), rows.backward())
+  backdrop = tiles.commonest(before.bordering_tiles() + after.bordering_tiles())
+  Differences { before, after, backdrop }
+}
+
+// The unchanged tiles that have a changed one next to them.
+fn Version.bordering_tiles(self) -> List<Meaning> {
+  var found = List<Meaning>()
+  @map.bounds().each_point(at => {
+    is_bordering = not @is_changed.at(at) and Edge.all.any(edge => {
+      near = Rect.square(at, 1).grown(edge, 1).line_at(edge).corner()
+      @map.contains(near) and @is_changed.at(near)
+    })
+
+    if is_bordering { found.push(@map.at(at)) }
+  })
+
+  found
 }
 
 // How well a move would account for the differences. Only tiles that are the same at both ends
@@ -72,8 +88,13 @@ pub fn Differences.evidence(self, block: Block) -> Evidence {
       return
     }
 
-    if @before.is_changed.at(from) { evidence.vanished += 1 }
-    if @after.is_changed.at(to) { evidence.appeared += 1 }
+    has_vanished = @before.is_changed.at(from)
+    has_appeared = @after.is_changed.at(to)
+
+    // Any room that's built or cleared nearby makes the backdrop seem to move, but at only one end.
+    if has_vanished != has_appeared and @before.map.at(from) == @backdrop { return }
+    if has_vanished { evidence.vanished += 1 }
+    if has_appeared { evidence.appeared += 1 }
   })
 
   evidence
@@ -165,17 +186,28 @@ fn Differences.grow(self, seed: Block) -> Block {
 // Moves one edge out to where the block gains most.
 fn Differences.grow_at(self, block: Block, edge: Edge) -> Block {
   var best = block, reach = block, gain_over_best = 0, gap = 0
+
+  // A seed may already reach into the gap.
+  var inner = block
+  while inner.source.area() > 0 and gap <= max_gap and @is_bare(inner.line_at(edge)) {
+    inner.source = inner.source.grown(edge, -1)
+    gap += 1
+  }
+
   while gap <= max_gap and gain_over_best >= -max_loss {
     reach.source = reach.source.grown(edge, 1)
     if not @fits(reach) { break }
     line = reach.line_at(edge)
-    gain = @evidence(line).gain()
-    gap = if gain <= 0 and @before.map.is_uniform(line.source) { gap + 1 } else { 0 }
-    gain_over_best += gain
+    gap = if @is_bare(line) { gap + 1 } else { 0 }
+    gain_over_best += @evidence(line).gain()
     if gain_over_best > 0 { (best, gain_over_best) = (reach, 0) }
   }
 
   best
+}
+
+fn Differences.is_bare(self, line: Block) -> Bool {
+  @before.map.is_uniform(line.source) and @evidence(line).gain() <= 0
 }
 
 fn Block.line_at(self, edge: Edge) -> Block { Block { ..self, source: @source.line_at(edge) } }

@@ -10,16 +10,22 @@ pub data Moves { recognized: List<Block> = [], unclear: List<Block> = [] }
 
 pub fn find(take differences: Differences) -> Moves {
   candidates = differences.candidates().sorted_by(block => -rank(differences, block))
-  is_unclear = differences.before.map.map(_ => false)
-  var chooser = Chooser { differences, moves: Moves {}, is_unclear }
-  for block in candidates { chooser.consider(block, candidates) }
-  chooser.moves
+  var chooser = Chooser { differences, recognized: [] }
+
+  // Each move that's recognized accounts for changes that may have cast doubt on another.
+  loop {
+    count = chooser.recognized.size
+    for block in candidates { chooser.consider(block, candidates) }
+    if chooser.recognized.size == count { break }
+  }
+
+  Moves { recognized: chooser.recognized, unclear: chooser.leftovers(candidates) }
 }
 
 // A room lands on bare ground, and leaves bare ground behind. That tells it from the space beside
 // it, which can account for just as many tiles by moving the other way.
 fn rank(differences: Differences, block: Block) -> Int {
-  Differences { before, after } = differences
+  Differences { before, after, .. } = differences
   left_behind = footprint(before, block.source, block.target())
   built_on = footprint(after, block.target(), block.source)
   differences.evidence(block).gain()
@@ -45,23 +51,31 @@ fn clutter(map: Grid<Meaning>, points: [Point]) -> Int {
 }
 
 // `differences` holds only the changes that the recognized moves haven't accounted for.
-type Chooser { differences: Differences, moves: Moves, is_unclear: Grid<Bool> }
+type Chooser { differences: Differences, recognized: List<Block> }
 
 fn Chooser.consider(edit self, candidate: Block, candidates: [Block]) {
   if not @differences.evidence(candidate).is_enough() { return }
-  if @unclaimed_part(candidate) is some(block)
-      and not block.source.any(at => @is_unclear.at(at))
-      and @is_convincing(block)
-      and not candidates.any(rival => @fits_as_well(block, rival)) {
+  block = @unclaimed_part(candidate) else return
+  if @is_convincing(block) and not candidates.any(rival => @fits_as_well(block, rival)) {
     @recognize(block)
-  } else if candidate.source.any(at => not @is_unclear.at(at)) {
-    @is_unclear.fill(candidate.source, true)
-    @moves.unclear.push(candidate)
   }
 }
 
+// The candidates that still have evidence, leaving out those that others cover.
+fn Chooser.leftovers(self, candidates: [Block]) -> List<Block> {
+  var found = List<Block>(), is_covered = @differences.before.map.map(_ => false)
+  for block in candidates {
+    if block.source.any(at => not is_covered.at(at)) and @differences.evidence(block).is_enough() {
+      is_covered.fill(block.source, true)
+      found.push(block)
+    }
+  }
+
+  found
+}
+
 fn Chooser.is_unclaimed(self, block: Block) -> Bool {
-  not @moves.recognized.any(other => {
+  not @recognized.any(other => {
     other.source.overlaps(block.source) or other.target().overlaps(block.target())
   })
 }
@@ -118,7 +132,7 @@ fn Chooser.recognize(edit self, block: Block) {
   built_on = footprint(@differences.after, block.target(), block.source)
   account_for(edit @differences.before, block.source, built_on)
   account_for(edit @differences.after, block.target(), left_behind)
-  @moves.recognized.push(block)
+  @recognized.push(block)
 }
 
 // Bare ground at the other end is accounted for too. Anything more may be another room that moved.

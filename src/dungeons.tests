@@ -1,0 +1,118 @@
+// Merges of generated dungeons, where what each person did is known, and so is the right result.
+import random { Rng }
+import ./grid { Grid, Point, Rect }
+import ./helpers { Picture, level_of }
+import ./merge
+
+// The tiles of a dungeon: what lies between its rooms, their walls and their floors.
+data Style { ground: u8, wall: u8, floor: u8 }
+
+const styles = [
+  Style { ground: '.', wall: '#', floor: '.' },  // huts in a field
+  Style { ground: '_', wall: '#', floor: '.' },  // rooms in a void
+  Style { ground: '#', wall: '.', floor: '.' },  // caves dug in rock
+]
+
+data Room { place: Rect, items: Map<Point, u8> }
+
+data Dungeon { style: Style, width: Size, height: Size, rooms: List<Room> }
+
+fn Dungeon.picture(self) -> Picture {
+  var map = Grid.filled_by(@width, @height, _ => u32('#'))
+  map.fill(widened(map.bounds(), -1), @style.ground)
+  for room in @rooms {
+    map.fill(room.place, @style.wall)
+    map.fill(widened(room.place, -1), @style.floor)
+    for at, item in room.items { map.set(room.place.corner().plus(at), item) }
+  }
+
+  map
+}
+
+fn widened(rect: Rect, by: Int) -> Rect {
+  Rect {
+    left: rect.left - by,
+    top: rect.top - by,
+    right: rect.right + by,
+    bottom: rect.bottom + by,
+  }
+}
+
+// Returns a place that touches no wall, and no room but the one that's `leaving`.
+fn Dungeon.free_place(self, edit rng: Rng, width: Int, height: Int, leaving: Rect?) -> Rect {
+  loop {
+    left = 2 + rng.below(@width - width - 3)
+    top = 2 + rng.below(@height - height - 3)
+    place = Rect { left, top, right: left + width, bottom: top + height }
+    if @rooms.all(room => room.place == leaving or not widened(room.place, 1).overlaps(place)) {
+      return place
+    }
+  }
+}
+
+fn Room.add(edit self, edit rng: Rng, item: u8) {
+  loop {
+    at = Point { x: rng.below(@place.width()), y: rng.below(@place.height()) }
+    if @items.has(at) { continue }
+    @items[at] = item
+    return
+  }
+}
+
+// Each room has a size of its own, so that it can be recognized.
+fn new_dungeon(edit rng: Rng, style: Style) -> Dungeon {
+  var dungeon = Dungeon { style, width: 48, height: 26, rooms: [] }
+  for (width, height) in [(4, 4), (5, 3), (6, 5), (7, 4), (9, 6), (5, 6)] {
+    var room = Room { place: dungeon.free_place(edit rng, width, height, none), items: Map() }
+    for _ in 0..rng.below(3) { room.add(edit rng, "+o~"[rng.below(3)]) }
+    dungeon.rooms.push(room)
+  }
+
+  dungeon
+}
+
+// Inserts lines of ground, at a place where they cut no room.
+fn Dungeon.enlarge(edit self, edit rng: Rng, by: Point) {
+  var at = Point { x: 0, y: 0 }
+  while at.x == 0 or @rooms.any(room => room.place.left < at.x < room.place.right) {
+    at.x = 1 + rng.below(@width - 1)
+  }
+
+  while at.y == 0 or @rooms.any(room => room.place.top < at.y < room.place.bottom) {
+    at.y = 1 + rng.below(@height - 1)
+  }
+
+  @width += by.x
+  @height += by.y
+  for edit room in @rooms {
+    x = if room.place.left >= at.x { by.x } else { 0 }
+    y = if room.place.top >= at.y { by.y } else { 0 }
+    room.place = room.place.shifted(Point { x, y })
+  }
+}
+
+fn Dungeon.move_a_room(edit self, edit rng: Rng) {
+  which = rng.below(@rooms.size)
+  place = @rooms[which].place
+  @rooms[which].place = @free_place(edit rng, place.width(), place.height(), place)
+}
+
+test "one enlarges the map and moves rooms, and the other puts treasure in every room" {
+  set_time_limit(120s)
+  var rng = random.new(each(0..300))
+  style = styles[rng.below(styles.size)]
+  base = new_dungeon(edit rng, style)
+  var ours = copy base, theirs = copy base
+  ours.enlarge(edit rng, Point { x: rng.below(8), y: rng.below(3) })
+  for _ in 0..1 + rng.below(3) { ours.move_a_room(edit rng) }
+  var expected = copy ours
+  for index, edit room in theirs.rooms {
+    room.add(edit rng, '$')
+    expected.rooms[index].items = room.items
+  }
+
+  merged =
+    merge.merge(level_of(base.picture()), level_of(ours.picture()), level_of(theirs.picture()))
+  expect merged.conflicts == []
+  expect merged.level.map == level_of(expected.picture()).map
+}
