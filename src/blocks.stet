@@ -10,6 +10,13 @@ pub data Block { source: Rect, offset: Point }
 
 pub fn Block.target(self) -> Rect { @source.shifted(@offset) }
 
+pub fn Block.line_at(self, edge: Edge) -> Block { Block { ..self, source: @source.line_at(edge) } }
+
+// Whether they overlap at the same end, so that they can't both have happened.
+pub fn Block.collides_with(self, other: Block) -> Bool {
+  @source.overlaps(other.source) or @target().overlaps(other.target())
+}
+
 // One of two aligned maps. `columns` and `rows` say where its lines are in the other.
 pub data Version {
   map: Grid<Meaning>,
@@ -32,6 +39,11 @@ fn Version.new(map: Grid<Meaning>, other: Grid<Meaning>, columns: [Int?], rows: 
   })
 
   Version { map, is_changed, columns, rows }
+}
+
+// Where a position is in the other map.
+pub fn Version.counterpart(self, at: Point) -> Point? {
+  Point { x: try @columns[at.x], y: try @rows[at.y] }
 }
 
 // `backdrop` is the tile that most often borders on a change.
@@ -209,8 +221,6 @@ fn Differences.grow_at(self, block: Block, edge: Edge) -> Block {
 fn Differences.is_bare(self, line: Block) -> Bool {
   @before.map.is_uniform(line.source) and @evidence(line).gain() <= 0
 }
-
-fn Block.line_at(self, edge: Edge) -> Block { Block { ..self, source: @source.line_at(edge) } }
 
 // Drops outer lines that aren't part of what moved. Returns none if that leaves a mere line, which
 // is no room.

@@ -81,6 +81,10 @@ pub fn Rect.shifted(self, offset: Point) -> Rect {
   }
 }
 
+pub fn Rect.contains(self, point: Point) -> Bool {
+  @left <= point.x < @right and @top <= point.y < @bottom
+}
+
 pub fn Rect.encloses(self, other: Rect) -> Bool {
   @left <= other.left and @top <= other.top and other.right <= @right and other.bottom <= @bottom
 }

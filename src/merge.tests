@@ -129,6 +129,18 @@ test "each person's edit travels with the other's room" {
     """)
 }
 
+test "edits travel with two rooms of the same shape that trade places" {
+  check("""
+    #######.####### | #######.####### | #######.###+### | ###+###.####### | ...............
+    #.....#.#.....# | #.....#.#.....# | #....$#.#.....# | #.....#.#....$# | ...............
+    #.ab..#.#.~~..# | #.~~..#.#.ab..# | #.ab..#.#.~~..# | #.~~..#.#.ab..# | ...............
+    #.cd..#.#.~~..# | #.~~..#.#.cd..# | #.cd..#.#.~~..# | #.~~..#.#.cd..# | ...............
+    #.....#.#.....# | #.....#.#.....# | #.....#.#.....# | #.....#.#.....# | ...............
+    #######.####### | #######.####### | #######.####### | #######.####### | ...............
+    ............... | ............... | ...o........... | ...o........... | ...............
+    """)
+}
+
 test "two changes to one tile of a moved room are a conflict where the room now is" {
   check("""
     #####...... | ......##### | #####...... | ......##### | ...........

@@ -2,6 +2,7 @@
 
 import ./blocks { Block, Differences, Version }
 import ./grid { Edge, Grid, Point, Rect }
+import ./swaps
 import ./tiles { Meaning }
 
 // No two recognized blocks overlap at the same end. The `unclear` ones seem to have gone somewhere,
@@ -19,7 +20,10 @@ pub fn find(take differences: Differences) -> Moves {
     if chooser.recognized.size == count { break }
   }
 
-  Moves { recognized: chooser.recognized, unclear: chooser.leftovers(candidates) }
+  Moves {
+    recognized: swaps.widen(chooser.differences, chooser.recognized),
+    unclear: chooser.leftovers(candidates),
+  }
 }
 
 // A room lands on bare ground, and leaves bare ground behind. That tells it from the space beside
@@ -37,8 +41,9 @@ fn rank(differences: Differences, block: Block) -> Int {
 fn footprint(version: Version, end: Rect, other_end: Rect) -> List<Point> {
   var points = List<Point>()
   end.each_point(at => {
-    (some(x), some(y)) = (version.columns[at.x], version.rows[at.y]) else return
-    if not other_end.encloses(Rect.square(Point { x, y }, 1)) { points.push(Point { x, y }) }
+    if version.counterpart(at) is some(point) and not other_end.contains(point) {
+      points.push(point)
+    }
   })
 
   points
@@ -75,9 +80,7 @@ fn Chooser.leftovers(self, candidates: [Block]) -> List<Block> {
 }
 
 fn Chooser.is_unclaimed(self, block: Block) -> Bool {
-  not @recognized.any(other => {
-    other.source.overlaps(block.source) or other.target().overlaps(block.target())
-  })
+  not @recognized.any(other => other.collides_with(block))
 }
 
 // Two rooms may share a wall, which goes with the one that was recognized first.
@@ -135,10 +138,13 @@ fn Chooser.recognize(edit self, block: Block) {
   @recognized.push(block)
 }
 
-// Bare ground at the other end is accounted for too. Anything more may be another room that moved.
+// `other_end` is accounted for too if it's nearly all ground, of a kind that's also around the
+// block. Anything more may be another room that moved.
 fn account_for(edit version: Version, end: Rect, other_end: [Point]) {
   version.is_changed.fill(end, false)
-  if clutter(version.map, other_end) * 10 <= other_end.size {
+  usual = tiles.commonest(other_end.map(at => version.map.at(at)))
+  is_ground = version.map.around(end).any(at => version.map.at(at) == usual)
+  if is_ground and clutter(version.map, other_end) * 10 <= other_end.size {
     for at in other_end { version.is_changed.set(at, false) }
   }
 }

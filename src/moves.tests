@@ -78,6 +78,29 @@ test "rooms of different shapes can trade places" {
     == "4x4 at 1,0 by 9,0, 4x4 at 10,0 by -9,0"
 }
 
+test "rooms of the same shape trade places whole, even if their doors differ" {
+  expect moves_in("""
+    ##+####.####### | #######.##+####
+    #.ab..#.#.ef..# | #.ef..#.#.ab..#
+    #.cd..#.#.gh..# | #.gh..#.#.cd..#
+    #.....#.#.....# | #.....#.#.....#
+    #######.####### | #######.#######
+    """)
+    == "7x5 at 0,0 by 8,0, 7x5 at 8,0 by -8,0"
+}
+
+test "furniture that's taken to an empty room leaves its own room behind" {
+  expect moves_in("""
+    ######.###### | ######.######
+    #....#.#....# | #....#.#....#
+    #.ab.#.#....# | #....#.#.ab.#
+    #.cd.#.#....# | #....#.#.cd.#
+    #....#.#....# | #....#.#....#
+    ######.###### | ######.######
+    """)
+    == "2x2 at 2,2 by 7,0"
+}
+
 test "rooms that shared a wall can go separate ways" {
   expect moves_in("""
     ......########........ | ......................
