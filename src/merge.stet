@@ -9,7 +9,7 @@ import ./legend { Legends, Reassignment }
 import ./level { Level }
 import ./routes
 import ./rules { Outcome, Reason }
-import ./tiles { Glossary, Tile }
+import ./tiles { Glossary, Meaning, Tile }
 import ./travel
 
 // `ours` and `theirs` are the meanings that each person has there, if any.
@@ -21,45 +21,31 @@ pub data Merged {
   reassignments: List<Reassignment> = [],
 }
 
-pub fn merge(base: Level, ours: Level, theirs: Level) -> Merged {
-  glossary = Glossary([base.legend, ours.legend, theirs.legend])
-  base_tiles = glossary.tiles(base)
-  our_tiles = glossary.tiles(ours)
-  their_tiles = glossary.tiles(theirs)
+// A level whose meanings are numbered.
+data Source { legend: List<Tile>, map: Grid<Tile> }
 
-  our_edit = explain_copy(base_tiles, our_tiles)
-  their_edit = explain_copy(base_tiles, their_tiles)
-  canvas = Canvas(our_edit.alignment, their_edit.alignment)
-  original = Grid.filled_by(canvas.width(), canvas.height(), at => {
-    canvas.in_base(at).map(point => base_tiles.at(point))
-  })
+fn Source.new(level: Level, glossary: Glossary) -> Source {
+  Source { legend: glossary.entries(level.legend), map: glossary.tiles(level) }
+}
 
-  our_work = Work {
-    actions: actions.lay_out(canvas, :ours, original, our_tiles),
-    routes: routes.lay_out(canvas, :ours, our_edit.moves, their_edit.moves),
-  }
+pub fn merge(base_level: Level, our_level: Level, their_level: Level) -> Merged {
+  glossary = Glossary([base_level.legend, our_level.legend, their_level.legend])
+  base = Source(base_level, glossary)
+  ours = Source(our_level, glossary)
+  theirs = Source(their_level, glossary)
 
-  their_work = Work {
-    actions: actions.lay_out(canvas, :theirs, original, their_tiles),
-    routes: routes.lay_out(canvas, :theirs, their_edit.moves, our_edit.moves),
-  }
+  // A redefined symbol changes all of its tiles, but they still show where things are. Both copies
+  // are read in the same way, so that equal copies are explained alike.
+  earlier = tiles.redefinitions(base.legend, [ours.legend, theirs.legend])
+  our_edit = Edit(base.map, ours.map, earlier)
+  their_edit = Edit(base.map, theirs.map, earlier)
+  outcomes = merge_maps(base.map, our_edit, their_edit)
 
-  decided = Grid.filled_by(canvas.width(), canvas.height(), at => {
-    our_part = our_work.part_at(at, their_work, original)
-    travel.decide(original.at(at), our_part, their_work.part_at(at, our_work, original))
-  })
-
-  outcomes = cut_out(canvas, decided)
-  legends = Legends {
-    base: glossary.entries(base.legend),
-    ours: glossary.entries(ours.legend),
-    theirs: glossary.entries(theirs.legend),
-  }
-
-  // Something has to be drawn even at a conflict where neither person has a tile.
-  placeholder = our_tiles.at(Point { x: 0, y: 0 })
-  drawing =
-    legend.draw(outcomes.map(outcome => outcome.shown() else placeholder), legends, glossary)
+  // Something has to be drawn even at a conflict where nobody has a tile.
+  placeholder = ours.map.at(Point { x: 0, y: 0 })
+  shown = outcomes.map(outcome => outcome.shown() else placeholder)
+  legends = Legends { base: base.legend, ours: ours.legend, theirs: theirs.legend }
+  drawing = legend.draw(shown, legends, glossary)
   Merged {
     level: drawing.level,
     conflicts: list_conflicts(outcomes, glossary),
@@ -67,8 +53,35 @@ pub fn merge(base: Level, ours: Level, theirs: Level) -> Merged {
   }
 }
 
-fn explain_copy(base: Grid<Tile>, edited: Grid<Tile>) -> Explanation {
-  explain.explain(base.map(tile => tile.meaning), edited.map(tile => tile.meaning))
+data Edit { map: Grid<Tile>, explanation: Explanation }
+
+fn Edit.new(base: Grid<Tile>, map: Grid<Tile>, earlier: Map<Meaning, Meaning>) -> Edit {
+  after = map.map(tile => earlier.get(tile.meaning) else tile.meaning)
+  Edit { map, explanation: explain.explain(base.map(tile => tile.meaning), after) }
+}
+
+fn merge_maps(base: Grid<Tile>, ours: Edit, theirs: Edit) -> Grid<Outcome> {
+  canvas = Canvas(ours.explanation.alignment, theirs.explanation.alignment)
+  original = Grid.filled_by(canvas.width(), canvas.height(), at => {
+    canvas.in_base(at).map(point => base.at(point))
+  })
+
+  our_work = Work {
+    actions: actions.lay_out(canvas, :ours, original, ours.map),
+    routes: routes.lay_out(canvas, :ours, ours.explanation.moves, theirs.explanation.moves),
+  }
+
+  their_work = Work {
+    actions: actions.lay_out(canvas, :theirs, original, theirs.map),
+    routes: routes.lay_out(canvas, :theirs, theirs.explanation.moves, ours.explanation.moves),
+  }
+
+  outcomes = Grid.filled_by(canvas.width(), canvas.height(), at => {
+    our_part = our_work.part_at(at, their_work, original)
+    travel.decide(original.at(at), our_part, their_work.part_at(at, our_work, original))
+  })
+
+  cut_out(canvas, outcomes)
 }
 
 // Leaves out the deleted lines, apart from those that have a conflict to show, and fills in

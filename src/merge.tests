@@ -233,6 +233,39 @@ test "a column that's inserted or deleted through one end of a move is a conflic
     """)
 }
 
+test "a room is still recognized if the meaning of its walls was redefined" {
+  [base, ours, theirs, expected] = helpers.panels("""
+    ####...... | ......#### | ####...... | ......####
+    #..#...... | ......#..# | #$.#...... | ......#$.#
+    ####...... | ......#### | ####...... | ......####
+    ~~......^^ | ~~......^^ | ~~......^^ | ~~......^^
+    """)
+      .map(level_of)
+    else panic("there are four pictures")
+
+  var redefined = copy ours
+  redefined.legend['#'] = "stone wall"
+  merged = merge(base, redefined, theirs)
+  expect merged.conflicts == []
+  expect merged.level.map == expected.map
+  expect merged.level.legend['#'] == "stone wall"
+}
+
+test "equal copies agree, even if only one of them reused a symbol" {
+  base = level.parse("[legend]\n$ = gold\n[map]\n$")
+  ours = level.parse("[legend]\n. = floor\n# = wall\n[map]\n.#")
+  theirs = level.parse("[legend]\n. = floor\n$ = wall\n[map]\n.$")
+  expect merge(base, ours, theirs).conflicts == []
+}
+
+test "tiles that look alike but mean different things are a conflict" {
+  base = level.parse("[legend]\n. = floor\n[map]\n..")
+  ours = level.parse("[legend]\n. = floor\n$ = gold\n[map]\n.$")
+  theirs = level.parse("[legend]\n. = floor\n$ = shop\n[map]\n.$")
+  expect merge(base, ours, theirs).conflicts
+    == [Conflict { at: Point { x: 1, y: 0 }, reason: :clash, ours: "gold", theirs: "shop" }]
+}
+
 type Extent = Int where 1 <= it <= 7
 type Ink = Int where 0 <= it < 3
 

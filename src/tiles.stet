@@ -34,6 +34,27 @@ pub fn Glossary.tiles(self, level: Level) -> Grid<Tile> {
   level.map.map(symbol => by_symbol[symbol])
 }
 
+// Finds the meanings that replaced others outright, as when `# = wall` becomes `# = stone wall`.
+// Returns the old meaning for each new one.
+pub fn redefinitions(before: [Tile], copies: [List<Tile>]) -> Map<Meaning, Meaning> {
+  earlier = Map.of(before, entry => (entry.symbol, entry.meaning))
+  meanings_before = Set.of(earlier.values())
+  var found = Map<Meaning, Meaning>()
+  for after in copies {
+    meanings_after = Set.of(after.map(entry => entry.meaning))
+    for entry in after {
+      replaced = earlier.get(entry.symbol) else continue
+      if meanings_before.has(entry.meaning) or meanings_after.has(replaced) { continue }
+
+      // If it replaced several, the choice mustn't depend on the order of the copies.
+      edit chosen = found.get_or_insert(entry.meaning, replaced)
+      chosen = min(chosen, replaced)
+    }
+  }
+
+  found
+}
+
 // Returns the meaning that occurs most often, or the first of those that do.
 pub fn commonest(meanings: [Meaning]) -> Meaning? {
   var counts = Map<Meaning, Int>()
