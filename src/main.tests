@@ -38,12 +38,21 @@ const gold_or_trap = """
 
   """
 
+const example_base: [u8] = embed "../examples/base.txt"
+const example_wider: [u8] = embed "../examples/wider.txt"
+const example_treasure: [u8] = embed "../examples/treasure.txt"
+const example_merged: [u8] = embed "../examples/merged.txt"
+
 fn with_levels(scene: fn()) {
   files: [(Str, [u8])] = [
     ("plain", plain),
     ("gold", with_gold),
     ("shop", with_shop),
     ("trap", with_trap),
+    ("short", "[legend]\n# = wall\n. = floor\n[map]\n#..#\n####\n"),
+    ("base.txt", example_base),
+    ("wider.txt", example_wider),
+    ("treasure.txt", example_treasure),
     ("broken", "[legend]\n# = wall\n[map]\n#?\n"),
     ("binary", [0xff]),
     ("earlier", "an earlier result\n"),
@@ -69,6 +78,35 @@ test "a conflict is marked and described, and exits with 1" with scenarios {
   with_levels(() => {
     expect run_command("plain gold trap")
       == CommandResult { exit_code: 1, stdout: gold_or_trap, stderr: "1 conflict\n" }
+  })
+}
+
+test "one widens the map and moves a room, and the other adds treasure and reuses a symbol"
+    with scenarios {
+  with_levels(() => {
+    run = run_command("base.txt wider.txt treasure.txt")
+    expect run.exit_code == 0
+    expect run.stdout.bytes == example_merged
+    expect run.stderr.lines() == [
+      "ours: inserted columns 14-20",
+      "ours: moved a 5x4 block from row 3, column 3 to row 4, column 15",
+      "legend: water is now '!', since '~' is taken",
+      "no conflicts",
+    ]
+  })
+}
+
+test "the summary says whose lines were inserted and deleted" with scenarios {
+  with_levels(() => {
+    expect run_command("plain gold short").stderr
+      == "theirs: inserted row 2\ntheirs: deleted column 4\nno conflicts\n"
+  })
+}
+
+test "if only one person changed anything, their level is written as it is" with scenarios {
+  with_levels(() => {
+    expect run_command(each("plain gold plain", "plain plain gold"))
+      == CommandResult { stdout: with_gold + "\n[conflicts]\n.....\n", stderr: "no conflicts\n" }
   })
 }
 

@@ -15,10 +15,14 @@ import ./travel
 // `ours` and `theirs` are the meanings that each person has there, if any.
 pub data Conflict { at: Point, reason: Reason, ours: Text?, theirs: Text? }
 
+// `ours` and `theirs` say what was recognized in each copy. They're none if there was no need to
+// look.
 pub data Merged {
   level: Level,
   conflicts: List<Conflict> = [],
   reassignments: List<Reassignment> = [],
+  ours: Explanation? = none,
+  theirs: Explanation? = none,
 }
 
 // A level whose meanings are numbered.
@@ -29,6 +33,17 @@ fn Source.new(level: Level, glossary: Glossary) -> Source {
 }
 
 pub fn merge(base_level: Level, our_level: Level, their_level: Level) -> Merged {
+  // If only one person changed anything, the result is exactly that person's level.
+  claim if their_level == base_level {
+    succeeds and result.level == our_level and result.conflicts.is_empty()
+  }
+
+  claim if our_level == base_level {
+    succeeds and result.level == their_level and result.conflicts.is_empty()
+  }
+
+  if their_level == base_level { return Merged { level: our_level } }
+  if our_level == base_level { return Merged { level: their_level } }
   glossary = Glossary([base_level.legend, our_level.legend, their_level.legend])
   base = Source(base_level, glossary)
   ours = Source(our_level, glossary)
@@ -50,6 +65,8 @@ pub fn merge(base_level: Level, our_level: Level, their_level: Level) -> Merged 
     level: drawing.level,
     conflicts: list_conflicts(outcomes, glossary),
     reassignments: drawing.reassignments,
+    ours: our_edit.explanation,
+    theirs: their_edit.explanation,
   }
 }
 

@@ -1,8 +1,10 @@
 // Puts a merge into words and pictures. People count rows and columns from 1.
 
+import ./explain { Explanation }
 import ./grid { Grid, Point }
 import ./level
 import ./merge { Merged }
+import ./pairing { Pairing }
 
 // The merged level, a grid that marks its conflicts, and a line about each of them.
 pub fn merged_file(merged: Merged) -> Text {
@@ -26,6 +28,11 @@ pub fn conflict_grid(merged: Merged) -> Grid<Char> {
 // Says what the merge recognized and decided, so that a person can check it.
 pub fn summary(merged: Merged) -> List<Text> {
   var lines = List<Text>()
+  for (who, found) in [("ours", merged.ours), ("theirs", merged.theirs)] {
+    explanation = found else continue
+    for change in changes(explanation) { lines.push("{who}: {change}") }
+  }
+
   for change in merged.reassignments {
     lines.push("legend: {change.meaning} is now '{change.given}', since '{change.wanted}' is taken")
   }
@@ -33,6 +40,35 @@ pub fn summary(merged: Merged) -> List<Text> {
   count = merged.conflicts.size
   lines.push(if count == 0 { "no conflicts" } else { count.with_noun("conflict", "conflicts") })
   lines
+}
+
+// Deleted lines and a move's start are numbered as in the original, and the rest as in the copy.
+fn changes(explanation: Explanation) -> List<Text> {
+  Explanation { alignment, moves } = explanation
+  moved = moves.recognized.map(block => {
+    size = "{block.source.width()}x{block.source.height()}"
+    "moved a {size} block from {position(block.source.corner())} to {position(block.target().corner())}"
+  })
+
+  line_changes(alignment.rows, "row") + line_changes(alignment.columns, "column") + moved
+}
+
+fn line_changes(lines: Pairing, noun: Str) -> List<Text> {
+  unpaired_runs(lines.forward(), noun).map(run => "deleted {run}")
+    + unpaired_runs(lines.backward(), noun).map(run => "inserted {run}")
+}
+
+// As in "row 3" or "rows 5-8".
+fn unpaired_runs(places: [Int?], noun: Str) -> List<Text> {
+  var runs = List<Text>(), start = 0
+  for end in 0..=places.size {
+    if end < places.size and places[end] is none { continue }
+    if end - start == 1 { runs.push("{noun} {end}") }
+    if end - start > 1 { runs.push("{noun}s {start + 1}-{end}") }
+    start = end + 1
+  }
+
+  runs
 }
 
 fn position(point: Point) -> Text { "row {point.y + 1}, column {point.x + 1}" }

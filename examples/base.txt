@@ -1,0 +1,16 @@
+[legend]
+# = wall
+. = floor
++ = door
+~ = water
+
+[map]
+##############
+#............#
+#.#####......#
+#.#...#...~~.#
+#.#...+...~~.#
+#.#####......#
+#............#
+#..##.##.##..#
+##############

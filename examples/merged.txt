@@ -1,0 +1,29 @@
+[legend]
+# = wall
+. = floor
++ = door
+~ = lava
+$ = treasure
+! = water
+
+[map]
+#####################
+#~~.................#
+#...................#
+#.............#####.#
+#..!..........#$..#.#
+#.............#..$+.#
+#.............#####.#
+#..##.##.##.........#
+#####################
+
+[conflicts]
+.....................
+.....................
+.....................
+.....................
+.....................
+.....................
+.....................
+.....................
+.....................

@@ -1,0 +1,17 @@
+[legend]
+# = wall
+. = floor
++ = door
+~ = lava
+$ = treasure
+
+[map]
+##############
+#~~..........#
+#.#####......#
+#.#$..#......#
+#.#..$+......#
+#.#####......#
+#............#
+#..##.##.##..#
+##############
