@@ -19,23 +19,14 @@ data Dungeon { style: Style, width: Size, height: Size, rooms: List<Room> }
 
 fn Dungeon.picture(self) -> Picture {
   var map = Grid.filled_by(@width, @height, _ => u32('#'))
-  map.fill(widened(map.bounds(), -1), @style.ground)
+  map.fill(map.bounds().widened(-1), @style.ground)
   for room in @rooms {
     map.fill(room.place, @style.wall)
-    map.fill(widened(room.place, -1), @style.floor)
+    map.fill(room.place.widened(-1), @style.floor)
     for at, item in room.items { map.set(room.place.corner().plus(at), item) }
   }
 
   map
-}
-
-fn widened(rect: Rect, by: Int) -> Rect {
-  Rect {
-    left: rect.left - by,
-    top: rect.top - by,
-    right: rect.right + by,
-    bottom: rect.bottom + by,
-  }
 }
 
 // Returns a place that touches no wall, and no room but the one that's `leaving`.
@@ -44,7 +35,7 @@ fn Dungeon.free_place(self, edit rng: Rng, width: Int, height: Int, leaving: Rec
     left = 2 + rng.below(@width - width - 3)
     top = 2 + rng.below(@height - height - 3)
     place = Rect { left, top, right: left + width, bottom: top + height }
-    if @rooms.all(room => room.place == leaving or not widened(room.place, 1).overlaps(place)) {
+    if @rooms.all(room => room.place == leaving or not room.place.widened(1).overlaps(place)) {
       return place
     }
   }

@@ -103,6 +103,11 @@ pub fn Rect.grown(self, edge: Edge, lines: Int) -> Rect {
   }
 }
 
+// Moves all four edges outward, or inward if `lines` is negative.
+pub fn Rect.widened(self, lines: Int) -> Rect {
+  Rect { left: @left - lines, top: @top - lines, right: @right + lines, bottom: @bottom + lines }
+}
+
 // The outermost row or column at one edge.
 pub fn Rect.line_at(self, edge: Edge) -> Rect {
   match edge {

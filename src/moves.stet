@@ -100,6 +100,29 @@ fn Chooser.is_convincing(self, block: Block) -> Bool {
   loose_ends = count_loose_ends(@differences.before, block.source, ground)
     + count_loose_ends(@differences.after, block.target(), ground)
   @differences.evidence(block).gain() - loose_end_penalty * loose_ends >= least_margin
+    and not @is_amid_upheaval(block)
+}
+
+const neighborhood = 3
+
+// Where a whole area was redrawn, some of its pieces are bound to match by chance.
+fn Chooser.is_amid_upheaval(self, block: Block) -> Bool {
+  Differences { before, after, .. } = @differences
+  nearby = changes_near(before, block.source, block.target())
+    + changes_near(after, block.target(), block.source)
+  nearby.count(is_changed => is_changed) * 3 > nearby.size
+}
+
+// Whether each tile near one end has changed, leaving out those under the other end.
+fn changes_near(version: Version, end: Rect, other_end: Rect) -> List<Bool> {
+  var found = List<Bool>()
+  end.widened(neighborhood).each_point(at => {
+    if end.contains(at) or not version.map.contains(at) { return }
+    if version.counterpart(at) is some(point) and other_end.contains(point) { return }
+    found.push(version.is_changed.at(at))
+  })
+
+  found
 }
 
 fn count_loose_ends(version: Version, end: Rect, ground: Meaning?) -> Int {
@@ -108,7 +131,7 @@ fn count_loose_ends(version: Version, end: Rect, ground: Meaning?) -> Int {
 
 // Whether the block could just as well have gone where the rival went, or come from where it came.
 fn Chooser.fits_as_well(self, block: Block, rival: Block) -> Bool {
-  if rival.offset == block.offset { return false }
+  if rival.offset == block.offset or rival.source.area() * 2 < block.source.area() { return false }
   same_source = Block { source: block.source, offset: rival.offset }
   same_target = Block {
     source: block.source.shifted(block.offset.minus(rival.offset)),

@@ -1,3 +1,4 @@
+import random
 import ./helpers { describe, differences_in }
 
 fn moves_in(scene: Str) -> Text {
@@ -122,4 +123,32 @@ test "a room isn't taken for a new one of another size" {
     ................ | ........#######.
     """)
     == "20 unclear"
+}
+
+test "a room is recognized though its corridor was dug anew" {
+  expect moves_in("""
+    _________________________ | _________________________
+    _#######_________________ | ___________________###___
+    _#.....##########________ | ___________________#.#___
+    _#..o............________ | ___________________#.#___
+    _#.....##########________ | ________________####.##__
+    _#######_________________ | ________________#.....#__
+    _________________________ | ________________#..o..#__
+    _________________________ | ________________#.....#__
+    _________________________ | ________________#######__
+    """)
+    .starts_with("7x5 at 1,1 by 15,3")
+}
+
+test "chance likenesses in a map that was redrawn aren't moves" {
+  var rng = random.new(each(0..3))
+  [before, after] = List.filled_by(2, _ => {
+    List.filled_by(
+      24,
+      _ => List.filled_by(24, _ => if rng.below(2) == 0 { "#" } else { "." }).join(""),
+    )
+  }) else panic("there are two maps")
+
+  scene = List.filled_by(24, y => "{before[y]} | {after[y]}").join("\n")
+  expect find(differences_in(scene)).recognized == []
 }
