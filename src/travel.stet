@@ -19,6 +19,11 @@ pub data Arrival { original: Tile?, fate: Fate }
 pub type Fate = left_in_place(Action) | moved_here_too | moved_elsewhere | covered
 
 pub fn decide(base: Tile?, ours: Part, theirs: Part) -> Outcome {
+  claim edit_travels(ours, theirs, result) and edit_travels(theirs, ours, result)
+  claim clash_is_shown(ours, theirs, result) and clash_is_shown(theirs, ours, result)
+  claim nothing_is_lost(ours, theirs, result) and nothing_is_lost(theirs, ours, result)
+  claim lone_change_is_taken(ours, theirs, result) and lone_change_is_taken(theirs, ours, result)
+
   our_action = carry(base, ours, theirs) catch obstacle {
     return Outcome.between(obstacle.reason, ours.action.tile(), obstacle.other_tile)
   }
@@ -78,4 +83,73 @@ fn doubt(mine: Part, other: Action) -> Reason? {
   }
 
   none
+}
+
+// Each rule below is stated for one person, and claimed for both.
+
+spec fn settles_on(outcome: Outcome, wanted: Tile) -> Bool {
+  outcome is :settled(tile) and tile.meaning == wanted.meaning
+}
+
+spec fn is_beyond_doubt(part: Part) -> Bool { not part.is_unclear and not part.is_split }
+
+// The other person's version of the tile that the mover brought here.
+spec fn version_brought(mover: Part, other: Part) -> Tile? {
+  match mover.arrival?.fate {
+    some(:left_in_place(:changed(tile) | :kept(tile))) => tile
+    some(:moved_here_too) => other.action.tile()
+    else => none
+  }
+}
+
+// If a room's tile arrives as it was, and nothing is in its way, it has the other person's edit.
+spec fn edit_travels(mover: Part, other: Part, outcome: Outcome) -> Bool {
+  (some(original), some(moved)) = (mover.arrival?.original, mover.action.tile()) else return true
+  edited = version_brought(mover, other) else return true
+  is_way_clear = other.arrival is none and other.action is :kept(_) | :extended(_) | :unaware
+  if moved.meaning == original.meaning
+      and is_way_clear
+      and is_beyond_doubt(mover)
+      and is_beyond_doubt(other) {
+    settles_on(outcome, edited)
+  } else {
+    true
+  }
+}
+
+// Two different changes to one tile are a conflict, whether it stayed or was moved.
+spec fn clash_is_shown(mine: Part, other: Part, outcome: Outcome) -> Bool {
+  if outcome is :conflict(_) { return true }
+  if mine.arrival is some(arrival) {
+    (some(original), some(a), some(b)) =
+      (arrival.original, mine.action.tile(), version_brought(mine, other)) else return true
+    return a.meaning == original.meaning or b.meaning == original.meaning or a.meaning == b.meaning
+  }
+
+  if other.arrival is not none or mine.has_left or other.has_left { return true }
+  match (mine.action, other.action) {
+    (:changed(a), :changed(b)) => a.meaning == b.meaning
+    (:changed(_), :deleted) => false
+    else => true
+  }
+}
+
+// Without a conflict, the result has my change here, unless that left with the other's room. And
+// where my room arrives, it has whatever either of us changed in the room's tile.
+spec fn nothing_is_lost(mine: Part, other: Part, outcome: Outcome) -> Bool {
+  if outcome is :conflict(_) { return true }
+  arrival = mine.arrival
+    else return mine.action is not :changed(tile) or other.has_left or settles_on(outcome, tile)
+
+  (some(original), some(moved)) = (arrival.original, mine.action.tile()) else return true
+  edited = version_brought(mine, other) else original
+  [moved, edited].all(tile => tile.meaning == original.meaning or settles_on(outcome, tile))
+}
+
+// Away from moved rooms, a tile that only one person touched is no conflict.
+spec fn lone_change_is_taken(mine: Part, other: Part, outcome: Outcome) -> Bool {
+  :changed(tile) | :extended(tile) = mine.action else return true
+  is_still =
+    [mine, other].all(part => part.arrival is none and not part.has_left and is_beyond_doubt(part))
+  not is_still or other.action is not :kept(_) | :unaware or settles_on(outcome, tile)
 }
