@@ -1,16 +1,52 @@
 // Works out what a person did at each position of the canvas.
 
 import ./canvas { Canvas, Side }
-import ./grid { Grid, Point }
+import ./grid { Grid, Point, Rect }
+import ./moves { Moves }
 import ./routes { Route }
 import ./rules { Action }
 import ./tiles { Tile }
 import ./travel { Arrival, Fate, Part }
 
 // One person's work. Both grids are the size of the canvas.
-pub data Work { actions: Grid<Action>, routes: Grid<Route> }
+pub type Work { actions: Grid<Action>, routes: Grid<Route> }
 
-// `original` is the base map, laid on the canvas.
+// `original` is the base map, laid on the canvas. `others` are the other person's moves.
+pub fn Work.new(
+  canvas: Canvas,
+  side: Side,
+  original: Grid<Tile?>,
+  edited: Grid<Tile>,
+  moves: Moves,
+  others: Moves,
+) -> Work {
+  var work = Work {
+    actions: lay_out(canvas, side, original, edited),
+    routes: routes.lay_out(canvas, side, moves, others),
+  }
+
+  for block in moves.recognized {
+    work.mark_filler(canvas.cover(block.source, line => line.base))
+  }
+
+  work
+}
+
+// What a moved room mostly left behind is no change worth keeping, though anything else there is.
+fn Work.mark_filler(edit self, site: Rect) {
+  var vacated = List<(Point, Tile)>()
+  site.each_point(at => {
+    route = @routes.at(at)
+    if route.went_to is none or route.came_from is not none { return }
+    if @actions.at(at).tile() is some(tile) { vacated.push((at, tile)) }
+  })
+
+  filler = tiles.commonest(vacated.map(((_, tile)) => tile.meaning))
+  for (at, tile) in vacated {
+    if tile.meaning == filler and @actions.at(at) is :changed(_) { @actions.set(at, :filled(tile)) }
+  }
+}
+
 pub fn Work.part_at(self, at: Point, other: Work, original: Grid<Tile?>) -> Part {
   route = @routes.at(at)
   Part {
@@ -33,12 +69,7 @@ fn Work.fate(self, from: Point, to: Point) -> Fate {
   if route.came_from is not none { :covered } else { :left_in_place(@actions.at(from)) }
 }
 
-pub fn lay_out(
-  canvas: Canvas,
-  side: Side,
-  original: Grid<Tile?>,
-  edited: Grid<Tile>,
-) -> Grid<Action> {
+fn lay_out(canvas: Canvas, side: Side, original: Grid<Tile?>, edited: Grid<Tile>) -> Grid<Action> {
   Grid.filled_by(canvas.width(), canvas.height(), at => {
     point = canvas.in_copy(side, at) else {
       return if canvas.is_deleted_by(side, at) { Action.deleted } else { :unaware }
@@ -53,6 +84,6 @@ pub fn lay_out(
       canvas.in_copy(side, near) is some(beside) and edited.at(beside).meaning == tile.meaning
     })
 
-    if is_continuation { :extended(tile) } else { :changed(tile) }
+    if is_continuation { :filled(tile) } else { :changed(tile) }
   })
 }

@@ -2,7 +2,7 @@
 // filled in from the tiles around it.
 
 import ./canvas { Canvas }
-import ./grid { Grid, Point }
+import ./grid { Grid, Point, Rect }
 import ./rules { Outcome }
 import ./tiles { Tile }
 
@@ -10,8 +10,8 @@ import ./tiles { Tile }
 pub fn fill(canvas: Canvas, outcomes: Grid<Outcome>, at: Point) -> Outcome {
   columns = canvas.columns.neighbors_of(at.x)
   rows = canvas.rows.neighbors_of(at.y)
-  beside = columns.map(x => outcomes.at(Point { ..at, x }).settled_tile())
-  above_and_below = rows.map(y => outcomes.at(Point { ..at, y }).settled_tile())
+  beside = columns.map(x => terrain_at(outcomes, Point { ..at, x }))
+  above_and_below = rows.map(y => terrain_at(outcomes, Point { ..at, y }))
 
   // A line votes for itself if it's the same on both sides of the gap.
   var votes = List<Tile>()
@@ -31,6 +31,18 @@ pub fn fill(canvas: Canvas, outcomes: Grid<Outcome>, at: Point) -> Outcome {
 
   tile = winner(votes) else return Outcome.undecided(:crossing, votes.first())
   :settled(tile)
+}
+
+// A tile with none like it nearby is an item, such as a key, which a guess must never duplicate.
+fn terrain_at(outcomes: Grid<Outcome>, at: Point) -> Tile? {
+  tile = try outcomes.at(at).settled_tile()
+  is_repeated = Rect.square(at, 1).widened(2).any(near => {
+    near != at
+      and outcomes.contains(near)
+      and outcomes.at(near).settled_tile()?.meaning == tile.meaning
+  })
+
+  if is_repeated { tile } else { none }
 }
 
 fn winner(votes: [Tile]) -> Tile? {

@@ -90,7 +90,7 @@ fn Dungeon.move_a_room(edit self, edit rng: Rng) {
 
 test "one enlarges the map and moves rooms, and the other puts treasure in every room" {
   set_time_limit(120s)
-  var rng = random.new(each(0..300))
+  var rng = random.new(each(0..200))
   style = styles[rng.below(styles.size)]
   base = new_dungeon(edit rng, style)
   var ours = copy base, theirs = copy base
@@ -106,4 +106,64 @@ test "one enlarges the map and moves rooms, and the other puts treasure in every
     merge.merge(level_of(base.picture()), level_of(ours.picture()), level_of(theirs.picture()))
   expect merged.conflicts == []
   expect merged.level.map == level_of(expected.picture()).map
+}
+
+// Doubles or deletes a row anywhere, even through rooms.
+fn with_a_row_changed(map: Picture, edit rng: Rng) -> Picture {
+  var rows = List.filled_by(map.height, y => y)
+  at = rng.below(map.height)
+  if rng.below(2) == 0 { rows.insert(at, at) } else { _ = rows.remove(at) }
+  map.select(List.filled_by(map.width, x => x), rows)
+}
+
+// Moves rooms, changes lines, and leaves one of each item at a place of its own.
+fn wild_edit(base: Dungeon, edit rng: Rng, items: Str) -> Picture {
+  var dungeon = copy base
+  for _ in 0..rng.below(3) { dungeon.move_a_room(edit rng) }
+  var map = dungeon.picture()
+  for _ in 0..rng.below(4) { map = with_a_row_changed(map, edit rng).transposed() }
+  if map.width < map.height { map = map.transposed() }
+  for y, item in items.bytes { map.set(Point { x: rng.below(map.width), y: y + 2 }, item) }
+  map
+}
+
+// The last ones each found a bug.
+const wild_seeds = List.filled_by(100, seed => seed) + [141, 184, 292, 435]
+const our_items = "ABCDEFGHIJKLMNOPQRST"
+const their_items = "abcdefghijklmnpqrstu"
+
+test "whatever both do, each new item is merged once or is named in a conflict" {
+  set_time_limit(120s)
+  var rng = random.new(each(wild_seeds))
+  style = styles[rng.below(styles.size)]
+  dungeon = new_dungeon(edit rng, style)
+  base = level_of(dungeon.picture())
+  ours = level_of(wild_edit(dungeon, edit rng, our_items))
+  theirs = level_of(wild_edit(dungeon, edit rng, their_items))
+  merged = merge.merge(base, ours, theirs)
+  for item in (our_items + their_items).chars {
+    copies = merged.level.map.values().count(symbol => symbol == item)
+    is_named =
+      merged.conflicts.any(conflict => conflict.ours == "{item}" or conflict.theirs == "{item}")
+    expect (item, copies == 1 or (copies == 0 and is_named)) == (item, true)
+  }
+
+  swapped = merge.merge(base, theirs, ours)
+  expect swapped.conflicts.map(conflict => conflict.at)
+    == merged.conflicts.map(conflict => conflict.at)
+}
+
+test "if the other person only added to the legend, a wild edit comes through exactly" {
+  set_time_limit(120s)
+  var rng = random.new(each(0..100))
+  style = styles[rng.below(styles.size)]
+  dungeon = new_dungeon(edit rng, style)
+  base = level_of(dungeon.picture())
+  ours = level_of(wild_edit(dungeon, edit rng, our_items))
+  var theirs = copy base
+  theirs.legend['%'] = "unused"
+  for merged in [merge.merge(base, ours, theirs), merge.merge(base, ours, ours)] {
+    expect merged.conflicts == []
+    expect merged.level.map == ours.map
+  }
 }

@@ -7,7 +7,6 @@ import ./explain { Explanation }
 import ./grid { Grid, Point }
 import ./legend { Legends, Reassignment }
 import ./level { Level }
-import ./routes
 import ./rules { Outcome, Reason }
 import ./tiles { Glossary, Meaning, Tile }
 import ./travel
@@ -57,7 +56,9 @@ pub fn merge(base_level: Level, our_level: Level, their_level: Level) -> Merged 
   outcomes = merge_maps(base.map, our_edit, their_edit)
 
   // Something has to be drawn even at a conflict where nobody has a tile.
-  placeholder = ours.map.at(Point { x: 0, y: 0 })
+  usual = tiles.commonest(ours.map.values().map(tile => tile.meaning))
+  placeholder =
+    ours.legend.first_where(tile => tile.meaning == usual) else panic("a map isn't empty")
   shown = outcomes.map(outcome => outcome.shown() else placeholder)
   legends = Legends { base: base.legend, ours: ours.legend, theirs: theirs.legend }
   drawing = legend.draw(shown, legends, glossary)
@@ -83,16 +84,10 @@ fn merge_maps(base: Grid<Tile>, ours: Edit, theirs: Edit) -> Grid<Outcome> {
     canvas.in_base(at).map(point => base.at(point))
   })
 
-  our_work = Work {
-    actions: actions.lay_out(canvas, :ours, original, ours.map),
-    routes: routes.lay_out(canvas, :ours, ours.explanation.moves, theirs.explanation.moves),
-  }
-
-  their_work = Work {
-    actions: actions.lay_out(canvas, :theirs, original, theirs.map),
-    routes: routes.lay_out(canvas, :theirs, theirs.explanation.moves, ours.explanation.moves),
-  }
-
+  our_moves = ours.explanation.moves
+  their_moves = theirs.explanation.moves
+  our_work = Work(canvas, :ours, original, ours.map, our_moves, their_moves)
+  their_work = Work(canvas, :theirs, original, theirs.map, their_moves, our_moves)
   outcomes = Grid.filled_by(canvas.width(), canvas.height(), at => {
     our_part = our_work.part_at(at, their_work, original)
     travel.decide(original.at(at), our_part, their_work.part_at(at, our_work, original))

@@ -91,6 +91,14 @@ test "a new wall that crosses a new river is a conflict" {
     """)
 }
 
+test "a crossing never gets a copy of the item next to it" {
+  check("""
+    abc | abc. | abc | abc. | ....
+    def | def. | def | def. | ....
+        |      | ..$ | ..$. | ...+
+    """)
+}
+
 test "a tile that's in conflict has no say in a crossing" {
   check("""
     .... | ...## | ...$ | ...## | ...X.
@@ -214,6 +222,16 @@ test "a row that's inserted or deleted through both ends of a move resizes the r
     #..#...... | ......#..# | ####...... | ......#### | ..........
     ####...... | ......#### | ~~......^^ | ~~......^^ | ..........
     ~~......^^ | ~~......^^ |            |            |
+    """)
+}
+
+test "what's put where a room was isn't lost with a row that the other deleted" {
+  check("""
+    ####...... | ......#### | ####...... | ......#### | ..........
+    #a.#...... | ......#a.# | #a.#...... | ......#a.# | ..........
+    #..#...... | .$....#..# | ####...... | .$....#..# | .D........
+    ####...... | ......#### | ~~......^^ | ......#### | ..........
+    ~~......^^ | ~~......^^ |            | ~~......^^ | ..........
     """)
 }
 

@@ -42,16 +42,16 @@ pub fn Outcome.shown(self) -> Tile? {
 
 // What one person did at a position.
 pub type Action =
-  | kept(Tile)      // left the meaning as it was
-  | changed(Tile)   // changed the tile, or put something of note on a new line
-  | extended(Tile)  // inserted a line, which here only continues what's next to it
-  | arrived(Tile)   // moved a room here
-  | deleted         // deleted the row or the column
-  | unaware         // never saw it, since it's on a line that the other inserted
+  | kept(Tile)     // left the meaning as it was
+  | changed(Tile)  // changed the tile, or put something of note on a new line
+  | filled(Tile)   // put mere filler on a new line, or where a moved room was
+  | arrived(Tile)  // moved a room here
+  | deleted        // deleted the row or the column
+  | unaware        // never saw it, since it's on a line that the other inserted
 
 pub fn Action.tile(self) -> Tile? {
   match self {
-    :kept(tile) | :changed(tile) | :extended(tile) | :arrived(tile) => tile
+    :kept(tile) | :changed(tile) | :filled(tile) | :arrived(tile) => tile
     :deleted | :unaware => none
   }
 }
@@ -60,7 +60,7 @@ pub fn Action.tile(self) -> Tile? {
 pub fn Action.new_tile(self) -> Tile? {
   match self {
     :changed(tile) | :arrived(tile) => tile
-    :kept(_) | :extended(_) | :deleted | :unaware => none
+    :kept(_) | :filled(_) | :deleted | :unaware => none
   }
 }
 
@@ -88,8 +88,8 @@ pub fn combine(base: Tile?, ours: Action, theirs: Action) -> Outcome {
   }
 
   match (ours, theirs) {
-    (:kept(_), _) | (:extended(_), :arrived(_)) => :settled(their_tile)
-    (_, :kept(_)) | (:arrived(_), :extended(_)) => :settled(our_tile)
+    (:kept(_), _) | (:filled(_), :arrived(_)) => :settled(their_tile)
+    (_, :kept(_)) | (:arrived(_), :filled(_)) => :settled(our_tile)
     (:arrived(_), _) | (_, :arrived(_)) => Outcome.between(:covered, our_tile, their_tile)
     else => Outcome.between(:clash, our_tile, their_tile)
   }

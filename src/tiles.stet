@@ -12,13 +12,10 @@ pub data Tile { meaning: Meaning, symbol: Char }
 pub type Glossary { numbers: Map<Text, Meaning> }
 
 pub fn Glossary.new(legends: [Legend]) -> Glossary {
+  // The numbers can sway a search, so they mustn't depend on which copy is ours.
+  names = Set.of(legends.flat_map(legend => legend.values())).keys().sorted()
   var numbers = Map<Text, Meaning>()
-  for legend in legends {
-    for _, name in legend {
-      if not numbers.has(name) { numbers[name] = Meaning(numbers.size) }
-    }
-  }
-
+  for number, name in names { numbers[name] = Meaning(number) }
   Glossary { numbers }
 }
 

@@ -10,7 +10,7 @@ pub data Part {
   has_left: Bool = false,    // they moved a room away from it
   is_unclear: Bool = false,  // they seem to have moved a room away, but nobody can tell where
   is_split: Bool = false,    // the other's new line cuts their moved room here
-}
+} where arrival is none or action is not :deleted
 
 // `original` is the base's tile at the position that the room's tile came from.
 pub data Arrival { original: Tile?, fate: Fate }
@@ -25,11 +25,13 @@ pub fn decide(base: Tile?, ours: Part, theirs: Part) -> Outcome {
   claim lone_change_is_taken(ours, theirs, result) and lone_change_is_taken(theirs, ours, result)
 
   our_action = carry(base, ours, theirs) catch obstacle {
-    return Outcome.between(obstacle.reason, ours.action.tile(), obstacle.other_tile)
+    their_tile = obstacle.other_tile else tile_at_stake(base, theirs, ours)
+    return Outcome.between(obstacle.reason, ours.action.tile(), their_tile)
   }
 
   their_action = carry(base, theirs, ours) catch obstacle {
-    return Outcome.between(obstacle.reason, obstacle.other_tile, theirs.action.tile())
+    our_tile = obstacle.other_tile else tile_at_stake(base, ours, theirs)
+    return Outcome.between(obstacle.reason, our_tile, theirs.action.tile())
   }
 
   outcome = rules.combine(base, our_action, their_action)
@@ -40,10 +42,17 @@ pub fn decide(base: Tile?, ours: Part, theirs: Part) -> Outcome {
 
 data Obstacle { reason: Reason, other_tile: Tile? = none }
 
+// A room that's in conflict may also have landed on a change, which the conflict has to name.
+fn tile_at_stake(base: Tile?, mine: Part, other: Part) -> Tile? {
+  carry(base, mine, other).new_tile() catch _ { mine.action.tile() }
+}
+
 // Returns one person's action as it is once both people's rooms have moved.
 fn carry(base: Tile?, mine: Part, other: Part) -> Action {
   arrival = mine.arrival else {
-    has_traveled = other.has_left and not mine.has_left
+    // If I moved the room too, what I have here is no part of it. And a deleted line is gone from
+    // here, even if some of it also left with a room.
+    has_traveled = other.has_left and not may_have_left(mine) and mine.action is not :deleted
     if not has_traveled { return mine.action }
     return if base is some(tile) { :kept(tile) } else { :unaware }
   }
@@ -72,6 +81,8 @@ fn carry(base: Tile?, mine: Part, other: Part) -> Action {
   :arrived(rules.reconcile(original, my_tile, other_tile)
     else fail Obstacle { reason: :clash, other_tile })
 }
+
+fn may_have_left(part: Part) -> Bool { part.has_left or part.is_unclear }
 
 // Why the other person's action can't be trusted to be in the right place, if it can't.
 fn doubt(mine: Part, other: Action) -> Reason? {
@@ -106,7 +117,7 @@ spec fn version_brought(mover: Part, other: Part) -> Tile? {
 spec fn edit_travels(mover: Part, other: Part, outcome: Outcome) -> Bool {
   (some(original), some(moved)) = (mover.arrival?.original, mover.action.tile()) else return true
   edited = version_brought(mover, other) else return true
-  is_way_clear = other.arrival is none and other.action is :kept(_) | :extended(_) | :unaware
+  is_way_clear = other.arrival is none and other.action is :kept(_) | :filled(_) | :unaware
   if moved.meaning == original.meaning
       and is_way_clear
       and is_beyond_doubt(mover)
@@ -134,21 +145,28 @@ spec fn clash_is_shown(mine: Part, other: Part, outcome: Outcome) -> Bool {
   }
 }
 
-// Without a conflict, the result has my change here, unless that left with the other's room. And
-// where my room arrives, it has whatever either of us changed in the room's tile.
+spec fn survives(tile: Tile, other: Part, outcome: Outcome) -> Bool {
+  settles_on(outcome, tile) and other.action is not :deleted
+}
+
+// Without a conflict, my change is here, on a line that stays, unless it left with the other's
+// room. Where my room arrives, the same goes for whatever either of us changed in the room's tile.
 spec fn nothing_is_lost(mine: Part, other: Part, outcome: Outcome) -> Bool {
   if outcome is :conflict(_) { return true }
-  arrival = mine.arrival
-    else return mine.action is not :changed(tile) or other.has_left or settles_on(outcome, tile)
+  arrival = mine.arrival else {
+    :changed(tile) = mine.action else return true
+    return (other.has_left and not mine.has_left and not mine.is_unclear)
+      or survives(tile, other, outcome)
+  }
 
   (some(original), some(moved)) = (arrival.original, mine.action.tile()) else return true
   edited = version_brought(mine, other) else original
-  [moved, edited].all(tile => tile.meaning == original.meaning or settles_on(outcome, tile))
+  [moved, edited].all(tile => tile.meaning == original.meaning or survives(tile, other, outcome))
 }
 
 // Away from moved rooms, a tile that only one person touched is no conflict.
 spec fn lone_change_is_taken(mine: Part, other: Part, outcome: Outcome) -> Bool {
-  :changed(tile) | :extended(tile) = mine.action else return true
+  :changed(tile) | :filled(tile) = mine.action else return true
   is_still =
     [mine, other].all(part => part.arrival is none and not part.has_left and is_beyond_doubt(part))
   not is_still or other.action is not :kept(_) | :unaware or settles_on(outcome, tile)
