@@ -29,7 +29,7 @@ pub fn fill(canvas: Canvas, outcomes: Grid<Outcome>, at: Point) -> Outcome {
     }
   }
 
-  tile = winner(votes) else return Outcome.undecided(:crossing, votes.first())
+  tile = winner(votes) else return :conflict(:crossing, votes.first())
   :settled(tile)
 }
 

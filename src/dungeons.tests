@@ -128,7 +128,7 @@ fn wild_edit(base: Dungeon, edit rng: Rng, items: Str) -> Picture {
 }
 
 // The last ones each found a bug.
-const wild_seeds = List.filled_by(100, seed => seed) + [141, 184, 292, 435]
+const wild_seeds = List.filled_by(100, seed => seed) + [141, 184, 292, 435, 832]
 const our_items = "ABCDEFGHIJKLMNOPQRST"
 const their_items = "abcdefghijklmnpqrstu"
 
@@ -143,8 +143,7 @@ test "whatever both do, each new item is merged once or is named in a conflict" 
   merged = merge.merge(base, ours, theirs)
   for item in (our_items + their_items).chars {
     copies = merged.level.map.values().count(symbol => symbol == item)
-    is_named =
-      merged.conflicts.any(conflict => conflict.ours == "{item}" or conflict.theirs == "{item}")
+    is_named = merged.conflicts.any(conflict => (conflict.ours + conflict.theirs).has("{item}"))
     expect (item, copies == 1 or (copies == 0 and is_named)) == (item, true)
   }
 

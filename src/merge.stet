@@ -11,8 +11,8 @@ import ./rules { Outcome, Reason }
 import ./tiles { Glossary, Meaning, Tile }
 import ./travel
 
-// `ours` and `theirs` are the meanings that each person has there, if any.
-pub data Conflict { at: Point, reason: Reason, ours: Text?, theirs: Text? }
+// `ours` and `theirs` are the meanings that each person has there.
+pub data Conflict { at: Point, reason: Reason, ours: List<Text>, theirs: List<Text> }
 
 // `ours` and `theirs` say what was recognized in each copy. They're none if there was no need to
 // look.
@@ -53,7 +53,7 @@ pub fn merge(base_level: Level, our_level: Level, their_level: Level) -> Merged 
   earlier = tiles.redefinitions(base.legend, [ours.legend, theirs.legend])
   our_edit = Edit(base.map, ours.map, earlier)
   their_edit = Edit(base.map, theirs.map, earlier)
-  outcomes = merge_maps(base.map, our_edit, their_edit)
+  (outcomes, conflicts) = merge_maps(base.map, our_edit, their_edit, glossary)
 
   // Something has to be drawn even at a conflict where nobody has a tile.
   usual = tiles.commonest(ours.map.values().map(tile => tile.meaning))
@@ -64,7 +64,7 @@ pub fn merge(base_level: Level, our_level: Level, their_level: Level) -> Merged 
   drawing = legend.draw(shown, legends, glossary)
   Merged {
     level: drawing.level,
-    conflicts: list_conflicts(outcomes, glossary),
+    conflicts,
     reassignments: drawing.reassignments,
     ours: our_edit.explanation,
     theirs: their_edit.explanation,
@@ -78,7 +78,12 @@ fn Edit.new(base: Grid<Tile>, map: Grid<Tile>, earlier: Map<Meaning, Meaning>) -
   Edit { map, explanation: explain.explain(base.map(tile => tile.meaning), after) }
 }
 
-fn merge_maps(base: Grid<Tile>, ours: Edit, theirs: Edit) -> Grid<Outcome> {
+fn merge_maps(
+  base: Grid<Tile>,
+  ours: Edit,
+  theirs: Edit,
+  glossary: Glossary,
+) -> (Grid<Outcome>, List<Conflict>) {
   canvas = Canvas(ours.explanation.alignment, theirs.explanation.alignment)
   original = Grid.filled_by(canvas.width(), canvas.height(), at => {
     canvas.in_base(at).map(point => base.at(point))
@@ -93,49 +98,51 @@ fn merge_maps(base: Grid<Tile>, ours: Edit, theirs: Edit) -> Grid<Outcome> {
     travel.decide(original.at(at), our_part, their_work.part_at(at, our_work, original))
   })
 
-  cut_out(canvas, outcomes)
+  (places, kept) = cut_out(canvas, outcomes)
+  var conflicts = List<Conflict>()
+  kept.bounds().each_point(at => {
+    :conflict(reason, _) = kept.at(at) else return
+    our_part = our_work.part_at(places.at(at), their_work, original)
+    their_part = their_work.part_at(places.at(at), our_work, original)
+    conflicts.push(Conflict {
+      at,
+      reason,
+      ours: travel.tiles_at_stake(our_part, their_part).map(tile => glossary.name(tile.meaning)),
+      theirs: travel.tiles_at_stake(their_part, our_part).map(tile => glossary.name(tile.meaning)),
+    })
+  })
+
+  (kept, conflicts)
 }
 
-// Leaves out the deleted lines, apart from those that have a conflict to show, and fills in
-// the blanks in what's left.
-fn cut_out(canvas: Canvas, outcomes: Grid<Outcome>) -> Grid<Outcome> {
+// Leaves out the deleted lines, apart from those that have a conflict to show, and fills in the
+// blanks in what's left. Returns each tile's position on the canvas, and its outcome.
+fn cut_out(canvas: Canvas, outcomes: Grid<Outcome>) -> (Grid<Point>, Grid<Outcome>) {
+  everywhere = Grid.filled_by(outcomes.width, outcomes.height, at => at)
   columns = lines_to_keep(canvas.columns, outcomes.transposed())
   rows = lines_to_keep(canvas.rows, outcomes)
   if columns.is_empty() or rows.is_empty() {
-    return outcomes.map(outcome => Outcome.undecided(:emptied, outcome.shown()))
+    return (everywhere, outcomes.map(outcome => Outcome.conflict(:emptied, outcome.shown())))
   }
 
-  Grid.filled_by(columns.size, rows.size, point => {
-    at = Point { x: columns[point.x], y: rows[point.y] }
-    if outcomes.at(at) is :blank { crossing.fill(canvas, outcomes, at) } else { outcomes.at(at) }
+  places = everywhere.select(columns, rows)
+  kept = places.map(at => if outcomes.at(at) is :blank {
+    crossing.fill(canvas, outcomes, at)
+  } else {
+    outcomes.at(at)
   })
+
+  (places, kept)
 }
 
 // `outcomes` has a row for each of the axis's lines.
 fn lines_to_keep(axis: Axis, outcomes: Grid<Outcome>) -> List<Int> {
   var kept = List<Int>()
   for at, line in axis.lines {
-    if not line.is_deleted() or outcomes.row(at).any(outcome => outcome is :conflict(_)) {
+    if not line.is_deleted() or outcomes.row(at).any(outcome => outcome is :conflict(_, _)) {
       kept.push(at)
     }
   }
 
   kept
-}
-
-fn list_conflicts(outcomes: Grid<Outcome>, glossary: Glossary) -> List<Conflict> {
-  var conflicts = List<Conflict>()
-  for y in 0..outcomes.height {
-    for x, outcome in outcomes.row(y) {
-      :conflict(found) = outcome else continue
-      conflicts.push(Conflict {
-        at: Point { x, y },
-        reason: found.reason,
-        ours: found.ours.map(tile => glossary.name(tile.meaning)),
-        theirs: found.theirs.map(tile => glossary.name(tile.meaning)),
-      })
-    }
-  }
-
-  conflicts
 }

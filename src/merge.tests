@@ -281,7 +281,7 @@ test "tiles that look alike but mean different things are a conflict" {
   ours = level.parse("[legend]\n. = floor\n$ = gold\n[map]\n.$")
   theirs = level.parse("[legend]\n. = floor\n$ = shop\n[map]\n.$")
   expect merge(base, ours, theirs).conflicts
-    == [Conflict { at: Point { x: 1, y: 0 }, reason: :clash, ours: "gold", theirs: "shop" }]
+    == [Conflict { at: Point { x: 1, y: 0 }, reason: :clash, ours: ["gold"], theirs: ["shop"] }]
 }
 
 type Extent = Int where 1 <= it <= 7
@@ -345,7 +345,7 @@ test "a new item is never lost without a conflict" (
   with_item.set(Point { x: spot % theirs.width, y: spot / 7 % theirs.height }, '!')
   merged = merge_pictures(base.picture(), ours.picture(), with_item)
   expect merged.level.map.values().has('!')
-    or merged.conflicts.any(conflict => conflict.theirs == "!")
+    or merged.conflicts.any(conflict => conflict.theirs.has("!"))
 }
 
 test "scattered edits merge as they would one tile at a time" {

@@ -13,10 +13,14 @@ pub fn merged_file(merged: Merged) -> Text {
   if not merged.conflicts.is_empty() { text.push('\n') }
   for conflict in merged.conflicts {
     text.add("{conflict.reason.mark} at {position(conflict.at)}: {conflict.reason.description}")
-    text.add(" (ours: {conflict.ours else "no tile"}, theirs: {conflict.theirs else "no tile"})\n")
+    text.add(" (ours: {listed(conflict.ours)}, theirs: {listed(conflict.theirs)})\n")
   }
 
   text
+}
+
+fn listed(meanings: [Text]) -> Text {
+  if meanings.is_empty() { "no tile" } else { meanings.join(" and ") }
 }
 
 pub fn conflict_grid(merged: Merged) -> Grid<Char> {

@@ -13,20 +13,9 @@ pub table Reason | mark: Char | description: Str {
   emptied        | '0'        | "between them, they deleted the whole map"
 }
 
-// `shown` is drawn in the merged map, until somebody resolves the conflict.
-pub data Conflict { reason: Reason, ours: Tile?, theirs: Tile?, shown: Tile? }
-
-// A tile that's settled is still left out of the result if its row or column is.
-pub type Outcome = settled(Tile) | blank | conflict(Conflict)
-
-pub fn Outcome.between(reason: Reason, ours: Tile?, theirs: Tile?) -> Outcome {
-  :conflict(Conflict { reason, ours, theirs, shown: ours else theirs })
-}
-
-// A conflict that isn't between two tiles.
-pub fn Outcome.undecided(reason: Reason, shown: Tile?) -> Outcome {
-  :conflict(Conflict { reason, ours: none, theirs: none, shown })
-}
+// A tile that's settled is still left out of the result if its row or column is. A conflict's tile
+// is drawn in the merged map until somebody resolves it.
+pub type Outcome = settled(Tile) | blank | conflict(Reason, Tile?)
 
 pub fn Outcome.settled_tile(self) -> Tile? {
   if self is :settled(tile) { tile } else { none }
@@ -36,7 +25,7 @@ pub fn Outcome.shown(self) -> Tile? {
   match self {
     :settled(tile) => tile
     :blank => none
-    :conflict(conflict) => conflict.shown
+    :conflict(_, tile) => tile
   }
 }
 
@@ -67,15 +56,15 @@ pub fn Action.new_tile(self) -> Tile? {
 pub fn combine(base: Tile?, ours: Action, theirs: Action) -> Outcome {
   // Two different changes are always a conflict, and so are a change and a deletion.
   claim if ours is :changed(a) and theirs is :changed(b) {
-    (result is :conflict(_)) == (a.meaning != b.meaning)
+    (result is :conflict(_, _)) == (a.meaning != b.meaning)
   }
 
-  claim if ours is :changed(_) and theirs is :deleted { result is :conflict(_) }
+  claim if ours is :changed(_) and theirs is :deleted { result is :conflict(_, _) }
 
   (some(our_tile), some(their_tile)) = (ours.tile(), theirs.tile()) else {
     is_deleted = ours is :deleted or theirs is :deleted
     if is_deleted and (ours.new_tile() else theirs.new_tile()) is not none {
-      return Outcome.between(:deleted, ours.tile(), theirs.tile())
+      return :conflict(:deleted, ours.tile() else theirs.tile())
     }
 
     only = (ours.tile() else theirs.tile()) else base
@@ -90,8 +79,8 @@ pub fn combine(base: Tile?, ours: Action, theirs: Action) -> Outcome {
   match (ours, theirs) {
     (:kept(_), _) | (:filled(_), :arrived(_)) => :settled(their_tile)
     (_, :kept(_)) | (:arrived(_), :filled(_)) => :settled(our_tile)
-    (:arrived(_), _) | (_, :arrived(_)) => Outcome.between(:covered, our_tile, their_tile)
-    else => Outcome.between(:clash, our_tile, their_tile)
+    (:arrived(_), _) | (_, :arrived(_)) => :conflict(:covered, our_tile)
+    else => :conflict(:clash, our_tile)
   }
 }
 

@@ -25,35 +25,45 @@ pub fn decide(base: Tile?, ours: Part, theirs: Part) -> Outcome {
   claim lone_change_is_taken(ours, theirs, result) and lone_change_is_taken(theirs, ours, result)
 
   our_action = carry(base, ours, theirs) catch obstacle {
-    their_tile = obstacle.other_tile else tile_at_stake(base, theirs, ours)
-    return Outcome.between(obstacle.reason, ours.action.tile(), their_tile)
+    return :conflict(obstacle.reason, ours.action.tile())
   }
 
   their_action = carry(base, theirs, ours) catch obstacle {
-    our_tile = obstacle.other_tile else tile_at_stake(base, ours, theirs)
-    return Outcome.between(obstacle.reason, our_tile, theirs.action.tile())
+    return :conflict(obstacle.reason, obstacle.other_tile else theirs.action.tile())
   }
 
   outcome = rules.combine(base, our_action, their_action)
-  if outcome is :conflict(_) { return outcome }
+  if outcome is :conflict(_, _) { return outcome }
   reason = (doubt(ours, their_action) else doubt(theirs, our_action)) else return outcome
-  Outcome.between(reason, our_action.tile(), their_action.tile())
+  :conflict(reason, our_action.tile() else their_action.tile())
 }
 
 data Obstacle { reason: Reason, other_tile: Tile? = none }
 
-// A room that's in conflict may also have landed on a change, which the conflict has to name.
-fn tile_at_stake(base: Tile?, mine: Part, other: Part) -> Tile? {
-  carry(base, mine, other).new_tile() catch _ { mine.action.tile() }
+// Everything that one person has at a position. That can be two tiles, if the other's room brings
+// an edit of theirs to a place where they have something already.
+pub fn tiles_at_stake(mine: Part, other: Part) -> List<Tile> {
+  var found = List<Tile>()
+  if not has_traveled(mine, other) and mine.action.tile() is some(tile) { found.push(tile) }
+  if other.arrival?.fate is some(:left_in_place(:changed(edit_of_mine))) {
+    if mine.arrival is none and mine.action is :kept(_) { found.clear() }
+    found.push(edit_of_mine)
+  }
+
+  found
+}
+
+// Whether my action here left with the other's room. If I moved the room too, what I have here is
+// no part of it. And a deleted line is gone from here, even if some of it also left with a room.
+fn has_traveled(mine: Part, other: Part) -> Bool {
+  is_my_move = mine.arrival is not none or mine.has_left or mine.is_unclear
+  other.has_left and not is_my_move and mine.action is not :deleted
 }
 
 // Returns one person's action as it is once both people's rooms have moved.
 fn carry(base: Tile?, mine: Part, other: Part) -> Action {
   arrival = mine.arrival else {
-    // If I moved the room too, what I have here is no part of it. And a deleted line is gone from
-    // here, even if some of it also left with a room.
-    has_traveled = other.has_left and not may_have_left(mine) and mine.action is not :deleted
-    if not has_traveled { return mine.action }
+    if not has_traveled(mine, other) { return mine.action }
     return if base is some(tile) { :kept(tile) } else { :unaware }
   }
 
@@ -81,8 +91,6 @@ fn carry(base: Tile?, mine: Part, other: Part) -> Action {
   :arrived(rules.reconcile(original, my_tile, other_tile)
     else fail Obstacle { reason: :clash, other_tile })
 }
-
-fn may_have_left(part: Part) -> Bool { part.has_left or part.is_unclear }
 
 // Why the other person's action can't be trusted to be in the right place, if it can't.
 fn doubt(mine: Part, other: Action) -> Reason? {
@@ -130,7 +138,7 @@ spec fn edit_travels(mover: Part, other: Part, outcome: Outcome) -> Bool {
 
 // Two different changes to one tile are a conflict, whether it stayed or was moved.
 spec fn clash_is_shown(mine: Part, other: Part, outcome: Outcome) -> Bool {
-  if outcome is :conflict(_) { return true }
+  if outcome is :conflict(_, _) { return true }
   if mine.arrival is some(arrival) {
     (some(original), some(a), some(b)) =
       (arrival.original, mine.action.tile(), version_brought(mine, other)) else return true
@@ -152,7 +160,7 @@ spec fn survives(tile: Tile, other: Part, outcome: Outcome) -> Bool {
 // Without a conflict, my change is here, on a line that stays, unless it left with the other's
 // room. Where my room arrives, the same goes for whatever either of us changed in the room's tile.
 spec fn nothing_is_lost(mine: Part, other: Part, outcome: Outcome) -> Bool {
-  if outcome is :conflict(_) { return true }
+  if outcome is :conflict(_, _) { return true }
   arrival = mine.arrival else {
     :changed(tile) = mine.action else return true
     return (other.has_left and not mine.has_left and not mine.is_unclear)
