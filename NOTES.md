@@ -12,3 +12,26 @@
 4. Nobody's change disappears silently: it's in the merged map, or it's marked as a conflict.
 5. Every tile keeps its meaning, whatever happened to the symbols.
 6. A merge never damages the three files that it reads.
+
+## Other rules that a user would notice
+- Meanings are compared as exact text, apart from spaces at their ends. Redefining a symbol changes
+  every tile that's drawn with it.
+- If both give one symbol different meanings, ours keeps it, and theirs gets the lowest unused
+  character. If both choose different symbols for one meaning, ours is used.
+- A legend entry that either person removed is gone, unless the merged map still needs its meaning.
+- A line that's inserted or deleted among identical lines is taken to be the last of them.
+- A line that's redrawn is an edit, and not a deletion and an insertion.
+- A new line keeps the tiles that its author drew. If the other person drew a wall across that place,
+  the wall has a gap, and that's no conflict.
+- Where one's new row crosses the other's new column, the tile continues the terrain around it. It
+  never copies a lone item.
+- A move is of a rectangle, at least 2 by 2, which accounts for at least 3 changed tiles at each end.
+  It may have a few edits. A copied room isn't a move. A resized one, or one amid a redrawn area, is at
+  most an unclear move. Rotating or mirroring a room isn't recognized.
+- Two rooms of the same shape that trade contents count as having traded places.
+- Moving something small within, into or out of the other's moved room is an edit of that room.
+- Erasing a room that the other person moved erases it at its new place.
+- A line that's inserted or deleted through both ends of a move, at the same place, resizes the room.
+- The searches do bounded work, so on huge maps they can miss things. Lines may shift only so far
+  beyond the change of size (50 lines at a million tiles, and never under 16). Hundreds of featureless
+  rooms that all moved may be seen as plain edits.
