@@ -38,6 +38,102 @@ const gold_or_trap = """
 
   """
 
+const hall_legend = """
+  [legend]
+  # = wall
+  . = floor
+  + = door
+  $ = gold
+  ^ = trap
+  k = key
+  ~ = water
+  o = orc
+
+  [map]
+
+  """
+
+const hall = hall_legend + """
+  ##########
+  #........#
+  #.#####..#
+  #.#.k.#..#
+  #.#...#..#
+  #.##+##..#
+  #........#
+  #.~......#
+  #..~.....#
+  #...~....#
+  #....~.o.#
+  ##########
+
+  """
+
+const with_wing = hall_legend + """
+  #################
+  #...............#
+  #...............#
+  #...............#
+  #...............#
+  #...............#
+  #.........#####.#
+  #.~.......#.k.#.#
+  #..~......#...#.#
+  #...~.....##+##.#
+  #....~.o........#
+  #################
+
+  """
+
+const with_row = hall_legend + """
+  ##########
+  #........#
+  #.#####..#
+  #.#$k.#..#
+  #.#...#..#
+  #.##+##..#
+  #........#
+  #.~......#
+  #.^^^^^^.#
+  #..~.....#
+  #...~....#
+  #....~.o.#
+  ##########
+
+  """
+
+const wing_and_row = hall_legend + """
+  #################
+  #...............#
+  #...............#
+  #...............#
+  #...............#
+  #...............#
+  #.........#####.#
+  #.~.......#$k.#.#
+  #.^^^^^^..#...#.#
+  #..~......#...#.#
+  #...~.....##+##.#
+  #....~.o........#
+  #################
+
+  [conflicts]
+  .................
+  .................
+  .................
+  .................
+  .................
+  .................
+  .................
+  .................
+  ..........SSSSS..
+  .................
+  .................
+  .................
+  .................
+
+  """
+
 const example_base: [u8] = embed "../examples/base.txt"
 const example_wider: [u8] = embed "../examples/wider.txt"
 const example_treasure: [u8] = embed "../examples/treasure.txt"
@@ -50,6 +146,9 @@ fn with_levels(scene: fn()) {
     ("shop", with_shop),
     ("trap", with_trap),
     ("short", "[legend]\n# = wall\n. = floor\n[map]\n#..#\n####\n"),
+    ("hall", hall),
+    ("wing", with_wing),
+    ("row", with_row),
     ("base.txt", example_base),
     ("wider.txt", example_wider),
     ("treasure.txt", example_treasure),
@@ -93,6 +192,22 @@ test "one widens the map and moves a room, and the other adds treasure and reuse
       "legend: water is now '!', since '~' is taken",
       "no conflicts",
     ]
+  })
+}
+
+test "a room that's stretched in a new wing is a conflict, though nobody drew there"
+    with scenarios {
+  with_levels(() => {
+    run = run_command(each("hall wing row", "hall row wing"))
+    var expected = wing_and_row + "\n"
+    for column in 11..=15 {
+      expected.add("S at row 9, column {column}: one moved a room, and the other inserted a line")
+      expected.add(" through one of its ends (ours: no tile, theirs: no tile)\n")
+    }
+
+    expect run.exit_code == 1
+    expect run.stdout == expected
+    expect run.stderr.lines().last() == "5 conflicts"
   })
 }
 

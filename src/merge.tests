@@ -251,6 +251,97 @@ test "a column that's inserted or deleted through one end of a move is a conflic
     """)
 }
 
+test "a row through a room that was moved into new columns is a conflict" {
+  check("""
+    ########## | ################# | ########## | ################# | .................
+    #........# | #...............# | #........# | #...............# | .................
+    #.#####..# | #...............# | #.#####..# | #...............# | .................
+    #.#.k.#..# | #...............# | #.#$k.#..# | #...............# | .................
+    #.#...#..# | #...............# | #.#...#..# | #...............# | .................
+    #.##+##..# | #...............# | #.##+##..# | #...............# | .................
+    #........# | #.........#####.# | #........# | #.........#####.# | .................
+    #.~......# | #.~.......#.k.#.# | #.~......# | #.~.......#$k.#.# | .................
+    #..~.....# | #..~......#...#.# | #.^^^^^^.# | #.^^^^^^..#...#.# | ..........SSSSS..
+    #...~....# | #...~.....##+##.# | #..~.....# | #..~......#...#.# | .................
+    #....~.o.# | #....~.o........# | #...~....# | #...~.....##+##.# | .................
+    ########## | ################# | #....~.o.# | #....~.o........# | .................
+               |                   | ########## | ################# | .................
+    """)
+
+  check("""
+    ########## | ################# | ########## | ################# | .................
+    #........# | #...............# | #........# | #...............# | .................
+    #.#####..# | #...............# | #.#####..# | #...............# | .................
+    #.#.k.#..# | #...............# | #.#$k.#..# | #...............# | .................
+    #.#...#..# | #...............# | #.#...#..# | #...............# | .................
+    #.##+##..# | #...............# | #.##+##..# | #...............# | .................
+    #........# | #.........#####.# | #........# | #.........#####.# | .................
+    #.~......# | #.~.......#.k.#.# | #.~......# | #.~.......#$k.#.# | .................
+    #..~.....# | #..~......#...#.# | #.^^^^^^.# | #.^^^^^^..#...#.# | ..........SSSSS..
+    #...~....# | #...~.....##+##.# | #.$$$$$$.# | #.$$$$$$..#...#.# | ..........SSSSS..
+    #....~.o.# | #....~.o........# | #..~.....# | #..~......#...#.# | .................
+    ########## | ################# | #...~....# | #...~.....##+##.# | .................
+               |                   | #....~.o.# | #....~.o........# | .................
+               |                   | ########## | ################# | .................
+    """)
+}
+
+test "a column through a room that was moved into new rows is a conflict" {
+  check("""
+    ############ | ############ | ############# | ############# | .............
+    #..........# | #..........# | #...........# | #...........# | .............
+    #.####.~...# | #......~...# | #.####.~^...# | #......~^...# | .............
+    #.#..#..~..# | #.......~..# | #.#$.#..^~..# | #.......^~..# | .............
+    #.#k.+...~.# | #........~.# | #.#k.+..^.~.# | #.......^.~.# | .............
+    #.#..#....~# | #.........~# | #.#..#..^..~# | #.......^..~# | .............
+    #.####.....# | #..........# | #.####..^...# | #.......^...# | .............
+    #.........o# | #.........o# | #.......^..o# | #.......^..o# | .............
+    #..........# | #..........# | #...........# | #...........# | .............
+    ############ | #..........# | ############# | #...........# | .............
+                 | #.....####.# |               | #.....#####.# | ........S....
+                 | #.....#..#.# |               | #.....#$..#.# | ........S....
+                 | #.....#k.+.# |               | #.....#k..+.# | ........S....
+                 | #.....#..#.# |               | #.....#...#.# | ........S....
+                 | #.....####.# |               | #.....#####.# | ........S....
+                 | #..........# |               | #...........# | .............
+                 | ############ |               | ############# | .............
+    """)
+}
+
+test "a row that misses a room in new columns, or runs through both its ends, is no conflict" {
+  check("""
+    ########## | ################# | ########## | ################# | .................
+    #........# | #...............# | #.^^^^^^.# | #.^^^^^^........# | .................
+    #.#####..# | #...............# | #........# | #...............# | .................
+    #.#.k.#..# | #...............# | #.#####..# | #...............# | .................
+    #.#...#..# | #...............# | #.#$k.#..# | #...............# | .................
+    #.##+##..# | #...............# | #.#...#..# | #...............# | .................
+    #........# | #.........#####.# | #.##+##..# | #...............# | .................
+    #.~......# | #.~.......#.k.#.# | #........# | #.........#####.# | .................
+    #..~.....# | #..~......#...#.# | #.~......# | #.~.......#$k.#.# | .................
+    #...~....# | #...~.....##+##.# | #..~.....# | #..~......#...#.# | .................
+    #....~.o.# | #....~.o........# | #...~....# | #...~.....##+##.# | .................
+    ########## | ################# | #....~.o.# | #....~.o........# | .................
+               |                   | ########## | ################# | .................
+    """)
+
+  check("""
+    ########## | ################# | ########## | ################# | .................
+    #........# | #...............# | #........# | #...............# | .................
+    #.#####..# | #.........#####.# | #.#####..# | #.........#####.# | .................
+    #.#.k.#..# | #.........#.k.#.# | #.#$k.#..# | #.........#$k.#.# | .................
+    #.#...#..# | #.........#...#.# | #.#^^^#..# | #.........#^^^#.# | .................
+    #.##+##..# | #.........##+##.# | #.#...#..# | #.........#...#.# | .................
+    #........# | #...............# | #.##+##..# | #.........##+##.# | .................
+    #.~......# | #.~.............# | #........# | #...............# | .................
+    #..~.....# | #..~............# | #.~......# | #.~.............# | .................
+    #...~....# | #...~...........# | #..~.....# | #..~............# | .................
+    #....~.o.# | #....~.o........# | #...~....# | #...~...........# | .................
+    ########## | ################# | #....~.o.# | #....~.o........# | .................
+               |                   | ########## | ################# | .................
+    """)
+}
+
 test "a room is still recognized if the meaning of its walls was redefined" {
   [base, ours, theirs, expected] = helpers.panels("""
     ####...... | ......#### | ####...... | ......####
