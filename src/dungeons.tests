@@ -2,7 +2,9 @@
 import random { Rng }
 import ./grid { Grid, Point, Rect }
 import ./helpers { Picture, level_of }
+import ./level
 import ./merge
+import ./report
 
 // The tiles of a dungeon: what lies between its rooms, their walls and their floors.
 data Style { ground: u8, wall: u8, floor: u8 }
@@ -164,5 +166,119 @@ test "if the other person only added to the legend, a wild edit comes through ex
   for merged in [merge.merge(base, ours, theirs), merge.merge(base, ours, ours)] {
     expect merged.conflicts == []
     expect merged.level.map == ours.map
+  }
+}
+
+// The items in the top left and bottom right corners of each room, by which a test can find it.
+const corner_items = [(u8('A'), u8('a')), ('B', 'b'), ('C', 'c')]
+
+// It has few rooms, so that there are many places for a new line.
+fn sparse_dungeon(edit rng: Rng) -> Dungeon {
+  var dungeon = new_dungeon(edit rng, styles[rng.below(styles.size)])
+  rng.shuffle(edit dungeon.rooms)
+  dungeon.rooms.truncate(corner_items.size)
+  for index, edit room in dungeon.rooms {
+    last = Point { x: room.place.width() - 1, y: room.place.height() - 1 }
+    room.items[Point { x: 0, y: 0 }] = corner_items[index].0
+    room.items[last] = corner_items[index].1
+  }
+
+  dungeon
+}
+
+// Adds a wing of new columns, new rows or both, and moves rooms. Each may land on the wing wholly,
+// partly or not at all.
+fn Dungeon.rebuild(edit self, edit rng: Rng) {
+  wings = [Point { x: 40, y: 0 }, Point { x: 0, y: 24 }, Point { x: 12, y: 7 }]
+  @enlarge(edit rng, wings[rng.below(wings.size)])
+  for _ in 0..1 + rng.below(3) { @move_a_room(edit rng) }
+}
+
+// The rectangle between a room's two corner items.
+fn find_room(map: Grid<Char>, index: Int) -> Rect {
+  (first, last) = corner_items[index]
+  (some(start), some(end)) = (map.values().find(Char(first)), map.values().find(Char(last)))
+    else panic("a room has lost a corner")
+  Rect {
+    left: start % map.width,
+    top: start / map.width,
+    right: end % map.width + 1,
+    bottom: end / map.width + 1,
+  }
+}
+
+fn columns_of(rect: Rect) -> List<Int> { List.filled_by(rect.width(), x => rect.left + x) }
+fn rows_of(rect: Rect) -> List<Int> { List.filled_by(rect.height(), y => rect.top + y) }
+
+fn room_in(map: Grid<Char>, index: Int) -> Grid<Char> {
+  room = find_room(map, index)
+  map.select(columns_of(room), rows_of(room))
+}
+
+fn has_room(map: Grid<Char>, room: Grid<Char>) -> Bool {
+  map.bounds().any(corner => {
+    map.bounds().encloses(room.bounds().shifted(corner))
+      and not room.bounds().any(at => map.at(corner.plus(at)) != room.at(at))
+  })
+}
+
+test "the lines that stretch a moved room are marked from wall to wall, and its edits arrive" {
+  set_time_limit(120s)
+  var rng = random.new(each(0..100))
+  base = sparse_dungeon(edit rng)
+  var mover = copy base, other = copy base
+  mover.rebuild(edit rng)
+  for _ in 0..3 {
+    other.enlarge(edit rng, Point { x: rng.below(3), y: rng.below(3) })
+  }
+
+  for edit room in other.rooms { room.add(edit rng, '$') }
+  with_treasure = level_of(other.picture())
+  var copies = [level_of(mover.picture()), with_treasure]
+  rng.shuffle(edit copies)
+  merged = merge.merge(level_of(base.picture()), copies[0], copies[1])
+
+  marks = report.conflict_grid(merged)
+  var gaps = Set<Point>()
+  for index in 0..base.rooms.size {
+    room = find_room(merged.level.map, index)
+
+    // The room's own lines are those that meet its top and left walls at an unmarked tile.
+    columns = columns_of(room).filter(x => marks.at(Point { x, y: room.top }) == '.')
+    rows = rows_of(room).filter(y => marks.at(Point { x: room.left, y }) == '.')
+    expect merged.level.map.select(columns, rows) == room_in(with_treasure.map, index)
+    room.each_point(at => {
+      if not columns.has(at.x) or not rows.has(at.y) { gaps.add(at) }
+      expect marks.at(at) == (if gaps.has(at) { 'S' } else { '.' })
+    })
+  }
+
+  // Nothing else is an S, unless the search took some ground to have moved along with a room.
+  blocks = [merged.ours, merged.theirs].flat_map(found => found?.moves.recognized else [])
+  if blocks.all(block => base.rooms.any(room => room.place == block.source)) {
+    expect merged.conflicts.count(conflict => conflict.reason is :split) == gaps.size
+  }
+}
+
+test "a clean merge never reshapes a room that neither person did" {
+  set_time_limit(120s)
+  var rng = random.new(each(0..200))
+  base = sparse_dungeon(edit rng)
+  var mover = copy base, other = copy base
+  mover.rebuild(edit rng)
+  if rng.below(3) == 0 { other.move_a_room(edit rng) }
+  for _ in 0..2 { other.enlarge(edit rng, Point { x: 1, y: 1 }) }
+  var map = other.picture()
+  for _ in 0..2 {
+    if rng.below(2) == 0 { map = with_a_row_changed(map, edit rng) }
+    map = map.transposed()
+  }
+
+  (original, ours, theirs) = (level_of(base.picture()), level_of(mover.picture()), level_of(map))
+  merged = merge.merge(original, ours, theirs)
+  if not merged.conflicts.is_empty() { return }
+  for index in 0..base.rooms.size {
+    room = room_in(original.map, index)
+    if has_room(theirs.map, room) { expect has_room(merged.level.map, room) }
   }
 }
