@@ -1,9 +1,9 @@
 # Notes
 
 ## Open questions
-- SPEC.md gives no file format, so README.md defines one. Do the owner's levels already have another?
-- If both people insert lines at the same place, are those the same lines? We assume so. They're laid
-  over each other, and tiles that differ are conflicts. Keeping both would mean guessing their order.
+- If the other person inserts one line through a room's old place, and a different line through its new
+  place, equally far into the room, is that a conflict? We assume not. They count as one line through
+  both ends, since the room comes out just as that person resized it.
 
 ## Rules that must always hold
 1. If only one person changed anything, the result has exactly that person's tiles.
@@ -12,6 +12,9 @@
 4. Nobody's change disappears silently: it's in the merged map, or it's marked as a conflict.
 5. Every tile keeps its meaning, whatever happened to the symbols.
 6. A merge never damages the three files that it reads.
+7. In a clean merge, a recognized moved room has the size that its mover gave it, unless the other
+   person resized that room.
+8. Marking a line that runs through a moved room never loses an edit that travels with the room.
 
 ## Other rules that a user would notice
 - Meanings are compared as exact text, apart from spaces at their ends. Redefining a symbol changes
@@ -20,11 +23,13 @@
   character. If both choose different symbols for one meaning, ours is used.
 - A legend entry that either person removed is gone, unless the merged map still needs its meaning.
 - A line that's inserted or deleted among identical lines is taken to be the last of them.
+- Lines that both people insert at one place are laid over each other, and tiles that differ are
+  conflicts.
 - A line that's redrawn is an edit, and not a deletion and an insertion.
 - A new line keeps the tiles that its author drew. If the other person drew a wall across that place,
   the wall has a gap, and that's no conflict.
 - Where one's new row crosses the other's new column, the tile continues the terrain around it. It
-  never copies a lone item.
+  never copies a lone item. Inside a moved room it's filled in the same way, but is marked `S`.
 - A move is of a rectangle, at least 2 by 2, which accounts for at least 3 changed tiles at each end.
   It may have a few edits. A copied room isn't a move. A resized one, or one amid a redrawn area, is at
   most an unclear move. Rotating or mirroring a room isn't recognized.
@@ -32,6 +37,9 @@
 - Moving something small within, into or out of the other's moved room is an edit of that room.
 - Erasing a room that the other person moved erases it at its new place.
 - A line that's inserted or deleted through both ends of a move, at the same place, resizes the room.
+- A new line through only a room's new place is `S` from wall to wall, whatever lines the room stands
+  on. A tile there that has a conflict of its own, other than `+`, keeps that mark. The `S` doesn't
+  change what's drawn, and doesn't keep a deleted line.
 - The searches do bounded work, so on huge maps they can miss things. Lines may shift only so far
   beyond the change of size (50 lines at a million tiles, and never under 16). Hundreds of featureless
   rooms that all moved may be seen as plain edits.

@@ -61,6 +61,9 @@ pub fn Work.part_at(self, at: Point, other: Work, original: Grid<Tile?>) -> Part
   }
 }
 
+// Whether the other's new line opens a gap here in a room that this person moved.
+pub fn Work.is_stretched(self, at: Point) -> Bool { @routes.at(at).is_stretched }
+
 // What this person did with a tile that the other moved.
 fn Work.fate(self, from: Point, to: Point) -> Fate {
   route = @routes.at(from)

@@ -2,7 +2,6 @@
 import random { Rng }
 import ./grid { Grid, Point, Rect }
 import ./helpers { Picture, level_of }
-import ./level
 import ./merge
 import ./report
 

@@ -98,9 +98,14 @@ fn merge_maps(
     travel.decide(original.at(at), our_part, their_work.part_at(at, our_work, original))
   })
 
-  (places, kept) = cut_out(canvas, outcomes)
+  var (places, kept) = cut_out(canvas, outcomes)
   var conflicts = List<Conflict>()
   kept.bounds().each_point(at => {
+    // These are marked only now, so that the marks neither keep a deleted line nor sway a crossing.
+    if our_work.is_stretched(places.at(at)) or their_work.is_stretched(places.at(at)) {
+      kept.set(at, kept.at(at).in_stretched_room())
+    }
+
     :conflict(reason, _) = kept.at(at) else return
     our_part = our_work.part_at(places.at(at), their_work, original)
     their_part = their_work.part_at(places.at(at), our_work, original)

@@ -342,6 +342,92 @@ test "a row that misses a room in new columns, or runs through both its ends, is
     """)
 }
 
+test "a row through a room that stands partly on new columns is marked from wall to wall" {
+  check("""
+    ####.. | ......... | ####.. | ......... | .........
+    #ab#.. | ......... | #$b#.. | ......... | .........
+    #cd#.. | ......... | #cd#.. | ......... | .........
+    ####.. | ......... | ####.. | ......... | .........
+    1....2 | 1..####.2 | 1....2 | 1..####.2 | .........
+    3....4 | 3..#ab#.4 | 3....4 | 3..#$b#.4 | .........
+    5....6 | 5..#cd#.6 | ^....^ | ^.....#.^ | ...SSSS..
+    7....8 | 7..####.8 | 5....6 | 5..#cd#.6 | .........
+           |           | 7....8 | 7..####.8 | .........
+    """)
+}
+
+test "a crossing inside a moved room is an S, and is filled in as any other crossing is" {
+  check("""
+    ####.. | ............ | ####.. | ............ | ............
+    #ab#.. | ............ | #$b#.. | ............ | ............
+    #cd#.. | ............ | #cd#.. | ............ | ............
+    ####.. | ............ | ####.. | ............ | ............
+    1....2 | 1....2.####. | 1....2 | 1....2.####. | ............
+    3....4 | 3....4.#ab#. | 3....4 | 3....4.#$b#. | ............
+    5....6 | 5....6.#cd#. | ~~~~~~ | ~~~~~~.#..#. | .......SSSS.
+    7....8 | 7....8.####. | 5....6 | 5....6.#cd#. | ............
+           |              | 7....8 | 7....8.####. | ............
+    """)
+}
+
+test "a crossing at a room's old place is no conflict" {
+  check("""
+    ####.1 | ......1 | ####.1 | ......1 | .......
+    #ab#.2 | ......2 | #ab#.2 | ......2 | .......
+    #cd#.3 | ......3 | #..#.^ | #...#.^ | SS.SS..
+    ####.4 | ......4 | #cd#.3 | ......3 | .......
+    .....5 | ####..5 | ####.4 | ......4 | .......
+    .....6 | #ab#..6 | .....5 | ####..5 | .......
+    .....7 | #cd#..7 | .....6 | #ab#..6 | .......
+    .....8 | ####..8 | .....7 | #cd#..7 | .......
+    ABCDEF | AB*CDEF | .....8 | ####..8 | .......
+           |         | ABCDEF | AB*CDEF | .......
+    """)
+}
+
+test "a row that stretches a room is marked on a deleted column only if that column stays anyway" {
+  check("""
+    #####.1 | ......1 | ####.1 | .....1 | ......
+    #abe#.2 | ......2 | #ae#.2 | .....2 | ......
+    #cdf#.3 | ......3 | #cf#.3 | .....3 | ......
+    #####.4 | ......4 | ####.4 | .....4 | ......
+    ......5 | #####.5 | .....5 | ####.5 | ......
+    ......6 | #abe#.6 | .....6 | #ae#.6 | ......
+    ......7 | #cdf#.7 | .....^ | .....^ | SSSS..
+    ......8 | #####.8 | .....7 | #cf#.7 | ......
+    ABCDEFG | ABCDEFG | .....8 | ####.8 | ......
+            |         | ABDEFG | ABDEFG | ......
+    """)
+
+  check("""
+    #####.1 | ......1 | #####1 | ......1 | .......
+    #abe#.2 | ......2 | #abe#2 | ......2 | .......
+    #cdf#.3 | ......3 | #cdf#3 | ......3 | .......
+    #####.4 | ......4 | #####4 | ......4 | .......
+    ......5 | .#####5 | .....5 | .#####5 | .....D.
+    ......6 | .#abe#6 | .....6 | .#abe#6 | .....D.
+    ......7 | .#cdf#7 | .....^ | ......^ | .SSSSS.
+    ......8 | .#####8 | .....7 | .#cdf#7 | .....D.
+    ABCDEFG | ABCDEFG | .....8 | .#####8 | .....D.
+            |         | ABCDEG | ABCDEFG | .......
+    """)
+}
+
+test "a row that resizes one room takes its edit along, though it stretches the room that comes next" {
+  check("""
+    ......####......1 | ......~~~~..####1 | ......####......1 | ......~~~~..####1 | .................
+    ......#ab#......2 | ......~ef~..#ab#2 | ......#ab#......2 | ......~ef~..#ab#2 | .................
+    ......#cd#......3 | ......~~~~..#cd#3 | ......#$.#......^ | ......~..~..#$.#^ | ......SSSS.......
+    ......####......4 | ............####4 | ......#cd#......3 | ......~~~~..#cd#3 | .................
+    ~~~~............5 | ................5 | ......####......4 | ............####4 | .................
+    ~ef~............6 | ................6 | ~~~~............5 | ................5 | .................
+    ~~~~............7 | ................7 | ~ef~............6 | ................6 | .................
+    ................8 | ................8 | ~~~~............7 | ................7 | .................
+    ABCDEFGHIJKLMNOPQ | ABCDEFGHIJKLMNOPQ | ................8 | ................8 | .................
+                      |                   | ABCDEFGHIJKLMNOPQ | ABCDEFGHIJKLMNOPQ | .................
+    """)
+}
+
 test "a room is still recognized if the meaning of its walls was redefined" {
   [base, ours, theirs, expected] = helpers.panels("""
     ####...... | ......#### | ####...... | ......####

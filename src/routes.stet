@@ -9,7 +9,8 @@ pub data Route {
   went_to: Point? = none,
   came_from: Point? = none,
   is_unclear: Bool = false,
-  is_split: Bool = false,
+  is_split: Bool = false,      // the other's new line cuts a moved room here, at either end
+  is_stretched: Bool = false,  // it does so at the room's new place, which leaves a gap in the room
 }
 
 pub fn lay_out(canvas: Canvas, side: Side, mine: Moves, others: Moves) -> Grid<Route> {
@@ -63,6 +64,16 @@ fn add_move(edit routes: Grid<Route>, canvas: Canvas, side: Side, block: Block) 
       }
     })
   }
+
+  stretch(edit routes, target, at => columns.cuts.has(at.x) or rows.cuts.has(at.y))
+}
+
+fn stretch(edit routes: Grid<Route>, target: Rect, is_in_gap: fn(Point) -> Bool) {
+  target.each_point(at => {
+    if is_in_gap(at) {
+      routes.set(at, Route { ..routes.at(at), is_stretched: true })
+    }
+  })
 }
 
 data Step { from: Int, to: Int }

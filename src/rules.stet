@@ -29,6 +29,17 @@ pub fn Outcome.shown(self) -> Tile? {
   }
 }
 
+// The outcome for a tile in the gap that a new line opens in a moved room.
+pub fn Outcome.in_stretched_room(self) -> Outcome {
+  // It's always a conflict, and what's drawn stays the same, so marking it can't lose an edit.
+  claim result is :conflict(_, _) and result.shown() == @shown()
+
+  match self {
+    :settled(_) | :blank | :conflict(:crossing, _) => :conflict(:split, @shown())
+    :conflict(_, _) => self
+  }
+}
+
 // What one person did at a position.
 pub type Action =
   | kept(Tile)     // left the meaning as it was
