@@ -259,9 +259,12 @@ test "the lines that stretch a moved room are marked from wall to wall, and its 
   }
 }
 
+// The last one found a bug.
+const reshaping_seeds = List.filled_by(200, seed => seed) + [2053]
+
 test "a clean merge never reshapes a room that neither person did" {
   set_time_limit(120s)
-  var rng = random.new(each(0..200))
+  var rng = random.new(each(reshaping_seeds))
   base = sparse_dungeon(edit rng)
   var mover = copy base, other = copy base
   mover.rebuild(edit rng)

@@ -428,6 +428,48 @@ test "a row that resizes one room takes its edit along, though it stretches the 
     """)
 }
 
+test "a row through something small that was moved out of the other's moved room is a conflict" {
+  check("""
+    ########.........1 | ########.........1 | .........########1 | .........########1 | ..................
+    #ab....#.........2 | #......#.........2 | .........#ab....#2 | .........#......#2 | ..................
+    #cd....#.........3 | #......#.........3 | .........#cd....#3 | .........#......#3 | ..................
+    ########.........4 | ########.........4 | .........########4 | .........########4 | ..................
+    .................5 | ...ab............5 | .................5 | ...ab............5 | ..................
+    .................6 | ...cd............6 | .................^ | .................^ | ...SS.............
+    ABCDEFGHIJKLMNOPQR | ABCDEFGHIJKLMNOPQR | .................6 | ...cd............6 | ..................
+                       |                    | ABCDEFGHIJKLMNOPQR | ABCDEFGHIJKLMNOPQR | ..................
+    """)
+}
+
+test "furniture that's moved within a moved room isn't cut by a row through the room's old place" {
+  check("""
+    ########.........1 | ########.........1 | .................1 | .................1 | ..................
+    #ab....#.........2 | #....ab#.........2 | .................2 | .................2 | ..................
+    #cd....#.........3 | #....cd#.........3 | .................^ | .................^ | ..................
+    ########.........4 | ########.........4 | .................3 | .................3 | ..................
+    .................5 | .................5 | .................4 | .................4 | ..................
+    .................6 | .................6 | .........########5 | .........########5 | ..................
+    .................7 | .................7 | .........#ab....#6 | .........#....ab#6 | ..................
+    .................8 | .................8 | .........#cd....#7 | .........#....cd#7 | ..................
+    ABCDEFGHIJKLMNOPQR | ABCDEFGHIJKLMNOPQR | .........########8 | .........########8 | ..................
+                       |                    | ABCDEFGHIJKLMNOPQR | ABCDEFGHIJKLMNOPQR | ..................
+    """)
+}
+
+test "something small that was moved out of the other's moved room keeps a row that they deleted" {
+  check("""
+    ######......1 | ######......1... | ......######1 | ......######1... | ................
+    #.ab.#......2 | #....#......2... | ......#.ab.#2 | ......#....#2... | ................
+    #.ab.#......3 | #....#......3... | ......#.ab.#3 | ......#....#3... | ................
+    #.ab.#......4 | #....#......4... | ......#.ab.#4 | ......#....#4... | ................
+    ######......5 | ######......5... | ......######5 | ......######5... | ................
+    ............6 | ............6.ab | ............6 | ............6.ab | ................
+    ............7 | ............7.ab | ............8 | ............7.ab | ..............DD
+    ............8 | ............8.ab | ABCDEFGHIJKLM | ............8.ab | ................
+    ABCDEFGHIJKLM | ABCDEFGHIJKLM... |               | ABCDEFGHIJKLM... | ................
+    """)
+}
+
 test "a room is still recognized if the meaning of its walls was redefined" {
   [base, ours, theirs, expected] = helpers.panels("""
     ####...... | ......#### | ####...... | ......####
