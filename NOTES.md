@@ -1,6 +1,8 @@
 # Notes
 
 ## Open questions
+- May rule 7 change what's drawn? A small room that's moved out of the other's moved room, onto a line
+  that they deleted, would shrink with no tile left to mark. We assume so: the line is kept, with a `D`.
 - If the other person inserts one line through a room's old place, and a different line through its new
   place, equally far into the room, is that a conflict? We assume not. They count as one line through
   both ends, since the room comes out just as that person resized it.
@@ -34,7 +36,8 @@
   It may have a few edits. A copied room isn't a move. A resized one, or one amid a redrawn area, is at
   most an unclear move. Rotating or mirroring a room isn't recognized.
 - Two rooms of the same shape that trade contents count as having traded places.
-- Moving something small within, into or out of the other's moved room is an edit of that room.
+- Moving something small within, into or out of the other's moved room is an edit of that room. If it
+  ends up outside, the other's new line through it is `S`, and their deleted line is `D`.
 - Erasing a room that the other person moved erases it at its new place.
 - A line that's inserted or deleted through both ends of a move, at the same place, resizes the room.
 - A new line through only a room's new place is `S` from wall to wall, whatever lines the room stands

@@ -1,5 +1,6 @@
 // Works out what a person did at each position of the canvas.
 
+import ./blocks { Block }
 import ./canvas { Canvas, Side }
 import ./grid { Grid, Point, Rect }
 import ./moves { Moves }
@@ -29,7 +30,16 @@ pub fn Work.new(
     work.mark_filler(canvas.cover(block.source, line => line.base))
   }
 
+  for block in moves.recognized { work.mark_deleted_parts(canvas, side, block) }
   work
+}
+
+// What was moved is never mere filler, which would vanish with a line that the other deleted.
+fn Work.mark_deleted_parts(edit self, canvas: Canvas, side: Side, block: Block) {
+  canvas.cover(block.target(), line => line.index(side)).each_point(at => {
+    :filled(tile) = @actions.at(at) else return
+    if canvas.is_deleted_by(side.other(), at) { @actions.set(at, :changed(tile)) }
+  })
 }
 
 // What a moved room mostly left behind is no change worth keeping, though anything else there is.

@@ -22,7 +22,15 @@ pub fn lay_out(canvas: Canvas, side: Side, mine: Moves, others: Moves) -> Grid<R
   }
 
   for block in mine.recognized {
-    if not is_furniture(canvas, side, block, rooms) { add_move(edit routes, canvas, side, block) }
+    target = target_of(canvas, side, block)
+    if not is_furniture(canvas, side, block, rooms) {
+      add_move(edit routes, canvas, side, block)
+    } else if not rooms.any(room => room.encloses(target)) {
+      // It has left the other's room, so it stays where their new lines can run through it.
+      stretch(edit routes, target, at => {
+        is_foreign(canvas.columns.lines[at.x], side) or is_foreign(canvas.rows.lines[at.y], side)
+      })
+    }
   }
 
   routes
