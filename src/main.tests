@@ -134,6 +134,79 @@ const wing_and_row = hall_legend + """
 
   """
 
+const hut = hall_legend + """
+  ######################
+  #....................#
+  #..#####.............#
+  #..#.k.#.............#
+  #..#...#.............#
+  #..##+##.............#
+  #....................#
+  #....................#
+  #....................#
+  #.##.#..###.#..##.#..#
+  ######################
+
+  """
+
+const moved_hut = hall_legend + """
+  ######################
+  #....................#
+  #....................#
+  #....................#
+  #...........#####....#
+  #...........#.k.#....#
+  #...........#...#....#
+  #...........##+##....#
+  #....................#
+  #.##.#..###.#..##.#..#
+  ######################
+
+  """
+
+const wider_hut = hall_legend + """
+  ######################
+  #....................#
+  #..#######...........#
+  #..#.k...#...........#
+  #..#.....#...........#
+  #..##+####...........#
+  #....................#
+  #....................#
+  #....................#
+  #.##.#..###.#..##.#..#
+  ######################
+
+  """
+
+const torn_hut = hall_legend + """
+  ######################
+  #....................#
+  #.......##...........#
+  #........#...........#
+  #........#..#####....#
+  #.......##..#.k......#
+  #...........#........#
+  #...........##+##....#
+  #....................#
+  #.##.#..###.#..##.#..#
+  ######################
+
+  [conflicts]
+  ......................
+  ......................
+  ........TT............
+  .........T............
+  .........T............
+  ........TT......T.....
+  ................T.....
+  ......................
+  ......................
+  ......................
+  ......................
+
+  """
+
 const example_base: [u8] = embed "../examples/base.txt"
 const example_wider: [u8] = embed "../examples/wider.txt"
 const example_treasure: [u8] = embed "../examples/treasure.txt"
@@ -149,6 +222,9 @@ fn with_levels(scene: fn()) {
     ("hall", hall),
     ("wing", with_wing),
     ("row", with_row),
+    ("hut", hut),
+    ("moved", moved_hut),
+    ("wider", wider_hut),
     ("base.txt", example_base),
     ("wider.txt", example_wider),
     ("treasure.txt", example_treasure),
@@ -208,6 +284,24 @@ test "a room that's stretched in a new wing is a conflict, though nobody drew th
     expect run.exit_code == 1
     expect run.stdout == expected
     expect run.stderr.lines().last() == "5 conflicts"
+  })
+}
+
+test "a torn patch is explained with each person's tile, whichever copy is ours" with scenarios {
+  with_levels(() => {
+    is_mover_ours = each(true, false)
+    run = run_command(if is_mover_ours { "hut moved wider" } else { "hut wider moved" })
+    var expected = torn_hut + "\n"
+    for (row, column) in [(3, 9), (3, 10), (4, 10), (5, 10), (6, 9), (6, 10), (6, 17), (7, 17)] {
+      is_wall_ours = (column == 17) == is_mover_ours
+      (ours, theirs) = if is_wall_ours { ("wall", "floor") } else { ("floor", "wall") }
+      expected.add("T at row {row}, column {column}: one moved a room, and the other's edit runs")
+      expected.add(" across its edge (ours: {ours}, theirs: {theirs})\n")
+    }
+
+    expect run.exit_code == 1
+    expect run.stdout == expected
+    expect run.stderr.lines().last() == "8 conflicts"
   })
 }
 

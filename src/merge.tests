@@ -470,6 +470,86 @@ test "something small that was moved out of the other's moved room keeps a row t
     """)
 }
 
+test "a room that one moved and the other widened by redrawing a wall is a conflict" {
+  check("""
+    ###################### | ###################### | ###################### | ###################### | ......................
+    #....................# | #....................# | #....................# | #....................# | ......................
+    #..#####.............# | #....................# | #..#######...........# | #.......##...........# | ........TT............
+    #..#.k.#.............# | #....................# | #..#.k...#...........# | #........#...........# | .........T............
+    #..#...#.............# | #...........#####....# | #..#.....#...........# | #........#..#####....# | .........T............
+    #..##+##.............# | #...........#.k.#....# | #..##+####...........# | #.......##..#.k......# | ........TT......T.....
+    #....................# | #...........#...#....# | #....................# | #...........#........# | ................T.....
+    #....................# | #...........##+##....# | #....................# | #...........##+##....# | ......................
+    #....................# | #....................# | #....................# | #....................# | ......................
+    #.##.#..###.#..##.#..# | #.##.#..###.#..##.#..# | #.##.#..###.#..##.#..# | #.##.#..###.#..##.#..# | ......................
+    ###################### | ###################### | ###################### | ###################### | ......................
+    """)
+}
+
+test "only the patch that runs across a moved room's edge is marked" {
+  check("""
+    ###################### | ###################### | ###################### | ###################### | ......................
+    #....................# | #....................# | #....................# | #....................# | ......................
+    #..#####.............# | #..#####.............# | #....................# | #....................# | ......................
+    #..#.k.#.............# | #..#.k.#.............# | #....................# | #....................# | ......................
+    #..#...#.............# | #.$+..$#.............# | #...........#####....# | #.$.........#####....# | ..T...................
+    #..##+##.............# | #..##+##.............# | #...........#.k.#....# | #...........#.k.#....# | ......................
+    #....................# | #....................# | #...........#...#....# | #...........+..$#....# | ............T.........
+    #....................# | #....................# | #...........##+##....# | #...........##+##....# | ......................
+    #....................# | #....................# | #....................# | #....................# | ......................
+    #.##.#..###.#..##.#..# | #.##.#..###.#..##.#..# | #.##.#..###.#..##.#..# | #.##.#..###.#..##.#..# | ......................
+    ###################### | ###################### | ###################### | ###################### | ......................
+    """)
+}
+
+test "a tile of a torn patch keeps the mark of another conflict" {
+  check("""
+    ###################### | ###################### | ###################### | ###################### | ......................
+    #....................# | #....................# | #....................# | #....................# | ......................
+    #..#####.............# | #....................# | #..#######...........# | #.......##...........# | ........TT............
+    #..#.k.#.............# | #....................# | #..#.k...#...........# | #........#...........# | .........T............
+    #..#...#.............# | #...........#####....# | #..#.....#...........# | #........#..#####....# | .........T............
+    #..##+##.............# | #...........#.k.+....# | #..##+####...........# | #.......##..#.k.+....# | ........TT......X.....
+    #....................# | #...........#...#....# | #....................# | #...........#........# | ................T.....
+    #....................# | #...........##+##....# | #....................# | #...........##+##....# | ......................
+    #....................# | #....................# | #....................# | #....................# | ......................
+    #.##.#..###.#..##.#..# | #.##.#..###.#..##.#..# | #.##.#..###.#..##.#..# | #.##.#..###.#..##.#..# | ......................
+    ###################### | ###################### | ###################### | ###################### | ......................
+    """)
+}
+
+test "a patch that's wholly outside a moved room stays behind, even if it touches the wall" {
+  check("""
+    ###################### | ###################### | ###################### | ###################### | ......................
+    #....................# | #....................# | #....................# | #....................# | ......................
+    #..#####.............# | #....................# | #..#####.............# | #....................# | ......................
+    #..#.k.#.............# | #....................# | #..#.k$#$............# | #.......$............# | ......................
+    #..#...#.............# | #...........#####....# | #..#...#$............# | #.......$...#####....# | ......................
+    #..##+##.............# | #...........#.k.#....# | #..##+##.............# | #...........#.k$#....# | ......................
+    #....................# | #...........#...#....# | #....................# | #...........#...#....# | ......................
+    #....................# | #...........##+##....# | #....................# | #...........##+##....# | ......................
+    #....................# | #....................# | #....................# | #....................# | ......................
+    #.##.#..###.#..##.#..# | #.##.#..###.#..##.#..# | #.##.#..###.#..##.#..# | #.##.#..###.#..##.#..# | ......................
+    ###################### | ###################### | ###################### | ###################### | ......................
+    """)
+}
+
+test "a room that one moved and the other narrowed by redrawing a wall arrives whole" {
+  check("""
+    ###################### | ###################### | ###################### | ###################### | ......................
+    #....................# | #....................# | #....................# | #....................# | ......................
+    #..#####.............# | #....................# | #..####..............# | #....................# | ......................
+    #..#.k.#.............# | #....................# | #..#.k#..............# | #....................# | ......................
+    #..#...#.............# | #...........#####....# | #..#..#..............# | #...........####.....# | ......................
+    #..##+##.............# | #...........#.k.#....# | #..##+#..............# | #...........#.k#.....# | ......................
+    #....................# | #...........#...#....# | #....................# | #...........#..#.....# | ......................
+    #....................# | #...........##+##....# | #....................# | #...........##+#.....# | ......................
+    #....................# | #....................# | #....................# | #....................# | ......................
+    #.##.#..###.#..##.#..# | #.##.#..###.#..##.#..# | #.##.#..###.#..##.#..# | #.##.#..###.#..##.#..# | ......................
+    ###################### | ###################### | ###################### | ###################### | ......................
+    """)
+}
+
 test "a room is still recognized if the meaning of its walls was redefined" {
   [base, ours, theirs, expected] = helpers.panels("""
     ####...... | ......#### | ####...... | ......####
@@ -486,6 +566,34 @@ test "a room is still recognized if the meaning of its walls was redefined" {
   expect merged.conflicts == []
   expect merged.level.map == expected.map
   expect merged.level.legend['#'] == "stone wall"
+}
+
+test "tiles whose symbol was redefined are no patch, though they lie across a moved room's edge" {
+  [base, ours] = helpers.panels("""
+    ###################### | ######################
+    #....................# | #....................#
+    #..#####.............# | #....................#
+    #..#.k.#.............# | #....................#
+    #..#...#.............# | #...........#####....#
+    #..##+##.............# | #...........#.k.#....#
+    #....+...............# | #....+......#...#....#
+    #....................# | #...........##+##....#
+    #....................# | #....................#
+    #.##.#..###.#..##.#..# | #.##.#..###.#..##.#..#
+    ###################### | ######################
+    """)
+      .map(level_of)
+    else panic("there are two pictures")
+
+  // The meaning may be a new one, or one that another symbol has.
+  meaning = each("gate", "k")
+  var theirs = copy base
+  theirs.legend['+'] = meaning
+  for merged in [merge(base, ours, theirs), merge(base, theirs, ours)] {
+    expect merged.conflicts == []
+    expect merged.level.map == ours.map
+    expect merged.level.legend['+'] == meaning
+  }
 }
 
 test "equal copies agree, even if only one of them reused a symbol" {
