@@ -1,6 +1,6 @@
 // Merges of generated dungeons, where what each person did is known, and so is the right result.
 import random { Rng }
-import ./grid { Grid, Point, Rect }
+import ./grid { Edge, Grid, Point, Rect }
 import ./helpers { Picture, level_of }
 import ./merge
 import ./report
@@ -283,4 +283,122 @@ test "a clean merge never reshapes a room that neither person did" {
     room = room_in(original.map, index)
     if has_room(theirs.map, room) { expect has_room(merged.level.map, room) }
   }
+}
+
+// Redraws one wall further out, or further in if `lines` is negative, with the items that are on
+// it.
+fn Room.redraw(edit self, edge: Edge, lines: Int) {
+  place = @place.grown(edge, lines)
+  wall = @place.line_at(edge)
+  shift = place.line_at(edge).corner().minus(wall.corner())
+  var items = Map<Point, u8>()
+  for offset, item in @items {
+    at = @place.corner().plus(offset)
+    items[(if wall.contains(at) { at.plus(shift) } else { at }).minus(place.corner())] = item
+  }
+
+  self = Room { place, items }
+}
+
+test "a clean merge has a room as one person redrew it, wherever the other moved it" {
+  set_time_limit(120s)
+  var rng = random.new(each(0..100))
+
+  // A cave has no wall to redraw. What's dug beside it is wholly outside it, and so stays behind.
+  walled = styles.filter(style => style.wall != style.floor)
+  base = new_dungeon(edit rng, walled[rng.below(walled.size)])
+  var mover = copy base, other = copy base
+  for _ in 0..3 { mover.move_a_room(edit rng) }
+  which = mover.rooms.find_where(room => not base.rooms.has(room)) else return
+  other.rooms[which].redraw(Edge.all[rng.below(4)], [-1, 1, 2, 3][rng.below(4)])
+  place = other.rooms[which].place
+  is_free = base.picture().bounds().widened(-1).encloses(place)
+    and other.rooms.count(room => room.place.overlaps(place)) == 1
+  if not is_free { return }
+
+  redrawn = level_of(other.picture())
+  var copies = [level_of(mover.picture()), redrawn]
+  rng.shuffle(edit copies)
+  merged = merge.merge(level_of(base.picture()), copies[0], copies[1])
+  if not merged.conflicts.is_empty() { return }
+  expect has_room(merged.level.map, redrawn.map.select(columns_of(place), rows_of(place)))
+}
+
+// Each tile of a stroke has an item of its own, by which a test can find it.
+type Stroke = Map<Point, u8>
+
+// Strokes that wander in and around the rooms, by sides and corners. No two touch, so each is one
+// patch.
+fn Dungeon.strokes(self, edit rng: Rng) -> List<Stroke> {
+  bounds = Rect { left: 0, top: 0, right: @width, bottom: @height }
+  var strokes = List<Stroke>()
+  for items in (our_items + their_items).bytes.chunks(5) {
+    area = @rooms[rng.below(@rooms.size)].place.widened(1)
+    var at = area.corner().plus(Point { x: rng.below(area.width()), y: rng.below(area.height()) })
+    var stroke = Stroke()
+    for item in items {
+      is_touching = Rect.square(at, 1).widened(1).any(near => strokes.any(other => other.has(near)))
+      if is_touching or not bounds.contains(at) { break }
+      stroke[at] = item
+      at = at.plus(Point { x: rng.below(3) - 1, y: rng.below(3) - 1 })
+    }
+
+    strokes.push(stroke)
+  }
+
+  strokes
+}
+
+fn with_a_row_of_traps(map: Picture, y: Int) -> Picture {
+  Grid.filled_by(map.width, map.height + 1, at => {
+    if at.y == y { return u32('^') }
+    map.at(if at.y < y { at } else { Point { ..at, y: at.y - 1 } })
+  })
+}
+
+test "a stroke keeps its shape, or else it crosses a moved room's edge and is marked all over" {
+  set_time_limit(120s)
+  var rng = random.new(each(0..100))
+  base = new_dungeon(edit rng, styles[rng.below(styles.size)])
+  var mover = copy base, painted = base.picture()
+  mover.enlarge(edit rng, Point { x: rng.below(3), y: rng.below(3) })
+  for _ in 0..3 { mover.move_a_room(edit rng) }
+  strokes = base.strokes(edit rng)
+  for stroke in strokes {
+    for at, item in stroke { painted.set(at, item) }
+  }
+
+  if rng.below(2) == 0 {
+    painted = with_a_row_of_traps(painted, rng.below(base.height))
+  }
+
+  copies = [level_of(mover.picture()), level_of(painted)]
+  first = rng.below(2)
+  merged = merge.merge(level_of(base.picture()), copies[first], copies[1 - first])
+  moves = [merged.ours, merged.theirs][first]?.moves.recognized else []
+  map = merged.level.map
+  marks = report.conflict_grid(merged)
+  var torn = Set<Point>()
+  for stroke in strokes {
+    is_torn =
+      moves.any(block => 0 < stroke.count((at, _) => block.source.contains(at)) < stroke.size)
+    var shifts = Set<Point>()
+    for from, item in stroke {
+      // An item is out of sight if a room landed on it.
+      index = map.values().find(Char(item)) else continue
+      to = Point { x: index % map.width, y: index / map.width }
+      shifts.add(to.minus(from))
+      if is_torn { torn.add(to) }
+    }
+
+    // Only new lines can part the tiles of a stroke that isn't torn.
+    expect is_torn or shifts.all(one => shifts.all(other => {
+      one.x - other.x <= map.width - base.width and one.y - other.y <= map.height - base.height
+    }))
+  }
+
+  expect torn.filter(at => marks.at(at) == '.').is_empty()
+  expect merged.conflicts.filter(
+    conflict => conflict.reason.mark == 'T' and not torn.has(conflict.at)
+  ) == []
 }
