@@ -1,11 +1,8 @@
 # Notes
 
 ## Open questions
-- May rule 7 change what's drawn? A small room that's moved out of the other's moved room, onto a line
-  that they deleted, would shrink with no tile left to mark. We assume so: the line is kept, with a `D`.
-- If the other person inserts one line through a room's old place, and a different line through its new
-  place, equally far into the room, is that a conflict? We assume not. They count as one line through
-  both ends, since the room comes out just as that person resized it.
+- Is what a person draws on the old place of their own moved room part of that move, and so in no patch?
+  We assume not. A move is the block at its new place, with its edits, and the filler at its old one.
 
 ## Rules that must always hold
 1. If only one person changed anything, the result has exactly that person's tiles.
@@ -17,6 +14,8 @@
 7. In a clean merge, a recognized moved room has the size that its mover gave it, unless the other
    person resized that room.
 8. Marking a line that runs through a moved room never loses an edit that travels with the room.
+9. In a clean merge, each patch travels whole or stays whole. README.md says what a patch is.
+10. Marking a torn patch never changes a tile or hides another conflict.
 
 ## Other rules that a user would notice
 - Meanings are compared as exact text, apart from spaces at their ends. Redefining a symbol changes
@@ -37,12 +36,16 @@
   most an unclear move. Rotating or mirroring a room isn't recognized.
 - Two rooms of the same shape that trade contents count as having traded places.
 - Moving something small within, into or out of the other's moved room is an edit of that room. If it
-  ends up outside, the other's new line through it is `S`, and their deleted line is `D`.
+  ends up outside, the other's new line through it is `S`, and their deleted line is kept, with a `D`.
 - Erasing a room that the other person moved erases it at its new place.
 - A line that's inserted or deleted through both ends of a move, at the same place, resizes the room.
+  Two different new lines, one through each end and equally far into the room, count as one.
 - A new line through only a room's new place is `S` from wall to wall, whatever lines the room stands
   on. A tile there that has a conflict of its own, other than `+`, keeps that mark. The `S` doesn't
   change what's drawn, and doesn't keep a deleted line.
-- The searches do bounded work, so on huge maps they can miss things. Lines may shift only so far
+- A patch's tiles are joined as they lie in the original, whatever lines were inserted or deleted. The
+  tiles of a line that a person deleted are in no patch of theirs.
+- A patch that lies across two moved rooms is torn, even if both went the same way.
+ bounded work, so on huge maps they can miss things. Lines may shift only so far
   beyond the change of size (50 lines at a million tiles, and never under 16). Hundreds of featureless
   rooms that all moved may be seen as plain edits.

@@ -1,16 +1,22 @@
 // Works out what a person did at each position of the canvas.
 
-import ./blocks { Block }
 import ./canvas { Canvas, Side }
 import ./grid { Grid, Point, Rect }
 import ./moves { Moves }
+import ./patches { Change }
 import ./routes { Route }
 import ./rules { Action }
-import ./tiles { Tile }
+import ./tiles { Meaning, Tile }
 import ./travel { Arrival, Fate, Part }
 
-// One person's work. Both grids are the size of the canvas.
-pub type Work { actions: Grid<Action>, routes: Grid<Route> }
+// One person's work. Both grids are the size of the canvas. `sources` and `targets` are the ends of
+// all their recognized moves, including those of furniture, which has no routes.
+pub type Work {
+  actions: Grid<Action>,
+  routes: Grid<Route>,
+  sources: List<Rect>,
+  targets: List<Rect>,
+}
 
 // `original` is the base map, laid on the canvas. `others` are the other person's moves.
 pub fn Work.new(
@@ -21,22 +27,23 @@ pub fn Work.new(
   moves: Moves,
   others: Moves,
 ) -> Work {
+  sources = moves.recognized.map(block => routes.source_of(canvas, block))
+  targets = moves.recognized.map(block => routes.target_of(canvas, side, block))
   var work = Work {
     actions: lay_out(canvas, side, original, edited),
     routes: routes.lay_out(canvas, side, moves, others),
+    sources,
+    targets,
   }
 
-  for block in moves.recognized {
-    work.mark_filler(canvas.cover(block.source, line => line.base))
-  }
-
-  for block in moves.recognized { work.mark_deleted_parts(canvas, side, block) }
+  for source in sources { work.mark_filler(source) }
+  for target in targets { work.mark_deleted_parts(canvas, side, target) }
   work
 }
 
 // What was moved is never mere filler, which would vanish with a line that the other deleted.
-fn Work.mark_deleted_parts(edit self, canvas: Canvas, side: Side, block: Block) {
-  canvas.cover(block.target(), line => line.index(side)).each_point(at => {
+fn Work.mark_deleted_parts(edit self, canvas: Canvas, side: Side, target: Rect) {
+  target.each_point(at => {
     :filled(tile) = @actions.at(at) else return
     if canvas.is_deleted_by(side.other(), at) { @actions.set(at, :changed(tile)) }
   })
@@ -44,17 +51,22 @@ fn Work.mark_deleted_parts(edit self, canvas: Canvas, side: Side, block: Block) 
 
 // What a moved room mostly left behind is no change worth keeping, though anything else there is.
 fn Work.mark_filler(edit self, site: Rect) {
-  var vacated = List<(Point, Tile)>()
+  filler =
+    @filler_in(site, at => @routes.at(at).went_to is not none and @routes.at(at).came_from is none)
+  for at in filler {
+    if @actions.at(at) is :changed(tile) { @actions.set(at, :filled(tile)) }
+  }
+}
+
+// The vacated positions of a block's old place that have the commonest tile among them.
+fn Work.filler_in(self, site: Rect, is_vacated: fn(Point) -> Bool) -> List<Point> {
+  var vacated = List<(Point, Meaning)>()
   site.each_point(at => {
-    route = @routes.at(at)
-    if route.went_to is none or route.came_from is not none { return }
-    if @actions.at(at).tile() is some(tile) { vacated.push((at, tile)) }
+    if is_vacated(at) and @actions.at(at).tile() is some(tile) { vacated.push((at, tile.meaning)) }
   })
 
-  filler = tiles.commonest(vacated.map(((_, tile)) => tile.meaning))
-  for (at, tile) in vacated {
-    if tile.meaning == filler and @actions.at(at) is :changed(_) { @actions.set(at, :filled(tile)) }
-  }
+  filler = tiles.commonest(vacated.map(((_, meaning)) => meaning))
+  vacated.filter_map(((at, meaning)) => if meaning == filler { at } else { none })
 }
 
 pub fn Work.part_at(self, at: Point, other: Work, original: Grid<Tile?>) -> Part {
@@ -73,6 +85,39 @@ pub fn Work.part_at(self, at: Point, other: Work, original: Grid<Tile?>) -> Part
 
 // Whether the other's new line opens a gap here in a room that this person moved.
 pub fn Work.is_stretched(self, at: Point) -> Bool { @routes.at(at).is_stretched }
+
+// Where the tiles end up of this person's patches that the other's moves tear.
+pub fn Work.torn_tiles(self, other: Work, canvas: Canvas, base: Grid<Tile>) -> List<Point> {
+  is_own_move = @moved_tiles()
+  var changes = Grid.filled_by<Change?>(base.width, base.height, _ => none)
+  @actions.bounds().each_point(at => {
+    (:changed(tile), some(point)) = (@actions.at(at), canvas.in_base(at)) else return
+    is_redefined = tile.symbol == base.at(point).symbol
+    if not is_redefined and not is_own_move.at(at) { changes.set(point, @change_at(at, other)) }
+  })
+
+  patches.torn_tiles(changes)
+}
+
+// What this person's moves account for: each block at its new place, and the filler at its old one.
+fn Work.moved_tiles(self) -> Grid<Bool> {
+  var is_moved = @actions.map(_ => false)
+  for target in @targets { is_moved.fill(target, true) }
+  for source in @sources {
+    filler = @filler_in(source, at => not is_moved.at(at))
+    for at in filler { is_moved.set(at, true) }
+  }
+
+  is_moved
+}
+
+fn Work.change_at(self, at: Point, other: Work) -> Change {
+  if other.routes.at(at).went_to is some(to) and @fate(at, to) is :left_in_place(_) {
+    return Change { room: other.sources.find_where(source => source.contains(at)), ends_at: to }
+  }
+
+  Change { room: none, ends_at: at }
+}
 
 // What this person did with a tile that the other moved.
 fn Work.fate(self, from: Point, to: Point) -> Fate {

@@ -93,6 +93,9 @@ fn merge_maps(
   their_moves = theirs.explanation.moves
   our_work = Work(canvas, :ours, original, ours.map, our_moves, their_moves)
   their_work = Work(canvas, :theirs, original, theirs.map, their_moves, our_moves)
+  var is_torn = original.map(_ => false)
+  for at in our_work.torn_tiles(their_work, canvas, base) { is_torn.set(at, true) }
+  for at in their_work.torn_tiles(our_work, canvas, base) { is_torn.set(at, true) }
   outcomes = Grid.filled_by(canvas.width(), canvas.height(), at => {
     our_part = our_work.part_at(at, their_work, original)
     travel.decide(original.at(at), our_part, their_work.part_at(at, our_work, original))
@@ -106,6 +109,7 @@ fn merge_maps(
       kept.set(at, kept.at(at).in_stretched_room())
     }
 
+    if is_torn.at(places.at(at)) { kept.set(at, kept.at(at).in_torn_patch()) }
     :conflict(reason, _) = kept.at(at) else return
     our_part = our_work.part_at(places.at(at), their_work, original)
     their_part = their_work.part_at(places.at(at), our_work, original)

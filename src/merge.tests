@@ -550,6 +550,72 @@ test "a room that one moved and the other narrowed by redrawing a wall arrives w
     """)
 }
 
+test "a patch is joined by corners, and across a line that was inserted through it" {
+  check("""
+    ####.......1 | .......####1 | ####.......1 | .......####1 | ............
+    #ab#.......2 | .......#ab#2 | #ab#.......2 | .......#ab#2 | ............
+    ####.......3 | .......####3 | ###+.......3 | .......###+3 | ..........T.
+    ...........4 | ...........4 | ^^^^^^^^^^^^ | ^^^^^^^^^^^^ | ............
+    ABCDEFGHIJKL | ABCDEFGHIJKL | ....$......4 | ....$......4 | ....T.......
+                 |              | ABCDEFGHIJKL | ABCDEFGHIJKL | ............
+    """)
+}
+
+test "tiles on an inserted line are in no patch, and join none" {
+  check("""
+    ####.......1 | .......####1 | ####.......1 | .......####1 | ............
+    #ab#.......2 | .......#ab#2 | #ab#.......2 | .......#ab#2 | ............
+    ####.......3 | .......####3 | #+##.......3 | .......#+##3 | ............
+    ...........4 | ...........4 | .$$$$......^ | .$$$$......^ | ............
+    ABCDEFGHIJKL | ABCDEFGHIJKL | ....$......4 | ....$......4 | ............
+                 |              | ABCDEFGHIJKL | ABCDEFGHIJKL | ............
+    """)
+}
+
+test "a patch is torn if it travels with two rooms" {
+  check("""
+    ####~~~~...... | .............. | ####~~~~...... | .............. | ..............
+    #ab#~cd~...... | ..........~~~~ | #ab++cd~...... | ..........~~~~ | ..............
+    ####~~~~...... | ..........~cd~ | ####~~~~...... | ..........+cd~ | ..........T...
+    .............. | ..####....~~~~ | .............. | ..####....~~~~ | ..............
+    .............. | ..#ab#........ | .............. | ..#ab+........ | .....T........
+    .............. | ..####........ | .............. | ..####........ | ..............
+    ABCDEFGHIJKLMN | ABCDEFGHIJKLMN | ABCDEFGHIJKLMN | ABCDEFGHIJKLMN | ..............
+    """)
+}
+
+test "neither end of a person's own move is in a patch" {
+  check("""
+    ####~~~~......1 | ....~~~~..####1 | ####..........1 | ..........####1 | ...............
+    #ab#~cd~......2 | ....~cd~..#ab#2 | #ab+..........2 | ..........#ab+2 | ...............
+    ####~~~~......3 | ....~~~~..####3 | #+##..........3 | ..........#+##3 | ...............
+    ..............4 | ..............4 | ~~~~..........4 | ~~~~..........4 | ...............
+    ..............5 | ..............5 | ~cd~..........5 | ~cd~..........5 | ...............
+    ..............6 | ..............6 | ~~~~..........6 | ~~~~..........6 | ...............
+    ABCDEFGHIJKLMNO | ABCDEFGHIJKLMNO | ABCDEFGHIJKLMNO | ABCDEFGHIJKLMNO | ...............
+    """)
+
+  check("""
+    ######..........1 | ..........######1 | ######..........1 | ..........######1 | .................
+    #...ab..........2 | ..........#...ab2 | #.....ab........2 | ......ab..#.....2 | .................
+    #...cd..........3 | ..........#...cd3 | #.....cd........3 | ......cd..#.....3 | .................
+    ######..........4 | ..........######4 | ######..........4 | ..........######4 | .................
+    ABCDEFGHIJKLMNOPQ | ABCDEFGHIJKLMNOPQ | ABCDEFGHIJKLMNOPQ | ABCDEFGHIJKLMNOPQ | .................
+    """)
+}
+
+test "what a person draws where their own moved room was is in a patch" {
+  check("""
+    ####~~~~......1 | ....~~~~..####1 | ####..........1 | ..........####1 | ...............
+    #ab#~cd~......2 | ....~cd~..#ab#2 | #ab+$$........2 | ....$$....#ab+2 | ....TT.......T.
+    ####~~~~......3 | ....~~~~..####3 | ####..........3 | ..........####3 | ...............
+    ..............4 | ..............4 | ........~~~~..4 | ........~~~~..4 | ...............
+    ..............5 | ..............5 | ........~cd~..5 | ........~cd~..5 | ...............
+    ..............6 | ..............6 | ........~~~~..6 | ........~~~~..6 | ...............
+    ABCDEFGHIJKLMNO | ABCDEFGHIJKLMNO | ABCDEFGHIJKLMNO | ABCDEFGHIJKLMNO | ...............
+    """)
+}
+
 test "a room is still recognized if the meaning of its walls was redefined" {
   [base, ours, theirs, expected] = helpers.panels("""
     ####...... | ......#### | ####...... | ......####

@@ -44,9 +44,11 @@ fn is_furniture(canvas: Canvas, side: Side, block: Block, rooms: [Rect]) -> Bool
   })
 }
 
-fn source_of(canvas: Canvas, block: Block) -> Rect { canvas.cover(block.source, line => line.base) }
+pub fn source_of(canvas: Canvas, block: Block) -> Rect {
+  canvas.cover(block.source, line => line.base)
+}
 
-fn target_of(canvas: Canvas, side: Side, block: Block) -> Rect {
+pub fn target_of(canvas: Canvas, side: Side, block: Block) -> Rect {
   canvas.cover(block.target(), line => line.index(side))
 }
 

@@ -9,6 +9,7 @@ pub table Reason | mark: Char | description: Str {
   moved_apart    | 'M'        | "both moved this room, to different places"
   unclear        | '?'        | "one changed this tile, and it's unclear where the other moved its room"
   split          | 'S'        | "one moved a room, and the other inserted a line through one of its ends"
+  torn           | 'T'        | "one moved a room, and the other's edit runs across its edge"
   crossing       | '+'        | "it's unclear what goes where these lines cross"
   emptied        | '0'        | "between them, they deleted the whole map"
 }
@@ -38,6 +39,15 @@ pub fn Outcome.in_stretched_room(self) -> Outcome {
     :settled(_) | :blank | :conflict(:crossing, _) => :conflict(:split, @shown())
     :conflict(_, _) => self
   }
+}
+
+// The outcome where a tile of a torn patch ends up.
+pub fn Outcome.in_torn_patch(self) -> Outcome {
+  // It's always a conflict, and marking it never changes a tile or hides another conflict.
+  claim result is :conflict(_, _) and result.shown() == @shown()
+  claim if self is :conflict(_, _) { result == self }
+
+  if self is :conflict(_, _) { self } else { :conflict(:torn, @shown()) }
 }
 
 // What one person did at a position.
