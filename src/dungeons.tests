@@ -300,9 +300,12 @@ fn Room.redraw(edit self, edge: Edge, lines: Int) {
   self = Room { place, items }
 }
 
+// The last one found a bug.
+const redrawing_seeds = List.filled_by(100, seed => seed) + [614]
+
 test "a clean merge has a room as one person redrew it, wherever the other moved it" {
   set_time_limit(120s)
-  var rng = random.new(each(0..100))
+  var rng = random.new(each(redrawing_seeds))
 
   // A cave has no wall to redraw. What's dug beside it is wholly outside it, and so stays behind.
   walled = styles.filter(style => style.wall != style.floor)

@@ -616,6 +616,16 @@ test "what a person draws where their own moved room was is in a patch" {
     """)
 }
 
+test "something small that was moved onto the edge of the other's moved room is torn" {
+  check("""
+    ########...........1 | ...........########1 | ########...........1 | ...........########1 | ....................
+    #ab....#...........2 | ...........#ab....#2 | #......ab..........2 | ........b..#......a2 | ........T.........T.
+    #cd....#...........3 | ...........#cd....#3 | #......cd..........3 | ........d..#......c3 | ........T.........T.
+    ########...........4 | ...........########4 | ########...........4 | ...........########4 | ....................
+    ABCDEFGHIJKLMNOPQRST | ABCDEFGHIJKLMNOPQRST | ABCDEFGHIJKLMNOPQRST | ABCDEFGHIJKLMNOPQRST | ....................
+    """)
+}
+
 test "a room is still recognized if the meaning of its walls was redefined" {
   [base, ours, theirs, expected] = helpers.panels("""
     ####...... | ......#### | ####...... | ......####
