@@ -1,6 +1,10 @@
 # Notes
 
 ## Open questions
+- May a person's own recognized move be marked `T`, though it's in no patch? Something small that they
+  move onto the edge of the other's moved room is cut in two, which rule 7 forbids in a clean merge. We
+  assume so, for just the tiles that it changes at its new place. If it lands wholly outside, it stays
+  there unmarked, even if it was a piece of the room's wall.
 - Is what a person draws on the old place of their own moved room part of that move, and so in no patch?
   We assume not. A move is the block at its new place, with its edits, and the filler at its old one.
 
@@ -37,6 +41,7 @@
 - Two rooms of the same shape that trade contents count as having traded places.
 - Moving something small within, into or out of the other's moved room is an edit of that room. If it
   ends up outside, the other's new line through it is `S`, and their deleted line is kept, with a `D`.
+  If it ends up across the room's edge, it's `T`.
 - Erasing a room that the other person moved erases it at its new place.
 - A line that's inserted or deleted through both ends of a move, at the same place, resizes the room.
   Two different new lines, one through each end and equally far into the room, count as one.

@@ -86,7 +86,7 @@ pub fn Work.part_at(self, at: Point, other: Work, original: Grid<Tile?>) -> Part
 // Whether the other's new line opens a gap here in a room that this person moved.
 pub fn Work.is_stretched(self, at: Point) -> Bool { @routes.at(at).is_stretched }
 
-// Where the tiles end up of this person's patches that the other's moves tear.
+// Finds this person's edits that the other's moves tear, and returns where their tiles end up.
 pub fn Work.torn_tiles(self, other: Work, canvas: Canvas, base: Grid<Tile>) -> List<Point> {
   is_own_move = @moved_tiles()
   var changes = Grid.filled_by<Change?>(base.width, base.height, _ => none)
@@ -96,7 +96,19 @@ pub fn Work.torn_tiles(self, other: Work, canvas: Canvas, base: Grid<Tile>) -> L
     if not is_redefined and not is_own_move.at(at) { changes.set(point, @change_at(at, other)) }
   })
 
-  patches.torn_tiles(changes)
+  var found = patches.torn_tiles(changes)
+
+  // Furniture is in no patch, but it travels with the other's room, so the edge can tear it too.
+  for target in @targets {
+    var block = List<Change>()
+    target.each_point(at => {
+      if @actions.at(at) is :changed(_) | :filled(_) { block.push(@change_at(at, other)) }
+    })
+
+    if patches.is_torn(block) { found += block.map(change => change.ends_at) }
+  }
+
+  found
 }
 
 // What this person's moves account for: each block at its new place, and the filler at its old one.

@@ -19,7 +19,7 @@ pub fn torn_tiles(take changes: Grid<Change?>) -> List<Point> {
   found
 }
 
-fn is_torn(patch: [Change]) -> Bool {
+pub fn is_torn(patch: [Change]) -> Bool {
   // Some of its tiles travel with a room, and some don't travel with that room.
   claim result
     == patch.any(one => one.room is not none and patch.any(other => other.room != one.room))
