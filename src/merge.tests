@@ -626,6 +626,21 @@ test "something small that was moved onto the edge of the other's moved room is 
     """)
 }
 
+test "two different rows, equally far into the two ends of a move, count as one" {
+  check("""
+    ####.1 | .....1 | ####.1 | .....1 | ......
+    #ab#.2 | .....2 | #ab#.2 | .....2 | ......
+    ####.3 | .....3 | #$.#.^ | .....^ | ......
+    .....4 | .....4 | ####.3 | .....3 | ......
+    .....5 | ####.5 | .....4 | .....4 | ......
+    .....6 | #ab#.6 | .....5 | ####.5 | ......
+    .....7 | ####.7 | .....6 | #ab#.6 | ......
+    ABCDEF | ABCDEF | .....~ | #$.#.~ | ......
+           |        | .....7 | ####.7 | ......
+           |        | ABCDEF | ABCDEF | ......
+    """)
+}
+
 test "a room is still recognized if the meaning of its walls was redefined" {
   [base, ours, theirs, expected] = helpers.panels("""
     ####...... | ......#### | ####...... | ......####
