@@ -51,6 +51,6 @@
 - A patch's tiles are joined as they lie in the original, whatever lines were inserted or deleted. The
   tiles of a line that a person deleted are in no patch of theirs.
 - A patch that lies across two moved rooms is torn, even if both went the same way.
- bounded work, so on huge maps they can miss things. Lines may shift only so far
+- The searches do bounded work, so on huge maps they can miss things. Lines may shift only so far
   beyond the change of size (50 lines at a million tiles, and never under 16). Hundreds of featureless
   rooms that all moved may be seen as plain edits.
