@@ -27,9 +27,19 @@ const exit_trouble: u8 = 2
 
 data Trouble { message: Text }
 
+// A merge never damages its inputs. It writes only its output, and only after every file that it
+// has read was found to be some other file.
+claim never uses files except [files.read, io.save_or_print]
+
+claim before io.save_or_print(out, _) {
+  if out is some(target) {
+    every io.read_text(input, _) returned _ { io.is_same_file(input, target) returned false }
+  }
+}
+
 fn read_level(path: Path, name: Str, out: Path?) -> Level {
   text = io.read_text(path)
-  if out is some(target) and io.exists(target) and io.is_same_file(path, target) {
+  if out is some(target) and io.is_same_file(path, target) {
     fail Trouble { message: "{name} is an input, so --out can't replace it" }
   }
 
