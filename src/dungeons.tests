@@ -2,7 +2,8 @@
 import random { Rng }
 import ./canvas { Side }
 import ./grid { Edge, Grid, Point, Rect }
-import ./helpers { Picture, level_of }
+import ./helpers { Picture, level_of, meanings }
+import ./level { Level }
 import ./merge
 import ./report
 
@@ -486,6 +487,10 @@ const their_treasure: u8 = '^'
 // In `expected`, this stands for a tile where both put their treasure.
 const clash: u8 = '!'
 
+fn Story.marks(self) -> Grid<Char> {
+  @expected.map(tile => if tile == clash { 'X' } else { '.' })
+}
+
 // Both insert and delete lines, move rooms, and put treasure in rooms, whoever moved them.
 fn new_story(edit rng: Rng) -> Story {
   site = Site { columns: draw_lines(edit rng, 72, 9), rows: draw_lines(edit rng, 46, 5) }
@@ -541,6 +546,41 @@ test "both change lines, move rooms and add treasure, and only their clashes are
   merged = merge.merge(level_of(story.base), level_of(story.ours), level_of(story.theirs))
   shown = story.expected.map(tile => if tile == clash { our_treasure } else { tile })
   expect merged.level.map == level_of(shown).map
-  expect report.conflict_grid(merged)
-    == story.expected.map(tile => if tile == clash { 'X' } else { '.' })
+  expect report.conflict_grid(merged) == story.marks()
+}
+
+// Deals out the symbols anew, apart from `spared`, so that most now mean something else. There are
+// hardly any to spare, so both people's new things often get the same one.
+fn with_symbols_shuffled(level: Level, edit rng: Rng, spared: Char) -> Level {
+  symbols = level.legend.keys().filter(symbol => symbol != spared)
+  var dealt = symbols.filter(symbol => symbol is not '$' | '^') + ['$', '!']
+  rng.shuffle(edit dealt)
+  var replacements = Map.of_pairs([(spared, spared)])
+  for index, symbol in symbols { replacements[symbol] = dealt[index] }
+  Level {
+    legend: Map.of(level.legend.into_list(), ((symbol, name)) => (replacements[symbol], name)),
+    map: level.map.map(symbol => replacements[symbol]),
+  }
+}
+
+test "while rooms move, every tile keeps its meaning, whatever both did to the symbols" {
+  set_time_limit(120s)
+  var rng = random.new(each(0..100))
+  story = new_story(edit rng)
+  redefined = Char("+o~"[rng.below(3)])
+  var copies = [story.ours, story.theirs].map(map => {
+    with_symbols_shuffled(level_of(map), edit rng, redefined)
+  })
+
+  copies[rng.below(2)].legend[redefined] = "something else"
+  merged = merge.merge(level_of(story.base), copies[0], copies[1])
+  expected = story.expected.map(tile => {
+    symbol = Char(if tile == clash { our_treasure } else { u8(tile) })
+    if symbol == redefined { "something else" } else { "{symbol}" }
+  })
+
+  // The written file is read back, as a game would read it.
+  expect meanings(level.parse(merged.level.to_text())) == expected
+  expect report.conflict_grid(merged) == story.marks()
+  expect merged.conflicts.all(conflict => conflict.ours == ["$"] and conflict.theirs == ["^"])
 }

@@ -28,6 +28,8 @@ pub fn level_of(map: Picture) -> Level {
   Level { legend: Map.of(symbols.values(), symbol => (symbol, "{symbol}")), map: symbols }
 }
 
+pub fn meanings(level: Level) -> Grid<Text> { level.map.map(symbol => level.legend[symbol]) }
+
 // Reads pictures that are side by side, with | between them. They may have different heights.
 pub fn panels(scene: Str) -> List<Picture> {
   List.filled_by(scene.lines()[0].count("|") + 1, panel => {

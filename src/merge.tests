@@ -1,5 +1,5 @@
 import random
-import ./helpers { Picture, cluttered_hall, level_of }
+import ./helpers { Picture, cluttered_hall, level_of, meanings }
 import ./report
 
 fn merge_pictures(base: Picture, ours: Picture, theirs: Picture) -> Merged {
@@ -711,8 +711,6 @@ data Doodle { width: Extent, height: Extent, inks: [Ink; 49] }
 fn Doodle.picture(self) -> Picture {
   Grid.filled_by(@width, @height, at => u32(".#$"[@inks[at.y * 7 + at.x]]))
 }
-
-fn meanings(level: Level) -> Grid<Text> { level.map.map(symbol => level.legend[symbol]) }
 
 // The same level, drawn with other symbols.
 fn restyled(level: Level) -> Level {
