@@ -111,48 +111,171 @@ test "one enlarges the map and moves rooms, and the other puts treasure in every
   expect merged.level.map == level_of(expected.picture()).map
 }
 
-// Doubles or deletes a row anywhere, even through rooms.
-fn with_a_row_changed(map: Picture, edit rng: Rng) -> Picture {
+// Doubles or deletes a row, even if it runs through rooms.
+fn with_a_row_changed(map: Picture, at: Int, edit rng: Rng) -> Picture {
   var rows = List.filled_by(map.height, y => y)
-  at = rng.below(map.height)
   if rng.below(2) == 0 { rows.insert(at, at) } else { _ = rows.remove(at) }
   map.select(List.filled_by(map.width, x => x), rows)
 }
 
+// `works` has both ends of each room's move, and each line that was doubled or deleted. `drift`
+// counts those columns and rows.
+data WildEdit { level: Level, works: List<Rect>, drift: Point }
+
 // Moves rooms, changes lines, and leaves one of each item at a place of its own.
-fn wild_edit(base: Dungeon, edit rng: Rng, items: Str) -> Picture {
-  var dungeon = copy base
+fn wild_edit(base: Dungeon, edit rng: Rng, items: Str) -> WildEdit {
+  var dungeon = copy base, works = List<Rect>()
   for _ in 0..rng.below(3) { dungeon.move_a_room(edit rng) }
+  for index, room in dungeon.rooms {
+    if room != base.rooms[index] { works += [base.rooms[index].place, room.place] }
+  }
+
   var map = dungeon.picture()
-  for _ in 0..rng.below(4) { map = with_a_row_changed(map, edit rng).transposed() }
+  lines = rng.below(4)
+  for turn in 0..lines {
+    at = rng.below(map.height)
+    map = with_a_row_changed(map, at, edit rng).transposed()
+    row = Rect { left: 0, top: at, right: base.width, bottom: at + 1 }
+    column = Rect { left: at, top: 0, right: at + 1, bottom: base.height }
+    works.push(if turn % 2 == 0 { row } else { column })
+  }
+
   if map.width < map.height { map = map.transposed() }
   for y, item in items.bytes { map.set(Point { x: rng.below(map.width), y: y + 2 }, item) }
-  map
+  WildEdit { level: level_of(map), works, drift: Point { x: lines / 2, y: lines - lines / 2 } }
 }
+
+// Whether this person's item is near enough to anyone's works, or to an item of the other's, that
+// something could be in its way.
+fn WildEdit.is_contested(self, item: Char, other: WildEdit) -> Bool {
+  map = @level.map
+  index = map.values().find(item) else panic("each item was drawn")
+  drift = @drift.plus(other.drift)
+  reach = Rect.square(Point { x: index % map.width, y: index / map.width }, 1)
+    .grown(:left, drift.x)
+    .grown(:right, drift.x)
+    .grown(:top, drift.y)
+    .grown(:bottom, drift.y)
+  (@works + other.works).any(place => place.overlaps(reach))
+    or reach.any(at => other.level.map.contains(at) and is_new_item(other.level.map.at(at)))
+}
+
+fn is_new_item(symbol: Char) -> Bool { (our_items + their_items).char_list().has(symbol) }
 
 // The last ones each found a bug.
 const wild_seeds = List.filled_by(100, seed => seed) + [141, 184, 292, 435, 832]
 const our_items = "ABCDEFGHIJKLMNOPQRST"
 const their_items = "abcdefghijklmnpqrstu"
 
-test "whatever both do, each new item is merged once or is named in a conflict" {
+test "whatever both do, each new item is merged once, unless a conflict shows what's in its way" {
   set_time_limit(120s)
   var rng = random.new(each(wild_seeds))
   style = styles[rng.below(styles.size)]
   dungeon = new_dungeon(edit rng, style)
   base = level_of(dungeon.picture())
-  ours = level_of(wild_edit(dungeon, edit rng, our_items))
-  theirs = level_of(wild_edit(dungeon, edit rng, their_items))
-  merged = merge.merge(base, ours, theirs)
+  ours = wild_edit(dungeon, edit rng, our_items)
+  theirs = wild_edit(dungeon, edit rng, their_items)
+  merged = merge.merge(base, ours.level, theirs.level)
   for item in (our_items + their_items).chars {
     copies = merged.level.map.values().count(symbol => symbol == item)
-    is_named = merged.conflicts.any(conflict => (conflict.ours + conflict.theirs).has("{item}"))
-    expect (item, copies == 1 or (copies == 0 and is_named)) == (item, true)
+    if copies == 1 { continue }
+    is_ours = our_items.char_list().has(item)
+    is_contested = if is_ours {
+      ours.is_contested(item, theirs)
+    } else {
+      theirs.is_contested(item, ours)
+    }
+
+    expect (item, copies, is_contested) == (item, 0, true)
+
+    // The conflict gives the item to its author, and also names the tile that's drawn instead.
+    expect merged.conflicts.any(conflict => {
+      (if is_ours { conflict.ours } else { conflict.theirs }).has("{item}")
+        and (conflict.ours + conflict.theirs).has("{merged.level.map.at(conflict.at)}")
+    })
   }
 
-  swapped = merge.merge(base, theirs, ours)
+  swapped = merge.merge(base, theirs.level, ours.level)
   expect swapped.conflicts.map(conflict => conflict.at)
     == merged.conflicts.map(conflict => conflict.at)
+}
+
+// Gives the room's walls a symbol of their own, by which a test can find them.
+fn Room.paint_walls(edit self, wall: u8) {
+  outline = Rect { left: 0, top: 0, right: @place.width(), bottom: @place.height() }
+  outline.each_point(at => if not outline.widened(-1).contains(at) { @items[at] = wall })
+}
+
+// The smallest rectangle that holds every `symbol`.
+fn extent_of(map: Grid<Char>, symbol: Char) -> Rect? {
+  var points = List<Point>()
+  map.bounds().each_point(at => if map.at(at) == symbol { points.push(at) })
+  (xs, ys) = (points.map(at => at.x), points.map(at => at.y))
+  Rect {
+    left: try xs.min(),
+    top: try ys.min(),
+    right: (try xs.max()) + 1,
+    bottom: (try ys.max()) + 1,
+  }
+}
+
+fn crop(map: Grid<Char>, area: Rect) -> Grid<Char> { map.select(columns_of(area), rows_of(area)) }
+
+// Returns a copy's version of a room, unless more was done to it than to move it and add items.
+fn intact_room(map: Grid<Char>, wall: Char, original: Grid<Char>) -> Grid<Char>? {
+  room = crop(map, try extent_of(map, wall))
+  is_reshaped = room.bounds() != original.bounds()
+    or room.bounds().any(at => room.at(at) != original.at(at) and not is_new_item(room.at(at)))
+  if is_reshaped { none } else { room }
+}
+
+// Whether a conflict can account for walls that are spread over more or less than a room's area.
+fn explains_shape(conflict: merge.Conflict, area: Rect) -> Bool {
+  match conflict.reason {
+    // A deleted line is kept from end to end, with any walls that were on it.
+    :deleted => area.left <= conflict.at.x < area.right or area.top <= conflict.at.y < area.bottom
+    :split | :moved_apart | :covered | :unclear => area.widened(1).contains(conflict.at)
+    else => false
+  }
+}
+
+// In the last one, a room lands on all of another.
+const wall_seeds = List.filled_by(100, seed => seed) + [911]
+
+test "whatever both do, a room that neither reshaped stands once, with its walls and their items" {
+  set_time_limit(120s)
+  var rng = random.new(each(wall_seeds))
+  var dungeon = new_dungeon(edit rng, styles[rng.below(styles.size)])
+  for index, edit room in dungeon.rooms { room.paint_walls(u8('1' + index)) }
+  base = level_of(dungeon.picture())
+  ours = wild_edit(dungeon, edit rng, our_items).level
+  theirs = wild_edit(dungeon, edit rng, their_items).level
+  merged = merge.merge(base, ours, theirs)
+  marks = report.conflict_grid(merged)
+  for index, room in dungeon.rooms {
+    wall = Char(u8('1' + index))
+    original = crop(base.map, room.place)
+    our_room = intact_room(ours.map, wall, original) else continue
+    their_room = intact_room(theirs.map, wall, original) else continue
+    area = extent_of(merged.level.map, wall) else {
+      // Another room landed on all of it.
+      expect merged.conflicts.any(conflict => conflict.theirs.has("{wall}"))
+      continue
+    }
+
+    if (area.width(), area.height()) != (original.width, original.height) {
+      expect merged.conflicts.any(conflict => explains_shape(conflict, area))
+      continue
+    }
+
+    original.bounds().each_point(at => {
+      place = area.corner().plus(at)
+      if marks.at(place) != '.' { return }
+      items = [our_room.at(at), their_room.at(at)].filter(is_new_item)
+      expect [merged.level.map.at(place)]
+        == (if items.is_empty() { [original.at(at)] } else { items })
+    })
+  }
 }
 
 test "if the other person only added to the legend, a wild edit comes through exactly" {
@@ -161,7 +284,7 @@ test "if the other person only added to the legend, a wild edit comes through ex
   style = styles[rng.below(styles.size)]
   dungeon = new_dungeon(edit rng, style)
   base = level_of(dungeon.picture())
-  ours = level_of(wild_edit(dungeon, edit rng, our_items))
+  ours = wild_edit(dungeon, edit rng, our_items).level
   var theirs = copy base
   theirs.legend['%'] = "unused"
   for merged in [merge.merge(base, ours, theirs), merge.merge(base, ours, ours)] {
@@ -211,10 +334,7 @@ fn find_room(map: Grid<Char>, index: Int) -> Rect {
 fn columns_of(rect: Rect) -> List<Int> { List.filled_by(rect.width(), x => rect.left + x) }
 fn rows_of(rect: Rect) -> List<Int> { List.filled_by(rect.height(), y => rect.top + y) }
 
-fn room_in(map: Grid<Char>, index: Int) -> Grid<Char> {
-  room = find_room(map, index)
-  map.select(columns_of(room), rows_of(room))
-}
+fn room_in(map: Grid<Char>, index: Int) -> Grid<Char> { crop(map, find_room(map, index)) }
 
 fn has_room(map: Grid<Char>, room: Grid<Char>) -> Bool {
   map.bounds().any(corner => {
@@ -274,7 +394,10 @@ test "a clean merge never reshapes a room that neither person did" {
   for _ in 0..2 { other.enlarge(edit rng, Point { x: 1, y: 1 }) }
   var map = other.picture()
   for _ in 0..2 {
-    if rng.below(2) == 0 { map = with_a_row_changed(map, edit rng) }
+    if rng.below(2) == 0 {
+      map = with_a_row_changed(map, rng.below(map.height), edit rng)
+    }
+
     map = map.transposed()
   }
 
@@ -326,7 +449,7 @@ test "a clean merge has a room as one person redrew it, wherever the other moved
   rng.shuffle(edit copies)
   merged = merge.merge(level_of(base.picture()), copies[0], copies[1])
   if not merged.conflicts.is_empty() { return }
-  expect has_room(merged.level.map, redrawn.map.select(columns_of(place), rows_of(place)))
+  expect has_room(merged.level.map, crop(redrawn.map, place))
 }
 
 // Each tile of a stroke has an item of its own, by which a test can find it.
