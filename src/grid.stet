@@ -3,12 +3,41 @@
 pub data Point { x: Int, y: Int }
 
 pub type Grid<T> { pub readonly width: Size, pub readonly height: Size, cells: List<T> }
+  claim @cells.size == @width * @height
+
+// The value at a point, for claims. They can't see how the cells are laid out, and needn't.
+pub spec fn Grid.cell(self, point: Point) -> T {
+  opaque
+
+  require @contains(point)
+
+  @cells[point.y * @width + point.x]
+}
 
 pub fn Grid.filled_by<T>(width: Size, height: Size, value_at: fn(Point) -> T) -> Grid<T> {
+  claim result.width == width and result.height == height
+  claim every at: Point {
+    if result.contains(at) { identical(result.cell(at), value_at(at)) }
+  }
+
   var cells = List<T>()
   cells.reserve(width * height)
   for y in 0..height {
-    for x in 0..width { cells.push(value_at(Point { x, y })) }
+    invariant cells.size == y * width
+    invariant every at: Point {
+      if 0 <= at.x < width and 0 <= at.y < y { identical(cells[at.y * width + at.x], value_at(at)) }
+    }
+
+    for x in 0..width {
+      invariant cells.size == y * width + x
+      invariant every at: Point {
+        if 0 <= at.x < width and 0 <= at.y and (at.y < y or (at.y == y and at.x < x)) {
+          identical(cells[at.y * width + at.x], value_at(at))
+        }
+      }
+
+      cells.push(value_at(Point { x, y }))
+    }
   }
 
   Grid { width, height, cells }
@@ -20,12 +49,18 @@ pub fn Grid.contains(self, point: Point) -> Bool {
 
 pub fn Grid.at<T: Copy>(self, point: Point) -> T {
   require @contains(point)
+  claim identical(result, @cell(point))
 
   @cells[point.y * @width + point.x]
 }
 
 pub fn Grid.set<T>(edit self, point: Point, take value: T) {
   require @contains(point)
+  claim @width == old @width and @height == old @height
+  claim identical(@cell(point), value)
+  claim every at: Point {
+    if @contains(at) and at != point { identical(@cell(at), (old self).cell(at)) }
+  }
 
   @cells[point.y * @width + point.x] = value
 }
@@ -39,6 +74,11 @@ pub fn Grid.row(self, y: Int) -> [T] {
 pub fn Grid.values(self) -> [T] { @cells }
 
 pub fn Grid.map<T, U>(self, convert: fn(T) -> U) -> Grid<U> {
+  claim result.width == @width and result.height == @height
+  claim every at: Point {
+    if @contains(at) { identical(result.cell(at), convert(@cell(at))) }
+  }
+
   Grid { width: @width, height: @height, cells: @cells.map(convert) }
 }
 

@@ -1,12 +1,16 @@
 // A level, and the text file that holds one. README.md describes the format.
 
 import unicode
-import ./grid { Grid }
+import ./grid { Grid, Point }
 
 // What each symbol means. Several symbols may mean the same thing.
 pub type Legend = Map<Char, Text>
 
 pub data Level { legend: Legend, map: Grid<Char> }
+
+pub spec fn Level.meaning_at(self, at: Point) -> Text? {
+  if @map.contains(at) { @legend.get(@map.cell(at)) } else { none }
+}
 
 pub data FormatError { line: Int, problem: Problem }
 

@@ -1,6 +1,6 @@
 // Tiles as a merge sees them: by what they mean, and not by how they're drawn.
 
-import ./grid { Grid }
+import ./grid { Grid, Point }
 import ./level { Legend, Level }
 
 // A meaning's number in a Glossary.
@@ -10,23 +10,50 @@ pub data Tile { meaning: Meaning, symbol: Char }
 
 // Numbers the meanings of several legends, so that their tiles can be compared.
 pub type Glossary { numbers: Map<Text, Meaning> }
+  claim every number, entry in @numbers.entry_list() { entry.value == number }
+
+// Whether `meaning` is the number of that text.
+pub spec fn Glossary.means(self, meaning: Meaning, name: Text?) -> Bool {
+  name is some(text) and @numbers.get(text) == meaning
+}
 
 pub fn Glossary.new(legends: [Legend]) -> Glossary {
   // The numbers can sway a search, so they mustn't depend on which copy is ours.
-  names = Set.of(legends.flat_map(legend => legend.values())).keys().sorted()
   var numbers = Map<Text, Meaning>()
-  for number, name in names { numbers[name] = Meaning(number) }
+  for name in legends.flat_map(legend => legend.values()).sorted() {
+    invariant every number, entry in numbers.entry_list() { entry.value == number }
+
+    if not numbers.has(name) { numbers[name] = Meaning(numbers.size) }
+  }
+
   Glossary { numbers }
 }
 
-pub fn Glossary.name(self, meaning: Meaning) -> Text { @numbers.key_at(meaning) }
+pub fn Glossary.name(self, meaning: Meaning) -> Text {
+  claim @means(meaning, result)
+
+  @numbers.key_at(meaning)
+}
+
+// Two tiles have the same number exactly when they mean the same.
+pub proof fn Glossary.is_exact(self, one: Meaning, name: Text?, other: Meaning, other_name: Text?) {
+  require @means(one, name), @means(other, other_name)
+  claim (one == other) == (name == other_name)
+}
 
 // Returns a tile for each line of the legend.
 pub fn Glossary.entries(self, legend: Legend) -> List<Tile> {
+  claim every tile in result { @means(tile.meaning, legend.get(tile.symbol)) }
+
   legend.map((symbol, name) => Tile { meaning: @numbers[name], symbol })
 }
 
 pub fn Glossary.tiles(self, level: Level) -> Grid<Tile> {
+  claim result.width == level.map.width and result.height == level.map.height
+  claim every at: Point {
+    if result.contains(at) { @means(result.cell(at).meaning, level.meaning_at(at)) }
+  }
+
   by_symbol = Map.of(@entries(level.legend), tile => (tile.symbol, tile))
   level.map.map(symbol => by_symbol[symbol])
 }
