@@ -3,7 +3,7 @@
 
 import ./align { Alignment }
 import ./grid { Point, Rect }
-import ./pairing { Pairing }
+import ./pairing { Pair, Pairing }
 
 pub type Side = ours | theirs
 
@@ -28,43 +28,114 @@ pub fn Line.is_deleted(self) -> Bool { @is_deleted_by(:ours) or @is_deleted_by(:
 
 fn Line.is_in_every_map(self) -> Bool { @base is not none and not @is_deleted() }
 
-// All of the canvas's rows, or all of its columns.
+// All of the canvas's rows, or all of its columns. Each map's lines are on it once each, in order.
 pub type Axis { pub readonly lines: List<Line>, neighbors: List<List<Int>> }
+  claim every at, line in @lines {
+    if line.base is some(index) { index == base_count(@lines[..at]) }
+  }
+  claim is_numbered(@lines, :ours) and is_numbered(@lines, :theirs)
+
+// How many of these lines the original has.
+pub spec fn base_count(lines: [Line]) -> Int { lines.count(line => line.base is not none) }
+
+// How many of these lines one person's copy has.
+pub spec fn copy_count(lines: [Line], side: Side) -> Int {
+  lines.count(line => line.index(side) is not none)
+}
+
+pub spec fn is_numbered(lines: [Line], side: Side) -> Bool {
+  every at, line in lines {
+    if line.index(side) is some(index) { index == copy_count(lines[..at], side) }
+  }
+}
+
+// Whether the axis has all of a copy's lines, and they share a line with the original's just where
+// the two were paired.
+pub spec fn Axis.follows(self, side: Side, pairing: Pairing) -> Bool {
+  base_count(@lines) == pairing.before_size
+    and copy_count(@lines, side) == pairing.after_size
+    and are_pairs_of(@lines, side, pairing.pairs)
+}
+
+spec fn are_pairs_of(lines: [Line], side: Side, pairs: [Pair]) -> Bool {
+  every line in lines {
+    every pair in pairs {
+      (line.base == pair.before) == (line.index(side) == pair.after)
+    }
+      and if line.base is some(before) and line.index(side) is not none {
+        any pair in pairs { pair.before == before }
+      }
+  }
+}
 
 pub fn Axis.new(ours: Pairing, theirs: Pairing) -> Axis {
   require ours.before_size == theirs.before_size
+  claim result.follows(:ours, ours) and result.follows(:theirs, theirs)
 
-  our_places = ours.forward()
-  their_places = theirs.forward()
-  our_insertions = insertions(ours)
-  their_insertions = insertions(theirs)
-  var lines = List<Line>()
-  for at in 0..=ours.before_size {
+  proof ours.rises()
+  proof theirs.rises()
+  var lines = List<Line>(), next = 0, our_cursor = Cursor {}, their_cursor = Cursor {}
+  loop {
+    invariant 0 <= next <= ours.before_size and next == base_count(lines)
+    invariant every at, line in lines {
+      if line.base is some(index) { index == base_count(lines[..at]) }
+    }
+
+    invariant our_cursor.is_at(ours, next) and their_cursor.is_at(theirs, next)
+    invariant our_cursor.next == copy_count(lines, :ours)
+      and their_cursor.next == copy_count(lines, :theirs)
+    invariant is_numbered(lines, :ours) and is_numbered(lines, :theirs)
+    invariant are_pairs_of(lines, :ours, ours.pairs) and are_pairs_of(lines, :theirs, theirs.pairs)
+
     // Lines that both people inserted at one place are taken to be the same lines.
-    for nth in 0..max(our_insertions[at].size, their_insertions[at].size) {
-      lines.push(Line {
-        base: none,
-        ours: our_insertions[at].get(nth),
-        theirs: their_insertions[at].get(nth),
-      })
+    var line = Line {
+      base: none,
+      ours: our_cursor.inserted(ours),
+      theirs: their_cursor.inserted(theirs),
     }
 
-    if at < ours.before_size {
-      lines.push(Line { base: at, ours: our_places[at], theirs: their_places[at] })
+    if line.ours is none and line.theirs is none {
+      if next == ours.before_size { break }
+      line = Line {
+        base: next,
+        ours: our_cursor.paired(ours, next),
+        theirs: their_cursor.paired(theirs, next),
+      }
+
+      next += 1
     }
+
+    lines.push(line)
   }
 
   Axis { lines, neighbors: find_neighbors(lines) }
 }
 
-// The copy's new lines before each line of the original, and last those after the end.
-fn insertions(lines: Pairing) -> List<List<Int>> {
-  var found = List.filled(lines.before_size + 1, List<Int>()), gap = 0
-  for at, origin in lines.backward() {
-    if origin is some(before) { gap = before + 1 } else { found[gap].push(at) }
-  }
+// How far a copy has been laid on an axis: its next line, and the next of its pairs.
+type Cursor { next: Int = 0, pair: Int = 0 }
 
-  found
+// `before` is the next line of the original.
+spec fn Cursor.is_at(self, pairing: Pairing, before: Int) -> Bool {
+  0 <= @pair <= pairing.pairs.size
+    and 0 <= @next <= pairing.after_size
+    and every i, pair in pairing.pairs {
+      (pair.before < before) == (i < @pair) and (pair.after < @next) == (i < @pair)
+    }
+}
+
+// Takes the copy's next line, if it's a new one.
+fn Cursor.inserted(edit self, pairing: Pairing) -> Int? {
+  if @next == (pairing.pairs.get(@pair)?.after else pairing.after_size) { return none }
+  @next += 1
+  @next - 1
+}
+
+// Takes the copy's next line, if it's paired with this line of the original.
+fn Cursor.paired(edit self, pairing: Pairing, before: Int) -> Int? {
+  if pairing.pairs.get(@pair)?.before != before { return none }
+  @pair += 1
+  @next += 1
+  @next - 1
 }
 
 fn find_neighbors(lines: [Line]) -> List<List<Int>> {

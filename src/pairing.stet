@@ -4,13 +4,26 @@
 pub data Pair { before: Int, after: Int }
 
 // Lines that aren't in a pair were deleted or inserted.
-pub data Pairing { before_size: Int, after_size: Int, pairs: List<Pair> }
+pub data Pairing { before_size: Size, after_size: Size, pairs: List<Pair> }
   where every i in 1..pairs.size {
     pairs[i - 1].before < pairs[i].before and pairs[i - 1].after < pairs[i].after
+  },
+    every i in 0..pairs.size {
+      0 <= pairs[i].before < before_size and 0 <= pairs[i].after < after_size
+    }
+
+pub spec fn is_rising(pairs: [Pair]) -> Bool {
+  every j, later in pairs {
+    every i in 0..j {
+      pairs[i].before < later.before and pairs[i].after < later.after
+    }
   }
+}
+
+pub proof fn Pairing.rises(self) { claim is_rising(@pairs) }
 
 // Pairs each line with the one at the same position.
-pub fn in_place(before_size: Int, after_size: Int) -> Pairing {
+pub fn in_place(before_size: Size, after_size: Size) -> Pairing {
   pairs = List.filled_by(min(before_size, after_size), at => Pair { before: at, after: at })
   Pairing { before_size, after_size, pairs }
 }
