@@ -2,7 +2,7 @@
 // has, including those that somebody deleted.
 
 import ./align { Alignment }
-import ./grid { Point, Rect }
+import ./grid { Grid, Point, Rect }
 import ./pairing { Pair, Pairing }
 
 pub type Side = ours | theirs
@@ -166,6 +166,14 @@ pub fn Canvas.new(ours: Alignment, theirs: Alignment) -> Canvas {
 pub fn Canvas.width(self) -> Size { @columns.lines.size }
 pub fn Canvas.height(self) -> Size { @rows.lines.size }
 
+pub spec fn Canvas.contains(self, at: Point) -> Bool {
+  0 <= at.x < @width() and 0 <= at.y < @height()
+}
+
+pub fn Canvas.is_size_of<T>(self, map: Grid<T>) -> Bool {
+  map.width == @width() and map.height == @height()
+}
+
 // Where a position on the canvas is in the original.
 pub fn Canvas.in_base(self, at: Point) -> Point? {
   Point { x: try @columns.lines[at.x].base, y: try @rows.lines[at.y].base }
@@ -178,6 +186,12 @@ pub fn Canvas.in_copy(self, side: Side, at: Point) -> Point? {
 
 pub fn Canvas.is_deleted_by(self, side: Side, at: Point) -> Bool {
   @columns.lines[at.x].is_deleted_by(side) or @rows.lines[at.y].is_deleted_by(side)
+}
+
+pub spec fn Canvas.is_deleted(self, at: Point) -> Bool {
+  require @contains(at)
+
+  @is_deleted_by(:ours, at) or @is_deleted_by(:theirs, at)
 }
 
 // The positions to the left, to the right, above and below, on the nearest lines that every map

@@ -17,7 +17,7 @@ pub spec fn Grid.cell(self, point: Point) -> T {
 pub fn Grid.filled_by<T>(width: Size, height: Size, value_at: fn(Point) -> T) -> Grid<T> {
   claim result.width == width and result.height == height
   claim every at: Point {
-    if result.contains(at) { identical(result.cell(at), value_at(at)) }
+    if result.contains(at) { gave(value_at, at, result.cell(at)) }
   }
 
   var cells = List<T>()
@@ -25,22 +25,29 @@ pub fn Grid.filled_by<T>(width: Size, height: Size, value_at: fn(Point) -> T) ->
   for y in 0..height {
     invariant cells.size == y * width
     invariant every at: Point {
-      if 0 <= at.x < width and 0 <= at.y < y { identical(cells[at.y * width + at.x], value_at(at)) }
+      if 0 <= at.x < width and 0 <= at.y < y { gave(value_at, at, cells[at.y * width + at.x]) }
     }
 
     for x in 0..width {
       invariant cells.size == y * width + x
       invariant every at: Point {
-        if 0 <= at.x < width and 0 <= at.y and (at.y < y or (at.y == y and at.x < x)) {
-          identical(cells[at.y * width + at.x], value_at(at))
+        if 0 <= at.x < width and 0 <= at.y and at.precedes(x, y) {
+          gave(value_at, at, cells[at.y * width + at.x])
         }
       }
 
-      cells.push(value_at(Point { x, y }))
+      cells.push(call(value_at, Point { x, y }))
     }
   }
 
   Grid { width, height, cells }
+}
+
+// A claim can ask whether a named function returned, but can't ask that of a closure.
+fn call<T>(value_at: fn(Point) -> T, at: Point) -> T { value_at(at) }
+
+pub spec fn gave<T>(value_at: fn(Point) -> T, at: Point, value: T) -> Bool {
+  call(value_at, at) returns _ and identical(value, value_at(at))
 }
 
 pub fn Grid.contains(self, point: Point) -> Bool {
@@ -92,6 +99,14 @@ pub fn Grid.select<T: Copy>(self, columns: [Int], rows: [Int]) -> Grid<T> {
     x: columns[point.x],
     y: rows[point.y],
   }))
+}
+
+// Whether a loop over rows, and then along each, gets here before it gets to `x` and `y`.
+pub spec fn Point.precedes(self, x: Int, y: Int) -> Bool { @y < y or (@y == y and @x < x) }
+
+// Whether it takes at most this many steps to get there, by sides or corners.
+pub spec fn Point.is_within(self, steps: Int, other: Point) -> Bool {
+  -steps <= other.x - @x <= steps and -steps <= other.y - @y <= steps
 }
 
 pub fn Point.plus(self, offset: Point) -> Point { Point { x: @x + offset.x, y: @y + offset.y } }

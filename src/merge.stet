@@ -1,8 +1,8 @@
 // The three-way merge of levels.
 
 import ./actions { Work }
-import ./canvas { Axis, Canvas }
-import ./crossing
+import ./canvas { Canvas }
+import ./draft { Damage }
 import ./explain { Explanation }
 import ./grid { Grid, Point }
 import ./legend { Legends, Reassignment }
@@ -93,26 +93,24 @@ fn merge_maps(
   their_moves = theirs.explanation.moves
   our_work = Work(canvas, :ours, original, ours.map, our_moves, their_moves)
   their_work = Work(canvas, :theirs, original, theirs.map, their_moves, our_moves)
-  var is_torn = original.map(_ => false)
-  for at in our_work.torn_tiles(their_work, canvas, base) { is_torn.set(at, true) }
-  for at in their_work.torn_tiles(our_work, canvas, base) { is_torn.set(at, true) }
+  var damage = Grid.filled_by(canvas.width(), canvas.height(), at => {
+    Damage { is_stretched: our_work.is_stretched(at) or their_work.is_stretched(at) }
+  })
+
+  torn =
+    our_work.torn_tiles(their_work, canvas, base) + their_work.torn_tiles(our_work, canvas, base)
+  for at in torn { damage.set(at, Damage { ..damage.at(at), is_torn: true }) }
   outcomes = Grid.filled_by(canvas.width(), canvas.height(), at => {
     our_part = our_work.part_at(at, their_work, original)
     travel.decide(original.at(at), our_part, their_work.part_at(at, our_work, original))
   })
 
-  var (places, kept) = cut_out(canvas, outcomes)
+  kept = draft.cut_out(canvas, outcomes, damage)
   var conflicts = List<Conflict>()
-  kept.bounds().each_point(at => {
-    // These are marked only now, so that the marks neither keep a deleted line nor sway a crossing.
-    if our_work.is_stretched(places.at(at)) or their_work.is_stretched(places.at(at)) {
-      kept.set(at, kept.at(at).in_stretched_room())
-    }
-
-    if is_torn.at(places.at(at)) { kept.set(at, kept.at(at).in_torn_patch()) }
-    :conflict(reason, _) = kept.at(at) else return
-    our_part = our_work.part_at(places.at(at), their_work, original)
-    their_part = their_work.part_at(places.at(at), our_work, original)
+  kept.outcomes.bounds().each_point(at => {
+    :conflict(reason, _) = kept.outcomes.at(at) else return
+    our_part = our_work.part_at(kept.place_of(at), their_work, original)
+    their_part = their_work.part_at(kept.place_of(at), our_work, original)
     conflicts.push(Conflict {
       at,
       reason,
@@ -121,37 +119,5 @@ fn merge_maps(
     })
   })
 
-  (kept, conflicts)
-}
-
-// Leaves out the deleted lines, apart from those that have a conflict to show, and fills in the
-// blanks in what's left. Returns each tile's position on the canvas, and its outcome.
-fn cut_out(canvas: Canvas, outcomes: Grid<Outcome>) -> (Grid<Point>, Grid<Outcome>) {
-  everywhere = Grid.filled_by(outcomes.width, outcomes.height, at => at)
-  columns = lines_to_keep(canvas.columns, outcomes.transposed())
-  rows = lines_to_keep(canvas.rows, outcomes)
-  if columns.is_empty() or rows.is_empty() {
-    return (everywhere, outcomes.map(outcome => Outcome.conflict(:emptied, outcome.shown())))
-  }
-
-  places = everywhere.select(columns, rows)
-  kept = places.map(at => if outcomes.at(at) is :blank {
-    crossing.fill(canvas, outcomes, at)
-  } else {
-    outcomes.at(at)
-  })
-
-  (places, kept)
-}
-
-// `outcomes` has a row for each of the axis's lines.
-fn lines_to_keep(axis: Axis, outcomes: Grid<Outcome>) -> List<Int> {
-  var kept = List<Int>()
-  for at, line in axis.lines {
-    if not line.is_deleted() or outcomes.row(at).any(outcome => outcome is :conflict(_, _)) {
-      kept.push(at)
-    }
-  }
-
-  kept
+  (kept.outcomes, conflicts)
 }

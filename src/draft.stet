@@ -1,0 +1,147 @@
+// Cuts the merged map out of the canvas.
+
+import ./canvas { Axis, Canvas }
+import ./crossing
+import ./grid { Grid, Point }
+import ./rules { Outcome }
+
+// The merged map, before it has symbols. `columns` and `rows` say where its lines are on the
+// canvas.
+pub type Draft {
+  pub readonly columns: List<Int>,
+  pub readonly rows: List<Int>,
+  pub readonly outcomes: Grid<Outcome>,
+}
+  claim @outcomes.width == @columns.size and @outcomes.height == @rows.size
+  claim is_ascending(@columns) and is_ascending(@rows)
+
+pub spec fn is_ascending(lines: [Int]) -> Bool {
+  every j, later in lines {
+    every i in 0..j { lines[i] < later }
+  }
+}
+
+// Where a position in the merged map is on the canvas.
+pub fn Draft.place_of(self, at: Point) -> Point { Point { x: @columns[at.x], y: @rows[at.y] } }
+
+// What the merged map has for a position on the canvas. It's none if that was cut out.
+pub spec fn Draft.outcome_for(self, place: Point) -> Outcome? {
+  @outcomes.cell(Point { x: try @columns.find(place.x), y: try @rows.find(place.y) })
+}
+
+pub spec fn Draft.has_conflict_for(self, place: Point) -> Bool {
+  @outcome_for(place) is some(:conflict(_, _))
+}
+
+// What has to be marked at a position, whatever was decided there.
+pub data Damage { is_stretched: Bool = false, is_torn: Bool = false }
+
+// Leaves out the deleted lines, apart from those that have a conflict to show, fills in the blanks
+// in what's left, and marks the damage.
+pub fn cut_out(canvas: Canvas, outcomes: Grid<Outcome>, damage: Grid<Damage>) -> Draft {
+  require canvas.is_size_of(outcomes), canvas.is_size_of(damage)
+
+  // Only a deleted line is left out, and never one that has a conflict.
+  claim every at: Point {
+    if outcomes.contains(at) and result.outcome_for(at) is none {
+      canvas.is_deleted(at) and outcomes.cell(at) is not :conflict(_, _)
+    }
+  }
+
+  // The rest have the tile that was decided on, and every conflict and all the damage are marked.
+  claim every at: Point {
+    if outcomes.contains(at) and result.outcome_for(at) is some(final) {
+      is_true_to(final, outcomes.cell(at), damage.cell(at))
+    }
+  }
+
+  (needed_columns, needed_rows) = lines_with_conflicts(outcomes)
+  var columns = lines_to_keep(canvas.columns, needed_columns)
+  var rows = lines_to_keep(canvas.rows, needed_rows)
+  is_emptied = columns.is_empty() or rows.is_empty()
+  if is_emptied {
+    columns = List.filled_by(outcomes.width, x => x)
+    rows = List.filled_by(outcomes.height, y => y)
+  }
+
+  kept = Grid.filled_by(columns.size, rows.size, point => {
+    at = Point { x: columns[point.x], y: rows[point.y] }
+    outcome = outcomes.at(at)
+    if is_emptied { return Outcome.conflict(:emptied, outcome.shown()) }
+
+    // Damage is marked only now, so that it neither keeps a deleted line nor sways a crossing.
+    marked(
+      if outcome is :blank { crossing.fill(canvas, outcomes, at) } else { outcome },
+      damage.at(at),
+    )
+  })
+
+  Draft { columns, rows, outcomes: kept }
+}
+
+pub spec fn is_true_to(final: Outcome, decided: Outcome, damage: Damage) -> Bool {
+  is_marked = final is :conflict(_, _)
+  final is not :blank
+    and (decided is :blank or final.shown() == decided.shown())
+    and (is_marked or not (decided is :conflict(_, _) or damage.is_stretched or damage.is_torn))
+    and (final is not :conflict(:torn, _)
+      or decided is :conflict(:torn, _)
+      or (damage.is_torn and not damage.is_stretched and decided is not :conflict(_, _)))
+}
+
+fn marked(outcome: Outcome, damage: Damage) -> Outcome {
+  stretched = if damage.is_stretched { outcome.in_stretched_room() } else { outcome }
+  if damage.is_torn { stretched.in_torn_patch() } else { stretched }
+}
+
+// Whether each column has a conflict, and whether each row has.
+fn lines_with_conflicts(outcomes: Grid<Outcome>) -> (List<Bool>, List<Bool>) {
+  claim result.0.size == outcomes.width and result.1.size == outcomes.height
+  claim every at: Point {
+    if outcomes.contains(at) and outcomes.cell(at) is :conflict(_, _) {
+      result.0[at.x] and result.1[at.y]
+    }
+  }
+
+  var columns = List.filled(outcomes.width, false), rows = List.filled(outcomes.height, false)
+  for y in 0..outcomes.height {
+    invariant columns.size == outcomes.width and rows.size == outcomes.height
+    invariant every at: Point {
+      if outcomes.contains(at) and at.y < y and outcomes.cell(at) is :conflict(_, _) {
+        columns[at.x] and rows[at.y]
+      }
+    }
+
+    for x in 0..outcomes.width {
+      invariant columns.size == outcomes.width and rows.size == outcomes.height
+      invariant every at: Point {
+        if outcomes.contains(at) and at.precedes(x, y) and outcomes.cell(at) is :conflict(_, _) {
+          columns[at.x] and rows[at.y]
+        }
+      }
+
+      if outcomes.at(Point { x, y }) is :conflict(_, _) { (columns[x], rows[y]) = (true, true) }
+    }
+  }
+
+  (columns, rows)
+}
+
+fn lines_to_keep(axis: Axis, is_needed: [Bool]) -> List<Int> {
+  require is_needed.size == axis.lines.size
+  claim is_ascending(result)
+  claim every at in result { 0 <= at < axis.lines.size }
+  claim every at, line in axis.lines { result.has(at) == (not line.is_deleted() or is_needed[at]) }
+
+  var kept = List<Int>()
+  for at, line in axis.lines {
+    invariant is_ascending(kept) and every other in kept { 0 <= other < at }
+    invariant every i in 0..at {
+      kept.has(i) == (not axis.lines[i].is_deleted() or is_needed[i])
+    }
+
+    if not line.is_deleted() or is_needed[at] { kept.push(at) }
+  }
+
+  kept
+}
