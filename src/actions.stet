@@ -27,7 +27,7 @@ pub fn Work.new(
   moves: Moves,
   others: Moves,
 ) -> Work {
-  sources = moves.recognized.map(block => routes.source_of(canvas, block))
+  sources = routes.sources_of(canvas, moves)
   targets = moves.recognized.map(block => routes.target_of(canvas, side, block))
   var work = Work {
     actions: lay_out(canvas, side, original, edited),

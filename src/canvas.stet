@@ -201,9 +201,32 @@ pub fn Canvas.neighbors_of(self, at: Point) -> List<Point> {
     + @rows.neighbors_of(at.y).map(y => Point { ..at, y })
 }
 
-// The part of the canvas that a rectangle of one map is spread over. `index` gives a line's index
-// in that map.
-pub fn Canvas.cover(self, rect: Rect, index: fn(Line) -> Int?) -> Rect {
+// The part of the canvas that a rectangle of the original is spread over.
+pub fn Canvas.cover_in_base(self, rect: Rect) -> Rect {
+  claim every at: Point {
+    if @contains(at) and @in_base(at) is some(point) { result.contains(at) == rect.contains(point) }
+  }
+
+  proof @columns.is_ordered()
+  proof @rows.is_ordered()
+  @cover(rect, line => line.base)
+}
+
+// The same for a rectangle of one person's copy.
+pub fn Canvas.cover_in_copy(self, side: Side, rect: Rect) -> Rect {
+  claim every at: Point {
+    if @contains(at) and @in_copy(side, at) is some(point) {
+      result.contains(at) == rect.contains(point)
+    }
+  }
+
+  proof @columns.is_ordered()
+  proof @rows.is_ordered()
+  @cover(rect, line => line.index(side))
+}
+
+// `index` gives a line's index in the map that the rectangle is from.
+fn Canvas.cover(self, rect: Rect, index: fn(Line) -> Int?) -> Rect {
   Rect {
     left: @columns.find(rect.left, index),
     top: @rows.find(rect.top, index),
@@ -212,6 +235,21 @@ pub fn Canvas.cover(self, rect: Rect, index: fn(Line) -> Int?) -> Rect {
   }
 }
 
-fn Axis.find(self, wanted: Int, index: fn(Line) -> Int?) -> Int {
+pub fn Axis.find(self, wanted: Int, index: fn(Line) -> Int?) -> Int {
   @lines.find_where(line => index(line) == wanted) else panic("the canvas has every map's lines")
+}
+
+pub proof fn Axis.is_ordered(self) {
+  claim every j, later in @lines {
+    every i in 0..j {
+      earlier = @lines[i]
+      is_less(earlier.base, later.base)
+        and is_less(earlier.ours, later.ours)
+        and is_less(earlier.theirs, later.theirs)
+    }
+  }
+}
+
+pub spec fn is_less(one: Int?, other: Int?) -> Bool {
+  if one is some(a) and other is some(b) { a < b } else { true }
 }

@@ -14,22 +14,37 @@ pub data Route {
 }
 
 pub fn lay_out(canvas: Canvas, side: Side, mine: Moves, others: Moves) -> Grid<Route> {
-  var routes = Grid.filled_by(canvas.width(), canvas.height(), _ => Route {})
-  rooms = others.recognized.map(block => source_of(canvas, block))
-  for block in mine.unclear {
-    if is_furniture(canvas, side, block, rooms) { continue }
-    source_of(canvas, block).each_point(at => routes.set(at, Route { is_unclear: true }))
+  claim are_routes(result, canvas, side, mine.recognized)
+  claim every block in mine.recognized {
+    has_routes(result, canvas, side, block)
+      or is_furniture(canvas, side, block, sources_of(canvas, others))
   }
 
-  for block in mine.recognized {
+  var routes = Grid.filled_by(canvas.width(), canvas.height(), _ => Route {})
+  rooms = sources_of(canvas, others)
+  for block in mine.unclear {
+    invariant are_routes(routes, canvas, side, [])
+
+    if is_furniture(canvas, side, block, rooms) { continue }
+    source_of(canvas, block).each_point(at => {
+      invariant are_routes(routes, canvas, side, [])
+
+      routes.set(at, Route { is_unclear: true })
+    })
+  }
+
+  for index, block in mine.recognized {
+    invariant are_routes(routes, canvas, side, mine.recognized)
+    invariant every done in mine.recognized[..index] {
+      has_routes(routes, canvas, side, done) or is_furniture(canvas, side, done, rooms)
+    }
+
     target = target_of(canvas, side, block)
     if not is_furniture(canvas, side, block, rooms) {
       add_move(edit routes, canvas, side, block)
     } else if not rooms.any(room => room.encloses(target)) {
       // It has left the other's room, so it stays where their new lines can run through it.
-      stretch(edit routes, target, at => {
-        is_foreign(canvas.columns.lines[at.x], side) or is_foreign(canvas.rows.lines[at.y], side)
-      })
+      stretch(edit routes, canvas, side, target)
     }
   }
 
@@ -38,49 +53,93 @@ pub fn lay_out(canvas: Canvas, side: Side, mine: Moves, others: Moves) -> Grid<R
 
 // Moving something small within, into or out of a room that the other person moved is just an edit
 // of that room, so it travels as any other does.
-fn is_furniture(canvas: Canvas, side: Side, block: Block, rooms: [Rect]) -> Bool {
+pub fn is_furniture(canvas: Canvas, side: Side, block: Block, rooms: [Rect]) -> Bool {
   [source_of(canvas, block), target_of(canvas, side, block)].any(end => {
     rooms.any(room => room.encloses(end) and end.area() * 2 <= room.area())
   })
 }
 
-pub fn source_of(canvas: Canvas, block: Block) -> Rect {
-  canvas.cover(block.source, line => line.base)
+pub fn sources_of(canvas: Canvas, moves: Moves) -> List<Rect> {
+  moves.recognized.map(block => source_of(canvas, block))
 }
 
+pub fn source_of(canvas: Canvas, block: Block) -> Rect { canvas.cover_in_base(block.source) }
+
 pub fn target_of(canvas: Canvas, side: Side, block: Block) -> Rect {
-  canvas.cover(block.target(), line => line.index(side))
+  canvas.cover_in_copy(side, block.target())
 }
 
 fn add_move(edit routes: Grid<Route>, canvas: Canvas, side: Side, block: Block) {
-  source = source_of(canvas, block)
-  target = target_of(canvas, side, block)
-  columns = Passage(canvas.columns, side, (source.left, source.right), (target.left, target.right))
-  rows = Passage(canvas.rows, side, (source.top, source.bottom), (target.top, target.bottom))
-  for row in rows.steps {
-    for column in columns.steps {
-      from = Point { x: column.from, y: row.from }
-      to = Point { x: column.to, y: row.to }
-      routes.set(from, Route { ..routes.at(from), went_to: to, is_unclear: false })
-      routes.set(to, Route { ..routes.at(to), came_from: from })
-    }
-  }
+  proved require canvas.is_size_of(routes) and is_linked(routes)
+  claim canvas.is_size_of(routes) and is_linked(routes) and has_routes(routes, canvas, side, block)
+  claim adds_routes(old routes, routes, canvas, side, block)
+    and adds_marks(old routes, routes, canvas, side)
 
-  for end in [source, target] {
+  Block { source, offset } = block
+  columns = Passage(canvas.columns, side, Span { start: source.left, end: source.right }, offset.x)
+  rows = Passage(canvas.rows, side, Span { start: source.top, end: source.bottom }, offset.y)
+  link_all(edit routes, columns.steps, rows.steps)
+  spec linked = routes
+
+  target = target_of(canvas, side, block)
+  for (end, is_new_place) in [(source_of(canvas, block), false), (target, true)] {
+    invariant has_same_links(linked, routes) and adds_marks(linked, routes, canvas, side)
+
     end.each_point(at => {
-      is_on_cut = columns.cuts.has(at.x) or rows.cuts.has(at.y)
-      if is_on_cut and not canvas.is_deleted_by(side, at) {
-        routes.set(at, Route { ..routes.at(at), is_split: true })
-      }
+      invariant has_same_links(linked, routes) and adds_marks(linked, routes, canvas, side)
+
+      if not columns.cuts.has(at.x) and not rows.cuts.has(at.y) { return }
+      var route = routes.at(at)
+      if not canvas.is_deleted_by(side, at) { route.is_split = true }
+      if is_new_place { route.is_stretched = true }
+      routes.set(at, route)
     })
   }
-
-  stretch(edit routes, target, at => columns.cuts.has(at.x) or rows.cuts.has(at.y))
 }
 
-fn stretch(edit routes: Grid<Route>, target: Rect, is_in_gap: fn(Point) -> Bool) {
+fn link_all(edit routes: Grid<Route>, columns: [Step], rows: [Step]) {
+  proved require is_linked(routes)
+  claim is_linked(routes) and adds_steps(old routes, routes, columns, rows)
+  claim every row in rows {
+    every column in columns { has_step(routes, column, row) }
+  }
+
+  for j, row in rows {
+    invariant is_linked(routes) and adds_steps(old routes, routes, columns, rows)
+    invariant every done in rows[..j] {
+      every column in columns { has_step(routes, column, done) }
+    }
+
+    for i, column in columns {
+      invariant is_linked(routes) and adds_steps(old routes, routes, columns, rows)
+      invariant every done in rows[..j] {
+        every other in columns { has_step(routes, other, done) }
+      }
+
+      invariant every done in columns[..i] { has_step(routes, done, row) }
+
+      link(edit routes, Point { x: column.from, y: row.from }, Point { x: column.to, y: row.to })
+    }
+  }
+}
+
+fn link(edit routes: Grid<Route>, from: Point, to: Point) {
+  // The search never lets two blocks overlap at the same end. If it did, an edit could get lost.
+  require routes.contains(from), routes.contains(to)
+  require routes.at(from).went_to is none, routes.at(to).came_from is none
+
+  routes.set(from, Route { ..routes.at(from), went_to: to, is_unclear: false })
+  routes.set(to, Route { ..routes.at(to), came_from: from })
+}
+
+fn stretch(edit routes: Grid<Route>, canvas: Canvas, side: Side, target: Rect) {
+  proved require canvas.is_size_of(routes)
+  claim has_same_links(old routes, routes) and adds_marks(old routes, routes, canvas, side)
+
   target.each_point(at => {
-    if is_in_gap(at) {
+    invariant has_same_links(old routes, routes) and adds_marks(old routes, routes, canvas, side)
+
+    if is_foreign(canvas.columns.lines[at.x], side) or is_foreign(canvas.rows.lines[at.y], side) {
       routes.set(at, Route { ..routes.at(at), is_stretched: true })
     }
   })
@@ -88,29 +147,191 @@ fn stretch(edit routes: Grid<Route>, target: Rect, is_in_gap: fn(Point) -> Bool)
 
 data Step { from: Int, to: Int }
 
+// Some of the original's rows or columns. `end` is just outside them.
+data Span { start: Int, end: Int }
+
 // Where each of a block's rows goes, or each of its columns. The other person may have inserted
 // lines through either end. Those travel too if both ends have them at the same places, and
 // otherwise they're `cuts`.
 data Passage { steps: List<Step>, cuts: Set<Int> }
 
-fn Passage.new(axis: Axis, side: Side, source: (Int, Int), target: (Int, Int)) -> Passage {
-  // The mover's own insertions aren't part of the source, nor are their deletions of the target.
-  var from = lines_within(axis, source, line => line.base is not none or is_foreign(line, side))
-  var to = lines_within(axis, target, line => not line.is_deleted_by(side))
-  var cuts = Set<Int>()
-  if from.map(at => is_foreign(axis.lines[at], side))
-      != to.map(at => is_foreign(axis.lines[at], side)) {
-    cuts = Set.of((from + to).filter(at => is_foreign(axis.lines[at], side)))
-    from.retain(at => not cuts.has(at))
-    to.retain(at => not cuts.has(at))
+fn Passage.new(axis: Axis, side: Side, span: Span, offset: Int) -> Passage {
+  require span.start < span.end
+  claim every step in result.steps { is_step(axis, side, span, offset, step.from, step.to) }
+  claim every at, line in axis.lines {
+    if line.base is some(index) and span.start <= index < span.end {
+      any step in result.steps { step.from == at }
+    }
   }
 
-  Passage { steps: List.filled_by(from.size, i => Step { from: from[i], to: to[i] }), cuts }
+  claim every at in result.cuts { is_foreign_at(axis, side, at) }
+
+  proof axis.is_ordered()
+  steps = List.filled_by(span.end - span.start, i => Step {
+    from: axis.find(span.start + i, line => line.base),
+    to: axis.find(span.start + i + offset, line => line.index(side)),
+  })
+
+  prove every at, line in axis.lines {
+    if line.base is some(index) and span.start <= index < span.end {
+      steps[index - span.start].from == at
+    }
+  }
+
+  // The mover's own insertions aren't part of the source, nor are their deletions of the target.
+  (first, last) = (steps[0], steps[steps.size - 1])
+  from = lines_within(
+    axis,
+    first.from,
+    last.from,
+    line => line.base is not none or is_foreign(line, side),
+  )
+  to = lines_within(axis, first.to, last.to, line => not line.is_deleted_by(side))
+  old_lines = from.filter(at => is_foreign(axis.lines[at], side))
+  new_lines = to.filter(at => is_foreign(axis.lines[at], side))
+  if from.map(at => is_foreign(axis.lines[at], side))
+      != to.map(at => is_foreign(axis.lines[at], side)) {
+    return Passage { steps, cuts: Set.of(old_lines + new_lines) }
+  }
+
+  carried = List.filled_by(old_lines.size, i => Step { from: old_lines[i], to: new_lines[i] })
+  Passage { steps: steps + carried, cuts: Set() }
 }
 
 // Whether only the other person has this line.
 fn is_foreign(line: Line, side: Side) -> Bool { line.base is none and line.index(side) is none }
 
-fn lines_within(axis: Axis, span: (Int, Int), is_wanted: fn(Line) -> Bool) -> List<Int> {
-  List.filled_by(span.1 - span.0, i => span.0 + i).filter(at => is_wanted(axis.lines[at]))
+fn lines_within(axis: Axis, first: Int, last: Int, is_wanted: fn(Line) -> Bool) -> List<Int> {
+  claim every at in result { 0 <= at < axis.lines.size }
+
+  List.filled_by(last + 1 - first, i => first + i).filter(at => is_wanted(axis.lines[at]))
+}
+
+// The terms of the claims above.
+
+// Whether these could be the routes of this person's moves. Each leads from a tile of a block to
+// that tile's new place, and only the other person's new lines can cut a block.
+pub spec fn are_routes(routes: Grid<Route>, canvas: Canvas, side: Side, moves: [Block]) -> Bool {
+  canvas.is_size_of(routes) and is_linked(routes) and every at: Point {
+    if routes.contains(at) {
+      route = routes.cell(at)
+      (route.went_to is not some(to) or any block in moves { carries(canvas, side, block, at, to) })
+        and (not is_cut(route) or is_on_foreign_line(canvas, side, at))
+    }
+  }
+}
+
+// Whether each of the block's tiles has a route to its new place.
+pub spec fn has_routes(routes: Grid<Route>, canvas: Canvas, side: Side, block: Block) -> Bool {
+  canvas.is_size_of(routes) and every from: Point {
+    if canvas.contains(from)
+        and canvas.in_base(from) is some(point)
+        and block.source.contains(point) {
+      routes.cell(from).went_to is some(to) and carries(canvas, side, block, from, to)
+    }
+  }
+}
+
+// Whether what leaves always arrives, and what arrives always came from somewhere.
+pub spec fn is_linked(routes: Grid<Route>) -> Bool {
+  every at: Point {
+    if routes.contains(at) {
+      route = routes.cell(at)
+      (route.went_to is not some(to) or (routes.contains(to) and routes.cell(to).came_from == at))
+        and (route.came_from is not some(from)
+          or (routes.contains(from) and routes.cell(from).went_to == at))
+    }
+  }
+}
+
+// Whether a block takes the tile at one position to another. From a line that the other person
+// inserted, it can only take it to another such line.
+pub spec fn carries(canvas: Canvas, side: Side, block: Block, from: Point, to: Point) -> Bool {
+  Block { source, offset } = block
+  is_step(
+    canvas.columns,
+    side,
+    Span { start: source.left, end: source.right },
+    offset.x,
+    from.x,
+    to.x,
+  )
+    and is_step(
+      canvas.rows,
+      side,
+      Span { start: source.top, end: source.bottom },
+      offset.y,
+      from.y,
+      to.y,
+    )
+}
+
+spec fn is_step(axis: Axis, side: Side, span: Span, offset: Int, from: Int, to: Int) -> Bool {
+  (some(old_line), some(new_line)) = (axis.lines.get(from), axis.lines.get(to)) else return false
+  index = old_line.base else return is_foreign(old_line, side) and is_foreign(new_line, side)
+  span.start <= index < span.end and new_line.index(side) is some(moved) and moved == index + offset
+}
+
+spec fn is_cut(route: Route) -> Bool { route.is_split or route.is_stretched }
+
+spec fn is_foreign_at(axis: Axis, side: Side, at: Int) -> Bool {
+  axis.lines.get(at) is some(line) and is_foreign(line, side)
+}
+
+spec fn is_on_foreign_line(canvas: Canvas, side: Side, at: Point) -> Bool {
+  is_foreign_at(canvas.columns, side, at.x) or is_foreign_at(canvas.rows, side, at.y)
+}
+
+spec fn has_step(routes: Grid<Route>, column: Step, row: Step) -> Bool {
+  from = Point { x: column.from, y: row.from }
+  routes.contains(from) and routes.cell(from).went_to == Point { x: column.to, y: row.to }
+}
+
+// Each of the rest says how a function may change the routes.
+
+spec fn has_same_links(before: Grid<Route>, after: Grid<Route>) -> Bool {
+  before.bounds() == after.bounds() and every at: Point {
+    if after.contains(at) {
+      after.cell(at).went_to == before.cell(at).went_to
+        and after.cell(at).came_from == before.cell(at).came_from
+    }
+  }
+}
+
+spec fn adds_marks(before: Grid<Route>, after: Grid<Route>, canvas: Canvas, side: Side) -> Bool {
+  before.bounds() == after.bounds() and every at: Point {
+    if after.contains(at) and is_cut(after.cell(at)) {
+      is_cut(before.cell(at)) or is_on_foreign_line(canvas, side, at)
+    }
+  }
+}
+
+spec fn adds_routes(
+  before: Grid<Route>,
+  after: Grid<Route>,
+  canvas: Canvas,
+  side: Side,
+  block: Block,
+) -> Bool {
+  before.bounds() == after.bounds() and every at: Point {
+    if after.contains(at) and after.cell(at).went_to != before.cell(at).went_to {
+      before.cell(at).went_to is none
+        and after.cell(at).went_to is some(to)
+        and carries(canvas, side, block, at, to)
+    }
+  }
+}
+
+spec fn adds_steps(before: Grid<Route>, after: Grid<Route>, columns: [Step], rows: [Step]) -> Bool {
+  before.bounds() == after.bounds() and every at: Point {
+    if after.contains(at) {
+      is_cut(after.cell(at)) == is_cut(before.cell(at))
+        and if after.cell(at).went_to != before.cell(at).went_to {
+          before.cell(at).went_to is none
+            and after.cell(at).went_to is some(to)
+            and columns.has(Step { from: at.x, to: to.x })
+            and rows.has(Step { from: at.y, to: to.y })
+        }
+    }
+  }
 }
