@@ -16,7 +16,7 @@ pub data Route {
 pub fn lay_out(canvas: Canvas, side: Side, mine: Moves, others: Moves) -> Grid<Route> {
   claim are_routes(result, canvas, side, mine.recognized)
   claim every block in mine.recognized {
-    has_routes(result, canvas, side, block)
+    is_laid(result, canvas, side, block)
       or is_furniture(canvas, side, block, sources_of(canvas, others))
   }
 
@@ -36,7 +36,7 @@ pub fn lay_out(canvas: Canvas, side: Side, mine: Moves, others: Moves) -> Grid<R
   for index, block in mine.recognized {
     invariant are_routes(routes, canvas, side, mine.recognized)
     invariant every done in mine.recognized[..index] {
-      has_routes(routes, canvas, side, done) or is_furniture(canvas, side, done, rooms)
+      is_laid(routes, canvas, side, done) or is_furniture(canvas, side, done, rooms)
     }
 
     target = target_of(canvas, side, block)
@@ -44,7 +44,7 @@ pub fn lay_out(canvas: Canvas, side: Side, mine: Moves, others: Moves) -> Grid<R
       add_move(edit routes, canvas, side, block)
     } else if not rooms.any(room => room.encloses(target)) {
       // It has left the other's room, so it stays where their new lines can run through it.
-      stretch(edit routes, canvas, side, target)
+      stretch(edit routes, target, at => is_on_foreign_line(canvas, side, at))
     }
   }
 
@@ -71,7 +71,7 @@ pub fn target_of(canvas: Canvas, side: Side, block: Block) -> Rect {
 
 fn add_move(edit routes: Grid<Route>, canvas: Canvas, side: Side, block: Block) {
   proved require canvas.is_size_of(routes) and is_linked(routes)
-  claim canvas.is_size_of(routes) and is_linked(routes) and has_routes(routes, canvas, side, block)
+  claim canvas.is_size_of(routes) and is_linked(routes) and is_laid(routes, canvas, side, block)
   claim adds_routes(old routes, routes, canvas, side, block)
     and adds_marks(old routes, routes, canvas, side)
 
@@ -82,19 +82,20 @@ fn add_move(edit routes: Grid<Route>, canvas: Canvas, side: Side, block: Block) 
   spec linked = routes
 
   target = target_of(canvas, side, block)
-  for (end, is_new_place) in [(source_of(canvas, block), false), (target, true)] {
-    invariant has_same_links(linked, routes) and adds_marks(linked, routes, canvas, side)
+  for end in [source_of(canvas, block), target] {
+    invariant only_marks(linked, routes, canvas, side)
 
     end.each_point(at => {
-      invariant has_same_links(linked, routes) and adds_marks(linked, routes, canvas, side)
+      invariant only_marks(linked, routes, canvas, side)
 
-      if not columns.cuts.has(at.x) and not rows.cuts.has(at.y) { return }
-      var route = routes.at(at)
-      if not canvas.is_deleted_by(side, at) { route.is_split = true }
-      if is_new_place { route.is_stretched = true }
-      routes.set(at, route)
+      is_on_cut = columns.cuts.has(at.x) or rows.cuts.has(at.y)
+      if is_on_cut and not canvas.is_deleted_by(side, at) {
+        routes.set(at, Route { ..routes.at(at), is_split: true })
+      }
     })
   }
+
+  stretch(edit routes, target, at => columns.cuts.has(at.x) or rows.cuts.has(at.y))
 }
 
 fn link_all(edit routes: Grid<Route>, columns: [Step], rows: [Step]) {
@@ -132,17 +133,29 @@ fn link(edit routes: Grid<Route>, from: Point, to: Point) {
   routes.set(to, Route { ..routes.at(to), came_from: from })
 }
 
-fn stretch(edit routes: Grid<Route>, canvas: Canvas, side: Side, target: Rect) {
-  proved require canvas.is_size_of(routes)
-  claim has_same_links(old routes, routes) and adds_marks(old routes, routes, canvas, side)
+fn stretch(edit routes: Grid<Route>, target: Rect, is_in_gap: fn(Point) -> Bool) {
+  claim is_stretched_where(old routes, routes, at => target.contains(at) and is_in_gap(at))
 
-  target.each_point(at => {
-    invariant has_same_links(old routes, routes) and adds_marks(old routes, routes, canvas, side)
+  for y in target.top..target.bottom {
+    invariant is_stretched_where(
+      old routes,
+      routes,
+      at => target.contains(at) and at.y < y and is_in_gap(at),
+    )
 
-    if is_foreign(canvas.columns.lines[at.x], side) or is_foreign(canvas.rows.lines[at.y], side) {
-      routes.set(at, Route { ..routes.at(at), is_stretched: true })
+    for x in target.left..target.right {
+      invariant is_stretched_where(
+        old routes,
+        routes,
+        at => target.contains(at) and at.precedes(x, y) and is_in_gap(at),
+      )
+
+      at = Point { x, y }
+      if is_in_gap(at) {
+        routes.set(at, Route { ..routes.at(at), is_stretched: true })
+      }
     }
-  })
+  }
 }
 
 data Step { from: Int, to: Int }
@@ -164,10 +177,18 @@ fn Passage.new(axis: Axis, side: Side, span: Span, offset: Int) -> Passage {
     }
   }
 
+  claim every at, line in axis.lines {
+    first = axis.find(span.start + offset, other => other.index(side))
+    last = axis.find(span.end - 1 + offset, other => other.index(side))
+    if first <= at <= last and not line.is_deleted_by(side) {
+      result.cuts.has(at) or any step in result.steps { step.to == at }
+    }
+  }
+
   claim every at in result.cuts { is_foreign_at(axis, side, at) }
 
   proof axis.is_ordered()
-  steps = List.filled_by(span.end - span.start, i => Step {
+  var steps = List.filled_by(span.end - span.start, i => Step {
     from: axis.find(span.start + i, line => line.base),
     to: axis.find(span.start + i + offset, line => line.index(side)),
   })
@@ -175,6 +196,12 @@ fn Passage.new(axis: Axis, side: Side, span: Span, offset: Int) -> Passage {
   prove every at, line in axis.lines {
     if line.base is some(index) and span.start <= index < span.end {
       steps[index - span.start].from == at
+    }
+  }
+
+  prove every at, line in axis.lines {
+    if line.index(side) is some(index) and span.start <= index - offset < span.end {
+      steps[index - offset - span.start].to == at
     }
   }
 
@@ -187,15 +214,28 @@ fn Passage.new(axis: Axis, side: Side, span: Span, offset: Int) -> Passage {
     line => line.base is not none or is_foreign(line, side),
   )
   to = lines_within(axis, first.to, last.to, line => not line.is_deleted_by(side))
-  old_lines = from.filter(at => is_foreign(axis.lines[at], side))
-  new_lines = to.filter(at => is_foreign(axis.lines[at], side))
-  if from.map(at => is_foreign(axis.lines[at], side))
-      != to.map(at => is_foreign(axis.lines[at], side)) {
-    return Passage { steps, cuts: Set.of(old_lines + new_lines) }
+  if from.map(at => is_foreign_at(axis, side, at)) != to.map(at => is_foreign_at(axis, side, at)) {
+    return Passage { steps, cuts: Set.of((from + to).filter(at => is_foreign_at(axis, side, at))) }
   }
 
-  carried = List.filled_by(old_lines.size, i => Step { from: old_lines[i], to: new_lines[i] })
-  Passage { steps: steps + carried, cuts: Set() }
+  prove from.size == to.size and every i in 0..to.size {
+    is_foreign_at(axis, side, from[i]) == is_foreign_at(axis, side, to[i])
+  }
+
+  spec own_steps = steps
+  for i, at in to {
+    invariant own_steps.is_prefix_of(steps)
+    invariant every step in steps { is_step(axis, side, span, offset, step.from, step.to) }
+    invariant every done in to[..i] {
+      if is_foreign_at(axis, side, done) {
+        any step in steps { step.to == done }
+      }
+    }
+
+    if is_foreign_at(axis, side, at) { steps.push(Step { from: from[i], to: at }) }
+  }
+
+  Passage { steps, cuts: Set() }
 }
 
 // Whether only the other person has this line.
@@ -203,8 +243,21 @@ fn is_foreign(line: Line, side: Side) -> Bool { line.base is none and line.index
 
 fn lines_within(axis: Axis, first: Int, last: Int, is_wanted: fn(Line) -> Bool) -> List<Int> {
   claim every at in result { 0 <= at < axis.lines.size }
+  claim every at, line in axis.lines {
+    if first <= at <= last and is_wanted(line) { result.has(at) }
+  }
 
-  List.filled_by(last + 1 - first, i => first + i).filter(at => is_wanted(axis.lines[at]))
+  var found = List<Int>()
+  for at in first..last + 1 {
+    invariant every other in found { 0 <= other < axis.lines.size }
+    invariant every other, line in axis.lines {
+      if first <= other < at and is_wanted(line) { found.has(other) }
+    }
+
+    if is_wanted(axis.lines[at]) { found.push(at) }
+  }
+
+  found
 }
 
 // The terms of the claims above.
@@ -219,6 +272,30 @@ pub spec fn are_routes(routes: Grid<Route>, canvas: Canvas, side: Side, moves: [
         and (not is_cut(route) or is_on_foreign_line(canvas, side, at))
     }
   }
+}
+
+pub spec fn is_laid(routes: Grid<Route>, canvas: Canvas, side: Side, block: Block) -> Bool {
+  has_routes(routes, canvas, side, block) and has_no_hidden_gap(routes, canvas, side, block)
+}
+
+// Whether every tile of the block's new place either came with it, or is marked as stretched.
+pub spec fn has_no_hidden_gap(
+  routes: Grid<Route>,
+  canvas: Canvas,
+  side: Side,
+  block: Block,
+) -> Bool {
+  canvas.is_size_of(routes) and every at: Point {
+    if canvas.contains(at)
+        and is_in_target(canvas, side, block, at)
+        and not canvas.is_deleted_by(side, at) {
+      routes.cell(at).came_from is not none or routes.cell(at).is_stretched
+    }
+  }
+}
+
+pub spec fn is_in_target(canvas: Canvas, side: Side, block: Block, at: Point) -> Bool {
+  target_of(canvas, side, block).contains(at)
 }
 
 // Whether each of the block's tiles has a route to its new place.
@@ -274,11 +351,11 @@ spec fn is_step(axis: Axis, side: Side, span: Span, offset: Int, from: Int, to: 
 
 spec fn is_cut(route: Route) -> Bool { route.is_split or route.is_stretched }
 
-spec fn is_foreign_at(axis: Axis, side: Side, at: Int) -> Bool {
+fn is_foreign_at(axis: Axis, side: Side, at: Int) -> Bool {
   axis.lines.get(at) is some(line) and is_foreign(line, side)
 }
 
-spec fn is_on_foreign_line(canvas: Canvas, side: Side, at: Point) -> Bool {
+fn is_on_foreign_line(canvas: Canvas, side: Side, at: Point) -> Bool {
   is_foreign_at(canvas.columns, side, at.x) or is_foreign_at(canvas.rows, side, at.y)
 }
 
@@ -289,8 +366,21 @@ spec fn has_step(routes: Grid<Route>, column: Step, row: Step) -> Bool {
 
 // Each of the rest says how a function may change the routes.
 
-spec fn has_same_links(before: Grid<Route>, after: Grid<Route>) -> Bool {
+spec fn is_stretched_where(
+  before: Grid<Route>,
+  after: Grid<Route>,
+  is_in_gap: fn(Point) -> Bool,
+) -> Bool {
   before.bounds() == after.bounds() and every at: Point {
+    if after.contains(at) {
+      route = before.cell(at)
+      after.cell(at) == Route { ..route, is_stretched: route.is_stretched or is_in_gap(at) }
+    }
+  }
+}
+
+spec fn only_marks(before: Grid<Route>, after: Grid<Route>, canvas: Canvas, side: Side) -> Bool {
+  adds_marks(before, after, canvas, side) and every at: Point {
     if after.contains(at) {
       after.cell(at).went_to == before.cell(at).went_to
         and after.cell(at).came_from == before.cell(at).came_from
@@ -300,8 +390,10 @@ spec fn has_same_links(before: Grid<Route>, after: Grid<Route>) -> Bool {
 
 spec fn adds_marks(before: Grid<Route>, after: Grid<Route>, canvas: Canvas, side: Side) -> Bool {
   before.bounds() == after.bounds() and every at: Point {
-    if after.contains(at) and is_cut(after.cell(at)) {
-      is_cut(before.cell(at)) or is_on_foreign_line(canvas, side, at)
+    if after.contains(at) {
+      (was, now) = (before.cell(at), after.cell(at))
+      (now.is_stretched or not was.is_stretched)
+        and (not is_cut(now) or is_cut(was) or is_on_foreign_line(canvas, side, at))
     }
   }
 }
@@ -326,6 +418,7 @@ spec fn adds_steps(before: Grid<Route>, after: Grid<Route>, columns: [Step], row
   before.bounds() == after.bounds() and every at: Point {
     if after.contains(at) {
       is_cut(after.cell(at)) == is_cut(before.cell(at))
+        and after.cell(at).is_stretched == before.cell(at).is_stretched
         and if after.cell(at).went_to != before.cell(at).went_to {
           before.cell(at).went_to is none
             and after.cell(at).went_to is some(to)
