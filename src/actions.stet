@@ -12,11 +12,62 @@ import ./travel { Arrival, Fate, Part }
 // One person's work. Both grids are the size of the canvas. `sources` and `targets` are the ends of
 // all their recognized moves, including those of furniture, which has no routes.
 pub type Work {
-  actions: Grid<Action>,
-  routes: Grid<Route>,
+  pub readonly actions: Grid<Action>,
+  pub readonly routes: Grid<Route>,
   sources: List<Rect>,
   targets: List<Rect>,
 }
+
+// Whether the work is true to this person's copy, and has routes for just their moves.
+pub spec fn Work.is_true_to(
+  self,
+  canvas: Canvas,
+  side: Side,
+  original: Grid<Tile?>,
+  edited: Grid<Tile>,
+  moves: Moves,
+) -> Bool {
+  canvas.is_size_of(@actions)
+    and canvas.is_size_of(original)
+    and routes.are_routes(@routes, canvas, side, moves.recognized)
+    and every at: Point {
+      if canvas.contains(at) {
+        is_action(
+          @actions.cell(at),
+          canvas,
+          side,
+          at,
+          original.cell(at),
+          edited,
+          is_vacated(@routes.cell(at)),
+        )
+      }
+    }
+}
+
+// A tile that differs from the original is a change. It can only be mere filler on a new line, or
+// where a room was.
+spec fn is_action(
+  action: Action,
+  canvas: Canvas,
+  side: Side,
+  at: Point,
+  original: Tile?,
+  edited: Grid<Tile>,
+  is_vacated: Bool,
+) -> Bool {
+  require canvas.contains(at)
+
+  point = canvas.in_copy(side, at) else {
+    return action == if canvas.is_deleted_by(side, at) { Action.deleted } else { :unaware }
+  }
+
+  tile = edited.get(point) else return false
+  if original?.meaning == tile.meaning { return action == :kept(tile) }
+  action == :changed(tile) or (action == :filled(tile) and (original is none or is_vacated))
+}
+
+fn is_vacated(route: Route) -> Bool { route.went_to is not none and route.came_from is none }
 
 // `original` is the base map, laid on the canvas. `others` are the other person's moves.
 pub fn Work.new(
@@ -27,6 +78,10 @@ pub fn Work.new(
   moves: Moves,
   others: Moves,
 ) -> Work {
+  require canvas.is_size_of(original)
+  claim result.is_true_to(canvas, side, original, edited, moves)
+  claim identical(result.routes, routes.lay_out(canvas, side, moves, others))
+
   sources = routes.sources_of(canvas, moves)
   targets = moves.recognized.map(block => routes.target_of(canvas, side, block))
   var work = Work {
@@ -36,14 +91,45 @@ pub fn Work.new(
     targets,
   }
 
-  for source in sources { work.mark_filler(source) }
-  for target in targets { work.mark_deleted_parts(canvas, side, target) }
+  spec laid = work
+  for source in sources {
+    invariant work.only_refiles(laid)
+
+    work.mark_filler(source)
+  }
+
+  for target in targets {
+    invariant work.only_refiles(laid)
+
+    work.mark_deleted_parts(canvas, side, target)
+  }
+
   work
+}
+
+// Whether all that differs is which tiles count as filler, and only vacated ones have become that.
+spec fn Work.only_refiles(self, before: Work) -> Bool {
+  identical(self, Work { ..before, actions: @actions })
+    and @actions.bounds() == before.actions.bounds()
+    and every at: Point {
+      if @actions.contains(at) and @actions.cell(at) != before.actions.cell(at) {
+        match (before.actions.cell(at), @actions.cell(at)) {
+          (:filled(was), :changed(now)) => was == now
+          (:changed(was), :filled(now)) =>
+            was == now and @routes.get(at) is some(route) and is_vacated(route)
+          else => false
+        }
+      }
+    }
 }
 
 // What was moved is never mere filler, which would vanish with a line that the other deleted.
 fn Work.mark_deleted_parts(edit self, canvas: Canvas, side: Side, target: Rect) {
+  claim @only_refiles(old self)
+
   target.each_point(at => {
+    invariant @only_refiles(old self)
+
     :filled(tile) = @actions.at(at) else return
     if canvas.is_deleted_by(side.other(), at) { @actions.set(at, :changed(tile)) }
   })
@@ -51,18 +137,27 @@ fn Work.mark_deleted_parts(edit self, canvas: Canvas, side: Side, target: Rect) 
 
 // What a moved room mostly left behind is no change worth keeping, though anything else there is.
 fn Work.mark_filler(edit self, site: Rect) {
-  filler =
-    @filler_in(site, at => @routes.at(at).went_to is not none and @routes.at(at).came_from is none)
+  claim @only_refiles(old self)
+
+  filler = @filler_in(site, at => is_vacated(@routes.at(at)))
   for at in filler {
+    invariant @only_refiles(old self)
+
     if @actions.at(at) is :changed(tile) { @actions.set(at, :filled(tile)) }
   }
 }
 
 // The vacated positions of a block's old place that have the commonest tile among them.
-fn Work.filler_in(self, site: Rect, is_vacated: fn(Point) -> Bool) -> List<Point> {
+fn Work.filler_in(self, site: Rect, is_free: fn(Point) -> Bool) -> List<Point> {
+  claim every at in result { site.contains(at) and grid.gave(is_free, at, true) }
+
   var vacated = List<(Point, Meaning)>()
   site.each_point(at => {
-    if is_vacated(at) and @actions.at(at).tile() is some(tile) { vacated.push((at, tile.meaning)) }
+    invariant every entry in vacated {
+      site.contains(entry.0) and grid.gave(is_free, entry.0, true)
+    }
+
+    if is_free(at) and @actions.at(at).tile() is some(tile) { vacated.push((at, tile.meaning)) }
   })
 
   filler = tiles.commonest(vacated.map(((_, meaning)) => meaning))
@@ -140,6 +235,14 @@ fn Work.fate(self, from: Point, to: Point) -> Fate {
 }
 
 fn lay_out(canvas: Canvas, side: Side, original: Grid<Tile?>, edited: Grid<Tile>) -> Grid<Action> {
+  require canvas.is_size_of(original)
+  claim canvas.is_size_of(result)
+  claim every at: Point {
+    if canvas.contains(at) {
+      is_action(result.cell(at), canvas, side, at, original.cell(at), edited, false)
+    }
+  }
+
   Grid.filled_by(canvas.width(), canvas.height(), at => {
     point = canvas.in_copy(side, at) else {
       return if canvas.is_deleted_by(side, at) { Action.deleted } else { :unaware }

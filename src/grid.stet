@@ -14,6 +14,10 @@ pub spec fn Grid.cell(self, point: Point) -> T {
   @cells[point.y * @width + point.x]
 }
 
+pub spec fn Grid.get(self, point: Point?) -> T? {
+  if point is some(at) and @contains(at) { some(@cell(at)) } else { none }
+}
+
 pub fn Grid.filled_by<T>(width: Size, height: Size, value_at: fn(Point) -> T) -> Grid<T> {
   claim result.width == width and result.height == height
   claim every at: Point {
