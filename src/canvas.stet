@@ -188,6 +188,10 @@ pub fn Canvas.is_deleted_by(self, side: Side, at: Point) -> Bool {
   @columns.lines[at.x].is_deleted_by(side) or @rows.lines[at.y].is_deleted_by(side)
 }
 
+pub spec fn Canvas.is_deleted_at(self, side: Side, at: Point) -> Bool {
+  @contains(at) and @is_deleted_by(side, at)
+}
+
 pub spec fn Canvas.is_deleted(self, at: Point) -> Bool {
   require @contains(at)
 

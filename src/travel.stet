@@ -24,6 +24,9 @@ pub fn decide(base: Tile?, ours: Part, theirs: Part) -> Outcome {
   claim nothing_is_lost(ours, theirs, result) and nothing_is_lost(theirs, ours, result)
   claim lone_change_is_taken(ours, theirs, result) and lone_change_is_taken(theirs, ours, result)
 
+  claim room_arrives(ours, theirs, result) and room_arrives(theirs, ours, result)
+  claim filler_is_kept(ours, theirs, result) and filler_is_kept(theirs, ours, result)
+
   our_action = carry(base, ours, theirs) catch obstacle {
     return :conflict(obstacle.reason, ours.action.tile())
   }
@@ -159,7 +162,7 @@ spec fn survives(tile: Tile, other: Part, outcome: Outcome) -> Bool {
 
 // Without a conflict, my change is here, on a line that stays, unless it left with the other's
 // room. Where my room arrives, the same goes for whatever either of us changed in the room's tile.
-spec fn nothing_is_lost(mine: Part, other: Part, outcome: Outcome) -> Bool {
+pub spec fn nothing_is_lost(mine: Part, other: Part, outcome: Outcome) -> Bool {
   if outcome is :conflict(_, _) { return true }
   arrival = mine.arrival else {
     :changed(tile) = mine.action else return true
@@ -170,6 +173,38 @@ spec fn nothing_is_lost(mine: Part, other: Part, outcome: Outcome) -> Bool {
   (some(original), some(moved)) = (arrival.original, mine.action.tile()) else return true
   edited = version_brought(mine, other) else original
   [moved, edited].all(tile => tile.meaning == original.meaning or survives(tile, other, outcome))
+}
+
+// Without a conflict, a tile that I brought here as it was is here too, as the other person has it.
+// It can only be left out if they deleted its line at both ends.
+pub spec fn room_arrives(mine: Part, other: Part, outcome: Outcome) -> Bool {
+  arrival = mine.arrival else return true
+  if outcome is :conflict(_, _) { return true }
+  if arrival.original is some(original)
+      and mine.action.tile() is some(moved)
+      and moved.meaning != original.meaning {
+    return true
+  }
+
+  theirs = match arrival.fate {
+    :left_in_place(action) => action
+    :moved_here_too => other.action
+    :moved_elsewhere | :covered => return false
+  }
+
+  tile = theirs.tile() else return other.action is :deleted
+  survives(tile, other, outcome)
+}
+
+// Filler is kept too, unless the other person deleted its line or moved a room from or onto it.
+pub spec fn filler_is_kept(mine: Part, other: Part, outcome: Outcome) -> Bool {
+  :filled(tile) = mine.action else return true
+  is_displaced =
+    other.action is :deleted | :arrived(_) or other.arrival is not none or has_traveled(mine, other)
+  mine.arrival is not none
+    or is_displaced
+    or outcome is :conflict(_, _)
+    or settles_on(outcome, tile)
 }
 
 // Away from moved rooms, a tile that only one person touched is no conflict.

@@ -1,0 +1,130 @@
+// Lays both people's work over the original, and decides what the merged map has.
+part proofs/overlay
+
+import ./actions { Work }
+import ./canvas { Canvas, Side }
+import ./draft { Damage, Draft }
+import ./explain { Explanation }
+import ./grid { Grid, Point }
+import ./promises
+import ./routes
+import ./rules { Outcome }
+import ./tiles { Tile }
+import ./travel { Part }
+
+// One person's map, and what was recognized in it.
+pub data Edit { map: Grid<Tile>, explanation: Explanation }
+
+// `original` is the base map, laid on the canvas.
+pub type Overlay {
+  pub readonly base: Grid<Tile>,
+  pub readonly our_edit: Edit,
+  pub readonly their_edit: Edit,
+  pub readonly canvas: Canvas,
+  pub readonly original: Grid<Tile?>,
+  pub readonly ours: Work,
+  pub readonly theirs: Work,
+}
+  claim @canvas.is_size_of(@original) and every at: Point {
+    if @canvas.contains(at) {
+      @original.cell(at) == @base.get(@canvas.in_base(at))
+        and (@original.cell(at) is none) == (@canvas.in_base(at) is none)
+    }
+  }
+  claim @ours.is_true_to(@canvas, :ours, @original, @our_edit.map, @our_edit.explanation.moves)
+  claim @theirs.is_true_to(
+    @canvas, :theirs, @original, @their_edit.map, @their_edit.explanation.moves,
+  )
+
+pub fn Overlay.new(take base: Grid<Tile>, take our_edit: Edit, take their_edit: Edit) -> Overlay {
+  claim identical((result.base, result.our_edit, result.their_edit), (base, our_edit, their_edit))
+  claim every side: Side { promises.follows_the_search(result, side) }
+
+  canvas = Canvas(our_edit.explanation.alignment, their_edit.explanation.alignment)
+  original = Grid.filled_by(canvas.width(), canvas.height(), at => {
+    canvas.in_base(at).map(point => base.at(point))
+  })
+
+  our_moves = our_edit.explanation.moves
+  their_moves = their_edit.explanation.moves
+  ours = Work(canvas, :ours, original, our_edit.map, our_moves, their_moves)
+  theirs = Work(canvas, :theirs, original, their_edit.map, their_moves, our_moves)
+  Overlay { base, our_edit, their_edit, canvas, original, ours, theirs }
+}
+
+pub spec fn Overlay.work(self, side: Side) -> Work {
+  if side is :ours { @ours } else { @theirs }
+}
+
+pub spec fn Overlay.edit_by(self, side: Side) -> Edit {
+  if side is :ours { @our_edit } else { @their_edit }
+}
+
+// Our part at a position, and theirs.
+pub fn Overlay.parts_at(self, at: Point) -> (Part, Part) {
+  (@ours.part_at(at, @theirs, @original), @theirs.part_at(at, @ours, @original))
+}
+
+pub fn Overlay.outcome_at(self, at: Point) -> Outcome {
+  (ours, theirs) = @parts_at(at)
+  travel.decide(@original.at(at), ours, theirs)
+}
+
+pub fn Overlay.draft(self) -> Draft {
+  claim every side: Side {
+    every at: Point {
+      if @canvas.contains(at) { promises.edit_travels(self, result, side, at) }
+    }
+  }
+
+  claim every at: Point {
+    if @canvas.contains(at) { promises.clash_is_shown(self, result, at) }
+  }
+
+  claim every side: Side {
+    every at: Point {
+      if @canvas.contains(at) { promises.nothing_is_lost(self, result, side, at) }
+    }
+  }
+
+  damage = @damage()
+  outcomes = @outcomes()
+  merged = draft.cut_out(@canvas, outcomes, damage)
+  prove @all_reach(merged)
+  prove every at: Point {
+    if @canvas.contains(at) { promises.clash_is_shown(self, merged, at) }
+  } by {
+    @shows_clash(merged, at)
+  }
+
+  prove every side: Side {
+    every at: Point {
+      if @canvas.contains(at) { promises.nothing_is_lost(self, merged, side, at) }
+    }
+  } by {
+    @loses_nothing(merged, side, at)
+  }
+
+  merged
+}
+
+fn Overlay.outcomes(self) -> Grid<Outcome> {
+  claim @canvas.is_size_of(result)
+  claim every at: Point {
+    if @canvas.contains(at) {
+      @outcome_at(at) returns _ and result.cell(at) == @outcome_at(at)
+    }
+  }
+
+  Grid.filled_by(@canvas.width(), @canvas.height(), at => @outcome_at(at))
+}
+
+fn Overlay.damage(self) -> Grid<Damage> {
+  var damage = Grid.filled_by(@canvas.width(), @canvas.height(), at => {
+    Damage { is_stretched: @ours.is_stretched(at) or @theirs.is_stretched(at) }
+  })
+
+  torn = @ours.torn_tiles(@theirs, @canvas, @base) + @theirs.torn_tiles(@ours, @canvas, @base)
+  for at in torn { damage.set(at, Damage { ..damage.at(at), is_torn: true }) }
+  damage
+}

@@ -1,0 +1,116 @@
+// What a merge promises, in terms of the three maps and the merged one. overlay.stet claims each of
+// these for both people, at every position of the canvas. The numbers are those in NOTES.md.
+
+import ./canvas { Side }
+import ./draft { Draft }
+import ./grid { Point }
+import ./overlay { Overlay }
+import ./routes { Route }
+import ./tiles { Meaning }
+
+// The canvas has the lines that were found in this person's copy, and each room that they were
+// found to have moved has routes.
+pub spec fn follows_the_search(overlay: Overlay, side: Side) -> Bool {
+  found = overlay.edit_by(side).explanation
+  others = overlay.edit_by(side.other()).explanation.moves
+  overlay.canvas.columns.follows(side, found.alignment.columns)
+    and overlay.canvas.rows.follows(side, found.alignment.rows)
+    and every block in found.moves.recognized {
+      routes.is_laid(overlay.work(side).routes, overlay.canvas, side, block)
+        or routes.is_furniture(
+          overlay.canvas,
+          side,
+          block,
+          routes.sources_of(overlay.canvas, others),
+        )
+    }
+}
+
+// What the original has at a position of the canvas.
+pub spec fn before(overlay: Overlay, at: Point) -> Meaning? {
+  if not overlay.canvas.contains(at) { return none }
+  overlay.base.get(overlay.canvas.in_base(at))?.meaning
+}
+
+// What one person's copy has there.
+pub spec fn drawn(overlay: Overlay, side: Side, at: Point) -> Meaning? {
+  if not overlay.canvas.contains(at) { return none }
+  overlay.edit_by(side).map.get(overlay.canvas.in_copy(side, at))?.meaning
+}
+
+pub spec fn route(overlay: Overlay, side: Side, at: Point) -> Route {
+  overlay.work(side).routes.get(at) else Route {}
+}
+
+// Whether no room of this person's left from here, seems to have, or arrived here.
+pub spec fn is_still(overlay: Overlay, side: Side, at: Point) -> Bool {
+  mine = route(overlay, side, at)
+  mine.went_to is none and mine.came_from is none and not mine.is_unclear
+}
+
+// Where a tile that this person drew should end up: in the other's room, if it was in that.
+pub spec fn destination(overlay: Overlay, side: Side, at: Point) -> Point {
+  if is_still(overlay, side, at) { route(overlay, side.other(), at).went_to else at } else { at }
+}
+
+pub spec fn shows(draft: Draft, at: Point, meaning: Meaning?) -> Bool {
+  draft.outcome_for(at)?.shown() is some(tile) and tile.meaning == meaning
+}
+
+pub spec fn shows_or_marks(draft: Draft, at: Point, meaning: Meaning?) -> Bool {
+  shows(draft, at, meaning) or draft.has_conflict_for(at)
+}
+
+// Rules 2 and 8. If the mover took this tile along as it was, and nothing is in its way or in
+// doubt, the merged map has the other person's version at its new place, even if that's marked.
+pub spec fn edit_travels(overlay: Overlay, draft: Draft, mover: Side, from: Point) -> Bool {
+  other = mover.other()
+  to = route(overlay, mover, from).went_to else return true
+  is_only_my_edit = drawn(overlay, mover, to) == before(overlay, from)
+    and drawn(overlay, other, from) is not none
+    and is_still(overlay, other, from)
+  is_way_clear = is_still(overlay, other, to)
+    and not overlay.canvas.is_deleted_at(other, to)
+    and drawn(overlay, other, to) == before(overlay, to)
+  is_in_doubt = [mover, other].any(side => route(overlay, side, to).is_split)
+    or route(overlay, mover, to).is_unclear
+  not is_only_my_edit
+    or not is_way_clear
+    or is_in_doubt
+    or shows(draft, to, drawn(overlay, other, from))
+}
+
+// Rule 3. Two different changes to a tile of the original are a conflict, wherever each moved it.
+// If nobody did, and a room landed on it, that's a tile of the room, and rule 4 covers it.
+pub spec fn clash_is_shown(overlay: Overlay, draft: Draft, at: Point) -> Bool {
+  original = before(overlay, at) else return true
+  (our_route, their_route) = (route(overlay, :ours, at), route(overlay, :theirs, at))
+  ours = drawn(overlay, :ours, our_route.went_to else at)
+  theirs = drawn(overlay, :theirs, their_route.went_to else at)
+  is_clash = ours != original and theirs != original and ours != theirs
+  place = our_route.went_to else their_route.went_to
+  is_covered =
+    place is none and (our_route.came_from is not none or their_route.came_from is not none)
+  not is_clash or is_covered or draft.has_conflict_for(place else at)
+}
+
+// Rule 4. Each tile of a person's copy is in the merged map, or has a conflict where it would be,
+// unless they left it as it was, or it's mere filler that something displaced.
+pub spec fn nothing_is_lost(overlay: Overlay, draft: Draft, side: Side, at: Point) -> Bool {
+  other = side.other()
+  mine = drawn(overlay, side, at) else return true
+  if route(overlay, side, at).came_from is some(from) {
+    if mine != before(overlay, from) { return shows_or_marks(draft, at, mine) }
+
+    // The room still arrives, with the other's version of this tile, unless they deleted its line
+    // at both ends.
+    theirs = drawn(overlay, other, route(overlay, other, from).went_to else from)
+    return shows_or_marks(draft, at, theirs)
+      or (theirs is none and overlay.canvas.is_deleted_at(other, at))
+  }
+
+  to = destination(overlay, side, at)
+  is_displaced = overlay.work(side).actions.get(at) is some(:filled(_))
+    and (overlay.canvas.is_deleted_at(other, to) or route(overlay, other, to).came_from is not none)
+  mine == before(overlay, at) or is_displaced or shows_or_marks(draft, to, mine)
+}
