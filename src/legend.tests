@@ -76,3 +76,8 @@ test "every tile keeps its meaning, whatever the legends" (
     expect drawn.legend[drawn.map.at(Point { x, y: 0 })] == meaning
   }
 }
+
+test "spare symbols run out after the last character" {
+  var spares = Spares { taken: Set(), code: last_code - 1 }
+  expect spares.next() fails OutOfSymbols {}
+}

@@ -49,6 +49,11 @@ fn read_level(path: Path, name: Str, out: Path?) -> Level {
 }
 
 fn run(options: Options) -> u8 {
+  // It exits with 0 only for a merge that has no conflicts, and otherwise with 1.
+  claim if succeeds {
+    last merge.merge returned merged and result == if merged.conflicts.is_empty() { 0 } else { 1 }
+  }
+
   out = options.out?.path()
   base = read_level(options.base.path(), "{options.base}", out)
   ours = read_level(options.ours.path(), "{options.ours}", out)

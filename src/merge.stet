@@ -1,14 +1,16 @@
 // The three-way merge of levels.
 
+import ./canvas { Side }
 import ./draft { Draft }
 import ./explain { Explanation }
 import ./grid { Grid, Point }
 import ./legend { Legends, Reassignment }
 import ./level { Level }
 import ./overlay { Edit, Overlay }
-import ./rules { Reason }
+import ./promises
+import ./rules { Outcome, Reason }
 import ./tiles { Glossary, Meaning, Tile }
-import ./travel
+import ./travel { Part }
 
 // `ours` and `theirs` are the meanings that each person has there.
 pub data Conflict { at: Point, reason: Reason, ours: List<Text>, theirs: List<Text> }
@@ -23,13 +25,6 @@ pub data Merged {
   theirs: Explanation? = none,
 }
 
-// A level whose meanings are numbered.
-data Source { legend: List<Tile>, map: Grid<Tile> }
-
-fn Source.new(level: Level, glossary: Glossary) -> Source {
-  Source { legend: glossary.entries(level.legend), map: glossary.tiles(level) }
-}
-
 pub fn merge(base_level: Level, our_level: Level, their_level: Level) -> Merged {
   // If only one person changed anything, the result is exactly that person's level.
   claim if their_level == base_level {
@@ -40,26 +35,28 @@ pub fn merge(base_level: Level, our_level: Level, their_level: Level) -> Merged 
     succeeds and result.level == their_level and result.conflicts.is_empty()
   }
 
+  // Otherwise it has the meanings and the conflicts of the draft, which keeps the other rules.
+  claim if succeeds and our_level != base_level and their_level != base_level {
+    Workings { glossary, overlay } = Workings(base_level, our_level, their_level)
+    has_meanings(result.level, overlay.draft().outcomes, glossary)
+      and are_conflicts_of(result.conflicts, overlay.draft().outcomes)
+  }
+
   if their_level == base_level { return Merged { level: our_level } }
   if our_level == base_level { return Merged { level: their_level } }
-  glossary = Glossary([base_level.legend, our_level.legend, their_level.legend])
-  base = Source(base_level, glossary)
-  ours = Source(our_level, glossary)
-  theirs = Source(their_level, glossary)
-
-  // A redefined symbol changes all of its tiles, but they still show where things are. Both copies
-  // are read in the same way, so that equal copies are explained alike.
-  earlier = tiles.redefinitions(base.legend, [ours.legend, theirs.legend])
-  overlay =
-    Overlay(base.map, edit_of(base.map, ours.map, earlier), edit_of(base.map, theirs.map, earlier))
+  Workings { glossary, overlay } = Workings(base_level, our_level, their_level)
   draft = overlay.draft()
+  legends = Legends {
+    base: glossary.entries(base_level.legend),
+    ours: glossary.entries(our_level.legend),
+    theirs: glossary.entries(their_level.legend),
+  }
 
   // Something has to be drawn even at a conflict where nobody has a tile.
-  usual = tiles.commonest(ours.map.values().map(tile => tile.meaning))
+  usual = tiles.commonest(overlay.our_edit.map.values().map(tile => tile.meaning))
   placeholder =
-    ours.legend.first_where(tile => tile.meaning == usual) else panic("a map isn't empty")
+    legends.ours.first_where(tile => tile.meaning == usual) else panic("a map isn't empty")
   shown = draft.outcomes.map(outcome => outcome.shown() else placeholder)
-  legends = Legends { base: base.legend, ours: ours.legend, theirs: theirs.legend }
   drawing = legend.draw(shown, legends, glossary)
   Merged {
     level: drawing.level,
@@ -70,23 +67,79 @@ pub fn merge(base_level: Level, our_level: Level, their_level: Level) -> Merged 
   }
 }
 
+// The three maps laid over each other, with their meanings numbered.
+data Workings { glossary: Glossary, overlay: Overlay }
+
+fn Workings.new(base_level: Level, our_level: Level, their_level: Level) -> Workings {
+  claim result.glossary.reads(base_level, result.overlay.base)
+    and result.glossary.reads(our_level, result.overlay.our_edit.map)
+    and result.glossary.reads(their_level, result.overlay.their_edit.map)
+  claim every side: Side { promises.follows_the_search(result.overlay, side) }
+
+  glossary = Glossary([base_level.legend, our_level.legend, their_level.legend])
+
+  // A redefined symbol changes all of its tiles, but they still show where things are. Both copies
+  // are read in the same way, so that equal copies are explained alike.
+  copies = [glossary.entries(our_level.legend), glossary.entries(their_level.legend)]
+  earlier = tiles.redefinitions(glossary.entries(base_level.legend), copies)
+  base = glossary.tiles(base_level)
+  ours = edit_of(base, glossary.tiles(our_level), earlier)
+  theirs = edit_of(base, glossary.tiles(their_level), earlier)
+  Workings { glossary, overlay: Overlay(base, ours, theirs) }
+}
+
 fn edit_of(base: Grid<Tile>, take map: Grid<Tile>, earlier: Map<Meaning, Meaning>) -> Edit {
   after = map.map(tile => earlier.get(tile.meaning) else tile.meaning)
   Edit { map, explanation: explain.explain(base.map(tile => tile.meaning), after) }
 }
 
 fn list_conflicts(draft: Draft, overlay: Overlay, glossary: Glossary) -> List<Conflict> {
+  spec outcomes = draft.outcomes
+  claim are_conflicts_of(result, outcomes)
+
   var conflicts = List<Conflict>()
-  draft.outcomes.bounds().each_point(at => {
-    :conflict(reason, _) = draft.outcomes.at(at) else return
-    (our_part, their_part) = overlay.parts_at(draft.place_of(at))
-    conflicts.push(Conflict {
-      at,
-      reason,
-      ours: travel.tiles_at_stake(our_part, their_part).map(tile => glossary.name(tile.meaning)),
-      theirs: travel.tiles_at_stake(their_part, our_part).map(tile => glossary.name(tile.meaning)),
-    })
-  })
+  for y in 0..draft.outcomes.height {
+    invariant lists_up_to(conflicts, outcomes, 0, y)
+
+    for x in 0..draft.outcomes.width {
+      invariant lists_up_to(conflicts, outcomes, x, y)
+
+      at = Point { x, y }
+      :conflict(reason, _) = draft.outcomes.at(at) else continue
+      (our_part, their_part) = overlay.parts_at(draft.place_of(at))
+      ours = names_at_stake(our_part, their_part, glossary)
+      theirs = names_at_stake(their_part, our_part, glossary)
+      conflicts.push(Conflict { at, reason, ours, theirs })
+    }
+  }
 
   conflicts
+}
+
+fn names_at_stake(mine: Part, other: Part, glossary: Glossary) -> List<Text> {
+  travel.tiles_at_stake(mine, other).map(tile => glossary.name(tile.meaning))
+}
+
+spec fn has_meanings(level: Level, outcomes: Grid<Outcome>, glossary: Glossary) -> Bool {
+  level.map.bounds() == outcomes.bounds() and every at: Point {
+    if outcomes.get(at)?.shown() is some(tile) {
+      glossary.means(tile.meaning, level.meaning_at(at))
+    }
+  }
+}
+
+spec fn are_conflicts_of(conflicts: [Conflict], outcomes: Grid<Outcome>) -> Bool {
+  lists_up_to(conflicts, outcomes, 0, outcomes.height)
+}
+
+// Whether these are all conflicts, and none that comes before `x` and `y` is missing.
+spec fn lists_up_to(conflicts: [Conflict], outcomes: Grid<Outcome>, x: Int, y: Int) -> Bool {
+  (every conflict in conflicts {
+    outcomes.get(conflict.at) is some(:conflict(reason, _)) and reason == conflict.reason
+  })
+    and every at: Point {
+      if at.precedes(x, y) and outcomes.get(at) is some(:conflict(_, _)) {
+        any conflict in conflicts { conflict.at == at }
+      }
+    }
 }

@@ -3,7 +3,7 @@
 import ./explain { Explanation }
 import ./grid { Grid, Point }
 import ./level
-import ./merge { Merged }
+import ./merge { Conflict, Merged }
 import ./pairing { Pairing }
 
 // The merged level, a grid that marks its conflicts, and a line about each of them.
@@ -24,9 +24,26 @@ fn listed(meanings: [Text]) -> Text {
 }
 
 pub fn conflict_grid(merged: Merged) -> Grid<Char> {
+  // It's the size of the map, and has a mark just where there's a conflict.
+  claim result.bounds() == merged.level.map.bounds() and marks_just(result, merged.conflicts)
+
   var marks = merged.level.map.map(_ => level.no_conflict)
-  for conflict in merged.conflicts { marks.set(conflict.at, conflict.reason.mark) }
+  for index, conflict in merged.conflicts {
+    invariant marks.bounds() == merged.level.map.bounds()
+      and marks_just(marks, merged.conflicts[..index])
+
+    marks.set(conflict.at, conflict.reason.mark)
+  }
+
   marks
+}
+
+spec fn marks_just(marks: Grid<Char>, conflicts: [Conflict]) -> Bool {
+  every at: Point {
+    if marks.contains(at) {
+      (marks.cell(at) != '.') == any conflict in conflicts { conflict.at == at }
+    }
+  }
 }
 
 // Says what the merge recognized and decided, so that a person can check it.

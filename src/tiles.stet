@@ -17,6 +17,13 @@ pub spec fn Glossary.means(self, meaning: Meaning, name: Text?) -> Bool {
   name is some(text) and @numbers.get(text) == meaning
 }
 
+// Whether each of these tiles means what that of the level does.
+pub spec fn Glossary.reads(self, level: Level, map: Grid<Tile>) -> Bool {
+  map.bounds() == level.map.bounds() and every at: Point {
+    if map.contains(at) { @means(map.cell(at).meaning, level.meaning_at(at)) }
+  }
+}
+
 pub fn Glossary.new(legends: [Legend]) -> Glossary {
   // The numbers can sway a search, so they mustn't depend on which copy is ours.
   var numbers = Map<Text, Meaning>()
@@ -49,10 +56,7 @@ pub fn Glossary.entries(self, legend: Legend) -> List<Tile> {
 }
 
 pub fn Glossary.tiles(self, level: Level) -> Grid<Tile> {
-  claim result.width == level.map.width and result.height == level.map.height
-  claim every at: Point {
-    if result.contains(at) { @means(result.cell(at).meaning, level.meaning_at(at)) }
-  }
+  claim @reads(level, result)
 
   by_symbol = Map.of(@entries(level.legend), tile => (tile.symbol, tile))
   level.map.map(symbol => by_symbol[symbol])
