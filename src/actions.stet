@@ -191,7 +191,7 @@ pub fn Work.torn_tiles(self, other: Work, canvas: Canvas, base: Grid<Tile>) -> L
     if not is_redefined and not is_own_move.at(at) { changes.set(point, @change_at(at, other)) }
   })
 
-  var found = patches.torn_tiles(changes)
+  var found = patches.torn_tiles(changes).map(at => patches.change_at(changes, at).ends_at)
 
   // Furniture is in no patch, but it travels with the other's room, so the edge can tear it too.
   for target in @targets {
