@@ -1,5 +1,6 @@
 // Works out what a person did at each position of the canvas.
 
+import ./blocks { Block }
 import ./canvas { Canvas, Side }
 import ./grid { Grid, Point, Rect }
 import ./moves { Moves }
@@ -14,8 +15,8 @@ import ./travel { Arrival, Fate, Part }
 pub type Work {
   pub readonly actions: Grid<Action>,
   pub readonly routes: Grid<Route>,
-  sources: List<Rect>,
-  targets: List<Rect>,
+  pub readonly sources: List<Rect>,
+  pub readonly targets: List<Rect>,
 }
 
 // Whether the work is true to this person's copy, and has routes for just their moves.
@@ -30,6 +31,7 @@ pub spec fn Work.is_true_to(
   canvas.is_size_of(@actions)
     and canvas.is_size_of(original)
     and routes.are_routes(@routes, canvas, side, moves.recognized)
+    and @has_ends(canvas, side, moves.recognized)
     and every at: Point {
       if canvas.contains(at) {
         is_action(
@@ -43,6 +45,27 @@ pub spec fn Work.is_true_to(
         )
       }
     }
+}
+
+// Whether `sources` and `targets` are where these blocks were, and where they are.
+spec fn Work.has_ends(self, canvas: Canvas, side: Side, blocks: [Block]) -> Bool {
+  opaque
+
+  @sources.size == blocks.size and @targets.size == blocks.size and every i, block in blocks {
+    every at: Point {
+      if canvas.contains(at) {
+        (canvas.in_base(at) is not some(from)
+            or @sources[i].contains(at) == block.source.contains(from))
+          and (canvas.in_copy(side, at) is not some(to)
+            or @targets[i].contains(at) == is_in_target(block, to))
+      }
+    }
+  }
+}
+
+spec fn is_in_target(block: Block, at: Point) -> Bool {
+  Block { source, offset } = block
+  source.left <= at.x - offset.x < source.right and source.top <= at.y - offset.y < source.bottom
 }
 
 // A tile that differs from the original is a change. It can only be mere filler on a new line, or
@@ -183,17 +206,108 @@ pub fn Work.is_stretched(self, at: Point) -> Bool { @routes.at(at).is_stretched 
 
 // Finds this person's edits that the other's moves tear, and returns where their tiles end up.
 pub fn Work.torn_tiles(self, other: Work, canvas: Canvas, base: Grid<Tile>) -> List<Point> {
+  claim any changes: Grid<Change?> {
+    @has_patches(other, canvas, base, changes) and patches.has_torn_ends(changes, result)
+  }
+
+  changes = @patch_tiles(other, canvas, base)
+  in_patches = patches.torn_tiles(changes).map(at => patches.change_at(changes, at).ends_at)
+  found = in_patches + @torn_furniture(other)
+  prove patches.has_torn_ends(changes, found)
+  found
+}
+
+// The tiles of the original that are in this person's patches.
+fn Work.patch_tiles(self, other: Work, canvas: Canvas, base: Grid<Tile>) -> Grid<Change?> {
+  require canvas.is_size_of(@actions)
+  claim @has_patches(other, canvas, base, result)
+
+  proof canvas.columns.is_ordered()
+  proof canvas.rows.is_ordered()
   is_own_move = @moved_tiles()
   var changes = Grid.filled_by<Change?>(base.width, base.height, _ => none)
-  @actions.bounds().each_point(at => {
-    (:changed(tile), some(point)) = (@actions.at(at), canvas.in_base(at)) else return
-    is_redefined = tile.symbol == base.at(point).symbol
-    if not is_redefined and not is_own_move.at(at) { changes.set(point, @change_at(at, other)) }
-  })
+  for y in 0..canvas.height() {
+    invariant @has_patch_tiles(other, canvas, base, changes, 0, y)
 
-  var found = patches.torn_tiles(changes).map(at => patches.change_at(changes, at).ends_at)
+    for x in 0..canvas.width() {
+      invariant @has_patch_tiles(other, canvas, base, changes, x, y)
 
-  // Furniture is in no patch, but it travels with the other's room, so the edge can tear it too.
+      at = Point { x, y }
+      (:changed(tile), some(point)) = (@actions.at(at), canvas.in_base(at)) else continue
+      is_redefined = tile.symbol == base.at(point).symbol
+      if not is_redefined and not is_own_move.at(at) { changes.set(point, @change_at(at, other)) }
+    }
+  }
+
+  changes
+}
+
+pub spec fn Work.has_patches(
+  self,
+  other: Work,
+  canvas: Canvas,
+  base: Grid<Tile>,
+  changes: Grid<Change?>,
+) -> Bool {
+  opaque
+
+  @has_patch_tiles(other, canvas, base, changes, 0, canvas.height())
+}
+
+// Whether `changes` has only tiles that this person redrew, none of which is part of a block that
+// they moved there, and has all such tiles before `x` and `y`, unless a block of theirs has left.
+pub spec fn Work.has_patch_tiles(
+  self,
+  other: Work,
+  canvas: Canvas,
+  base: Grid<Tile>,
+  changes: Grid<Change?>,
+  x: Int,
+  y: Int,
+) -> Bool {
+  changes.bounds() == base.bounds()
+    and (every point: Point {
+      if changes.contains(point) and changes.cell(point) is some(change) {
+        any at: Point {
+          @has_redrawn(canvas, base, at)
+            and canvas.in_base(at) == point
+            and @is_change_at(at, other, change)
+        }
+      }
+    })
+    and every at: Point {
+      if at.precedes(x, y) and @has_redrawn(canvas, base, at) and not is_in_any(@sources, at) {
+        canvas.in_base(at) is some(point) and patches.is_changed(changes, point)
+      }
+    }
+}
+
+pub spec fn Work.has_redrawn(self, canvas: Canvas, base: Grid<Tile>, at: Point) -> Bool {
+  canvas.contains(at)
+    and @actions.get(at) is some(:changed(tile))
+    and base.get(canvas.in_base(at)) is some(before)
+    and tile.symbol != before.symbol
+    and not is_in_any(@targets, at)
+}
+
+// A change goes with the other's room, unless a move of this person's own begins or ends there.
+pub spec fn Work.is_change_at(self, at: Point, other: Work, change: Change) -> Bool {
+  (some(mine), some(theirs)) = (@routes.get(at), other.routes.get(at)) else return false
+  is_still = mine.went_to is none and mine.came_from is none and not mine.is_unclear
+  if is_still and theirs.went_to is some(to) {
+    change.ends_at == to and change.room == other.sources.find_where(source => source.contains(at))
+  } else {
+    change.ends_at == at and change.room is none
+  }
+}
+
+pub spec fn is_in_any(areas: [Rect], at: Point) -> Bool {
+  any area in areas { area.contains(at) }
+}
+
+// Furniture is in no patch, but it travels with the other's room, so the edge can tear it too.
+fn Work.torn_furniture(self, other: Work) -> List<Point> {
+  var found = List<Point>()
   for target in @targets {
     var block = List<Change>()
     target.each_point(at => {
@@ -208,17 +322,47 @@ pub fn Work.torn_tiles(self, other: Work, canvas: Canvas, base: Grid<Tile>) -> L
 
 // What this person's moves account for: each block at its new place, and the filler at its old one.
 fn Work.moved_tiles(self) -> Grid<Bool> {
+  claim @is_within_ends(result) and every target in @targets { is_filled(result, target) }
+
   var is_moved = @actions.map(_ => false)
-  for target in @targets { is_moved.fill(target, true) }
+  for index, target in @targets {
+    invariant @is_within_ends(is_moved)
+      and every done in @targets[..index] { is_filled(is_moved, done) }
+
+    is_moved.fill(target, true)
+  }
+
   for source in @sources {
+    invariant @is_within_ends(is_moved) and every target in @targets { is_filled(is_moved, target) }
+
     filler = @filler_in(source, at => not is_moved.at(at))
-    for at in filler { is_moved.set(at, true) }
+    for at in filler {
+      invariant @is_within_ends(is_moved)
+        and every target in @targets { is_filled(is_moved, target) }
+
+      is_moved.set(at, true)
+    }
   }
 
   is_moved
 }
 
+spec fn Work.is_within_ends(self, is_moved: Grid<Bool>) -> Bool {
+  is_moved.bounds() == @actions.bounds() and every at: Point {
+    if is_moved.get(at) == true { is_in_any(@targets, at) or is_in_any(@sources, at) }
+  }
+}
+
+spec fn is_filled(is_moved: Grid<Bool>, area: Rect) -> Bool {
+  every at: Point {
+    if area.contains(at) { is_moved.get(at) != false }
+  }
+}
+
 fn Work.change_at(self, at: Point, other: Work) -> Change {
+  require @routes.contains(at)
+  claim @is_change_at(at, other, result)
+
   if other.routes.at(at).went_to is some(to) and @fate(at, to) is :left_in_place(_) {
     return Change { room: other.sources.find_where(source => source.contains(at)), ends_at: to }
   }

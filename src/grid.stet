@@ -214,6 +214,23 @@ pub fn Grid.is_uniform<T: Equal + Copy>(self, rect: Rect) -> Bool {
 
 pub fn Grid.fill<T: Copy>(edit self, rect: Rect, value: T) {
   from value
+  claim @is_filled(old self, value, at => rect.contains(at))
 
-  rect.each_point(point => @set(point, value))
+  for y in rect.top..rect.bottom {
+    invariant @is_filled(old self, value, at => rect.contains(at) and at.y < y)
+
+    for x in rect.left..rect.right {
+      invariant @is_filled(old self, value, at => rect.contains(at) and at.precedes(x, y))
+
+      @set(Point { x, y }, value)
+    }
+  }
+}
+
+pub spec fn Grid.is_filled(self, before: Grid<T>, value: T, is_inside: fn(Point) -> Bool) -> Bool {
+  @bounds() == before.bounds() and every at: Point {
+    if @contains(at) {
+      identical(@cell(at), if is_inside(at) { value } else { before.cell(at) })
+    }
+  }
 }

@@ -6,6 +6,7 @@ import ./canvas { Canvas, Side }
 import ./draft { Damage, Draft }
 import ./explain { Explanation }
 import ./grid { Grid, Point }
+import ./patches { Change }
 import ./promises
 import ./routes
 import ./rules { Outcome }
@@ -87,6 +88,13 @@ pub fn Overlay.draft(self) -> Draft {
     }
   }
 
+  claim every side: Side {
+    every at: Point { promises.gap_is_shown(self, result, side, at) }
+  }
+
+  claim promises.tears_are_shown(self, result, :ours)
+    and promises.tears_are_shown(self, result, :theirs)
+
   damage = @damage()
   outcomes = @outcomes()
   merged = draft.cut_out(@canvas, outcomes, damage)
@@ -105,6 +113,8 @@ pub fn Overlay.draft(self) -> Draft {
     @loses_nothing(merged, side, at)
   }
 
+  proof @shows_tears(merged, damage, :ours)
+  proof @shows_tears(merged, damage, :theirs)
   merged
 }
 
@@ -120,11 +130,28 @@ fn Overlay.outcomes(self) -> Grid<Outcome> {
 }
 
 fn Overlay.damage(self) -> Grid<Damage> {
+  claim @has_gaps(result)
+  claim @has_tears(result, :ours) and @has_tears(result, :theirs)
+
   var damage = Grid.filled_by(@canvas.width(), @canvas.height(), at => {
     Damage { is_stretched: @ours.is_stretched(at) or @theirs.is_stretched(at) }
   })
 
-  torn = @ours.torn_tiles(@theirs, @canvas, @base) + @theirs.torn_tiles(@ours, @canvas, @base)
-  for at in torn { damage.set(at, Damage { ..damage.at(at), is_torn: true }) }
+  our_tears = @ours.torn_tiles(@theirs, @canvas, @base)
+  their_tears = @theirs.torn_tiles(@ours, @canvas, @base)
+  mark_torn(edit damage, our_tears)
+  mark_torn(edit damage, their_tears)
+  proof @notes_tears(damage, :ours, our_tears)
+  proof @notes_tears(damage, :theirs, their_tears)
   damage
+}
+
+fn mark_torn(edit damage: Grid<Damage>, places: [Point]) {
+  claim adds_tears(old damage, damage, places)
+
+  for index, at in places {
+    invariant adds_tears(old damage, damage, places[..index])
+
+    damage.set(at, Damage { ..damage.at(at), is_torn: true })
+  }
 }

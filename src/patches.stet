@@ -134,6 +134,17 @@ pub spec fn is_torn_group(changes: Grid<Change?>, group: [Point]) -> Bool {
     and any at in group { room_at(changes, at) != room_at(changes, group[0]) }
 }
 
+// Whether `places` has the place where each tile of a torn patch ends up.
+pub spec fn has_torn_ends(changes: Grid<Change?>, places: [Point]) -> Bool {
+  every group: List<Point> {
+    if is_torn_group(changes, group) {
+      every at in group {
+        changes.cell(at) is some(change) and places.has(change.ends_at)
+      }
+    }
+  }
+}
+
 pub spec fn is_in_torn_group(changes: Grid<Change?>, at: Point) -> Bool {
   any group: List<Point> { is_torn_group(changes, group) and group.has(at) }
 }

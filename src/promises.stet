@@ -3,8 +3,9 @@
 
 import ./canvas { Side }
 import ./draft { Draft }
-import ./grid { Point }
+import ./grid { Grid, Point }
 import ./overlay { Overlay }
+import ./patches { Change }
 import ./routes { Route }
 import ./tiles { Meaning }
 
@@ -113,4 +114,36 @@ pub spec fn nothing_is_lost(overlay: Overlay, draft: Draft, side: Side, at: Poin
   is_displaced = overlay.work(side).actions.get(at) is some(:filled(_))
     and (overlay.canvas.is_deleted_at(other, to) or route(overlay, other, to).came_from is not none)
   mine == before(overlay, at) or is_displaced or shows_or_marks(draft, to, mine)
+}
+
+// Rule 9. Whichever of this person's changed tiles are joined but don't all travel together, each
+// has a conflict where it ends up.
+pub spec fn tears_are_shown(overlay: Overlay, draft: Draft, side: Side) -> Bool {
+  opaque
+
+  any changes: Grid<Change?> {
+    overlay.work(side)
+        .has_patches(overlay.work(side.other()), overlay.canvas, overlay.base, changes)
+      and marks_torn_groups(draft, changes)
+  }
+}
+
+pub spec fn marks_torn_groups(draft: Draft, changes: Grid<Change?>) -> Bool {
+  every group: List<Point> {
+    if patches.is_torn_group(changes, group) {
+      every at in group {
+        changes.cell(at) is some(change) and draft.has_conflict_for(change.ends_at)
+      }
+    }
+  }
+}
+
+// Rule 7. Wherever the other's new line opens a gap in a moved room, the merged map has a conflict,
+// unless that tile's other line was deleted.
+pub spec fn gap_is_shown(overlay: Overlay, draft: Draft, side: Side, at: Point) -> Bool {
+  not route(overlay, side, at).is_stretched
+    or draft.has_conflict_for(at)
+    or (draft.outcome_for(at) is none
+      and overlay.canvas.contains(at)
+      and overlay.canvas.is_deleted(at))
 }

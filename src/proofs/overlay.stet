@@ -116,3 +116,120 @@ proof fn Overlay.keeps_in_a_room(self, merged: Draft, side: Side, at: Point, to:
   prove not @canvas.is_deleted_by(side.other(), to)
   cases side
 }
+
+spec fn Overlay.has_gaps(self, damage: Grid<Damage>) -> Bool {
+  @canvas.is_size_of(damage) and every at: Point {
+    if @canvas.contains(at) {
+      damage.cell(at).is_stretched
+        == (@ours.routes.cell(at).is_stretched or @theirs.routes.cell(at).is_stretched)
+    }
+  }
+}
+
+spec fn Overlay.has_patches(self, side: Side, changes: Grid<Change?>) -> Bool {
+  @work(side).has_patches(@work(side.other()), @canvas, @base, changes)
+}
+
+spec fn Overlay.has_tears(self, damage: Grid<Damage>, side: Side) -> Bool {
+  opaque
+
+  any changes: Grid<Change?> { @has_patches(side, changes) and is_noted(damage, changes) }
+}
+
+spec fn is_noted(damage: Grid<Damage>, changes: Grid<Change?>) -> Bool {
+  every group: List<Point> {
+    if patches.is_torn_group(changes, group) {
+      every at in group {
+        changes.cell(at) is some(change) and damage.get(change.ends_at)?.is_torn == true
+      }
+    }
+  }
+}
+
+spec fn adds_tears(before: Grid<Damage>, after: Grid<Damage>, places: [Point]) -> Bool {
+  after.bounds() == before.bounds()
+    and (every at in places { after.contains(at) })
+    and every at: Point {
+      if after.contains(at) {
+        after.cell(at)
+          == Damage { ..before.cell(at), is_torn: before.cell(at).is_torn or places.has(at) }
+      }
+    }
+}
+
+spec fn marks_tears(merged: Draft, damage: Grid<Damage>) -> Bool {
+  every at: Point {
+    if damage.get(at)?.is_torn == true and merged.outcome_for(at) is not none {
+      merged.has_conflict_for(at)
+    }
+  }
+}
+
+proof fn Overlay.notes_tears(self, damage: Grid<Damage>, side: Side, places: [Point]) {
+  require any changes: Grid<Change?> {
+    @has_patches(side, changes) and patches.has_torn_ends(changes, places)
+  }
+
+  require every at in places { damage.get(at)?.is_torn == true }
+  claim @has_tears(damage, side)
+
+  prove every changes: Grid<Change?> {
+    if patches.has_torn_ends(changes, places) { is_noted(damage, changes) }
+  }
+
+  unfold @has_tears(damage, side)
+}
+
+proof fn Overlay.shows_tears(self, merged: Draft, damage: Grid<Damage>, side: Side) {
+  require @all_reach(merged), @has_tears(damage, side), marks_tears(merged, damage)
+  claim promises.tears_are_shown(self, merged, side)
+
+  unfold @has_tears(damage, side)
+  unfold promises.tears_are_shown(self, merged, side)
+  prove every changes: Grid<Change?> {
+    if @has_patches(side, changes) and is_noted(damage, changes) {
+      promises.marks_torn_groups(merged, changes)
+    }
+  } by {
+    @marks_patches(merged, damage, side, changes)
+  }
+}
+
+// A changed tile is never cut out, so the mark on it is always there to see.
+proof fn Overlay.marks_patches(
+  self,
+  merged: Draft,
+  damage: Grid<Damage>,
+  side: Side,
+  changes: Grid<Change?>,
+) {
+  require @all_reach(merged),
+    is_noted(damage, changes),
+    @has_patches(side, changes),
+    marks_tears(merged, damage)
+  claim promises.marks_torn_groups(merged, changes)
+
+  unfold @work(side).has_patches(@work(side.other()), @canvas, @base, changes)
+  prove every at: Point {
+    if @work(side).has_redrawn(@canvas, @base, at) {
+      merged.outcome_for(promises.destination(self, side, at)) is not none
+    }
+  } by {
+    @keeps_redrawn(merged, side, at)
+  }
+
+  prove every point: Point {
+    if changes.contains(point) and changes.cell(point) is some(change) {
+      merged.outcome_for(change.ends_at) is not none
+    }
+  }
+}
+
+proof fn Overlay.keeps_redrawn(self, merged: Draft, side: Side, at: Point) {
+  require @all_reach(merged), @work(side).has_redrawn(@canvas, @base, at)
+  claim merged.outcome_for(promises.destination(self, side, at)) is not none
+
+  @loses_nothing(merged, side, at)
+  prove @acts(side, at)
+  prove promises.route(self, side, at).came_from is none by { cases side }
+}
