@@ -210,11 +210,22 @@ pub fn Work.torn_tiles(self, other: Work, canvas: Canvas, base: Grid<Tile>) -> L
     @has_patches(other, canvas, base, changes) and patches.has_torn_ends(changes, result)
   }
 
+  claim if routes.has_no_routes(other.routes) or @has_no_changes() { result.is_empty() }
+
   changes = @patch_tiles(other, canvas, base)
+  proof unfold @has_patches(other, canvas, base, changes)
+  prove if routes.has_no_routes(other.routes) or @has_no_changes() {
+    every at: Point { patches.room_at(changes, at) is none }
+  }
+
   in_patches = patches.torn_tiles(changes).map(at => patches.change_at(changes, at).ends_at)
   found = in_patches + @torn_furniture(other)
   prove patches.has_torn_ends(changes, found)
   found
+}
+
+pub spec fn Work.has_no_changes(self) -> Bool {
+  @targets.is_empty() and every at: Point { @actions.get(at) is not some(:changed(_)) }
 }
 
 // The tiles of the original that are in this person's patches.
@@ -307,10 +318,18 @@ pub spec fn is_in_any(areas: [Rect], at: Point) -> Bool {
 
 // Furniture is in no patch, but it travels with the other's room, so the edge can tear it too.
 fn Work.torn_furniture(self, other: Work) -> List<Point> {
+  claim if routes.has_no_routes(other.routes) or @targets.is_empty() { result.is_empty() }
+
   var found = List<Point>()
   for target in @targets {
+    invariant if routes.has_no_routes(other.routes) or @targets.is_empty() { found.is_empty() }
+
     var block = List<Change>()
     target.each_point(at => {
+      invariant if routes.has_no_routes(other.routes) {
+        every change in block { change.room is none }
+      }
+
       if @actions.at(at) is :changed(_) | :filled(_) { block.push(@change_at(at, other)) }
     })
 

@@ -34,6 +34,7 @@ pub type Axis { pub readonly lines: List<Line>, neighbors: List<List<Int>> }
     if line.base is some(index) { index == base_count(@lines[..at]) }
   }
   claim is_numbered(@lines, :ours) and is_numbered(@lines, :theirs)
+  claim every line in @lines { line != Line { base: none, ours: none, theirs: none } }
 
 // How many of these lines the original has.
 pub spec fn base_count(lines: [Line]) -> Int { lines.count(line => line.base is not none) }
@@ -84,6 +85,7 @@ pub fn Axis.new(ours: Pairing, theirs: Pairing) -> Axis {
     invariant our_cursor.is_at(ours, next) and their_cursor.is_at(theirs, next)
     invariant our_cursor.next == copy_count(lines, :ours)
       and their_cursor.next == copy_count(lines, :theirs)
+    invariant every line in lines { line != Line { base: none, ours: none, theirs: none } }
     invariant is_numbered(lines, :ours) and is_numbered(lines, :theirs)
     invariant are_pairs_of(lines, :ours, ours.pairs) and are_pairs_of(lines, :theirs, theirs.pairs)
 

@@ -1,6 +1,6 @@
 // Cuts the merged map out of the canvas.
 
-import ./canvas { Axis, Canvas }
+import ./canvas { Axis, Canvas, Line }
 import ./crossing
 import ./grid { Grid, Point }
 import ./rules { Outcome }
@@ -55,6 +55,9 @@ pub fn cut_out(canvas: Canvas, outcomes: Grid<Outcome>, damage: Grid<Damage>) ->
     }
   }
 
+  // If nothing is wrong, the result is just the lines that nobody deleted.
+  claim if is_all_settled(canvas, outcomes, damage) { result.is_plain_cut(canvas, outcomes) }
+
   (needed_columns, needed_rows) = lines_with_conflicts(outcomes)
   var columns = lines_to_keep(canvas.columns, needed_columns)
   var rows = lines_to_keep(canvas.rows, needed_rows)
@@ -77,6 +80,37 @@ pub fn cut_out(canvas: Canvas, outcomes: Grid<Outcome>, damage: Grid<Damage>) ->
   })
 
   Draft { columns, rows, outcomes: kept }
+}
+
+pub spec fn is_all_settled(canvas: Canvas, outcomes: Grid<Outcome>, damage: Grid<Damage>) -> Bool {
+  undeleted_count(canvas.columns.lines) > 0
+    and undeleted_count(canvas.rows.lines) > 0
+    and every at: Point {
+      if canvas.contains(at) {
+        damage.get(at) == Damage {} and match outcomes.get(at) {
+          some(:settled(_)) => true
+          some(:blank) => canvas.is_deleted(at)
+          else => false
+        }
+      }
+    }
+}
+
+pub spec fn Draft.is_plain_cut(self, canvas: Canvas, outcomes: Grid<Outcome>) -> Bool {
+  are_undeleted(@columns, canvas.columns.lines)
+    and are_undeleted(@rows, canvas.rows.lines)
+    and every at: Point {
+      if @outcomes.contains(at) { @outcomes.cell(at) == outcomes.get(@place_of(at)) }
+    }
+}
+
+pub spec fn undeleted_count(lines: [Line]) -> Int { lines.count(line => not line.is_deleted()) }
+
+// Whether `kept` lists the lines that nobody deleted, in order.
+pub spec fn are_undeleted(kept: [Int], lines: [Line]) -> Bool {
+  kept.size == undeleted_count(lines) and every nth, at in kept {
+    0 <= at < lines.size and not lines[at].is_deleted() and nth == undeleted_count(lines[..at])
+  }
 }
 
 pub spec fn is_true_to(final: Outcome, decided: Outcome, damage: Damage) -> Bool {
@@ -103,9 +137,14 @@ fn lines_with_conflicts(outcomes: Grid<Outcome>) -> (List<Bool>, List<Bool>) {
     }
   }
 
+  spec is_clean = every at: Point { outcomes.get(at) is not some(:conflict(_, _)) }
+  claim if is_clean { not result.0.has(true) and not result.1.has(true) }
+
   var columns = List.filled(outcomes.width, false), rows = List.filled(outcomes.height, false)
   for y in 0..outcomes.height {
-    invariant columns.size == outcomes.width and rows.size == outcomes.height
+    invariant columns.size == outcomes.width
+      and rows.size == outcomes.height
+      and if is_clean { not columns.has(true) and not rows.has(true) }
     invariant every at: Point {
       if outcomes.contains(at) and at.y < y and outcomes.cell(at) is :conflict(_, _) {
         columns[at.x] and rows[at.y]
@@ -113,7 +152,9 @@ fn lines_with_conflicts(outcomes: Grid<Outcome>) -> (List<Bool>, List<Bool>) {
     }
 
     for x in 0..outcomes.width {
-      invariant columns.size == outcomes.width and rows.size == outcomes.height
+      invariant columns.size == outcomes.width
+        and rows.size == outcomes.height
+        and if is_clean { not columns.has(true) and not rows.has(true) }
       invariant every at: Point {
         if outcomes.contains(at) and at.precedes(x, y) and outcomes.cell(at) is :conflict(_, _) {
           columns[at.x] and rows[at.y]
@@ -133,8 +174,15 @@ fn lines_to_keep(axis: Axis, is_needed: [Bool]) -> List<Int> {
   claim every at in result { 0 <= at < axis.lines.size }
   claim every at, line in axis.lines { result.has(at) == (not line.is_deleted() or is_needed[at]) }
 
+  claim if not is_needed.has(true) { are_undeleted(result, axis.lines) }
+
   var kept = List<Int>()
   for at, line in axis.lines {
+    invariant if not is_needed.has(true) {
+      kept.size == undeleted_count(axis.lines[..at])
+        and every nth, other in kept { nth == undeleted_count(axis.lines[..other]) }
+    }
+
     invariant is_ascending(kept) and every other in kept { 0 <= other < at }
     invariant every i in 0..at {
       kept.has(i) == (not axis.lines[i].is_deleted() or is_needed[i])

@@ -13,6 +13,13 @@ import ./tiles { Meaning }
 
 pub data Explanation { alignment: Alignment, moves: Moves }
 
+pub spec fn Explanation.finds_nothing(self) -> Bool {
+  @alignment.rows.is_identity()
+    and @alignment.columns.is_identity()
+    and @moves.recognized.is_empty()
+    and @moves.unclear.is_empty()
+}
+
 // An explanation, and the maps with its moved blocks taken out.
 data Attempt { explanation: Explanation, rest: Maps, cost: Cost }
 
@@ -22,13 +29,17 @@ const move_effort = 5
 const huge_move_effort = 15
 
 pub fn explain(before: Grid<Meaning>, after: Grid<Meaning>) -> Explanation {
-  background = tiles.commonest(before.values()) else panic("a map isn't empty")
-  maps = Maps { before, after, background }
+  claim if before.is_like(after, (one, other) => one == other) { result.finds_nothing() }
+
   in_place = Alignment {
     rows: pairing.in_place(before.height, after.height),
     columns: pairing.in_place(before.width, after.width),
   }
 
+  proof before.equals(after)
+  if before == after { return Explanation { alignment: in_place, moves: Moves {} } }
+  background = tiles.commonest(before.values()) else panic("a map isn't empty")
+  maps = Maps { before, after, background }
   var attempts = Map<Alignment, Attempt>()
   try_alignments(maps, [in_place] + alignments(maps), edit attempts)
 

@@ -76,6 +76,27 @@ pub fn Grid.set<T>(edit self, point: Point, take value: T) {
   @cells[point.y * @width + point.x] = value
 }
 
+// Whether they're the same size, and each value is like the other grid's at that point.
+pub spec fn Grid.is_like(self, other: Grid<T>, are_alike: fn(T, T) -> Bool) -> Bool {
+  @bounds() == other.bounds() and every at: Point {
+    if @contains(at) { are_alike(@cell(at), other.cell(at)) }
+  }
+}
+
+pub proof fn Grid.equals<T: Equal>(self, other: Grid<T>) {
+  claim if @is_like(other, (one, another) => one == another) { self == other }
+
+  if @is_like(other, (one, another) => one == another) {
+    prove every i in 0..@cells.size { @cells[i] == other.cells[i] } by {
+      at = Point { x: i % @width, y: i / @width }
+      prove @contains(at)
+      prove @cell(at) == other.cell(at)
+      unfold @cell(at)
+      unfold other.cell(at)
+    }
+  }
+}
+
 pub fn Grid.row(self, y: Int) -> [T] {
   require 0 <= y < @height
 

@@ -12,6 +12,12 @@ pub spec fn Level.meaning_at(self, at: Point) -> Text? {
   if @map.contains(at) { @legend.get(@map.cell(at)) } else { none }
 }
 
+// Whether every tile means the same in both, however they're drawn.
+pub spec fn Level.means_the_same(self, other: Level) -> Bool {
+  @map.bounds() == other.map.bounds()
+    and every at: Point { @meaning_at(at) == other.meaning_at(at) }
+}
+
 pub data FormatError { line: Int, problem: Problem }
 
 pub type Problem =

@@ -35,7 +35,17 @@ pub fn merge(base_level: Level, our_level: Level, their_level: Level) -> Merged 
     succeeds and result.level == their_level and result.conflicts.is_empty()
   }
 
-  // Otherwise it has the meanings and the conflicts of the draft, which keeps the other rules.
+  // It still has their tiles if the other person only added to the legend, or changed the symbols.
+  claim if succeeds and their_level.means_the_same(base_level) {
+    result.level.means_the_same(our_level) and result.conflicts.is_empty()
+  }
+
+  claim if succeeds and our_level.means_the_same(base_level) {
+    result.level.means_the_same(their_level) and result.conflicts.is_empty()
+  }
+
+  // If both changed something, it has the meanings and the conflicts of the draft, which keeps the
+  // other rules.
   claim if succeeds and our_level != base_level and their_level != base_level {
     Workings { glossary, overlay } = Workings(base_level, our_level, their_level)
     has_meanings(result.level, overlay.draft().outcomes, glossary)
@@ -58,9 +68,11 @@ pub fn merge(base_level: Level, our_level: Level, their_level: Level) -> Merged 
     legends.ours.first_where(tile => tile.meaning == usual) else panic("a map isn't empty")
   shown = draft.outcomes.map(outcome => outcome.shown() else placeholder)
   drawing = legend.draw(shown, legends, glossary)
+  conflicts = list_conflicts(draft, overlay, glossary)
+  prove conflicts.is_empty() or draft.outcomes.get(conflicts[0].at) is some(:conflict(_, _))
   Merged {
     level: drawing.level,
-    conflicts: list_conflicts(draft, overlay, glossary),
+    conflicts,
     reassignments: drawing.reassignments,
     ours: overlay.our_edit.explanation,
     theirs: overlay.their_edit.explanation,
@@ -74,6 +86,8 @@ fn Workings.new(base_level: Level, our_level: Level, their_level: Level) -> Work
   claim result.glossary.reads(base_level, result.overlay.base)
     and result.glossary.reads(our_level, result.overlay.our_edit.map)
     and result.glossary.reads(their_level, result.overlay.their_edit.map)
+  claim if our_level.means_the_same(base_level) { promises.is_idle(result.overlay, :ours) }
+  claim if their_level.means_the_same(base_level) { promises.is_idle(result.overlay, :theirs) }
   claim every side: Side { promises.follows_the_search(result.overlay, side) }
 
   glossary = Glossary([base_level.legend, our_level.legend, their_level.legend])
@@ -89,6 +103,13 @@ fn Workings.new(base_level: Level, our_level: Level, their_level: Level) -> Work
 }
 
 fn edit_of(base: Grid<Tile>, take map: Grid<Tile>, earlier: Map<Meaning, Meaning>) -> Edit {
+  proved require every at: Point {
+    if base.contains(at) { not earlier.has(base.cell(at).meaning) }
+  }
+
+  claim identical(result.map, map)
+  claim if promises.have_same_meanings(base, map) { result.explanation.finds_nothing() }
+
   after = map.map(tile => earlier.get(tile.meaning) else tile.meaning)
   Edit { map, explanation: explain.explain(base.map(tile => tile.meaning), after) }
 }

@@ -1,11 +1,13 @@
 // Lays both people's work over the original, and decides what the merged map has.
-part proofs/overlay
+part proofs/overlay, proofs/lone_edit
 
 import ./actions { Work }
-import ./canvas { Canvas, Side }
+import ./align { Alignment }
+import ./canvas { Axis, Canvas, Side }
 import ./draft { Damage, Draft }
 import ./explain { Explanation }
 import ./grid { Grid, Point }
+import ./pairing { Pairing }
 import ./patches { Change }
 import ./promises
 import ./routes
@@ -15,6 +17,12 @@ import ./travel { Part }
 
 // One person's map, and what was recognized in it.
 pub data Edit { map: Grid<Tile>, explanation: Explanation }
+
+// Whether the map has tiles, and the search has accounted for all of its lines.
+fn Edit.has_all_lines(self) -> Bool {
+  Alignment { rows, columns } = @explanation.alignment
+  0 < @map.width == columns.after_size and 0 < @map.height == rows.after_size
+}
 
 // `original` is the base map, laid on the canvas.
 pub type Overlay {
@@ -36,8 +44,11 @@ pub type Overlay {
   claim @theirs.is_true_to(
     @canvas, :theirs, @original, @their_edit.map, @their_edit.explanation.moves,
   )
+  claim has_lines_of(@canvas, :ours, @our_edit, @ours)
+    and has_lines_of(@canvas, :theirs, @their_edit, @theirs)
 
 pub fn Overlay.new(take base: Grid<Tile>, take our_edit: Edit, take their_edit: Edit) -> Overlay {
+  require our_edit.has_all_lines(), their_edit.has_all_lines()
   claim identical((result.base, result.our_edit, result.their_edit), (base, our_edit, their_edit))
   claim every side: Side { promises.follows_the_search(result, side) }
 
@@ -72,6 +83,8 @@ pub fn Overlay.outcome_at(self, at: Point) -> Outcome {
 }
 
 pub fn Overlay.draft(self) -> Draft {
+  claim promises.lone_edit_is_taken(self, result, :ours)
+    and promises.lone_edit_is_taken(self, result, :theirs)
   claim every side: Side {
     every at: Point {
       if @canvas.contains(at) { promises.edit_travels(self, result, side, at) }
@@ -115,6 +128,8 @@ pub fn Overlay.draft(self) -> Draft {
 
   proof @shows_tears(merged, damage, :ours)
   proof @shows_tears(merged, damage, :theirs)
+  proof @takes_lone_edit(merged, outcomes, damage, :ours)
+  proof @takes_lone_edit(merged, outcomes, damage, :theirs)
   merged
 }
 
@@ -131,6 +146,7 @@ fn Overlay.outcomes(self) -> Grid<Outcome> {
 
 fn Overlay.damage(self) -> Grid<Damage> {
   claim @has_gaps(result)
+  claim if @is_at_rest(:ours) or @is_at_rest(:theirs) { has_no_tears(result) }
   claim @has_tears(result, :ours) and @has_tears(result, :theirs)
 
   var damage = Grid.filled_by(@canvas.width(), @canvas.height(), at => {

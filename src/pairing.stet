@@ -24,8 +24,17 @@ pub proof fn Pairing.rises(self) { claim is_rising(@pairs) }
 
 // Pairs each line with the one at the same position.
 pub fn in_place(before_size: Size, after_size: Size) -> Pairing {
+  claim if before_size == after_size { result.is_identity() }
+
   pairs = List.filled_by(min(before_size, after_size), at => Pair { before: at, after: at })
   Pairing { before_size, after_size, pairs }
+}
+
+// Whether no line was inserted or deleted.
+pub spec fn Pairing.is_identity(self) -> Bool {
+  @pairs.size == @before_size
+    and @after_size == @before_size
+    and every at, pair in @pairs { pair.before == at and pair.after == at }
 }
 
 pub fn Pairing.unpaired_count(self) -> Int { @before_size + @after_size - 2 * @pairs.size }

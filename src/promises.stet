@@ -7,7 +7,7 @@ import ./grid { Grid, Point }
 import ./overlay { Overlay }
 import ./patches { Change }
 import ./routes { Route }
-import ./tiles { Meaning }
+import ./tiles { Meaning, Tile }
 
 // The canvas has the lines that were found in this person's copy, and each room that they were
 // found to have moved has routes.
@@ -60,6 +60,28 @@ pub spec fn shows(draft: Draft, at: Point, meaning: Meaning?) -> Bool {
 
 pub spec fn shows_or_marks(draft: Draft, at: Point, meaning: Meaning?) -> Bool {
   shows(draft, at, meaning) or draft.has_conflict_for(at)
+}
+
+// Whether this person's copy was found to mean just what the original does.
+pub spec fn is_idle(overlay: Overlay, side: Side) -> Bool {
+  copy_of_base = overlay.edit_by(side)
+  copy_of_base.explanation.finds_nothing() and have_same_meanings(overlay.base, copy_of_base.map)
+}
+
+pub spec fn have_same_meanings(one: Grid<Tile>, other: Grid<Tile>) -> Bool {
+  one.is_like(other, (a, b) => a.meaning == b.meaning)
+}
+
+// Rule 1. If the other person changed no tile's meaning, the merged map has exactly this person's
+// tiles, and no conflicts.
+pub spec fn lone_edit_is_taken(overlay: Overlay, draft: Draft, side: Side) -> Bool {
+  map = overlay.edit_by(side).map
+  not is_idle(overlay, side.other())
+    or (draft.outcomes.bounds() == map.bounds() and every at: Point {
+      if map.contains(at) {
+        draft.outcomes.cell(at) is :settled(tile) and tile.meaning == map.cell(at).meaning
+      }
+    })
 }
 
 // Rules 2 and 8. If the mover took this tile along as it was, and nothing is in its way or in

@@ -15,6 +15,7 @@ pub data Route {
 
 pub fn lay_out(canvas: Canvas, side: Side, mine: Moves, others: Moves) -> Grid<Route> {
   claim are_routes(result, canvas, side, mine.recognized)
+  claim if mine.recognized.is_empty() and mine.unclear.is_empty() { has_no_routes(result) }
   claim every block in mine.recognized {
     is_laid(result, canvas, side, block)
       or is_furniture(canvas, side, block, sources_of(canvas, others))
@@ -24,6 +25,7 @@ pub fn lay_out(canvas: Canvas, side: Side, mine: Moves, others: Moves) -> Grid<R
   rooms = sources_of(canvas, others)
   for block in mine.unclear {
     invariant are_routes(routes, canvas, side, [])
+    invariant if mine.unclear.is_empty() { has_no_routes(routes) }
 
     if is_furniture(canvas, side, block, rooms) { continue }
     source_of(canvas, block).each_point(at => {
@@ -35,6 +37,7 @@ pub fn lay_out(canvas: Canvas, side: Side, mine: Moves, others: Moves) -> Grid<R
 
   for index, block in mine.recognized {
     invariant are_routes(routes, canvas, side, mine.recognized)
+    invariant if mine.recognized.is_empty() and mine.unclear.is_empty() { has_no_routes(routes) }
     invariant every done in mine.recognized[..index] {
       is_laid(routes, canvas, side, done) or is_furniture(canvas, side, done, rooms)
     }
@@ -271,6 +274,12 @@ pub spec fn are_routes(routes: Grid<Route>, canvas: Canvas, side: Side, moves: [
       (route.went_to is not some(to) or any block in moves { carries(canvas, side, block, at, to) })
         and (not is_cut(route) or is_on_foreign_line(canvas, side, at))
     }
+  }
+}
+
+pub spec fn has_no_routes(routes: Grid<Route>) -> Bool {
+  every at: Point {
+    if routes.contains(at) { routes.cell(at) == Route {} }
   }
 }
 

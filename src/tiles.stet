@@ -57,6 +57,9 @@ pub fn Glossary.entries(self, legend: Legend) -> List<Tile> {
 
 pub fn Glossary.tiles(self, level: Level) -> Grid<Tile> {
   claim @reads(level, result)
+  claim every at: Point {
+    if result.contains(at) { @entries(level.legend).has(result.cell(at)) }
+  }
 
   by_symbol = Map.of(@entries(level.legend), tile => (tile.symbol, tile))
   level.map.map(symbol => by_symbol[symbol])
@@ -65,8 +68,10 @@ pub fn Glossary.tiles(self, level: Level) -> Grid<Tile> {
 // Finds the meanings that replaced others outright, as when `# = wall` becomes `# = stone wall`.
 // Returns the old meaning for each new one.
 pub fn redefinitions(before: [Tile], copies: [List<Tile>]) -> Map<Meaning, Meaning> {
+  claim every entry in before { not result.has(entry.meaning) }
+
   earlier = Map.of(before, entry => (entry.symbol, entry.meaning))
-  meanings_before = Set.of(earlier.values())
+  meanings_before = Set.of(before.map(entry => entry.meaning))
   var found = Map<Meaning, Meaning>()
   for after in copies {
     meanings_after = Set.of(after.map(entry => entry.meaning))
