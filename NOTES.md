@@ -7,6 +7,10 @@
   there unmarked, even if it was a piece of the room's wall.
 - Is what a person draws on the old place of their own moved room part of that move, and so in no patch?
   We assume not. A move is the block at its new place, with its edits, and the filler at its old one.
+- A tile has the symbol that it had in the original, but that now means something else. Did it change
+  "only because its symbol was redefined", and so is it in no patch? We assume so, unless its author
+  gave more of that symbol's tiles another symbol, to keep their meaning, than they left with it.
+  Otherwise someone who trades the symbols of wall and floor could tear a room in a clean merge.
 
 ## Rules that must always hold
 1. If only one person changed anything, the result has exactly that person's tiles.

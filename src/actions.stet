@@ -48,7 +48,7 @@ pub spec fn Work.is_true_to(
 }
 
 // Whether `sources` and `targets` are where these blocks were, and where they are.
-spec fn Work.has_ends(self, canvas: Canvas, side: Side, blocks: [Block]) -> Bool {
+pub spec fn Work.has_ends(self, canvas: Canvas, side: Side, blocks: [Block]) -> Bool {
   opaque
 
   @sources.size == blocks.size and @targets.size == blocks.size and every i, block in blocks {
@@ -236,6 +236,7 @@ fn Work.patch_tiles(self, other: Work, canvas: Canvas, base: Grid<Tile>) -> Grid
   proof canvas.columns.is_ordered()
   proof canvas.rows.is_ordered()
   is_own_move = @moved_tiles()
+  replaced = @replaced_symbols(canvas, base)
   var changes = Grid.filled_by<Change?>(base.width, base.height, _ => none)
   for y in 0..canvas.height() {
     invariant @has_patch_tiles(other, canvas, base, changes, 0, y)
@@ -245,12 +246,32 @@ fn Work.patch_tiles(self, other: Work, canvas: Canvas, base: Grid<Tile>) -> Grid
 
       at = Point { x, y }
       (:changed(tile), some(point)) = (@actions.at(at), canvas.in_base(at)) else continue
-      is_redefined = tile.symbol == base.at(point).symbol
+      is_redefined = tile.symbol == base.at(point).symbol and not replaced.has(tile.symbol)
       if not is_redefined and not is_own_move.at(at) { changes.set(point, @change_at(at, other)) }
     }
   }
 
   changes
+}
+
+// The symbols that this person mostly replaced on the map, so that their tiles kept their meaning.
+// A tile that still has one didn't change along with the legend, but was drawn with it on purpose.
+fn Work.replaced_symbols(self, canvas: Canvas, base: Grid<Tile>) -> Set<Char> {
+  claim every symbol in result { @has_replaced(canvas, base, symbol) }
+
+  var leads = Map<Char, Int>()
+  @actions.bounds().each_point(at => {
+    invariant every symbol, lead in leads { lead <= 0 or @has_replaced(canvas, base, symbol) }
+
+    symbol = base.at(canvas.in_base(at) else return).symbol
+    match @actions.at(at) {
+      :kept(tile) if tile.symbol != symbol => leads.get_or_insert(symbol, 0) += 1
+      :changed(tile) if tile.symbol == symbol => leads.get_or_insert(symbol, 0) -= 1
+      else => {}
+    }
+  })
+
+  Set.of(leads.keys().filter(symbol => leads[symbol] > 0))
 }
 
 pub spec fn Work.has_patches(
@@ -265,8 +286,9 @@ pub spec fn Work.has_patches(
   @has_patch_tiles(other, canvas, base, changes, 0, canvas.height())
 }
 
-// Whether `changes` has only tiles that this person redrew, none of which is part of a block that
-// they moved there, and has all such tiles before `x` and `y`, unless a block of theirs has left.
+// Whether `changes` has only tiles that this person changed, other than by the legend alone or by
+// moving a block there. Before `x` and `y`, it has all of those that have a new symbol, apart from
+// any where a block of theirs was.
 pub spec fn Work.has_patch_tiles(
   self,
   other: Work,
@@ -281,13 +303,18 @@ pub spec fn Work.has_patch_tiles(
       if changes.contains(point) and changes.cell(point) is some(change) {
         any at: Point {
           @has_redrawn(canvas, base, at)
+            and (@has_new_symbol(canvas, base, at)
+              or @has_replaced(canvas, base, base.cell(point).symbol))
             and canvas.in_base(at) == point
             and @is_change_at(at, other, change)
         }
       }
     })
     and every at: Point {
-      if at.precedes(x, y) and @has_redrawn(canvas, base, at) and not is_in_any(@sources, at) {
+      if at.precedes(x, y)
+          and @has_redrawn(canvas, base, at)
+          and @has_new_symbol(canvas, base, at)
+          and not is_in_any(@sources, at) {
         canvas.in_base(at) is some(point) and patches.is_changed(changes, point)
       }
     }
@@ -295,10 +322,22 @@ pub spec fn Work.has_patch_tiles(
 
 pub spec fn Work.has_redrawn(self, canvas: Canvas, base: Grid<Tile>, at: Point) -> Bool {
   canvas.contains(at)
-    and @actions.get(at) is some(:changed(tile))
-    and base.get(canvas.in_base(at)) is some(before)
-    and tile.symbol != before.symbol
+    and @actions.get(at) is some(:changed(_))
+    and base.get(canvas.in_base(at)) is not none
     and not is_in_any(@targets, at)
+}
+
+spec fn Work.has_new_symbol(self, canvas: Canvas, base: Grid<Tile>, at: Point) -> Bool {
+  canvas.contains(at) and @actions.get(at)?.tile()?.symbol != base.get(canvas.in_base(at))?.symbol
+}
+
+// Whether this person drew some tile that had this symbol with another that means the same.
+spec fn Work.has_replaced(self, canvas: Canvas, base: Grid<Tile>, symbol: Char) -> Bool {
+  any at: Point {
+    @has_new_symbol(canvas, base, at)
+      and @actions.get(at) is some(:kept(_))
+      and base.get(canvas.in_base(at))?.symbol == symbol
+  }
 }
 
 // A change goes with the other's room, unless a move of this person's own begins or ends there.

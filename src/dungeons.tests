@@ -707,3 +707,16 @@ test "while rooms move, every tile keeps its meaning, whatever both did to the s
   expect report.conflict_grid(merged) == story.marks()
   expect merged.conflicts.all(conflict => conflict.ours == ["$"] and conflict.theirs == ["^"])
 }
+
+test "whatever both do, the symbols that they draw with don't change the merge" {
+  set_time_limit(120s)
+  var rng = random.new(each(0..100))
+  dungeon = new_dungeon(edit rng, styles[rng.below(styles.size)])
+  base = level_of(dungeon.picture())
+  copies = [our_items, their_items].map(items => wild_edit(dungeon, edit rng, items).level)
+  shuffled = copies.map(edited => with_symbols_shuffled(edited, edit rng, '?'))
+  plain = merge.merge(base, copies[0], copies[1])
+  merged = merge.merge(base, shuffled[0], shuffled[1])
+  expect merged.conflicts == plain.conflicts
+  expect meanings(merged.level) == meanings(plain.level)
+}

@@ -685,6 +685,41 @@ test "tiles whose symbol was redefined are no patch, though they lie across a mo
     expect merged.level.map == ours.map
     expect merged.level.legend['+'] == meaning
   }
+
+  // Giving the old meaning a new symbol doesn't change that.
+  theirs.legend['D'] = "+"
+  expect merge(base, ours, theirs).conflicts == []
+}
+
+test "a redrawn wall is a torn patch, even if its author traded the symbols of wall and floor" {
+  [base, mover, widener] = helpers.panels("""
+    ###################### | ###################### | ######################
+    #....................# | #....................# | #....................#
+    #..#####.............# | #....................# | #..#######...........#
+    #..#.k.#.............# | #....................# | #..#.k...#...........#
+    #..#...#.............# | #...........#####....# | #..#.....#...........#
+    #..##+##.............# | #...........#.k.#....# | #..##+####...........#
+    #....................# | #...........#...#....# | #....................#
+    #....................# | #...........##+##....# | #....................#
+    #.##.#..###.#..##.#..# | #.##.#..###.#..##.#..# | #.##.#..###.#..##.#..#
+    ###################### | ###################### | ######################
+    """)
+      .map(level_of)
+    else panic("there are three pictures")
+
+  // Each tile that they redrew now has the symbol that it had in the original.
+  traded = Level {
+    legend: Map.of_pairs([('.', "#"), ('#', "."), ('k', "k"), ('+', "+")]),
+    map: widener.map.map(symbol => match symbol {
+      '#' => '.'
+      '.' => '#'
+      else => symbol
+    }),
+  }
+
+  expect merge(base, mover, widener).conflicts.count(conflict => conflict.reason is :torn) == 8
+  expect merge(base, mover, traded).conflicts == merge(base, mover, widener).conflicts
+  expect merge(base, traded, mover).conflicts == merge(base, widener, mover).conflicts
 }
 
 test "equal copies agree, even if only one of them reused a symbol" {

@@ -231,5 +231,20 @@ proof fn Overlay.keeps_redrawn(self, merged: Draft, side: Side, at: Point) {
 
   @loses_nothing(merged, side, at)
   prove @acts(side, at)
-  prove promises.route(self, side, at).came_from is none by { cases side }
+  if promises.route(self, side, at).came_from is some(from) { @lands_in_target(side, from, at) }
+}
+
+proof fn Overlay.lands_in_target(self, side: Side, from: Point, at: Point) {
+  require promises.route(self, side, at).came_from == from,
+    promises.drawn(self, side, at) is not none
+  claim actions.is_in_any(@work(side).targets, at)
+
+  blocks = @edit_by(side).explanation.moves.recognized
+  prove @work(side).has_ends(@canvas, side, blocks)
+  unfold @work(side).has_ends(@canvas, side, blocks)
+  prove @canvas.contains(from) and @work(side).routes.cell(from).went_to == at
+  prove any block in blocks { routes.carries(@canvas, side, block, from, at) }
+  prove every i, block in blocks {
+    if routes.carries(@canvas, side, block, from, at) { @work(side).targets[i].contains(at) }
+  }
 }
