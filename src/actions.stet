@@ -151,8 +151,6 @@ fn Work.mark_deleted_parts(edit self, canvas: Canvas, side: Side, target: Rect) 
   claim @only_refiles(old self)
 
   target.each_point(at => {
-    invariant @only_refiles(old self)
-
     :filled(tile) = @actions.at(at) else return
     if canvas.is_deleted_by(side.other(), at) { @actions.set(at, :changed(tile)) }
   })
@@ -164,8 +162,6 @@ fn Work.mark_filler(edit self, site: Rect) {
 
   filler = @filler_in(site, at => is_vacated(@routes.at(at)))
   for at in filler {
-    invariant @only_refiles(old self)
-
     if @actions.at(at) is :changed(tile) { @actions.set(at, :filled(tile)) }
   }
 }
@@ -213,14 +209,12 @@ pub fn Work.torn_tiles(self, other: Work, canvas: Canvas, base: Grid<Tile>) -> L
   claim if routes.has_no_routes(other.routes) or @has_no_changes() { result.is_empty() }
 
   changes = @patch_tiles(other, canvas, base)
-  proof unfold @has_patches(other, canvas, base, changes)
   prove if routes.has_no_routes(other.routes) or @has_no_changes() {
     every at: Point { patches.room_at(changes, at) is none }
   }
 
   in_patches = patches.torn_tiles(changes).map(at => patches.change_at(changes, at).ends_at)
   found = in_patches + @torn_furniture(other)
-  prove patches.has_torn_ends(changes, found)
   found
 }
 
@@ -361,8 +355,6 @@ fn Work.torn_furniture(self, other: Work) -> List<Point> {
 
   var found = List<Point>()
   for target in @targets {
-    invariant if routes.has_no_routes(other.routes) or @targets.is_empty() { found.is_empty() }
-
     var block = List<Change>()
     target.each_point(at => {
       invariant if routes.has_no_routes(other.routes) {
@@ -394,12 +386,7 @@ fn Work.moved_tiles(self) -> Grid<Bool> {
     invariant @is_within_ends(is_moved) and every target in @targets { is_filled(is_moved, target) }
 
     filler = @filler_in(source, at => not is_moved.at(at))
-    for at in filler {
-      invariant @is_within_ends(is_moved)
-        and every target in @targets { is_filled(is_moved, target) }
-
-      is_moved.set(at, true)
-    }
+    for at in filler { is_moved.set(at, true) }
   }
 
   is_moved

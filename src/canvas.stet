@@ -74,19 +74,13 @@ pub fn Axis.new(ours: Pairing, theirs: Pairing) -> Axis {
   claim result.follows(:ours, ours) and result.follows(:theirs, theirs)
 
   proof ours.rises()
-  proof theirs.rises()
   var lines = List<Line>(), next = 0, our_cursor = Cursor {}, their_cursor = Cursor {}
   loop {
     invariant 0 <= next <= ours.before_size and next == base_count(lines)
-    invariant every at, line in lines {
-      if line.base is some(index) { index == base_count(lines[..at]) }
-    }
 
     invariant our_cursor.is_at(ours, next) and their_cursor.is_at(theirs, next)
     invariant our_cursor.next == copy_count(lines, :ours)
       and their_cursor.next == copy_count(lines, :theirs)
-    invariant every line in lines { line != Line { base: none, ours: none, theirs: none } }
-    invariant is_numbered(lines, :ours) and is_numbered(lines, :theirs)
     invariant are_pairs_of(lines, :ours, ours.pairs) and are_pairs_of(lines, :theirs, theirs.pairs)
 
     // Lines that both people inserted at one place are taken to be the same lines.

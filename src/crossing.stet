@@ -21,8 +21,6 @@ pub fn fill(canvas: Canvas, outcomes: Grid<Outcome>, at: Point) -> Outcome {
   // A line votes for itself if it's the same on both sides of the gap.
   var votes = List<Tile>()
   for ends in [beside, above_and_below] {
-    invariant every vote in votes { is_terrain(outcomes, vote) }
-
     if ends is [some(one), some(other)] and one.meaning == other.meaning { votes.push(one) }
   }
 
@@ -32,8 +30,6 @@ pub fn fill(canvas: Canvas, outcomes: Grid<Outcome>, at: Point) -> Outcome {
     invariant every vote in votes { is_terrain(outcomes, vote) }
 
     for j, y in rows {
-      invariant every vote in votes { is_terrain(outcomes, vote) }
-
       corner = outcomes.at(Point { x, y }).settled_tile() else continue
       (some(in_row), some(in_column)) = (beside[i], above_and_below[j]) else continue
       if rules.reconcile(corner, in_row, in_column) is some(tile) { votes.push(tile) }

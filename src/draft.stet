@@ -142,25 +142,7 @@ fn lines_with_conflicts(outcomes: Grid<Outcome>) -> (List<Bool>, List<Bool>) {
 
   var columns = List.filled(outcomes.width, false), rows = List.filled(outcomes.height, false)
   for y in 0..outcomes.height {
-    invariant columns.size == outcomes.width
-      and rows.size == outcomes.height
-      and if is_clean { not columns.has(true) and not rows.has(true) }
-    invariant every at: Point {
-      if outcomes.contains(at) and at.y < y and outcomes.cell(at) is :conflict(_, _) {
-        columns[at.x] and rows[at.y]
-      }
-    }
-
     for x in 0..outcomes.width {
-      invariant columns.size == outcomes.width
-        and rows.size == outcomes.height
-        and if is_clean { not columns.has(true) and not rows.has(true) }
-      invariant every at: Point {
-        if outcomes.contains(at) and at.precedes(x, y) and outcomes.cell(at) is :conflict(_, _) {
-          columns[at.x] and rows[at.y]
-        }
-      }
-
       if outcomes.at(Point { x, y }) is :conflict(_, _) { (columns[x], rows[y]) = (true, true) }
     }
   }
@@ -178,16 +160,6 @@ fn lines_to_keep(axis: Axis, is_needed: [Bool]) -> List<Int> {
 
   var kept = List<Int>()
   for at, line in axis.lines {
-    invariant if not is_needed.has(true) {
-      kept.size == undeleted_count(axis.lines[..at])
-        and every nth, other in kept { nth == undeleted_count(axis.lines[..other]) }
-    }
-
-    invariant is_ascending(kept) and every other in kept { 0 <= other < at }
-    invariant every i in 0..at {
-      kept.has(i) == (not axis.lines[i].is_deleted() or is_needed[i])
-    }
-
     if not line.is_deleted() or is_needed[at] { kept.push(at) }
   }
 

@@ -238,8 +238,6 @@ pub fn Grid.fill<T: Copy>(edit self, rect: Rect, value: T) {
   claim @is_filled(old self, value, at => rect.contains(at))
 
   for y in rect.top..rect.bottom {
-    invariant @is_filled(old self, value, at => rect.contains(at) and at.y < y)
-
     for x in rect.left..rect.right {
       invariant @is_filled(old self, value, at => rect.contains(at) and at.precedes(x, y))
 

@@ -120,8 +120,6 @@ fn list_conflicts(draft: Draft, overlay: Overlay, glossary: Glossary) -> List<Co
 
   var conflicts = List<Conflict>()
   for y in 0..draft.outcomes.height {
-    invariant lists_up_to(conflicts, outcomes, 0, y)
-
     for x in 0..draft.outcomes.width {
       invariant lists_up_to(conflicts, outcomes, x, y)
 

@@ -165,9 +165,5 @@ fn Overlay.damage(self) -> Grid<Damage> {
 fn mark_torn(edit damage: Grid<Damage>, places: [Point]) {
   claim adds_tears(old damage, damage, places)
 
-  for index, at in places {
-    invariant adds_tears(old damage, damage, places[..index])
-
-    damage.set(at, Damage { ..damage.at(at), is_torn: true })
-  }
+  for at in places { damage.set(at, Damage { ..damage.at(at), is_torn: true }) }
 }

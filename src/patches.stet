@@ -70,7 +70,6 @@ fn gather(changes: Grid<Change?>, edit is_seen: Grid<Bool>, start: Point) -> Lis
     invariant is_gathered(changes, old is_seen, is_seen, patch)
       and patch.has(start)
       and 0 <= done <= patch.size
-    invariant every i in 0..done { has_seen_around(changes, is_seen, patch[i]) }
 
     at = patch[done]
     for y in at.y - 1..at.y + 2 {
@@ -88,7 +87,6 @@ fn gather(changes: Grid<Change?>, edit is_seen: Grid<Bool>, start: Point) -> Lis
           and patch.has(start)
           and 0 <= done < patch.size
           and patch[done] == at
-        invariant every i in 0..done { has_seen_around(changes, is_seen, patch[i]) }
         invariant every other: Point {
           if touch(changes, at, other) and other.precedes(x, y) { is_seen.get(other) == true }
         }

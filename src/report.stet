@@ -28,12 +28,7 @@ pub fn conflict_grid(merged: Merged) -> Grid<Char> {
   claim result.bounds() == merged.level.map.bounds() and marks_just(result, merged.conflicts)
 
   var marks = merged.level.map.map(_ => level.no_conflict)
-  for index, conflict in merged.conflicts {
-    invariant marks.bounds() == merged.level.map.bounds()
-      and marks_just(marks, merged.conflicts[..index])
-
-    marks.set(conflict.at, conflict.reason.mark)
-  }
+  for conflict in merged.conflicts { marks.set(conflict.at, conflict.reason.mark) }
 
   marks
 }

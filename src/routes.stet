@@ -25,19 +25,12 @@ pub fn lay_out(canvas: Canvas, side: Side, mine: Moves, others: Moves) -> Grid<R
   rooms = sources_of(canvas, others)
   for block in mine.unclear {
     invariant are_routes(routes, canvas, side, [])
-    invariant if mine.unclear.is_empty() { has_no_routes(routes) }
 
     if is_furniture(canvas, side, block, rooms) { continue }
-    source_of(canvas, block).each_point(at => {
-      invariant are_routes(routes, canvas, side, [])
-
-      routes.set(at, Route { is_unclear: true })
-    })
+    source_of(canvas, block).each_point(at => { routes.set(at, Route { is_unclear: true }) })
   }
 
   for index, block in mine.recognized {
-    invariant are_routes(routes, canvas, side, mine.recognized)
-    invariant if mine.recognized.is_empty() and mine.unclear.is_empty() { has_no_routes(routes) }
     invariant every done in mine.recognized[..index] {
       is_laid(routes, canvas, side, done) or is_furniture(canvas, side, done, rooms)
     }
@@ -109,11 +102,6 @@ fn link_all(edit routes: Grid<Route>, columns: [Step], rows: [Step]) {
   }
 
   for j, row in rows {
-    invariant is_linked(routes) and adds_steps(old routes, routes, columns, rows)
-    invariant every done in rows[..j] {
-      every column in columns { has_step(routes, column, done) }
-    }
-
     for i, column in columns {
       invariant is_linked(routes) and adds_steps(old routes, routes, columns, rows)
       invariant every done in rows[..j] {
@@ -140,12 +128,6 @@ fn stretch(edit routes: Grid<Route>, target: Rect, is_in_gap: fn(Point) -> Bool)
   claim is_stretched_where(old routes, routes, at => target.contains(at) and is_in_gap(at))
 
   for y in target.top..target.bottom {
-    invariant is_stretched_where(
-      old routes,
-      routes,
-      at => target.contains(at) and at.y < y and is_in_gap(at),
-    )
-
     for x in target.left..target.right {
       invariant is_stretched_where(
         old routes,
@@ -252,11 +234,6 @@ fn lines_within(axis: Axis, first: Int, last: Int, is_wanted: fn(Line) -> Bool) 
 
   var found = List<Int>()
   for at in first..last + 1 {
-    invariant every other in found { 0 <= other < axis.lines.size }
-    invariant every other, line in axis.lines {
-      if first <= other < at and is_wanted(line) { found.has(other) }
-    }
-
     if is_wanted(axis.lines[at]) { found.push(at) }
   }
 

@@ -28,8 +28,6 @@ pub fn Glossary.new(legends: [Legend]) -> Glossary {
   // The numbers can sway a search, so they mustn't depend on which copy is ours.
   var numbers = Map<Text, Meaning>()
   for name in legends.flat_map(legend => legend.values()).sorted() {
-    invariant every number, entry in numbers.entry_list() { entry.value == number }
-
     if not numbers.has(name) { numbers[name] = Meaning(numbers.size) }
   }
 

@@ -33,15 +33,9 @@ proof fn stays_as_it_was(axis: Axis, side: Side, pairing: Pairing) {
   claim is_unchanged(axis, side)
 
   prove every line in axis.lines { line.index(side) == line.base } by {
-    if line.base is some(index) {
-      prove 0 <= index < pairing.pairs.size
-      prove pairing.pairs[index].before == index
-    }
+    if line.base is some(index) { prove pairing.pairs[index].before == index }
 
-    if line.index(side) is some(index) {
-      prove 0 <= index < pairing.pairs.size
-      prove pairing.pairs[index].after == index
-    }
+    if line.index(side) is some(index) { prove pairing.pairs[index].after == index }
   }
 }
 
@@ -57,10 +51,6 @@ proof fn counts_agree(axis: Axis, editor: Side, count: Int) {
 proof fn keeps_editors_lines(axis: Axis, editor: Side, kept: [Int]) {
   require is_unchanged(axis, editor.other()), draft.are_undeleted(kept, axis.lines)
   claim every nth, at in kept { axis.lines[at].index(editor) == nth }
-
-  prove every nth, at in kept { axis.lines[at].index(editor) == nth } by {
-    counts_agree(axis, editor, at)
-  }
 }
 
 // Whether this person has the original's lines and tiles, and no routes.
@@ -114,9 +104,6 @@ proof fn Overlay.takes_lone_edit(
 
   other = editor.other()
   if promises.is_idle(self, other) {
-    unfold has_lines_of(@canvas, editor, @edit_by(editor), @work(editor))
-    unfold has_lines_of(@canvas, other, @edit_by(other), @work(other))
-    unfold @is_at_rest(other)
     prove has_lines_of(@canvas, editor, @edit_by(editor), @work(editor))
       and has_lines_of(@canvas, other, @edit_by(other), @work(other))
     stays_as_it_was(@canvas.columns, other, @edit_by(other).explanation.alignment.columns)

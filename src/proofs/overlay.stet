@@ -172,20 +172,12 @@ proof fn Overlay.notes_tears(self, damage: Grid<Damage>, side: Side, places: [Po
 
   require every at in places { damage.get(at)?.is_torn == true }
   claim @has_tears(damage, side)
-
-  prove every changes: Grid<Change?> {
-    if patches.has_torn_ends(changes, places) { is_noted(damage, changes) }
-  }
-
-  unfold @has_tears(damage, side)
 }
 
 proof fn Overlay.shows_tears(self, merged: Draft, damage: Grid<Damage>, side: Side) {
   require @all_reach(merged), @has_tears(damage, side), marks_tears(merged, damage)
   claim promises.tears_are_shown(self, merged, side)
 
-  unfold @has_tears(damage, side)
-  unfold promises.tears_are_shown(self, merged, side)
   prove every changes: Grid<Change?> {
     if @has_patches(side, changes) and is_noted(damage, changes) {
       promises.marks_torn_groups(merged, changes)
@@ -209,7 +201,6 @@ proof fn Overlay.marks_patches(
     marks_tears(merged, damage)
   claim promises.marks_torn_groups(merged, changes)
 
-  unfold @work(side).has_patches(@work(side.other()), @canvas, @base, changes)
   prove every at: Point {
     if @work(side).has_redrawn(@canvas, @base, at) {
       merged.outcome_for(promises.destination(self, side, at)) is not none
@@ -230,7 +221,6 @@ proof fn Overlay.keeps_redrawn(self, merged: Draft, side: Side, at: Point) {
   claim merged.outcome_for(promises.destination(self, side, at)) is not none
 
   @loses_nothing(merged, side, at)
-  prove @acts(side, at)
   if promises.route(self, side, at).came_from is some(from) { @lands_in_target(side, from, at) }
 }
 
@@ -241,10 +231,5 @@ proof fn Overlay.lands_in_target(self, side: Side, from: Point, at: Point) {
 
   blocks = @edit_by(side).explanation.moves.recognized
   prove @work(side).has_ends(@canvas, side, blocks)
-  unfold @work(side).has_ends(@canvas, side, blocks)
-  prove @canvas.contains(from) and @work(side).routes.cell(from).went_to == at
   prove any block in blocks { routes.carries(@canvas, side, block, from, at) }
-  prove every i, block in blocks {
-    if routes.carries(@canvas, side, block, from, at) { @work(side).targets[i].contains(at) }
-  }
 }
