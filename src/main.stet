@@ -29,7 +29,7 @@ data Trouble { message: Text }
 
 // A merge never damages its inputs. It writes only its output, and only after every file that it
 // has read was found to be some other file.
-claim never uses files except [files.read, io.save_or_print]
+claim never uses files except [io.read_text, io.is_same_file, io.save_or_print]
 
 claim before io.save_or_print(out, _) {
   if out is some(target) {

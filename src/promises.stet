@@ -9,13 +9,14 @@ import ./patches { Change }
 import ./routes { Route }
 import ./tiles { Meaning, Tile }
 
-// The canvas has the lines that were found in this person's copy, and each room that they were
-// found to have moved has routes.
+// The canvas has the lines that were found in this person's copy, each room that they were found
+// to have moved has routes, and only the moves that were found to be unclear are treated so.
 pub spec fn follows_the_search(overlay: Overlay, side: Side) -> Bool {
   found = overlay.edit_by(side).explanation
   others = overlay.edit_by(side.other()).explanation.moves
   overlay.canvas.columns.follows(side, found.alignment.columns)
     and overlay.canvas.rows.follows(side, found.alignment.rows)
+    and routes.has_doubts_only_in(overlay.work(side).routes, overlay.canvas, found.moves.unclear)
     and every block in found.moves.recognized {
       routes.is_laid(overlay.work(side).routes, overlay.canvas, side, block)
         or routes.is_furniture(

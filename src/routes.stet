@@ -15,6 +15,7 @@ pub data Route {
 
 pub fn lay_out(canvas: Canvas, side: Side, mine: Moves, others: Moves) -> Grid<Route> {
   claim are_routes(result, canvas, side, mine.recognized)
+  claim has_doubts_only_in(result, canvas, mine.unclear)
   claim if mine.recognized.is_empty() and mine.unclear.is_empty() { has_no_routes(result) }
   claim every block in mine.recognized {
     is_laid(result, canvas, side, block)
@@ -27,7 +28,7 @@ pub fn lay_out(canvas: Canvas, side: Side, mine: Moves, others: Moves) -> Grid<R
     invariant are_routes(routes, canvas, side, [])
 
     if is_furniture(canvas, side, block, rooms) { continue }
-    source_of(canvas, block).each_point(at => { routes.set(at, Route { is_unclear: true }) })
+    source_of(canvas, block).each_point(at => routes.set(at, Route { is_unclear: true }))
   }
 
   for index, block in mine.recognized {
@@ -50,6 +51,13 @@ pub fn lay_out(canvas: Canvas, side: Side, mine: Moves, others: Moves) -> Grid<R
 // Moving something small within, into or out of a room that the other person moved is just an edit
 // of that room, so it travels as any other does.
 pub fn is_furniture(canvas: Canvas, side: Side, block: Block, rooms: [Rect]) -> Bool {
+  claim if result {
+    any room in rooms {
+      is_small_in(source_of(canvas, block), room)
+        or is_small_in(target_of(canvas, side, block), room)
+    }
+  }
+
   [source_of(canvas, block), target_of(canvas, side, block)].any(end => {
     rooms.any(room => room.encloses(end) and end.area() * 2 <= room.area())
   })
@@ -254,6 +262,17 @@ pub spec fn are_routes(routes: Grid<Route>, canvas: Canvas, side: Side, moves: [
   }
 }
 
+// Whether a tile of the original is unclear only if it's in one of these blocks.
+pub spec fn has_doubts_only_in(routes: Grid<Route>, canvas: Canvas, unclear: [Block]) -> Bool {
+  every at: Point {
+    if routes.get(at)?.is_unclear == true
+        and canvas.contains(at)
+        and canvas.in_base(at) is some(point) {
+      any block in unclear { block.source.contains(point) }
+    }
+  }
+}
+
 pub spec fn has_no_routes(routes: Grid<Route>) -> Bool {
   every at: Point {
     if routes.contains(at) { routes.cell(at) == Route {} }
@@ -335,6 +354,15 @@ spec fn is_step(axis: Axis, side: Side, span: Span, offset: Int, from: Int, to: 
   span.start <= index < span.end and new_line.index(side) is some(moved) and moved == index + offset
 }
 
+spec fn is_small_in(end: Rect, room: Rect) -> Bool {
+  room.left <= end.left
+    and end.right <= room.right
+    and room.top <= end.top
+    and end.bottom <= room.bottom
+    and 2 * (end.right - end.left) * (end.bottom - end.top)
+      <= (room.right - room.left) * (room.bottom - room.top)
+}
+
 spec fn is_cut(route: Route) -> Bool { route.is_split or route.is_stretched }
 
 fn is_foreign_at(axis: Axis, side: Side, at: Int) -> Bool {
@@ -379,6 +407,7 @@ spec fn adds_marks(before: Grid<Route>, after: Grid<Route>, canvas: Canvas, side
     if after.contains(at) {
       (was, now) = (before.cell(at), after.cell(at))
       (now.is_stretched or not was.is_stretched)
+        and (was.is_unclear or not now.is_unclear)
         and (not is_cut(now) or is_cut(was) or is_on_foreign_line(canvas, side, at))
     }
   }
@@ -405,6 +434,7 @@ spec fn adds_steps(before: Grid<Route>, after: Grid<Route>, columns: [Step], row
     if after.contains(at) {
       is_cut(after.cell(at)) == is_cut(before.cell(at))
         and after.cell(at).is_stretched == before.cell(at).is_stretched
+        and (before.cell(at).is_unclear or not after.cell(at).is_unclear)
         and if after.cell(at).went_to != before.cell(at).went_to {
           before.cell(at).went_to is none
             and after.cell(at).went_to is some(to)
