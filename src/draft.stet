@@ -15,23 +15,8 @@ pub type Draft {
   claim @outcomes.width == @columns.size and @outcomes.height == @rows.size
   claim is_ascending(@columns) and is_ascending(@rows)
 
-pub spec fn is_ascending(lines: [Int]) -> Bool {
-  every j, later in lines {
-    every i in 0..j { lines[i] < later }
-  }
-}
-
 // Where a position in the merged map is on the canvas.
 pub fn Draft.place_of(self, at: Point) -> Point { Point { x: @columns[at.x], y: @rows[at.y] } }
-
-// What the merged map has for a position on the canvas. It's none if that was cut out.
-pub spec fn Draft.outcome_for(self, place: Point) -> Outcome? {
-  @outcomes.cell(Point { x: try @columns.find(place.x), y: try @rows.find(place.y) })
-}
-
-pub spec fn Draft.has_conflict_for(self, place: Point) -> Bool {
-  @outcome_for(place) is some(:conflict(_, _))
-}
 
 // What has to be marked at a position, whatever was decided there.
 pub data Damage { is_stretched: Bool = false, is_torn: Bool = false }
@@ -82,47 +67,6 @@ pub fn cut_out(canvas: Canvas, outcomes: Grid<Outcome>, damage: Grid<Damage>) ->
   Draft { columns, rows, outcomes: kept }
 }
 
-pub spec fn is_all_settled(canvas: Canvas, outcomes: Grid<Outcome>, damage: Grid<Damage>) -> Bool {
-  undeleted_count(canvas.columns.lines) > 0
-    and undeleted_count(canvas.rows.lines) > 0
-    and every at: Point {
-      if canvas.contains(at) {
-        damage.get(at) == Damage {} and match outcomes.get(at) {
-          some(:settled(_)) => true
-          some(:blank) => canvas.is_deleted(at)
-          else => false
-        }
-      }
-    }
-}
-
-pub spec fn Draft.is_plain_cut(self, canvas: Canvas, outcomes: Grid<Outcome>) -> Bool {
-  are_undeleted(@columns, canvas.columns.lines)
-    and are_undeleted(@rows, canvas.rows.lines)
-    and every at: Point {
-      if @outcomes.contains(at) { @outcomes.cell(at) == outcomes.get(@place_of(at)) }
-    }
-}
-
-pub spec fn undeleted_count(lines: [Line]) -> Int { lines.count(line => not line.is_deleted()) }
-
-// Whether `kept` lists the lines that nobody deleted, in order.
-pub spec fn are_undeleted(kept: [Int], lines: [Line]) -> Bool {
-  kept.size == undeleted_count(lines) and every nth, at in kept {
-    0 <= at < lines.size and not lines[at].is_deleted() and nth == undeleted_count(lines[..at])
-  }
-}
-
-pub spec fn is_true_to(final: Outcome, decided: Outcome, damage: Damage) -> Bool {
-  is_marked = final is :conflict(_, _)
-  final is not :blank
-    and (decided is :blank or final.shown() == decided.shown())
-    and (is_marked or not (decided is :conflict(_, _) or damage.is_stretched or damage.is_torn))
-    and (final is not :conflict(:torn, _)
-      or decided is :conflict(:torn, _)
-      or (damage.is_torn and not damage.is_stretched and decided is not :conflict(_, _)))
-}
-
 fn marked(outcome: Outcome, damage: Damage) -> Outcome {
   stretched = if damage.is_stretched { outcome.in_stretched_room() } else { outcome }
   if damage.is_torn { stretched.in_torn_patch() } else { stretched }
@@ -164,4 +108,64 @@ fn lines_to_keep(axis: Axis, is_needed: [Bool]) -> List<Int> {
   }
 
   kept
+}
+
+// The terms of the claims above.
+
+pub spec fn is_ascending(lines: [Int]) -> Bool {
+  every j, later in lines {
+    every i in 0..j { lines[i] < later }
+  }
+}
+
+// What the merged map has for a position on the canvas. It's none if that was cut out.
+pub spec fn Draft.outcome_for(self, place: Point) -> Outcome? {
+  @outcomes.cell(Point { x: try @columns.find(place.x), y: try @rows.find(place.y) })
+}
+
+pub spec fn Draft.has_conflict_for(self, place: Point) -> Bool {
+  @outcome_for(place) is some(:conflict(_, _))
+}
+
+pub spec fn is_all_settled(canvas: Canvas, outcomes: Grid<Outcome>, damage: Grid<Damage>) -> Bool {
+  undeleted_count(canvas.columns.lines) > 0
+    and undeleted_count(canvas.rows.lines) > 0
+    and every at: Point {
+      if canvas.contains(at) {
+        damage.get(at) == Damage {} and match outcomes.get(at) {
+          some(:settled(_)) => true
+          some(:blank) => canvas.is_deleted(at)
+          else => false
+        }
+      }
+    }
+}
+
+pub spec fn Draft.is_plain_cut(self, canvas: Canvas, outcomes: Grid<Outcome>) -> Bool {
+  are_undeleted(@columns, canvas.columns.lines)
+    and are_undeleted(@rows, canvas.rows.lines)
+    and every at: Point {
+      if @outcomes.contains(at) { @outcomes.cell(at) == outcomes.get(@place_of(at)) }
+    }
+}
+
+pub spec fn undeleted_count(lines: [Line]) -> Int { lines.count(line => not line.is_deleted()) }
+
+// Whether `kept` lists the lines that nobody deleted, in order.
+pub spec fn are_undeleted(kept: [Int], lines: [Line]) -> Bool {
+  kept.size == undeleted_count(lines) and every nth, at in kept {
+    0 <= at < lines.size and not lines[at].is_deleted() and nth == undeleted_count(lines[..at])
+  }
+}
+
+// Whether it has the tile that was decided on, is marked if it has to be, and is a T only if no
+// other conflict is there.
+pub spec fn is_true_to(final: Outcome, decided: Outcome, damage: Damage) -> Bool {
+  is_marked = final is :conflict(_, _)
+  final is not :blank
+    and (decided is :blank or final.shown() == decided.shown())
+    and (is_marked or not (decided is :conflict(_, _) or damage.is_stretched or damage.is_torn))
+    and (final is not :conflict(:torn, _)
+      or decided is :conflict(:torn, _)
+      or (damage.is_torn and not damage.is_stretched and decided is not :conflict(_, _)))
 }

@@ -112,20 +112,7 @@ pub fn Overlay.draft(self) -> Draft {
   outcomes = @outcomes()
   merged = draft.cut_out(@canvas, outcomes, damage)
   prove @all_reach(merged)
-  prove every at: Point {
-    if @canvas.contains(at) { promises.clash_is_shown(self, merged, at) }
-  } by {
-    @shows_clash(merged, at)
-  }
-
-  prove every side: Side {
-    every at: Point {
-      if @canvas.contains(at) { promises.nothing_is_lost(self, merged, side, at) }
-    }
-  } by {
-    @loses_nothing(merged, side, at)
-  }
-
+  proof @keeps_changes(merged)
   proof @shows_tears(merged, damage, :ours)
   proof @shows_tears(merged, damage, :theirs)
   proof @takes_lone_edit(merged, outcomes, damage, :ours)

@@ -90,7 +90,7 @@ pub spec fn lone_edit_is_taken(overlay: Overlay, draft: Draft, side: Side) -> Bo
 pub spec fn edit_travels(overlay: Overlay, draft: Draft, mover: Side, from: Point) -> Bool {
   other = mover.other()
   to = route(overlay, mover, from).went_to else return true
-  is_only_my_edit = drawn(overlay, mover, to) == before(overlay, from)
+  is_lone_edit = drawn(overlay, mover, to) == before(overlay, from)
     and drawn(overlay, other, from) is not none
     and is_still(overlay, other, from)
   is_way_clear = is_still(overlay, other, to)
@@ -98,7 +98,7 @@ pub spec fn edit_travels(overlay: Overlay, draft: Draft, mover: Side, from: Poin
     and drawn(overlay, other, to) == before(overlay, to)
   is_in_doubt = [mover, other].any(side => route(overlay, side, to).is_split)
     or route(overlay, mover, to).is_unclear
-  not is_only_my_edit
+  not is_lone_edit
     or not is_way_clear
     or is_in_doubt
     or shows(draft, to, drawn(overlay, other, from))
@@ -139,8 +139,8 @@ pub spec fn nothing_is_lost(overlay: Overlay, draft: Draft, side: Side, at: Poin
   mine == before(overlay, at) or is_displaced or shows_or_marks(draft, to, mine)
 }
 
-// Rule 9. Whichever of this person's changed tiles are joined but don't all travel together, each
-// has a conflict where it ends up.
+// Rule 9. If some of this person's changed tiles are joined, but don't all travel together, each of
+// them has a conflict where it ends up.
 pub spec fn tears_are_shown(overlay: Overlay, draft: Draft, side: Side) -> Bool {
   opaque
 

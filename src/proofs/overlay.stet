@@ -28,6 +28,23 @@ spec fn Overlay.acts(self, side: Side, at: Point) -> Bool {
       == (action.tile() is some(tile) and tile.meaning == promises.before(self, at))
 }
 
+proof fn Overlay.keeps_changes(self, merged: Draft) {
+  require @all_reach(merged)
+  claim every at: Point {
+    if @canvas.contains(at) { promises.clash_is_shown(self, merged, at) }
+  } by {
+    @shows_clash(merged, at)
+  }
+
+  claim every side: Side {
+    every at: Point {
+      if @canvas.contains(at) { promises.nothing_is_lost(self, merged, side, at) }
+    }
+  } by {
+    @loses_nothing(merged, side, at)
+  }
+}
+
 proof fn Overlay.shows_clash(self, merged: Draft, at: Point) {
   require @all_reach(merged), @canvas.contains(at)
   claim promises.clash_is_shown(self, merged, at)

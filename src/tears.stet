@@ -1,0 +1,218 @@
+// Works out which of a person's changes are in patches, and which of those the other's moves tear.
+part of actions
+
+// Finds this person's edits that the other's moves tear, and returns where their tiles end up.
+pub fn Work.torn_tiles(self, other: Work, canvas: Canvas, base: Grid<Tile>) -> List<Point> {
+  claim any changes: Grid<Change?> {
+    @has_patches(other, canvas, base, changes) and patches.has_torn_ends(changes, result)
+  }
+
+  claim if routes.has_no_routes(other.routes) or @has_no_changes() { result.is_empty() }
+
+  changes = @patch_tiles(other, canvas, base)
+  prove if routes.has_no_routes(other.routes) or @has_no_changes() {
+    every at: Point { patches.room_at(changes, at) is none }
+  }
+
+  in_patches = patches.torn_tiles(changes).map(at => patches.change_at(changes, at).ends_at)
+  in_patches + @torn_furniture(other)
+}
+
+// The tiles of the original that are in this person's patches.
+fn Work.patch_tiles(self, other: Work, canvas: Canvas, base: Grid<Tile>) -> Grid<Change?> {
+  require canvas.is_size_of(@actions)
+  claim @has_patches(other, canvas, base, result)
+
+  proof canvas.columns.is_ordered()
+  proof canvas.rows.is_ordered()
+  is_own_move = @moved_tiles()
+  replaced = @replaced_symbols(canvas, base)
+  var changes = Grid.filled_by<Change?>(base.width, base.height, _ => none)
+  for y in 0..canvas.height() {
+    invariant @has_patch_tiles(other, canvas, base, changes, 0, y)
+
+    for x in 0..canvas.width() {
+      invariant @has_patch_tiles(other, canvas, base, changes, x, y)
+
+      at = Point { x, y }
+      (:changed(tile), some(point)) = (@actions.at(at), canvas.in_base(at)) else continue
+      is_redefined = tile.symbol == base.at(point).symbol and not replaced.has(tile.symbol)
+      if not is_redefined and not is_own_move.at(at) { changes.set(point, @change_at(at, other)) }
+    }
+  }
+
+  changes
+}
+
+// The symbols that this person mostly replaced on the map, so that their tiles kept their meaning.
+// A tile that still has one didn't change along with the legend, but was drawn with it on purpose.
+fn Work.replaced_symbols(self, canvas: Canvas, base: Grid<Tile>) -> Set<Char> {
+  claim every symbol in result { @has_replaced(canvas, base, symbol) }
+
+  var leads = Map<Char, Int>()
+  @actions.bounds().each_point(at => {
+    invariant every symbol, lead in leads { lead <= 0 or @has_replaced(canvas, base, symbol) }
+
+    symbol = base.at(canvas.in_base(at) else return).symbol
+    match @actions.at(at) {
+      :kept(tile) if tile.symbol != symbol => leads.get_or_insert(symbol, 0) += 1
+      :changed(tile) if tile.symbol == symbol => leads.get_or_insert(symbol, 0) -= 1
+      else => {}
+    }
+  })
+
+  Set.of(leads.keys().filter(symbol => leads[symbol] > 0))
+}
+
+// Furniture is in no patch, but it travels with the other's room, so the edge can tear it too.
+fn Work.torn_furniture(self, other: Work) -> List<Point> {
+  claim if routes.has_no_routes(other.routes) or @targets.is_empty() { result.is_empty() }
+
+  var found = List<Point>()
+  for target in @targets {
+    var block = List<Change>()
+    target.each_point(at => {
+      invariant if routes.has_no_routes(other.routes) {
+        every change in block { change.room is none }
+      }
+
+      if @actions.at(at) is :changed(_) | :filled(_) { block.push(@change_at(at, other)) }
+    })
+
+    if patches.is_torn(block) { found += block.map(change => change.ends_at) }
+  }
+
+  found
+}
+
+// What this person's moves account for: each block at its new place, and the filler at its old one.
+fn Work.moved_tiles(self) -> Grid<Bool> {
+  claim @is_within_ends(result) and every target in @targets { is_filled(result, target) }
+
+  var is_moved = @actions.map(_ => false)
+  for index, target in @targets {
+    invariant @is_within_ends(is_moved)
+      and every done in @targets[..index] { is_filled(is_moved, done) }
+
+    is_moved.fill(target, true)
+  }
+
+  for source in @sources {
+    invariant @is_within_ends(is_moved) and every target in @targets { is_filled(is_moved, target) }
+
+    filler = @filler_in(source, at => not is_moved.at(at))
+    for at in filler { is_moved.set(at, true) }
+  }
+
+  is_moved
+}
+
+fn Work.change_at(self, at: Point, other: Work) -> Change {
+  require @routes.contains(at)
+  claim @is_change_at(at, other, result)
+
+  if other.routes.at(at).went_to is some(to) and @fate(at, to) is :left_in_place(_) {
+    return Change { room: other.sources.find_where(source => source.contains(at)), ends_at: to }
+  }
+
+  Change { room: none, ends_at: at }
+}
+
+// The terms of the claims above.
+
+pub spec fn Work.has_no_changes(self) -> Bool {
+  @targets.is_empty() and every at: Point { @actions.get(at) is not some(:changed(_)) }
+}
+
+pub spec fn Work.has_patches(
+  self,
+  other: Work,
+  canvas: Canvas,
+  base: Grid<Tile>,
+  changes: Grid<Change?>,
+) -> Bool {
+  opaque
+
+  @has_patch_tiles(other, canvas, base, changes, 0, canvas.height())
+}
+
+// Whether `changes` has only tiles that this person changed, other than by the legend alone or by
+// moving a block there. Before `x` and `y`, it has all of those that have a new symbol, apart from
+// any where a block of theirs was.
+pub spec fn Work.has_patch_tiles(
+  self,
+  other: Work,
+  canvas: Canvas,
+  base: Grid<Tile>,
+  changes: Grid<Change?>,
+  x: Int,
+  y: Int,
+) -> Bool {
+  changes.bounds() == base.bounds()
+    and (every point: Point {
+      if changes.contains(point) and changes.cell(point) is some(change) {
+        any at: Point {
+          @has_redrawn(canvas, base, at)
+            and (@has_new_symbol(canvas, base, at)
+              or @has_replaced(canvas, base, base.cell(point).symbol))
+            and canvas.in_base(at) == point
+            and @is_change_at(at, other, change)
+        }
+      }
+    })
+    and every at: Point {
+      if at.precedes(x, y)
+          and @has_redrawn(canvas, base, at)
+          and @has_new_symbol(canvas, base, at)
+          and not is_in_any(@sources, at) {
+        canvas.in_base(at) is some(point) and patches.is_changed(changes, point)
+      }
+    }
+}
+
+pub spec fn Work.has_redrawn(self, canvas: Canvas, base: Grid<Tile>, at: Point) -> Bool {
+  canvas.contains(at)
+    and @actions.get(at) is some(:changed(_))
+    and base.get(canvas.in_base(at)) is not none
+    and not is_in_any(@targets, at)
+}
+
+spec fn Work.has_new_symbol(self, canvas: Canvas, base: Grid<Tile>, at: Point) -> Bool {
+  canvas.contains(at) and @actions.get(at)?.tile()?.symbol != base.get(canvas.in_base(at))?.symbol
+}
+
+// Whether this person drew some tile that had this symbol with another that means the same.
+spec fn Work.has_replaced(self, canvas: Canvas, base: Grid<Tile>, symbol: Char) -> Bool {
+  any at: Point {
+    @has_new_symbol(canvas, base, at)
+      and @actions.get(at) is some(:kept(_))
+      and base.get(canvas.in_base(at))?.symbol == symbol
+  }
+}
+
+// A change goes with the other's room, unless a move of this person's own begins or ends there.
+pub spec fn Work.is_change_at(self, at: Point, other: Work, change: Change) -> Bool {
+  (some(mine), some(theirs)) = (@routes.get(at), other.routes.get(at)) else return false
+  is_still = mine.went_to is none and mine.came_from is none and not mine.is_unclear
+  if is_still and theirs.went_to is some(to) {
+    change.ends_at == to and change.room == other.sources.find_where(source => source.contains(at))
+  } else {
+    change.ends_at == at and change.room is none
+  }
+}
+
+pub spec fn is_in_any(areas: [Rect], at: Point) -> Bool {
+  any area in areas { area.contains(at) }
+}
+
+spec fn Work.is_within_ends(self, is_moved: Grid<Bool>) -> Bool {
+  is_moved.bounds() == @actions.bounds() and every at: Point {
+    if is_moved.get(at) == true { is_in_any(@targets, at) or is_in_any(@sources, at) }
+  }
+}
+
+spec fn is_filled(is_moved: Grid<Bool>, area: Rect) -> Bool {
+  every at: Point {
+    if area.contains(at) { is_moved.get(at) != false }
+  }
+}
