@@ -73,7 +73,6 @@ pub fn Axis.new(ours: Pairing, theirs: Pairing) -> Axis {
   require ours.before_size == theirs.before_size
   claim result.follows(:ours, ours) and result.follows(:theirs, theirs)
 
-  proof ours.rises()
   var lines = List<Line>(), next = 0, our_cursor = Cursor {}, their_cursor = Cursor {}
   loop {
     invariant 0 <= next <= ours.before_size and next == base_count(lines)

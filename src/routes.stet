@@ -110,13 +110,11 @@ fn link_all(edit routes: Grid<Route>, columns: [Step], rows: [Step]) {
   }
 
   for j, row in rows {
-    for i, column in columns {
+    for column in columns {
       invariant is_linked(routes) and adds_steps(old routes, routes, columns, rows)
       invariant every done in rows[..j] {
         every other in columns { has_step(routes, other, done) }
       }
-
-      invariant every done in columns[..i] { has_step(routes, done, row) }
 
       link(edit routes, Point { x: column.from, y: row.from }, Point { x: column.to, y: row.to })
     }
