@@ -45,7 +45,7 @@ spec fn has_meaning(outcomes: Grid<Outcome>, at: Point, tile: Tile) -> Bool {
 }
 
 // Whether the map already has two tiles like this one, close together.
-spec fn is_terrain(outcomes: Grid<Outcome>, tile: Tile) -> Bool {
+pub spec fn is_terrain(outcomes: Grid<Outcome>, tile: Tile) -> Bool {
   opaque
 
   any at: Point {

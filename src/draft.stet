@@ -40,6 +40,13 @@ pub fn cut_out(canvas: Canvas, outcomes: Grid<Outcome>, damage: Grid<Damage>) ->
     }
   }
 
+  // A tile that nobody drew is never a copy of a lone item.
+  claim every at: Point {
+    if outcomes.get(at) is some(:blank) and result.outcome_for(at)?.shown() is some(tile) {
+      crossing.is_terrain(outcomes, tile)
+    }
+  }
+
   // If nothing is wrong, the result is just the lines that nobody deleted.
   claim if is_all_settled(canvas, outcomes, damage) { result.is_plain_cut(canvas, outcomes) }
 
