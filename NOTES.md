@@ -34,6 +34,8 @@
 - A line that's inserted or deleted among identical lines is taken to be the last of them.
 - Lines that both people insert at one place are laid over each other, and tiles that differ are
   conflicts.
+- A deleted line that's kept for a conflict is drawn from end to end, so it can show part of a room
+  that has moved away. Only the conflict itself is marked.
 - A line that's redrawn is an edit, and not a deletion and an insertion.
 - A new line keeps the tiles that its author drew. If the other person drew a wall across that place,
   the wall has a gap, and that's no conflict.
