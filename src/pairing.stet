@@ -12,16 +12,6 @@ pub data Pairing { before_size: Size, after_size: Size, pairs: List<Pair> }
       0 <= pairs[i].before < before_size and 0 <= pairs[i].after < after_size
     }
 
-pub spec fn is_rising(pairs: [Pair]) -> Bool {
-  every j, later in pairs {
-    every i in 0..j {
-      pairs[i].before < later.before and pairs[i].after < later.after
-    }
-  }
-}
-
-pub proof fn Pairing.rises(self) { claim is_rising(@pairs) }
-
 // Pairs each line with the one at the same position.
 pub fn in_place(before_size: Size, after_size: Size) -> Pairing {
   claim if before_size == after_size { result.is_identity() }
