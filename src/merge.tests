@@ -197,6 +197,68 @@ test "an edit inside one of two twins that both moved is a conflict" {
     """)
 }
 
+test "taking something out of a room whose move is unclear is a conflict" {
+  check("""
+    ####..####... | ............. | ####..####... | ............. | .............
+    #o.#..#o.#... | ............. | #..#..#o.#... | ............. | .?...........
+    ####..####... | ........####. | ####..####... | ........####. | .............
+    ~~.........~~ | ~~......#o.#~ | ~~.........~~ | ~~......#o.#~ | .............
+    ............. | ####....####. | ............. | ####....####. | .............
+    ............. | #o.#......... | ............. | #o.#......... | .............
+    ............. | ####......... | ............. | ####......... | .............
+    """)
+
+  check("""
+    ................. | ................. | ................. | ................. | .................
+    .#####........... | .........#######. | .#####........... | .........#######. | .................
+    .#k..#........... | .........#k....#. | .#...#........... | .........#k....#. | ..?..............
+    .#...#........... | .........#.....#. | .#............... | .........#.....#. | .....?...........
+    .#####........... | .........#######. | .#####........... | .........#######. | .................
+    ABCDEFGHIJKLMNOPQ | ABCDEFGHIJKLMNOPQ | ABCDEFGHIJKLMNOPQ | ABCDEFGHIJKLMNOPQ | .................
+    """)
+}
+
+test "a row through the old place of twins that both moved is a conflict" {
+  check("""
+    ####..####...1 | .............1 | ####..####...1 | .............1 | ..............
+    #..#..#..#...2 | .............2 | #..#..#..#...2 | .............2 | ..............
+    ####..####...3 | .............3 | #..#..#..#...2 | #..#..#..#...2 | ????..????....
+    .............4 | .............4 | ####..####...3 | .............3 | ..............
+    .............5 | ####.........5 | .............4 | .............4 | ..............
+    .............6 | #..#....####.6 | .............5 | ####.........5 | ..............
+    .............7 | ####....#..#.7 | .............6 | #..#....####.6 | ..............
+    .............8 | ........####.8 | .............7 | ####....#..#.7 | ..............
+    ABCDEFGHIJKLMN | ABCDEFGHIJKLMN | .............8 | ........####.8 | ..............
+                   |                | ABCDEFGHIJKLMN | ABCDEFGHIJKLMN | ..............
+    """)
+}
+
+test "twins that both people moved are a conflict, unless they went to the same places" {
+  check("""
+    ###..###........1 | ................1 | ................1 | ................1 | ???..???.........
+    #o#..#o#........2 | ................2 | ............###.2 | ............###.2 | ???..???.........
+    ###..###........3 | ................3 | ............#o#.3 | ............#o#.3 | ???..???.........
+    ................4 | ................4 | ............###.4 | ............###.4 | .................
+    ................5 | ###.............5 | ###.............5 | ###.............5 | .................
+    ................6 | #o#....###......6 | #o#.............6 | #o#....###......6 | .................
+    ................7 | ###....#o#......7 | ###.............7 | ###....#o#......7 | .................
+    ................8 | .......###......8 | ................8 | .......###......8 | .................
+    ABCDEFGHIJKLMNOPQ | ABCDEFGHIJKLMNOPQ | ABCDEFGHIJKLMNOPQ | ABCDEFGHIJKLMNOPQ | .................
+    """)
+
+  check("""
+    ####..####...1 | .............1 | .............1 | .............1 | ..............
+    #o.#..#o.#...2 | .............2 | .............2 | .............2 | ..............
+    ####..####...3 | .............3 | .............3 | .............3 | ..............
+    .............4 | .............4 | .............4 | .............4 | ..............
+    .............5 | ####.........5 | ####.........5 | ####.........5 | ..............
+    .............6 | #o^#....####.6 | #o.#....####.6 | #o^#....####.6 | ..............
+    .............7 | ####....#o.#.7 | ####....#o$#.7 | ####....#o$#.7 | ..............
+    .............8 | ........####.8 | ........####.8 | ........####.8 | ..............
+    ABCDEFGHIJKLMN | ABCDEFGHIJKLMN | ABCDEFGHIJKLMN | ABCDEFGHIJKLMN | ..............
+    """)
+}
+
 test "furniture that's moved within a moved room travels with it" {
   check("""
     ########......... | .........######## | ########......... | .........######## | .................
