@@ -452,6 +452,68 @@ test "a clean merge has a room as one person redrew it, wherever the other moved
   expect has_room(merged.level.map, crop(redrawn.map, place))
 }
 
+// Two equal rooms, each with an orc.
+fn twin_dungeon(edit rng: Rng) -> Dungeon {
+  var dungeon = Dungeon { style: styles[rng.below(styles.size)], width: 36, height: 22, rooms: [] }
+  for _ in 0..2 {
+    place = dungeon.free_place(edit rng, 6, 5, none)
+    dungeon.rooms.push(Room { place, items: Map.of_pairs([(Point { x: 2, y: 1 }, u8('o'))]) })
+  }
+
+  dungeon
+}
+
+// Each room goes where no room is, and none was.
+fn Dungeon.move_every_room(edit self, edit rng: Rng) {
+  var taken = copy self
+  for edit room in @rooms {
+    room.place = taken.free_place(edit rng, room.place.width(), room.place.height(), none)
+    taken.rooms.push(room)
+  }
+}
+
+type Rework = add_item | remove_item | open_wall | lengthen | move_away
+
+// Returns the map after something was done to the first room, and what that room then looks like.
+fn Dungeon.reworked(self, edit rng: Rng, rework: Rework) -> (Level, Grid<Char>) {
+  var dungeon = copy self
+  match rework {
+    :add_item => dungeon.rooms[0].add(edit rng, '$')
+    :remove_item => dungeon.rooms[0].items = Map()
+    :open_wall => dungeon.rooms[0].items[Point { x: 0, y: 2 }] = @style.ground
+    :lengthen => {}
+    :move_away => dungeon.move_every_room(edit rng)
+  }
+
+  var map = dungeon.picture(), place = dungeon.rooms[0].place
+  if rework is :lengthen {
+    var rows = rows_of(map.bounds())
+    rows.insert(place.top + 2, place.top + 2)
+    map = map.select(columns_of(map.bounds()), rows)
+    place = place.grown(:bottom, 1)
+  }
+
+  reworked = level_of(map)
+  (reworked, crop(reworked.map, place))
+}
+
+fn count_orcs(level: Level) -> Int { level.map.values().count(symbol => symbol == 'o') }
+
+test "if twins moved, a clean merge has what the other did to one of them, and no third room" {
+  set_time_limit(120s)
+  var rng = random.new(each(0..40))
+  base = twin_dungeon(edit rng)
+  var mover = copy base
+  mover.move_every_room(edit rng)
+  (reworked, room) = base.reworked(edit rng, each(Rework.all))
+  var copies = [level_of(mover.picture()), reworked]
+  rng.shuffle(edit copies)
+  merged = merge.merge(level_of(base.picture()), copies[0], copies[1])
+  if not merged.conflicts.is_empty() { return }
+  expect has_room(merged.level.map, room)
+  expect count_orcs(merged.level) == count_orcs(reworked)
+}
+
 // Each tile of a stroke has an item of its own, by which a test can find it.
 type Stroke = Map<Point, u8>
 

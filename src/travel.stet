@@ -26,6 +26,7 @@ pub fn decide(base: Tile?, ours: Part, theirs: Part) -> Outcome {
 
   claim room_arrives(ours, theirs, result) and room_arrives(theirs, ours, result)
   claim filler_is_kept(ours, theirs, result) and filler_is_kept(theirs, ours, result)
+  claim doubt_is_shown(ours, theirs, result) and doubt_is_shown(theirs, ours, result)
 
   our_action = carry(base, ours, theirs) catch obstacle {
     return :conflict(obstacle.reason, ours.action.tile())
@@ -205,6 +206,15 @@ pub spec fn filler_is_kept(mine: Part, other: Part, outcome: Outcome) -> Bool {
     or is_displaced
     or outcome is :conflict(_, _)
     or settles_on(outcome, tile)
+}
+
+// An edit can't follow a room whose move is unclear, so it's a conflict, whatever was left there.
+// That goes for a plain new line through the room too.
+pub spec fn doubt_is_shown(mover: Part, other: Part, outcome: Outcome) -> Bool {
+  is_edited =
+    other.action is :changed(_) or (other.action is :filled(_) and mover.action is :unaware)
+  is_stranded = mover.is_unclear and not mover.has_left and other.arrival is none
+  not is_edited or not is_stranded or outcome is :conflict(_, _)
 }
 
 // Away from moved rooms, a tile that only one person touched is no conflict.
