@@ -44,6 +44,8 @@
 - A move is of a rectangle, at least 2 by 2, which accounts for at least 3 changed tiles at each end.
   It may have a few edits. A copied room isn't a move. A resized one, or one amid a redrawn area, is at
   most an unclear move. Rotating or mirroring a room isn't recognized.
+- Any edit of a room whose move is unclear is `?`, even taking something out of it, inserting a plain
+  line through it or moving it elsewhere. If both moved it to the same place, it's in no doubt.
 - Two rooms of the same shape that trade contents count as having traded places.
 - Moving something small within, into or out of the other's moved room is an edit of that room. If it
   ends up outside, the other's new line through it is `S`, and their deleted line is kept, with a `D`.

@@ -457,7 +457,7 @@ fn twin_dungeon(edit rng: Rng) -> Dungeon {
   var dungeon = Dungeon { style: styles[rng.below(styles.size)], width: 36, height: 22, rooms: [] }
   for _ in 0..2 {
     place = dungeon.free_place(edit rng, 6, 5, none)
-    dungeon.rooms.push(Room { place, items: Map.of_pairs([(Point { x: 2, y: 1 }, u8('o'))]) })
+    dungeon.rooms.push(Room { place, items: Map.of_pairs([(Point { x: 2, y: 2 }, u8('o'))]) })
   }
 
   dungeon
@@ -488,7 +488,9 @@ fn Dungeon.reworked(self, edit rng: Rng, rework: Rework) -> (Level, Grid<Char>) 
   var map = dungeon.picture(), place = dungeon.rooms[0].place
   if rework is :lengthen {
     var rows = rows_of(map.bounds())
-    rows.insert(place.top + 2, place.top + 2)
+
+    // Below the orc, a cave's new row would be taken for its last, which is outside it.
+    rows.insert(place.top + 1, place.top + 1)
     map = map.select(columns_of(map.bounds()), rows)
     place = place.grown(:bottom, 1)
   }

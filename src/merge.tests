@@ -235,9 +235,9 @@ test "a row through the old place of twins that both moved is a conflict" {
 
 test "twins that both people moved are a conflict, unless they went to the same places" {
   check("""
-    ###..###........1 | ................1 | ................1 | ................1 | ???..???.........
-    #o#..#o#........2 | ................2 | ............###.2 | ............###.2 | ???..???.........
-    ###..###........3 | ................3 | ............#o#.3 | ............#o#.3 | ???..???.........
+    ###..###........1 | ................1 | ................1 | ................1 | .....???.........
+    #o#..#o#........2 | ................2 | ............###.2 | ............###.2 | .....???.........
+    ###..###........3 | ................3 | ............#o#.3 | ............#o#.3 | .....???.........
     ................4 | ................4 | ............###.4 | ............###.4 | .................
     ................5 | ###.............5 | ###.............5 | ###.............5 | .................
     ................6 | #o#....###......6 | #o#.............6 | #o#....###......6 | .................
@@ -248,7 +248,7 @@ test "twins that both people moved are a conflict, unless they went to the same 
 
   check("""
     ####..####...1 | .............1 | .............1 | .............1 | ..............
-    #o.#..#o.#...2 | .............2 | .............2 | .............2 | ..............
+    #o.#..#o.#...2 | ..~..........2 | .............2 | ..~..........2 | ..............
     ####..####...3 | .............3 | .............3 | .............3 | ..............
     .............4 | .............4 | .............4 | .............4 | ..............
     .............5 | ####.........5 | ####.........5 | ####.........5 | ..............

@@ -66,12 +66,17 @@ fn Chooser.consider(edit self, candidate: Block, candidates: [Block]) {
   }
 }
 
-// The candidates that still have evidence, leaving out those that others cover.
+// The candidates that still have evidence, leaving out those that others cover at both ends.
 fn Chooser.leftovers(self, candidates: [Block]) -> List<Block> {
-  var found = List<Block>(), is_covered = @differences.before.map.map(_ => false)
+  var found = List<Block>()
+  var is_source = @differences.before.map.map(_ => false)
+  var is_target = @differences.after.map.map(_ => false)
   for block in candidates {
-    if block.source.any(at => not is_covered.at(at)) and @differences.evidence(block).is_enough() {
-      is_covered.fill(block.source, true)
+    is_new =
+      block.source.any(at => not is_source.at(at)) or block.target().any(at => not is_target.at(at))
+    if is_new and @differences.evidence(block).is_enough() {
+      is_source.fill(block.source, true)
+      is_target.fill(block.target(), true)
       found.push(block)
     }
   }

@@ -4,6 +4,7 @@ part proofs/overlay, proofs/lone_edit
 import ./actions { Work }
 import ./align { Alignment }
 import ./canvas { Axis, Canvas, Side }
+import ./crosscheck
 import ./draft { Damage, Draft }
 import ./explain { Explanation }
 import ./grid { Grid, Point }
@@ -57,8 +58,9 @@ pub fn Overlay.new(take base: Grid<Tile>, take our_edit: Edit, take their_edit: 
     canvas.in_base(at).map(point => base.at(point))
   })
 
-  our_moves = our_edit.explanation.moves
-  their_moves = their_edit.explanation.moves
+  maps = crosscheck.Maps { canvas, base, ours: our_edit.map, theirs: their_edit.map }
+  our_moves = maps.without_shared_doubts(:ours, our_edit.explanation.moves)
+  their_moves = maps.without_shared_doubts(:theirs, their_edit.explanation.moves)
   ours = Work(canvas, :ours, original, our_edit.map, our_moves, their_moves)
   theirs = Work(canvas, :theirs, original, their_edit.map, their_moves, our_moves)
   Overlay { base, our_edit, their_edit, canvas, original, ours, theirs }

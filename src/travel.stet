@@ -99,13 +99,15 @@ fn carry(base: Tile?, mine: Part, other: Part) -> Action {
 // Why the other person's action can't be trusted to be in the right place, if it can't.
 fn doubt(mine: Part, other: Action) -> Reason? {
   if mine.is_split and other.tile() is not none { return :split }
-  if mine.is_unclear
-      and other.new_tile() is some(tile)
-      and tile.meaning != mine.action.tile()?.meaning {
-    return :unclear
+  if not mine.is_unclear { return none }
+  is_stranded = match other {
+    :changed(_) => true
+    :filled(_) => mine.action.tile() is none
+    :arrived(tile) => tile.meaning != mine.action.tile()?.meaning
+    :kept(_) | :deleted | :unaware => false
   }
 
-  none
+  if is_stranded { :unclear } else { none }
 }
 
 // Each rule below is stated for one person, and claimed for both.
@@ -210,9 +212,9 @@ pub spec fn filler_is_kept(mine: Part, other: Part, outcome: Outcome) -> Bool {
 
 // An edit can't follow a room whose move is unclear, so it's a conflict, whatever was left there.
 // That goes for a plain new line through the room too.
-pub spec fn doubt_is_shown(mover: Part, other: Part, outcome: Outcome) -> Bool {
-  is_edited =
-    other.action is :changed(_) or (other.action is :filled(_) and mover.action is :unaware)
+spec fn doubt_is_shown(mover: Part, other: Part, outcome: Outcome) -> Bool {
+  is_edited = other.action is :changed(_)
+    or (other.action is :filled(_) and mover.action is :unaware | :deleted)
   is_stranded = mover.is_unclear and not mover.has_left and other.arrival is none
   not is_edited or not is_stranded or outcome is :conflict(_, _)
 }

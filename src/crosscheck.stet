@@ -1,0 +1,48 @@
+// Each copy is searched by itself. This looks at what the other copy has at the ends of a move.
+
+import ./blocks { Block }
+import ./canvas { Canvas, Side }
+import ./grid { Grid, Point }
+import ./moves { Moves }
+import ./routes
+import ./tiles { Meaning, Tile }
+
+pub data Maps {
+  canvas: read Canvas,
+  base: read Grid<Tile>,
+  ours: read Grid<Tile>,
+  theirs: read Grid<Tile>,
+}
+
+// Leaves out the unclear moves that the other person made too, since those can't strand an edit.
+pub fn Maps.without_shared_doubts(self, side: Side, moves: Moves) -> Moves {
+  claim result.recognized == moves.recognized
+  claim every block in result.unclear { moves.unclear.has(block) }
+
+  Moves { ..moves, unclear: moves.unclear.filter(block => not @is_shared(side, block)) }
+}
+
+// Whether the other person also cleared the block's old place, and also has its tiles at the new
+// one. Either of them may have added a few things at either end.
+fn Maps.is_shared(self, side: Side, block: Block) -> Bool {
+  var cleared = 0, kept = 0
+  routes.source_of(@canvas, block).each_point(at => {
+    if @original(at) is none or not @is_changed(side, at) { return }
+    if @is_changed(side.other(), at) { cleared += 1 } else { kept += 1 }
+  })
+
+  cleared > kept and not routes.target_of(@canvas, side, block).any(at => {
+    to = @canvas.in_copy(side, at) else return false
+    carried = @base.at(to.minus(block.offset)).meaning
+    @is_changed(side, at) and @drawn(side, at) == carried and @drawn(side.other(), at) != carried
+  })
+}
+
+fn Maps.is_changed(self, side: Side, at: Point) -> Bool { @drawn(side, at) != @original(at) }
+
+fn Maps.original(self, at: Point) -> Meaning? { @base.at(try @canvas.in_base(at)).meaning }
+
+fn Maps.drawn(self, side: Side, at: Point) -> Meaning? {
+  point = try @canvas.in_copy(side, at)
+  (if side is :ours { @ours.at(point) } else { @theirs.at(point) }).meaning
+}
