@@ -313,6 +313,21 @@ test "a column that's inserted or deleted through one end of a move is a conflic
     """)
 }
 
+test "a row through a room's old place is a conflict, even if its mover deleted those columns" {
+  check("""
+    1.####.......A | 1........A | 1.####.......A | 1.####.......A | ..............
+    2.#..#.......B | 2........B | 2.#..#.......B | 2.#..#.......B | ..............
+    3.#..#.......C | 3........C | 0.#..#.......Z | 0.#..#.......Z | ..SSSS........
+    4.####.......D | 4........D | 3.#..#.......C | 3.#..#.......C | ..............
+    5............E | 5...####.E | 4.####.......D | 4.####.......D | ..............
+    6............F | 6...#..#.F | 5............E | 5.......####.E | ..............
+    7............G | 7...#..#.G | 6............F | 6.......#..#.F | ..............
+    8............H | 8...####.H | 7............G | 7.......#..#.G | ..............
+    abcdefghijklmn | abghijklmn | 8............H | 8.......####.H | ..............
+                   |            | abcdefghijklmn | abcdefghijklmn | ..............
+    """)
+}
+
 test "a row through a room that was moved into new columns is a conflict" {
   check("""
     ########## | ################# | ########## | ################# | .................
