@@ -410,6 +410,37 @@ test "a clean merge never reshapes a room that neither person did" {
   }
 }
 
+test "a clean merge has a room as one lengthened it, whatever its mover cut from its old place" {
+  set_time_limit(120s)
+  var rng = random.new(each(0..100))
+  base = sparse_dungeon(edit rng)
+  var mover = copy base
+  old_place = base.rooms[0].place
+  new_place = base.free_place(edit rng, old_place.width(), old_place.height(), none)
+  mover.rooms[0].place = new_place
+
+  // They delete the columns or the rows that it stood on, or all but one, unless it still does.
+  (moved, original) = (mover.picture(), base.picture())
+  cut = old_place.grown(Edge.all[rng.below(4)], -rng.below(2))
+  var columns = columns_of(moved.bounds()), rows = rows_of(moved.bounds())
+  if rng.below(3) > 0 {
+    columns.retain(x => not cut.left <= x < cut.right or new_place.left <= x < new_place.right)
+  } else {
+    rows.retain(y => not cut.top <= y < cut.bottom or new_place.top <= y < new_place.bottom)
+  }
+
+  var longer = rows_of(original.bounds())
+  longer.insert(old_place.top + 1, old_place.top + 1)
+  lengthened = original.select(columns_of(original.bounds()), longer)
+  is_turned = rng.below(2) == 0
+  levels = [original, moved.select(columns, rows), lengthened].map(map => {
+    level_of(if is_turned { map.transposed() } else { map })
+  })
+
+  merged = merge.merge(levels[0], levels[1], levels[2])
+  if merged.conflicts.is_empty() { expect has_room(merged.level.map, room_in(levels[2].map, 0)) }
+}
+
 // Redraws one wall further out, or further in if `lines` is negative, with the items that are on
 // it.
 fn Room.redraw(edit self, edge: Edge, lines: Int) {
