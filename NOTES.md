@@ -56,6 +56,8 @@
 - A new line through only a room's new place is `S` from wall to wall, whatever lines the room stands
   on. A tile there that has a conflict of its own, other than `+`, keeps that mark. The `S` doesn't
   change what's drawn, and doesn't keep a deleted line.
+- A new line through only a room's old place is `S` there. If the mover deleted that place, it's kept to
+  show the mark.
 - A patch's tiles are joined as they lie in the original, whatever lines were inserted or deleted. The
   tiles of a line that a person deleted are in no patch of theirs.
 - A patch that lies across two moved rooms is torn, even if both went the same way.

@@ -86,20 +86,30 @@ fn add_move(edit routes: Grid<Route>, canvas: Canvas, side: Side, block: Block) 
   spec linked = routes
 
   target = target_of(canvas, side, block)
-  for end in [source_of(canvas, block), target] {
+  ends = [source_of(canvas, block), target]
+
+  // A line that the mover deleted is only kept to show a cut if no other line can show it.
+  is_in_sight = ends.any(end => {
+    end.any(at => is_on_cut(columns, rows, at) and not canvas.is_deleted_by(side, at))
+  })
+
+  for end in ends {
     invariant only_marks(linked, routes, canvas, side)
 
     end.each_point(at => {
       invariant only_marks(linked, routes, canvas, side)
 
-      is_on_cut = columns.cuts.has(at.x) or rows.cuts.has(at.y)
-      if is_on_cut and not canvas.is_deleted_by(side, at) {
+      if is_on_cut(columns, rows, at) and not (is_in_sight and canvas.is_deleted_by(side, at)) {
         routes.set(at, Route { ..routes.at(at), is_split: true })
       }
     })
   }
 
-  stretch(edit routes, target, at => columns.cuts.has(at.x) or rows.cuts.has(at.y))
+  stretch(edit routes, target, at => is_on_cut(columns, rows, at))
+}
+
+fn is_on_cut(columns: Passage, rows: Passage, at: Point) -> Bool {
+  columns.cuts.has(at.x) or rows.cuts.has(at.y)
 }
 
 fn link_all(edit routes: Grid<Route>, columns: [Step], rows: [Step]) {
