@@ -65,6 +65,37 @@ test "a deleted row stays if the other person's new column has something of note
     """)
 }
 
+test "a room that's built in new columns keeps the rows that the other person deleted" {
+  check("""
+    ######## | ################ | ######## | ################ | ................
+    #a.....# | #a.............# | #a.....# | #a.............# | ................
+    #......# | #.......#####..# | #.b....# | #.......#####..# | ........DDDDD...
+    #......# | #.......#...#..# | ######## | #.......#...#..# | ........DDDDD...
+    #......# | #.......#####..# |          | #.......#####..# | ........DDDDD...
+    #.b....# | #.b............# |          | #.b............# | ................
+    ######## | ################ |          | ################ | ................
+    """)
+
+  // This one is built against the outer wall.
+  check("""
+    ######## | ############## | ######## | ############## | ..............
+    #a.....# | #a...........# | #a.....# | #a...........# | ..............
+    #c.....# | #c.......##### | #d.....# | #c.......##### | ..........DDD.
+    #d.....# | #d.......#...# | #e.....# | #d.......#...# | ..............
+    #e.....# | #e.......##### | #.b....# | #e.......##### | ..............
+    #.b....# | #.b..........# | ######## | #.b..........# | ..............
+    ######## | ############## |          | ############## | ..............
+    """)
+}
+
+test "an item in a new column keeps a deleted row, even if there's another like it next to it" {
+  check("""
+    abc | abc | a$bc | a$bc | ....
+    def | ghi | d$ef | d$ef | .D..
+    ghi |     | g.hi | g.hi | ....
+    """)
+}
+
 test "a wider and a taller room make one that's both" {
   check("""
     #### | ###### | #### | ###### | ......
