@@ -441,6 +441,45 @@ test "a clean merge has a room as one lengthened it, whatever its mover cut from
   if merged.conflicts.is_empty() { expect has_room(merged.level.map, room_in(levels[2].map, 0)) }
 }
 
+test "in a clean merge, a room that was built in a new wing has all its walls and its treasure" {
+  set_time_limit(120s)
+  var rng = random.new(each(0..100))
+  walled = styles.filter(style => style.wall != style.floor)
+  base = new_dungeon(edit rng, walled[rng.below(walled.size)])
+  var builder = copy base
+  builder.width += 12
+
+  // It may stand against the outer wall, and its two chests stand together.
+  corner = Point { x: base.width + rng.below(5), y: 2 + rng.below(base.height - 10) }
+  chest = Point { x: 1 + rng.below(5), y: 1 + rng.below(4) }
+  chests = [chest, chest.plus(Point { x: rng.below(2), y: 1 })]
+  place = Rect.square(corner, 7).grown(:right, 1)
+  builder.rooms.push(Room { place, items: Map.of(chests, at => (at, u8('$'))) })
+
+  // A frame of numbers shows which rows were deleted.
+  var maps = [base.picture(), builder.picture()]
+  for edit map in maps {
+    for y in 0..map.height { map.set(Point { x: 0, y }, u32('A' + y)) }
+  }
+
+  first = max(1, place.top - 2 + rng.below(10))
+  last = min(first + [0, 0, 1, 8][rng.below(4)], base.height - 2)
+  rows = rows_of(maps[0].bounds()).filter(y => not first <= y <= last)
+  shortened = maps[0].select(columns_of(maps[0].bounds()), rows)
+  merged = merge.merge(level_of(maps[0]), level_of(maps[1]), level_of(shortened))
+  if not merged.conflicts.is_empty() { return }
+
+  // It can only be shorter, by rows of bare floor.
+  kept = rows_of(place).filter(y => {
+    rows.has(y)
+      or y == place.top
+      or y == place.bottom - 1
+      or chests.any(at => place.top + at.y == y)
+  })
+
+  expect has_room(merged.level.map, level_of(maps[1]).map.select(columns_of(place), kept))
+}
+
 // Redraws one wall further out, or further in if `lines` is negative, with the items that are on
 // it.
 fn Room.redraw(edit self, edge: Edge, lines: Int) {
