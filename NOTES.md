@@ -39,6 +39,8 @@
 - A line that's redrawn is an edit, and not a deletion and an insertion.
 - A new line keeps the tiles that its author drew. If the other person drew a wall across that place,
   the wall has a gap, and that's no conflict.
+- A tile on a new line is filler if it's in a straight, unbroken run of equal tiles that crosses two
+  lines that all three maps have. Any other keeps a line that the other person deleted, with a `D`.
 - Where one's new row crosses the other's new column, the tile continues the terrain around it. It
   never copies a lone item. Inside a moved room it's filled in the same way, but is marked `S`.
 - A move is of a rectangle, at least 2 by 2, which accounts for at least 3 changed tiles at each end.

@@ -8,6 +8,7 @@ import ./moves { Moves }
 import ./patches { Change }
 import ./routes { Route }
 import ./rules { Action }
+import ./terrain
 import ./tiles { Meaning, Tile }
 import ./travel { Arrival, Fate, Part }
 
@@ -131,6 +132,7 @@ fn lay_out(canvas: Canvas, side: Side, original: Grid<Tile?>, edited: Grid<Tile>
     }
   }
 
+  is_continuation = terrain.continuations(canvas, side, edited)
   Grid.filled_by(canvas.width(), canvas.height(), at => {
     point = canvas.in_copy(side, at) else {
       return if canvas.is_deleted_by(side, at) { Action.deleted } else { :unaware }
@@ -141,11 +143,7 @@ fn lay_out(canvas: Canvas, side: Side, original: Grid<Tile?>, edited: Grid<Tile>
       return if tile.meaning == before.meaning { :kept(tile) } else { :changed(tile) }
     }
 
-    is_continuation = canvas.neighbors_of(at).any(near => {
-      canvas.in_copy(side, near) is some(beside) and edited.at(beside).meaning == tile.meaning
-    })
-
-    if is_continuation { :filled(tile) } else { :changed(tile) }
+    if is_continuation.at(point) { :filled(tile) } else { :changed(tile) }
   })
 }
 

@@ -152,6 +152,11 @@ fn find_neighbors(lines: [Line]) -> List<List<Int>> {
 // The nearest line on each side that all three maps have, where there is one.
 pub fn Axis.neighbors_of(self, at: Int) -> [Int] { @neighbors[at] }
 
+// For each line of one person's copy, whether all three maps have it.
+pub fn Axis.common_lines(self, side: Side) -> List<Bool> {
+  @lines.filter(line => line.index(side) is not none).map(line => line.is_in_every_map())
+}
+
 pub data Canvas { columns: Axis, rows: Axis }
 
 pub fn Canvas.new(ours: Alignment, theirs: Alignment) -> Canvas {
@@ -191,13 +196,6 @@ pub spec fn Canvas.is_deleted(self, at: Point) -> Bool {
   require @contains(at)
 
   @is_deleted_by(:ours, at) or @is_deleted_by(:theirs, at)
-}
-
-// The positions to the left, to the right, above and below, on the nearest lines that every map
-// has.
-pub fn Canvas.neighbors_of(self, at: Point) -> List<Point> {
-  @columns.neighbors_of(at.x).map(x => Point { ..at, x })
-    + @rows.neighbors_of(at.y).map(y => Point { ..at, y })
 }
 
 // The part of the canvas that a rectangle of the original is spread over.
