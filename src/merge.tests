@@ -300,6 +300,22 @@ test "furniture that's moved within a moved room travels with it" {
     """)
 }
 
+test "something small that's moved into the other's moved room is a conflict if they edited it" {
+  check("""
+    ~~~~~~~~..........1 | ~~~~~~~~..........1 | ..................1 | ..................1 | ...................
+    ~......~..####....2 | ~.####.~..........2 | ..........####....2 | ..####............2 | ...................
+    ~......~..#k.#....3 | ~.#k.#.~..........3 | ..........#k$#....3 | ..#k$#............3 | ...................
+    ~......~..####....4 | ~.####.~..........4 | ..........####....4 | ..####............4 | ...................
+    ~~~~~~~~..........5 | ~~~~~~~~..........5 | ..................5 | ..................5 | ...................
+    ..................6 | ..................6 | .........~~~~~~~~.6 | .........~~~~~~~~.6 | ...................
+    ..................7 | ..................7 | .........~......~.7 | .........~......~.7 | ...........CCCC....
+    ..................8 | ..................8 | .........~......~.8 | .........~......~.8 | ...........CCCC....
+    ..................9 | ..................9 | .........~......~.9 | .........~......~.9 | ...........CCCC....
+    ..................0 | ..................0 | .........~~~~~~~~.0 | .........~~~~~~~~.0 | ...................
+    ABCDEFGHIJKLMNOPQRS | ABCDEFGHIJKLMNOPQRS | ABCDEFGHIJKLMNOPQRS | ABCDEFGHIJKLMNOPQRS | ...................
+    """)
+}
+
 test "a row that's inserted or deleted through both ends of a move resizes the room" {
   check("""
     ####...... | ......#### | ####...... | ......#### | ..........
