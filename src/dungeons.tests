@@ -586,6 +586,59 @@ test "if twins moved, a clean merge has what the other did to one of them, and n
   expect count_orcs(merged.level) == count_orcs(reworked)
 }
 
+// Returns a place for a hut, either in the yard or away from it and from all that's `taken`.
+fn Dungeon.place_for_hut(edit self, edit rng: Rng, yard: Rect, spot: Int?) -> Rect {
+  if spot is some(side) {
+    corner = yard.corner().plus(Point { x: 2 + 7 * side, y: 2 + rng.below(2) })
+    return Rect.square(corner, 5).grown(:bottom, -1)
+  }
+
+  place = @free_place(edit rng, 5, 4, none)
+  @rooms.push(Room { place, items: Map() })
+  place
+}
+
+test "a hut that's moved within, into or out of a moved yard keeps the other's work on it" {
+  set_time_limit(120s)
+  var rng = random.new(each(0..15))
+  (from, to) = each((some(0), some(1)), (none, some(1)), (some(0), none))
+  rework = each(Rework.add_item, :remove_item, :open_wall, :move_away)
+
+  var base = Dungeon { style: styles[rng.below(2)], width: 60, height: 34, rooms: [] }
+  var yard = Room { place: base.free_place(edit rng, 16, 9, none), items: Map() }
+  yard.paint_walls('~')
+  base.rooms.push(yard)
+  moved_yard = Room { ..yard, place: base.free_place(edit rng, 16, 9, none) }
+  var taken = Dungeon { ..base, rooms: [yard, moved_yard] }
+  hut = Room {
+    place: taken.place_for_hut(edit rng, yard.place, from),
+    items: Map.of_pairs([(Point { x: 1, y: 1 }, u8('o'))]),
+  }
+
+  base.rooms.push(hut)
+  moved_hut = Room { ..hut, place: taken.place_for_hut(edit rng, yard.place, to) }
+  var their_hut = copy hut
+  if from is not none {
+    their_hut.place = hut.place.shifted(moved_yard.place.corner().minus(yard.place.corner()))
+  }
+
+  match rework {
+    :remove_item => their_hut.items = Map()
+    :open_wall => their_hut.items[Point { x: 0, y: 2 }] = '.'
+    :move_away => their_hut.place = taken.place_for_hut(edit rng, yard.place, none)
+    else => their_hut.items[Point { x: 3, y: 2 }] = '$'
+  }
+
+  ours = level_of(Dungeon { ..base, rooms: [yard, moved_hut] }.picture())
+  theirs = level_of(Dungeon { ..base, rooms: [moved_yard, their_hut] }.picture())
+  merged = merge.merge(level_of(base.picture()), ours, theirs)
+  if not merged.conflicts.is_empty() { return }
+
+  // If both moved it, it can't be at both places.
+  expect rework is not :move_away
+  expect has_room(merged.level.map, crop(theirs.map, their_hut.place))
+}
+
 // Each tile of a stroke has an item of its own, by which a test can find it.
 type Stroke = Map<Point, u8>
 
