@@ -51,7 +51,8 @@
 - Two rooms of the same shape that trade contents count as having traded places.
 - Moving something small within, into or out of the other's moved room is an edit of that room. If it
   ends up outside, the other's new line through it is `S`, and their deleted line is kept, with a `D`.
-  If it ends up across the room's edge, it's `T`.
+  If it ends up across the room's edge, it's `T`. But if the other person changed that thing, or moved it
+  by itself, it's a move like any other, and so is `C` or `M`.
 - Erasing a room that the other person moved erases it at its new place.
 - A line that's inserted or deleted through both ends of a move, at the same place, resizes the room.
   Two different new lines, one through each end and equally far into the room, count as one.

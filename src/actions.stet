@@ -23,7 +23,8 @@ pub type Work {
 
 fn is_vacated(route: Route) -> Bool { route.went_to is not none and route.came_from is none }
 
-// `original` is the base map, laid on the canvas. `others` are the other person's moves.
+// `original` is the base map, laid on the canvas. `others` are the other person's moves, and
+// `reworked` has those of this person's blocks that the other changed or moved.
 pub fn Work.new(
   canvas: Canvas,
   side: Side,
@@ -31,16 +32,17 @@ pub fn Work.new(
   edited: Grid<Tile>,
   moves: Moves,
   others: Moves,
+  reworked: Set<Block>,
 ) -> Work {
   require canvas.is_size_of(original)
   claim result.is_true_to(canvas, side, original, edited, moves)
-  claim identical(result.routes, routes.lay_out(canvas, side, moves, others))
+  claim identical(result.routes, routes.lay_out(canvas, side, moves, others, reworked))
 
   sources = routes.sources_of(canvas, moves)
   targets = moves.recognized.map(block => routes.target_of(canvas, side, block))
   var work = Work {
     actions: lay_out(canvas, side, original, edited),
-    routes: routes.lay_out(canvas, side, moves, others),
+    routes: routes.lay_out(canvas, side, moves, others, reworked),
     sources,
     targets,
   }

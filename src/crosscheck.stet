@@ -17,6 +17,7 @@ pub data Maps {
 // Leaves out the unclear moves that the other person made too, since those can't strand an edit.
 pub fn Maps.without_shared_doubts(self, side: Side, moves: Moves) -> Moves {
   claim result.recognized == moves.recognized
+  claim result.unclear.size <= moves.unclear.size
   claim every block in result.unclear { moves.unclear.has(block) }
 
   Moves { ..moves, unclear: moves.unclear.filter(block => not @is_shared(side, block)) }
@@ -38,11 +39,25 @@ fn Maps.is_shared(self, side: Side, block: Block) -> Bool {
   })
 }
 
+// Those of this person's blocks that the other changed or moved. Taking one along as it was, inside
+// a larger room, doesn't count.
+pub fn Maps.reworked(self, side: Side, mine: Moves, others: Moves) -> Set<Block> {
+  Set.of((mine.recognized + mine.unclear).filter(block => {
+    room = others.recognized.first_where(room => routes.is_small_part(block.source, room.source))
+      else return routes.source_of(@canvas, block).any(at => @is_changed(side.other(), at))
+    block.source.any(at => @meaning_in(side.other(), at.plus(room.offset)) != @base.at(at).meaning)
+  }))
+}
+
 fn Maps.is_changed(self, side: Side, at: Point) -> Bool { @drawn(side, at) != @original(at) }
 
 fn Maps.original(self, at: Point) -> Meaning? { @base.at(try @canvas.in_base(at)).meaning }
 
 fn Maps.drawn(self, side: Side, at: Point) -> Meaning? {
-  point = try @canvas.in_copy(side, at)
-  (if side is :ours { @ours.at(point) } else { @theirs.at(point) }).meaning
+  @meaning_in(side, try @canvas.in_copy(side, at))
+}
+
+// `at` is a position in that person's copy.
+fn Maps.meaning_in(self, side: Side, at: Point) -> Meaning {
+  (if side is :ours { @ours.at(at) } else { @theirs.at(at) }).meaning
 }

@@ -598,11 +598,12 @@ fn Dungeon.place_for_hut(edit self, edit rng: Rng, yard: Rect, spot: Int?) -> Re
   place
 }
 
-test "a hut that's moved within, into or out of a moved yard keeps the other's work on it" {
+test "moving a hut within, into or out of a moved yard is a conflict just if the other reworked it" {
   set_time_limit(120s)
   var rng = random.new(each(0..15))
   (from, to) = each((some(0), some(1)), (none, some(1)), (some(0), none))
-  rework = each(Rework.add_item, :remove_item, :open_wall, :move_away)
+  rework: Rework? =
+    each(none, some(:add_item), some(:remove_item), some(:open_wall), some(:move_away))
 
   var base = Dungeon { style: styles[rng.below(2)], width: 60, height: 34, rooms: [] }
   var yard = Room { place: base.free_place(edit rng, 16, 9, none), items: Map() }
@@ -623,19 +624,19 @@ test "a hut that's moved within, into or out of a moved yard keeps the other's w
   }
 
   match rework {
-    :remove_item => their_hut.items = Map()
-    :open_wall => their_hut.items[Point { x: 0, y: 2 }] = '.'
-    :move_away => their_hut.place = taken.place_for_hut(edit rng, yard.place, none)
-    else => their_hut.items[Point { x: 3, y: 2 }] = '$'
+    some(:add_item) => their_hut.items[Point { x: 3, y: 2 }] = '$'
+    some(:remove_item) => their_hut.items = Map()
+    some(:open_wall) => their_hut.items[Point { x: 0, y: 2 }] = '.'
+    some(:move_away) => their_hut.place = taken.place_for_hut(edit rng, yard.place, none)
+    else => {}
   }
 
   ours = level_of(Dungeon { ..base, rooms: [yard, moved_hut] }.picture())
   theirs = level_of(Dungeon { ..base, rooms: [moved_yard, their_hut] }.picture())
   merged = merge.merge(level_of(base.picture()), ours, theirs)
-  if not merged.conflicts.is_empty() { return }
-
-  // If both moved it, it can't be at both places.
-  expect rework is not :move_away
+  expect merged.conflicts.is_empty() == (rework is none)
+  if rework is not none { return }
+  expect count_orcs(merged.level) == 1
   expect has_room(merged.level.map, crop(theirs.map, their_hut.place))
 }
 

@@ -61,8 +61,10 @@ pub fn Overlay.new(take base: Grid<Tile>, take our_edit: Edit, take their_edit: 
   maps = crosscheck.Maps { canvas, base, ours: our_edit.map, theirs: their_edit.map }
   our_moves = maps.without_shared_doubts(:ours, our_edit.explanation.moves)
   their_moves = maps.without_shared_doubts(:theirs, their_edit.explanation.moves)
-  ours = Work(canvas, :ours, original, our_edit.map, our_moves, their_moves)
-  theirs = Work(canvas, :theirs, original, their_edit.map, their_moves, our_moves)
+  our_reworked = maps.reworked(:ours, our_moves, their_moves)
+  their_reworked = maps.reworked(:theirs, their_moves, our_moves)
+  ours = Work(canvas, :ours, original, our_edit.map, our_moves, their_moves, our_reworked)
+  theirs = Work(canvas, :theirs, original, their_edit.map, their_moves, our_moves, their_reworked)
   Overlay { base, our_edit, their_edit, canvas, original, ours, theirs }
 }
 

@@ -13,13 +13,20 @@ pub data Route {
   is_stretched: Bool = false,  // it does so at the room's new place, which leaves a gap in the room
 }
 
-pub fn lay_out(canvas: Canvas, side: Side, mine: Moves, others: Moves) -> Grid<Route> {
+// `reworked` has those of my blocks that the other person changed or moved.
+pub fn lay_out(
+  canvas: Canvas,
+  side: Side,
+  mine: Moves,
+  others: Moves,
+  reworked: Set<Block>,
+) -> Grid<Route> {
   claim are_routes(result, canvas, side, mine.recognized)
   claim has_doubts_only_in(result, canvas, mine.unclear)
   claim if mine.recognized.is_empty() and mine.unclear.is_empty() { has_no_routes(result) }
   claim every block in mine.recognized {
     is_laid(result, canvas, side, block)
-      or is_furniture(canvas, side, block, sources_of(canvas, others))
+      or (is_furniture(canvas, side, block, sources_of(canvas, others)) and not reworked.has(block))
   }
 
   var routes = Grid.filled_by(canvas.width(), canvas.height(), _ => Route {})
@@ -27,17 +34,18 @@ pub fn lay_out(canvas: Canvas, side: Side, mine: Moves, others: Moves) -> Grid<R
   for block in mine.unclear {
     invariant are_routes(routes, canvas, side, [])
 
-    if is_furniture(canvas, side, block, rooms) { continue }
+    if is_furniture(canvas, side, block, rooms) and not reworked.has(block) { continue }
     source_of(canvas, block).each_point(at => routes.set(at, Route { is_unclear: true }))
   }
 
   for index, block in mine.recognized {
     invariant every done in mine.recognized[..index] {
-      is_laid(routes, canvas, side, done) or is_furniture(canvas, side, done, rooms)
+      is_laid(routes, canvas, side, done)
+        or (is_furniture(canvas, side, done, rooms) and not reworked.has(done))
     }
 
     target = target_of(canvas, side, block)
-    if not is_furniture(canvas, side, block, rooms) {
+    if not is_furniture(canvas, side, block, rooms) or reworked.has(block) {
       add_move(edit routes, canvas, side, block)
     } else if not rooms.any(room => room.encloses(target)) {
       // It has left the other's room, so it stays where their new lines can run through it.
@@ -49,7 +57,8 @@ pub fn lay_out(canvas: Canvas, side: Side, mine: Moves, others: Moves) -> Grid<R
 }
 
 // Moving something small within, into or out of a room that the other person moved is just an edit
-// of that room, so it travels as any other does.
+// of that room, so it travels as any other does. But an edit can't carry the other's work along, so
+// if they reworked that thing, it's laid out as a move after all.
 pub fn is_furniture(canvas: Canvas, side: Side, block: Block, rooms: [Rect]) -> Bool {
   claim if result {
     any room in rooms {
@@ -59,8 +68,12 @@ pub fn is_furniture(canvas: Canvas, side: Side, block: Block, rooms: [Rect]) -> 
   }
 
   [source_of(canvas, block), target_of(canvas, side, block)].any(end => {
-    rooms.any(room => room.encloses(end) and end.area() * 2 <= room.area())
+    rooms.any(room => is_small_part(end, room))
   })
+}
+
+pub fn is_small_part(piece: Rect, room: Rect) -> Bool {
+  room.encloses(piece) and piece.area() * 2 <= room.area()
 }
 
 pub fn sources_of(canvas: Canvas, moves: Moves) -> List<Rect> {
