@@ -157,6 +157,20 @@ test "an edit travels with a room that overlaps its old place" {
     """)
 }
 
+test "an edit travels with a cave that has an item, and moved by just one tile" {
+  check("""
+    ############## | ############## | ############## | ############## | ..............
+    ###.......#### | ####.......### | ###.......#### | ####.......### | ..............
+    ###....k..#### | ####....k..### | ###$...k..#### | ####$...k..### | ..............
+    ###.......#### | ####.......### | ###.......#### | ####.......### | ..............
+    ###.......#### | ####.......### | ###..^....#### | ####..^....### | ..............
+    ############## | ############## | ############## | ############## | ..............
+    ######.....### | ######.....### | ######.....### | ######.....### | ..............
+    ######...o.### | ######...o.### | ######...o.### | ######...o.### | ..............
+    ############## | ############## | ############## | ############## | ..............
+    """)
+}
+
 test "each person's edit travels with the other's room" {
   check("""
     ####.###. | .....###. | ####..... | ......... | .........
