@@ -91,15 +91,9 @@ fn Dungeon.move_a_room(edit self, edit rng: Rng) {
   @rooms[which].place = @free_place(edit rng, place.width(), place.height(), place)
 }
 
-test "one enlarges the map and moves rooms, and the other puts treasure in every room" {
-  set_time_limit(120s)
-  var rng = random.new(each(0..200))
-  style = styles[rng.below(styles.size)]
-  base = new_dungeon(edit rng, style)
-  var ours = copy base, theirs = copy base
-  ours.enlarge(edit rng, Point { x: rng.below(8), y: rng.below(3) })
-  for _ in 0..1 + rng.below(3) { ours.move_a_room(edit rng) }
-  var expected = copy ours
+// The other person puts treasure in every room, and all of it has to be in its place in ours.
+fn expect_treasure_to_arrive(base: Dungeon, ours: Dungeon, edit rng: Rng) {
+  var theirs = copy base, expected = copy ours
   for index, edit room in theirs.rooms {
     room.add(edit rng, '$')
     expected.rooms[index].items = room.items
@@ -109,6 +103,32 @@ test "one enlarges the map and moves rooms, and the other puts treasure in every
     merge.merge(level_of(base.picture()), level_of(ours.picture()), level_of(theirs.picture()))
   expect merged.conflicts == []
   expect merged.level.map == level_of(expected.picture()).map
+}
+
+test "one enlarges the map and moves rooms, and the other puts treasure in every room" {
+  set_time_limit(120s)
+  var rng = random.new(each(0..200))
+  style = styles[rng.below(styles.size)]
+  base = new_dungeon(edit rng, style)
+  var ours = copy base
+  ours.enlarge(edit rng, Point { x: rng.below(8), y: rng.below(3) })
+  for _ in 0..1 + rng.below(3) { ours.move_a_room(edit rng) }
+  expect_treasure_to_arrive(base, ours, edit rng)
+}
+
+test "one nudges a room by a tile or two, and the other puts treasure in every room" {
+  set_time_limit(120s)
+  var rng = random.new(each(0..100))
+  base = new_dungeon(edit rng, each(styles))
+  var ours = copy base
+  edit room = ours.rooms[rng.below(base.rooms.size)]
+  step = (1 + rng.below(2)) * [-1, 1][rng.below(2)]
+  offsets = [Point { x: step, y: 0 }, Point { x: 0, y: step }, Point { x: step, y: 1 }]
+  room.place = room.place.shifted(offsets[rng.below(offsets.size)])
+  around = room.place.widened(1)
+  is_free = base.picture().bounds().widened(-1).encloses(around)
+    and base.rooms.count(other => other.place.overlaps(around)) == 1
+  if is_free { expect_treasure_to_arrive(base, ours, edit rng) }
 }
 
 // Doubles or deletes a row, even if it runs through rooms.
