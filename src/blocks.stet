@@ -91,6 +91,11 @@ pub fn Differences.fits(self, block: Block) -> Bool {
   @before.map.bounds().encloses(block.source) and @after.map.bounds().encloses(block.target())
 }
 
+// Whether some of a block's new place is where the other one was.
+pub fn Differences.lands_on(self, block: Block, other: Block) -> Bool {
+  block.target().any(at => @after.counterpart(at) is some(point) and other.source.contains(point))
+}
+
 pub fn Differences.evidence(self, block: Block) -> Evidence {
   var evidence = Evidence {}
   block.source.each_point(from => {

@@ -65,6 +65,16 @@ fn try_alignments(maps: Maps, candidates: [Alignment], edit attempts: Map<Alignm
 
 fn attempt_with(maps: Maps, alignment: Alignment) -> Attempt {
   differences = Differences(maps, alignment)
+  first = attempt_from(maps, alignment, differences)
+  if differences.backdrop == maps.background { return first }
+
+  // When a cave is nudged, its own floor can pass for the backdrop, and so seem not to have moved.
+  second = attempt_from(maps, alignment, Differences { ..differences, backdrop: maps.background })
+  has_nudge = second.explanation.moves.recognized.any(block => differences.lands_on(block, block))
+  if has_nudge and second.cost < first.cost { second } else { first }
+}
+
+fn attempt_from(maps: Maps, alignment: Alignment, differences: Differences) -> Attempt {
   found = moves.find(differences)
   rest = Maps {
     before: without(maps.before, found.recognized.map(block => block.source), maps.background),

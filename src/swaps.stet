@@ -21,13 +21,7 @@ pub fn widen(differences: Differences, recognized: [Block]) -> List<Block> {
 }
 
 fn is_swap(differences: Differences, block: Block, other: Block) -> Bool {
-  block != other and lands_on(differences, block, other) and lands_on(differences, other, block)
-}
-
-fn lands_on(differences: Differences, block: Block, other: Block) -> Bool {
-  block.target().any(at => {
-    differences.after.counterpart(at) is some(point) and other.source.contains(point)
-  })
+  block != other and differences.lands_on(block, other) and differences.lands_on(other, block)
 }
 
 // Returns none unless there's a wall on every side, and both ends are the same as far as the walls.
