@@ -228,6 +228,7 @@ fn with_levels(scene: fn()) {
     ("base.txt", example_base),
     ("wider.txt", example_wider),
     ("treasure.txt", example_treasure),
+    ("merged.txt", example_merged),
     ("broken", "[legend]\n# = wall\n[map]\n#?\n"),
     ("binary", [0xff]),
     ("earlier", "an earlier result\n"),
@@ -324,6 +325,14 @@ test "--out saves a result that can be merged again" with scenarios {
     expect run_command("plain gold shop -o merged").stdout == ""
     expect read_file("merged") == gold_and_shop
     expect run_command("plain merged gold").stdout == gold_and_shop
+  })
+}
+
+test "merging a result with a copy that it already has changes nothing" with scenarios {
+  with_levels(() => {
+    run = run_command("base.txt merged.txt {each("wider.txt", "treasure.txt")}")
+    expect run.exit_code == 0
+    expect level.parse(run.stdout).map == level.parse(example_merged.utf8_lossy()).map
   })
 }
 

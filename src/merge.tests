@@ -44,6 +44,17 @@ test "lines inserted at the same place are merged tile by tile" {
     """)
 }
 
+test "lines that both inserted are there once, though each also dropped an item on open ground" {
+  check("""
+    ######### | ############ | ############ | ############ | ............
+    #a......# | #a.$.......# | #a.........# | #a.$.......# | ............
+    #.......# | #..........# | #..........# | #..........# | ............
+    #b......# | #b.........# | #b...^.....# | #b...^.....# | ............
+    #.......# | #..........# | #..........# | #..........# | ............
+    ######### | ############ | ############ | ############ | ............
+    """)
+}
+
 test "a deleted line stays if the other person changed it" {
   check("""
     abcd | ad | abcd | abd | ...
