@@ -131,6 +131,36 @@ test "one nudges a room by a tile or two, and the other puts treasure in every r
   if is_free { expect_treasure_to_arrive(base, ours, edit rng) }
 }
 
+// Puts items on bare ground, away from every room that any of the dungeons has.
+fn scatter(edit map: Picture, edit rng: Rng, item: u8, dungeons: [Dungeon]) {
+  rooms = dungeons.flat_map(dungeon => copy dungeon.rooms)
+  for _ in 0..3 {
+    at = Dungeon { ..dungeons[0], rooms }.free_place(edit rng, 1, 1, none).corner()
+    if map.at(at) == dungeons[0].style.ground { map.set(at, item) }
+  }
+}
+
+test "both enlarge the map alike, and each scatters items, and it's enlarged once" {
+  set_time_limit(120s)
+  var rng = random.new(each(0..100))
+  base = sparse_dungeon(edit rng)
+  var enlarged = copy base
+  enlarged.enlarge(edit rng, Point { x: rng.below(6), y: rng.below(3) })
+  if rng.below(2) == 0 { enlarged.move_a_room(edit rng) }
+  var ours = enlarged.picture()
+  scatter(edit ours, edit rng, '$', [base, enlarged])
+  var expected = copy ours
+  scatter(edit expected, edit rng, '^', [base, enlarged])
+
+  // Theirs may have our items too, as the result of an earlier merge would.
+  has_ours = rng.below(2) == 0
+  theirs =
+    expected.map(tile => if tile == '$' and not has_ours { u32(base.style.ground) } else { tile })
+  merged = merge.merge(level_of(base.picture()), level_of(ours), level_of(theirs))
+  expect merged.conflicts == []
+  expect merged.level.map == level_of(expected).map
+}
+
 // Doubles or deletes a row, even if it runs through rooms.
 fn with_a_row_changed(map: Picture, at: Int, edit rng: Rng) -> Picture {
   var rows = List.filled_by(map.height, y => y)
