@@ -31,7 +31,9 @@
 - If both give one symbol different meanings, ours keeps it, and theirs gets the lowest unused
   character. If both choose different symbols for one meaning, ours is used.
 - A legend entry that either person removed is gone, unless the merged map still needs its meaning.
-- A line that's inserted or deleted among identical lines is taken to be the last of them.
+- A line that's inserted or deleted among identical lines is taken to be the last of them. If they differ
+  only in what that person drew or erased, it's taken to be where that is, unless taking the last gives
+  the two people more changes in common.
 - Lines that both people insert at one place are laid over each other, and tiles that differ are
   conflicts.
 - A deleted line that's kept for a conflict is drawn from end to end, so it can show part of a room

@@ -9,12 +9,18 @@ import ./tiles { Meaning }
 
 pub data Alignment { rows: Pairing, columns: Pairing }
 
+pub fn Alignment.changed_lines(self) -> Int { @rows.unpaired_count() + @columns.unpaired_count() }
+
 // Whether lines may be both inserted and deleted in the same direction.
 pub type Freedom = size_change_only | any_lines
 
+// Where a new or deleted line is taken to be, among lines that differ only in a few things: where
+// it accounts for most of those, or as late as possible.
+pub type Placement = by_content | last
+
 // How much a person would have had to do, in tiles drawn or erased. Ties go to the alignment that
-// changes fewer tiles in place.
-pub data Cost { effort: Int, changed_tiles: Int }
+// changes fewer tiles in place, or to the one that pairs earlier lines, depending on the placement.
+pub data Cost { effort: Int, tie_breaker: Int }
 
 Cost is Ordered
 
@@ -29,7 +35,12 @@ const least_slack = 16
 const max_rounds = 4
 
 // `background` is what an empty line is made of.
-pub data Maps { before: Grid<Meaning>, after: Grid<Meaning>, background: Meaning }
+pub data Maps {
+  before: Grid<Meaning>,
+  after: Grid<Meaning>,
+  background: Meaning,
+  placement: Placement = :by_content,
+}
 
 pub fn align(maps: Maps, freedom: Freedom) -> Alignment {
   turned = Maps { ..maps, before: maps.before.transposed(), after: maps.after.transposed() }
@@ -63,8 +74,13 @@ pub fn Maps.cost(self, alignment: Alignment) -> Cost {
   changed_tiles = count_differences(before.values(), after.values())
   erased = @ink(@before.values()) - @ink(before.values())
   drawn = @ink(@after.values()) - @ink(after.values())
-  lines = rows.unpaired_count() + columns.unpaired_count()
-  Cost { effort: changed_tiles + erased + drawn + lines * line_effort, changed_tiles }
+  lines = alignment.changed_lines()
+  tie_breaker = match @placement {
+    :by_content => changed_tiles
+    :last => (rows.pairs + columns.pairs).sum(pair => pair.before + pair.after)
+  }
+
+  Cost { effort: changed_tiles + erased + drawn + lines * line_effort, tie_breaker }
 }
 
 fn Maps.ink(self, meanings: [Meaning]) -> Int { meanings.count(meaning => meaning != @background) }
@@ -98,7 +114,7 @@ fn Maps.pair_rows(self, columns: Pairing, freedom: Freedom) -> Pairing {
     effort_saved = efforts_before[pair.before] + efforts_after[pair.after] - changed
 
     // A row's changed tiles weigh less than any effort, so they only break ties.
-    effort_saved * (before.width + 1) - changed
+    effort_saved * (before.width + 1) - (if @placement is :by_content { changed } else { 0 })
   })
 }
 

@@ -1,8 +1,8 @@
-// Each copy is searched by itself. This looks at what the other copy has at the ends of a move.
+// Each copy is searched by itself. This holds what was found in one against the other.
 
 import ./blocks { Block }
 import ./canvas { Canvas, Side }
-import ./grid { Grid, Point }
+import ./grid { Grid, Point, Rect }
 import ./moves { Moves }
 import ./routes
 import ./tiles { Meaning, Tile }
@@ -12,6 +12,16 @@ pub data Maps {
   base: read Grid<Tile>,
   ours: read Grid<Tile>,
   theirs: read Grid<Tile>,
+}
+
+// At how many positions both made the same change.
+pub fn Maps.common_changes(self) -> Int {
+  var count = 0
+  Rect { left: 0, top: 0, right: @canvas.width(), bottom: @canvas.height() }.each_point(at => {
+    if @is_changed(:ours, at) and @drawn(:ours, at) == @drawn(:theirs, at) { count += 1 }
+  })
+
+  count
 }
 
 // Leaves out the unclear moves that the other person made too, since those can't strand an edit.

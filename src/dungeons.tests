@@ -157,8 +157,18 @@ test "both enlarge the map alike, and each scatters items, and it's enlarged onc
   theirs =
     expected.map(tile => if tile == '$' and not has_ours { u32(base.style.ground) } else { tile })
   merged = merge.merge(level_of(base.picture()), level_of(ours), level_of(theirs))
-  expect merged.conflicts == []
-  expect merged.level.map == level_of(expected).map
+
+  // On a line that both inserted, one's item is in conflict with the other's ground.
+  lines = merged.ours?.alignment else panic("both changed something")
+  var shown = copy expected
+  for conflict in merged.conflicts {
+    at = conflict.at
+    expect lines.columns.backward()[at.x] is none or lines.rows.backward()[at.y] is none
+    expect conflict.reason is :clash and ours.at(at) != theirs.at(at)
+    shown.set(at, ours.at(at))
+  }
+
+  expect merged.level.map == level_of(shown).map
 }
 
 // Doubles or deletes a row, even if it runs through rooms.

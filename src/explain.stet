@@ -31,17 +31,51 @@ const huge_move_effort = 15
 pub fn explain(before: Grid<Meaning>, after: Grid<Meaning>) -> Explanation {
   claim if before.is_like(after, (one, other) => one == other) { result.finds_nothing() }
 
-  in_place = Alignment {
+  proof before.equals(after)
+  if before == after {
+    return Explanation { alignment: in_place(before, after), moves: Moves {} }
+  }
+
+  background = tiles.commonest(before.values()) else panic("a map isn't empty")
+  search(Maps { before, after, background })
+}
+
+// A second account, in which the things that lie on open ground don't decide where the lines are.
+pub fn with_lines_last(
+  before: Grid<Meaning>,
+  after: Grid<Meaning>,
+  first: Explanation,
+) -> Explanation {
+  claim if first.finds_nothing() { result.finds_nothing() }
+
+  if first.alignment.changed_lines() == 0 { return first }
+
+  // With any other background, an item would cost no more on a new line than the ground there does.
+  Alignment { rows, columns } = first.alignment
+  on_lines = unpaired_tiles(before, columns.forward(), rows.forward())
+    + unpaired_tiles(after, columns.backward(), rows.backward())
+  background = tiles.commonest(on_lines) else panic("a line isn't empty")
+  search(Maps { before, after, background, placement: :last })
+}
+
+// The tiles on the lines that have no place in the other map.
+fn unpaired_tiles(map: Grid<Meaning>, columns: [Int?], rows: [Int?]) -> List<Meaning> {
+  var found = List<Meaning>()
+  map.bounds()
+    .each_point(at => if columns[at.x] is none or rows[at.y] is none { found.push(map.at(at)) })
+  found
+}
+
+fn in_place(before: Grid<Meaning>, after: Grid<Meaning>) -> Alignment {
+  Alignment {
     rows: pairing.in_place(before.height, after.height),
     columns: pairing.in_place(before.width, after.width),
   }
+}
 
-  proof before.equals(after)
-  if before == after { return Explanation { alignment: in_place, moves: Moves {} } }
-  background = tiles.commonest(before.values()) else panic("a map isn't empty")
-  maps = Maps { before, after, background }
+fn search(maps: Maps) -> Explanation {
   var attempts = Map<Alignment, Attempt>()
-  try_alignments(maps, [in_place] + alignments(maps), edit attempts)
+  try_alignments(maps, [in_place(maps.before, maps.after)] + alignments(maps), edit attempts)
 
   // With the moved rooms out of the way, the lines that stayed may be paired better.
   rests = attempts.values().filter(attempt => attempt.rest != maps).map(attempt => attempt.rest)
@@ -80,6 +114,7 @@ fn attempt_from(maps: Maps, alignment: Alignment, differences: Differences) -> A
     before: without(maps.before, found.recognized.map(block => block.source), maps.background),
     after: without(maps.after, found.recognized.map(block => block.target()), maps.background),
     background: maps.background,
+    placement: maps.placement,
   }
 
   var cost = rest.cost(alignment)

@@ -1,6 +1,7 @@
 // The three-way merge of levels.
 
-import ./canvas { Side }
+import ./canvas { Canvas, Side }
+import ./crosscheck
 import ./draft { Draft }
 import ./explain { Explanation }
 import ./grid { Grid, Point }
@@ -97,21 +98,40 @@ fn Workings.new(base_level: Level, our_level: Level, their_level: Level) -> Work
   copies = [glossary.entries(our_level.legend), glossary.entries(their_level.legend)]
   earlier = tiles.redefinitions(glossary.entries(base_level.legend), copies)
   base = glossary.tiles(base_level)
-  ours = edit_of(base, glossary.tiles(our_level), earlier)
-  theirs = edit_of(base, glossary.tiles(their_level), earlier)
+  (our_map, their_map) = (glossary.tiles(our_level), glossary.tiles(their_level))
+  our_accounts = accounts_of(base, our_map, earlier)
+  their_accounts = accounts_of(base, their_map, earlier)
+
+  // An item on open ground can pass for part of a new line, and then a change that both made would
+  // be made twice. So the second accounts are used if the two people then have more in common.
+  in_common = [0, 1].map(which => {
+    canvas = Canvas(our_accounts[which].alignment, their_accounts[which].alignment)
+    crosscheck.Maps { canvas, base, ours: our_map, theirs: their_map }.common_changes()
+  })
+
+  chosen = if in_common[1] > in_common[0] { 1 } else { 0 }
+  ours = Edit { map: our_map, explanation: our_accounts[chosen] }
+  theirs = Edit { map: their_map, explanation: their_accounts[chosen] }
   Workings { glossary, overlay: Overlay(base, ours, theirs) }
 }
 
-fn edit_of(base: Grid<Tile>, take map: Grid<Tile>, earlier: Map<Meaning, Meaning>) -> Edit {
+fn accounts_of(
+  base: Grid<Tile>,
+  map: Grid<Tile>,
+  earlier: Map<Meaning, Meaning>,
+) -> [Explanation; 2] {
   proved require every at: Point {
     if base.contains(at) { not earlier.has(base.cell(at).meaning) }
   }
 
-  claim identical(result.map, map)
-  claim if promises.have_same_meanings(base, map) { result.explanation.finds_nothing() }
+  claim if promises.have_same_meanings(base, map) {
+    result[0].finds_nothing() and result[1].finds_nothing()
+  }
 
+  before = base.map(tile => tile.meaning)
   after = map.map(tile => earlier.get(tile.meaning) else tile.meaning)
-  Edit { map, explanation: explain.explain(base.map(tile => tile.meaning), after) }
+  first = explain.explain(before, after)
+  [first, explain.with_lines_last(before, after, first)]
 }
 
 fn list_conflicts(draft: Draft, overlay: Overlay, glossary: Glossary) -> List<Conflict> {
