@@ -106,6 +106,12 @@ pub fn Overlay.draft(self) -> Draft {
   }
 
   claim every side: Side {
+    every at: Point {
+      if @canvas.contains(at) { promises.doubt_is_shown(self, result, side, at) }
+    }
+  }
+
+  claim every side: Side {
     every at: Point { promises.gap_is_shown(self, result, side, at) }
   }
 

@@ -139,6 +139,18 @@ pub spec fn nothing_is_lost(overlay: Overlay, draft: Draft, side: Side, at: Poin
   mine == before(overlay, at) or is_displaced or shows_or_marks(draft, to, mine)
 }
 
+// Rule 4 again. If it's unclear where a room went, the other person's edit of it can't follow, and
+// is a conflict. So is a line that only they inserted through it.
+pub spec fn doubt_is_shown(overlay: Overlay, draft: Draft, mover: Side, at: Point) -> Bool {
+  (mine, others) = (route(overlay, mover, at), route(overlay, mover.other(), at))
+  is_stranded =
+    mine.is_unclear and mine.went_to is none and others.went_to is none and others.came_from is none
+  theirs = drawn(overlay, mover.other(), at) else return true
+  is_edited = theirs != before(overlay, at)
+    and (before(overlay, at) is not none or drawn(overlay, mover, at) is none)
+  not is_stranded or not is_edited or draft.has_conflict_for(at)
+}
+
 // Rule 9. If some of this person's changed tiles are joined, but don't all travel together, each of
 // them has a conflict where it ends up.
 pub spec fn tears_are_shown(overlay: Overlay, draft: Draft, side: Side) -> Bool {

@@ -212,7 +212,7 @@ pub spec fn filler_is_kept(mine: Part, other: Part, outcome: Outcome) -> Bool {
 
 // An edit can't follow a room whose move is unclear, so it's a conflict, whatever was left there.
 // That goes for a plain new line through the room too.
-spec fn doubt_is_shown(mover: Part, other: Part, outcome: Outcome) -> Bool {
+pub spec fn doubt_is_shown(mover: Part, other: Part, outcome: Outcome) -> Bool {
   is_edited = other.action is :changed(_)
     or (other.action is :filled(_) and mover.action is :unaware | :deleted)
   is_stranded = mover.is_unclear and not mover.has_left and other.arrival is none

@@ -43,6 +43,29 @@ proof fn Overlay.keeps_changes(self, merged: Draft) {
   } by {
     @loses_nothing(merged, side, at)
   }
+
+  claim every side: Side {
+    every at: Point {
+      if @canvas.contains(at) { promises.doubt_is_shown(self, merged, side, at) }
+    }
+  } by {
+    @shows_doubt(merged, side, at)
+  }
+}
+
+proof fn Overlay.shows_doubt(self, merged: Draft, side: Side, at: Point) {
+  require @all_reach(merged), @canvas.contains(at)
+  claim promises.doubt_is_shown(self, merged, side, at)
+
+  prove @reaches(merged, at)
+
+  unfold @reaches(merged, at)
+  other = side.other()
+  prove @acts(side, at) and @acts(other, at)
+  mine = @work(side).part_at(at, @work(other), @original)
+  theirs = @work(other).part_at(at, @work(side), @original)
+  prove travel.doubt_is_shown(mine, theirs, @outcome_at(at)) by { cases side }
+  cases side
 }
 
 proof fn Overlay.shows_clash(self, merged: Draft, at: Point) {
