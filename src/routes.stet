@@ -132,12 +132,9 @@ fn link_all(edit routes: Grid<Route>, columns: [Step], rows: [Step]) {
     every column in columns { has_step(routes, column, row) }
   }
 
-  for j, row in rows {
+  for row in rows {
     for column in columns {
       invariant is_linked(routes) and adds_steps(old routes, routes, columns, rows)
-      invariant every done in rows[..j] {
-        every other in columns { has_step(routes, other, done) }
-      }
 
       link(edit routes, Point { x: column.from, y: row.from }, Point { x: column.to, y: row.to })
     }

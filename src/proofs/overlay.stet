@@ -126,24 +126,18 @@ proof fn Overlay.keeps_in_place(self, merged: Draft, side: Side, at: Point) {
     or promises.route(self, side.other(), at).went_to is none
   claim promises.nothing_is_lost(self, merged, side, at)
 
-  unfold @reaches(merged, at)
   prove @canvas.contains(at)
+
   other = side.other()
   prove @acts(side, at) and @acts(other, at)
   mine = @work(side).part_at(at, @work(other), @original)
   theirs = @work(other).part_at(at, @work(side), @original)
   prove travel.filler_is_kept(mine, theirs, @outcome_at(at))
-      and travel.nothing_is_lost(mine, theirs, @outcome_at(at)) by {
-    cases side
-  }
+    and travel.nothing_is_lost(mine, theirs, @outcome_at(at))
 
   prove if promises.drawn(self, side, at) is not none {
     @canvas.is_deleted(at) == (theirs.action is :deleted)
-  } by {
-    cases side
   }
-
-  cases @outcome_at(at), mine.action
 }
 
 proof fn Overlay.keeps_in_a_room(self, merged: Draft, side: Side, at: Point, to: Point) {
