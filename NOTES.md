@@ -11,6 +11,20 @@
   "only because its symbol was redefined", and so is it in no patch? We assume so, unless its author
   gave more of that symbol's tiles another symbol, to keep their meaning, than they left with it.
   Otherwise someone who trades the symbols of wall and floor could tear a room in a clean merge.
+- One moves a hut within, into or out of a yard, and the other moves the yard and edits the hut. Should
+  the edit follow both moves? We assume that a conflict will do, though rule 2 can be read to ask more.
+- Should any of these be a conflict? Each is a clean merge today.
+  - One erases a room that the other moved. It's gone, and what the mover added to it lies in the open.
+  - One's new line runs through a room or a wall that the other drew, or through the new place of a
+    room whose move is unclear. That leaves a gap in its walls.
+  - Both move one item, such as a key, to different places. There are then two.
+  - One moves a cave, and the other lengthens it at its end. The new strip stays behind.
+  - One fills their moved room's old place with a pond, and the other moves a room onto that place. The
+    pond counts as filler, and is lost.
+- One widens the map and also drops an item on open ground. Is the item on a new column? We assume so, if
+  it can be, which shifts the other's items on that ground. Otherwise new lines would always be last.
+- If a space is a tile, is a copy smaller because an editor stripped its trailing spaces? We assume so:
+  blank columns at the right and blank rows at the bottom count as deleted.
 
 ## Rules that must always hold
 1. If only one person changed anything, the result has exactly that person's tiles.
