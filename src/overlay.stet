@@ -65,6 +65,14 @@ pub fn Overlay.new(take base: Grid<Tile>, take our_edit: Edit, take their_edit: 
   their_reworked = maps.reworked(:theirs, their_moves, our_moves)
   ours = Work(canvas, :ours, original, our_edit.map, our_moves, their_moves, our_reworked)
   theirs = Work(canvas, :theirs, original, their_edit.map, their_moves, our_moves, their_reworked)
+  prove if our_edit.explanation.finds_nothing() {
+    routes.has_no_routes(ours.routes) and ours.targets.is_empty()
+  }
+
+  prove if their_edit.explanation.finds_nothing() {
+    routes.has_no_routes(theirs.routes) and theirs.targets.is_empty()
+  }
+
   Overlay { base, our_edit, their_edit, canvas, original, ours, theirs }
 }
 

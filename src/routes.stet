@@ -118,6 +118,12 @@ fn add_move(edit routes: Grid<Route>, canvas: Canvas, side: Side, block: Block) 
     })
   }
 
+  prove every at: Point {
+    if canvas.contains(at) and target.contains(at) and not canvas.is_deleted_by(side, at) {
+      routes.cell(at).came_from is not none or is_on_cut(columns, rows, at)
+    }
+  }
+
   stretch(edit routes, target, at => is_on_cut(columns, rows, at))
 }
 
