@@ -369,6 +369,24 @@ test "what's put where a room was isn't lost with a row that the other deleted" 
     """)
 }
 
+test "a pond where a room was isn't lost under the other's moved room" {
+  check("""
+    ################## | ################## | ################## | ################## | ..................
+    #................# | #................# | #................# | #................# | ..................
+    #.####...........# | #.######....####.# | #.~~~~......####.# | #.######....####.# | ..CCCC............
+    #.#k.#...........# | #.#$..$#....#k.#.# | #.~~~~......#k.#.# | #.#$..$#....#k.#.# | ..CCCC............
+    #.##+#...........# | #.#+####....##+#.# | #.~~~~......##+#.# | #.#+####....##+#.# | ..CCCC............
+    #................# | #................# | #................# | #................# | ..................
+    #................# | #................# | #................# | #................# | ..................
+    #....######......# | #................# | #....######......# | #................# | ..................
+    #....#$..$#......# | #................# | #....#$..$#......# | #................# | ..................
+    #....#+####......# | #................# | #....#+####......# | #................# | ..................
+    #................# | #................# | #................# | #................# | ..................
+    #.##.#..###.#..#.# | #.##.#..###.#..#.# | #.##.#..###.#..#.# | #.##.#..###.#..#.# | ..................
+    ################## | ################## | ################## | ################## | ..................
+    """)
+}
+
 test "a column that's inserted or deleted through one end of a move is a conflict" {
   check("""
     ####...... | ......#### | #####...... | ..#....#### | ..S........
