@@ -540,6 +540,32 @@ test "in a clean merge, a room that was built in a new wing has all its walls an
   expect has_room(merged.level.map, level_of(maps[1]).map.select(columns_of(place), kept))
 }
 
+test "whatever one draws on their moved room's old place is in the merged map, or is marked" {
+  set_time_limit(120s)
+  var rng = random.new(each(0..100))
+  base = sparse_dungeon(edit rng)
+  var mover = copy base
+  old_place = base.rooms[0].place
+  mover.rooms[0].place = base.free_place(edit rng, old_place.width(), old_place.height(), none)
+  pond = old_place.grown(Edge.all[rng.below(4)], -rng.below(3))
+  var flooded = mover.picture()
+  flooded.fill(pond, '%')
+
+  // The other makes the same move, and then moves a second room onto the old place.
+  var other = copy mover
+  edit second = other.rooms[1]
+  second.place = second.place.shifted(old_place.corner().minus(second.place.corner()))
+  is_free = flooded.bounds().widened(-2).encloses(second.place)
+    and other.rooms.count(room => room.place.overlaps(other.rooms[1].place.widened(1))) == 1
+  if not is_free { return }
+
+  var copies = [level_of(flooded), level_of(other.picture())]
+  rng.shuffle(edit copies)
+  merged = merge.merge(level_of(base.picture()), copies[0], copies[1])
+  marks = report.conflict_grid(merged)
+  pond.each_point(at => { expect merged.level.map.at(at) == '%' or marks.at(at) != '.' })
+}
+
 // Redraws one wall further out, or further in if `lines` is negative, with the items that are on
 // it.
 fn Room.redraw(edit self, edge: Edge, lines: Int) {
