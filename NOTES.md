@@ -19,8 +19,6 @@
     room whose move is unclear. That leaves a gap in its walls.
   - Both move one item, such as a key, to different places. There are then two.
   - One moves a cave, and the other lengthens it at its end. The new strip stays behind.
-  - One fills their moved room's old place with a pond, and the other moves a room onto that place. The
-    pond counts as filler, and is lost.
 - One widens the map and also drops an item on open ground. Is the item on a new column? We assume so, if
   it can be, which shifts the other's items on that ground. Otherwise new lines would always be last.
 - If a space is a tile, is a copy smaller because an editor stripped its trailing spaces? We assume so:
@@ -57,6 +55,9 @@
   the wall has a gap, and that's no conflict.
 - A tile on a new line is filler if it's in a straight, unbroken run of equal tiles that crosses two
   lines that all three maps have. Any other keeps a line that the other person deleted, with a `D`.
+- At a moved room's old place, the filler is the tile that its mover mostly left there, if such a tile
+  also shares a side with that place in the original. Otherwise it's the commonest tile that does.
+  Anything else there, such as a pond, is its author's change.
 - Where one's new row crosses the other's new column, the tile continues the terrain around it. It
   never copies a lone item. Inside a moved room it's filled in the same way, but is marked `S`.
 - A move is of a rectangle, at least 2 by 2, which accounts for at least 3 changed tiles at each end.

@@ -13,12 +13,14 @@ import ./tiles { Meaning, Tile }
 import ./travel { Arrival, Fate, Part }
 
 // One person's work. Both grids are the size of the canvas. `sources` and `targets` are the ends of
-// all their recognized moves, including those of furniture, which has no routes.
+// all their recognized moves, including those of furniture, which has no routes. `fillers` has
+// the tile that counts as filler in each source, if any does.
 pub type Work {
   pub readonly actions: Grid<Action>,
   pub readonly routes: Grid<Route>,
   pub readonly sources: List<Rect>,
   pub readonly targets: List<Rect>,
+  fillers: List<Meaning?>,
 }
 
 fn is_vacated(route: Route) -> Bool { route.went_to is not none and route.came_from is none }
@@ -28,6 +30,7 @@ fn is_vacated(route: Route) -> Bool { route.went_to is not none and route.came_f
 pub fn Work.new(
   canvas: Canvas,
   side: Side,
+  base: Grid<Tile>,
   original: Grid<Tile?>,
   edited: Grid<Tile>,
   moves: Moves,
@@ -40,18 +43,25 @@ pub fn Work.new(
 
   sources = routes.sources_of(canvas, moves)
   targets = moves.recognized.map(block => routes.target_of(canvas, side, block))
+  actions = lay_out(canvas, side, original, edited)
+  fillers = List.filled_by(sources.size, index => {
+    border = base.around(moves.recognized[index].source).map(at => base.at(at).meaning)
+    choose_filler(left_behind(canvas, actions, sources[index], targets), border)
+  })
+
   var work = Work {
-    actions: lay_out(canvas, side, original, edited),
+    actions,
     routes: routes.lay_out(canvas, side, moves, others, reworked),
     sources,
     targets,
+    fillers,
   }
 
   spec laid = work
-  for source in sources {
+  for index, source in sources {
     invariant work.differs_only_in_filler(laid)
 
-    work.mark_filler(source)
+    work.mark_filler(source, fillers[index])
   }
 
   for target in targets {
@@ -73,31 +83,38 @@ fn Work.mark_deleted_parts(edit self, canvas: Canvas, side: Side, target: Rect) 
   })
 }
 
-// What a moved room mostly left behind is no change worth keeping, though anything else there is.
-fn Work.mark_filler(edit self, site: Rect) {
-  claim @differs_only_in_filler(old self)
-
-  filler = @filler_in(site, at => is_vacated(@routes.at(at)))
-  for at in filler {
-    if @actions.at(at) is :changed(tile) { @actions.set(at, :filled(tile)) }
-  }
-}
-
-// The vacated positions of a block's old place that have the commonest tile among them.
-fn Work.filler_in(self, site: Rect, is_free: fn(Point) -> Bool) -> List<Point> {
-  claim every at in result { site.contains(at) and grid.gave(is_free, at, true) }
-
-  var vacated = List<(Point, Meaning)>()
+// What a person has at a block's old place, apart from where their own moves landed.
+fn left_behind(
+  canvas: Canvas,
+  actions: Grid<Action>,
+  site: Rect,
+  targets: [Rect],
+) -> List<Meaning> {
+  landed = targets.filter(target => target.overlaps(site))
+  var found = List<Meaning>()
   site.each_point(at => {
-    invariant every entry in vacated {
-      site.contains(entry.0) and grid.gave(is_free, entry.0, true)
-    }
-
-    if is_free(at) and @actions.at(at).tile() is some(tile) { vacated.push((at, tile.meaning)) }
+    if canvas.in_base(at) is none or landed.any(target => target.contains(at)) { return }
+    if actions.at(at).tile() is some(tile) { found.push(tile.meaning) }
   })
 
-  filler = tiles.commonest(vacated.map(((_, meaning)) => meaning))
-  vacated.filter_map(((at, meaning)) => if meaning == filler { at } else { none })
+  found
+}
+
+// Filler is what was mostly left behind, unless that doesn't border the place in the original, as a
+// new pond doesn't. Then only the ground around the place can be filler.
+fn choose_filler(left: [Meaning], border: [Meaning]) -> Meaning? {
+  if tiles.commonest(left) is some(usual) and border.has(usual) { return usual }
+  tiles.commonest(border)
+}
+
+// The filler that a moved room left behind is no change worth keeping, though anything else is.
+fn Work.mark_filler(edit self, site: Rect, filler: Meaning?) {
+  claim @differs_only_in_filler(old self)
+
+  site.each_point(at => {
+    :changed(tile) = @actions.at(at) else return
+    if tile.meaning == filler and is_vacated(@routes.at(at)) { @actions.set(at, :filled(tile)) }
+  })
 }
 
 pub fn Work.part_at(self, at: Point, other: Work, original: Grid<Tile?>) -> Part {

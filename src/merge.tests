@@ -387,6 +387,24 @@ test "a pond where a room was isn't lost under the other's moved room" {
     """)
 }
 
+test "the ground that's left beside such a pond is still filler" {
+  check("""
+    ################## | ################## | ################## | ################## | ..................
+    #................# | #................# | #................# | #................# | ..................
+    #.####...........# | #.######....####.# | #.~~~.......####.# | #.######....####.# | ..CCC.............
+    #.#k.#...........# | #.#$..$#....#k.#.# | #.~~~.......#k.#.# | #.#$..$#....#k.#.# | ..CCC.............
+    #.##+#...........# | #.#+####....##+#.# | #.~~~.......##+#.# | #.#+####....##+#.# | ..CCC.............
+    #................# | #................# | #................# | #................# | ..................
+    #................# | #................# | #................# | #................# | ..................
+    #....######......# | #................# | #....######......# | #................# | ..................
+    #....#$..$#......# | #................# | #....#$..$#......# | #................# | ..................
+    #....#+####......# | #................# | #....#+####......# | #................# | ..................
+    #................# | #................# | #................# | #................# | ..................
+    #.##.#..###.#..#.# | #.##.#..###.#..#.# | #.##.#..###.#..#.# | #.##.#..###.#..#.# | ..................
+    ################## | ################## | ################## | ################## | ..................
+    """)
+}
+
 test "a column that's inserted or deleted through one end of a move is a conflict" {
   check("""
     ####...... | ......#### | #####...... | ..#....#### | ..S........

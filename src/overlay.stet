@@ -63,8 +63,9 @@ pub fn Overlay.new(take base: Grid<Tile>, take our_edit: Edit, take their_edit: 
   their_moves = maps.without_shared_doubts(:theirs, their_edit.explanation.moves)
   our_reworked = maps.reworked(:ours, our_moves, their_moves)
   their_reworked = maps.reworked(:theirs, their_moves, our_moves)
-  ours = Work(canvas, :ours, original, our_edit.map, our_moves, their_moves, our_reworked)
-  theirs = Work(canvas, :theirs, original, their_edit.map, their_moves, our_moves, their_reworked)
+  ours = Work(canvas, :ours, base, original, our_edit.map, our_moves, their_moves, our_reworked)
+  theirs =
+    Work(canvas, :theirs, base, original, their_edit.map, their_moves, our_moves, their_reworked)
   prove if our_edit.explanation.finds_nothing() {
     routes.has_no_routes(ours.routes) and ours.targets.is_empty()
   }

@@ -97,11 +97,11 @@ fn Work.moved_tiles(self) -> Grid<Bool> {
     is_moved.fill(target, true)
   }
 
-  for source in @sources {
+  for index, source in @sources {
     invariant @is_within_ends(is_moved) and every target in @targets { is_filled(is_moved, target) }
 
-    filler = @filler_in(source, at => not is_moved.at(at))
-    for at in filler { is_moved.set(at, true) }
+    filler = @fillers[index] else continue
+    source.each_point(at => if @actions.at(at).tile()?.meaning == filler { is_moved.set(at, true) })
   }
 
   is_moved
