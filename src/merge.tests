@@ -241,6 +241,20 @@ test "a room that lands on the other person's edit is a conflict" {
     """)
 }
 
+test "erasing a room that the other person moved is a conflict" {
+  check("""
+    ################## | ################## | ################## | ################## | ..................
+    #................# | #................# | #................# | #................# | ..................
+    #.#####..........# | #.........#####..# | #................# | #.........#####..# | ..........DDDDD...
+    #.#.k.#..........# | #.........#.k.#..# | #................# | #.........#.k.#..# | ..........D.D.D...
+    #.#...#..........# | #.........#..$#..# | #................# | #.........#..$#..# | ..........D..DD...
+    #.##+##..........# | #.........##+##..# | #................# | #.........##+##..# | ..........DDDDD...
+    #................# | #................# | #................# | #................# | ..................
+    #.##.#..###.#..#.# | #.##.#..###.#..#.# | #.##.#..###.#..#.# | #.##.#..###.#..#.# | ..................
+    ################## | ################## | ################## | ################## | ..................
+    """)
+}
+
 test "an edit inside one of two twins that both moved is a conflict" {
   check("""
     ###..###... | ........... | ###..###... | ........... | ...........
