@@ -566,6 +566,29 @@ test "whatever one draws on their moved room's old place is in the merged map, o
   pond.each_point(at => { expect merged.level.map.at(at) == '%' or marks.at(at) != '.' })
 }
 
+test "a moved room that the other erased stands as its mover has it, and is marked all over" {
+  set_time_limit(120s)
+  var rng = random.new(each(0..100))
+  base = sparse_dungeon(edit rng)
+  var mover = copy base, eraser = copy base
+  mover.enlarge(edit rng, Point { x: rng.below(4), y: rng.below(3) })
+  old_place = mover.rooms[0].place
+  mover.rooms[0].place = mover.free_place(edit rng, old_place.width(), old_place.height(), none)
+  mover.rooms[0].add(edit rng, '$')
+  _ = eraser.rooms.remove(0)
+
+  // The mover may leave a pond, and so no filler at all.
+  var moved = mover.picture()
+  if rng.below(4) == 0 { moved.fill(old_place, '%') }
+  copies = [level_of(moved), level_of(eraser.picture())]
+  first = rng.below(2)
+  merged = merge.merge(level_of(base.picture()), copies[first], copies[1 - first])
+  expect merged.level.map == copies[0].map
+  expect report.conflict_grid(merged) == Grid.filled_by(moved.width, moved.height, at => {
+    if mover.rooms[0].place.contains(at) and moved.at(at) != base.style.ground { 'D' } else { '.' }
+  })
+}
+
 // Redraws one wall further out, or further in if `lines` is negative, with the items that are on
 // it.
 fn Room.redraw(edit self, edge: Edge, lines: Int) {
