@@ -14,7 +14,6 @@
 - One moves a hut within, into or out of a yard, and the other moves the yard and edits the hut. Should
   the edit follow both moves? We assume that a conflict will do, though rule 2 can be read to ask more.
 - Should any of these be a conflict? Each is a clean merge today.
-  - One erases a room that the other moved. It's gone, and what the mover added to it lies in the open.
   - One's new line runs through a room or a wall that the other drew, or through the new place of a
     room whose move is unclear. That leaves a gap in its walls.
   - Both move one item, such as a key, to different places. There are then two.
@@ -36,6 +35,7 @@
 8. Marking a line that runs through a moved room never loses an edit that travels with the room.
 9. In a clean merge, each patch travels whole or stays whole. README.md says what a patch is.
 10. Marking a torn patch never changes a tile or hides another conflict.
+11. A recognized moved room is never erased without a conflict.
 
 ## Other rules that a user would notice
 - Meanings are compared as exact text, apart from spaces at their ends. Redefining a symbol changes
@@ -70,7 +70,10 @@
   ends up outside, the other's new line through it is `S`, and their deleted line is kept, with a `D`.
   If it ends up across the room's edge, it's `T`. But if the other person changed that thing, or moved it
   by itself, it's a move like any other, and so is `C` or `M`.
-- Erasing a room that the other person moved erases it at its new place.
+- A moved room is erased if the other person didn't move it, and drew its mover's filler over all of its
+  old place, apart from lines that they deleted. It's drawn as its mover has it, and each of its tiles
+  that isn't that filler is `D`, unless it has another conflict. The erasure is no edit inside the room,
+  and is in no patch. Erasing only part of a room travels.
 - A line that's inserted or deleted through both ends of a move, at the same place, resizes the room.
   Two different new lines, one through each end and equally far into the room, count as one.
 - A new line through only a room's new place is `S` from wall to wall, whatever lines the room stands

@@ -14,14 +14,19 @@ import ./travel { Arrival, Fate, Part }
 
 // One person's work. Both grids are the size of the canvas. `sources` and `targets` are the ends of
 // all their recognized moves, including those of furniture, which has no routes. `fillers` has
-// the tile that counts as filler in each source, if any does.
+// the tile that counts as filler in each source, if any does. `erasures` are the other's moved
+// rooms that this person erased.
 pub type Work {
   pub readonly actions: Grid<Action>,
   pub readonly routes: Grid<Route>,
   pub readonly sources: List<Rect>,
   pub readonly targets: List<Rect>,
-  fillers: List<Meaning?>,
+  pub readonly fillers: List<Meaning?>,
+  pub readonly erasures: List<Erasure> = [],
 }
+
+// `site` is the room's old place.
+pub data Erasure { site: Rect, filler: Meaning }
 
 fn is_vacated(route: Route) -> Bool { route.went_to is not none and route.came_from is none }
 
@@ -117,6 +122,37 @@ fn Work.mark_filler(edit self, site: Rect, filler: Meaning?) {
   })
 }
 
+pub fn Work.note_erasures(edit self, mover: Work, canvas: Canvas) {
+  claim identical(self, Work { ..old self, erasures: @erasures })
+
+  var found = List<Erasure>()
+  for index, site in mover.sources {
+    filler = mover.fillers[index] else continue
+    if @has_erased(canvas, site, filler) { found.push(Erasure { site, filler }) }
+  }
+
+  @erasures = found
+}
+
+// Whether this person moved none of a room, and drew filler over all of it that they didn't delete.
+fn Work.has_erased(self, canvas: Canvas, site: Rect, filler: Meaning) -> Bool {
+  is_spared = site.any(at => {
+    route = @routes.at(at)
+    canvas.in_base(at) is not none
+      and (route.went_to is not none
+        or route.is_unclear
+        or (@actions.at(at).tile() is some(tile) and tile.meaning != filler))
+  })
+
+  not is_spared
+    and site.any(at => canvas.in_base(at) is not none and @actions.at(at) is :changed(_))
+}
+
+// The filler that this person erased the other's moved room with, if this is part of such a room.
+pub fn Work.erased_with(self, at: Point) -> Meaning? {
+  @erasures.first_where(erasure => erasure.site.contains(at))?.filler
+}
+
 pub fn Work.part_at(self, at: Point, other: Work, original: Grid<Tile?>) -> Part {
   route = @routes.at(at)
   Part {
@@ -124,6 +160,7 @@ pub fn Work.part_at(self, at: Point, other: Work, original: Grid<Tile?>) -> Part
     arrival: route.came_from.map(from => Arrival {
       original: original.at(from),
       fate: other.fate(from, at),
+      erased_with: other.erased_with(from),
     }),
     has_left: route.went_to is not none,
     is_unclear: route.is_unclear,

@@ -255,6 +255,57 @@ test "erasing a room that the other person moved is a conflict" {
     """)
 }
 
+test "an erased room is drawn as its mover has it, and keeps any other conflict" {
+  check("""
+    #####......1 | ......#####1 | ...........1 | ......#####1 | ......DDDDD.
+    #k.o#......2 | ......#$..#2 | .........^.2 | ......#$..#2 | ......DD.CD.
+    #...#......3 | .~....#...#3 | ...........3 | .~....#...#3 | ......D...D.
+    #####......4 | ......#####4 | ...........4 | ......#####4 | ......DDDDD.
+    ABCDEFGHIJKL | ABCDEFGHIJKL | ABCDEFGHIJKL | ABCDEFGHIJKL | ............
+    """)
+}
+
+test "a room is erased even if some of it went with a deleted row" {
+  check("""
+    ####......1 | ......####1 | ..........1 | ......####1 | ......DDDD.
+    #k.#......2 | ......#k.#2 | ..........3 | ......#k.#2 | ......DD.D.
+    ####......3 | ......####3 | ABCDEFGHIJK | ......####3 | ......DDDD.
+    ABCDEFGHIJK | ABCDEFGHIJK |             | ABCDEFGHIJK | ...........
+    """)
+}
+
+test "what's erased beside an erased room stays behind, and isn't torn" {
+  check("""
+    ####~~.....1 | ....~~.####1 | ...........1 | .......####1 | .......DDDD.
+    #k.#.......2 | .......#k.#2 | ...........2 | .......#k.#2 | .......DD.D.
+    ####.......3 | .......####3 | ...........3 | .......####3 | .......DDDD.
+    ABCDEFGHIJKL | ABCDEFGHIJKL | ABCDEFGHIJKL | ABCDEFGHIJKL | ............
+    """)
+}
+
+test "a room is erased even if its mover put another room on its old place" {
+  check("""
+    ...........0 | ...........0 | ...........0 | ...........0 | ............
+    .####......1 | .~~~~..####1 | ...........1 | .~~~~..####1 | .......DDDD.
+    .#k.#......2 | .~ab~..#k.#2 | ...........2 | .~ab~..#k.#2 | .......DD.D.
+    .####......3 | .~~~~..####3 | ...........3 | .~~~~..####3 | .......DDDD.
+    ...........4 | ...........4 | ...........4 | ...........4 | ............
+    ...~~~~....5 | ...........5 | ...~~~~....5 | ...........5 | ............
+    ...~ab~....6 | ...........6 | ...~ab~....6 | ...........6 | ............
+    ...~~~~....7 | ...........7 | ...~~~~....7 | ...........7 | ............
+    ABCDEFGHIJKL | ABCDEFGHIJKL | ABCDEFGHIJKL | ABCDEFGHIJKL | ............
+    """)
+}
+
+test "erasing only part of a moved room travels with it" {
+  check("""
+    ####......1 | ......####1 | ..........1 | ..........1 | ...........
+    #k.#......2 | ......#k.#2 | .k........2 | .......k..2 | ...........
+    ####......3 | ......####3 | ..........3 | ..........3 | ...........
+    ABCDEFGHIJK | ABCDEFGHIJK | ABCDEFGHIJK | ABCDEFGHIJK | ...........
+    """)
+}
+
 test "an edit inside one of two twins that both moved is a conflict" {
   check("""
     ###..###... | ........... | ###..###... | ........... | ...........

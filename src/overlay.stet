@@ -63,9 +63,11 @@ pub fn Overlay.new(take base: Grid<Tile>, take our_edit: Edit, take their_edit: 
   their_moves = maps.without_shared_doubts(:theirs, their_edit.explanation.moves)
   our_reworked = maps.reworked(:ours, our_moves, their_moves)
   their_reworked = maps.reworked(:theirs, their_moves, our_moves)
-  ours = Work(canvas, :ours, base, original, our_edit.map, our_moves, their_moves, our_reworked)
-  theirs =
+  var ours = Work(canvas, :ours, base, original, our_edit.map, our_moves, their_moves, our_reworked)
+  var theirs =
     Work(canvas, :theirs, base, original, their_edit.map, their_moves, our_moves, their_reworked)
+  ours.note_erasures(theirs, canvas)
+  theirs.note_erasures(ours, canvas)
   prove if our_edit.explanation.finds_nothing() {
     routes.has_no_routes(ours.routes) and ours.targets.is_empty()
   }

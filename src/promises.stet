@@ -87,12 +87,14 @@ pub spec fn lone_edit_is_taken(overlay: Overlay, draft: Draft, side: Side) -> Bo
 
 // Rules 2 and 8. If the mover took this tile along as it was, and nothing is in its way or in
 // doubt, the merged map has the other person's version at its new place, even if that's marked.
+// Erasing the whole room isn't an edit.
 pub spec fn edit_travels(overlay: Overlay, draft: Draft, mover: Side, from: Point) -> Bool {
   other = mover.other()
   to = route(overlay, mover, from).went_to else return true
   is_lone_edit = drawn(overlay, mover, to) == before(overlay, from)
     and drawn(overlay, other, from) is not none
     and is_still(overlay, other, from)
+    and overlay.work(other).erased_with(from) is none
   is_way_clear = is_still(overlay, other, to)
     and not overlay.canvas.is_deleted_at(other, to)
     and drawn(overlay, other, to) == before(overlay, to)

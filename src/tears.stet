@@ -37,7 +37,8 @@ fn Work.patch_tiles(self, other: Work, canvas: Canvas, base: Grid<Tile>) -> Grid
       at = Point { x, y }
       (:changed(tile), some(point)) = (@actions.at(at), canvas.in_base(at)) else continue
       is_redefined = tile.symbol == base.at(point).symbol and not replaced.has(tile.symbol)
-      if not is_redefined and not is_own_move.at(at) { changes.set(point, @change_at(at, other)) }
+      if is_redefined or is_own_move.at(at) or @erased_with(at) is not none { continue }
+      changes.set(point, @change_at(at, other))
     }
   }
 
@@ -138,7 +139,7 @@ pub spec fn Work.has_patches(
 
 // Whether `changes` has only tiles that this person changed, other than by the legend alone or by
 // moving a block there. Before `x` and `y`, it has all of those that have a new symbol, apart from
-// any where a block of theirs was.
+// any where a block of theirs was, or in a moved room that they erased.
 pub spec fn Work.has_patch_tiles(
   self,
   other: Work,
@@ -164,7 +165,8 @@ pub spec fn Work.has_patch_tiles(
       if at.precedes(x, y)
           and @has_redrawn(canvas, base, at)
           and @has_new_symbol(canvas, base, at)
-          and not is_in_any(@sources, at) {
+          and not is_in_any(@sources, at)
+          and @erased_with(at) is none {
         canvas.in_base(at) is some(point) and patches.is_changed(changes, point)
       }
     }

@@ -1,7 +1,7 @@
 // Decides what goes at one position of the canvas, when edits travel with the rooms that moved.
 
 import ./rules { Action, Outcome, Reason }
-import ./tiles { Tile }
+import ./tiles { Meaning, Tile }
 
 // All that's known of one person's work at a position.
 pub data Part {
@@ -12,8 +12,9 @@ pub data Part {
   is_split: Bool = false,    // the other's new line cuts their moved room here
 } where arrival is none or action is not :deleted
 
-// `original` is the base's tile at the position that the room's tile came from.
-pub data Arrival { original: Tile?, fate: Fate }
+// `original` is the base's tile at the position that the room's tile came from. If the other
+// person erased the whole room, `erased_with` is the filler that they drew over it.
+pub data Arrival { original: Tile?, fate: Fate, erased_with: Meaning? = none }
 
 // What the other person did with that tile.
 pub type Fate = left_in_place(Action) | moved_here_too | moved_elsewhere | covered
@@ -38,8 +39,18 @@ pub fn decide(base: Tile?, ours: Part, theirs: Part) -> Outcome {
 
   outcome = rules.combine(base, our_action, their_action)
   if outcome is :conflict(_, _) { return outcome }
-  reason = (doubt(ours, their_action) else doubt(theirs, our_action)) else return outcome
-  :conflict(reason, our_action.tile() else their_action.tile())
+  if (doubt(ours, their_action) else doubt(theirs, our_action)) is some(reason) {
+    return :conflict(reason, our_action.tile() else their_action.tile())
+  }
+
+  if is_erased(ours) or is_erased(theirs) { :conflict(:deleted, outcome.shown()) } else { outcome }
+}
+
+// Whether this is a tile of my moved room that the other's erasure would take away.
+fn is_erased(mine: Part) -> Bool {
+  mine.arrival?.erased_with is some(filler)
+    and mine.action.tile() is some(tile)
+    and tile.meaning != filler
 }
 
 data Obstacle { reason: Reason, other_tile: Tile? = none }
@@ -92,6 +103,9 @@ fn carry(base: Tile?, mine: Part, other: Part) -> Action {
   // Only the other person has the tile if it's on a line that they inserted through the room.
   (some(original), some(my_tile)) =
     (arrival.original, mine.action.tile()) else return :arrived(other_tile)
+
+  // Erasing a whole room is no edit inside it, and so doesn't travel.
+  if other_tile.meaning == arrival.erased_with { return :arrived(my_tile) }
   :arrived(rules.reconcile(original, my_tile, other_tile)
     else fail Obstacle { reason: :clash, other_tile })
 }
@@ -128,11 +142,13 @@ spec fn version_brought(mover: Part, other: Part) -> Tile? {
 }
 
 // If a room's tile arrives as it was, and nothing is in its way, it has the other person's edit.
+// Erasing the whole room isn't one.
 spec fn edit_travels(mover: Part, other: Part, outcome: Outcome) -> Bool {
   (some(original), some(moved)) = (mover.arrival?.original, mover.action.tile()) else return true
   edited = version_brought(mover, other) else return true
   is_way_clear = other.arrival is none and other.action is :kept(_) | :filled(_) | :unaware
   if moved.meaning == original.meaning
+      and mover.arrival?.erased_with is none
       and is_way_clear
       and is_beyond_doubt(mover)
       and is_beyond_doubt(other) {
