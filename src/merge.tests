@@ -107,6 +107,30 @@ test "an item in a new column keeps a deleted row, even if there's another like 
     """)
 }
 
+test "a new line that leaves a gap in what the other drew is a conflict" {
+  check("""
+    ################ | ################## | ################ | ################## | ..................
+    #..............# | #................# | #..............# | #................# | ..................
+    #..............# | #................# | #.....######...# | #.....###..###...# | .........GG.......
+    #..............# | #................# | #.....#.$..#...# | #.....#.$....#...# | ..................
+    #..............# | #................# | #.....###+##...# | #.....###..+##...# | .........GG.......
+    #..............# | #................# | #..............# | #................# | ..................
+    #.#.##.#.##.#..# | #.#.##.#...##.#..# | #.#.##.#.##.#..# | #.#.##.#...##.#..# | ..................
+    ################ | ################## | ################ | ################## | ..................
+    """)
+
+  check("""
+    ############ | ############ | ############ | ############ | ............
+    #..........# | #......#...# | #..........# | #......#...# | ............
+    #.~........# | #.~....#...# | #.~........# | #.~....#...# | ............
+    #..~.......# | #..~...#.k.# | #..~.......# | #..~...#.k.# | ............
+    #...~......# | #...~..#...# | #..........# | #..........# | .......G....
+    #..........# | #......#...# | #...~......# | #...~..#...# | ............
+    ############ | ############ | #..........# | #......#...# | ............
+                 |              | ############ | ############ | ............
+    """)
+}
+
 test "a wider and a taller room make one that's both" {
   check("""
     #### | ###### | #### | ###### | ......
