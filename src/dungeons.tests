@@ -540,6 +540,52 @@ test "in a clean merge, a room that was built in a new wing has all its walls an
   expect has_room(merged.level.map, level_of(maps[1]).map.select(columns_of(place), kept))
 }
 
+// Numbers the lines at both of their ends, so that a new one can only be where it was inserted.
+fn with_numbered_lines(map: Picture) -> Picture {
+  Grid.filled_by(map.width, map.height, at => {
+    if at.y == 0 or at.y == map.height - 1 { return u32('A' + at.x) }
+    if at.x == 0 or at.x == map.width - 1 { u32('A' + at.y) } else { map.at(at) }
+  })
+}
+
+fn with_columns_of(tile: u8, map: Picture, start: Int, count: Int) -> Picture {
+  Grid.filled_by(map.width + count, map.height, at => {
+    if start <= at.x < start + count { return u32(tile) }
+    map.at(if at.x < start { at } else { Point { ..at, x: at.x - count } })
+  })
+}
+
+test "new lines through a room that the other built are marked just where they open it up" {
+  set_time_limit(120s)
+  var rng = random.new(each(0..100))
+  base = sparse_dungeon(edit rng)
+  var builder = copy base
+  place = base.free_place(edit rng, 3 + rng.below(6), 3 + rng.below(4), none)
+  builder.rooms.push(Room { place, items: Map() })
+  (start, count) = (place.left + rng.below(place.width() + 1), 1 + rng.below(3))
+  ground = base.style.ground
+  (original, built) = (with_numbered_lines(base.picture()), with_numbered_lines(builder.picture()))
+  both = with_columns_of(ground, built, start, count)
+
+  // A hut's floor is the ground, so it's only opened up between two pieces of wall.
+  gaps = Grid.filled_by(both.width, both.height, at => {
+    is_inside = start <= at.x < start + count and [start - 1, start].all(x => {
+      place.contains(Point { ..at, x }) and built.at(Point { ..at, x }) != ground
+    })
+
+    u32(if is_inside { 'G' } else { '.' })
+  })
+
+  is_turned = rng.below(2) == 0
+  levels = [original, built, with_columns_of(ground, original, start, count), both, gaps].map(
+    map => level_of(if is_turned { map.transposed() } else { map })
+  )
+  first = 1 + rng.below(2)
+  merged = merge.merge(levels[0], levels[first], levels[3 - first])
+  expect merged.level.map == levels[3].map
+  expect report.conflict_grid(merged) == levels[4].map
+}
+
 test "whatever one draws on their moved room's old place is in the merged map, or is marked" {
   set_time_limit(120s)
   var rng = random.new(each(0..100))
