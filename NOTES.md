@@ -14,8 +14,6 @@
 - One moves a hut within, into or out of a yard, and the other moves the yard and edits the hut. Should
   the edit follow both moves? We assume that a conflict will do, though rule 2 can be read to ask more.
 - Should any of these be a conflict? Each is a clean merge today.
-  - One's new line runs through a room or a wall that the other drew, or through the new place of a
-    room whose move is unclear. That leaves a gap in its walls.
   - Both move one item, such as a key, to different places. There are then two.
   - One moves a cave, and the other lengthens it at its end. The new strip stays behind.
 - One widens the map and also drops an item on open ground. Is the item on a new column? We assume so, if
@@ -36,6 +34,7 @@
 9. In a clean merge, each patch travels whole or stays whole. README.md says what a patch is.
 10. Marking a torn patch never changes a tile or hides another conflict.
 11. A recognized moved room is never erased without a conflict.
+12. In a clean merge, no new line leaves a gap between joined tiles. README.md says what those are.
 
 ## Other rules that a user would notice
 - Meanings are compared as exact text, apart from spaces at their ends. Redefining a symbol changes
@@ -51,8 +50,8 @@
 - A deleted line that's kept for a conflict is drawn from end to end, so it can show part of a room
   that has moved away. Only the conflict itself is marked.
 - A line that's redrawn is an edit, and not a deletion and an insertion.
-- A new line keeps the tiles that its author drew. If the other person drew a wall across that place,
-  the wall has a gap, and that's no conflict.
+- A new line keeps the tiles that its author drew, even where it's marked `G`. A gap is judged by the
+  tile that the merged map has there. A change that travels with a room is joined to no tile.
 - A tile on a new line is filler if it's in a straight, unbroken run of equal tiles that crosses two
   lines that all three maps have. Any other keeps a line that the other person deleted, with a `D`.
 - At a moved room's old place, the filler is the tile that its mover mostly left there, if such a tile

@@ -3,6 +3,7 @@ part tears
 
 import ./blocks { Block }
 import ./canvas { Canvas, Side }
+import ./gaps { Stroke }
 import ./grid { Grid, Point, Rect }
 import ./moves { Moves }
 import ./patches { Change }

@@ -6,8 +6,14 @@ import ./grid { Grid, Point, Rect }
 import ./rules { Outcome }
 import ./tiles { Tile }
 
+// The outcome at a position, which is filled in if nobody drew there.
+pub fn filled(canvas: Canvas, outcomes: Grid<Outcome>, at: Point) -> Outcome {
+  outcome = outcomes.at(at)
+  if outcome is :blank { fill(canvas, outcomes, at) } else { outcome }
+}
+
 // Returns the tile that has the most votes, or a conflict if no single one has.
-pub fn fill(canvas: Canvas, outcomes: Grid<Outcome>, at: Point) -> Outcome {
+fn fill(canvas: Canvas, outcomes: Grid<Outcome>, at: Point) -> Outcome {
   claim result is :settled(_) | :conflict(:crossing, _)
 
   // It only continues the terrain. It never makes up a tile, or copies a lone item.

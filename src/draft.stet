@@ -19,7 +19,7 @@ pub type Draft {
 pub fn Draft.place_of(self, at: Point) -> Point { Point { x: @columns[at.x], y: @rows[at.y] } }
 
 // What has to be marked at a position, whatever was decided there.
-pub data Damage { is_stretched: Bool = false, is_torn: Bool = false }
+pub data Damage { is_stretched: Bool = false, is_torn: Bool = false, is_gap: Bool = false }
 
 // Leaves out the deleted lines, apart from those that have a conflict to show, fills in the blanks
 // in what's left, and marks the damage.
@@ -61,14 +61,10 @@ pub fn cut_out(canvas: Canvas, outcomes: Grid<Outcome>, damage: Grid<Damage>) ->
 
   kept = Grid.filled_by(columns.size, rows.size, point => {
     at = Point { x: columns[point.x], y: rows[point.y] }
-    outcome = outcomes.at(at)
-    if is_emptied { return Outcome.conflict(:emptied, outcome.shown()) }
+    if is_emptied { return Outcome.conflict(:emptied, outcomes.at(at).shown()) }
 
     // Damage is marked only now, so that it neither keeps a deleted line nor sways a crossing.
-    marked(
-      if outcome is :blank { crossing.fill(canvas, outcomes, at) } else { outcome },
-      damage.at(at),
-    )
+    marked(crossing.filled(canvas, outcomes, at), damage.at(at))
   })
 
   Draft { columns, rows, outcomes: kept }
@@ -76,7 +72,8 @@ pub fn cut_out(canvas: Canvas, outcomes: Grid<Outcome>, damage: Grid<Damage>) ->
 
 fn marked(outcome: Outcome, damage: Damage) -> Outcome {
   stretched = if damage.is_stretched { outcome.in_stretched_room() } else { outcome }
-  if damage.is_torn { stretched.in_torn_patch() } else { stretched }
+  torn = if damage.is_torn { stretched.marked(:torn) } else { stretched }
+  if damage.is_gap { torn.marked(:gap) } else { torn }
 }
 
 // Whether each column has a conflict, and whether each row has.
@@ -165,14 +162,17 @@ pub spec fn are_undeleted(kept: [Int], lines: [Line]) -> Bool {
   }
 }
 
-// Whether it has the tile that was decided on, is marked if it has to be, and is a T only if no
-// other conflict is there.
+// Whether it has the tile that was decided on, is marked if it has to be, and is a T or a G only
+// if no other conflict is there.
 pub spec fn is_true_to(final: Outcome, decided: Outcome, damage: Damage) -> Bool {
   is_marked = final is :conflict(_, _)
   final is not :blank
     and (decided is :blank or final.shown() == decided.shown())
-    and (is_marked or not (decided is :conflict(_, _) or damage.is_stretched or damage.is_torn))
+    and (is_marked or (decided is not :conflict(_, _) and damage == Damage {}))
     and (final is not :conflict(:torn, _)
       or decided is :conflict(:torn, _)
       or (damage.is_torn and not damage.is_stretched and decided is not :conflict(_, _)))
+    and (final is not :conflict(:gap, _)
+      or decided is :conflict(:gap, _)
+      or (damage == Damage { is_gap: true } and decided is not :conflict(_, _)))
 }

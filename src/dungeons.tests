@@ -540,11 +540,13 @@ test "in a clean merge, a room that was built in a new wing has all its walls an
   expect has_room(merged.level.map, level_of(maps[1]).map.select(columns_of(place), kept))
 }
 
+const first_number = 0xc0  // No tile of a dungeon is this high.
+
 // Numbers the lines at both of their ends, so that a new one can only be where it was inserted.
 fn with_numbered_lines(map: Picture) -> Picture {
   Grid.filled_by(map.width, map.height, at => {
-    if at.y == 0 or at.y == map.height - 1 { return u32('A' + at.x) }
-    if at.x == 0 or at.x == map.width - 1 { u32('A' + at.y) } else { map.at(at) }
+    if at.y == 0 or at.y == map.height - 1 { return u32(first_number + at.x) }
+    if at.x == 0 or at.x == map.width - 1 { u32(first_number + at.y) } else { map.at(at) }
   })
 }
 

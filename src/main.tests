@@ -225,6 +225,9 @@ fn with_levels(scene: fn()) {
     ("hut", hut),
     ("moved", moved_hut),
     ("wider", wider_hut),
+    ("yard", hall_legend + "~....\n.~...\n~~...\n"),
+    ("fenced", hall_legend + "~..#.\n.~.#.\n~~.#.\n"),
+    ("longer", hall_legend + "~....\n.~...\n.....\n~~...\n"),
     ("base.txt", example_base),
     ("wider.txt", example_wider),
     ("treasure.txt", example_treasure),
@@ -303,6 +306,16 @@ test "a torn patch is explained with each person's tile, whichever copy is ours"
     expect run.exit_code == 1
     expect run.stdout == expected
     expect run.stderr.lines().last() == "8 conflicts"
+  })
+}
+
+test "a gap in a new wall is explained with each person's tile" with scenarios {
+  with_levels(() => {
+    run = run_command("yard fenced longer")
+    expect run.exit_code == 1
+    expect run.stdout.lines().last()
+      == "G at row 3, column 4: one's new line leaves a gap in what the other drew"
+        + " (ours: no tile, theirs: floor)"
   })
 }
 

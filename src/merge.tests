@@ -131,6 +131,43 @@ test "a new line that leaves a gap in what the other drew is a conflict" {
     """)
 }
 
+test "a new tile is a gap only if it brings back what one of two joined tiles was" {
+  // From the top: a wall that meets an old one, two changes, an erased wall, a lone item, a wall
+  // that the new column goes on with, one that it has a door in, and one that's beside a pond.
+  check("""
+    1.#..A | 1.#...A | 1.##.A | 1.#.#.A | ...G...
+    2....B | 2.....B | 2.#+.B | 2.#.+.B | ...G...
+    3.##.C | 3.###.C | 3....C | 3..#..C | ...G...
+    4....D | 4.....D | 4.$..D | 4.$...D | .......
+    5....E | 5..#..E | 5.##.E | 5.###.E | .......
+    6....F | 6..+..F | 6.##.F | 6.#+#.F | .......
+    7~~..G | 7~~...G | 7~~#.G | 7~~.#.G | .......
+    abcdef | abc*def | abcdef | abc*def | .......
+    """)
+}
+
+test "only the lines that the drawer didn't insert too can leave a gap" {
+  check("""
+    1....A | 1..#...A | 1.###.A | 1.##.#.A | ....G...
+    abcdef | abc**def | abc*def | abc**def | ........
+    """)
+}
+
+test "changes that travel with a room join nothing, though a new row parts their old place" {
+  check("""
+    #####.1 | ......1 | #####.1 | ......1 | .......
+    #k..#.2 | ......2 | #k.~#.2 | ......2 | .......
+    #...#.3 | ......^ | #..~#.3 | ......^ | .......
+    #####.4 | ......3 | #####.4 | ......3 | .......
+    ......5 | ......4 | ......5 | ......4 | .......
+    ......6 | #####.5 | ......6 | #####.5 | .......
+    ......7 | #k..#.6 | ......7 | #k.~#.6 | .......
+    ......8 | #...#.7 | ......8 | #..~#.7 | .......
+    ABCDEFG | #####.8 | ABCDEFG | #####.8 | .......
+            | ABCDEFG |         | ABCDEFG | .......
+    """)
+}
+
 test "a wider and a taller room make one that's both" {
   check("""
     #### | ###### | #### | ###### | ......

@@ -7,6 +7,7 @@ import ./canvas { Axis, Canvas, Side }
 import ./crosscheck
 import ./draft { Damage, Draft }
 import ./explain { Explanation }
+import ./gaps { Stroke }
 import ./grid { Grid, Point }
 import ./pairing { Pairing }
 import ./patches { Change }
@@ -129,8 +130,8 @@ pub fn Overlay.draft(self) -> Draft {
   claim promises.tears_are_shown(self, result, :ours)
     and promises.tears_are_shown(self, result, :theirs)
 
-  damage = @damage()
   outcomes = @outcomes()
+  damage = @damage(outcomes)
   merged = draft.cut_out(@canvas, outcomes, damage)
   prove @all_reach(merged)
   proof @keeps_changes(merged)
@@ -152,13 +153,25 @@ fn Overlay.outcomes(self) -> Grid<Outcome> {
   Grid.filled_by(@canvas.width(), @canvas.height(), at => @outcome_at(at))
 }
 
-fn Overlay.damage(self) -> Grid<Damage> {
+pub fn Overlay.strokes(self, drawer: Side) -> Grid<Stroke?> {
+  match drawer {
+    :ours => @ours.strokes(@theirs, @canvas, @base)
+    :theirs => @theirs.strokes(@ours, @canvas, @base)
+  }
+}
+
+fn Overlay.damage(self, outcomes: Grid<Outcome>) -> Grid<Damage> {
   claim @has_gaps(result)
   claim if @is_at_rest(:ours) or @is_at_rest(:theirs) { has_no_tears(result) }
   claim @has_tears(result, :ours) and @has_tears(result, :theirs)
 
+  our_gaps = gaps.find(@canvas, :ours, @strokes(:ours), outcomes)
+  their_gaps = gaps.find(@canvas, :theirs, @strokes(:theirs), outcomes)
   var damage = Grid.filled_by(@canvas.width(), @canvas.height(), at => {
-    Damage { is_stretched: @ours.is_stretched(at) or @theirs.is_stretched(at) }
+    Damage {
+      is_stretched: @ours.is_stretched(at) or @theirs.is_stretched(at),
+      is_gap: our_gaps.at(at) or their_gaps.at(at),
+    }
   })
 
   our_tears = @ours.torn_tiles(@theirs, @canvas, @base)

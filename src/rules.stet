@@ -10,6 +10,7 @@ pub table Reason | mark: Char | description: Str {
   unclear        | '?'        | "one changed this tile, and it's unclear where the other moved its room"
   split          | 'S'        | "one moved a room, and the other inserted a line through one of its ends"
   torn           | 'T'        | "one moved a room, and the other's edit runs across its edge"
+  gap            | 'G'        | "one's new line leaves a gap in what the other drew"
   crossing       | '+'        | "it's unclear what goes where these lines cross"
   emptied        | '0'        | "between them, they deleted the whole map"
 }
@@ -41,13 +42,13 @@ pub fn Outcome.in_stretched_room(self) -> Outcome {
   }
 }
 
-// The outcome where a tile of a torn patch ends up.
-pub fn Outcome.in_torn_patch(self) -> Outcome {
+// The outcome where a tile of a torn patch ends up, or where a new line leaves a gap in a drawing.
+pub fn Outcome.marked(self, reason: Reason) -> Outcome {
   // It's always a conflict, and marking it never changes a tile or hides another conflict.
   claim result is :conflict(_, _) and result.shown() == @shown()
   claim if self is :conflict(_, _) { result == self }
 
-  if self is :conflict(_, _) { self } else { :conflict(:torn, @shown()) }
+  if self is :conflict(_, _) { self } else { :conflict(reason, @shown()) }
 }
 
 // What one person did at a position.

@@ -18,6 +18,19 @@ pub fn Work.torn_tiles(self, other: Work, canvas: Canvas, base: Grid<Tile>) -> L
   in_patches + @torn_furniture(other)
 }
 
+// This person's version of each tile of the original, on the canvas. It's none if they deleted that
+// tile, or if it's a change that travels with the other's room.
+pub fn Work.strokes(self, other: Work, canvas: Canvas, base: Grid<Tile>) -> Grid<Stroke?> {
+  changes = @patch_tiles(other, canvas, base)
+  Grid.filled_by<Stroke?>(canvas.width(), canvas.height(), at => {
+    point = try canvas.in_base(at)
+    tile = try @actions.at(at).tile()
+    change = changes.at(point)
+    if change?.room is not none { return none }
+    Stroke { was: base.at(point).meaning, now: tile.meaning, is_in_patch: change is not none }
+  })
+}
+
 // The tiles of the original that are in this person's patches.
 fn Work.patch_tiles(self, other: Work, canvas: Canvas, base: Grid<Tile>) -> Grid<Change?> {
   require canvas.is_size_of(@actions)

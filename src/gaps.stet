@@ -1,0 +1,65 @@
+// Finds the gaps that one person's new lines leave in what the other drew.
+
+import ./canvas { Axis, Canvas, Side }
+import ./crossing
+import ./grid { Grid, Point }
+import ./rules { Outcome }
+import ./tiles { Meaning }
+
+// What a tile of the original meant, and what it means in the drawer's copy.
+pub data Stroke { was: Meaning, now: Meaning, is_in_patch: Bool }
+
+// Two side-by-side tiles of the original that one person's drawing has joined.
+pub data Joint { one: Stroke, other: Stroke }
+
+// `strokes` is the size of the canvas, and has none where a tile can join nothing.
+pub fn joint_of(strokes: Grid<Stroke?>, first: Point, last: Point) -> Joint? {
+  (one, other) = (try strokes.at(first), try strokes.at(last))
+  is_joined = (one.is_in_patch and other.is_in_patch)
+    or ((one.is_in_patch or other.is_in_patch) and one.now == other.now)
+  if is_joined { Joint { one, other } } else { none }
+}
+
+// Whether a new tile between the two would be a gap.
+pub fn Joint.is_broken_by(self, tile: Meaning) -> Bool {
+  (tile == @one.was or tile == @other.was) and tile != @one.now and tile != @other.now
+}
+
+// Whether each position of the canvas is a gap in what this person drew.
+pub fn find(
+  canvas: Canvas,
+  drawer: Side,
+  strokes: Grid<Stroke?>,
+  outcomes: Grid<Outcome>,
+) -> Grid<Bool> {
+  columns = parted_lines(canvas.columns, drawer)
+  rows = parted_lines(canvas.rows, drawer)
+  Grid.filled_by(canvas.width(), canvas.height(), at => {
+    (first, last) = match (columns[at.x], rows[at.y]) {
+      (some((left, right)), _) => (Point { ..at, x: left }, Point { ..at, x: right })
+      (_, some((top, bottom))) => (Point { ..at, y: top }, Point { ..at, y: bottom })
+      else => return false
+    }
+
+    joint = joint_of(strokes, first, last) else return false
+    crossing.filled(canvas, outcomes, at).shown() is some(tile) and joint.is_broken_by(tile.meaning)
+  })
+}
+
+// For each line that only the other person inserted, the two lines of the original that it parts.
+fn parted_lines(axis: Axis, drawer: Side) -> List<(Int, Int)?> {
+  var parted: List<(Int, Int)?> = List.filled(axis.lines.size, none)
+  var previous: Int? = none
+  for last, line in axis.lines {
+    if line.base is none { continue }
+    if previous is some(first) {
+      for at in first + 1..last {
+        if axis.lines[at].index(drawer) is none { parted[at] = (first, last) }
+      }
+    }
+
+    previous = last
+  }
+
+  parted
+}
