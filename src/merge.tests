@@ -168,6 +168,31 @@ test "changes that travel with a room join nothing, though a new row parts their
     """)
 }
 
+test "blank lines go at the last place where they cut nothing" {
+  check("""
+    ################ | ################### | ################ | ################### | ...................
+    #..............# | #.................# | #.........#..$.# | #............#..$.# | ...................
+    #..............# | #.................# | #.........#....# | #............#....# | ...................
+    #..............# | #.................# | #.........##+### | #............##+### | ...................
+    #.####.........# | #.####............# | #.####.........# | #.####............# | ...................
+    #.#k.+.........# | #.#k.+............# | #.#k.+.........# | #.#k.+............# | ...................
+    #.####.........# | #.####............# | #.####.........# | #.####............# | ...................
+    #..............# | #.................# | #..............# | #.................# | ...................
+    ################ | ################### | ################ | ################### | ...................
+    """)
+
+  check("""
+    ################## | ################## | #################### | #################### | ....................
+    #................# | #................# | #..................# | #..................# | ....................
+    #.#####..........# | #.........#####..# | #.#####............# | #...........#####..# | ....................
+    #.#.k.#..........# | #.........#.k.#..# | #.#$k.#............# | #...........#$k.#..# | ....................
+    #.##+##..........# | #.........##+##..# | #.##+##............# | #...........##+##..# | ....................
+    #................# | #................# | #..................# | #..................# | ....................
+    #.##.#.#.....#.#.# | #.##.#.#.....#.#.# | #.##.#.#.......#.#.# | #.##.#.#.......#.#.# | ....................
+    ################## | ################## | #################### | #################### | ....................
+    """)
+}
+
 test "a wider and a taller room make one that's both" {
   check("""
     #### | ###### | #### | ###### | ......
