@@ -588,6 +588,57 @@ test "new lines through a room that the other built are marked just where they o
   expect report.conflict_grid(merged) == levels[4].map
 }
 
+// Inserts columns of ground, and goes on with the outer wall at their ends.
+fn with_a_wider_hall(map: Picture, ground: u8, start: Int, count: Int) -> Picture {
+  var wider = with_columns_of(ground, map, start, count)
+  for edge in [Edge.top, :bottom] { wider.fill(wider.bounds().line_at(edge), '#') }
+  wider
+}
+
+test "blank lines go at the last place among their like that's not inside the other's room" {
+  set_time_limit(120s)
+  var rng = random.new(each(0..100))
+  base = sparse_dungeon(edit rng)
+  original = base.picture()
+
+  // The blank columns are from `first` up to `last`, and the room is built or moved near their end.
+  is_blank = columns_of(original.bounds()).map(x => {
+    0 < x < base.width - 1 and base.rooms.all(room => not room.place.left <= x < room.place.right)
+  })
+
+  ends = columns_of(original.bounds()).filter(x => x > 0 and is_blank[x - 1] and not is_blank[x])
+  last = ends[rng.below(ends.size)]
+  first = (is_blank[..last].find_last_where(blank => not blank) else panic("there's a wall")) + 1
+  var other = copy base
+  if rng.below(2) == 0 {
+    other.rooms.insert(0, Room { ..base.rooms[0], items: Map() })
+  }
+
+  size = base.rooms[0].place
+  var place = copy size
+  for _ in 0..30 {
+    place = base.free_place(edit rng, size.width(), size.height(), none)
+    if place.left < last < place.right { break }
+  }
+
+  other.rooms[0].place = place
+  is_cut = place.left < last < place.right
+  is_avoidable = is_cut and first <= place.left
+  start = if is_avoidable { place.left } else { last }
+  (ground, count) = (base.style.ground, 1 + rng.below(3))
+  is_turned = rng.below(2) == 0
+  levels = [
+    original,
+    other.picture(),
+    with_a_wider_hall(original, ground, last, count),
+    with_a_wider_hall(other.picture(), ground, start, count),
+  ].map(map => level_of(if is_turned { map.transposed() } else { map }))
+  ours = 1 + rng.below(2)
+  merged = merge.merge(levels[0], levels[ours], levels[3 - ours])
+  expect merged.conflicts.is_empty() == (not is_cut or is_avoidable)
+  expect merged.level.map == levels[3].map
+}
+
 test "whatever one draws on their moved room's old place is in the merged map, or is marked" {
   set_time_limit(120s)
   var rng = random.new(each(0..100))
