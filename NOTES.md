@@ -45,6 +45,9 @@
 - A line that's inserted or deleted among identical lines is taken to be the last of them. If they differ
   only in what that person drew or erased, it's taken to be where that is, unless taking the last gives
   the two people more changes in common.
+- If a run of new lines causes a `G` or an `S`, and could stand elsewhere among lines that are identical
+  in its author's copy, it takes the last place at which it causes neither. If there's none, or if it's
+  laid over the other's new lines, it stays. Columns are placed before rows, from the left and the top.
 - Lines that both people insert at one place are laid over each other, and tiles that differ are
   conflicts.
 - A deleted line that's kept for a conflict is drawn from end to end, so it can show part of a room

@@ -47,7 +47,7 @@ pub fn find(
 }
 
 // For each line that only the other person inserted, the two lines of the original that it parts.
-fn parted_lines(axis: Axis, drawer: Side) -> List<(Int, Int)?> {
+pub fn parted_lines(axis: Axis, drawer: Side) -> List<(Int, Int)?> {
   var parted: List<(Int, Int)?> = List.filled(axis.lines.size, none)
   var previous: Int? = none
   for last, line in axis.lines {

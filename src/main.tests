@@ -228,6 +228,9 @@ fn with_levels(scene: fn()) {
     ("yard", hall_legend + "~....\n.~...\n~~...\n"),
     ("fenced", hall_legend + "~..#.\n.~.#.\n~~.#.\n"),
     ("longer", hall_legend + "~....\n.~...\n.....\n~~...\n"),
+    ("field", hall_legend + "#.....#\n#.....#\n"),
+    ("broader", hall_legend + "#.......#\n#.......#\n"),
+    ("walled", hall_legend + "#..####\n#.....#\n"),
     ("base.txt", example_base),
     ("wider.txt", example_wider),
     ("treasure.txt", example_treasure),
@@ -316,6 +319,15 @@ test "a gap in a new wall is explained with each person's tile" with scenarios {
     expect run.stdout.lines().last()
       == "G at row 3, column 4: one's new line leaves a gap in what the other drew"
         + " (ours: no tile, theirs: floor)"
+  })
+}
+
+test "the summary names the place that new lines were slid to" with scenarios {
+  with_levels(() => {
+    expect run_command("field broader walled").stderr
+      == "ours: inserted columns 4-5\nno conflicts\n"
+    expect run_command("field walled broader").stderr
+      == "theirs: inserted columns 4-5\nno conflicts\n"
   })
 }
 

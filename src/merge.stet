@@ -10,6 +10,7 @@ import ./level { Level }
 import ./overlay { Edit, Overlay }
 import ./promises
 import ./rules { Outcome, Reason }
+import ./sliding
 import ./tiles { Glossary, Meaning, Tile }
 import ./travel { Part }
 
@@ -112,7 +113,21 @@ fn Workings.new(base_level: Level, our_level: Level, their_level: Level) -> Work
   chosen = if in_common[1] > in_common[0] { 1 } else { 0 }
   ours = Edit { map: our_map, explanation: our_accounts[chosen] }
   theirs = Edit { map: their_map, explanation: their_accounts[chosen] }
-  Workings { glossary, overlay: Overlay(base, ours, theirs) }
+  Workings { glossary, overlay: with_fewer_cuts(Overlay(base, ours, theirs)) }
+}
+
+// Lays the maps out again if a run of new lines can stand where it doesn't cut the other's work.
+fn with_fewer_cuts(take overlay: Overlay) -> Overlay {
+  placing = sliding.place_lines(overlay)
+  if placing.ours == overlay.our_edit.explanation.alignment
+      and placing.theirs == overlay.their_edit.explanation.alignment {
+    return overlay
+  }
+
+  var ours = copy overlay.our_edit, theirs = copy overlay.their_edit
+  ours.explanation.alignment = placing.ours
+  theirs.explanation.alignment = placing.theirs
+  Overlay(overlay.base, ours, theirs)
 }
 
 fn accounts_of(

@@ -193,6 +193,49 @@ test "blank lines go at the last place where they cut nothing" {
     """)
 }
 
+test "blank lines stay last if they cut something at each of their places" {
+  check("""
+    a....b | a.....b | a....b | a.....b | .......
+    c....d | c.....d | ###### | #####.# | .....G.
+    """)
+}
+
+test "new lines can slide only as far as the copy stays the same" {
+  check("""
+    1$.....A | 1$.......A | 1$.....A | 1$.......A | ..........
+    2......B | 2........B | 2.###### | 2...###### | ..........
+    3......C | 3........C | 3......C | 3........C | ..........
+    """)
+
+  check("""
+    1..$...A | 1..$.....A | 1..$...A | 1..$.....A | ..........
+    2......B | 2........B | 2.###### | 2.#####..# | .......GG.
+    3......C | 3........C | 3......C | 3........C | ..........
+    """)
+}
+
+test "lines that are laid over the other's stay there, even if the rest of them leave a gap" {
+  check("""
+    1....A | 1......A | 1....*A | 1......A | .....X..
+    2....B | 2......B | 2..#### | 2..##..# | .....XG.
+    3....C | 3......C | 3....*C | 3......C | .....X..
+    """)
+}
+
+test "a row that could be a strip along a moved cave's edge stays behind" {
+  check("""
+    ########## | ########## | ########## | ########## | ..........
+    #....##### | ########## | #....##### | #....##### | ..........
+    #.k..##### | ########## | #....##### | ########## | ..........
+    #....##### | ########## | #.k..##### | ########## | ..........
+    ########## | #####....# | #....##### | ########## | ..........
+    ########## | #####.k..# | ########## | #####....# | ..........
+    ########## | #####....# | ########## | #####.k..# | ..........
+    ABCDEFGHIJ | ABCDEFGHIJ | ########## | #####....# | ..........
+               |            | ABCDEFGHIJ | ABCDEFGHIJ | ..........
+    """)
+}
+
 test "a wider and a taller room make one that's both" {
   check("""
     #### | ###### | #### | ###### | ......

@@ -80,11 +80,11 @@ pub fn Overlay.new(take base: Grid<Tile>, take our_edit: Edit, take their_edit: 
   Overlay { base, our_edit, their_edit, canvas, original, ours, theirs }
 }
 
-pub spec fn Overlay.work(self, side: Side) -> Work {
+pub fn Overlay.work(self, side: Side) -> read Work {
   if side is :ours { @ours } else { @theirs }
 }
 
-pub spec fn Overlay.edit_by(self, side: Side) -> Edit {
+pub fn Overlay.edit_by(self, side: Side) -> read Edit {
   if side is :ours { @our_edit } else { @their_edit }
 }
 
@@ -154,10 +154,7 @@ fn Overlay.outcomes(self) -> Grid<Outcome> {
 }
 
 pub fn Overlay.strokes(self, drawer: Side) -> Grid<Stroke?> {
-  match drawer {
-    :ours => @ours.strokes(@theirs, @canvas, @base)
-    :theirs => @theirs.strokes(@ours, @canvas, @base)
-  }
+  @work(drawer).strokes(@work(drawer.other()), @canvas, @base)
 }
 
 fn Overlay.damage(self, outcomes: Grid<Outcome>) -> Grid<Damage> {

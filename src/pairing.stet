@@ -43,6 +43,35 @@ pub fn Pairing.backward(self) -> List<Int?> {
   places
 }
 
+// Neighboring lines of one map. `end` is just outside them.
+pub data Run { start: Int, end: Int }
+
+pub fn Run.size(self) -> Int { @end - @start }
+
+pub fn Run.moved_to(self, start: Int) -> Run { Run { start, end: start + @size() } }
+
+// The lines that have no place in the other map.
+pub fn unpaired_runs(places: [Int?]) -> List<Run> {
+  var runs = List<Run>(), start = 0
+  for end in 0..=places.size {
+    if end < places.size and places[end] is none { continue }
+    if end > start { runs.push(Run { start, end }) }
+    start = end + 1
+  }
+
+  runs
+}
+
+// Has a run of new lines start elsewhere in the copy. It may only pass lines that are paired.
+pub fn Pairing.with_run_at(self, run: Run, start: Int) -> Pairing {
+  pairs = @pairs.map(pair => {
+    without = if pair.after >= run.end { pair.after - run.size() } else { pair.after }
+    Pair { ..pair, after: if without >= start { without + run.size() } else { without } }
+  })
+
+  Pairing { ..self, pairs }
+}
+
 type Step = pair | delete | insert
 
 // Returns the pairing with the highest total score. In a tie, lines are inserted or deleted as late

@@ -76,15 +76,9 @@ fn line_changes(lines: Pairing, noun: Str) -> List<Text> {
 
 // As in "row 3" or "rows 5-8".
 fn unpaired_runs(places: [Int?], noun: Str) -> List<Text> {
-  var runs = List<Text>(), start = 0
-  for end in 0..=places.size {
-    if end < places.size and places[end] is none { continue }
-    if end - start == 1 { runs.push("{noun} {end}") }
-    if end - start > 1 { runs.push("{noun}s {start + 1}-{end}") }
-    start = end + 1
-  }
-
-  runs
+  pairing.unpaired_runs(places).map(run => {
+    if run.size() == 1 { "{noun} {run.end}" } else { "{noun}s {run.start + 1}-{run.end}" }
+  })
 }
 
 fn position(point: Point) -> Text { "row {point.y + 1}, column {point.x + 1}" }

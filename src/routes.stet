@@ -92,9 +92,7 @@ fn add_move(edit routes: Grid<Route>, canvas: Canvas, side: Side, block: Block) 
   claim adds_routes(old routes, routes, canvas, side, block)
     and adds_marks(old routes, routes, canvas, side)
 
-  Block { source, offset } = block
-  columns = Passage(canvas.columns, side, Span { start: source.left, end: source.right }, offset.x)
-  rows = Passage(canvas.rows, side, Span { start: source.top, end: source.bottom }, offset.y)
+  (columns, rows) = passages(canvas, side, block)
   link_all(edit routes, columns.steps, rows.steps)
   spec linked = routes
 
@@ -125,6 +123,19 @@ fn add_move(edit routes: Grid<Route>, canvas: Canvas, side: Side, block: Block) 
   }
 
   stretch(edit routes, target, at => is_on_cut(columns, rows, at))
+}
+
+fn passages(canvas: Canvas, side: Side, block: Block) -> (Passage, Passage) {
+  Block { source, offset } = block
+  columns = Passage(canvas.columns, side, Span { start: source.left, end: source.right }, offset.x)
+  rows = Passage(canvas.rows, side, Span { start: source.top, end: source.bottom }, offset.y)
+  (columns, rows)
+}
+
+// The other's new columns that cut a moved block at either end, and their new rows that do.
+pub fn cuts_of(canvas: Canvas, side: Side, block: Block) -> (Set<Int>, Set<Int>) {
+  (columns, rows) = passages(canvas, side, block)
+  (columns.cuts, rows.cuts)
 }
 
 fn is_on_cut(columns: Passage, rows: Passage, at: Point) -> Bool {

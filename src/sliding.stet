@@ -1,0 +1,191 @@
+// Among identical lines, a run of new ones could stand at several places. If it cuts the other
+// person's work where the search put it, this slides it to the last place where it doesn't.
+
+import ./align { Alignment }
+import ./canvas { Axis, Canvas, Line, Side }
+import ./gaps { Stroke }
+import ./grid { Grid, Point, Rect }
+import ./overlay { Overlay }
+import ./pairing { Pairing, Run }
+import ./routes
+
+// Where each person's lines are.
+pub data Placing { ours: Alignment, theirs: Alignment }
+
+pub fn place_lines(overlay: Overlay) -> Placing {
+  var placing = Placing {
+    ours: overlay.our_edit.explanation.alignment,
+    theirs: overlay.their_edit.explanation.alignment,
+  }
+
+  for direction in Direction.all {
+    runs = new_runs(overlay, placing, direction)
+    if runs.is_empty() { continue }
+    (our_strokes, their_strokes) = (overlay.strokes(:ours), overlay.strokes(:theirs))
+    for (side, run) in runs {
+      strokes = if side is :ours { their_strokes } else { our_strokes }
+      Slider { overlay, side, direction, strokes }.slide(run, edit placing)
+    }
+  }
+
+  placing
+}
+
+// Both people's runs, in the order of the canvas, which doesn't depend on which copy is ours.
+fn new_runs(overlay: Overlay, placing: Placing, direction: Direction) -> List<(Side, Run)> {
+  axis = direction.pick(overlay.canvas.columns, overlay.canvas.rows)
+  Side.all
+    .flat_map(side => {
+      pairing.unpaired_runs(placing.lines(side, direction).backward()).map(run => (side, run))
+    })
+    .sorted_by(((side, run)) => axis.find(run.start, line => line.index(side)))
+}
+
+type Direction = columns | rows
+
+fn Direction.pick<T>(self, of_columns: T, of_rows: T) -> read T {
+  if self is :columns { of_columns } else { of_rows }
+}
+
+// The position that's so far `along` one of these lines.
+fn Direction.point(self, line: Int, along: Int) -> Point {
+  if self is :columns { Point { x: line, y: along } } else { Point { x: along, y: line } }
+}
+
+fn Direction.runs_through(self, line: Int, area: Rect) -> Bool {
+  if self is :columns { area.left <= line < area.right } else { area.top <= line < area.bottom }
+}
+
+fn Placing.lines(self, side: Side, direction: Direction) -> read Pairing {
+  alignment = if side is :ours { @ours } else { @theirs }
+  direction.pick(alignment.columns, alignment.rows)
+}
+
+fn Placing.with_lines(self, side: Side, direction: Direction, lines: Pairing) -> Placing {
+  var placing = copy self
+  edit alignment = if side is :ours { placing.ours } else { placing.theirs }
+  if direction is :columns { alignment.columns = lines } else { alignment.rows = lines }
+  placing
+}
+
+// Slides one person's runs, in one direction. `overlay` has the lines where the search put them,
+// and `strokes` are the other person's, on its canvas.
+data Slider { overlay: read Overlay, side: Side, direction: Direction, strokes: read Grid<Stroke?> }
+
+fn Slider.slide(self, run: Run, edit placing: Placing) {
+  if @is_laid_over(run, placing) or not @cuts(run, placing) { return }
+  lines = placing.lines(@side, @direction)
+  (first, last) = @range_of(run, lines)
+  for start in reverse first..=last {
+    slid = placing.with_lines(@side, @direction, lines.with_run_at(run, start))
+    if not @cuts(run.moved_to(start), slid) {
+      placing = slid
+      return
+    }
+  }
+}
+
+fn Slider.is_laid_over(self, run: Run, placing: Placing) -> Bool {
+  canvas = Canvas(placing.ours, placing.theirs)
+  @direction.pick(canvas.columns, canvas.rows).lines
+    .any(line => @is_in(run, line) and line.index(@side.other()) is not none)
+}
+
+fn Slider.is_in(self, run: Run, line: Line) -> Bool {
+  line.index(@side) is some(index) and run.start <= index < run.end
+}
+
+// The first and last line of the copy that the run could start at. It can pass an old line that's
+// just like the one at its far end, since the copy is then the same.
+fn Slider.range_of(self, run: Run, lines: Pairing) -> (Int, Int) {
+  origins = lines.backward()
+  var first = run.start, last = run.start
+  while first > 0
+      and origins[first - 1] is not none
+      and @are_alike(first - 1, first - 1 + run.size()) {
+    first -= 1
+  }
+
+  while last + run.size() < origins.size
+      and origins[last + run.size()] is not none
+      and @are_alike(last, last + run.size()) {
+    last += 1
+  }
+
+  (first, last)
+}
+
+fn Slider.are_alike(self, one: Int, other: Int) -> Bool {
+  map = @overlay.edit_by(@side).map
+  for along in 0..@direction.pick(map.height, map.width) {
+    meaning = map.at(@direction.point(one, along)).meaning
+    if meaning != map.at(@direction.point(other, along)).meaning { return false }
+  }
+
+  true
+}
+
+// Whether the run would cause a G or an S. Only its lines that the other person lacks can.
+fn Slider.cuts(self, run: Run, placing: Placing) -> Bool {
+  canvas = Canvas(placing.ours, placing.theirs)
+  axis = @direction.pick(canvas.columns, canvas.rows)
+  var foreign = List<Int>()
+  for at, line in axis.lines {
+    if @is_in(run, line) and line.index(@side.other()) is none { foreign.push(at) }
+  }
+
+  @leaves_a_gap(axis, foreign) or @cuts_a_room(canvas, foreign)
+}
+
+fn Slider.leaves_a_gap(self, axis: Axis, foreign: [Int]) -> Bool {
+  at = foreign.first() else return false
+  (first, last) = gaps.parted_lines(axis, @side.other())[at] else return false
+  sides = [first, last].map(line => @as_searched(axis.lines[line]))
+  map = @overlay.edit_by(@side).map
+  others = @overlay.work(@side.other()).routes
+  for along, crossed in @direction.pick(@overlay.canvas.rows, @overlay.canvas.columns).lines {
+    index = crossed.index(@side) else continue
+    ends = sides.map(line => @direction.point(line, along))
+    joint = gaps.joint_of(@strokes, ends[0], ends[1]) else continue
+
+    // At a room's old place, a new tile travels, or has another mark.
+    if ends.all(end => others.at(end).went_to is not none or others.at(end).is_unclear) { continue }
+    new_lines = foreign.filter_map(line => axis.lines[line].index(@side))
+    if new_lines.any(line => joint.is_broken_by(map.at(@direction.point(line, index)).meaning)) {
+      return true
+    }
+  }
+
+  false
+}
+
+// Where a line of the original is on the overlay's canvas.
+fn Slider.as_searched(self, line: Line) -> Int {
+  index = line.base else panic("only the original's lines are parted")
+  @direction.pick(@overlay.canvas.columns, @overlay.canvas.rows).find(index, other => other.base)
+}
+
+fn Slider.cuts_a_room(self, canvas: Canvas, foreign: [Int]) -> Bool {
+  mover = @side.other()
+  work = @overlay.work(mover)
+  for index, block in @overlay.edit_by(mover).explanation.moves.recognized {
+    (source, target) = (routes.source_of(canvas, block), routes.target_of(canvas, mover, block))
+    is_at_target = foreign.any(line => @direction.runs_through(line, target))
+    if not is_at_target and not foreign.any(line => @direction.runs_through(line, source)) {
+      continue
+    }
+
+    // Furniture has no routes, and can only be cut where it has left my room.
+    is_cut = if work.routes.at(work.sources[index].corner()).went_to is none {
+      is_at_target
+        and not @overlay.work(@side).sources.any(room => room.encloses(work.targets[index]))
+    } else {
+      (columns, rows) = routes.cuts_of(canvas, mover, block)
+      foreign.any(line => @direction.pick(columns, rows).has(line))
+    }
+
+    if is_cut { return true }
+  }
+
+  false
+}
