@@ -352,6 +352,20 @@ test "a room that both moved to one place has both their edits" {
     """)
 }
 
+test "a room that both moved stays there, though one also moved the room beyond it" {
+  check("""
+    ######################## | ######################## | ######################## | ######################## | ........................
+    #......................# | #......................# | #......................# | #......................# | ........................
+    #.#####..........####..# | #........#####...####..# | #.####...#####.........# | #.####...#####.........# | ........................
+    #.#.k.#..........#$.#..# | #......$.#.k.#...#$.#..# | #.#$.#...#.k.#.........# | #.#$.#.$.#.k.#.........# | ........................
+    #.#...#..........#+##..# | #........#...#...#+##..# | #.#+##...#...#.........# | #.#+##...#...#.........# | ........................
+    #.##+##................# | #........##+##.........# | #........##+##.........# | #........##+##.........# | ........................
+    #......................# | #......................# | #......................# | #......................# | ........................
+    #.##.#..###.#..#.##..#.# | #.##.#..###.#..#.##..#.# | #.##.#..###.#..#.##..#.# | #.##.#..###.#..#.##..#.# | ........................
+    ######################## | ######################## | ######################## | ######################## | ........................
+    """)
+}
+
 test "a room that was moved to two places is a conflict at both" {
   check("""
     ....###.... | ###........ | ........### | ###.....### | MMM.....MMM
