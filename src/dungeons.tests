@@ -639,6 +639,43 @@ test "blank lines go at the last place among their like that's not inside the ot
   expect merged.level.map == levels[3].map
 }
 
+test "in a narrow hall, a clean merge has each room and each item where somebody put it" {
+  set_time_limit(120s)
+  var rng = random.new(each(0..200))
+
+  // The hall is so low that each room can only move past the others, or into their places.
+  var base = Dungeon { style: styles[rng.below(styles.size)], width: 30, height: 10, rooms: [] }
+  for (width, height) in [(5, 4), (4, 3)] {
+    var room = Room { place: base.free_place(edit rng, width, height, none), items: Map() }
+    room.add(edit rng, "+o~"[rng.below(3)])
+    base.rooms.push(room)
+  }
+
+  var ours = copy base, theirs = copy base
+  for index, room in base.rooms {
+    place = room.place
+    theirs.rooms[index].place = theirs.free_place(edit rng, place.width(), place.height(), place)
+    if index == 0 and rng.below(2) == 0 { ours = copy theirs }
+  }
+
+  var with_gold = ours.picture(), expected = theirs.picture()
+  var gold = base.picture()
+  scatter(edit gold, edit rng, '$', [base, theirs])
+  gold.bounds().each_point(at => {
+    if gold.at(at) != '$' { return }
+    with_gold.set(at, '$')
+    expected.set(at, '$')
+  })
+
+  is_turned = rng.below(2) == 0
+  levels = [base.picture(), with_gold, theirs.picture(), expected].map(
+    map => level_of(with_numbered_lines(if is_turned { map.transposed() } else { map }))
+  )
+  first = 1 + rng.below(2)
+  merged = merge.merge(levels[0], levels[first], levels[3 - first])
+  if merged.conflicts.is_empty() { expect merged.level.map == levels[3].map }
+}
+
 test "whatever one draws on their moved room's old place is in the merged map, or is marked" {
   set_time_limit(120s)
   var rng = random.new(each(0..100))
