@@ -48,6 +48,7 @@
 - If a run of new lines causes a `G` or an `S`, and could stand elsewhere among lines that are identical
   in its author's copy, it takes the last place at which it causes neither. If there's none, or if it's
   laid over the other's new lines, it stays. Columns are placed before rows, from the left and the top.
+  A run that lengthens the other's moved room never slides out of that room's old place.
 - Lines that both people insert at one place are laid over each other, and tiles that differ are
   conflicts.
 - A deleted line that's kept for a conflict is drawn from end to end, so it can show part of a room

@@ -822,25 +822,13 @@ test "if twins moved, a clean merge has what the other did to one of them, and n
   base = twin_dungeon(edit rng)
   var mover = copy base
   mover.move_every_room(edit rng)
-  rework = each(Rework.all)
-  (reworked, room) = base.reworked(edit rng, rework)
+  (reworked, room) = base.reworked(edit rng, each(Rework.all))
   var copies = [level_of(mover.picture()), reworked]
   rng.shuffle(edit copies)
   merged = merge.merge(level_of(base.picture()), copies[0], copies[1])
   if not merged.conflicts.is_empty() { return }
+  expect has_room(merged.level.map, room)
   expect count_orcs(merged.level) == count_orcs(reworked)
-
-  // If a cave's move is recognized, its new row can be a strip along its top, which stays behind.
-  moves = [merged.ours, merged.theirs].flat_map(found => found?.moves.recognized else [])
-  is_strip = rework is :lengthen
-    and base.style.wall == base.style.floor
-    and moves.any(block => block.source == base.rooms[0].place)
-  if is_strip {
-    expect merged.level.map.values().count(symbol => symbol == '.')
-      == reworked.map.values().count(symbol => symbol == '.')
-  } else {
-    expect has_room(merged.level.map, room)
-  }
 }
 
 // Returns a place for a hut, either in the yard or away from it and from all that's `taken`.

@@ -222,11 +222,11 @@ test "lines that are laid over the other's stay there, even if the rest of them 
     """)
 }
 
-test "a row that could be a strip along a moved cave's edge stays behind" {
+test "a row that lengthens a moved cave doesn't slide out of it" {
   check("""
     ########## | ########## | ########## | ########## | ..........
-    #....##### | ########## | #....##### | #....##### | ..........
-    #.k..##### | ########## | #....##### | ########## | ..........
+    #....##### | ########## | #....##### | ########## | ..........
+    #.k..##### | ########## | #....##### | #....##### | .SSSS.....
     #....##### | ########## | #.k..##### | ########## | ..........
     ########## | #####....# | #....##### | ########## | ..........
     ########## | #####.k..# | ########## | #####....# | ..........

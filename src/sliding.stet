@@ -2,6 +2,7 @@
 // person's work where the search put it, this slides it to the last place where it doesn't.
 
 import ./align { Alignment }
+import ./blocks { Block }
 import ./canvas { Axis, Canvas, Line, Side }
 import ./gaps { Stroke }
 import ./grid { Grid, Point, Rect }
@@ -76,9 +77,11 @@ fn Slider.slide(self, run: Run, edit placing: Placing) {
   if @is_laid_over(run, placing) or not @cuts(run, placing) { return }
   lines = placing.lines(@side, @direction)
   (first, last) = @range_of(run, lines)
+  rooms = @rooms_lengthened(run, placing)
   for start in reverse first..=last {
     slid = placing.with_lines(@side, @direction, lines.with_run_at(run, start))
-    if not @cuts(run.moved_to(start), slid) {
+    moved = run.moved_to(start)
+    if not @cuts(moved, slid) and @rooms_lengthened(moved, slid).has_all(rooms) {
       placing = slid
       return
     }
@@ -89,6 +92,25 @@ fn Slider.is_laid_over(self, run: Run, placing: Placing) -> Bool {
   canvas = Canvas(placing.ours, placing.theirs)
   @direction.pick(canvas.columns, canvas.rows).lines
     .any(line => @is_in(run, line) and line.index(@side.other()) is not none)
+}
+
+// The other's moved rooms that the run adds to at their old places. It mustn't slide out of those,
+// or that edit would be left behind, or lost, without a conflict.
+fn Slider.rooms_lengthened(self, run: Run, placing: Placing) -> Set<Block> {
+  canvas = Canvas(placing.ours, placing.theirs)
+  map = @overlay.edit_by(@side).map
+  var rooms = Set<Block>()
+  for index, block in @overlay.edit_by(@side.other()).explanation.moves.recognized {
+    filler = @overlay.work(@side.other()).fillers[index]
+    is_lengthened = routes.source_of(canvas, block).any(at => {
+      point = canvas.in_copy(@side, at) else return false
+      run.start <= @direction.pick(point.x, point.y) < run.end and map.at(point).meaning != filler
+    })
+
+    if is_lengthened { rooms.add(block) }
+  }
+
+  rooms
 }
 
 fn Slider.is_in(self, run: Run, line: Line) -> Bool {
