@@ -66,13 +66,15 @@
 - A move is of a rectangle, at least 2 by 2, which accounts for at least 3 changed tiles at each end.
   It may have a few edits. A copied room isn't a move. A resized one, or one amid a redrawn area, is at
   most an unclear move. Rotating or mirroring a room isn't recognized.
+- A move takes no bare ground along its edges. Rooms that went the same way, with at most two lines of
+  ground between them, can be one move, with the ground in their rectangle.
 - Any edit of a room whose move is unclear is `?`, even taking something out of it, inserting a plain
   line through it or moving it elsewhere. If both moved it to the same place, it's in no doubt.
 - Two rooms of the same shape that trade contents count as having traded places.
 - Moving something small within, into or out of the other's moved room is an edit of that room. If it
   ends up outside, the other's new line through it is `S`, and their deleted line is kept, with a `D`.
-  If it ends up across the room's edge, it's `T`. But if the other person changed that thing, or moved it
-  by itself, it's a move like any other, and so is `C` or `M`.
+  If it ends up across the room's edge, it's `T`. But if the other person changed that thing, moved it
+  by itself or took it to the same place, it's a move like any other, and so can be `C` or `M`.
 - A moved room is erased if the other person didn't move it, and drew its mover's filler over all of its
   old place, apart from lines that they deleted. It's drawn as its mover has it, and each of its tiles
   that isn't that filler is `D`, unless it has another conflict. The erasure is no edit inside the room,

@@ -46,6 +46,18 @@ pub fn Version.counterpart(self, at: Point) -> Point? {
   Point { x: try @columns[at.x], y: try @rows[at.y] }
 }
 
+// Where one end of a block lies in the other map, leaving out what the other end covers there.
+pub fn footprint(version: Version, end: Rect, other_end: Rect) -> List<Point> {
+  var points = List<Point>()
+  end.each_point(at => {
+    if version.counterpart(at) is some(point) and not other_end.contains(point) {
+      points.push(point)
+    }
+  })
+
+  points
+}
+
 // `backdrop` is the tile that most often borders on a change.
 pub data Differences { before: Version, after: Version, backdrop: Meaning? }
 
@@ -125,6 +137,15 @@ pub fn Differences.ground(self, block: Block) -> Meaning? {
   )
 }
 
+// The same, if the block left some of it behind or landed on some. So it's not the walls of a
+// corridor that the block only moved along.
+fn Differences.open_ground(self, block: Block) -> Meaning? {
+  ground = try @ground(block)
+  is_open = footprint(@before, block.source, block.target()).any(at => @after.map.at(at) == ground)
+    or footprint(@after, block.target(), block.source).any(at => @before.map.at(at) == ground)
+  if is_open { ground } else { none }
+}
+
 // A search starts from a square that's the same at both ends. Large squares are rarer, so they
 // still work among many changes. Small ones still fit in a little room that was edited as it moved.
 const seed_sizes = [3, 2]
@@ -138,9 +159,14 @@ pub fn Differences.candidates(self) -> List<Block> {
   for seed in seed_sizes.flat_map(size => @seeds(size)) {
     edit done = searched.get_or_insert(seed.offset, [])
     if done.any(rect => rect.encloses(seed.source)) { continue }
-    grown = @grow(seed)
+
+    // Ground seems to move too, if a room landed on it at one end and another left it at the other.
+    // What's ground is only known from a whole block, so that's grown twice.
+    ground = if @trim(@grow(seed, none)) is some(block) { @open_ground(block) } else { none }
+    grown = @grow(seed, ground)
     done.push(grown.source)
-    if @trim(grown) is some(block) and @is_candidate(block) { found.add(block) }
+    trimmed = @trim(grown) else continue
+    if @without_ground(trimmed, ground) is some(block) and @is_candidate(block) { found.add(block) }
   }
 
   found.keys()
@@ -191,22 +217,22 @@ fn changed_squares(version: Version, size: Int) -> Map<Pattern, List<Point>> {
 const max_gap = 2
 const max_loss = 2 * mismatch_penalty
 
-fn Differences.grow(self, seed: Block) -> Block {
+fn Differences.grow(self, seed: Block, ground: Meaning?) -> Block {
   var block = seed
   loop {
     start = block
-    for edge in Edge.all { block = @grow_at(block, edge) }
+    for edge in Edge.all { block = @grow_at(block, edge, ground) }
     if block == start { return block }
   }
 }
 
 // Moves one edge out to where the block gains most.
-fn Differences.grow_at(self, block: Block, edge: Edge) -> Block {
+fn Differences.grow_at(self, block: Block, edge: Edge, ground: Meaning?) -> Block {
   var best = block, reach = block, gain_over_best = 0, gap = 0
 
   // A seed may already reach into the gap.
   var inner = block
-  while inner.source.area() > 0 and gap <= max_gap and @is_bare(inner.line_at(edge)) {
+  while inner.source.area() > 0 and gap <= max_gap and @is_bare(inner.line_at(edge), ground) {
     inner.source = inner.source.grown(edge, -1)
     gap += 1
   }
@@ -215,7 +241,7 @@ fn Differences.grow_at(self, block: Block, edge: Edge) -> Block {
     reach.source = reach.source.grown(edge, 1)
     if not @fits(reach) { break }
     line = reach.line_at(edge)
-    gap = if @is_bare(line) { gap + 1 } else { 0 }
+    gap = if @is_bare(line, ground) { gap + 1 } else { 0 }
     gain_over_best += @evidence(line).gain()
     if gain_over_best > 0 { (best, gain_over_best) = (reach, 0) }
   }
@@ -223,15 +249,24 @@ fn Differences.grow_at(self, block: Block, edge: Edge) -> Block {
   best
 }
 
-fn Differences.is_bare(self, line: Block) -> Bool {
-  @before.map.is_uniform(line.source) and @evidence(line).gain() <= 0
+fn Differences.is_bare(self, line: Block, ground: Meaning?) -> Bool {
+  @before.map.is_uniform(line.source)
+    and (@before.map.at(line.source.corner()) == ground or @evidence(line).gain() <= 0)
 }
 
-// Drops outer lines that aren't part of what moved. Returns none if that leaves a mere line, which
-// is no room.
+// Drops outer lines that aren't part of what moved.
 fn Differences.trim(self, grown: Block) -> Block? {
-  var block = grown
-  while Edge.all.first_where(edge => @has_margin(block, edge)) is some(edge) {
+  shrink(grown, (block, edge) => @has_margin(block, edge))
+}
+
+fn Differences.without_ground(self, trimmed: Block, ground: Meaning?) -> Block? {
+  shrink(trimmed, (block, edge) => not @carries_more_than(ground, block.line_at(edge)))
+}
+
+// Returns none if that leaves a mere line, which is no room.
+fn shrink(start: Block, is_spare: fn(Block, Edge) -> Bool) -> Block? {
+  var block = start
+  while Edge.all.first_where(edge => is_spare(block, edge)) is some(edge) {
     block.source = block.source.grown(edge, -1)
     if min(block.source.width(), block.source.height()) < 2 { return none }
   }
@@ -257,8 +292,12 @@ fn goes_on(map: Grid<Meaning>, line: Rect, edge: Edge) -> Bool {
 
 // When a room moves one way, a patch of bare ground seems to move the other way.
 fn Differences.is_candidate(self, block: Block) -> Bool {
-  ground = @ground(block)
-  @evidence(block).is_enough() and block.source.any(at => {
+  @evidence(block).is_enough() and @carries_more_than(@ground(block), block)
+}
+
+// Whether some tile that isn't ground is the same at both ends.
+fn Differences.carries_more_than(self, ground: Meaning?, block: Block) -> Bool {
+  block.source.any(at => {
     @before.map.at(at) != ground and @before.map.at(at) == @after.map.at(at.plus(block.offset))
   })
 }

@@ -50,12 +50,17 @@ fn Maps.is_shared(self, side: Side, block: Block) -> Bool {
 }
 
 // Those of this person's blocks that the other changed or moved. Taking one along as it was, inside
-// a larger room, doesn't count.
+// a larger room, doesn't count, unless it's taken to the same place. As an edit of that room, it
+// would then be moved twice.
 pub fn Maps.reworked(self, side: Side, mine: Moves, others: Moves) -> Set<Block> {
   Set.of((mine.recognized + mine.unclear).filter(block => {
     room = others.recognized.first_where(room => routes.is_small_part(block.source, room.source))
       else return routes.source_of(@canvas, block).any(at => @is_changed(side.other(), at))
-    block.source.any(at => @meaning_in(side.other(), at.plus(room.offset)) != @base.at(at).meaning)
+    as_taken = Block { ..block, offset: room.offset }
+    routes.target_of(@canvas, side, block) == routes.target_of(@canvas, side.other(), as_taken)
+      or block.source.any(
+        at => @meaning_in(side.other(), at.plus(room.offset)) != @base.at(at).meaning
+      )
   }))
 }
 

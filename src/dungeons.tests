@@ -661,8 +661,19 @@ test "in a narrow hall, a clean merge has each room and each item where somebody
   var with_gold = ours.picture(), expected = theirs.picture()
   var gold = base.picture()
   scatter(edit gold, edit rng, '$', [base, theirs])
+
+  // Rooms that went the same way may have been moved as one rectangle, with the ground in it.
+  (a, b) = (base.rooms[0].place, base.rooms[1].place)
+  is_one_move = theirs.rooms[1].place == b.shifted(theirs.rooms[0].place.corner().minus(a.corner()))
+  around_both = Rect {
+    left: min(a.left, b.left),
+    top: min(a.top, b.top),
+    right: max(a.right, b.right),
+    bottom: max(a.bottom, b.bottom),
+  }
+
   gold.bounds().each_point(at => {
-    if gold.at(at) != '$' { return }
+    if gold.at(at) != '$' or (is_one_move and around_both.contains(at)) { return }
     with_gold.set(at, '$')
     expected.set(at, '$')
   })

@@ -366,6 +366,16 @@ test "a room that both moved stays there, though one also moved the room beyond 
     """)
 }
 
+test "a room that both moved is moved once, though one moved its neighbor along with it" {
+  check("""
+    1..####.######..A | 1.####..######..A | 1.####.######...A | 1.####.######...A | .................
+    2..#k.#.#....#..B | 2.#k.#..#....#..B | 2.#k.#.#....#...B | 2.#k.#.#....#...B | .................
+    3..####.#..o.#..C | 3.####..#.$o.#..C | 3.####.#..o.#...C | 3.####.#.$o.#...C | .................
+    4.......######..D | 4.......######..D | 4......######...D | 4......######...D | .................
+    abcdefghijklmnpqr | abcdefghijklmnpqr | abcdefghijklmnpqr | abcdefghijklmnpqr | .................
+    """)
+}
+
 test "a room that was moved to two places is a conflict at both" {
   check("""
     ....###.... | ###........ | ........### | ###.....### | MMM.....MMM

@@ -1,6 +1,6 @@
 // Decides which of the candidate blocks really moved.
 
-import ./blocks { Block, Differences, Version }
+import ./blocks { Block, Differences, Version, footprint }
 import ./grid { Edge, Grid, Point, Rect }
 import ./swaps
 import ./tiles { Meaning }
@@ -35,18 +35,6 @@ fn rank(differences: Differences, block: Block) -> Int {
   differences.evidence(block).gain()
     - clutter(after.map, left_behind)
     - clutter(before.map, built_on)
-}
-
-// Where one end of a block lies in the other map, leaving out what the other end covers there.
-fn footprint(version: Version, end: Rect, other_end: Rect) -> List<Point> {
-  var points = List<Point>()
-  end.each_point(at => {
-    if version.counterpart(at) is some(point) and not other_end.contains(point) {
-      points.push(point)
-    }
-  })
-
-  points
 }
 
 // How many of these tiles aren't of the commonest kind among them.

@@ -24,6 +24,17 @@ test "a room moved, and not the hall beside it" {
     == "5x3 at 2,1 by 5,0"
 }
 
+test "a room that moved along a corridor keeps the walls that touch the corridor's" {
+  expect moves_in("""
+    ################## | ##################
+    #.######.........# | #.........######.#
+    #.#k...#.........# | #.........#k...#.#
+    #.######.........# | #.........######.#
+    ################## | ##################
+    """)
+    == "6x3 at 2,1 by 8,0"
+}
+
 test "a twin that stayed put doesn't confuse a move" {
   expect moves_in("""
     ###..###...... | ###.......###.
@@ -69,14 +80,14 @@ test "one tile is enough to tell two rooms apart" {
 }
 
 test "rooms of different shapes can trade places" {
-  // Each takes along the strip of ground that the other now covers.
+  // Neither takes along the strip of ground that the other now covers.
   expect moves_in("""
     .####.....###... | .###......####..
     .#a.#.....#b#... | .#b#......#a.#..
     .####.....#.#... | .#.#......####..
     ..........###... | .###............
     """)
-    == "4x4 at 1,0 by 9,0, 4x4 at 10,0 by -9,0"
+    == "3x4 at 10,0 by -9,0, 4x3 at 1,0 by 9,0"
 }
 
 test "rooms of the same shape trade places whole, even if their doors differ" {
