@@ -55,6 +55,81 @@ test "lines that both inserted are there once, though each also dropped an item 
     """)
 }
 
+test "unrelated work isn't taken for a change that both made" {
+  [base, ours] = helpers.panels("""
+    ################################# | #####################################
+    #...............................# | #...................................#
+    #...............................# | #...................................#
+    #...............................# | #......####+##......................#
+    #..........#####.....######.....# | #......#..>..#......................#
+    #..........#...#.....#..._#.....# | #......#.....#.#####.....######.....#
+    #..........#k..#.....#....#.....# | #......#.....#.#..~#.....#..._#.....#
+    #..........###+#.....#>...#.....# | #......#..I..#.#k..#.....#....#.....#
+    #....................##+###.....# | #......#######.###+#.....#>^^.#.....#
+    #...............................# | #........................##+###.....#
+    #.....................##+##.....# | #...................................#
+    #....####+##..........#...#.....# | #.........................##+##.....#
+    #....#..>..#..........#.C.#.....# | #.........................#...#.....#
+    #....#.....#..........#..C#.....# | #.........................#.C.#.....#
+    #....#.....#..........#####.....# | #.........................#..C#.....#
+    #....#..I..#....................# | #.........................#####.....#
+    #....#######....................# | #...................................#
+    #...............................# | #...................................#
+    #...............................# | #...................................#
+    #...............................# | #...................................#
+    #...............................# | #...................................#
+    ################################# | #...................................#
+                                      | #####################################
+    """)
+    else panic("there are two pictures")
+  [theirs, expected] = helpers.panels("""
+    ################################# | #####################################
+    #...............................# | #...................................#
+    #...............................# | #...................................#
+    #...............................# | #......####+##......................#
+    #....................######.....# | #......#..>..#......................#
+    #....................#..._#.....# | #......#.....#...........######.....#
+    #....................#....#.....# | #......#.....#...........#..._#.....#
+    #....................#>...#.....# | #......#..I..#...........#....#.....#
+    #....................##+###.....# | #......#######...........#>^^.#.....#
+    #...............................# | #........................##+###.....#
+    #.....................##+##.....# | #...................................#
+    #....####+##..........#...#.....# | #.........................##+##.....#
+    #....#..>..#..........#.CI#.....# | #.........................#...#.....#
+    #....#.....#..........#..C#.....# | #.........................#.CI#.....#
+    #....#.....#..........#####.....# | #.........................#..C#.....#
+    #....#..I..#...#####............# | #.........................#####.....#
+    #....#######...#...#............# | #..................#####............#
+    #..............#k..#............# | #..................#..~#............#
+    #..............###+#............# | #..................#k..#............#
+    #...............................# | #..................###+#............#
+    #...............................# | #...................................#
+    ################################# | #...................................#
+                                      | #####################################
+    """)
+    else panic("there are two pictures")
+  for merged in [merge_pictures(base, ours, theirs), merge_pictures(base, theirs, ours)] {
+    expect merged.conflicts == []
+    expect merged.level.map == level_of(expected).map
+  }
+}
+
+test "new lines aren't placed so that two unrelated rooms collide" {
+  check("""
+    ############## | ################## | ############## | ################## | ..................
+    #............# | #................# | #............# | #................# | ..................
+    #............# | #................# | #............# | #................# | ..................
+    #............# | #.....####.......# | #............# | #.....####.......# | ..................
+    #............# | #.....#k.#.......# | #......###...# | #.....#k.#.###...# | ..................
+    #.......###..# | #.....####..###..# | #......#o#...# | #.....####.#o#...# | ..................
+    #.####..#o#..# | #...........#o#..# | #.####.###...# | #..........###...# | ..................
+    #.#k.#..###..# | #...........###..# | #.#k.#.......# | #................# | ..................
+    #.####.......# | #................# | #.####.......# | #................# | ..................
+    #............# | #................# | #............# | #................# | ..................
+    ############## | ################## | ############## | ################## | ..................
+    """)
+}
+
 test "a deleted line stays if the other person changed it" {
   check("""
     abcd | ad | abcd | abd | ...
