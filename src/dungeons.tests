@@ -1,5 +1,6 @@
 // Merges of generated dungeons, where what each person did is known, and so is the right result.
 import random { Rng }
+import ./align { Alignment }
 import ./canvas { Side }
 import ./grid { Edge, Grid, Point, Rect }
 import ./helpers { Picture, level_of, meanings }
@@ -169,6 +170,37 @@ test "both enlarge the map alike, and each scatters items, and it's enlarged onc
   }
 
   expect merged.level.map == level_of(shown).map
+}
+
+test "if each moved a different room, a copy is read as it would be alone" {
+  set_time_limit(120s)
+  var rng = random.new(each(0..200))
+  var base = Dungeon { style: styles[rng.below(styles.size)], width: 30, height: 12, rooms: [] }
+  for (width, height) in [(5, 4), (4, 3)] {
+    var room = Room { place: base.free_place(edit rng, width, height, none), items: Map() }
+    room.add(edit rng, "+o~"[rng.below(3)])
+    base.rooms.push(room)
+  }
+
+  var ours = copy base, theirs = copy base
+  ours.enlarge(edit rng, Point { x: 3 + rng.below(4), y: rng.below(2) })
+  ours.rooms[0].place = ours.free_place(edit rng, 5, 4, none)
+  theirs.rooms[1].place = theirs.free_place(edit rng, 4, 3, none)
+  (original, enlarged) = (level_of(base.picture()), level_of(ours.picture()))
+  var idle = copy original
+  idle.legend['%'] = "unused"
+  alone = merge.merge(original, enlarged, idle).ours else panic("both changed something")
+  merged = merge.merge(original, enlarged, level_of(theirs.picture()))
+  found = merged.ours else panic("both changed something")
+  expect found.moves == alone.moves
+
+  // New lines may slide among their like, which leaves the old ones as they were.
+  expect old_lines(enlarged.map, found.alignment) == old_lines(enlarged.map, alone.alignment)
+}
+
+fn old_lines(map: Grid<Char>, alignment: Alignment) -> Grid<Char> {
+  Alignment { rows, columns } = alignment
+  map.select(columns.pairs.map(pair => pair.after), rows.pairs.map(pair => pair.after))
 }
 
 // Doubles or deletes a row, even if it runs through rooms.
