@@ -44,7 +44,7 @@
 - A legend entry that either person removed is gone, unless the merged map still needs its meaning.
 - A line that's inserted or deleted among identical lines is taken to be the last of them. If they differ
   only in what that person drew or erased, it's taken to be where that is, unless taking the last gives
-  the two people more changes in common.
+  the two people more changes in common. The tiles of a move that only one of them made don't count.
 - If a run of new lines causes a `G` or an `S`, and could stand elsewhere among lines that are identical
   in its author's copy, it takes the last place at which it causes neither. If there's none, or if it's
   laid over the other's new lines, it stays. Columns are placed before rows, from the left and the top.

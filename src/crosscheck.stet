@@ -14,14 +14,34 @@ pub data Maps {
   theirs: read Grid<Tile>,
 }
 
-// At how many positions both made the same change.
-pub fn Maps.common_changes(self) -> Int {
-  var count = 0
-  Rect { left: 0, top: 0, right: @canvas.width(), bottom: @canvas.height() }.each_point(at => {
-    if @is_changed(:ours, at) and @drawn(:ours, at) == @drawn(:theirs, at) { count += 1 }
+// At how many positions both made the same change. The ends of a move that only one of them made
+// don't count, since some of their tiles are bound to match whatever else was done there.
+pub fn Maps.common_changes(self, our_moves: Moves, their_moves: Moves) -> Int {
+  var is_common = Grid.filled_by(@canvas.width(), @canvas.height(), at => {
+    @is_changed(:ours, at) and @drawn(:ours, at) == @drawn(:theirs, at)
   })
 
-  count
+  for side in Side.all {
+    moves = if side is :ours { our_moves } else { their_moves }
+    for block in moves.recognized {
+      ends = [routes.source_of(@canvas, block), routes.target_of(@canvas, side, block)]
+      if ends.all(end => @is_mostly_common(side, end)) { continue }
+      for end in ends { is_common.fill(end, false) }
+    }
+  }
+
+  is_common.values().count(is_both => is_both)
+}
+
+// Whether the other person made most of this person's changes to the original's tiles here too.
+fn Maps.is_mostly_common(self, side: Side, area: Rect) -> Bool {
+  var lead = 0
+  area.each_point(at => {
+    if @original(at) is none or not @is_changed(side, at) { return }
+    lead += if @drawn(side, at) == @drawn(side.other(), at) { 1 } else { -1 }
+  })
+
+  lead >= 0
 }
 
 // Leaves out the unclear moves that the other person made too, since those can't strand an edit.

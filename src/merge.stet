@@ -106,8 +106,10 @@ fn Workings.new(base_level: Level, our_level: Level, their_level: Level) -> Work
   // An item on open ground can pass for part of a new line, and then a change that both made would
   // be made twice. So the second accounts are used if the two people then have more in common.
   in_common = [0, 1].map(which => {
-    canvas = Canvas(our_accounts[which].alignment, their_accounts[which].alignment)
-    crosscheck.Maps { canvas, base, ours: our_map, theirs: their_map }.common_changes()
+    (our_account, their_account) = (our_accounts[which], their_accounts[which])
+    canvas = Canvas(our_account.alignment, their_account.alignment)
+    maps = crosscheck.Maps { canvas, base, ours: our_map, theirs: their_map }
+    maps.common_changes(our_account.moves, their_account.moves)
   })
 
   chosen = if in_common[1] > in_common[0] { 1 } else { 0 }
