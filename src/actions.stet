@@ -124,10 +124,14 @@ fn Work.mark_filler(edit self, site: Rect, filler: Meaning?) {
 }
 
 pub fn Work.note_erasures(edit self, mover: Work, canvas: Canvas) {
+  require canvas.is_size_of(@actions), canvas.is_size_of(@routes)
   claim identical(self, Work { ..old self, erasures: @erasures })
+  claim @knows_erasures(canvas, mover.sources, mover.fillers)
 
   var found = List<Erasure>()
   for index, site in mover.sources {
+    invariant @are_erasures(found, canvas, mover.sources[..index], mover.fillers)
+
     filler = mover.fillers[index] else continue
     if @has_erased(canvas, site, filler) { found.push(Erasure { site, filler }) }
   }
@@ -137,16 +141,30 @@ pub fn Work.note_erasures(edit self, mover: Work, canvas: Canvas) {
 
 // Whether this person moved none of a room, and drew filler over all of it that they didn't delete.
 fn Work.has_erased(self, canvas: Canvas, site: Rect, filler: Meaning) -> Bool {
-  is_spared = site.any(at => {
-    route = @routes.at(at)
-    canvas.in_base(at) is not none
-      and (route.went_to is not none
-        or route.is_unclear
-        or (@actions.at(at).tile() is some(tile) and tile.meaning != filler))
-  })
+  proved require canvas.is_size_of(@actions) and canvas.is_size_of(@routes)
+  claim result == @has_covered(canvas, site, filler)
 
-  not is_spared
-    and site.any(at => canvas.in_base(at) is not none and @actions.at(at) is :changed(_))
+  var is_redrawn = false
+  for y in site.top..site.bottom {
+    for x in site.left..site.right {
+      invariant every done: Point {
+        if is_old_tile(canvas, site, done) and done.precedes(x, y) { @is_bare_at(done, filler) }
+      }
+
+      invariant is_redrawn == any done: Point {
+        is_old_tile(canvas, site, done) and done.precedes(x, y) and @is_changed_at(done)
+      }
+
+      at = Point { x, y }
+      if canvas.in_base(at) is none { continue }
+      (route, action) = (@routes.at(at), @actions.at(at))
+      if route.went_to is not none or route.is_unclear { return false }
+      if action.tile() is some(tile) and tile.meaning != filler { return false }
+      if action is :changed(_) { is_redrawn = true }
+    }
+  }
+
+  is_redrawn
 }
 
 // The filler that this person erased the other's moved room with, if this is part of such a room.
@@ -232,6 +250,53 @@ pub spec fn Work.is_true_to(
         )
       }
     }
+}
+
+// Whether `erasures` has just those of the other's old places that this person covered with filler.
+pub spec fn Work.knows_erasures(self, canvas: Canvas, sites: [Rect], fillers: [Meaning?]) -> Bool {
+  @are_erasures(@erasures, canvas, sites, fillers)
+}
+
+spec fn Work.are_erasures(
+  self,
+  found: [Erasure],
+  canvas: Canvas,
+  sites: [Rect],
+  fillers: [Meaning?],
+) -> Bool {
+  (every erasure in found {
+    @has_covered(canvas, erasure.site, erasure.filler) and any i, site in sites {
+      site == erasure.site and fillers.get(i) == some(some(erasure.filler))
+    }
+  })
+    and every i, site in sites {
+      if fillers.get(i) is some(some(filler)) and @has_covered(canvas, site, filler) {
+        found.has(Erasure { site, filler })
+      }
+    }
+}
+
+// Whether this person changed some of the original's tiles here, moved none of them, and has only
+// filler where they didn't delete them.
+pub spec fn Work.has_covered(self, canvas: Canvas, site: Rect, filler: Meaning) -> Bool {
+  opaque
+
+  (any at: Point { is_old_tile(canvas, site, at) and @is_changed_at(at) }) and every at: Point {
+    if is_old_tile(canvas, site, at) { @is_bare_at(at, filler) }
+  }
+}
+
+pub spec fn Work.is_changed_at(self, at: Point) -> Bool { @actions.get(at) is some(:changed(_)) }
+
+pub spec fn Work.is_bare_at(self, at: Point, filler: Meaning) -> Bool {
+  @routes.get(at) is some(route)
+    and route.went_to is none
+    and not route.is_unclear
+    and (@actions.get(at)?.tile() is not some(tile) or tile.meaning == filler)
+}
+
+pub spec fn is_old_tile(canvas: Canvas, site: Rect, at: Point) -> Bool {
+  site.contains(at) and canvas.contains(at) and canvas.in_base(at) is not none
 }
 
 // Whether `sources` and `targets` are where these blocks were, and where they are.

@@ -32,6 +32,16 @@ pub fn find(
   strokes: Grid<Stroke?>,
   outcomes: Grid<Outcome>,
 ) -> Grid<Bool> {
+  claim canvas.is_size_of(result)
+
+  // It takes both a patch and a line that only the other person has.
+  claim every at: Point {
+    if result.get(at) == true {
+      not has_no_patch(strokes)
+        and (is_foreign(canvas.columns, drawer, at.x) or is_foreign(canvas.rows, drawer, at.y))
+    }
+  }
+
   columns = parted_lines(canvas.columns, drawer)
   rows = parted_lines(canvas.rows, drawer)
   Grid.filled_by(canvas.width(), canvas.height(), at => {
@@ -48,9 +58,18 @@ pub fn find(
 
 // For each line that only the other person inserted, the two lines of the original that it parts.
 pub fn parted_lines(axis: Axis, drawer: Side) -> List<(Int, Int)?> {
+  claim result.size == axis.lines.size
+  claim every at, sides in result { sides is none or is_foreign(axis, drawer, at) }
+
   var parted: List<(Int, Int)?> = List.filled(axis.lines.size, none)
   var previous: Int? = none
   for last, line in axis.lines {
+    invariant parted.size == axis.lines.size
+    invariant every at, sides in parted { sides is none or is_foreign(axis, drawer, at) }
+    invariant if previous is some(first) {
+      0 <= first < last and every at in first + 1..last { axis.lines[at].base is none }
+    }
+
     if line.base is none { continue }
     if previous is some(first) {
       for at in first + 1..last {
@@ -62,4 +81,17 @@ pub fn parted_lines(axis: Axis, drawer: Side) -> List<(Int, Int)?> {
   }
 
   parted
+}
+
+// The terms of the claims above.
+
+pub spec fn has_no_patch(strokes: Grid<Stroke?>) -> Bool {
+  every at: Point {
+    if strokes.contains(at) { strokes.cell(at)?.is_in_patch != true }
+  }
+}
+
+// Whether only the other person has this line.
+pub spec fn is_foreign(axis: Axis, drawer: Side, at: Int) -> Bool {
+  axis.lines.get(at) is some(line) and line.base is none and line.index(drawer) is none
 }

@@ -120,6 +120,21 @@ fn Workings.new(base_level: Level, our_level: Level, their_level: Level) -> Work
 
 // Lays the maps out again if a run of new lines can stand where it doesn't cut the other's work.
 fn with_fewer_cuts(take overlay: Overlay) -> Overlay {
+  proved require every side: Side { promises.follows_the_search(overlay, side) }
+  claim every side: Side { promises.follows_the_search(result, side) }
+  claim identical(
+    (result.base, result.our_edit.map, result.their_edit.map),
+    (overlay.base, overlay.our_edit.map, overlay.their_edit.map),
+  )
+
+  claim if overlay.our_edit.explanation.finds_nothing() {
+    result.our_edit.explanation.finds_nothing()
+  }
+
+  claim if overlay.their_edit.explanation.finds_nothing() {
+    result.their_edit.explanation.finds_nothing()
+  }
+
   placing = sliding.place_lines(overlay)
   if placing.ours == overlay.our_edit.explanation.alignment
       and placing.theirs == overlay.their_edit.explanation.alignment {

@@ -48,6 +48,8 @@ pub type Overlay {
   )
   claim has_lines_of(@canvas, :ours, @our_edit, @ours)
     and has_lines_of(@canvas, :theirs, @their_edit, @theirs)
+  claim @ours.knows_erasures(@canvas, @theirs.sources, @theirs.fillers)
+    and @theirs.knows_erasures(@canvas, @ours.sources, @ours.fillers)
 
 pub fn Overlay.new(take base: Grid<Tile>, take our_edit: Edit, take their_edit: Edit) -> Overlay {
   require our_edit.has_all_lines(), their_edit.has_all_lines()
@@ -154,12 +156,18 @@ fn Overlay.outcomes(self) -> Grid<Outcome> {
 }
 
 pub fn Overlay.strokes(self, drawer: Side) -> Grid<Stroke?> {
+  claim if @is_at_rest(drawer) { gaps.has_no_patch(result) }
+
   @work(drawer).strokes(@work(drawer.other()), @canvas, @base)
 }
 
 fn Overlay.damage(self, outcomes: Grid<Outcome>) -> Grid<Damage> {
   claim @has_gaps(result)
   claim if @is_at_rest(:ours) or @is_at_rest(:theirs) { has_no_tears(result) }
+  claim every side: Side {
+    if @is_at_rest(side) and @keeps_lines(side) { has_no_gaps(result) }
+  }
+
   claim @has_tears(result, :ours) and @has_tears(result, :theirs)
 
   our_gaps = gaps.find(@canvas, :ours, @strokes(:ours), outcomes)

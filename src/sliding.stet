@@ -14,16 +14,22 @@ import ./routes
 pub data Placing { ours: Alignment, theirs: Alignment }
 
 pub fn place_lines(overlay: Overlay) -> Placing {
+  claim result.spares_the_idle(overlay)
+
   var placing = Placing {
     ours: overlay.our_edit.explanation.alignment,
     theirs: overlay.their_edit.explanation.alignment,
   }
 
   for direction in Direction.all {
+    invariant placing.spares_the_idle(overlay)
+
     runs = new_runs(overlay, placing, direction)
     if runs.is_empty() { continue }
     (our_strokes, their_strokes) = (overlay.strokes(:ours), overlay.strokes(:theirs))
     for (side, run) in runs {
+      invariant placing.spares_the_idle(overlay)
+
       strokes = if side is :ours { their_strokes } else { our_strokes }
       Slider { overlay, side, direction, strokes }.slide(run, edit placing)
     }
@@ -34,12 +40,17 @@ pub fn place_lines(overlay: Overlay) -> Placing {
 
 // Both people's runs, in the order of the canvas, which doesn't depend on which copy is ours.
 fn new_runs(overlay: Overlay, placing: Placing, direction: Direction) -> List<(Side, Run)> {
+  claim every (side, _) in result { not placing.lines(side, direction).is_identity() }
+
+  var runs = List<(Side, Run)>()
+  for side in Side.all {
+    lines = placing.lines(side, direction)
+    if lines.pairs.size == lines.after_size { continue }
+    for run in pairing.unpaired_runs(lines.backward()) { runs.push((side, run)) }
+  }
+
   axis = direction.pick(overlay.canvas.columns, overlay.canvas.rows)
-  Side.all
-    .flat_map(side => {
-      pairing.unpaired_runs(placing.lines(side, direction).backward()).map(run => (side, run))
-    })
-    .sorted_by(((side, run)) => axis.find(run.start, line => line.index(side)))
+  runs.sorted_by(((side, run)) => axis.find(run.start, line => line.index(side)))
 }
 
 type Direction = columns | rows
@@ -74,6 +85,12 @@ fn Placing.with_lines(self, side: Side, direction: Direction, lines: Pairing) ->
 data Slider { overlay: read Overlay, side: Side, direction: Direction, strokes: read Grid<Stroke?> }
 
 fn Slider.slide(self, run: Run, edit placing: Placing) {
+  claim if @side is :ours {
+    placing.theirs == old placing.theirs
+  } else {
+    placing.ours == old placing.ours
+  }
+
   if @is_laid_over(run, placing) or not @cuts(run, placing) { return }
   lines = placing.lines(@side, @direction)
   (first, last) = @range_of(run, lines)
@@ -210,4 +227,11 @@ fn Slider.cuts_a_room(self, canvas: Canvas, foreign: [Int]) -> Bool {
   }
 
   false
+}
+
+// Whether a copy in which the search found nothing still has its lines where they were.
+pub spec fn Placing.spares_the_idle(self, overlay: Overlay) -> Bool {
+  (ours, theirs) = (overlay.our_edit.explanation, overlay.their_edit.explanation)
+  (not ours.finds_nothing() or @ours == ours.alignment)
+    and (not theirs.finds_nothing() or @theirs == theirs.alignment)
 }

@@ -21,6 +21,8 @@ pub fn Work.torn_tiles(self, other: Work, canvas: Canvas, base: Grid<Tile>) -> L
 // This person's version of each tile of the original, on the canvas. It's none if they deleted that
 // tile, or if it's a change that travels with the other's room.
 pub fn Work.strokes(self, other: Work, canvas: Canvas, base: Grid<Tile>) -> Grid<Stroke?> {
+  claim if @has_no_changes() { gaps.has_no_patch(result) }
+
   changes = @patch_tiles(other, canvas, base)
   Grid.filled_by<Stroke?>(canvas.width(), canvas.height(), at => {
     point = try canvas.in_base(at)

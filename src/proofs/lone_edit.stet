@@ -24,8 +24,16 @@ spec fn has_no_tears(damage: Grid<Damage>) -> Bool {
   every at: Point { damage.get(at)?.is_torn != true }
 }
 
+spec fn has_no_gaps(damage: Grid<Damage>) -> Bool {
+  every at: Point { damage.get(at)?.is_gap != true }
+}
+
 spec fn is_unchanged(axis: Axis, side: Side) -> Bool {
   every line in axis.lines { line.index(side) == line.base }
+}
+
+spec fn Overlay.keeps_lines(self, side: Side) -> Bool {
+  is_unchanged(@canvas.columns, side) and is_unchanged(@canvas.rows, side)
 }
 
 proof fn stays_as_it_was(axis: Axis, side: Side, pairing: Pairing) {
@@ -55,10 +63,25 @@ proof fn keeps_editors_lines(axis: Axis, editor: Side, kept: [Int]) {
 
 // Whether this person has the original's lines and tiles, and no routes.
 spec fn Overlay.has_left_alone(self, side: Side) -> Bool {
-  is_unchanged(@canvas.columns, side)
-    and is_unchanged(@canvas.rows, side)
+  @keeps_lines(side)
     and routes.has_no_routes(@work(side).routes)
     and promises.have_same_meanings(@base, @edit_by(side).map)
+}
+
+proof fn Overlay.erases_nothing(self, side: Side) {
+  require @has_left_alone(side)
+  claim @work(side).erasures.is_empty()
+
+  prove every at: Point {
+    if @canvas.contains(at) { not @work(side).is_changed_at(at) }
+  } by {
+    prove @acts(side, at)
+  }
+
+  if @work(side).erasures.first() is some(erasure) {
+    prove @work(side).has_covered(@canvas, erasure.site, erasure.filler) by { cases side }
+    unfold @work(side).has_covered(@canvas, erasure.site, erasure.filler)
+  }
 }
 
 proof fn Overlay.settles_lone_tile(self, editor: Side, at: Point) {
@@ -70,6 +93,7 @@ proof fn Overlay.settles_lone_tile(self, editor: Side, at: Point) {
   other = editor.other()
   prove @acts(editor, at) and @acts(other, at)
   prove @work(other).actions.cell(at) is :kept(_) | :unaware
+  @erases_nothing(other)
   mine = @work(editor).routes.cell(at)
   prove not mine.is_split and not mine.is_stretched
   if mine.came_from is some(from) {
@@ -96,6 +120,7 @@ proof fn Overlay.takes_lone_edit(
   }
 
   require if @is_at_rest(editor.other()) { has_no_tears(damage) }
+  require if @is_at_rest(editor.other()) and @keeps_lines(editor.other()) { has_no_gaps(damage) }
   require if draft.is_all_settled(@canvas, outcomes, damage) {
     merged.is_plain_cut(@canvas, outcomes)
   }
