@@ -129,6 +129,10 @@ pub fn Overlay.draft(self) -> Draft {
     every at: Point { promises.gap_is_shown(self, result, side, at) }
   }
 
+  claim every side: Side {
+    every at: Point { promises.erasure_is_shown(self, result, side, at) }
+  }
+
   claim promises.tears_are_shown(self, result, :ours)
     and promises.tears_are_shown(self, result, :theirs)
 
@@ -137,6 +141,7 @@ pub fn Overlay.draft(self) -> Draft {
   merged = draft.cut_out(@canvas, outcomes, damage)
   prove @all_reach(merged)
   proof @keeps_changes(merged)
+  proof @shows_erasures(merged)
   proof @shows_tears(merged, damage, :ours)
   proof @shows_tears(merged, damage, :theirs)
   proof @takes_lone_edit(merged, outcomes, damage, :ours)

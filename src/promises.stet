@@ -184,3 +184,20 @@ pub spec fn gap_is_shown(overlay: Overlay, draft: Draft, side: Side, at: Point) 
       and overlay.canvas.contains(at)
       and overlay.canvas.is_deleted(at))
 }
+
+// Rule 11. If the other person covered a moved room's old place with its mover's filler, each tile
+// that they covered is a conflict at its new place, unless the mover has that filler there too.
+pub spec fn erasure_is_shown(overlay: Overlay, draft: Draft, mover: Side, from: Point) -> Bool {
+  opaque
+
+  to = route(overlay, mover, from).went_to else return true
+  (some(moved), some(filler)) =
+    (drawn(overlay, mover, to), drawn(overlay, mover.other(), from)) else return true
+  is_erased = any i, site in overlay.work(mover).sources {
+    site.contains(from)
+      and overlay.work(mover).fillers.get(i) == some(some(filler))
+      and overlay.work(mover.other()).has_covered(overlay.canvas, site, filler)
+  }
+
+  not is_erased or moved == filler or draft.has_conflict_for(to)
+}

@@ -28,6 +28,7 @@ pub fn decide(base: Tile?, ours: Part, theirs: Part) -> Outcome {
   claim room_arrives(ours, theirs, result) and room_arrives(theirs, ours, result)
   claim filler_is_kept(ours, theirs, result) and filler_is_kept(theirs, ours, result)
   claim doubt_is_shown(ours, theirs, result) and doubt_is_shown(theirs, ours, result)
+  claim erasure_is_shown(ours, result) and erasure_is_shown(theirs, result)
 
   our_action = carry(base, ours, theirs) catch obstacle {
     return :conflict(obstacle.reason, ours.action.tile())
@@ -233,6 +234,12 @@ pub spec fn doubt_is_shown(mover: Part, other: Part, outcome: Outcome) -> Bool {
     or (other.action is :filled(_) and mover.action is :unaware | :deleted)
   is_stranded = mover.is_unclear and not mover.has_left and other.arrival is none
   not is_edited or not is_stranded or outcome is :conflict(_, _)
+}
+
+// All that the mover has in an erased room is a conflict, apart from the filler.
+pub spec fn erasure_is_shown(mover: Part, outcome: Outcome) -> Bool {
+  (some(filler), some(tile)) = (mover.arrival?.erased_with, mover.action.tile()) else return true
+  tile.meaning == filler or outcome is :conflict(_, _)
 }
 
 // Away from moved rooms, a tile that only one person touched is no conflict.

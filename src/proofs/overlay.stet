@@ -53,6 +53,45 @@ proof fn Overlay.keeps_changes(self, merged: Draft) {
   }
 }
 
+proof fn Overlay.shows_erasures(self, merged: Draft) {
+  require @all_reach(merged)
+  claim every side: Side {
+    every at: Point { promises.erasure_is_shown(self, merged, side, at) }
+  } by {
+    @shows_erasure(merged, side, at)
+  }
+}
+
+proof fn Overlay.shows_erasure(self, merged: Draft, side: Side, from: Point) {
+  require @all_reach(merged)
+  claim promises.erasure_is_shown(self, merged, side, from)
+
+  unfold promises.erasure_is_shown(self, merged, side, from)
+  other = side.other()
+  if promises.route(self, side, from).went_to is some(to)
+      and promises.drawn(self, side, to) is not none {
+    prove @canvas.contains(from)
+      and @canvas.contains(to)
+      and @work(side).routes.cell(to).came_from == from
+    prove @canvas.in_base(from) is not none
+    prove @acts(side, to) and @acts(other, from)
+    prove @work(other).knows_erasures(@canvas, @work(side).sources, @work(side).fillers) by {
+      cases side
+    }
+
+    if @work(other).erasures.first_where(erasure => erasure.site.contains(from)) is some(erasure) {
+      prove @work(other).has_covered(@canvas, erasure.site, erasure.filler)
+      unfold @work(other).has_covered(@canvas, erasure.site, erasure.filler)
+      prove @work(other).is_bare_at(from, erasure.filler)
+    }
+
+    prove @reaches(merged, to)
+    unfold @reaches(merged, to)
+    mine = @work(side).part_at(to, @work(other), @original)
+    prove travel.erasure_is_shown(mine, @outcome_at(to)) by { cases side }
+  }
+}
+
 proof fn Overlay.shows_doubt(self, merged: Draft, side: Side, at: Point) {
   require @all_reach(merged), @canvas.contains(at)
   claim promises.doubt_is_shown(self, merged, side, at)
