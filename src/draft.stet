@@ -40,6 +40,8 @@ pub fn cut_out(canvas: Canvas, outcomes: Grid<Outcome>, damage: Grid<Damage>) ->
     }
   }
 
+  claim settles_only_whole(canvas, outcomes, damage, result)
+
   // A tile that nobody drew is never a copy of a lone item.
   claim every at: Point {
     if outcomes.get(at) is some(:blank) and result.outcome_for(at)?.shown() is some(tile) {
@@ -175,4 +177,22 @@ pub spec fn is_true_to(final: Outcome, decided: Outcome, damage: Damage) -> Bool
     and (final is not :conflict(:gap, _)
       or decided is :conflict(:gap, _)
       or (damage == Damage { is_gap: true } and decided is not :conflict(_, _)))
+}
+
+// Whether each tile that has no conflict is no gap, and is as it was decided on or filled in.
+pub spec fn settles_only_whole(
+  canvas: Canvas,
+  outcomes: Grid<Outcome>,
+  damage: Grid<Damage>,
+  merged: Draft,
+) -> Bool {
+  opaque
+
+  every at: Point {
+    if canvas.contains(at) and merged.outcome_for(at) is some(:settled(tile)) {
+      damage.get(at)?.is_gap == false
+        and crossing.filled(canvas, outcomes, at) returns _
+        and crossing.filled(canvas, outcomes, at) == :settled(tile)
+    }
+  }
 }

@@ -33,6 +33,7 @@ pub fn find(
   outcomes: Grid<Outcome>,
 ) -> Grid<Bool> {
   claim canvas.is_size_of(result)
+  claim has_every_gap(canvas, drawer, strokes, outcomes, result)
 
   // It takes both a patch and a line that only the other person has.
   claim every at: Point {
@@ -60,19 +61,32 @@ pub fn find(
 pub fn parted_lines(axis: Axis, drawer: Side) -> List<(Int, Int)?> {
   claim result.size == axis.lines.size
   claim every at, sides in result { sides is none or is_foreign(axis, drawer, at) }
+  claim has_partings(axis, drawer, result, axis.lines.size)
 
   var parted: List<(Int, Int)?> = List.filled(axis.lines.size, none)
   var previous: Int? = none
   for last, line in axis.lines {
     invariant parted.size == axis.lines.size
     invariant every at, sides in parted { sides is none or is_foreign(axis, drawer, at) }
+    invariant has_partings(axis, drawer, parted, last)
     invariant if previous is some(first) {
-      0 <= first < last and every at in first + 1..last { axis.lines[at].base is none }
+      0 <= first < last and axis.lines[first].base is not none
     }
+
+    invariant every at in (previous else -1) + 1..last { axis.lines[at].base is none }
 
     if line.base is none { continue }
     if previous is some(first) {
       for at in first + 1..last {
+        invariant parted.size == axis.lines.size and has_partings(axis, drawer, parted, last)
+        invariant every line_at, sides in parted {
+          sides is none or is_foreign(axis, drawer, line_at)
+        }
+
+        invariant every done in first + 1..at {
+          if is_foreign(axis, drawer, done) { parted[done] == (first, last) }
+        }
+
         if axis.lines[at].index(drawer) is none { parted[at] = (first, last) }
       }
     }
@@ -94,4 +108,73 @@ pub spec fn has_no_patch(strokes: Grid<Stroke?>) -> Bool {
 // Whether only the other person has this line.
 pub spec fn is_foreign(axis: Axis, drawer: Side, at: Int) -> Bool {
   axis.lines.get(at) is some(line) and line.base is none and line.index(drawer) is none
+}
+
+// Whether `first` and `last` are neighbors in the original, and only the other person has line `at`
+// between them.
+spec fn parts(axis: Axis, drawer: Side, first: Int, at: Int, last: Int) -> Bool {
+  0 <= first < at < last < axis.lines.size
+    and is_foreign(axis, drawer, at)
+    and axis.lines[first].base is not none
+    and axis.lines[last].base is not none
+    and every between in first + 1..last { axis.lines[between].base is none }
+}
+
+spec fn has_partings(axis: Axis, drawer: Side, parted: [(Int, Int)?], end: Int) -> Bool {
+  every last in 0..end {
+    every first in 0..last {
+      every at in first..last {
+        if parts(axis, drawer, first, at, last) { parted.get(at) == some(some((first, last))) }
+      }
+    }
+  }
+}
+
+// The same for two side-by-side tiles of the original, and a new one.
+pub spec fn lies_between(
+  canvas: Canvas,
+  drawer: Side,
+  first: Point,
+  at: Point,
+  last: Point,
+) -> Bool {
+  is_across = first.y == at.y == last.y and parts(canvas.columns, drawer, first.x, at.x, last.x)
+  is_down = first.x == at.x == last.x and parts(canvas.rows, drawer, first.y, at.y, last.y)
+  canvas.contains(first) and canvas.in_base(first) is not none and (is_across or is_down)
+}
+
+pub spec fn is_gap(
+  canvas: Canvas,
+  drawer: Side,
+  strokes: Grid<Stroke?>,
+  outcomes: Grid<Outcome>,
+  first: Point,
+  at: Point,
+  last: Point,
+) -> Bool {
+  lies_between(canvas, drawer, first, at, last)
+    and strokes.contains(first)
+    and strokes.contains(last)
+    and joint_of(strokes, first, last) is some(joint)
+    and crossing.filled(canvas, outcomes, at) returns _
+    and crossing.filled(canvas, outcomes, at) is :settled(tile)
+    and joint.is_broken_by(tile.meaning)
+}
+
+pub spec fn has_every_gap(
+  canvas: Canvas,
+  drawer: Side,
+  strokes: Grid<Stroke?>,
+  outcomes: Grid<Outcome>,
+  found: Grid<Bool>,
+) -> Bool {
+  opaque
+
+  every first: Point {
+    every at: Point {
+      every last: Point {
+        if is_gap(canvas, drawer, strokes, outcomes, first, at, last) { found.get(at) == true }
+      }
+    }
+  }
 }

@@ -133,6 +133,8 @@ pub fn Overlay.draft(self) -> Draft {
     every at: Point { promises.erasure_is_shown(self, result, side, at) }
   }
 
+  claim promises.joints_are_whole(self, result, :ours)
+    and promises.joints_are_whole(self, result, :theirs)
   claim promises.tears_are_shown(self, result, :ours)
     and promises.tears_are_shown(self, result, :theirs)
 
@@ -142,6 +144,8 @@ pub fn Overlay.draft(self) -> Draft {
   prove @all_reach(merged)
   proof @keeps_changes(merged)
   proof @shows_erasures(merged)
+  proof @keeps_joints(merged, outcomes, damage, :ours)
+  proof @keeps_joints(merged, outcomes, damage, :theirs)
   proof @shows_tears(merged, damage, :ours)
   proof @shows_tears(merged, damage, :theirs)
   proof @takes_lone_edit(merged, outcomes, damage, :ours)
@@ -162,6 +166,7 @@ fn Overlay.outcomes(self) -> Grid<Outcome> {
 
 pub fn Overlay.strokes(self, drawer: Side) -> Grid<Stroke?> {
   claim if @is_at_rest(drawer) { gaps.has_no_patch(result) }
+  claim @work(drawer).has_strokes(@work(drawer.other()), @canvas, @base, result)
 
   @work(drawer).strokes(@work(drawer.other()), @canvas, @base)
 }
@@ -173,10 +178,13 @@ fn Overlay.damage(self, outcomes: Grid<Outcome>) -> Grid<Damage> {
     if @is_at_rest(side) and @keeps_lines(side) { has_no_gaps(result) }
   }
 
+  claim @notes_gaps(outcomes, result, :ours) and @notes_gaps(outcomes, result, :theirs)
   claim @has_tears(result, :ours) and @has_tears(result, :theirs)
 
-  our_gaps = gaps.find(@canvas, :ours, @strokes(:ours), outcomes)
-  their_gaps = gaps.find(@canvas, :theirs, @strokes(:theirs), outcomes)
+  our_strokes = @strokes(:ours)
+  our_gaps = gaps.find(@canvas, :ours, our_strokes, outcomes)
+  their_strokes = @strokes(:theirs)
+  their_gaps = gaps.find(@canvas, :theirs, their_strokes, outcomes)
   var damage = Grid.filled_by(@canvas.width(), @canvas.height(), at => {
     Damage {
       is_stretched: @ours.is_stretched(at) or @theirs.is_stretched(at),
@@ -190,6 +198,8 @@ fn Overlay.damage(self, outcomes: Grid<Outcome>) -> Grid<Damage> {
   mark_torn(edit damage, their_tears)
   proof @notes_tears(damage, :ours, our_tears)
   proof @notes_tears(damage, :theirs, their_tears)
+  proof @copies_gaps(our_strokes, outcomes, our_gaps, damage, :ours)
+  proof @copies_gaps(their_strokes, outcomes, their_gaps, damage, :theirs)
   damage
 }
 

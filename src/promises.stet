@@ -3,6 +3,7 @@
 
 import ./canvas { Side }
 import ./draft { Draft }
+import ./gaps
 import ./grid { Grid, Point }
 import ./overlay { Overlay }
 import ./patches { Change }
@@ -200,4 +201,43 @@ pub spec fn erasure_is_shown(overlay: Overlay, draft: Draft, mover: Side, from: 
   }
 
   not is_erased or moved == filler or draft.has_conflict_for(to)
+}
+
+// Rule 12. No new line leaves an unmarked gap in what this person drew.
+pub spec fn joints_are_whole(overlay: Overlay, draft: Draft, drawer: Side) -> Bool {
+  opaque
+
+  every first: Point {
+    every at: Point {
+      every last: Point { joint_is_whole(overlay, draft, drawer, first, at, last) }
+    }
+  }
+}
+
+// If this person's drawing joins two side-by-side tiles of the original, and only the
+// other has a line between them, no tile there that's clear of conflicts is a gap.
+pub spec fn joint_is_whole(
+  overlay: Overlay,
+  draft: Draft,
+  drawer: Side,
+  first: Point,
+  at: Point,
+  last: Point,
+) -> Bool {
+  opaque
+
+  some(:settled(tile)) = draft.outcome_for(at) else return true
+  (mine, others) = (overlay.work(drawer), overlay.work(drawer.other()))
+  (one, other) = (drawn(overlay, drawer, first), drawn(overlay, drawer, last))
+  is_first_drawn = mine.is_in_patch(overlay.canvas, overlay.base, first)
+  is_last_drawn = mine.is_in_patch(overlay.canvas, overlay.base, last)
+  is_joined = one is not none
+    and other is not none
+    and not mine.travels(others, first)
+    and not mine.travels(others, last)
+    and ((is_first_drawn and is_last_drawn) or ((is_first_drawn or is_last_drawn) and one == other))
+  is_gap = (tile.meaning == before(overlay, first) or tile.meaning == before(overlay, last))
+    and tile.meaning != one
+    and tile.meaning != other
+  not (gaps.lies_between(overlay.canvas, drawer, first, at, last) and is_joined and is_gap)
 }

@@ -22,7 +22,10 @@ pub fn Work.torn_tiles(self, other: Work, canvas: Canvas, base: Grid<Tile>) -> L
 // tile, or if it's a change that travels with the other's room.
 pub fn Work.strokes(self, other: Work, canvas: Canvas, base: Grid<Tile>) -> Grid<Stroke?> {
   claim if @has_no_changes() { gaps.has_no_patch(result) }
+  claim @has_strokes(other, canvas, base, result)
 
+  proof canvas.columns.is_ordered()
+  proof canvas.rows.is_ordered()
   changes = @patch_tiles(other, canvas, base)
   Grid.filled_by<Stroke?>(canvas.width(), canvas.height(), at => {
     point = try canvas.in_base(at)
@@ -153,8 +156,7 @@ pub spec fn Work.has_patches(
 }
 
 // Whether `changes` has only tiles that this person changed, other than by the legend alone or by
-// moving a block there. Before `x` and `y`, it has all of those that have a new symbol, apart from
-// any where a block of theirs was, or in a moved room that they erased.
+// moving a block there. Before `x` and `y`, it has all that are surely in a patch.
 pub spec fn Work.has_patch_tiles(
   self,
   other: Work,
@@ -177,14 +179,47 @@ pub spec fn Work.has_patch_tiles(
       }
     })
     and every at: Point {
-      if at.precedes(x, y)
-          and @has_redrawn(canvas, base, at)
-          and @has_new_symbol(canvas, base, at)
-          and not is_in_any(@sources, at)
-          and @erased_with(at) is none {
+      if at.precedes(x, y) and @is_in_patch(canvas, base, at) {
         canvas.in_base(at) is some(point) and patches.is_changed(changes, point)
       }
     }
+}
+
+// Whether this person changed a tile and its symbol, other than at either end of a move of theirs
+// or in a moved room that they erased. Some other changed tiles are in patches too.
+pub spec fn Work.is_in_patch(self, canvas: Canvas, base: Grid<Tile>, at: Point) -> Bool {
+  @has_redrawn(canvas, base, at)
+    and @has_new_symbol(canvas, base, at)
+    and not is_in_any(@sources, at)
+    and @erased_with(at) is none
+}
+
+// Whether this is a change that the other's room takes along.
+pub spec fn Work.travels(self, other: Work, at: Point) -> Bool {
+  (some(mine), some(theirs)) = (@routes.get(at), other.routes.get(at)) else return false
+  is_still = mine.went_to is none and mine.came_from is none and not mine.is_unclear
+  @is_changed_at(at) and is_still and theirs.went_to is not none
+}
+
+// Whether `strokes` has each tile of the original that this person has, unless it travels.
+pub spec fn Work.has_strokes(
+  self,
+  other: Work,
+  canvas: Canvas,
+  base: Grid<Tile>,
+  strokes: Grid<Stroke?>,
+) -> Bool {
+  canvas.is_size_of(strokes) and every at: Point {
+    if canvas.contains(at)
+        and base.get(canvas.in_base(at)) is some(was)
+        and @actions.get(at)?.tile() is some(now)
+        and not @travels(other, at) {
+      strokes.cell(at) is some(stroke)
+        and stroke.was == was.meaning
+        and stroke.now == now.meaning
+        and (stroke.is_in_patch or not @is_in_patch(canvas, base, at))
+    }
+  }
 }
 
 pub spec fn Work.has_redrawn(self, canvas: Canvas, base: Grid<Tile>, at: Point) -> Bool {

@@ -306,3 +306,104 @@ proof fn Overlay.lands_in_target(self, side: Side, from: Point, at: Point) {
   prove @work(side).has_ends(@canvas, side, blocks)
   prove any block in blocks { routes.carries(@canvas, side, block, from, at) }
 }
+
+spec fn Overlay.notes_gaps(
+  self,
+  outcomes: Grid<Outcome>,
+  damage: Grid<Damage>,
+  side: Side,
+) -> Bool {
+  opaque
+
+  any strokes: Grid<Stroke?> { @has_gaps_in(strokes, outcomes, damage, side) }
+}
+
+spec fn Overlay.has_gaps_in(
+  self,
+  strokes: Grid<Stroke?>,
+  outcomes: Grid<Outcome>,
+  damage: Grid<Damage>,
+  side: Side,
+) -> Bool {
+  @work(side).has_strokes(@work(side.other()), @canvas, @base, strokes) and every first: Point {
+    every at: Point {
+      every last: Point {
+        if gaps.is_gap(@canvas, side, strokes, outcomes, first, at, last) {
+          damage.get(at)?.is_gap == true
+        }
+      }
+    }
+  }
+}
+
+proof fn Overlay.copies_gaps(
+  self,
+  strokes: Grid<Stroke?>,
+  outcomes: Grid<Outcome>,
+  found: Grid<Bool>,
+  damage: Grid<Damage>,
+  side: Side,
+) {
+  require @work(side).has_strokes(@work(side.other()), @canvas, @base, strokes)
+  require gaps.has_every_gap(@canvas, side, strokes, outcomes, found)
+  require every at: Point {
+    if found.get(at) == true { damage.get(at)?.is_gap == true }
+  }
+
+  claim @notes_gaps(outcomes, damage, side)
+
+  unfold gaps.has_every_gap(@canvas, side, strokes, outcomes, found)
+  prove @has_gaps_in(strokes, outcomes, damage, side)
+}
+
+proof fn Overlay.keeps_joints(
+  self,
+  merged: Draft,
+  outcomes: Grid<Outcome>,
+  damage: Grid<Damage>,
+  side: Side,
+) {
+  require @notes_gaps(outcomes, damage, side),
+    draft.settles_only_whole(@canvas, outcomes, damage, merged)
+  claim promises.joints_are_whole(self, merged, side)
+
+  prove every strokes: Grid<Stroke?> {
+    every first: Point {
+      every at: Point {
+        every last: Point {
+          if @has_gaps_in(strokes, outcomes, damage, side) {
+            promises.joint_is_whole(self, merged, side, first, at, last)
+          }
+        }
+      }
+    }
+  } by {
+    if @has_gaps_in(strokes, outcomes, damage, side) {
+      @keeps_joint(merged, strokes, outcomes, damage, side, first, at, last)
+    }
+  }
+}
+
+proof fn Overlay.keeps_joint(
+  self,
+  merged: Draft,
+  strokes: Grid<Stroke?>,
+  outcomes: Grid<Outcome>,
+  damage: Grid<Damage>,
+  side: Side,
+  first: Point,
+  at: Point,
+  last: Point,
+) {
+  require @has_gaps_in(strokes, outcomes, damage, side),
+    draft.settles_only_whole(@canvas, outcomes, damage, merged)
+  claim promises.joint_is_whole(self, merged, side, first, at, last)
+
+  unfold promises.joint_is_whole(self, merged, side, first, at, last)
+  if gaps.lies_between(@canvas, side, first, at, last)
+      and merged.outcome_for(at) is some(:settled(_)) {
+    prove @canvas.contains(at) and @canvas.contains(last) and @canvas.in_base(last) is not none
+    prove @acts(side, first) and @acts(side, last)
+    prove not gaps.is_gap(@canvas, side, strokes, outcomes, first, at, last)
+  }
+}
