@@ -159,17 +159,43 @@ pub fn Differences.candidates(self) -> List<Block> {
   for seed in seed_sizes.flat_map(size => @seeds(size)) {
     edit done = searched.get_or_insert(seed.offset, [])
     if done.any(rect => rect.encloses(seed.source)) { continue }
-
-    // Ground seems to move too, if a room landed on it at one end and another left it at the other.
-    // What's ground is only known from a whole block, so that's grown twice.
-    ground = if @trim(@grow(seed, none)) is some(block) { @open_ground(block) } else { none }
-    grown = @grow(seed, ground)
-    done.push(grown.source)
-    trimmed = @trim(grown) else continue
-    if @without_ground(trimmed, ground) is some(block) and @is_candidate(block) { found.add(block) }
+    (reach, outlined) = @outline(seed)
+    done.push(reach)
+    if outlined is some(block) and @is_candidate(block) { found.add(block) }
   }
 
   found.keys()
+}
+
+// Returns how far a seed grew, and the part of that which moved.
+fn Differences.outline(self, seed: Block) -> (Rect, Block?) {
+  grown = @grow(seed, none)
+  trimmed = @trim(grown) else return (grown.source, none)
+
+  // Ground seems to move too, if a room landed on it at one end and another left it at the other.
+  // What's ground is only known from a whole block, so one that crossed much of it is grown again.
+  ground = @open_ground(trimmed)
+  if not @spans(trimmed.source, ground) { return (grown.source, @without_ground(trimmed, ground)) }
+  regrown = @grow(seed, ground)
+  smaller = @trim(regrown) else return (regrown.source, none)
+  (regrown.source, @without_ground(smaller, ground))
+}
+
+// Whether a band of ground that's wider than a doorway runs right across this part of the original.
+fn Differences.spans(self, area: Rect, ground: Meaning?) -> Bool {
+  for left in area.left..area.right - max_gap {
+    if @is_all(Rect { ..area, left, right: left + max_gap + 1 }, ground) { return true }
+  }
+
+  for top in area.top..area.bottom - max_gap {
+    if @is_all(Rect { ..area, top, bottom: top + max_gap + 1 }, ground) { return true }
+  }
+
+  false
+}
+
+fn Differences.is_all(self, area: Rect, ground: Meaning?) -> Bool {
+  not area.any(at => @before.map.at(at) != ground)
 }
 
 fn Differences.seeds(self, size: Int) -> List<Block> {
@@ -250,8 +276,8 @@ fn Differences.grow_at(self, block: Block, edge: Edge, ground: Meaning?) -> Bloc
 }
 
 fn Differences.is_bare(self, line: Block, ground: Meaning?) -> Bool {
-  @before.map.is_uniform(line.source)
-    and (@before.map.at(line.source.corner()) == ground or @evidence(line).gain() <= 0)
+  @is_all(line.source, ground)
+    or (@before.map.is_uniform(line.source) and @evidence(line).gain() <= 0)
 }
 
 // Drops outer lines that aren't part of what moved.
