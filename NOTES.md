@@ -1,25 +1,18 @@
 # Notes
 
 ## Open questions
-- May a person's own recognized move be marked `T`, though it's in no patch? Something small that they
-  move onto the edge of the other's moved room is cut in two, which rule 7 forbids in a clean merge. We
-  assume so, for just the tiles that it changes at its new place. If it lands wholly outside, it stays
-  there unmarked, even if it was a piece of the room's wall.
-- Is what a person draws on the old place of their own moved room part of that move, and so in no patch?
-  We assume not. A move is the block at its new place, with its edits, and the filler at its old one.
-- A tile has the symbol that it had in the original, but that now means something else. Did it change
-  "only because its symbol was redefined", and so is it in no patch? We assume so, unless its author
-  gave more of that symbol's tiles another symbol, to keep their meaning, than they left with it.
-  Otherwise someone who trades the symbols of wall and floor could tear a room in a clean merge.
-- One moves a hut within, into or out of a yard, and the other moves the yard and edits the hut. Should
-  the edit follow both moves? We assume that a conflict will do, though rule 2 can be read to ask more.
-- Should any of these be a conflict? Each is a clean merge today.
-  - Both move one item, such as a key, to different places. There are then two.
-  - One moves a cave, and the other lengthens it at its end. The new strip stays behind.
-- One widens the map and also drops an item on open ground. Is the item on a new column? We assume so, if
-  it can be, which shifts the other's items on that ground. Otherwise new lines would always be last.
-- If a space is a tile, is a copy smaller because an editor stripped its trailing spaces? We assume so:
-  blank columns at the right and blank rows at the bottom count as deleted.
+- Should a row near the edge of the other's moved cave slide out of the cave, where it causes no `S`? We
+  assume not, since that edit would be left behind or lost in a clean merge, against rules 2 and 4.
+- May a run of new lines slide to where the other person inserted lines? We assume so, if that's its last
+  place without a `G` or an `S`. The two are then laid over each other, so the map grows only once, and
+  tiles that differ are `X`.
+- A mover leaves no filler, but a pond or another room, and the other person clears the room to bare
+  ground. Is it erased? We assume so, by rule 11.
+- Should any of these count as erasing a moved room? Each removes it in a clean merge today.
+  - The other person draws something over all of it that isn't filler, such as a pond, even if its mover
+    left a pond there too.
+  - They clear it, but leave or put one item there.
+  - They delete all of its rows, and it moved along those rows. The same goes for columns.
 
 ## Rules that must always hold
 1. If only one person changed anything, the result has exactly that person's tiles.
@@ -49,6 +42,8 @@
   in its author's copy, it takes the last place at which it causes neither. If there's none, or if it's
   laid over the other's new lines, it stays. Columns are placed before rows, from the left and the top.
   A run that lengthens the other's moved room never slides out of that room's old place.
+- An item that's dropped on open ground is taken to be on its author's new line, if it can be. That
+  shifts the other's items on that ground.
 - Lines that both people insert at one place are laid over each other, and tiles that differ are
   conflicts.
 - A deleted line that's kept for a conflict is drawn from end to end, so it can show part of a room
@@ -73,8 +68,9 @@
 - Two rooms of the same shape that trade contents count as having traded places.
 - Moving something small within, into or out of the other's moved room is an edit of that room. If it
   ends up outside, the other's new line through it is `S`, and their deleted line is kept, with a `D`.
-  If it ends up across the room's edge, it's `T`. But if the other person changed that thing, moved it
-  by itself or took it to the same place, it's a move like any other, and so can be `C` or `M`.
+  Otherwise it stays there unmarked, even if it was a piece of the room's wall. If it ends up across the
+  room's edge, the tiles that it changes there are `T`. But if the other person changed that thing, moved
+  it by itself or took it to the same place, it's a move like any other, and so can be `C` or `M`.
 - A moved room is erased if the other person didn't move it, and drew its mover's filler over all of its
   old place, apart from lines that they deleted. It's drawn as its mover has it, and each of its tiles
   that isn't that filler is `D`, unless it has another conflict. The erasure is no edit inside the room,
@@ -88,6 +84,9 @@
   show the mark.
 - A patch's tiles are joined as they lie in the original, whatever lines were inserted or deleted. The
   tiles of a line that a person deleted are in no patch of theirs.
+- What a person draws on the old place of their own moved room is in a patch, apart from the filler.
+- A tile that kept its symbol, which now means something else, is in no patch, unless its author gave
+  more of that symbol's tiles another symbol, to keep their meaning, than they left with it.
 - A patch that lies across two moved rooms is torn, even if both went the same way.
 - The searches do bounded work, so on huge maps they can miss things. Lines may shift only so far
   beyond the change of size (50 lines at a million tiles, and never under 16). Hundreds of featureless
