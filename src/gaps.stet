@@ -66,9 +66,6 @@ pub fn parted_lines(axis: Axis, drawer: Side) -> List<(Int, Int)?> {
   var parted: List<(Int, Int)?> = List.filled(axis.lines.size, none)
   var previous: Int? = none
   for last, line in axis.lines {
-    invariant parted.size == axis.lines.size
-    invariant every at, sides in parted { sides is none or is_foreign(axis, drawer, at) }
-    invariant has_partings(axis, drawer, parted, last)
     invariant if previous is some(first) {
       0 <= first < last and axis.lines[first].base is not none
     }
@@ -78,15 +75,6 @@ pub fn parted_lines(axis: Axis, drawer: Side) -> List<(Int, Int)?> {
     if line.base is none { continue }
     if previous is some(first) {
       for at in first + 1..last {
-        invariant parted.size == axis.lines.size and has_partings(axis, drawer, parted, last)
-        invariant every line_at, sides in parted {
-          sides is none or is_foreign(axis, drawer, line_at)
-        }
-
-        invariant every done in first + 1..at {
-          if is_foreign(axis, drawer, done) { parted[done] == (first, last) }
-        }
-
         if axis.lines[at].index(drawer) is none { parted[at] = (first, last) }
       }
     }

@@ -22,14 +22,10 @@ pub fn place_lines(overlay: Overlay) -> Placing {
   }
 
   for direction in Direction.all {
-    invariant placing.spares_the_idle(overlay)
-
     runs = new_runs(overlay, placing, direction)
     if runs.is_empty() { continue }
     (our_strokes, their_strokes) = (overlay.strokes(:ours), overlay.strokes(:theirs))
     for (side, run) in runs {
-      invariant placing.spares_the_idle(overlay)
-
       strokes = if side is :ours { their_strokes } else { our_strokes }
       Slider { overlay, side, direction, strokes }.slide(run, edit placing)
     }

@@ -24,8 +24,6 @@ pub fn Work.strokes(self, other: Work, canvas: Canvas, base: Grid<Tile>) -> Grid
   claim if @has_no_changes() { gaps.has_no_patch(result) }
   claim @has_strokes(other, canvas, base, result)
 
-  proof canvas.columns.is_ordered()
-  proof canvas.rows.is_ordered()
   changes = @patch_tiles(other, canvas, base)
   Grid.filled_by<Stroke?>(canvas.width(), canvas.height(), at => {
     point = try canvas.in_base(at)

@@ -74,13 +74,10 @@ proof fn Overlay.erases_nothing(self, side: Side) {
 
   prove every at: Point {
     if @canvas.contains(at) { not @work(side).is_changed_at(at) }
-  } by {
-    prove @acts(side, at)
   }
 
   if @work(side).erasures.first() is some(erasure) {
-    prove @work(side).has_covered(@canvas, erasure.site, erasure.filler) by { cases side }
-    unfold @work(side).has_covered(@canvas, erasure.site, erasure.filler)
+    prove @work(side).has_covered(@canvas, erasure.site, erasure.filler)
   }
 }
 
@@ -131,6 +128,8 @@ proof fn Overlay.takes_lone_edit(
   if promises.is_idle(self, other) {
     prove has_lines_of(@canvas, editor, @edit_by(editor), @work(editor))
       and has_lines_of(@canvas, other, @edit_by(other), @work(other))
+
+    // The same holds in both directions.
     stays_as_it_was(@canvas.columns, other, @edit_by(other).explanation.alignment.columns)
     stays_as_it_was(@canvas.rows, other, @edit_by(other).explanation.alignment.rows)
     prove @has_left_alone(other)

@@ -99,12 +99,6 @@ proof fn Overlay.shows_doubt(self, merged: Draft, side: Side, at: Point) {
   prove @reaches(merged, at)
 
   unfold @reaches(merged, at)
-  other = side.other()
-  prove @acts(side, at) and @acts(other, at)
-  mine = @work(side).part_at(at, @work(other), @original)
-  theirs = @work(other).part_at(at, @work(side), @original)
-  prove travel.doubt_is_shown(mine, theirs, @outcome_at(at)) by { cases side }
-  cases side
 }
 
 proof fn Overlay.shows_clash(self, merged: Draft, at: Point) {
@@ -353,7 +347,6 @@ proof fn Overlay.copies_gaps(
   claim @notes_gaps(outcomes, damage, side)
 
   unfold gaps.has_every_gap(@canvas, side, strokes, outcomes, found)
-  prove @has_gaps_in(strokes, outcomes, damage, side)
 }
 
 proof fn Overlay.keeps_joints(
@@ -399,7 +392,6 @@ proof fn Overlay.keeps_joint(
     draft.settles_only_whole(@canvas, outcomes, damage, merged)
   claim promises.joint_is_whole(self, merged, side, first, at, last)
 
-  unfold promises.joint_is_whole(self, merged, side, first, at, last)
   if gaps.lies_between(@canvas, side, first, at, last)
       and merged.outcome_for(at) is some(:settled(_)) {
     prove @canvas.contains(at) and @canvas.contains(last) and @canvas.in_base(last) is not none
