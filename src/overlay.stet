@@ -79,7 +79,10 @@ pub fn Overlay.new(take base: Grid<Tile>, take our_edit: Edit, take their_edit: 
     routes.has_no_routes(theirs.routes) and theirs.targets.is_empty()
   }
 
-  Overlay { base, our_edit, their_edit, canvas, original, ours, theirs }
+  overlay = Overlay { base, our_edit, their_edit, canvas, original, ours, theirs }
+  prove promises.follows_the_search(overlay, :ours)
+  prove promises.follows_the_search(overlay, :theirs)
+  overlay
 }
 
 pub fn Overlay.work(self, side: Side) -> read Work {
