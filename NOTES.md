@@ -1,24 +1,23 @@
 # Notes
 
 ## Open questions
-- Should a row near the edge of the other's moved cave slide out of the cave, where it causes no `S`? We
-  assume not, since that edit would be left behind or lost in a clean merge, against rules 2 and 4.
-- May a run of new lines slide to where the other person inserted lines? We assume so, if that's its last
-  place without a `G` or an `S`. The two are then laid over each other, so the map grows only once, and
-  tiles that differ are `X`.
-- A mover leaves no filler, but a pond or another room, and the other person clears the room to bare
-  ground. Is it erased? We assume so, by rule 11.
-- Should any of these count as erasing a moved room? Each removes it in a clean merge today.
-  - The other person draws something over all of it that isn't filler, such as a pond, even if its mover
-    left a pond there too.
-  - They clear it, but leave or put one item there.
-  - They delete all of its rows, and it moved along those rows. The same goes for columns.
+All of these are about `--take`.
+- Both ends of an unclear move are patches too. May one be given up, say for a `C` at its new place? We
+  assume not, since the room would be lost or doubled. Nor may new lines that such a move stands on. A
+  patch that holds both ends may, and an `X` can always be won.
+- Deleted lines come back through a room that their deleter moved there. Is the move given up? We assume
+  not. By rule 7 the room stays whole, with its top left corner where it was.
+- Are "the original's tiles" what they meant then, if the loser redefined their symbol? We assume that they
+  have the new meaning, since the legend's changes stay. If the symbol was only reused, they have the old.
+- Is giving up one tile of a patch, or of new lines, that won at a named tile giving up that change? We
+  assume so. An edit inside a moved room isn't part of the move, and nothing wins at a `+`.
 
 ## Rules that must always hold
 1. If only one person changed anything, the result has exactly that person's tiles.
 2. An edit inside a uniquely recognized moved room travels with the room.
-3. Two different changes to the same tile are always shown as a conflict.
-4. Nobody's change disappears silently: it's in the merged map, or it's marked as a conflict.
+3. Two different changes to the same tile are always shown as a conflict, until one is given up.
+4. Nobody's change disappears silently: it's in the merged map, it's marked as a conflict, or it was
+   given up.
 5. Every tile keeps its meaning, whatever happened to the symbols.
 6. A merge never damages the three files that it reads.
 7. In a clean merge, a recognized moved room has the size that its mover gave it, unless the other
@@ -28,6 +27,9 @@
 10. Marking a torn patch never changes a tile or hides another conflict.
 11. A recognized moved room is never erased without a conflict.
 12. In a clean merge, no new line leaves a gap between joined tiles. README.md says what those are.
+13. Taking one side never loses a change of that side's.
+14. Every change that's given up is named on standard error, and was in a conflict or went with one
+    that was.
 
 ## Other rules that a user would notice
 - Meanings are compared as exact text, apart from spaces at their ends. Redefining a symbol changes
@@ -41,7 +43,8 @@
 - If a run of new lines causes a `G` or an `S`, and could stand elsewhere among lines that are identical
   in its author's copy, it takes the last place at which it causes neither. If there's none, or if it's
   laid over the other's new lines, it stays. Columns are placed before rows, from the left and the top.
-  A run that lengthens the other's moved room never slides out of that room's old place.
+  A run that lengthens the other's moved room never slides out of that room's old place. One that slides
+  to where the other person inserted lines is laid over them.
 - An item that's dropped on open ground is taken to be on its author's new line, if it can be. That
   shifts the other's items on that ground.
 - Lines that both people insert at one place are laid over each other, and tiles that differ are
@@ -74,7 +77,8 @@
 - A moved room is erased if the other person didn't move it, and drew its mover's filler over all of its
   old place, apart from lines that they deleted. It's drawn as its mover has it, and each of its tiles
   that isn't that filler is `D`, unless it has another conflict. The erasure is no edit inside the room,
-  and is in no patch. Erasing only part of a room travels.
+  and is in no patch. Erasing only part of a room travels. If the mover left no filler, but a pond or
+  another room, clearing the room to bare ground still erases it.
 - A line that's inserted or deleted through both ends of a move, at the same place, resizes the room.
   Two different new lines, one through each end and equally far into the room, count as one.
 - A new line through only a room's new place is `S` from wall to wall, whatever lines the room stands
@@ -91,3 +95,14 @@
 - The searches do bounded work, so on huge maps they can miss things. Lines may shift only so far
   beyond the change of size (50 lines at a million tiles, and never under 16). Hundreds of featureless
   rooms that all moved may be seen as plain edits.
+- After changes are given up, the loser's copy is searched again without them. What's given up later is
+  still numbered as in the copy that was read.
+- Where a tile that's given up is on the old place of a room that the loser still moved or erased, it gets
+  that room's filler. So do the lines that come back there.
+- Where a line that comes back crosses the loser's own new line, the tile continues the terrain, unmarked.
+  So does a tile that's given up alone on a new line, which then counts as filler.
+- An edit inside a moved room is given up alone if the winner deleted its line at both ends. Tiles that are
+  given up alone, at the same time, are counted together if they're joined.
+- A mover who loses at a `T` gives up every move that takes some of that patch along.
+- A tile that goes with a larger change at the same time is named only as part of that.
+- A `+` that's settled keeps the tile that it had then, for as long as both of its lines are there.
