@@ -49,32 +49,103 @@ pub fn merge(base_level: Level, our_level: Level, their_level: Level) -> Merged 
   // If both changed something, it has the meanings and the conflicts of the draft, which keeps the
   // other rules.
   claim if succeeds and our_level != base_level and their_level != base_level {
-    Workings { glossary, overlay } = Workings(base_level, our_level, their_level)
-    has_meanings(result.level, overlay.draft().outcomes, glossary)
+    Workings { basis, overlay } = Workings(base_level, our_level, their_level)
+    has_meanings(result.level, overlay.draft().outcomes, basis.glossary)
       and are_conflicts_of(result.conflicts, overlay.draft().outcomes)
   }
 
   if their_level == base_level { return Merged { level: our_level } }
   if our_level == base_level { return Merged { level: their_level } }
-  Workings { glossary, overlay } = Workings(base_level, our_level, their_level)
-  draft = overlay.draft()
+  Workings { basis, overlay } = Workings(base_level, our_level, their_level)
+  basis.draw(overlay, overlay.draft())
+}
+
+// What a merge needs apart from the two copies' maps. `earlier` has the old meaning for each one
+// that replaced it outright.
+pub data Basis {
+  glossary: Glossary,
+  legends: Legends,
+  base: Grid<Tile>,
+  earlier: Map<Meaning, Meaning>,
+}
+
+pub fn Basis.new(base_level: Level, our_level: Level, their_level: Level) -> Basis {
+  glossary = Glossary([base_level.legend, our_level.legend, their_level.legend])
   legends = Legends {
     base: glossary.entries(base_level.legend),
     ours: glossary.entries(our_level.legend),
     theirs: glossary.entries(their_level.legend),
   }
 
-  // Something has to be drawn even at a conflict where nobody has a tile.
+  // A redefined symbol changes all of its tiles, but they still show where things are. Both copies
+  // are read in the same way, so that equal copies are explained alike.
+  earlier = tiles.redefinitions(legends.base, [legends.ours, legends.theirs])
+  Basis { glossary, legends, base: glossary.tiles(base_level), earlier }
+}
+
+// One person's map, and the two accounts that the search gave of it.
+pub data Reading { map: Grid<Tile>, accounts: [Explanation; 2] }
+
+pub fn Basis.search(self, take map: Grid<Tile>) -> Reading {
+  claim identical(result.map, map)
+  claim if @keeps_old_meanings() and promises.have_same_meanings(@base, map) {
+    result.finds_nothing()
+  }
+
+  before = @base.map(tile => tile.meaning)
+  after = map.map(tile => @earlier.get(tile.meaning) else tile.meaning)
+  first = explain.explain(before, after)
+  Reading { map, accounts: [first, explain.with_lines_last(before, after, first)] }
+}
+
+pub fn Basis.lay_over(self, ours: Reading, theirs: Reading) -> Overlay {
+  claim identical(
+    (result.base, result.our_edit.map, result.their_edit.map),
+    (@base, ours.map, theirs.map),
+  )
+
+  claim if ours.finds_nothing() { result.our_edit.explanation.finds_nothing() }
+  claim if theirs.finds_nothing() { result.their_edit.explanation.finds_nothing() }
+  claim every side: Side { promises.follows_the_search(result, side) }
+
+  // An item on open ground can pass for part of a new line, and then a change that both made would
+  // be made twice. So the second accounts are used if the two people then have more in common.
+  in_common = [0, 1].map(which => {
+    (our_account, their_account) = (ours.accounts[which], theirs.accounts[which])
+    canvas = Canvas(our_account.alignment, their_account.alignment)
+    maps = crosscheck.Maps { canvas, base: @base, ours: ours.map, theirs: theirs.map }
+    maps.common_changes(our_account.moves, their_account.moves)
+  })
+
+  chosen = if in_common[1] > in_common[0] { 1 } else { 0 }
+  our_edit = Edit { map: ours.map, explanation: ours.accounts[chosen] }
+  their_edit = Edit { map: theirs.map, explanation: theirs.accounts[chosen] }
+  with_fewer_cuts(Overlay(@base, our_edit, their_edit))
+}
+
+// Something has to be drawn even at a conflict where nobody has a tile.
+pub fn Basis.placeholder(self, overlay: Overlay) -> Tile {
   usual = tiles.commonest(overlay.our_edit.map.values().map(tile => tile.meaning))
-  placeholder =
-    legends.ours.first_where(tile => tile.meaning == usual) else panic("a map isn't empty")
+  @legends.ours.first_where(tile => tile.meaning == usual) else panic("a map isn't empty")
+}
+
+// Gives a draft its symbols, and lists its conflicts.
+pub fn Basis.draw(self, overlay: Overlay, draft: Draft) -> Merged {
+  claim if succeeds {
+    has_meanings(result.level, draft.outcomes, @glossary)
+      and are_conflicts_of(result.conflicts, draft.outcomes)
+  }
+
+  claim if succeeds and not result.conflicts.is_empty() {
+    draft.outcomes.get(result.conflicts[0].at) is some(:conflict(_, _))
+  }
+
+  placeholder = @placeholder(overlay)
   shown = draft.outcomes.map(outcome => outcome.shown() else placeholder)
-  drawing = legend.draw(shown, legends, glossary)
-  conflicts = list_conflicts(draft, overlay, glossary)
-  prove conflicts.is_empty() or draft.outcomes.get(conflicts[0].at) is some(:conflict(_, _))
+  drawing = legend.draw(shown, @legends, @glossary)
   Merged {
     level: drawing.level,
-    conflicts,
+    conflicts: list_conflicts(draft, overlay, @glossary),
     reassignments: drawing.reassignments,
     ours: overlay.our_edit.explanation,
     theirs: overlay.their_edit.explanation,
@@ -82,40 +153,21 @@ pub fn merge(base_level: Level, our_level: Level, their_level: Level) -> Merged 
 }
 
 // The three maps laid over each other, with their meanings numbered.
-data Workings { glossary: Glossary, overlay: Overlay }
+data Workings { basis: Basis, overlay: Overlay }
 
 fn Workings.new(base_level: Level, our_level: Level, their_level: Level) -> Workings {
-  claim result.glossary.reads(base_level, result.overlay.base)
-    and result.glossary.reads(our_level, result.overlay.our_edit.map)
-    and result.glossary.reads(their_level, result.overlay.their_edit.map)
+  claim result.basis.glossary.reads(base_level, result.overlay.base)
+    and result.basis.glossary.reads(our_level, result.overlay.our_edit.map)
+    and result.basis.glossary.reads(their_level, result.overlay.their_edit.map)
   claim if our_level.means_the_same(base_level) { promises.is_idle(result.overlay, :ours) }
   claim if their_level.means_the_same(base_level) { promises.is_idle(result.overlay, :theirs) }
   claim every side: Side { promises.follows_the_search(result.overlay, side) }
 
-  glossary = Glossary([base_level.legend, our_level.legend, their_level.legend])
-
-  // A redefined symbol changes all of its tiles, but they still show where things are. Both copies
-  // are read in the same way, so that equal copies are explained alike.
-  copies = [glossary.entries(our_level.legend), glossary.entries(their_level.legend)]
-  earlier = tiles.redefinitions(glossary.entries(base_level.legend), copies)
-  base = glossary.tiles(base_level)
-  (our_map, their_map) = (glossary.tiles(our_level), glossary.tiles(their_level))
-  our_accounts = accounts_of(base, our_map, earlier)
-  their_accounts = accounts_of(base, their_map, earlier)
-
-  // An item on open ground can pass for part of a new line, and then a change that both made would
-  // be made twice. So the second accounts are used if the two people then have more in common.
-  in_common = [0, 1].map(which => {
-    (our_account, their_account) = (our_accounts[which], their_accounts[which])
-    canvas = Canvas(our_account.alignment, their_account.alignment)
-    maps = crosscheck.Maps { canvas, base, ours: our_map, theirs: their_map }
-    maps.common_changes(our_account.moves, their_account.moves)
-  })
-
-  chosen = if in_common[1] > in_common[0] { 1 } else { 0 }
-  ours = Edit { map: our_map, explanation: our_accounts[chosen] }
-  theirs = Edit { map: their_map, explanation: their_accounts[chosen] }
-  Workings { glossary, overlay: with_fewer_cuts(Overlay(base, ours, theirs)) }
+  basis = Basis(base_level, our_level, their_level)
+  ours = basis.search(basis.glossary.tiles(our_level))
+  theirs = basis.search(basis.glossary.tiles(their_level))
+  overlay = basis.lay_over(ours, theirs)
+  Workings { basis, overlay }
 }
 
 // Lays the maps out again if a run of new lines can stand where it doesn't cut the other's work.
@@ -147,25 +199,6 @@ fn with_fewer_cuts(take overlay: Overlay) -> Overlay {
   Overlay(overlay.base, ours, theirs)
 }
 
-fn accounts_of(
-  base: Grid<Tile>,
-  map: Grid<Tile>,
-  earlier: Map<Meaning, Meaning>,
-) -> [Explanation; 2] {
-  proved require every at: Point {
-    if base.contains(at) { not earlier.has(base.cell(at).meaning) }
-  }
-
-  claim if promises.have_same_meanings(base, map) {
-    result[0].finds_nothing() and result[1].finds_nothing()
-  }
-
-  before = base.map(tile => tile.meaning)
-  after = map.map(tile => earlier.get(tile.meaning) else tile.meaning)
-  first = explain.explain(before, after)
-  [first, explain.with_lines_last(before, after, first)]
-}
-
 fn list_conflicts(draft: Draft, overlay: Overlay, glossary: Glossary) -> List<Conflict> {
   spec outcomes = draft.outcomes
   claim are_conflicts_of(result, outcomes)
@@ -189,6 +222,16 @@ fn list_conflicts(draft: Draft, overlay: Overlay, glossary: Glossary) -> List<Co
 
 fn names_at_stake(mine: Part, other: Part, glossary: Glossary) -> List<Text> {
   travel.tiles_at_stake(mine, other).map(tile => glossary.name(tile.meaning))
+}
+
+spec fn Basis.keeps_old_meanings(self) -> Bool {
+  every at: Point {
+    if @base.contains(at) { not @earlier.has(@base.cell(at).meaning) }
+  }
+}
+
+spec fn Reading.finds_nothing(self) -> Bool {
+  @accounts[0].finds_nothing() and @accounts[1].finds_nothing()
 }
 
 spec fn has_meanings(level: Level, outcomes: Grid<Outcome>, glossary: Glossary) -> Bool {
