@@ -3,7 +3,7 @@
 import ./canvas { Axis, Canvas, Line }
 import ./crossing
 import ./grid { Grid, Point }
-import ./rules { Outcome }
+import ./rules { Outcome, Reason }
 
 // The merged map, before it has symbols. `columns` and `rows` say where its lines are on the
 // canvas.
@@ -17,6 +17,21 @@ pub type Draft {
 
 // Where a position in the merged map is on the canvas.
 pub fn Draft.place_of(self, at: Point) -> Point { Point { x: @columns[at.x], y: @rows[at.y] } }
+
+// Why a position in the merged map is marked, if it's there and it is.
+pub fn Draft.reason_at(self, at: Point) -> Reason? {
+  if @outcomes.contains(at) and @outcomes.at(at) is :conflict(reason, _) { reason } else { none }
+}
+
+// The positions in the merged map that are marked for certain reasons, from the top left.
+pub fn Draft.conflicts_where(self, is_wanted: fn(Reason) -> Bool) -> List<Point> {
+  var found = List<Point>()
+  @outcomes.bounds().each_point(at => {
+    if @reason_at(at) is some(reason) and is_wanted(reason) { found.push(at) }
+  })
+
+  found
+}
 
 // What has to be marked at a position, whatever was decided there.
 pub data Damage { is_stretched: Bool = false, is_torn: Bool = false, is_gap: Bool = false }

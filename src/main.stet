@@ -3,22 +3,28 @@
 import cli
 import io
 import system
+import ./choices { Choice }
 import ./legend
 import ./level { Level }
-import ./merge
 import ./report
+import ./settling
 
 // Merges two edited copies of a level. Exits with 0 if the merge is clean, with 1 if it has
 // conflicts, and with 2 if it couldn't be done.
 data Options {
-  base: cli.File,    // the original level
-  ours: cli.File,    // one edited copy, whose tile is shown where there's a conflict
-  theirs: cli.File,  // the other edited copy
-  out: cli.File?,    // write the result to FILE, and not to standard output
+  base: cli.File,         // the original level
+  ours: cli.File,         // one edited copy, whose tile is shown where there's a conflict
+  theirs: cli.File,       // the other edited copy
+  out: cli.File?,         // write the result to FILE, and not to standard output
+  choices: List<Choice>,  // let ours or theirs win the conflicts
 }
 
 Options is cli.Cli {
-  base as "BASE", ours as "OURS", theirs as "THEIRS", out as "-o --out FILE"
+  base as "BASE",
+  ours as "OURS",
+  theirs as "THEIRS",
+  out as "-o --out FILE",
+  choices as "--take SIDE"
 }
 
 const exit_clean: u8 = 0
@@ -51,20 +57,26 @@ fn read_level(path: Path, name: Str, out: Path?) -> Level {
 fn run(options: Options) -> u8 {
   // It exits with 0 only for a merge that has no conflicts, and otherwise with 1.
   claim if succeeds {
-    last merge.merge returned merged and result == if merged.conflicts.is_empty() { 0 } else { 1 }
+    last settling.settle returned settled
+      and result == if settled.merged.conflicts.is_empty() { 0 } else { 1 }
   }
 
   out = options.out?.path()
   base = read_level(options.base.path(), "{options.base}", out)
   ours = read_level(options.ours.path(), "{options.ours}", out)
   theirs = read_level(options.theirs.path(), "{options.theirs}", out)
-  merged = merge.merge(base, ours, theirs) catch legend.OutOfSymbols(_) {
-    fail Trouble { message: "the legends use every character, and another is needed" }
+  settled = settling.settle(base, ours, theirs, options.choices) catch e {
+    message = match e {
+      legend.OutOfSymbols(_) => "the legends use every character, and another is needed"
+      choices.Refusal(reason) => report.refusal(reason)
+    }
+
+    fail Trouble { message }
   }
 
-  io.save_or_print(out, add => add(report.merged_file(merged)))
-  for line in report.summary(merged) { io.print_error(line) }
-  if merged.conflicts.is_empty() { exit_clean } else { exit_conflicts }
+  io.save_or_print(out, add => add(report.merged_file(settled.merged)))
+  for line in report.summary(settled) { io.print_error(line) }
+  if settled.merged.conflicts.is_empty() { exit_clean } else { exit_conflicts }
 }
 
 fn main() -> u8 {

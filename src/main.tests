@@ -383,3 +383,28 @@ test "trouble exits with 2, and says where it is" with scenarios {
     expect run_command("plain gold").exit_code == 2
   })
 }
+
+test "--take settles a conflict, and says what was given up" with scenarios {
+  with_levels(() => {
+    expect run_command("plain gold trap --take theirs") == CommandResult {
+      stdout: "[legend]\n# = wall\n. = floor\n$ = gold\n^ = trap\n\n[map]\n#^..#\n\n"
+        + "[conflicts]\n.....\n",
+      stderr: "ours gave up: changed 1 tile from row 1, column 2\nno conflicts\n",
+    }
+  })
+}
+
+test "--take changes nothing in a clean merge" with scenarios {
+  with_levels(() => {
+    operands = each("plain gold shop", "plain gold plain", "base.txt wider.txt treasure.txt")
+    expect run_command("--take {each("ours", "theirs")} {operands}") == run_command(operands)
+  })
+}
+
+test "both sides can't win everything" with scenarios {
+  with_levels(() => {
+    expect run_command("plain gold trap --take ours --take theirs -o earlier")
+      == trouble("--take ours and --take theirs can't both be given")
+    expect read_file("earlier") == "an earlier result\n"
+  })
+}

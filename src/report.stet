@@ -1,10 +1,13 @@
 // Puts a merge into words and pictures. People count rows and columns from 1.
 
+import ./changes { Label }
+import ./choices { Refusal }
 import ./explain { Explanation }
 import ./grid { Grid, Point }
 import ./level
 import ./merge { Conflict, Merged }
 import ./pairing { Pairing }
+import ./settling { Settled }
 
 // The merged level, a grid that marks its conflicts, and a line about each of them.
 pub fn merged_file(merged: Merged) -> Text {
@@ -42,15 +45,20 @@ spec fn marks_just(marks: Grid<Char>, conflicts: [Conflict]) -> Bool {
 }
 
 // Says what the merge recognized and decided, so that a person can check it.
-pub fn summary(merged: Merged) -> List<Text> {
+pub fn summary(settled: Settled) -> List<Text> {
+  Settled { merged, losses } = settled
   var lines = List<Text>()
   for (who, found) in [("ours", merged.ours), ("theirs", merged.theirs)] {
     explanation = found else continue
-    for change in changes(explanation) { lines.push("{who}: {change}") }
+    for change in recognized(explanation) { lines.push("{who}: {change}") }
   }
 
   for change in merged.reassignments {
     lines.push("legend: {change.meaning} is now '{change.given}', since '{change.wanted}' is taken")
+  }
+
+  for loss in losses {
+    lines.push("{loss.side.name} gave up: {describe(loss.label)}")
   }
 
   count = merged.conflicts.size
@@ -58,8 +66,20 @@ pub fn summary(merged: Merged) -> List<Text> {
   lines
 }
 
+pub fn refusal(reason: Refusal) -> Text {
+  match reason {
+    :both_sides => "--take ours and --take theirs can't both be given"
+  }
+}
+
+fn describe(label: Label) -> Text {
+  match label {
+    :tiles(count, first) => "changed {count.with_noun("tile", "tiles")} from {position(first)}"
+  }
+}
+
 // Deleted lines and a move's start are numbered as in the original, and the rest as in the copy.
-fn changes(explanation: Explanation) -> List<Text> {
+fn recognized(explanation: Explanation) -> List<Text> {
   Explanation { alignment, moves } = explanation
   moved = moves.recognized.map(block => {
     size = "{block.source.width()}x{block.source.height()}"

@@ -56,6 +56,12 @@ fn is_erased(mine: Part) -> Bool {
 
 data Obstacle { reason: Reason, other_tile: Tile? = none }
 
+// Why my room can't bring its tile here, if it can't.
+pub fn obstacle(base: Tile?, mine: Part, other: Part) -> Reason? {
+  _ = carry(base, mine, other) catch found { return found.reason }
+  none
+}
+
 // Everything that one person has at a position. That can be two tiles, if the other's room brings
 // an edit of theirs to a place where they have something already.
 pub fn tiles_at_stake(mine: Part, other: Part) -> List<Tile> {
