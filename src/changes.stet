@@ -18,3 +18,9 @@ pub data Inventory { overlay: read Overlay, side: Side }
 pub fn Inventory.in_copy(self, at: Point) -> Point {
   @overlay.canvas.in_copy(@side, at) else panic("a change has only its author's tiles")
 }
+
+// The tiles of this person's copy that would be redrawn or removed along with a change.
+pub fn Inventory.footprint(self, change: Change) -> List<Point> {
+  :clash(_, at) = change
+  [@in_copy(at)]
+}

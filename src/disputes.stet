@@ -32,6 +32,11 @@ pub fn Disputes.inventory(self, side: Side) -> read Inventory {
   if side is :ours { @ours } else { @theirs }
 }
 
+// The tiles of the merged map that are settled when this one is named.
+pub fn Disputes.settled_with(self, marked: Point) -> List<Point> {
+  if @clashes.numbers.get(marked) is some(group) { @clashes.members[group] } else { [marked] }
+}
+
 // This person's changes that cause the conflict at a tile of the merged map.
 pub fn Disputes.causes(self, side: Side, marked: Point) -> List<Change> {
   at = @draft.place_of(marked)

@@ -16,7 +16,7 @@ data Options {
   ours: cli.File,         // one edited copy, whose tile is shown where there's a conflict
   theirs: cli.File,       // the other edited copy
   out: cli.File?,         // write the result to FILE, and not to standard output
-  choices: List<Choice>,  // let ours or theirs win the conflicts
+  choices: List<Choice>,  // let ours or theirs win all the conflicts, or one at :ROW,COLUMN
 }
 
 Options is cli.Cli {
@@ -24,7 +24,7 @@ Options is cli.Cli {
   ours as "OURS",
   theirs as "THEIRS",
   out as "-o --out FILE",
-  choices as "--take SIDE"
+  choices as "--take SIDE[:ROW,COLUMN]"
 }
 
 const exit_clean: u8 = 0

@@ -408,3 +408,26 @@ test "both sides can't win everything" with scenarios {
     expect read_file("earlier") == "an earlier result\n"
   })
 }
+
+test "a --take that's malformed, or names no conflict, writes nothing" with scenarios {
+  with_levels(() => {
+    value = each(
+      "mine",
+      "ours:",
+      "ours:1",
+      "ours:1,",
+      "ours:0,2",
+      "ours:1,-2",
+      "ours:+1,2",
+      "1,2",
+      "ours:1,2,3",
+      "Ours",
+      "ours:1,99999999999999999999",
+      "ours:1,1",
+    )
+    run = run_command("plain gold trap --take {value} -o earlier")
+    expect (run.exit_code, run.stdout) == (2, "")
+    expect run.stderr.contains(if value == "ours:1,1" { "no conflict" } else { "ours or theirs" })
+    expect read_file("earlier") == "an earlier result\n"
+  })
+}

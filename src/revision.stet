@@ -4,8 +4,8 @@ import ./changes { Change, Inventory, Label }
 import ./grid { Grid, Point }
 import ./tiles { Tile }
 
-// `origin` is where it was in the copy that was read.
-pub data Cell { tile: Tile, origin: Point }
+// `origin` is where it was in the copy that was read. It `is_kept` if it won at a named tile.
+pub data Cell { tile: Tile, origin: Point, is_kept: Bool = false }
 
 pub data Revision { cells: Grid<Cell> }
 
@@ -15,6 +15,16 @@ pub fn Revision.new(map: Grid<Tile>) -> Revision {
 }
 
 pub fn Revision.map(self) -> Grid<Tile> { @cells.map(cell => cell.tile) }
+
+// Notes that a change won at a named tile.
+pub fn Revision.keep(edit self, inventory: Inventory, change: Change) {
+  for at in inventory.footprint(change) { @cells.set(at, Cell { ..@cells.at(at), is_kept: true }) }
+}
+
+// Whether giving up a change would take away some of what won at a named tile.
+pub fn Revision.keeps(self, inventory: Inventory, change: Change) -> Bool {
+  inventory.footprint(change).any(at => @cells.at(at).is_kept)
+}
 
 // Names the changes that are about to be given up.
 pub fn Revision.labels(self, inventory: Inventory, given_up: Set<Change>) -> List<Label> {

@@ -2,7 +2,7 @@
 
 import ./canvas { Side }
 import ./changes { Change, Loss }
-import ./choices { Choice }
+import ./choices { Choice, Refusal }
 import ./disputes { Disputes }
 import ./draft { Draft }
 import ./grid { Grid }
@@ -17,13 +17,16 @@ pub data Settled { merged: Merged, losses: List<Loss> = [] }
 
 pub fn settle(base: Level, ours: Level, theirs: Level, wanted: [Choice]) -> Settled {
   winner_of_rest = choices.winner_of_rest(wanted)
+  named = wanted.filter(choice => choice.at is not none)
   if wanted.is_empty() or ours == base or theirs == base {
+    if named.first() is some(choice) { fail Refusal.no_conflict(choice) }
     return Settled { merged: merge.merge(base, ours, theirs) }
   }
 
   var table = Table(Basis(base, ours, theirs), ours, theirs)
   (our_work, their_work) =
     (table.overlay.our_edit.explanation, table.overlay.their_edit.explanation)
+  if not named.is_empty() { table.settle_named(named) }
   if winner_of_rest is some(winner) { table.settle_rest(winner) }
   merged = table.basis.draw(table.overlay, table.draft)
   Settled { merged: Merged { ..merged, ours: our_work, theirs: their_work }, losses: table.losses }
@@ -55,6 +58,43 @@ fn Table.hand(self, side: Side) -> read Hand {
   if side is :ours { @ours } else { @theirs }
 }
 
+// Makes the choices that name a tile, all together.
+fn Table.settle_named(edit self, named: [Choice]) {
+  disputes = Disputes(@overlay, @draft)
+  var stakes = List<(Choice, Set<Change>)>()
+  for choice in named {
+    marked = choice.at else panic("each choice names a tile")
+    reason = @draft.reason_at(marked) else fail Refusal.no_conflict(choice)
+    settled = disputes.settled_with(marked)
+    lost = Set.of(settled.flat_map(at => disputes.causes(choice.winner.other(), at)))
+    if lost.is_empty() { fail Refusal.unwinnable(choice, reason) }
+    stakes.push((choice, lost))
+
+    edit winner = if choice.winner is :ours { @ours } else { @theirs }
+    for change in settled.flat_map(at => disputes.causes(choice.winner, at)) {
+      winner.revision.keep(disputes.inventory(choice.winner), change)
+    }
+  }
+
+  var forfeits = List<Forfeit>()
+  for loser in Side.all {
+    var given_up = Set<Change>()
+    for (choice, lost) in stakes {
+      if choice.winner == loser { continue }
+      if lost.any(change => @hand(loser).revision.keeps(disputes.inventory(loser), change)) {
+        fail Refusal.contradiction(choice)
+      }
+
+      given_up.add_all(lost)
+    }
+
+    if not given_up.is_empty() { forfeits.push(@forfeit(disputes, loser, given_up)) }
+  }
+
+  for forfeit in take forfeits { @accept(forfeit) }
+  @merge_again()
+}
+
 // Settles every conflict that it can at once, and again any that arise.
 fn Table.settle_rest(edit self, winner: Side) {
   loser = winner.other()
@@ -62,33 +102,44 @@ fn Table.settle_rest(edit self, winner: Side) {
   // The search could read a revised copy so that the same change is back, and never finish.
   var seen: List<Revision> = [@hand(loser).revision]
   loop {
-    conflicts = @draft.conflicts_where(_ => true)
-    if conflicts.is_empty() { return }
-    disputes = Disputes(@overlay, @draft)
-    var given_up = Set<Change>()
-    for at in conflicts { given_up.extend(disputes.causes(loser, at)) }
-    forfeit = @forfeit(disputes, loser, given_up)
+    forfeit = @forfeit_of_rest(loser) else return
     if seen.has(forfeit.revision) { return }
     seen.push(forfeit.revision)
-    @accept(loser, forfeit)
+    @accept(forfeit)
     @merge_again()
   }
 }
 
+// What the loser gives up for all the conflicts that they can lose, if there are any.
+fn Table.forfeit_of_rest(self, loser: Side) -> Forfeit? {
+  conflicts = @draft.conflicts_where(_ => true)
+  if conflicts.is_empty() { return none }
+  disputes = Disputes(@overlay, @draft)
+  (before, inventory) = (@hand(loser).revision, disputes.inventory(loser))
+  var given_up = Set<Change>()
+  for at in conflicts {
+    lost = disputes.causes(loser, at)
+    if not lost.any(change => before.keeps(inventory, change)) { given_up.extend(lost) }
+  }
+
+  if given_up.is_empty() { none } else { @forfeit(disputes, loser, given_up) }
+}
+
 // A copy without some changes, and the names of those.
-data Forfeit { revision: Revision, losses: List<Loss> }
+data Forfeit { side: Side, revision: Revision, losses: List<Loss> }
 
 fn Table.forfeit(self, disputes: Disputes, side: Side, given_up: Set<Change>) -> Forfeit {
   (before, inventory) = (@hand(side).revision, disputes.inventory(side))
   Forfeit {
+    side,
     revision: before.without(inventory, given_up),
     losses: before.labels(inventory, given_up).map(label => Loss { side, label }),
   }
 }
 
-fn Table.accept(edit self, side: Side, take forfeit: Forfeit) {
+fn Table.accept(edit self, take forfeit: Forfeit) {
   hand = Hand { reading: @basis.search(forfeit.revision.map()), revision: forfeit.revision }
-  if side is :ours { @ours = hand } else { @theirs = hand }
+  if forfeit.side is :ours { @ours = hand } else { @theirs = hand }
   @losses += forfeit.losses
 }
 

@@ -81,3 +81,48 @@ test "an X where both moved a room from doesn't bring the room back" {
 }
 
 test "nobody can win a 0" { check(each("ours", "theirs"), [], "ab | a | b | ab | 00") }
+
+// It has a group of two Xs that are joined by a corner, and another X.
+const three_clashes = """
+  1......A | 1~.....A | 1^.....A
+  2......B | 2.~....B | 2.^....B
+  3......C | 3.....$C | 3.....kC
+  """
+
+test "a named X is settled with those that are joined to it" {
+  check(
+    each("theirs:1,2", "theirs:2,3", "theirs:1,2 theirs:2,3"),
+    ["ours gave up: changed 2 tiles from row 1, column 2"],
+    """
+      1......A | 1~.....A | 1^.....A | 1^.....A | ........
+      2......B | 2.~....B | 2.^....B | 2.^....B | ........
+      3......C | 3.....$C | 3.....kC | 3.....$C | ......X.
+      """,
+  )
+}
+
+test "named choices are made first, and a plain one settles the rest" {
+  settled = settle_scene(three_clashes, each("ours theirs:3,7", "theirs:3,7 ours ours"))
+  expect level.draw(settled.merged.level.map) == "1~.....A\n2.~....B\n3.....kC\n"
+  expect given_up(settled) == [
+    "ours gave up: changed 1 tile from row 3, column 7",
+    "theirs gave up: changed 2 tiles from row 1, column 2",
+  ]
+}
+
+fn refusal(scene: Str, takes: Str) -> Text {
+  _ = settle_scene(scene, takes) catch Refusal(reason) { return report.refusal(reason) }
+  "it wasn't refused"
+}
+
+test "a named tile has to have a conflict that can be won" {
+  choice = each("ours:1,1", "theirs:4,1", "ours:1,9", "ours:9223372036854775807,1")
+  expect refusal(each(three_clashes, "a | b | a"), choice)
+    == "--take {choice}: there's no conflict at that tile"
+  expect refusal("ab | a | b", "ours:1,2") == "--take ours:1,2: nobody can win a 0"
+}
+
+test "both can't win one group of Xs" {
+  expect refusal(three_clashes, "ours:1,2 theirs:2,3")
+    == "--take theirs:2,3: that gives up what another --take keeps"
+}
