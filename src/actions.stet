@@ -39,6 +39,7 @@ pub fn Work.new(
   base: Grid<Tile>,
   original: Grid<Tile?>,
   edited: Grid<Tile>,
+  fill_ins: Set<Point>,
   moves: Moves,
   others: Moves,
   reworked: Set<Block>,
@@ -49,7 +50,7 @@ pub fn Work.new(
 
   sources = routes.sources_of(canvas, moves)
   targets = moves.recognized.map(block => routes.target_of(canvas, side, block))
-  actions = lay_out(canvas, side, original, edited)
+  actions = lay_out(canvas, side, original, edited, fill_ins)
   fillers = List.filled_by(sources.size, index => {
     border = base.around(moves.recognized[index].source).map(at => base.at(at).meaning)
     choose_filler(left_behind(canvas, actions, sources[index], targets), border)
@@ -198,7 +199,13 @@ fn Work.fate(self, from: Point, to: Point) -> Fate {
   if route.came_from is not none { :covered } else { :left_in_place(@actions.at(from)) }
 }
 
-fn lay_out(canvas: Canvas, side: Side, original: Grid<Tile?>, edited: Grid<Tile>) -> Grid<Action> {
+fn lay_out(
+  canvas: Canvas,
+  side: Side,
+  original: Grid<Tile?>,
+  edited: Grid<Tile>,
+  fill_ins: Set<Point>,
+) -> Grid<Action> {
   require canvas.is_size_of(original)
   claim canvas.is_size_of(result)
   claim every at: Point {
@@ -218,7 +225,7 @@ fn lay_out(canvas: Canvas, side: Side, original: Grid<Tile?>, edited: Grid<Tile>
       return if tile.meaning == before.meaning { :kept(tile) } else { :changed(tile) }
     }
 
-    if is_continuation.at(point) { :filled(tile) } else { :changed(tile) }
+    if is_continuation.at(point) or fill_ins.has(point) { :filled(tile) } else { :changed(tile) }
   })
 }
 

@@ -12,6 +12,21 @@ pub table Side.other(self) -> Side {
   :theirs => :ours
 }
 
+pub type Direction = columns | rows
+
+pub fn Direction.pick<T>(self, of_columns: T, of_rows: T) -> read T {
+  if self is :columns { of_columns } else { of_rows }
+}
+
+// The position that's so far `along` one of these lines.
+pub fn Direction.point(self, line: Int, along: Int) -> Point {
+  if self is :columns { Point { x: line, y: along } } else { Point { x: along, y: line } }
+}
+
+pub fn Direction.runs_through(self, line: Int, area: Rect) -> Bool {
+  if self is :columns { area.left <= line < area.right } else { area.top <= line < area.bottom }
+}
+
 // A row or a column, with its index in each map that has it.
 pub data Line { base: Int?, ours: Int?, theirs: Int? }
 
@@ -152,6 +167,11 @@ fn find_neighbors(lines: [Line]) -> List<List<Int>> {
 // The nearest line on each side that all three maps have, where there is one.
 pub fn Axis.neighbors_of(self, at: Int) -> [Int] { @neighbors[at] }
 
+// Where certain lines are on the canvas.
+pub fn Axis.lines_where(self, is_wanted: fn(Line) -> Bool) -> List<Int> {
+  List.filled_by(@lines.size, at => at).filter(at => is_wanted(@lines[at]))
+}
+
 // For each line of one person's copy, whether all three maps have it.
 pub fn Axis.common_lines(self, side: Side) -> List<Bool> {
   @lines.filter(line => line.index(side) is not none).map(line => line.is_in_every_map())
@@ -162,6 +182,8 @@ pub data Canvas { columns: Axis, rows: Axis }
 pub fn Canvas.new(ours: Alignment, theirs: Alignment) -> Canvas {
   Canvas { columns: Axis(ours.columns, theirs.columns), rows: Axis(ours.rows, theirs.rows) }
 }
+
+pub fn Canvas.axis(self, direction: Direction) -> read Axis { direction.pick(@columns, @rows) }
 
 pub fn Canvas.width(self) -> Size { @columns.lines.size }
 pub fn Canvas.height(self) -> Size { @rows.lines.size }

@@ -22,8 +22,8 @@ pub fn Disputes.new(overlay: Overlay, draft: Draft) -> Disputes {
   Disputes {
     overlay,
     draft,
-    ours: Inventory { overlay, side: :ours },
-    theirs: Inventory { overlay, side: :theirs },
+    ours: Inventory(overlay, :ours),
+    theirs: Inventory(overlay, :theirs),
     clashes: Groups(draft.conflicts_where(reason => reason is :clash)),
   }
 }
@@ -42,6 +42,7 @@ pub fn Disputes.causes(self, side: Side, marked: Point) -> List<Change> {
   at = @draft.place_of(marked)
   match @draft.reason_at(marked) else return [] {
     :clash => @clashing_tiles(side, at).map(tile => Change.clash(@clashes.numbers[marked], tile))
+    :deleted if @hindered_movers(at, :deleted).is_empty() => @inventory(side).changes_at(at)
     else => []
   }
 }

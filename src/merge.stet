@@ -84,7 +84,7 @@ pub fn Basis.new(base_level: Level, our_level: Level, their_level: Level) -> Bas
 }
 
 // One person's map, and the two accounts that the search gave of it.
-pub data Reading { map: Grid<Tile>, accounts: [Explanation; 2] }
+pub data Reading { map: Grid<Tile>, accounts: [Explanation; 2], fill_ins: Set<Point> = Set() }
 
 pub fn Basis.search(self, take map: Grid<Tile>) -> Reading {
   claim identical(result.map, map)
@@ -118,8 +118,13 @@ pub fn Basis.lay_over(self, ours: Reading, theirs: Reading) -> Overlay {
   })
 
   chosen = if in_common[1] > in_common[0] { 1 } else { 0 }
-  our_edit = Edit { map: ours.map, explanation: ours.accounts[chosen] }
-  their_edit = Edit { map: theirs.map, explanation: theirs.accounts[chosen] }
+  our_edit = Edit { map: ours.map, explanation: ours.accounts[chosen], fill_ins: ours.fill_ins }
+  their_edit = Edit {
+    map: theirs.map,
+    explanation: theirs.accounts[chosen],
+    fill_ins: theirs.fill_ins,
+  }
+
   with_fewer_cuts(Overlay(@base, our_edit, their_edit))
 }
 

@@ -17,8 +17,9 @@ import ./rules { Outcome }
 import ./tiles { Tile }
 import ./travel { Part }
 
-// One person's map, and what was recognized in it.
-pub data Edit { map: Grid<Tile>, explanation: Explanation }
+// One person's map, and what was recognized in it. `fill_ins` are tiles of its new lines that
+// nobody drew, since they only stand in for something that was given up.
+pub data Edit { map: Grid<Tile>, explanation: Explanation, fill_ins: Set<Point> = Set() }
 
 // Whether the map has tiles, and the search has accounted for all of its lines.
 fn Edit.has_all_lines(self) -> Bool {
@@ -66,9 +67,14 @@ pub fn Overlay.new(take base: Grid<Tile>, take our_edit: Edit, take their_edit: 
   their_moves = maps.without_shared_doubts(:theirs, their_edit.explanation.moves)
   our_reworked = maps.reworked(:ours, our_moves, their_moves)
   their_reworked = maps.reworked(:theirs, their_moves, our_moves)
-  var ours = Work(canvas, :ours, base, original, our_edit.map, our_moves, their_moves, our_reworked)
-  var theirs =
-    Work(canvas, :theirs, base, original, their_edit.map, their_moves, our_moves, their_reworked)
+  var ours = Work(
+    canvas, :ours, base, original, our_edit.map, our_edit.fill_ins, our_moves, their_moves,
+    our_reworked,
+  )
+  var theirs = Work(
+    canvas, :theirs, base, original, their_edit.map, their_edit.fill_ins, their_moves, our_moves,
+    their_reworked,
+  )
   ours.note_erasures(theirs, canvas)
   theirs.note_erasures(ours, canvas)
   prove if our_edit.explanation.finds_nothing() {

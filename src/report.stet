@@ -1,6 +1,7 @@
 // Puts a merge into words and pictures. People count rows and columns from 1.
 
-import ./changes { Label }
+import ./canvas { Direction }
+import ./changes { Label, Lines }
 import ./choices { Refusal }
 import ./explain { Explanation }
 import ./grid { Grid, Point }
@@ -78,6 +79,7 @@ pub fn refusal(reason: Refusal) -> Text {
 
 fn describe(label: Label) -> Text {
   match label {
+    :deleted(lines) => "deleted {name_lines(lines)}"
     :tiles(count, first) => "changed {count.with_noun("tile", "tiles")} from {position(first)}"
   }
 }
@@ -90,19 +92,20 @@ fn recognized(explanation: Explanation) -> List<Text> {
     "moved a {size} block from {position(block.source.corner())} to {position(block.target().corner())}"
   })
 
-  line_changes(alignment.rows, "row") + line_changes(alignment.columns, "column") + moved
+  line_changes(alignment.rows, :rows) + line_changes(alignment.columns, :columns) + moved
 }
 
-fn line_changes(lines: Pairing, noun: Str) -> List<Text> {
-  unpaired_runs(lines.forward(), noun).map(run => "deleted {run}")
-    + unpaired_runs(lines.backward(), noun).map(run => "inserted {run}")
+fn line_changes(lines: Pairing, direction: Direction) -> List<Text> {
+  pairing.unpaired_runs(lines.forward()).map(run => describe(:deleted(Lines { direction, run })))
+    + pairing.unpaired_runs(lines.backward())
+      .map(run => "inserted {name_lines(Lines { direction, run })}")
 }
 
 // As in "row 3" or "rows 5-8".
-fn unpaired_runs(places: [Int?], noun: Str) -> List<Text> {
-  pairing.unpaired_runs(places).map(run => {
-    if run.size() == 1 { "{noun} {run.end}" } else { "{noun}s {run.start + 1}-{run.end}" }
-  })
+fn name_lines(lines: Lines) -> Text {
+  Lines { direction, run } = lines
+  noun = if direction is :rows { "row" } else { "column" }
+  if run.size() == 1 { "{noun} {run.end}" } else { "{noun}s {run.start + 1}-{run.end}" }
 }
 
 fn position(point: Point) -> Text { "row {point.y + 1}, column {point.x + 1}" }

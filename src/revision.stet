@@ -1,40 +1,91 @@
 // A person's copy, as it would be if they had never made the changes that they gave up.
+part undoing
 
+import ./canvas { Axis, Direction, Side }
 import ./changes { Change, Inventory, Label }
+import ./crossing
 import ./grid { Grid, Point }
+import ./groups { Groups }
+import ./rules { Outcome }
 import ./tiles { Tile }
 
-// `origin` is where it was in the copy that was read. It `is_kept` if it won at a named tile.
-pub data Cell { tile: Tile, origin: Point, is_kept: Bool = false }
+// `origin` is where it was in the copy that was read. It `is_kept` if it won at a named tile, and
+// `is_fill_in` if it was guessed, for a new line.
+data Cell { tile: Tile, origin: Point, is_kept: Bool = false, is_fill_in: Bool = false }
 
-pub data Revision { cells: Grid<Cell> }
+// `columns` and `rows` say where its lines were in the copy that was read. One that has come back
+// has the number of the line before it. `kept` has the changes that won at a named tile.
+pub type Revision { cells: Grid<Cell>, columns: List<Int>, rows: List<Int>, kept: List<Label> = [] }
 
 pub fn Revision.new(map: Grid<Tile>) -> Revision {
-  cells = Grid.filled_by(map.width, map.height, at => Cell { tile: map.at(at), origin: at })
-  Revision { cells }
+  Revision {
+    cells: Grid.filled_by(map.width, map.height, at => Cell { tile: map.at(at), origin: at }),
+    columns: List.filled_by(map.width, x => x),
+    rows: List.filled_by(map.height, y => y),
+  }
 }
 
 pub fn Revision.map(self) -> Grid<Tile> { @cells.map(cell => cell.tile) }
 
+pub fn Revision.fill_ins(self) -> Set<Point> {
+  var found = Set<Point>()
+  @cells.bounds().each_point(at => if @cells.at(at).is_fill_in { found.add(at) })
+  found
+}
+
 // Notes that a change won at a named tile.
 pub fn Revision.keep(edit self, inventory: Inventory, change: Change) {
-  for at in inventory.footprint(change) { @cells.set(at, Cell { ..@cells.at(at), is_kept: true }) }
+  if label_of(change) is some(label) { @kept.push_unique(label) }
+  for at in inventory.footprint(change) {
+    point = inventory.in_copy(at)
+    @cells.set(point, Cell { ..@cells.at(point), is_kept: true })
+  }
 }
 
 // Whether giving up a change would take away some of what won at a named tile.
 pub fn Revision.keeps(self, inventory: Inventory, change: Change) -> Bool {
-  inventory.footprint(change).any(at => @cells.at(at).is_kept)
+  (label_of(change) is some(label) and @kept.any(other => overlap(label, other)))
+    or inventory.footprint(change).any(at => @cells.at(inventory.in_copy(at)).is_kept)
 }
 
-// Names the changes that are about to be given up.
+// A later search may find a change a little larger or smaller than it was.
+fn overlap(one: Label, other: Label) -> Bool {
+  match (one, other) {
+    (:deleted(a), :deleted(b)) =>
+      a.direction == b.direction and a.run.start < b.run.end and b.run.start < a.run.end
+    else => false
+  }
+}
+
+// The name of a change, unless it's one of tiles.
+fn label_of(change: Change) -> Label? {
+  match change {
+    :deleted(lines) => :deleted(lines)
+    :patch(_) | :clash(_, _) | :lone_tile(_) => none
+  }
+}
+
+// Names the changes that are about to be given up. A single tile isn't named if it goes with more.
 pub fn Revision.labels(self, inventory: Inventory, given_up: Set<Change>) -> List<Label> {
-  var clashes = Map<Int, List<Point>>()
+  wholes = given_up.filter(change => change is not :clash(_, _) | :lone_tile(_)).keys()
+  var counted = Set.of(wholes.flat_map(change => inventory.footprint(change)))
+  var clashes = Map<Int, List<Point>>(), lone_tiles = List<Point>()
   for change in given_up {
-    :clash(group, at) = change
-    clashes.get_or_insert(group, []).push(at)
+    match change {
+      :clash(group, at) if not counted.has(at) => clashes.get_or_insert(group, []).push(at)
+      :lone_tile(at) if not counted.has(at) => lone_tiles.push(at)
+      else => continue
+    }
+
+    counted.extend(inventory.footprint(change))
   }
 
-  clashes.map((_, places) => @label_of_tiles(inventory, places))
+  groups = clashes.values() + Groups(lone_tiles).members
+  labels = wholes.map(change => {
+    label_of(change) else @label_of_tiles(inventory, inventory.footprint(change))
+  })
+
+  (labels + groups.map(places => @label_of_tiles(inventory, places))).sorted_by(rank)
 }
 
 fn Revision.label_of_tiles(self, inventory: Inventory, places: [Point]) -> Label {
@@ -42,23 +93,10 @@ fn Revision.label_of_tiles(self, inventory: Inventory, places: [Point]) -> Label
   :tiles(places.size, origins.min_by(at => (at.y, at.x)) else panic("a change has tiles"))
 }
 
-pub fn Revision.without(self, inventory: Inventory, given_up: Set<Change>) -> Revision {
-  var cells = copy @cells
-  for change in given_up {
-    :clash(_, at) = change
-    point = inventory.in_copy(at)
-    cells.set(point, Cell { ..cells.at(point), tile: yielded_tile(inventory, at) })
+// They're listed in the same order as what was recognized, and tiles come last.
+fn rank(label: Label) -> (Int, Int, Int) {
+  match label {
+    :deleted(lines) => (lines.direction.pick(2, 0), lines.run.start, 0)
+    :tiles(_, first) => (5, first.y, first.x)
   }
-
-  Revision { cells }
-}
-
-// What the loser of an X has in its place, so that the winner's tile is taken. That's the
-// original's tile, unless there's none, or it has left with the loser's room.
-fn yielded_tile(inventory: Inventory, at: Point) -> Tile {
-  Inventory { overlay, side, .. } = inventory
-  route = overlay.work(side).routes.at(at)
-  source = if route.went_to is none { route.came_from else at } else { route.came_from }
-  if source is some(from) and overlay.original.at(from) is some(tile) { return tile }
-  overlay.work(side.other()).actions.at(at).tile() else panic("both have a tile at an X")
 }

@@ -71,7 +71,7 @@ fn Table.settle_named(edit self, named: [Choice]) {
     stakes.push((choice, lost))
 
     edit winner = if choice.winner is :ours { @ours } else { @theirs }
-    for change in settled.flat_map(at => disputes.causes(choice.winner, at)) {
+    for change in Set.of(settled.flat_map(at => disputes.causes(choice.winner, at))) {
       winner.revision.keep(disputes.inventory(choice.winner), change)
     }
   }
@@ -117,8 +117,7 @@ fn Table.forfeit_of_rest(self, loser: Side) -> Forfeit? {
   disputes = Disputes(@overlay, @draft)
   (before, inventory) = (@hand(loser).revision, disputes.inventory(loser))
   var given_up = Set<Change>()
-  for at in conflicts {
-    lost = disputes.causes(loser, at)
+  for lost in Set.of(conflicts.map(at => disputes.causes(loser, at))) {
     if not lost.any(change => before.keeps(inventory, change)) { given_up.extend(lost) }
   }
 
@@ -138,7 +137,9 @@ fn Table.forfeit(self, disputes: Disputes, side: Side, given_up: Set<Change>) ->
 }
 
 fn Table.accept(edit self, take forfeit: Forfeit) {
-  hand = Hand { reading: @basis.search(forfeit.revision.map()), revision: forfeit.revision }
+  var reading = @basis.search(forfeit.revision.map())
+  reading.fill_ins = forfeit.revision.fill_ins()
+  hand = Hand { reading, revision: forfeit.revision }
   if forfeit.side is :ours { @ours = hand } else { @theirs = hand }
   @losses += forfeit.losses
 }

@@ -126,3 +126,71 @@ test "both can't win one group of Xs" {
   expect refusal(three_clashes, "ours:1,2 theirs:2,3")
     == "--take theirs:2,3: that gives up what another --take keeps"
 }
+
+test "deleted lines all come back, and the loser's other changes stay" {
+  check(each("theirs", "theirs:4,7"), ["ours gave up: deleted rows 4-6"], """
+    ############ | ############ | ############ | ############ | ............
+    #..........# | #........^.# | #..........# | #........^.# | ............
+    #.##.......# | #.##.......# | #.##.......# | #.##.......# | ............
+    #....~~~...# | #.......##.# | #....~~~...# | #....~~~...# | ............
+    #...~~.~~..# | #..........# | #...~~$~~..# | #...~~$~~..# | ............
+    #.....~~~..# | ############ | #.....~~~..# | #.....~~~..# | ............
+    #.......##.# |              | #.......##.# | #.......##.# | ............
+    #..........# |              | #k.........# | #k.........# | ............
+    ############ |              | ############ | ############ | ............
+    """)
+}
+
+test "a tile's row and its column both come back, if both were deleted" {
+  check("theirs", ["ours gave up: deleted row 2", "ours gave up: deleted column 2"], """
+    abc | ac | abc | abc | ...
+    def | gi | d$f | d$f | ...
+    ghi |    | ghi | ghi | ...
+    """)
+}
+
+test "lines that come back continue the terrain across the loser's new ones" {
+  check("theirs", ["ours gave up: deleted row 3"], """
+    1a....bA | 1a......bA | 1a....bA | 1a......bA | ..........
+    2c....dB | 2c......dB | 2c....dB | 2c......dB | ..........
+    3######C | 4e......fD | 3#####$C | 3#######$C | ..........
+    4e....fD | 5g......hE | 4e....fD | 4e......fD | ..........
+    5g....hE | ijkl**mnop | 5g....hE | 5g......hE | ..........
+    ijklmnop |            | ijklmnop | ijkl**mnop | ..........
+    """)
+}
+
+test "a patch is given up whole, and its other conflicts go with it" {
+  check(each("ours", "ours:2,3"), ["theirs gave up: changed 3 tiles from row 1, column 2"], """
+    1.....A | 1.....A | 1~....A | 1.....A | .......
+    2.....B | 3..$..C | 2.~...B | 3..$..C | .......
+    3.....C | 4.....D | 3..~..C | 4....kD | .......
+    4.....D |         | 4....kD |         |
+    """)
+}
+
+test "an item on a new column is given up alone" {
+  check("ours", ["theirs gave up: changed 1 tile from row 2, column 3"], """
+    abcd | abcd | ab.cd | ab.cd | .....
+    efgh | ijkl | ef$gh | ijkkl | .....
+    ijkl |      | ijkkl |       |
+    """)
+
+  check("ours:2,3", ["theirs gave up: changed 1 tile from row 2, column 3"], """
+    1....A | 1....A | 1.....A | 1.....A | .......
+    2....B | 3....C | 2.$..kB | 2....kB | .....D.
+    3....C | abcdef | 3.....C | 3.....C | .......
+    abcdef |        | ab*cdef | ab*cdef | .......
+    """)
+}
+
+test "a plain choice never gives up what won at a named tile" {
+  scene = """
+    1.....A | 1.....A | 1~....A | 1~....A | .......
+    2.....B | 3..$..C | 2.~...B | 2.~...B | ..D....
+    3.....C | 4.....D | 3..~..C | 3..~..C | .......
+    4.....D |         | 4.....D | 4.....D | .......
+    """
+  check("ours theirs:3,4", ["ours gave up: changed 1 tile from row 2, column 4"], scene)
+  expect refusal(scene, "ours:2,3 theirs:3,4").ends_with("gives up what another --take keeps")
+}

@@ -3,7 +3,7 @@
 
 import ./align { Alignment }
 import ./blocks { Block }
-import ./canvas { Axis, Canvas, Line, Side }
+import ./canvas { Axis, Canvas, Direction, Line, Side }
 import ./gaps { Stroke }
 import ./grid { Grid, Point, Rect }
 import ./overlay { Overlay }
@@ -47,21 +47,6 @@ fn new_runs(overlay: Overlay, placing: Placing, direction: Direction) -> List<(S
 
   axis = direction.pick(overlay.canvas.columns, overlay.canvas.rows)
   runs.sorted_by(((side, run)) => axis.find(run.start, line => line.index(side)))
-}
-
-type Direction = columns | rows
-
-fn Direction.pick<T>(self, of_columns: T, of_rows: T) -> read T {
-  if self is :columns { of_columns } else { of_rows }
-}
-
-// The position that's so far `along` one of these lines.
-fn Direction.point(self, line: Int, along: Int) -> Point {
-  if self is :columns { Point { x: line, y: along } } else { Point { x: along, y: line } }
-}
-
-fn Direction.runs_through(self, line: Int, area: Rect) -> Bool {
-  if self is :columns { area.left <= line < area.right } else { area.top <= line < area.bottom }
 }
 
 fn Placing.lines(self, side: Side, direction: Direction) -> read Pairing {

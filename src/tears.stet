@@ -35,7 +35,7 @@ pub fn Work.strokes(self, other: Work, canvas: Canvas, base: Grid<Tile>) -> Grid
 }
 
 // The tiles of the original that are in this person's patches.
-fn Work.patch_tiles(self, other: Work, canvas: Canvas, base: Grid<Tile>) -> Grid<Change?> {
+pub fn Work.patch_tiles(self, other: Work, canvas: Canvas, base: Grid<Tile>) -> Grid<Change?> {
   require canvas.is_size_of(@actions)
   claim @has_patches(other, canvas, base, result)
 

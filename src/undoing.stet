@@ -1,0 +1,118 @@
+// Takes the changes that were given up out of a copy.
+part of revision
+
+pub fn Revision.without(self, inventory: Inventory, given_up: Set<Change>) -> Revision {
+  Inventory { overlay, side, .. } = inventory
+  canvas = overlay.canvas
+  var sheet = Sheet {
+    inventory,
+    given_up,
+    cells: Grid.filled_by(canvas.width(), canvas.height(), at => {
+      canvas.in_copy(side, at).map(point => @cells.at(point))
+    }),
+    column_origins: origins_of(canvas.columns, side, @columns),
+    row_origins: origins_of(canvas.rows, side, @rows),
+  }
+
+  sheet.bring_back_lines()
+  for change in given_up { sheet.redraw_tiles(change) }
+  sheet.cut_out(@kept)
+}
+
+// A copy that's being revised, laid on the canvas. It has no cell where a tile has to be guessed.
+data Sheet {
+  inventory: read Inventory,
+  given_up: read Set<Change>,
+  cells: Grid<Cell?>,
+  column_origins: List<Int>,
+  row_origins: List<Int>,
+}
+
+fn origins_of(axis: Axis, side: Side, own: [Int]) -> List<Int> {
+  var origins = List<Int>()
+  for line in axis.lines {
+    origins.push(if line.index(side) is some(index) { own[index] } else { origins.last() else 0 })
+  }
+
+  origins
+}
+
+// The lines of the canvas that the revised copy has.
+fn Sheet.lines(self, direction: Direction) -> List<Int> {
+  var found = List<Int>()
+  for at, line in @inventory.overlay.canvas.axis(direction).lines {
+    is_undone = @inventory.lines(direction)[at] is some(change) and @given_up.has(change)
+    if (line.index(@inventory.side) is not none) != is_undone { found.push(at) }
+  }
+
+  found
+}
+
+fn Sheet.new_cell(self, at: Point, tile: Tile) -> Cell {
+  Cell { tile, origin: Point { x: @column_origins[at.x], y: @row_origins[at.y] } }
+}
+
+fn Sheet.draw(edit self, at: Point, tile: Tile?) {
+  @cells.set(at, tile.map(drawn => @new_cell(at, drawn)))
+}
+
+// What's at a position where this person drew nothing. It's none on their new lines.
+fn Sheet.ground(self, at: Point) -> Tile? { @inventory.overlay.original.at(at) }
+
+fn Sheet.bring_back_lines(edit self) {
+  columns = @lines(:columns)
+  for y in @lines(:rows) {
+    for x in columns {
+      at = Point { x, y }
+      if @cells.at(at) is none { @draw(at, @ground(at)) }
+    }
+  }
+}
+
+fn Sheet.redraw_tiles(edit self, change: Change) {
+  match change {
+    :patch(_) | :lone_tile(_) => for at in @inventory.footprint(change) { @draw(at, @ground(at)) }
+    :clash(_, at) => @draw(at, @yielded_tile(at))
+    :deleted(_) => {}
+  }
+}
+
+// What the loser of an X has in its place, so that the winner's tile is taken. That's the
+// original's tile, unless there's none, or it has left with the loser's room.
+fn Sheet.yielded_tile(self, at: Point) -> Tile {
+  Inventory { overlay, side, .. } = @inventory
+  route = overlay.work(side).routes.at(at)
+  source = if route.went_to is none { route.came_from else at } else { route.came_from }
+  if source is some(from) and overlay.original.at(from) is some(tile) { return tile }
+  overlay.work(side.other()).actions.at(at).tile() else panic("both have a tile at an X")
+}
+
+// Leaves out the lines that the revised copy lacks, and guesses its missing tiles as at a crossing.
+fn Sheet.cut_out(self, kept: [Label]) -> Revision {
+  Inventory { overlay, side, .. } = @inventory
+  outcomes =
+    @cells.map(cell => if cell is some(drawn) { Outcome.settled(drawn.tile) } else { :blank })
+  usual = usual_tile(overlay.edit_by(side).map)
+  (columns, rows) = (@lines(:columns), @lines(:rows))
+  cells = Grid.filled_by(columns.size, rows.size, point => {
+    at = Point { x: columns[point.x], y: rows[point.y] }
+    if @cells.at(at) is some(cell) { return cell }
+    guess = crossing.filled(overlay.canvas, outcomes, at).shown() else usual
+
+    // The guess mustn't put back the very tile that was given up.
+    is_back = guess.meaning == overlay.work(side).actions.at(at).tile()?.meaning
+    Cell { ..@new_cell(at, if is_back { usual } else { guess }), is_fill_in: true }
+  })
+
+  Revision {
+    cells,
+    columns: columns.map(x => @column_origins[x]),
+    rows: rows.map(y => @row_origins[y]),
+    kept,
+  }
+}
+
+fn usual_tile(map: Grid<Tile>) -> Tile {
+  usual = tiles.commonest(map.values().map(tile => tile.meaning))
+  map.values().first_where(tile => tile.meaning == usual) else panic("a map isn't empty")
+}
