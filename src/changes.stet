@@ -11,13 +11,14 @@ pub data Lines { direction: Direction, run: Run }
 
 // Its points are on the canvas.
 pub type Change =
-  | deleted(Lines)  // as they're numbered in the original
+  | deleted(Lines)   // as they're numbered in the original
+  | inserted(Lines)  // as they're numbered in the copy
   | patch(Int)
   | clash(group: Int, at: Point)  // their tile of an X, in a group of joined ones
   | lone_tile(Point)
 
 // A change as it's told to the user, numbered as in the files that were read.
-pub type Label = deleted(Lines) | tiles(count: Int, first: Point)
+pub type Label = deleted(Lines) | inserted(Lines) | tiles(count: Int, first: Point)
 
 pub data Loss { side: Side, label: Label }
 
@@ -51,9 +52,11 @@ pub fn Inventory.new(overlay: Overlay, side: Side) -> Inventory {
 fn line_changes(overlay: Overlay, side: Side, direction: Direction) -> List<Change?> {
   alignment = overlay.edit_by(side).explanation.alignment
   lines = direction.pick(alignment.columns, alignment.rows)
-  deleted = runs_by_line(lines.forward())
-  overlay.canvas.axis(direction).lines.map(line => {
-    deleted[try line.base].map(run => Change.deleted(Lines { direction, run }))
+  (deleted, inserted) = (runs_by_line(lines.forward()), runs_by_line(lines.backward()))
+  overlay.canvas.axis(direction).lines.map(line => match (line.base, line.index(side)) {
+    (some(index), _) => deleted[index].map(run => Change.deleted(Lines { direction, run }))
+    (_, some(index)) => inserted[index].map(run => Change.inserted(Lines { direction, run }))
+    else => none
   })
 }
 
@@ -82,8 +85,14 @@ pub fn Inventory.place_of(self, point: Point) -> Point {
 // What this person did with each of the canvas's lines, if they inserted or deleted it.
 pub fn Inventory.lines(self, direction: Direction) -> [Change?] { direction.pick(@columns, @rows) }
 
+pub fn Inventory.line_at(self, direction: Direction, at: Point) -> Change? {
+  @lines(direction)[direction.pick(at.x, at.y)]
+}
+
 pub fn Inventory.deletions_at(self, at: Point) -> List<Change> {
-  [@rows[at.y], @columns[at.x]].filter_map(line => line).filter(change => change is :deleted(_))
+  Direction.all
+    .filter_map(direction => @line_at(direction, at))
+    .filter(change => change is :deleted(_))
 }
 
 pub fn Inventory.patch_at(self, at: Point) -> Change? {
@@ -100,7 +109,19 @@ pub fn Inventory.changes_at(self, at: Point) -> List<Change> {
 pub fn Inventory.footprint(self, change: Change) -> List<Point> {
   match change {
     :deleted(_) => []
+    :inserted(lines) => @places_on(lines)
     :patch(index) => @patches.members[index].map(point => @place_of(point))
     :clash(_, at) | :lone_tile(at) => [at]
   }
+}
+
+// Where the tiles of some of the copy's lines are on the canvas.
+fn Inventory.places_on(self, lines: Lines) -> List<Point> {
+  Lines { direction, run } = lines
+  canvas = @overlay.canvas
+  crossed =
+    direction.pick(canvas.rows, canvas.columns).lines_where(line => line.index(@side) is not none)
+  canvas.axis(direction)
+    .lines_where(line => line.index(@side) is some(index) and run.start <= index < run.end)
+    .flat_map(line => crossed.map(along => direction.point(line, along)))
 }

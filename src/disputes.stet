@@ -1,20 +1,37 @@
 // Traces each conflict of a merge to the changes that cause it.
 
-import ./canvas { Side }
+import ./canvas { Direction, Side }
 import ./changes { Change, Inventory }
 import ./draft { Draft }
+import ./gaps
 import ./grid { Point }
 import ./groups { Groups }
 import ./overlay { Overlay }
 import ./rules { Reason }
 import ./travel { Part }
 
+// One person's changes. For each line that only the other inserted, `parted_columns` and
+// `parted_rows` have the two lines of the original that it parts.
+data Party {
+  inventory: Inventory,
+  parted_columns: List<(Int, Int)?>,
+  parted_rows: List<(Int, Int)?>,
+}
+
+fn Party.new(overlay: Overlay, side: Side) -> Party {
+  Party {
+    inventory: Inventory(overlay, side),
+    parted_columns: gaps.parted_lines(overlay.canvas.columns, side),
+    parted_rows: gaps.parted_lines(overlay.canvas.rows, side),
+  }
+}
+
 // `clashes` are the groups of Xs in the merged map.
 pub data Disputes {
   overlay: read Overlay,
   draft: read Draft,
-  ours: Inventory,
-  theirs: Inventory,
+  ours: Party,
+  theirs: Party,
   clashes: Groups,
 }
 
@@ -22,13 +39,15 @@ pub fn Disputes.new(overlay: Overlay, draft: Draft) -> Disputes {
   Disputes {
     overlay,
     draft,
-    ours: Inventory(overlay, :ours),
-    theirs: Inventory(overlay, :theirs),
+    ours: Party(overlay, :ours),
+    theirs: Party(overlay, :theirs),
     clashes: Groups(draft.conflicts_where(reason => reason is :clash)),
   }
 }
 
-pub fn Disputes.inventory(self, side: Side) -> read Inventory {
+pub fn Disputes.inventory(self, side: Side) -> read Inventory { @party(side).inventory }
+
+fn Disputes.party(self, side: Side) -> read Party {
   if side is :ours { @ours } else { @theirs }
 }
 
@@ -43,6 +62,7 @@ pub fn Disputes.causes(self, side: Side, marked: Point) -> List<Change> {
   match @draft.reason_at(marked) else return [] {
     :clash => @clashing_tiles(side, at).map(tile => Change.clash(@clashes.numbers[marked], tile))
     :deleted if @hindered_movers(at, :deleted).is_empty() => @inventory(side).changes_at(at)
+    :gap => @causes_of_gap(side, at)
     else => []
   }
 }
@@ -72,5 +92,26 @@ fn Disputes.clashing_tiles(self, side: Side, at: Point) -> List<Point> {
   movers.map(mover => {
     is_brought = mover != side and @parts(mover, at).0.arrival?.fate is some(:left_in_place(_))
     if is_brought { @came_from(mover, at) } else { at }
+  })
+}
+
+// A gap is on one person's new line, between two tiles that the other's patch has joined.
+fn Disputes.causes_of_gap(self, side: Side, at: Point) -> List<Change> {
+  Party { inventory, parted_columns, parted_rows } = @party(side)
+  joined = match (parted_columns[at.x], parted_rows[at.y]) {
+    (some((left, right)), _) => [Point { ..at, x: left }, Point { ..at, x: right }]
+    (_, some((top, bottom))) => [Point { ..at, y: top }, Point { ..at, y: bottom }]
+    else => return @lines_of_ones_own(side, at)
+  }
+
+  joined.filter_map(end => inventory.patch_at(end))
+}
+
+// The new lines through a position that only this person has.
+fn Disputes.lines_of_ones_own(self, side: Side, at: Point) -> List<Change> {
+  Direction.all.filter_map(direction => {
+    line = @overlay.canvas.axis(direction).lines[direction.pick(at.x, at.y)]
+    is_own = line.base is none and line.index(side.other()) is none
+    if is_own { @inventory(side).line_at(direction, at) } else { none }
   })
 }

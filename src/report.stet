@@ -80,6 +80,7 @@ pub fn refusal(reason: Refusal) -> Text {
 fn describe(label: Label) -> Text {
   match label {
     :deleted(lines) => "deleted {name_lines(lines)}"
+    :inserted(lines) => "inserted {name_lines(lines)}"
     :tiles(count, first) => "changed {count.with_noun("tile", "tiles")} from {position(first)}"
   }
 }
@@ -98,7 +99,7 @@ fn recognized(explanation: Explanation) -> List<Text> {
 fn line_changes(lines: Pairing, direction: Direction) -> List<Text> {
   pairing.unpaired_runs(lines.forward()).map(run => describe(:deleted(Lines { direction, run })))
     + pairing.unpaired_runs(lines.backward())
-      .map(run => "inserted {name_lines(Lines { direction, run })}")
+      .map(run => describe(:inserted(Lines { direction, run })))
 }
 
 // As in "row 3" or "rows 5-8".

@@ -194,3 +194,57 @@ test "a plain choice never gives up what won at a named tile" {
   check("ours theirs:3,4", ["ours gave up: changed 1 tile from row 2, column 4"], scene)
   expect refusal(scene, "ours:2,3 theirs:3,4").ends_with("gives up what another --take keeps")
 }
+
+test "at a G, new lines are given up with all that's drawn on them" {
+  check(each("theirs", "theirs:2,5"), ["ours gave up: inserted columns 4-5"], """
+    1....A | 1......A | 1....A | 1....A | ......
+    2....B | 2......B | 2.##.B | 2.##.B | ......
+    3....C | 3k.$...C | 3....C | 3k...C | ......
+    abcdef | abc**def | abcdef | abcdef | ......
+    """)
+}
+
+test "at a G, the patch that the new lines part is given up" {
+  check(each("ours", "ours:2,5"), ["theirs gave up: changed 3 tiles from row 2, column 2"], """
+    1....A | 1......A | 1....A | 1......A | ........
+    2....B | 2......B | 2###.B | 2......B | ........
+    3....C | 3..$...C | 3....C | 3..$...C | ........
+    4....D | 4......D | 4...kD | 4.....kD | ........
+    abcdef | abc**def | abcdef | abc**def | ........
+    """)
+}
+
+test "an X on lines that are given up isn't named as well" {
+  check("theirs", ["ours gave up: inserted columns 4-5"], """
+    1....A | 1..#...A | 1.###.A | 1.###.A | .......
+    2....B | 2..$...B | 2..k..B | 2..k..B | .......
+    abcdef | abc**def | abc*def | abc*def | .......
+    """)
+}
+
+test "new lines that won at a named tile aren't given up" {
+  scene = """
+    1....A | 1......A | 1.##.A | 1......A | ........
+    2....B | 2......B | 2....B | 2......B | ........
+    3....C | 3......C | 3.~~.C | 3.~..~.C | ...GG...
+    abcdef | abc**def | abcdef | abc**def | ........
+    """
+  check("theirs ours:1,4", ["theirs gave up: changed 2 tiles from row 1, column 3"], scene)
+  expect refusal(scene, "ours:1,4 theirs:3,4").ends_with("gives up what another --take keeps")
+}
+
+test "a change is numbered as in the copy that was read, whatever was given up before it" {
+  check(
+    "theirs:1,3 theirs",
+    [
+      "ours gave up: inserted column 3",
+      "ours gave up: inserted column 7",
+      "ours gave up: changed 1 tile from row 2, column 9",
+    ],
+    """
+      1.......A | 1.........A | 1##.~~..A | 1##.~~..A | .........
+      2.......B | 2.......$.B | 2.....k.B | 2.....k.B | .........
+      abcdefghi | ab*cde*fghi | abcdefghi | abcdefghi | .........
+      """,
+  )
+}

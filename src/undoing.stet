@@ -73,7 +73,7 @@ fn Sheet.redraw_tiles(edit self, change: Change) {
   match change {
     :patch(_) | :lone_tile(_) => for at in @inventory.footprint(change) { @draw(at, @ground(at)) }
     :clash(_, at) => @draw(at, @yielded_tile(at))
-    :deleted(_) => {}
+    :deleted(_) | :inserted(_) => {}
   }
 }
 
