@@ -1,38 +1,58 @@
 // Divides one person's work into the changes that they can give up.
 
 import ./actions { Work }
-import ./canvas { Direction, Side }
-import ./grid { Point }
+import ./blocks { Block }
+import ./canvas { Canvas, Direction, Line, Side }
+import ./grid { Point, Rect }
 import ./groups { Groups }
 import ./overlay { Overlay }
 import ./pairing { Run }
+import ./tiles { Tile }
 
 pub data Lines { direction: Direction, run: Run }
+
+fn Lines.run_through(self, area: Rect) -> Bool {
+  (start, end) = @direction.pick((area.left, area.right), (area.top, area.bottom))
+  @run.start < end and start < @run.end
+}
 
 // Its points are on the canvas.
 pub type Change =
   | deleted(Lines)   // as they're numbered in the original
   | inserted(Lines)  // as they're numbered in the copy
+  | move(Int)        // one of their recognized moves
   | patch(Int)
   | clash(group: Int, at: Point)  // their tile of an X, in a group of joined ones
   | lone_tile(Point)
 
 // A change as it's told to the user, numbered as in the files that were read.
-pub type Label = deleted(Lines) | inserted(Lines) | tiles(count: Int, first: Point)
+pub type Label = deleted(Lines) | inserted(Lines) | moved(Block) | tiles(count: Int, first: Point)
 
 pub data Loss { side: Side, label: Label }
 
 // `patches` has tiles of the original. `columns` and `rows` have the change that each line of the
-// canvas is in, and `old_columns` and `old_rows` say where the original's lines are on it.
+// canvas is in.
 pub type Inventory {
   pub readonly overlay: read Overlay,
   pub readonly side: Side,
   patches: Groups,
   columns: List<Change?>,
   rows: List<Change?>,
-  old_columns: List<Int>,
-  old_rows: List<Int>,
+  of_base: Places,
+  of_copy: Places,
 }
+
+// Where one map's lines are on the canvas.
+data Places { columns: List<Int>, rows: List<Int> }
+
+fn Places.new(canvas: Canvas, index: fn(Line) -> Int?) -> Places {
+  Places {
+    columns: canvas.columns.lines_where(line => index(line) is not none),
+    rows: canvas.rows.lines_where(line => index(line) is not none),
+  }
+}
+
+fn Places.of(self, point: Point) -> Point { Point { x: @columns[point.x], y: @rows[point.y] } }
 
 pub fn Inventory.new(overlay: Overlay, side: Side) -> Inventory {
   changed = overlay.work(side).patch_tiles(overlay.work(side.other()), overlay.canvas, overlay.base)
@@ -44,8 +64,8 @@ pub fn Inventory.new(overlay: Overlay, side: Side) -> Inventory {
     patches: Groups(in_patches),
     columns: line_changes(overlay, side, :columns),
     rows: line_changes(overlay, side, :rows),
-    old_columns: overlay.canvas.columns.lines_where(line => line.base is not none),
-    old_rows: overlay.canvas.rows.lines_where(line => line.base is not none),
+    of_base: Places(overlay.canvas, line => line.base),
+    of_copy: Places(overlay.canvas, line => line.index(side)),
   }
 }
 
@@ -78,8 +98,32 @@ pub fn Inventory.in_copy(self, at: Point) -> Point {
 }
 
 // Where a tile of the original is on the canvas.
-pub fn Inventory.place_of(self, point: Point) -> Point {
-  Point { x: @old_columns[point.x], y: @old_rows[point.y] }
+pub fn Inventory.place_of(self, point: Point) -> Point { @of_base.of(point) }
+
+pub fn Inventory.moves(self) -> [Block] { @overlay.edit_by(@side).explanation.moves.recognized }
+
+// The move of this person's that began at a position, and the one that ended there.
+pub fn Inventory.move_from(self, at: Point) -> Int? {
+  @work().sources.find_where(source => source.contains(at))
+}
+
+pub fn Inventory.move_to(self, at: Point) -> Int? {
+  @work().targets.find_where(target => target.contains(at))
+}
+
+// Each tile of a moved room: its old place on the canvas, and its new one.
+pub fn Inventory.steps(self, move: Int) -> List<(Point, Point)> {
+  Block { source, offset } = @moves()[move]
+  var found = List<(Point, Point)>()
+  source.each_point(point => found.push((@of_base.of(point), @of_copy.of(point.plus(offset)))))
+  found
+}
+
+// The tile that counts as filler at a moved room's old place, as the original has it.
+pub fn Inventory.filler(self, move: Int) -> Tile? {
+  base = @overlay.base
+  border = base.around(@moves()[move].source).map(at => base.at(at))
+  border.first_where(tile => tile.meaning == @work().fillers[move])
 }
 
 // What this person did with each of the canvas's lines, if they inserted or deleted it.
@@ -102,14 +146,72 @@ pub fn Inventory.patch_at(self, at: Point) -> Change? {
 // What this person did at a position that they changed or deleted.
 pub fn Inventory.changes_at(self, at: Point) -> List<Change> {
   if @work().actions.at(at) is :deleted { return @deletions_at(at) }
-  [@patch_at(at) else :lone_tile(at)]
+  if @move_to(at) is some(move) { return [:move(move)] }
+  if @patch_at(at) is some(patch) { return [patch] }
+  if @move_from(at) is some(move) and @is_filler(at, move) {
+    [:move(move)]
+  } else {
+    [:lone_tile(at)]
+  }
 }
 
-// The positions on the canvas that are redrawn or removed when a change is given up.
+fn Inventory.is_filler(self, at: Point, move: Int) -> Bool {
+  @overlay.original.at(at) is not none
+    and @work().actions.at(at).tile()?.meaning == @work().fillers[move]
+}
+
+// These changes, and all that go with them.
+pub fn Inventory.with_dependents(self, causes: [Change]) -> List<Change> {
+  var found = Set.of(causes), done = 0
+  while done < found.size {
+    found.extend(@dependents(found.key_at(done)))
+    done += 1
+  }
+
+  found.keys()
+}
+
+// The changes that can't stay if this one is given up.
+fn Inventory.dependents(self, change: Change) -> List<Change> {
+  match change {
+    :move(move) => @changes_in(@work().sources[move])
+    :inserted(lines) => @moves_where(block => lines.run_through(block.target()))
+    :deleted(_) | :patch(_) | :clash(_, _) | :lone_tile(_) => []
+  }
+}
+
+// This person's patches in an area, their moves onto it and their lines through it.
+fn Inventory.changes_in(self, area: Rect) -> List<Change> {
+  var found = Set<Change>()
+  area.each_point(at => if @patch_at(at) is some(patch) { found.add(patch) })
+  for move, target in @work().targets {
+    if target.overlaps(area) { found.add(:move(move)) }
+  }
+
+  found.extend(
+    (@columns[area.left..area.right] + @rows[area.top..area.bottom]).filter_map(line => line)
+  )
+  found.keys()
+}
+
+fn Inventory.moves_where(self, is_wanted: fn(Block) -> Bool) -> List<Change> {
+  var found = List<Change>()
+  for move, block in @moves() {
+    if is_wanted(block) { found.push(:move(move)) }
+  }
+
+  found
+}
+
+// The positions on the canvas that are redrawn or removed when a change is given up. That leaves
+// out this person's moved rooms, since those go back with their tiles.
 pub fn Inventory.footprint(self, change: Change) -> List<Point> {
   match change {
     :deleted(_) => []
-    :inserted(lines) => @places_on(lines)
+    :inserted(lines) => @places_on(lines).filter(at => @move_to(at) is none)
+    :move(move) => @steps(move).map(step => step.0).filter(at => {
+      @overlay.canvas.in_copy(@side, at) is not none and @move_to(at) is none
+    })
     :patch(index) => @patches.members[index].map(point => @place_of(point))
     :clash(_, at) | :lone_tile(at) => [at]
   }
@@ -118,10 +220,17 @@ pub fn Inventory.footprint(self, change: Change) -> List<Point> {
 // Where the tiles of some of the copy's lines are on the canvas.
 fn Inventory.places_on(self, lines: Lines) -> List<Point> {
   Lines { direction, run } = lines
-  canvas = @overlay.canvas
-  crossed =
-    direction.pick(canvas.rows, canvas.columns).lines_where(line => line.index(@side) is not none)
-  canvas.axis(direction)
-    .lines_where(line => line.index(@side) is some(index) and run.start <= index < run.end)
-    .flat_map(line => crossed.map(along => direction.point(line, along)))
+  Places { columns, rows } = @of_copy
+  direction.pick(columns, rows)[run.start..run.end]
+    .flat_map(line => direction.pick(rows, columns).map(along => direction.point(line, along)))
+}
+
+// What stands for a change that won. A room is its own tiles, and not its mover's edits inside it.
+pub fn Inventory.substance(self, change: Change) -> List<Point> {
+  :move(move) = change else return @footprint(change)
+  @steps(move).filter(((from, to)) => not @is_edit(from, to)).map(step => step.1)
+}
+
+fn Inventory.is_edit(self, from: Point, to: Point) -> Bool {
+  @work().actions.at(to).tile()?.meaning != @overlay.original.at(from)?.meaning
 }

@@ -59,9 +59,10 @@ pub fn Disputes.settled_with(self, marked: Point) -> List<Point> {
 // This person's changes that cause the conflict at a tile of the merged map.
 pub fn Disputes.causes(self, side: Side, marked: Point) -> List<Change> {
   at = @draft.place_of(marked)
-  match @draft.reason_at(marked) else return [] {
+  reason = @draft.reason_at(marked) else return []
+  match reason {
     :clash => @clashing_tiles(side, at).map(tile => Change.clash(@clashes.numbers[marked], tile))
-    :deleted if @hindered_movers(at, :deleted).is_empty() => @inventory(side).changes_at(at)
+    :deleted | :covered | :moved_apart => @causes_of_collision(side, at, reason)
     :gap => @causes_of_gap(side, at)
     else => []
   }
@@ -94,6 +95,36 @@ fn Disputes.clashing_tiles(self, side: Side, at: Point) -> List<Point> {
     if is_brought { @came_from(mover, at) } else { at }
   })
 }
+
+// Either a room couldn't bring its tile here, or the two people's changes meet in place.
+fn Disputes.causes_of_collision(self, side: Side, at: Point, reason: Reason) -> List<Change> {
+  movers = @hindered_movers(at, reason)
+  if movers.is_empty() { return @inventory(side).changes_at(at) }
+  movers.flat_map(mover => {
+    if mover == side { @hindered_change(side, at, reason) } else { @hindrances(side, at, reason) }
+  })
+}
+
+// A line that's deleted through both ends of a move only resizes the room, so then it's the mover's
+// edit that's in conflict.
+fn Disputes.hindered_change(self, mover: Side, at: Point, reason: Reason) -> List<Change> {
+  (mine, other) = @parts(mover, at)
+  is_edit = reason is :deleted and other.action is :deleted and mine.action.tile() is not none
+  [if is_edit { :lone_tile(at) } else { as_move(@inventory(mover).move_to(at)) }]
+}
+
+// What this person did to the tile that the other's room was to bring here.
+fn Disputes.hindrances(self, side: Side, at: Point, reason: Reason) -> List<Change> {
+  (inventory, from) = (@inventory(side), @came_from(side.other(), at))
+  match reason {
+    :deleted => inventory.deletions_at(from) + inventory.deletions_at(at)
+    :covered => [as_move(inventory.move_to(from))]
+    :moved_apart if inventory.work().routes.at(from).went_to is none => []
+    else => [as_move(inventory.move_from(from))]
+  }
+}
+
+fn as_move(index: Int?) -> Change { :move(index else panic("a route is part of a move")) }
 
 // A gap is on one person's new line, between two tiles that the other's patch has joined.
 fn Disputes.causes_of_gap(self, side: Side, at: Point) -> List<Change> {

@@ -81,6 +81,10 @@ fn describe(label: Label) -> Text {
   match label {
     :deleted(lines) => "deleted {name_lines(lines)}"
     :inserted(lines) => "inserted {name_lines(lines)}"
+    :moved(block) => {
+      size = "{block.source.width()}x{block.source.height()}"
+      "moved a {size} block from {position(block.source.corner())} to {position(block.target().corner())}"
+    }
     :tiles(count, first) => "changed {count.with_noun("tile", "tiles")} from {position(first)}"
   }
 }
@@ -88,11 +92,7 @@ fn describe(label: Label) -> Text {
 // Deleted lines and a move's start are numbered as in the original, and the rest as in the copy.
 fn recognized(explanation: Explanation) -> List<Text> {
   Explanation { alignment, moves } = explanation
-  moved = moves.recognized.map(block => {
-    size = "{block.source.width()}x{block.source.height()}"
-    "moved a {size} block from {position(block.source.corner())} to {position(block.target().corner())}"
-  })
-
+  moved = moves.recognized.map(block => describe(:moved(block)))
   line_changes(alignment.rows, :rows) + line_changes(alignment.columns, :columns) + moved
 }
 

@@ -1,6 +1,7 @@
 // A person's copy, as it would be if they had never made the changes that they gave up.
 part undoing
 
+import ./blocks { Block }
 import ./canvas { Axis, Direction, Side }
 import ./changes { Change, Inventory, Label, Lines }
 import ./crossing
@@ -36,8 +37,8 @@ pub fn Revision.fill_ins(self) -> Set<Point> {
 
 // Notes that a change won at a named tile.
 pub fn Revision.keep(edit self, inventory: Inventory, change: Change) {
-  if @label_of(change) is some(label) { @kept.push_unique(label) }
-  for at in inventory.footprint(change) {
+  if @label_of(inventory, change) is some(label) { @kept.push_unique(label) }
+  for at in inventory.substance(change) {
     point = inventory.in_copy(at)
     @cells.set(point, Cell { ..@cells.at(point), is_kept: true })
   }
@@ -45,7 +46,7 @@ pub fn Revision.keep(edit self, inventory: Inventory, change: Change) {
 
 // Whether giving up a change would take away some of what won at a named tile.
 pub fn Revision.keeps(self, inventory: Inventory, change: Change) -> Bool {
-  (@label_of(change) is some(label) and @kept.any(other => overlap(label, other)))
+  (@label_of(inventory, change) is some(label) and @kept.any(other => overlap(label, other)))
     or inventory.footprint(change).any(at => @cells.at(inventory.in_copy(at)).is_kept)
 }
 
@@ -54,18 +55,24 @@ fn overlap(one: Label, other: Label) -> Bool {
   match (one, other) {
     (:deleted(a), :deleted(b)) | (:inserted(a), :inserted(b)) =>
       a.direction == b.direction and a.run.start < b.run.end and b.run.start < a.run.end
+    (:moved(a), :moved(b)) => a.source.overlaps(b.source)
     else => false
   }
 }
 
 // The name of a change, unless it's one of tiles.
-fn Revision.label_of(self, change: Change) -> Label? {
+fn Revision.label_of(self, inventory: Inventory, change: Change) -> Label? {
   match change {
     :deleted(lines) => :deleted(lines)
     :inserted(Lines { direction, run }) => {
       origins = direction.pick(@columns, @rows)
       as_read = Run { start: origins[run.start], end: origins[run.end - 1] + 1 }
       :inserted(Lines { direction, run: as_read })
+    }
+    :move(move) => {
+      block = inventory.moves()[move]
+      corner = @cells.at(block.target().corner()).origin
+      :moved(Block { ..block, offset: corner.minus(block.source.corner()) })
     }
     :patch(_) | :clash(_, _) | :lone_tile(_) => none
   }
@@ -88,7 +95,7 @@ pub fn Revision.labels(self, inventory: Inventory, given_up: Set<Change>) -> Lis
 
   groups = clashes.values() + Groups(lone_tiles).members
   labels = wholes.map(change => {
-    @label_of(change) else @label_of_tiles(inventory, inventory.footprint(change))
+    @label_of(inventory, change) else @label_of_tiles(inventory, inventory.footprint(change))
   })
 
   (labels + groups.map(places => @label_of_tiles(inventory, places))).sorted_by(rank)
@@ -104,6 +111,7 @@ fn rank(label: Label) -> (Int, Int, Int) {
   match label {
     :deleted(lines) => (lines.direction.pick(2, 0), lines.run.start, 0)
     :inserted(lines) => (lines.direction.pick(3, 1), lines.run.start, 0)
+    :moved(block) => (4, block.source.top, block.source.left)
     :tiles(_, first) => (5, first.y, first.x)
   }
 }

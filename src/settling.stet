@@ -61,12 +61,14 @@ fn Table.hand(self, side: Side) -> read Hand {
 // Makes the choices that name a tile, all together.
 fn Table.settle_named(edit self, named: [Choice]) {
   disputes = Disputes(@overlay, @draft)
-  var stakes = List<(Choice, Set<Change>)>()
+  var stakes = List<(Choice, List<Change>)>()
   for choice in named {
     marked = choice.at else panic("each choice names a tile")
     reason = @draft.reason_at(marked) else fail Refusal.no_conflict(choice)
     settled = disputes.settled_with(marked)
-    lost = Set.of(settled.flat_map(at => disputes.causes(choice.winner.other(), at)))
+    loser = choice.winner.other()
+    lost =
+      disputes.inventory(loser).with_dependents(settled.flat_map(at => disputes.causes(loser, at)))
     if lost.is_empty() { fail Refusal.unwinnable(choice, reason) }
     stakes.push((choice, lost))
 
@@ -85,7 +87,7 @@ fn Table.settle_named(edit self, named: [Choice]) {
         fail Refusal.contradiction(choice)
       }
 
-      given_up.add_all(lost)
+      given_up.extend(lost)
     }
 
     if not given_up.is_empty() { forfeits.push(@forfeit(disputes, loser, given_up)) }
@@ -117,7 +119,8 @@ fn Table.forfeit_of_rest(self, loser: Side) -> Forfeit? {
   disputes = Disputes(@overlay, @draft)
   (before, inventory) = (@hand(loser).revision, disputes.inventory(loser))
   var given_up = Set<Change>()
-  for lost in Set.of(conflicts.map(at => disputes.causes(loser, at))) {
+  for causes in Set.of(conflicts.map(at => disputes.causes(loser, at))) {
+    lost = inventory.with_dependents(causes)
     if not lost.any(change => before.keeps(inventory, change)) { given_up.extend(lost) }
   }
 

@@ -248,3 +248,144 @@ test "a change is numbered as in the copy that was read, whatever was given up b
       """,
   )
 }
+
+test "at an M, the loser's room goes back with their edits, which travel with the winner's" {
+  check(
+    each("theirs", "theirs:1,1", "theirs:2,12"),
+    ["ours gave up: moved a 4x3 block from row 1, column 6 to row 1, column 1"],
+    """
+      .....####..... | ####.......... | ..........#### | ..........#### | ..............
+      .....#..#..... | #k.#.......... | ..........#.$# | ..........#k$# | ..............
+      .....####..... | ####.......... | ..........#### | ..........#### | ..............
+      ABCDEFGHIJKLMN | ABCDEFGHIJKLMN | ABCDEFGHIJKLMN | ABCDEFGHIJKLMN | ..............
+      """,
+  )
+}
+
+test "a conflict that arises is marked, or is settled in its turn by a plain choice" {
+  scene = """
+    .....####..... | ####.......... | ..........#### | ..........#### | ..............
+    .....#..#..... | #k.#.......... | ..........#$.# | ..........#*.# | ...........%..
+    .....####..... | ####.......... | ..........#### | ..........#### | ..............
+    ABCDEFGHIJKLMN | ABCDEFGHIJKLMN | ABCDEFGHIJKLMN | ABCDEFGHIJKLMN | ..............
+    """
+  move = "ours gave up: moved a 4x3 block from row 1, column 6 to row 1, column 1"
+  check("theirs:1,1", [move], scene.replace("*", "k").replace("%", "X"))
+  check(
+    "theirs",
+    [move, "ours gave up: changed 1 tile from row 2, column 2"],
+    scene.replace("*", "$").replace("%", "."),
+  )
+
+  // The move that won doesn't include the edit inside it.
+  check(
+    "theirs:1,1 ours",
+    [move, "theirs gave up: changed 1 tile from row 2, column 12"],
+    scene.replace("*", "k").replace("%", "."),
+  )
+  expect refusal(scene, "theirs:1,1 ours:1,11").ends_with("gives up what another --take keeps")
+}
+
+test "at a C, either the room goes back or what it landed on is given up" {
+  check("theirs", ["ours gave up: moved a 3x3 block from row 1, column 1 to row 1, column 6"], """
+    ###..... | .....### | ###..... | ###..... | ........
+    #.#..... | .....#.# | #.#...$. | #.#...$. | ........
+    ###..... | .....### | ###..... | ###..... | ........
+    ~~...... | ~~...... | ~~...... | ~~...... | ........
+    """)
+
+  check("ours", ["theirs gave up: changed 3 tiles from row 2, column 7"], """
+    ###..... | .....### | ###..... | .....### | ........
+    #.#..... | .....#.# | #.#...$. | .....#.# | ........
+    ###..... | .....### | ###...$. | .....### | ........
+    ~~...... | ~~...... | ~~...$.. | ~~...... | ........
+    """)
+}
+
+test "a pond where the loser's room was gives way to filler, and not to the room's old tiles" {
+  check("theirs", ["ours gave up: changed 4 tiles from row 2, column 1"], """
+    ####.......1 | .......####1 | ####.......1 | .......####1 | ............
+    #k.#.......2 | ~~.....#k.#2 | ####.......3 | .......####3 | ............
+    ####.......3 | ~~.....####3 | ...........4 | ...........4 | ............
+    ...........4 | ...........4 | ABCDEFGHIJKL | ABCDEFGHIJKL | ............
+    ABCDEFGHIJKL | ABCDEFGHIJKL |              |              |
+    """)
+}
+
+test "a room that goes back takes along the moves and lines at its old place" {
+  check(
+    "theirs:2,14",
+    [
+      "ours gave up: deleted column 2",
+      "ours gave up: moved a 5x4 block from row 1, column 2 to row 1, column 12",
+      "ours gave up: moved a 3x3 block from row 6, column 6 to row 2, column 3",
+    ],
+    """
+      1#####...........A | 1..........#####A | 1#####...........A | 1#####...........A | ..................
+      2#k..#...........B | 2.~~~......#k..#B | 2#k..#........$..B | 2#k..#........$..B | ..................
+      3#...#...........C | 3.~o~......#...#C | 3#...#...........C | 3#...#...........C | ..................
+      4#####...........D | 4.~~~......#####D | 4#####...........D | 4#####...........D | ..................
+      5................E | 5...............E | 5................E | 5................E | ..................
+      6....~~~.........F | 6..........^....F | 6....~~~.........F | 6....~~~....^....F | ..................
+      7....~o~.........G | 7...............G | 7....~o~.........G | 7....~o~.........G | ..................
+      8....~~~.........H | 8...............H | 8....~~~.........H | 8....~~~.........H | ..................
+      abcdefghijklmnopqr | acdefghijklmnopqr | abcdefghijklmnopqr | abcdefghijklmnopqr | ..................
+      """,
+  )
+}
+
+test "a move onto new lines is given up with them, and its edits go back with it" {
+  check(
+    "theirs",
+    [
+      "ours gave up: inserted columns 7-12",
+      "ours gave up: moved a 4x3 block from row 1, column 1 to row 1, column 8",
+    ],
+    """
+      ####...1 | .......####..1 | ####...1 | ####...1 | ........
+      #k.#...2 | .......#k$#..2 | #k.#...2 | #k$#...2 | ........
+      ####...3 | .......####..3 | ####...3 | ####...3 | ........
+      .......4 | .............4 | .......4 | .......4 | ........
+      .......5 | .............5 | .....~~5 | .....~~5 | ........
+      ABCDEFGH | ABCDEF******GH | ABCDEFGH | ABCDEFGH | ........
+      """,
+  )
+}
+
+test "a line that's deleted through one end of a move is in conflict with the move" {
+  scene = """
+    ####...... | ......#### | ###......
+    #ab#...... | ......#ab# | #a#......
+    ####...... | ......#### | ###......
+    ~~......^^ | ~~......^^ | ~~.....^^
+    """
+  ours = settle_scene(scene, "ours")
+  expect ours.merged.level.map == level_of(helpers.panels(scene)[1]).map
+  expect given_up(ours) == ["theirs gave up: deleted column 3"]
+  theirs = settle_scene(scene, "theirs")
+  expect theirs.merged.level.map == level_of(helpers.panels(scene)[2]).map
+  expect given_up(theirs)
+    == ["ours gave up: moved a 4x3 block from row 1, column 1 to row 1, column 7"]
+}
+
+test "an edit on a line that's deleted through both ends of its room's move is given up alone" {
+  check("theirs", ["ours gave up: changed 1 tile from row 3, column 8"], """
+    ####...... | ......#### | ####...... | ......#### | ..........
+    #a.#...... | ......#a.# | #a.#...... | ......#a.# | ..........
+    #..#...... | ......#$.# | ####...... | ......#### | ..........
+    ####...... | ......#### | ~~......^^ | ~~......^^ | ..........
+    ~~......^^ | ~~......^^ |            |            |
+    """)
+}
+
+test "a room stays whole if lines come back through its new place, and leaves no piece behind" {
+  check("theirs", ["ours gave up: deleted row 2"], """
+    1####.......A | 1......####.A | 1####.......A | 1......####.A | .............
+    2#ab#.......B | 3......#ab#.C | 2#ab#......$B | 2......#ab#$B | .............
+    3#cd#.......C | 4......#cd#.D | 3#cd#.......C | 3......#cd#.C | .............
+    4####.......D | 5......####.E | 4####.......D | 4......####.D | .............
+    5...........E | 6...........F | 5...........E | 5...........E | .............
+    6...........F | efghijklmnopq | 6...........F | 6...........F | .............
+    efghijklmnopq |               | efghijklmnopq | efghijklmnopq | .............
+    """)
+}

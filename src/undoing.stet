@@ -16,6 +16,7 @@ pub fn Revision.without(self, inventory: Inventory, given_up: Set<Change>) -> Re
 
   sheet.bring_back_lines()
   for change in given_up { sheet.redraw_tiles(change) }
+  sheet.put_rooms_in_place()
   sheet.cut_out(@kept)
 }
 
@@ -57,7 +58,11 @@ fn Sheet.draw(edit self, at: Point, tile: Tile?) {
 }
 
 // What's at a position where this person drew nothing. It's none on their new lines.
-fn Sheet.ground(self, at: Point) -> Tile? { @inventory.overlay.original.at(at) }
+fn Sheet.ground(self, at: Point) -> Tile? {
+  original = try @inventory.overlay.original.at(at)
+  move = @inventory.move_from(at) else return original
+  if @given_up.has(:move(move)) { original } else { @inventory.filler(move) else original }
+}
 
 fn Sheet.bring_back_lines(edit self) {
   columns = @lines(:columns)
@@ -71,9 +76,11 @@ fn Sheet.bring_back_lines(edit self) {
 
 fn Sheet.redraw_tiles(edit self, change: Change) {
   match change {
+    :lone_tile(at) if @inventory.work().routes.at(at).came_from is some(from) =>
+      @draw(at, @inventory.overlay.original.at(from))
     :patch(_) | :lone_tile(_) => for at in @inventory.footprint(change) { @draw(at, @ground(at)) }
     :clash(_, at) => @draw(at, @yielded_tile(at))
-    :deleted(_) | :inserted(_) => {}
+    :deleted(_) | :inserted(_) | :move(_) => {}
   }
 }
 
@@ -85,6 +92,38 @@ fn Sheet.yielded_tile(self, at: Point) -> Tile {
   source = if route.went_to is none { route.came_from else at } else { route.came_from }
   if source is some(from) and overlay.original.at(from) is some(tile) { return tile }
   overlay.work(side.other()).actions.at(at).tile() else panic("both have a tile at an X")
+}
+
+// Takes each room whose move is given up back to its old place. A room that stays is closed up
+// toward its top left corner, if lines came back through it.
+fn Sheet.put_rooms_in_place(edit self) {
+  (columns, rows) = (@lines(:columns), @lines(:rows))
+  var vacated = List<(Point, Tile?)>(), placed = List<(Point, Cell?)>()
+  for move, block in @inventory.moves() {
+    steps = @inventory.steps(move)
+    corner = steps[0].1
+    first = Point {
+      x: columns.partition_point(x => x < corner.x),
+      y: rows.partition_point(y => y < corner.y),
+    }
+
+    (is_given_up, filler) = (@given_up.has(:move(move)), @inventory.filler(move))
+    for index, (from, to) in steps {
+      width = block.source.width()
+      place = if is_given_up {
+        from
+      } else {
+        Point { x: columns[first.x + index % width], y: rows[first.y + index / width] }
+      }
+
+      if place == to and not is_given_up { continue }
+      vacated.push((to, @ground(to) else filler))
+      placed.push((place, @cells.at(to)))
+    }
+  }
+
+  for (at, tile) in vacated { @draw(at, tile) }
+  for (at, cell) in placed { @cells.set(at, cell) }
 }
 
 // Leaves out the lines that the revised copy lacks, and guesses its missing tiles as at a crossing.
