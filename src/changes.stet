@@ -143,6 +143,10 @@ pub fn Inventory.patch_at(self, at: Point) -> Change? {
   Change.patch(try @patches.numbers.get(try @overlay.canvas.in_base(at)))
 }
 
+pub fn Inventory.all_patches(self) -> List<Change> {
+  List.filled_by(@patches.members.size, index => Change.patch(index))
+}
+
 // What this person did at a position that they changed or deleted.
 pub fn Inventory.changes_at(self, at: Point) -> List<Change> {
   if @work().actions.at(at) is :deleted { return @deletions_at(at) }

@@ -7,23 +7,55 @@ import ./gaps
 import ./grid { Point }
 import ./groups { Groups }
 import ./overlay { Overlay }
+import ./patches
+import ./routes
 import ./rules { Reason }
 import ./travel { Part }
 
 // One person's changes. For each line that only the other inserted, `parted_columns` and
-// `parted_rows` have the two lines of the original that it parts.
+// `parted_rows` have the two lines of the original that it parts. `cuts` has the columns and rows
+// of the other's that cut each of their moves, and `tears` says which tears end at each position.
 data Party {
   inventory: Inventory,
   parted_columns: List<(Int, Int)?>,
   parted_rows: List<(Int, Int)?>,
+  cuts: List<(Set<Int>, Set<Int>)>,
+  tears: Map<Point, List<Frozen<Tear>>>,
 }
 
+// A change of one person's that's torn, and the other's moves that take some of it along.
+data Tear { torn: Change, moves: List<Change> }
+
 fn Party.new(overlay: Overlay, side: Side) -> Party {
+  inventory = Inventory(overlay, side)
   Party {
-    inventory: Inventory(overlay, side),
+    cuts: inventory.moves().map(block => routes.cuts_of(overlay.canvas, side, block)),
+    tears: find_tears(inventory),
+    inventory,
     parted_columns: gaps.parted_lines(overlay.canvas.columns, side),
     parted_rows: gaps.parted_lines(overlay.canvas.rows, side),
   }
+}
+
+fn find_tears(inventory: Inventory) -> Map<Point, List<Frozen<Tear>>> {
+  (mine, other) = (inventory.work(), inventory.overlay.work(inventory.side.other()))
+  var wholes = inventory.all_patches().map(patch => {
+    (patch, inventory.footprint(patch).map(at => mine.change_at(at, other)))
+  })
+
+  for move, target in mine.targets {
+    wholes.push((:move(move), mine.block_changes(target, other)))
+  }
+
+  var tears = Map<Point, List<Frozen<Tear>>>()
+  for (torn, pieces) in wholes {
+    if not patches.is_torn(pieces) { continue }
+    rooms = Set.of(pieces.filter_map(piece => piece.room))
+    tear = Frozen.of(Tear { torn, moves: rooms.keys().map(room => Change.move(room)) })
+    for piece in pieces { tears.get_or_insert(piece.ends_at, []).push(tear) }
+  }
+
+  tears
 }
 
 // `clashes` are the groups of Xs in the merged map.
@@ -63,6 +95,8 @@ pub fn Disputes.causes(self, side: Side, marked: Point) -> List<Change> {
   match reason {
     :clash => @clashing_tiles(side, at).map(tile => Change.clash(@clashes.numbers[marked], tile))
     :deleted | :covered | :moved_apart => @causes_of_collision(side, at, reason)
+    :split => @causes_of_split(side, at)
+    :torn => @causes_of_tear(side, at)
     :gap => @causes_of_gap(side, at)
     else => []
   }
@@ -126,9 +160,50 @@ fn Disputes.hindrances(self, side: Side, at: Point, reason: Reason) -> List<Chan
 
 fn as_move(index: Int?) -> Change { :move(index else panic("a route is part of a move")) }
 
+// One person's moves are cut here by the other's new lines.
+fn Disputes.causes_of_split(self, side: Side, at: Point) -> List<Change> {
+  moves = @cuts_at(side, at).map(((move, _)) => Change.move(move))
+  moves + @cuts_at(side.other(), at)
+    .filter_map(((_, direction)) => { @inventory(side).line_at(direction, at) })
+}
+
+// Each move of this person's that's cut here, and which of the two lines cuts it.
+fn Disputes.cuts_at(self, mover: Side, at: Point) -> List<(Int, Direction)> {
+  Party { inventory, cuts, .. } = @party(mover)
+  work = inventory.work()
+  var found = List<(Int, Direction)>()
+  for move in [inventory.move_from(at), inventory.move_to(at)].filter_map(end => end) {
+    // Furniture has no routes, and can only be cut where it has left the other's room.
+    is_furniture = work.routes.at(work.sources[move].corner()).went_to is none
+    for direction in Direction.all {
+      is_cut = if is_furniture {
+        work.is_stretched(at)
+          and work.targets[move].contains(at)
+          and @is_own_line(mover.other(), direction, at)
+      } else {
+        direction.pick(cuts[move].0, cuts[move].1).has(direction.pick(at.x, at.y))
+      }
+
+      if is_cut { found.push((move, direction)) }
+    }
+  }
+
+  found
+}
+
+fn Disputes.causes_of_tear(self, side: Side, at: Point) -> List<Change> {
+  var found = List<Change>()
+  if @party(side).tears.get(at) is some(tears) { found += tears.map(tear => tear.torn) }
+  if @party(side.other()).tears.get(at) is some(tears) {
+    for tear in tears { found.extend(tear.moves) }
+  }
+
+  found
+}
+
 // A gap is on one person's new line, between two tiles that the other's patch has joined.
 fn Disputes.causes_of_gap(self, side: Side, at: Point) -> List<Change> {
-  Party { inventory, parted_columns, parted_rows } = @party(side)
+  Party { inventory, parted_columns, parted_rows, .. } = @party(side)
   joined = match (parted_columns[at.x], parted_rows[at.y]) {
     (some((left, right)), _) => [Point { ..at, x: left }, Point { ..at, x: right }]
     (_, some((top, bottom))) => [Point { ..at, y: top }, Point { ..at, y: bottom }]
@@ -140,9 +215,12 @@ fn Disputes.causes_of_gap(self, side: Side, at: Point) -> List<Change> {
 
 // The new lines through a position that only this person has.
 fn Disputes.lines_of_ones_own(self, side: Side, at: Point) -> List<Change> {
-  Direction.all.filter_map(direction => {
-    line = @overlay.canvas.axis(direction).lines[direction.pick(at.x, at.y)]
-    is_own = line.base is none and line.index(side.other()) is none
-    if is_own { @inventory(side).line_at(direction, at) } else { none }
-  })
+  Direction.all
+    .filter(direction => @is_own_line(side, direction, at))
+    .filter_map(direction => @inventory(side).line_at(direction, at))
+}
+
+fn Disputes.is_own_line(self, side: Side, direction: Direction, at: Point) -> Bool {
+  line = @overlay.canvas.axis(direction).lines[direction.pick(at.x, at.y)]
+  line.base is none and line.index(side.other()) is none
 }

@@ -37,6 +37,20 @@ fn check(takes: Str, losses: [Str], scene: Str) {
   }
 }
 
+// Checks what each side's plain choice gives up, where the loser then has no changes left.
+fn check_outright(our_loss: Str, their_loss: Str, scene: Str) {
+  copies = helpers.panels(scene)[1..=2].map(level_of)
+  for (winner, level, loss) in [
+    ("ours", copies[0], "theirs gave up: {their_loss}"),
+    ("theirs", copies[1], "ours gave up: {our_loss}"),
+  ] {
+    settled = settle_scene(scene, winner)
+    expect settled.merged.level.map == level.map
+    expect settled.merged.conflicts == []
+    expect given_up(settled) == [loss]
+  }
+}
+
 test "an X gets the winner's tile, and the rest of the loser's patch stays" {
   check(
     "theirs",
@@ -353,19 +367,16 @@ test "a move onto new lines is given up with them, and its edits go back with it
 }
 
 test "a line that's deleted through one end of a move is in conflict with the move" {
-  scene = """
-    ####...... | ......#### | ###......
-    #ab#...... | ......#ab# | #a#......
-    ####...... | ......#### | ###......
-    ~~......^^ | ~~......^^ | ~~.....^^
+  check_outright(
+    "moved a 4x3 block from row 1, column 1 to row 1, column 7",
+    "deleted column 3",
     """
-  ours = settle_scene(scene, "ours")
-  expect ours.merged.level.map == level_of(helpers.panels(scene)[1]).map
-  expect given_up(ours) == ["theirs gave up: deleted column 3"]
-  theirs = settle_scene(scene, "theirs")
-  expect theirs.merged.level.map == level_of(helpers.panels(scene)[2]).map
-  expect given_up(theirs)
-    == ["ours gave up: moved a 4x3 block from row 1, column 1 to row 1, column 7"]
+      ####...... | ......#### | ###......
+      #ab#...... | ......#ab# | #a#......
+      ####...... | ......#### | ###......
+      ~~......^^ | ~~......^^ | ~~.....^^
+      """,
+  )
 }
 
 test "an edit on a line that's deleted through both ends of its room's move is given up alone" {
@@ -388,4 +399,123 @@ test "a room stays whole if lines come back through its new place, and leaves no
     6...........F | efghijklmnopq | 6...........F | 6...........F | .............
     efghijklmnopq |               | efghijklmnopq | efghijklmnopq | .............
     """)
+}
+
+test "at an S, either the move or the line through its old place is given up" {
+  check_outright(
+    "moved a 4x3 block from row 1, column 1 to row 1, column 7",
+    "inserted column 3",
+    """
+      ####...... | ......#### | #####......
+      #ab#...... | ......#ab# | #a$b#......
+      ####...... | ......#### | #####......
+      ~~......^^ | ~~......^^ | ~~.......^^
+      """,
+  )
+}
+
+test "a room that goes back from new lines leaves its filler there" {
+  check(
+    each("theirs", "theirs:9,16"),
+    ["ours gave up: moved a 5x4 block from row 3, column 3 to row 7, column 15"],
+    """
+      ############## | ##################### | ############## | ##################### | .....................
+      #............# | #...................# | #............# | #...................# | .....................
+      #.#####......# | #...................# | #.#####......# | #.#####.............# | .....................
+      #.#...#......# | #...................# | #.#$..#......# | #.#$..#.............# | .....................
+      #.#...+......# | #...................# | #.#...+......# | #.#...+.............# | .....................
+      #.#####......# | #...................# | #.#####......# | #.#####.............# | .....................
+      #.......~....# | #.......~.....#####.# | #.......~....# | #.......~...........# | .....................
+      #........~...# | #........~....#...#.# | #........~...# | #........~..........# | .....................
+      #.........~..# | #.........~...#...+.# | #..^^^.......# | #..^^^..............# | .....................
+      #..........~.# | #..........~..#####.# | #.........~..# | #.........~.........# | .....................
+      #..##.##.##..# | #..##.##.##.........# | #..........~.# | #..........~........# | .....................
+      ############## | ##################### | #..##.##.##..# | #..##.##.##.........# | .....................
+                     |                       | ############## | ##################### | .....................
+      """,
+  )
+}
+
+test "something small that was moved out of the other's moved room can be given up at an S" {
+  check("theirs", ["ours gave up: moved a 2x2 block from row 2, column 2 to row 5, column 4"], """
+    ########.........1 | ########.........1 | .........########1 | .........########1 | ..................
+    #ab....#.........2 | #......#.........2 | .........#ab....#2 | .........#ab....#2 | ..................
+    #cd....#.........3 | #......#.........3 | .........#cd....#3 | .........#cd....#3 | ..................
+    ########.........4 | ########.........4 | .........########4 | .........########4 | ..................
+    .................5 | ...ab............5 | .................5 | .................5 | ..................
+    .................6 | ...cd............6 | .................^ | .................^ | ..................
+    ABCDEFGHIJKLMNOPQR | ABCDEFGHIJKLMNOPQR | .................6 | .................6 | ..................
+                       |                    | ABCDEFGHIJKLMNOPQR | ABCDEFGHIJKLMNOPQR | ..................
+    """)
+}
+
+test "at a T, the room goes back, and its mover's patch at the old place is given up too" {
+  check(
+    each("theirs", "theirs:3,8"),
+    [
+      "ours gave up: moved a 5x4 block from row 3, column 3 to row 4, column 14",
+      "ours gave up: changed 4 tiles from row 3, column 3",
+    ],
+    """
+      ###################### | ###################### | ###################### | ###################### | ......................
+      #....................# | #....................# | #....................# | #....................# | ......................
+      #.#####..............# | #.~~.................# | #.#######............# | #.#######............# | ......................
+      #.#...#..............# | #.~~.........#####...# | #.#.....#............# | #.#k....#............# | ......................
+      #.#...#..............# | #............#k..#...# | #.#.....#............# | #.#.....#............# | ......................
+      #.##+##..............# | #............#...#...# | #.##+####............# | #.##+####............# | ......................
+      #....................# | #............##+##...# | #....................# | #....................# | ......................
+      #....................# | #.$..................# | #....................# | #.$..................# | ......................
+      #..#.##.###.####.###.# | #..#.##.###.####.###.# | #..#.##.###.####.###.# | #..#.##.###.####.###.# | ......................
+      ###################### | ###################### | ###################### | ###################### | ......................
+      """,
+  )
+}
+
+test "a wall that was redrawn is given up at a T, on both sides of the room's edge" {
+  check_outright(
+    "moved a 5x4 block from row 2, column 2 to row 3, column 12",
+    "changed 8 tiles from row 2, column 7",
+    """
+      .................1 | .................1 | .................1
+      .#####...........2 | .................2 | .#######.........2
+      .#.k.#...........3 | ...........#####.3 | .#.k...#.........3
+      .#...#...........4 | ...........#.k.#.4 | .#.....#.........4
+      .##+##...........5 | ...........#...#.5 | .##+####.........5
+      .................6 | ...........##+##.6 | .................6
+      ABCDEFGHIJKLMNOPQR | ABCDEFGHIJKLMNOPQR | ABCDEFGHIJKLMNOPQR
+      """,
+  )
+}
+
+test "a patch that's torn between two rooms beats both of their moves" {
+  check(
+    "theirs:3,11",
+    [
+      "ours gave up: moved a 4x3 block from row 1, column 1 to row 4, column 3",
+      "ours gave up: moved a 4x3 block from row 1, column 5 to row 2, column 11",
+    ],
+    """
+      ####~~~~...... | .............. | ####~~~~...... | ####~~~~...... | ..............
+      #ab#~cd~...... | ..........~~~~ | #ab++cd~...... | #ab++cd~...... | ..............
+      ####~~~~...... | ..........~cd~ | ####~~~~...... | ####~~~~...... | ..............
+      .............. | ..####....~~~~ | .............. | .............. | ..............
+      .............. | ..#ab#........ | .............. | .............. | ..............
+      .............. | ..####........ | .............. | .............. | ..............
+      ABCDEFGHIJKLMN | ABCDEFGHIJKLMN | ABCDEFGHIJKLMN | ABCDEFGHIJKLMN | ..............
+      """,
+  )
+}
+
+test "something small that's torn by a moved room's edge is given up as a move" {
+  check_outright(
+    "moved a 8x4 block from row 1, column 1 to row 1, column 12",
+    "moved a 2x2 block from row 2, column 2 to row 2, column 8",
+    """
+      ########...........1 | ...........########1 | ########...........1
+      #ab....#...........2 | ...........#ab....#2 | #......ab..........2
+      #cd....#...........3 | ...........#cd....#3 | #......cd..........3
+      ########...........4 | ...........########4 | ########...........4
+      ABCDEFGHIJKLMNOPQRST | ABCDEFGHIJKLMNOPQRST | ABCDEFGHIJKLMNOPQRST
+      """,
+  )
 }

@@ -87,19 +87,29 @@ fn Work.torn_furniture(self, other: Work) -> List<Point> {
 
   var found = List<Point>()
   for target in @targets {
-    var block = List<Change>()
-    target.each_point(at => {
-      invariant if routes.has_no_routes(other.routes) {
-        every change in block { change.room is none }
-      }
-
-      if @actions.at(at) is :changed(_) | :filled(_) { block.push(@change_at(at, other)) }
-    })
-
+    block = @block_changes(target, other)
     if patches.is_torn(block) { found += block.map(change => change.ends_at) }
   }
 
   found
+}
+
+// The tiles that this person changed by moving a block to `target`.
+pub fn Work.block_changes(self, target: Rect, other: Work) -> List<Change> {
+  claim if routes.has_no_routes(other.routes) {
+    every change in result { change.room is none }
+  }
+
+  var block = List<Change>()
+  target.each_point(at => {
+    invariant if routes.has_no_routes(other.routes) {
+      every change in block { change.room is none }
+    }
+
+    if @actions.at(at) is :changed(_) | :filled(_) { block.push(@change_at(at, other)) }
+  })
+
+  block
 }
 
 // What this person's moves account for: each block at its new place, and the filler at its old one.
@@ -124,7 +134,7 @@ fn Work.moved_tiles(self) -> Grid<Bool> {
   is_moved
 }
 
-fn Work.change_at(self, at: Point, other: Work) -> Change {
+pub fn Work.change_at(self, at: Point, other: Work) -> Change {
   require @routes.contains(at)
   claim @is_change_at(at, other, result)
 
