@@ -21,6 +21,8 @@ pub type Change =
   | deleted(Lines)   // as they're numbered in the original
   | inserted(Lines)  // as they're numbered in the copy
   | move(Int)        // one of their recognized moves
+  | edits(Int)       // what they changed inside the room of that move
+  | erasure(Int)     // of a room that the other moved
   | patch(Int)
   | clash(group: Int, at: Point)  // their tile of an X, in a group of joined ones
   | lone_tile(Point)
@@ -143,6 +145,11 @@ pub fn Inventory.patch_at(self, at: Point) -> Change? {
   Change.patch(try @patches.numbers.get(try @overlay.canvas.in_base(at)))
 }
 
+pub fn Inventory.erasure_at(self, at: Point) -> Int? {
+  if @overlay.original.at(at) is none { return none }
+  @work().erasures.find_where(erasure => erasure.site.contains(at))
+}
+
 pub fn Inventory.all_patches(self) -> List<Change> {
   List.filled_by(@patches.members.size, index => Change.patch(index))
 }
@@ -152,6 +159,7 @@ pub fn Inventory.changes_at(self, at: Point) -> List<Change> {
   if @work().actions.at(at) is :deleted { return @deletions_at(at) }
   if @move_to(at) is some(move) { return [:move(move)] }
   if @patch_at(at) is some(patch) { return [patch] }
+  if @erasure_at(at) is some(erasure) { return [:erasure(erasure)] }
   if @move_from(at) is some(move) and @is_filler(at, move) {
     [:move(move)]
   } else {
@@ -180,7 +188,7 @@ fn Inventory.dependents(self, change: Change) -> List<Change> {
   match change {
     :move(move) => @changes_in(@work().sources[move])
     :inserted(lines) => @moves_where(block => lines.run_through(block.target()))
-    :deleted(_) | :patch(_) | :clash(_, _) | :lone_tile(_) => []
+    :deleted(_) | :edits(_) | :erasure(_) | :patch(_) | :clash(_, _) | :lone_tile(_) => []
   }
 }
 
@@ -216,9 +224,22 @@ pub fn Inventory.footprint(self, change: Change) -> List<Point> {
     :move(move) => @steps(move).map(step => step.0).filter(at => {
       @overlay.canvas.in_copy(@side, at) is not none and @move_to(at) is none
     })
+    :edits(move) => @steps(move).filter(((from, to)) => @is_edit(from, to)).map(step => step.1)
+    :erasure(index) => @erased_tiles(@work().erasures[index].site)
     :patch(index) => @patches.members[index].map(point => @place_of(point))
     :clash(_, at) | :lone_tile(at) => [at]
   }
+}
+
+fn Inventory.erased_tiles(self, site: Rect) -> List<Point> {
+  var found = List<Point>()
+  site.each_point(at => {
+    if @overlay.original.at(at) is not none and @work().actions.at(at) is :changed(_) {
+      found.push(at)
+    }
+  })
+
+  found
 }
 
 // Where the tiles of some of the copy's lines are on the canvas.

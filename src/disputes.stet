@@ -94,7 +94,8 @@ pub fn Disputes.causes(self, side: Side, marked: Point) -> List<Change> {
   reason = @draft.reason_at(marked) else return []
   match reason {
     :clash => @clashing_tiles(side, at).map(tile => Change.clash(@clashes.numbers[marked], tile))
-    :deleted | :covered | :moved_apart => @causes_of_collision(side, at, reason)
+    :deleted => @causes_of_deletion(side, at)
+    :covered | :moved_apart => @causes_of_collision(side, at, reason)
     :split => @causes_of_split(side, at)
     :torn => @causes_of_tear(side, at)
     :gap => @causes_of_gap(side, at)
@@ -128,6 +129,27 @@ fn Disputes.clashing_tiles(self, side: Side, at: Point) -> List<Point> {
     is_brought = mover != side and @parts(mover, at).0.arrival?.fate is some(:left_in_place(_))
     if is_brought { @came_from(mover, at) } else { at }
   })
+}
+
+// A D is caused by deleted lines, by an erasure or by both.
+fn Disputes.causes_of_deletion(self, side: Side, at: Point) -> List<Change> {
+  (inventory, (mine, other)) = (@inventory(side), @parts(side, at))
+  var found = List<Change>()
+  if mine.action is :deleted
+      or other.action is :deleted
+      or not @hindered_movers(at, :deleted).is_empty() {
+    found += @causes_of_collision(side, at, :deleted)
+  }
+
+  if travel.is_erased(mine) and inventory.move_to(at) is some(move) {
+    found += [:move(move), :edits(move)]
+  }
+
+  if travel.is_erased(other) and inventory.erasure_at(@came_from(side.other(), at)) is some(index) {
+    found.push(:erasure(index))
+  }
+
+  found
 }
 
 // Either a room couldn't bring its tile here, or the two people's changes meet in place.

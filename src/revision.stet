@@ -74,7 +74,7 @@ fn Revision.label_of(self, inventory: Inventory, change: Change) -> Label? {
       corner = @cells.at(block.target().corner()).origin
       :moved(Block { ..block, offset: corner.minus(block.source.corner()) })
     }
-    :patch(_) | :clash(_, _) | :lone_tile(_) => none
+    :edits(_) | :erasure(_) | :patch(_) | :clash(_, _) | :lone_tile(_) => none
   }
 }
 
@@ -94,16 +94,17 @@ pub fn Revision.labels(self, inventory: Inventory, given_up: Set<Change>) -> Lis
   }
 
   groups = clashes.values() + Groups(lone_tiles).members
-  labels = wholes.map(change => {
+  labels = wholes.filter_map(change => {
     @label_of(inventory, change) else @label_of_tiles(inventory, inventory.footprint(change))
   })
 
-  (labels + groups.map(places => @label_of_tiles(inventory, places))).sorted_by(rank)
+  (labels + groups.filter_map(places => @label_of_tiles(inventory, places))).sorted_by(rank)
 }
 
-fn Revision.label_of_tiles(self, inventory: Inventory, places: [Point]) -> Label {
+// It's none for the edits inside a room that has none.
+fn Revision.label_of_tiles(self, inventory: Inventory, places: [Point]) -> Label? {
   origins = places.map(at => @cells.at(inventory.in_copy(at)).origin)
-  :tiles(places.size, origins.min_by(at => (at.y, at.x)) else panic("a change has tiles"))
+  :tiles(places.size, try origins.min_by(at => (at.y, at.x)))
 }
 
 // They're listed in the same order as what was recognized, and tiles come last.

@@ -519,3 +519,57 @@ test "something small that's torn by a moved room's edge is given up as a move" 
       """,
   )
 }
+
+test "a mover who loses to an erasure also gives up their edits inside the room" {
+  check(
+    each("theirs", "theirs:1,7"),
+    [
+      "ours gave up: moved a 5x4 block from row 1, column 1 to row 1, column 7",
+      "ours gave up: changed 2 tiles from row 2, column 8",
+    ],
+    """
+      #####......1 | ......#####1 | ...........1 | ...........1 | ............
+      #...#......2 | ......#$..#2 | ...........2 | ...........2 | ............
+      #...#......3 | ......#..k#3 | ...........3 | ...........3 | ............
+      #####......4 | ......#####4 | ...........4 | ...........4 | ............
+      ...........5 | ...........5 | ...........5 | ...........5 | ............
+      ...........6 | .........^.6 | .o.........6 | .o.......^.6 | ............
+      ABCDEFGHIJKL | ABCDEFGHIJKL | ABCDEFGHIJKL | ABCDEFGHIJKL | ............
+      """,
+  )
+}
+
+test "an erasure is given up whole" {
+  check_outright(
+    "moved a 4x3 block from row 1, column 1 to row 1, column 7",
+    "changed 11 tiles from row 1, column 1",
+    """
+      ####......1 | ......####1 | ..........1
+      #k.#......2 | ......#k.#2 | ..........2
+      ####......3 | ......####3 | ..........3
+      ABCDEFGHIJK | ABCDEFGHIJK | ABCDEFGHIJK
+      """,
+  )
+}
+
+test "a mover who wins on an erased room's deleted row has the whole room" {
+  check(
+    "ours:2,7",
+    ["theirs gave up: deleted row 2", "theirs gave up: changed 8 tiles from row 1, column 1"],
+    """
+      ####......1 | ......####1 | ..........1 | ......####1 | ...........
+      #k.#......2 | ......#k.#2 | ..........3 | ......#k.#2 | ...........
+      ####......3 | ......####3 | ABCDEFGHIJK | ......####3 | ...........
+      ABCDEFGHIJK | ABCDEFGHIJK |             | ABCDEFGHIJK | ...........
+      """,
+  )
+}
+
+test "an erased room is still a conflict if its deleted row comes back for another reason" {
+  check("ours:2,12", ["theirs gave up: deleted row 2"], """
+    ####........1 | ......####..1 | ............1 | ......####..1 | ......DDDD...
+    #k.#........2 | ......#k.#.$2 | ............3 | ......#k.#.$2 | ......DD.D...
+    ####........3 | ......####..3 | ABCDEFGHIJKLM | ......####..3 | ......DDDD...
+    ABCDEFGHIJKLM | ABCDEFGHIJKLM |               | ABCDEFGHIJKLM | .............
+    """)
+}

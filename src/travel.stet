@@ -48,7 +48,7 @@ pub fn decide(base: Tile?, ours: Part, theirs: Part) -> Outcome {
 }
 
 // Whether this is a tile of my moved room that the other's erasure would take away.
-fn is_erased(mine: Part) -> Bool {
+pub fn is_erased(mine: Part) -> Bool {
   mine.arrival?.erased_with is some(filler)
     and mine.action.tile() is some(tile)
     and tile.meaning != filler

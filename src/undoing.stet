@@ -10,6 +10,9 @@ pub fn Revision.without(self, inventory: Inventory, given_up: Set<Change>) -> Re
     cells: Grid.filled_by(canvas.width(), canvas.height(), at => {
       canvas.in_copy(side, at).map(point => @cells.at(point))
     }),
+    erased_with: List.filled_by(inventory.work().erasures.size, index => {
+      inventory.work().actions.at(inventory.footprint(:erasure(index))[0]).tile()
+    }),
     column_origins: origins_of(canvas.columns, side, @columns),
     row_origins: origins_of(canvas.rows, side, @rows),
   }
@@ -21,10 +24,12 @@ pub fn Revision.without(self, inventory: Inventory, given_up: Set<Change>) -> Re
 }
 
 // A copy that's being revised, laid on the canvas. It has no cell where a tile has to be guessed.
+// `erased_with` has the filler of each of its erasures.
 data Sheet {
   inventory: read Inventory,
   given_up: read Set<Change>,
   cells: Grid<Cell?>,
+  erased_with: List<Tile?>,
   column_origins: List<Int>,
   row_origins: List<Int>,
 }
@@ -60,8 +65,16 @@ fn Sheet.draw(edit self, at: Point, tile: Tile?) {
 // What's at a position where this person drew nothing. It's none on their new lines.
 fn Sheet.ground(self, at: Point) -> Tile? {
   original = try @inventory.overlay.original.at(at)
-  move = @inventory.move_from(at) else return original
-  if @given_up.has(:move(move)) { original } else { @inventory.filler(move) else original }
+  if @inventory.move_from(at) is some(move) and not @given_up.has(:move(move)) {
+    return @inventory.filler(move) else original
+  }
+
+  // If some of an erased room came back, the rest of the erasure would travel, with no conflict.
+  if @inventory.erasure_at(at) is some(index) and not @given_up.has(:erasure(index)) {
+    return @erased_with[index]
+  }
+
+  original
 }
 
 fn Sheet.bring_back_lines(edit self) {
@@ -76,12 +89,18 @@ fn Sheet.bring_back_lines(edit self) {
 
 fn Sheet.redraw_tiles(edit self, change: Change) {
   match change {
-    :lone_tile(at) if @inventory.work().routes.at(at).came_from is some(from) =>
-      @draw(at, @inventory.overlay.original.at(from))
-    :patch(_) | :lone_tile(_) => for at in @inventory.footprint(change) { @draw(at, @ground(at)) }
+    :edits(_) | :erasure(_) | :patch(_) | :lone_tile(_) => for at in @inventory.footprint(change) {
+      @draw(at, @unedited(at))
+    }
     :clash(_, at) => @draw(at, @yielded_tile(at))
     :deleted(_) | :inserted(_) | :move(_) => {}
   }
+}
+
+// The same as the ground, unless this person moved a room here.
+fn Sheet.unedited(self, at: Point) -> Tile? {
+  move = @inventory.move_to(at) else return @ground(at)
+  @inventory.overlay.base.at(@inventory.in_copy(at).minus(@inventory.moves()[move].offset))
 }
 
 // What the loser of an X has in its place, so that the winner's tile is taken. That's the
