@@ -7,6 +7,7 @@ import ./grid { Point, Rect }
 import ./groups { Groups }
 import ./overlay { Overlay }
 import ./pairing { Run }
+import ./routes
 import ./tiles { Tile }
 
 pub data Lines { direction: Direction, run: Run }
@@ -26,6 +27,7 @@ pub type Change =
   | patch(Int)
   | clash(group: Int, at: Point)  // their tile of an X, in a group of joined ones
   | lone_tile(Point)
+  | unclear_move  // it can't be given up, and nor can anything that would take it along
 
 // A change as it's told to the user, numbered as in the files that were read.
 pub type Label = deleted(Lines) | inserted(Lines) | moved(Block) | tiles(count: Int, first: Point)
@@ -33,7 +35,8 @@ pub type Label = deleted(Lines) | inserted(Lines) | moved(Block) | tiles(count: 
 pub data Loss { side: Side, label: Label }
 
 // `patches` has tiles of the original. `columns` and `rows` have the change that each line of the
-// canvas is in.
+// canvas is in. `unclear` has the moves that can strand an edit, and `halves` the patches that have
+// just one end of such a move.
 pub type Inventory {
   pub readonly overlay: read Overlay,
   pub readonly side: Side,
@@ -42,6 +45,8 @@ pub type Inventory {
   rows: List<Change?>,
   of_base: Places,
   of_copy: Places,
+  unclear: List<Block>,
+  halves: Set<Change> = Set(),
 }
 
 // Where one map's lines are on the canvas.
@@ -60,7 +65,7 @@ pub fn Inventory.new(overlay: Overlay, side: Side) -> Inventory {
   changed = overlay.work(side).patch_tiles(overlay.work(side.other()), overlay.canvas, overlay.base)
   var in_patches = List<Point>()
   changed.bounds().each_point(at => if changed.at(at) is not none { in_patches.push(at) })
-  Inventory {
+  var inventory = Inventory {
     overlay,
     side,
     patches: Groups(in_patches),
@@ -68,7 +73,26 @@ pub fn Inventory.new(overlay: Overlay, side: Side) -> Inventory {
     rows: line_changes(overlay, side, :rows),
     of_base: Places(overlay.canvas, line => line.base),
     of_copy: Places(overlay.canvas, line => line.index(side)),
+    unclear: overlay.edit_by(side).explanation.moves.unclear.filter(block => {
+      routes.source_of(overlay.canvas, block).any(at => overlay.work(side).routes.at(at).is_unclear)
+    }),
   }
+
+  inventory.halves = Set.of(inventory.unclear.flat_map(block => inventory.halves_of(block)))
+  inventory
+}
+
+// Giving up one of these patches would lose the room, or double it.
+fn Inventory.halves_of(self, block: Block) -> List<Change> {
+  at_source = @patches_in(routes.source_of(@overlay.canvas, block))
+  at_target = @patches_in(routes.target_of(@overlay.canvas, @side, block))
+  at_source.union(at_target).difference(at_source.intersection(at_target)).keys()
+}
+
+fn Inventory.patches_in(self, area: Rect) -> Set<Change> {
+  var found = Set<Change>()
+  area.each_point(at => if @patch_at(at) is some(patch) { found.add(patch) })
+  found
 }
 
 fn line_changes(overlay: Overlay, side: Side, direction: Direction) -> List<Change?> {
@@ -187,15 +211,22 @@ pub fn Inventory.with_dependents(self, causes: [Change]) -> List<Change> {
 fn Inventory.dependents(self, change: Change) -> List<Change> {
   match change {
     :move(move) => @changes_in(@work().sources[move])
+    :inserted(lines) if @unclear.any(block => lines.run_through(block.target())) => [:unclear_move]
     :inserted(lines) => @moves_where(block => lines.run_through(block.target()))
-    :deleted(_) | :edits(_) | :erasure(_) | :patch(_) | :clash(_, _) | :lone_tile(_) => []
+    :patch(_) if @halves.has(change) => [:unclear_move]
+    :deleted(_)
+      | :edits(_)
+      | :erasure(_)
+      | :patch(_)
+      | :clash(_, _)
+      | :lone_tile(_)
+      | :unclear_move => []
   }
 }
 
 // This person's patches in an area, their moves onto it and their lines through it.
 fn Inventory.changes_in(self, area: Rect) -> List<Change> {
-  var found = Set<Change>()
-  area.each_point(at => if @patch_at(at) is some(patch) { found.add(patch) })
+  var found = @patches_in(area)
   for move, target in @work().targets {
     if target.overlaps(area) { found.add(:move(move)) }
   }
@@ -219,7 +250,7 @@ fn Inventory.moves_where(self, is_wanted: fn(Block) -> Bool) -> List<Change> {
 // out this person's moved rooms, since those go back with their tiles.
 pub fn Inventory.footprint(self, change: Change) -> List<Point> {
   match change {
-    :deleted(_) => []
+    :deleted(_) | :unclear_move => []
     :inserted(lines) => @places_on(lines).filter(at => @move_to(at) is none)
     :move(move) => @steps(move).map(step => step.0).filter(at => {
       @overlay.canvas.in_copy(@side, at) is not none and @move_to(at) is none

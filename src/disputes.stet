@@ -99,7 +99,8 @@ pub fn Disputes.causes(self, side: Side, marked: Point) -> List<Change> {
     :split => @causes_of_split(side, at)
     :torn => @causes_of_tear(side, at)
     :gap => @causes_of_gap(side, at)
-    else => []
+    :unclear => @causes_of_doubt(side, at)
+    :crossing | :emptied => []
   }
 }
 
@@ -175,12 +176,21 @@ fn Disputes.hindrances(self, side: Side, at: Point, reason: Reason) -> List<Chan
   match reason {
     :deleted => inventory.deletions_at(from) + inventory.deletions_at(at)
     :covered => [as_move(inventory.move_to(from))]
-    :moved_apart if inventory.work().routes.at(from).went_to is none => []
+    :moved_apart if inventory.work().routes.at(from).went_to is none => [:unclear_move]
     else => [as_move(inventory.move_from(from))]
   }
 }
 
 fn as_move(index: Int?) -> Change { :move(index else panic("a route is part of a move")) }
+
+// One person's change is stranded where the other's room was. A line of their own through it is in
+// doubt as a whole, whatever they drew on it.
+fn Disputes.causes_of_doubt(self, side: Side, at: Point) -> List<Change> {
+  mine = @parts(side, at).0
+  if mine.is_unclear { return [:unclear_move] }
+  lines = @lines_of_ones_own(side, at)
+  if lines.is_empty() or mine.arrival is not none { @inventory(side).changes_at(at) } else { lines }
+}
 
 // One person's moves are cut here by the other's new lines.
 fn Disputes.causes_of_split(self, side: Side, at: Point) -> List<Change> {

@@ -74,7 +74,7 @@ fn Revision.label_of(self, inventory: Inventory, change: Change) -> Label? {
       corner = @cells.at(block.target().corner()).origin
       :moved(Block { ..block, offset: corner.minus(block.source.corner()) })
     }
-    :edits(_) | :erasure(_) | :patch(_) | :clash(_, _) | :lone_tile(_) => none
+    :edits(_) | :erasure(_) | :patch(_) | :clash(_, _) | :lone_tile(_) | :unclear_move => none
   }
 }
 

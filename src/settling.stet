@@ -69,7 +69,7 @@ fn Table.settle_named(edit self, named: [Choice]) {
     loser = choice.winner.other()
     lost =
       disputes.inventory(loser).with_dependents(settled.flat_map(at => disputes.causes(loser, at)))
-    if lost.is_empty() { fail Refusal.unwinnable(choice, reason) }
+    if lost.is_empty() or lost.has(:unclear_move) { fail Refusal.unwinnable(choice, reason) }
     stakes.push((choice, lost))
 
     edit winner = if choice.winner is :ours { @ours } else { @theirs }
@@ -121,7 +121,8 @@ fn Table.forfeit_of_rest(self, loser: Side) -> Forfeit? {
   var given_up = Set<Change>()
   for causes in Set.of(conflicts.map(at => disputes.causes(loser, at))) {
     lost = inventory.with_dependents(causes)
-    if not lost.any(change => before.keeps(inventory, change)) { given_up.extend(lost) }
+    if lost.has(:unclear_move) or lost.any(change => before.keeps(inventory, change)) { continue }
+    given_up.extend(lost)
   }
 
   if given_up.is_empty() { none } else { @forfeit(disputes, loser, given_up) }

@@ -573,3 +573,65 @@ test "an erased room is still a conflict if its deleted row comes back for anoth
     ABCDEFGHIJKLM | ABCDEFGHIJKLM |               | ABCDEFGHIJKLM | .............
     """)
 }
+
+// Ours moves twins. Theirs edits one, and has an X elsewhere.
+const twins = """
+  ####..####...1 | .............1 | ####..####...1
+  #o.#..#o.#...2 | .............2 | #o$#..#o.#...2
+  ####..####...3 | .............3 | ####..####...3
+  .............4 | ............~4 | ............^4
+  .............5 | ####.........5 | .............5
+  .............6 | #o.#....####.6 | .............6
+  .............7 | ####....#o.#.7 | .............7
+  .............8 | ........####.8 | .............8
+  ABCDEFGHIJKLMN | ABCDEFGHIJKLMN | ABCDEFGHIJKLMN
+  """
+
+fn marks(settled: Settled) -> Text {
+  settled.merged.conflicts.map(conflict => "{conflict.reason.mark}").join("")
+}
+
+test "only its mover can win against an unclear move" {
+  won = settle_scene(twins, "ours:2,3")
+  expect (marks(won), given_up(won))
+    == ("X", ["theirs gave up: changed 1 tile from row 2, column 3"])
+  left = settle_scene(twins, "theirs")
+  expect (marks(left), given_up(left))
+    == ("?", ["ours gave up: changed 1 tile from row 4, column 13"])
+  expect refusal(twins, "theirs:2,3") == "--take theirs:2,3: an unclear move can't be given up"
+}
+
+test "an unclear move isn't given up as a patch, where something landed on its new place" {
+  scene = """
+    ####..####...1 | .............1 | ####..####...1
+    #o.#..#o.#...2 | .............2 | #o.#..#o.#...2
+    ####..####...3 | .............3 | ####..####...3
+    .............4 | .............4 | .............4
+    .............5 | ####.........5 | ..~~~........5
+    .............6 | #o.#....####.6 | ..~k~........6
+    .............7 | ####....#o.#.7 | ..~~~........7
+    .............8 | ........####.8 | .............8
+    .........~~~.9 | .........~~~.9 | .............9
+    .........~k~.0 | .........~k~.0 | .............0
+    .........~~~.* | .........~~~.* | .............*
+    ABCDEFGHIJKLMN | ABCDEFGHIJKLMN | ABCDEFGHIJKLMN
+    """
+  left = settle_scene(scene, "theirs")
+  expect (marks(left), given_up(left)) == ("CCCCC", [])
+  expect refusal(scene, "theirs:5,3").ends_with("an unclear move can't be given up")
+  expect marks(settle_scene(scene, "ours")) == ""
+}
+
+test "a line through a room whose move is unclear is given up whole" {
+  check("ours:3,2", ["theirs gave up: inserted row 3"], """
+    ####..####...1 | .............1 | ####..####...1 | .............1 | ..............
+    #..#..#..#...2 | .............2 | #..#..#..#...2 | .............2 | ..............
+    ####..####...3 | .............3 | #$.#..#..#...* | .............3 | ..............
+    .............4 | ####.........4 | ####..####...3 | ####.........4 | ..............
+    .............5 | #..#....####.5 | .............4 | #..#....####.5 | ..............
+    .............6 | ####....#..#.6 | .............5 | ####....#..#.6 | ..............
+    .............7 | ........####.7 | .............6 | ........####.7 | ..............
+    ABCDEFGHIJKLMN | ABCDEFGHIJKLMN | .............7 | ABCDEFGHIJKLMN | ..............
+                   |                | ABCDEFGHIJKLMN |                |
+    """)
+}

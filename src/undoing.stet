@@ -94,6 +94,7 @@ fn Sheet.redraw_tiles(edit self, change: Change) {
     }
     :clash(_, at) => @draw(at, @yielded_tile(at))
     :deleted(_) | :inserted(_) | :move(_) => {}
+    :unclear_move => panic("an unclear move is never given up")
   }
 }
 
