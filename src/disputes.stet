@@ -58,13 +58,14 @@ fn find_tears(inventory: Inventory) -> Map<Point, List<Frozen<Tear>>> {
   tears
 }
 
-// `clashes` are the groups of Xs in the merged map.
+// `clashes` and `crossings` are the groups of X and of + in the merged map.
 pub data Disputes {
   overlay: read Overlay,
   draft: read Draft,
   ours: Party,
   theirs: Party,
   clashes: Groups,
+  crossings: Groups,
 }
 
 pub fn Disputes.new(overlay: Overlay, draft: Draft) -> Disputes {
@@ -74,6 +75,7 @@ pub fn Disputes.new(overlay: Overlay, draft: Draft) -> Disputes {
     ours: Party(overlay, :ours),
     theirs: Party(overlay, :theirs),
     clashes: Groups(draft.conflicts_where(reason => reason is :clash)),
+    crossings: Groups(draft.conflicts_where(reason => reason is :crossing)),
   }
 }
 
@@ -85,7 +87,7 @@ fn Disputes.party(self, side: Side) -> read Party {
 
 // The tiles of the merged map that are settled when this one is named.
 pub fn Disputes.settled_with(self, marked: Point) -> List<Point> {
-  if @clashes.numbers.get(marked) is some(group) { @clashes.members[group] } else { [marked] }
+  (@clashes.group_of(marked) else @crossings.group_of(marked)) else [marked]
 }
 
 // This person's changes that cause the conflict at a tile of the merged map.

@@ -4,6 +4,7 @@ import ./canvas { Axis, Canvas, Line }
 import ./crossing
 import ./grid { Grid, Point }
 import ./rules { Outcome, Reason }
+import ./tiles { Tile }
 
 // The merged map, before it has symbols. `columns` and `rows` say where its lines are on the
 // canvas.
@@ -32,6 +33,8 @@ pub fn Draft.conflicts_where(self, is_wanted: fn(Reason) -> Bool) -> List<Point>
 
   found
 }
+
+pub fn Draft.settle(edit self, at: Point, tile: Tile) { @outcomes.set(at, :settled(tile)) }
 
 // What has to be marked at a position, whatever was decided there.
 pub data Damage { is_stretched: Bool = false, is_torn: Bool = false, is_gap: Bool = false }

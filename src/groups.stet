@@ -28,3 +28,5 @@ pub fn Groups.new(points: [Point]) -> Groups {
 
   Groups { members, numbers }
 }
+
+pub fn Groups.group_of(self, at: Point) -> List<Point>? { @members[try @numbers.get(at)] }

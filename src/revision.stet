@@ -29,6 +29,11 @@ pub fn Revision.new(map: Grid<Tile>) -> Revision {
 
 pub fn Revision.map(self) -> Grid<Tile> { @cells.map(cell => cell.tile) }
 
+// Where one of its lines was in the copy that was read.
+pub fn Revision.origin_of(self, direction: Direction, line: Int) -> Int {
+  direction.pick(@columns, @rows)[line]
+}
+
 pub fn Revision.fill_ins(self) -> Set<Point> {
   var found = Set<Point>()
   @cells.bounds().each_point(at => if @cells.at(at).is_fill_in { found.add(at) })
@@ -65,8 +70,11 @@ fn Revision.label_of(self, inventory: Inventory, change: Change) -> Label? {
   match change {
     :deleted(lines) => :deleted(lines)
     :inserted(Lines { direction, run }) => {
-      origins = direction.pick(@columns, @rows)
-      as_read = Run { start: origins[run.start], end: origins[run.end - 1] + 1 }
+      as_read = Run {
+        start: @origin_of(direction, run.start),
+        end: @origin_of(direction, run.end - 1) + 1,
+      }
+
       :inserted(Lines { direction, run: as_read })
     }
     :move(move) => {

@@ -1,11 +1,11 @@
 // Settles conflicts by taking a side. The loser's copy is revised, and the merge is done again.
 
-import ./canvas { Side }
+import ./canvas { Direction, Line, Side }
 import ./changes { Change, Loss }
 import ./choices { Choice, Refusal }
 import ./disputes { Disputes }
 import ./draft { Draft }
-import ./grid { Grid }
+import ./grid { Point }
 import ./level { Level }
 import ./merge { Basis, Merged, Reading }
 import ./overlay { Overlay }
@@ -35,7 +35,8 @@ pub fn settle(base: Level, ours: Level, theirs: Level, wanted: [Choice]) -> Sett
 // One person's copy as it now stands, and what the search made of that.
 data Hand { revision: Revision, reading: Reading }
 
-// The two copies as they now stand, and their merge.
+// The two copies as they now stand, and their merge. `crossings` has the tile of each + that was
+// settled, by its column and its row.
 type Table {
   basis: Basis,
   ours: Hand,
@@ -43,6 +44,7 @@ type Table {
   overlay: Overlay,
   draft: Draft,
   losses: List<Loss> = [],
+  crossings: Map<(Line, Line), Tile> = Map(),
 }
 
 fn Table.new(take basis: Basis, our_level: Level, their_level: Level) -> Table {
@@ -61,11 +63,16 @@ fn Table.hand(self, side: Side) -> read Hand {
 // Makes the choices that name a tile, all together.
 fn Table.settle_named(edit self, named: [Choice]) {
   disputes = Disputes(@overlay, @draft)
-  var stakes = List<(Choice, List<Change>)>()
+  var stakes = List<(Choice, List<Change>)>(), crossings = List<Point>()
   for choice in named {
     marked = choice.at else panic("each choice names a tile")
     reason = @draft.reason_at(marked) else fail Refusal.no_conflict(choice)
     settled = disputes.settled_with(marked)
+    if reason is :crossing {
+      crossings += settled
+      continue
+    }
+
     loser = choice.winner.other()
     lost =
       disputes.inventory(loser).with_dependents(settled.flat_map(at => disputes.causes(loser, at)))
@@ -93,6 +100,7 @@ fn Table.settle_named(edit self, named: [Choice]) {
     if not given_up.is_empty() { forfeits.push(@forfeit(disputes, loser, given_up)) }
   }
 
+  @settle_crossings(crossings)
   for forfeit in take forfeits { @accept(forfeit) }
   @merge_again()
 }
@@ -104,6 +112,7 @@ fn Table.settle_rest(edit self, winner: Side) {
   // The search could read a revised copy so that the same change is back, and never finish.
   var seen: List<Revision> = [@hand(loser).revision]
   loop {
+    @settle_crossings(@draft.conflicts_where(reason => reason is :crossing))
     forfeit = @forfeit_of_rest(loser) else return
     if seen.has(forfeit.revision) { return }
     seen.push(forfeit.revision)
@@ -151,4 +160,37 @@ fn Table.accept(edit self, take forfeit: Forfeit) {
 fn Table.merge_again(edit self) {
   @overlay = @basis.lay_over(@ours.reading, @theirs.reading)
   @draft = @overlay.draft()
+  if @crossings.is_empty() { return }
+  @draft.outcomes.bounds().each_point(at => {
+    tile = @crossings.get(@lines_through(at)) else return
+    is_guess = @overlay.outcome_at(@draft.place_of(at)) is :blank
+    if is_guess and @draft.reason_at(at) is none | some(:crossing) { @draft.settle(at, tile) }
+  })
+}
+
+// Leaves each of these tiles as it's drawn, now and in any later merge.
+fn Table.settle_crossings(edit self, marked: [Point]) {
+  if marked.is_empty() { return }
+  placeholder = @basis.placeholder(@overlay)
+  for at in marked {
+    tile = @draft.outcomes.at(at).shown() else placeholder
+    @crossings[@lines_through(at)] = tile
+    @draft.settle(at, tile)
+  }
+}
+
+// The column and the row of a tile of the merged map, in terms that outlast a revision.
+fn Table.lines_through(self, marked: Point) -> (Line, Line) {
+  at = @draft.place_of(marked)
+  (@line_as_read(:columns, at.x), @line_as_read(:rows, at.y))
+}
+
+fn Table.line_as_read(self, direction: Direction, at: Int) -> Line {
+  line = @overlay.canvas.axis(direction).lines[at]
+  if line.base is not none { return Line { base: line.base, ours: none, theirs: none } }
+  Line {
+    base: none,
+    ours: line.ours.map(index => @ours.revision.origin_of(direction, index)),
+    theirs: line.theirs.map(index => @theirs.revision.origin_of(direction, index)),
+  }
 }

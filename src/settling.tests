@@ -635,3 +635,35 @@ test "a line through a room whose move is unclear is given up whole" {
                    |                | ABCDEFGHIJKLMN |                |
     """)
 }
+
+// A new wall crosses two new rivers. Ours also deleted a row that theirs put gold on.
+const rivers = """
+  1a......gA | 2b......hB | 1$.~~....~.gA
+  2b......hB | 3c......iC | 2b.~~....~.hB
+  3c......iC | 4d......jD | 3c.~~....~.iC
+  4d......jD | ########## | 4d.~~....~.jD
+  5e......kE | 5e......kE | 5e.~~....~.kE
+  6f......lF | 6f......lF | 6f.~~....~.lF
+  GHIJKLMNOP | GHIJKLMNOP | GHI**JKLM%NOP
+  """
+
+test "a + stays as it's drawn, and only those that are joined to it are settled with it" {
+  unsettled = settle_scene(rivers, "")
+  expect marks(unsettled) == "D+++"
+  settled = settle_scene(rivers, each("ours:5,4", "theirs:5,5", "ours:5,4 theirs:5,5"))
+  expect settled.merged.level == unsettled.merged.level
+  expect (marks(settled), given_up(settled)) == ("D+", [])
+}
+
+test "a + stays settled when the lines around it change" {
+  drawn = settle_scene(rivers, "").merged.level.map
+  for (takes, left, lost_rows) in [
+    ("ours:5,4 ours:1,2", "+", 1),
+    ("ours", "", 1),
+    ("theirs", "", 0),
+  ] {
+    settled = settle_scene(rivers, takes)
+    expect marks(settled) == left
+    expect settled.merged.level.map.row(4 - lost_rows) == drawn.row(4)
+  }
+}
