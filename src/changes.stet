@@ -36,7 +36,7 @@ pub data Loss { side: Side, label: Label }
 
 // `patches` has tiles of the original. `columns` and `rows` have the change that each line of the
 // canvas is in. `unclear` has the moves that can strand an edit, and `halves` the patches that have
-// just one end of such a move.
+// just one end of such a move. `redefined` has what each redefined symbol now means.
 pub type Inventory {
   pub readonly overlay: read Overlay,
   pub readonly side: Side,
@@ -45,6 +45,7 @@ pub type Inventory {
   rows: List<Change?>,
   of_base: Places,
   of_copy: Places,
+  redefined: Map<Char, Tile>,
   unclear: List<Block>,
   halves: Set<Change> = Set(),
 }
@@ -73,6 +74,7 @@ pub fn Inventory.new(overlay: Overlay, side: Side) -> Inventory {
     rows: line_changes(overlay, side, :rows),
     of_base: Places(overlay.canvas, line => line.base),
     of_copy: Places(overlay.canvas, line => line.index(side)),
+    redefined: redefined_symbols(overlay, side),
     unclear: overlay.edit_by(side).explanation.moves.unclear.filter(block => {
       routes.source_of(overlay.canvas, block).any(at => overlay.work(side).routes.at(at).is_unclear)
     }),
@@ -80,6 +82,26 @@ pub fn Inventory.new(overlay: Overlay, side: Side) -> Inventory {
 
   inventory.halves = Set.of(inventory.unclear.flat_map(block => inventory.halves_of(block)))
   inventory
+}
+
+// The symbols whose tiles mostly changed along with the legend. One that was only reused has none.
+fn redefined_symbols(overlay: Overlay, side: Side) -> Map<Char, Tile> {
+  work = overlay.work(side)
+  var leads = Map<Char, Int>(), found = Map<Char, Tile>()
+  work.actions.bounds().each_point(at => {
+    route = work.routes.at(at)
+    if route.went_to is not none and route.came_from is none { return }
+    (some(was), some(now)) =
+      (overlay.original.at(route.came_from else at), work.actions.at(at).tile()) else return
+    if now.symbol == was.symbol and now.meaning != was.meaning {
+      leads.get_or_insert(was.symbol, 0) += 1
+      found[was.symbol] = now
+    } else if now.symbol != was.symbol and now.meaning == was.meaning {
+      leads.get_or_insert(was.symbol, 0) -= 1
+    }
+  })
+
+  found.filter((symbol, _) => leads[symbol] > 0)
 }
 
 // Giving up one of these patches would lose the room, or double it.
@@ -125,6 +147,9 @@ pub fn Inventory.in_copy(self, at: Point) -> Point {
 
 // Where a tile of the original is on the canvas.
 pub fn Inventory.place_of(self, point: Point) -> Point { @of_base.of(point) }
+
+// A tile of the original, as it would be in this person's copy if they had left it alone.
+pub fn Inventory.left_alone(self, tile: Tile) -> Tile { @redefined.get(tile.symbol) else tile }
 
 pub fn Inventory.moves(self) -> [Block] { @overlay.edit_by(@side).explanation.moves.recognized }
 
@@ -288,5 +313,7 @@ pub fn Inventory.substance(self, change: Change) -> List<Point> {
 }
 
 fn Inventory.is_edit(self, from: Point, to: Point) -> Bool {
-  @work().actions.at(to).tile()?.meaning != @overlay.original.at(from)?.meaning
+  was = @overlay.original.at(from) else panic("a room comes from the original")
+  now = @work().actions.at(to).tile()?.meaning
+  now != was.meaning and now != @left_alone(was).meaning
 }

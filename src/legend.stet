@@ -61,7 +61,7 @@ pub fn draw(map: Grid<Tile>, legends: Legends, glossary: Glossary) -> Drawing {
   Drawing { level: Level { legend, map: symbols }, reassignments }
 }
 
-fn Legends.all(self) -> List<Tile> { @ours + @theirs + @base }
+pub fn Legends.all(self) -> List<Tile> { @ours + @theirs + @base }
 
 // Returns the entries that the merged legend should have. Two of them may want the same symbol, and
 // the earlier one has the better right to it.

@@ -131,7 +131,7 @@ pub fn Basis.lay_over(self, ours: Reading, theirs: Reading) -> Overlay {
 // Something has to be drawn even at a conflict where nobody has a tile.
 pub fn Basis.placeholder(self, overlay: Overlay) -> Tile {
   usual = tiles.commonest(overlay.our_edit.map.values().map(tile => tile.meaning))
-  @legends.ours.first_where(tile => tile.meaning == usual) else panic("a map isn't empty")
+  @legends.all().first_where(tile => tile.meaning == usual) else panic("a map isn't empty")
 }
 
 // Gives a draft its symbols, and lists its conflicts.

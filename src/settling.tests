@@ -667,3 +667,60 @@ test "a + stays settled when the lines around it change" {
     expect settled.merged.level.map.row(4 - lost_rows) == drawn.row(4)
   }
 }
+
+// Settles a scene in which ours has a new meaning for ~.
+fn with_lava(takes: Str, scene: Str) -> Merged {
+  var levels = helpers.panels(scene).map(level_of)
+  levels[1].legend['~'] = "lava"
+  settle(levels[0], levels[1], levels[2], read_choices(takes)).merged
+}
+
+fn row_of(merged: Merged, y: Int) -> Text { helpers.meanings(merged.level).row(y).join(" ") }
+
+test "a tile that comes back has the meaning that the loser gave its symbol" {
+  merged = with_lava(
+    "theirs",
+    """
+      a~~b | a~~b | a~~b
+      c~.d | e..f | c~$d
+      e..f |      | e..f
+      """,
+  )
+  expect merged.conflicts == []
+  expect [row_of(merged, 0), row_of(merged, 1)] == ["a lava lava b", "c lava $ d"]
+}
+
+test "a tile that comes back has its old meaning, if the loser only reused its symbol" {
+  merged = with_lava(
+    "theirs",
+    """
+      a..b | a..b | a..b
+      c~.d | e.~f | c~$d
+      e..f |      | e..f
+      """,
+  )
+  expect merged.conflicts == []
+  expect [row_of(merged, 1), row_of(merged, 2)] == ["c ~ $ d", "e . lava f"]
+}
+
+test "a tile that was only redefined is given up alone, and the legend's change stays" {
+  merged = with_lava(
+    "theirs",
+    """
+      a~~b | a~~b | a~~b
+      c~.d | c~.d | e.$f
+      e.~f | e.~f |
+      """,
+  )
+  expect merged.conflicts == []
+  expect [row_of(merged, 0), row_of(merged, 1)] == ["a lava lava b", "e . $ f"]
+  expect merged.level.map.height == 2 and merged.level.legend['~'] == "lava"
+}
+
+test "what comes back needn't be in the loser's legend any more" {
+  check("theirs", ["ours gave up: deleted rows 2-3"], """
+    abc | abc | abc | abc | ...
+    ~~~ |     | ~~~ | ~~~ | ...
+    ~~~ |     | ~$~ | ~$~ | ...
+    """)
+}

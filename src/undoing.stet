@@ -62,6 +62,11 @@ fn Sheet.draw(edit self, at: Point, tile: Tile?) {
   @cells.set(at, tile.map(drawn => @new_cell(at, drawn)))
 }
 
+// Draws a tile of the original. A change to the legend is never given up, so it applies here too.
+fn Sheet.restore(edit self, at: Point, tile: Tile?) {
+  @draw(at, tile.map(original => @inventory.left_alone(original)))
+}
+
 // What's at a position where this person drew nothing. It's none on their new lines.
 fn Sheet.ground(self, at: Point) -> Tile? {
   original = try @inventory.overlay.original.at(at)
@@ -82,7 +87,7 @@ fn Sheet.bring_back_lines(edit self) {
   for y in @lines(:rows) {
     for x in columns {
       at = Point { x, y }
-      if @cells.at(at) is none { @draw(at, @ground(at)) }
+      if @cells.at(at) is none { @restore(at, @ground(at)) }
     }
   }
 }
@@ -90,11 +95,20 @@ fn Sheet.bring_back_lines(edit self) {
 fn Sheet.redraw_tiles(edit self, change: Change) {
   match change {
     :edits(_) | :erasure(_) | :patch(_) | :lone_tile(_) => for at in @inventory.footprint(change) {
-      @draw(at, @unedited(at))
+      @take_back(at)
     }
     :clash(_, at) => @draw(at, @yielded_tile(at))
     :deleted(_) | :inserted(_) | :move(_) => {}
     :unclear_move => panic("an unclear move is never given up")
+  }
+}
+
+// If it was the legend that gave a tile its meaning, giving it up brings back the old one.
+fn Sheet.take_back(edit self, at: Point) {
+  tile = @unedited(at)
+  @restore(at, tile)
+  if @cells.at(at)?.tile.meaning == @inventory.work().actions.at(at).tile()?.meaning {
+    @draw(at, tile)
   }
 }
 
@@ -142,7 +156,7 @@ fn Sheet.put_rooms_in_place(edit self) {
     }
   }
 
-  for (at, tile) in vacated { @draw(at, tile) }
+  for (at, tile) in vacated { @restore(at, tile) }
   for (at, cell) in placed { @cells.set(at, cell) }
 }
 
