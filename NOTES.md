@@ -4,7 +4,8 @@
 All of these are about `--take`.
 - Both ends of an unclear move are patches too. May one be given up, say for a `C` at its new place? We
   assume not, since the room would be lost or doubled. Nor may new lines that such a move stands on. A
-  patch that holds both ends may, and an `X` can always be won.
+  patch that holds both ends may. An `X` at its new place can be won by either side, but one at its old
+  place only by its mover, since it would just become a `?`.
 - Deleted lines come back through a room that their deleter moved there. Is the move given up? We assume
   not. By rule 7 the room stays whole, with its top left corner where it was.
 - Are "the original's tiles" what they meant then, if the loser redefined their symbol? We assume that they
@@ -95,8 +96,8 @@ All of these are about `--take`.
 - The searches do bounded work, so on huge maps they can miss things. Lines may shift only so far
   beyond the change of size (50 lines at a million tiles, and never under 16). Hundreds of featureless
   rooms that all moved may be seen as plain edits.
-- After changes are given up, the loser's copy is searched again without them. What's given up later is
-  still numbered as in the copy that was read.
+- The copies aren't searched again after changes are given up, so the other changes stay as they were
+  recognized, but new lines slide afresh. Everything is numbered as in the copy that was read.
 - Where a tile that's given up is on the old place of a room that the loser still moved or erased, it gets
   that room's filler. So do the lines that come back there.
 - Where a line that comes back crosses the loser's own new line, the tile continues the terrain, unmarked.

@@ -12,7 +12,7 @@ import ./tiles { Tile }
 
 pub data Lines { direction: Direction, run: Run }
 
-fn Lines.run_through(self, area: Rect) -> Bool {
+pub fn Lines.run_through(self, area: Rect) -> Bool {
   (start, end) = @direction.pick((area.left, area.right), (area.top, area.bottom))
   @run.start < end and start < @run.end
 }

@@ -95,7 +95,7 @@ pub fn Disputes.causes(self, side: Side, marked: Point) -> List<Change> {
   at = @draft.place_of(marked)
   reason = @draft.reason_at(marked) else return []
   match reason {
-    :clash => @clashing_tiles(side, at).map(tile => Change.clash(@clashes.numbers[marked], tile))
+    :clash => @causes_of_clash(side, at, @clashes.numbers[marked])
     :deleted => @causes_of_deletion(side, at)
     :covered | :moved_apart => @causes_of_collision(side, at, reason)
     :split => @causes_of_split(side, at)
@@ -122,6 +122,19 @@ fn Disputes.hindered_movers(self, at: Point, reason: Reason) -> List<Side> {
 
 fn Disputes.came_from(self, mover: Side, at: Point) -> Point {
   @overlay.work(mover).routes.at(at).came_from else panic("a room arrived here")
+}
+
+// What was left where an unclear move began is part of that move. Giving it up would only leave a
+// ?.
+fn Disputes.causes_of_clash(self, side: Side, at: Point, group: Int) -> List<Change> {
+  @clashing_tiles(side, at).map(tile => {
+    route = @overlay.work(side).routes.at(tile)
+    if route.is_unclear and route.came_from is none {
+      Change.unclear_move
+    } else {
+      :clash(group, tile)
+    }
+  })
 }
 
 // Where this person drew their tile of an X. It may have been brought there by the other's room.
@@ -186,11 +199,15 @@ fn Disputes.hindrances(self, side: Side, at: Point, reason: Reason) -> List<Chan
 fn as_move(index: Int?) -> Change { :move(index else panic("a route is part of a move")) }
 
 // One person's change is stranded where the other's room was. A line of their own through it is in
-// doubt as a whole, whatever they drew on it.
+// doubt as a whole, whatever they drew on it. So is one that both have, where the mover deleted it.
 fn Disputes.causes_of_doubt(self, side: Side, at: Point) -> List<Change> {
-  mine = @parts(side, at).0
+  (mine, other) = @parts(side, at)
   if mine.is_unclear { return [:unclear_move] }
-  lines = @lines_of_ones_own(side, at)
+  var lines = @lines_of_ones_own(side, at)
+  if lines.is_empty() and other.action is :deleted {
+    lines = Direction.all.filter_map(direction => @inventory(side).line_at(direction, at))
+  }
+
   if lines.is_empty() or mine.arrival is not none { @inventory(side).changes_at(at) } else { lines }
 }
 

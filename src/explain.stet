@@ -58,6 +58,14 @@ pub fn with_lines_last(
   search(Maps { before, after, background, placement: :last })
 }
 
+// An account of a revised copy, without the doubts that only what was given up had raised.
+pub fn recheck(before: Grid<Meaning>, after: Grid<Meaning>, account: Explanation) -> Explanation {
+  if account.moves.unclear.is_empty() { return account }
+  background = tiles.commonest(before.values()) else panic("a map isn't empty")
+  differences = Differences(Maps { before, after, background }, account.alignment)
+  Explanation { ..account, moves: moves.recheck(differences, account.moves) }
+}
+
 // The tiles on the lines that have no place in the other map.
 fn unpaired_tiles(map: Grid<Meaning>, columns: [Int?], rows: [Int?]) -> List<Meaning> {
   var found = List<Meaning>()

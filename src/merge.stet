@@ -83,49 +83,57 @@ pub fn Basis.new(base_level: Level, our_level: Level, their_level: Level) -> Bas
   Basis { glossary, legends, base: glossary.tiles(base_level), earlier }
 }
 
-// One person's map, and the two accounts that the search gave of it.
-pub data Reading { map: Grid<Tile>, accounts: [Explanation; 2], fill_ins: Set<Point> = Set() }
+// What was recognized in our map and in theirs, before any new lines slide.
+pub fn Basis.search(self, take our_map: Grid<Tile>, take their_map: Grid<Tile>) -> (Edit, Edit) {
+  claim identical((result.0.map, result.1.map), (our_map, their_map))
+  claim if @is_unchanged(our_map) { result.0.explanation.finds_nothing() }
+  claim if @is_unchanged(their_map) { result.1.explanation.finds_nothing() }
 
-pub fn Basis.search(self, take map: Grid<Tile>) -> Reading {
-  claim identical(result.map, map)
-  claim if @keeps_old_meanings() and promises.have_same_meanings(@base, map) {
-    result.finds_nothing()
-  }
+  (our_accounts, their_accounts) = (@accounts_of(our_map), @accounts_of(their_map))
 
-  before = @base.map(tile => tile.meaning)
-  after = map.map(tile => @earlier.get(tile.meaning) else tile.meaning)
-  first = explain.explain(before, after)
-  Reading { map, accounts: [first, explain.with_lines_last(before, after, first)] }
+  // An item on open ground can pass for part of a new line, and then a change that both made would
+  // be made twice. So the second accounts are used if the two people then have more in common.
+  in_common = [0, 1].map(which => {
+    (our_account, their_account) = (our_accounts[which], their_accounts[which])
+    canvas = Canvas(our_account.alignment, their_account.alignment)
+    maps = crosscheck.Maps { canvas, base: @base, ours: our_map, theirs: their_map }
+    maps.common_changes(our_account.moves, their_account.moves)
+  })
+
+  chosen = if in_common[1] > in_common[0] { 1 } else { 0 }
+  ours = Edit { map: our_map, explanation: our_accounts[chosen] }
+  (ours, Edit { map: their_map, explanation: their_accounts[chosen] })
 }
 
-pub fn Basis.lay_over(self, ours: Reading, theirs: Reading) -> Overlay {
+fn Basis.accounts_of(self, map: Grid<Tile>) -> [Explanation; 2] {
+  claim if @is_unchanged(map) { result[0].finds_nothing() and result[1].finds_nothing() }
+
+  (before, after) = @as_searched(map)
+  first = explain.explain(before, after)
+  [first, explain.with_lines_last(before, after, first)]
+}
+
+pub fn Basis.recheck(self, map: Grid<Tile>, account: Explanation) -> Explanation {
+  (before, after) = @as_searched(map)
+  explain.recheck(before, after, account)
+}
+
+// The original and a copy, as the search sees them.
+fn Basis.as_searched(self, map: Grid<Tile>) -> (Grid<Meaning>, Grid<Meaning>) {
+  (@base.map(tile => tile.meaning), map.map(tile => @earlier.get(tile.meaning) else tile.meaning))
+}
+
+pub fn Basis.lay_over(self, take ours: Edit, take theirs: Edit) -> Overlay {
   claim identical(
     (result.base, result.our_edit.map, result.their_edit.map),
     (@base, ours.map, theirs.map),
   )
 
-  claim if ours.finds_nothing() { result.our_edit.explanation.finds_nothing() }
-  claim if theirs.finds_nothing() { result.their_edit.explanation.finds_nothing() }
+  claim if ours.explanation.finds_nothing() { result.our_edit.explanation.finds_nothing() }
+  claim if theirs.explanation.finds_nothing() { result.their_edit.explanation.finds_nothing() }
   claim every side: Side { promises.follows_the_search(result, side) }
 
-  // An item on open ground can pass for part of a new line, and then a change that both made would
-  // be made twice. So the second accounts are used if the two people then have more in common.
-  in_common = [0, 1].map(which => {
-    (our_account, their_account) = (ours.accounts[which], theirs.accounts[which])
-    canvas = Canvas(our_account.alignment, their_account.alignment)
-    maps = crosscheck.Maps { canvas, base: @base, ours: ours.map, theirs: theirs.map }
-    maps.common_changes(our_account.moves, their_account.moves)
-  })
-
-  chosen = if in_common[1] > in_common[0] { 1 } else { 0 }
-  our_edit = Edit { map: ours.map, explanation: ours.accounts[chosen], fill_ins: ours.fill_ins }
-  their_edit = Edit {
-    map: theirs.map,
-    explanation: theirs.accounts[chosen],
-    fill_ins: theirs.fill_ins,
-  }
-
-  with_fewer_cuts(Overlay(@base, our_edit, their_edit))
+  with_fewer_cuts(Overlay(@base, ours, theirs))
 }
 
 // Something has to be drawn even at a conflict where nobody has a tile.
@@ -169,8 +177,7 @@ fn Workings.new(base_level: Level, our_level: Level, their_level: Level) -> Work
   claim every side: Side { promises.follows_the_search(result.overlay, side) }
 
   basis = Basis(base_level, our_level, their_level)
-  ours = basis.search(basis.glossary.tiles(our_level))
-  theirs = basis.search(basis.glossary.tiles(their_level))
+  (ours, theirs) = basis.search(basis.glossary.tiles(our_level), basis.glossary.tiles(their_level))
   overlay = basis.lay_over(ours, theirs)
   Workings { basis, overlay }
 }
@@ -229,14 +236,11 @@ fn names_at_stake(mine: Part, other: Part, glossary: Glossary) -> List<Text> {
   travel.tiles_at_stake(mine, other).map(tile => glossary.name(tile.meaning))
 }
 
-spec fn Basis.keeps_old_meanings(self) -> Bool {
-  every at: Point {
+// Whether the search sees this map just as it sees the original.
+spec fn Basis.is_unchanged(self, map: Grid<Tile>) -> Bool {
+  promises.have_same_meanings(@base, map) and every at: Point {
     if @base.contains(at) { not @earlier.has(@base.cell(at).meaning) }
   }
-}
-
-spec fn Reading.finds_nothing(self) -> Bool {
-  @accounts[0].finds_nothing() and @accounts[1].finds_nothing()
 }
 
 spec fn has_meanings(level: Level, outcomes: Grid<Outcome>, glossary: Glossary) -> Bool {

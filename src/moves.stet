@@ -26,6 +26,13 @@ pub fn find(take differences: Differences) -> Moves {
   }
 }
 
+// Leaves out the unclear moves that no longer have evidence, now that the copy has been revised.
+pub fn recheck(take differences: Differences, moves: Moves) -> Moves {
+  var chooser = Chooser { differences, recognized: [] }
+  for block in moves.recognized { chooser.recognize(block) }
+  Moves { ..moves, unclear: chooser.leftovers(moves.unclear) }
+}
+
 // A room lands on bare ground, and leaves bare ground behind. That tells it from the space beside
 // it, which can account for just as many tiles by moving the other way.
 fn rank(differences: Differences, block: Block) -> Int {

@@ -1,43 +1,60 @@
 // A person's copy, as it would be if they had never made the changes that they gave up.
+//
+// It isn't searched again. Lines could then be found at other places, which would shift the
+// winner's work, and make up changes that the loser never made.
 part undoing
 
+import ./align { Alignment }
 import ./blocks { Block }
 import ./canvas { Axis, Direction, Side }
 import ./changes { Change, Inventory, Label, Lines }
 import ./crossing
+import ./explain { Explanation }
 import ./grid { Grid, Point }
 import ./groups { Groups }
-import ./pairing { Run }
+import ./merge { Basis }
+import ./moves { Moves }
+import ./overlay { Edit }
+import ./pairing { Pair, Pairing, Run }
+import ./routes
 import ./rules { Outcome }
+import ./sliding
 import ./tiles { Tile }
 
 // `origin` is where it was in the copy that was read. It `is_kept` if it won at a named tile, and
-// `is_fill_in` if it was guessed, for a new line.
+// `is_fill_in` if it only stands in for a tile of a new line.
 data Cell { tile: Tile, origin: Point, is_kept: Bool = false, is_fill_in: Bool = false }
 
 // `columns` and `rows` say where its lines were in the copy that was read. One that has come back
 // has the number of the line before it. `kept` has the changes that won at a named tile.
-pub type Revision { cells: Grid<Cell>, columns: List<Int>, rows: List<Int>, kept: List<Label> = [] }
+// `explanation` has its other changes, before any new lines slide.
+pub type Revision {
+  cells: Grid<Cell>,
+  explanation: Explanation,
+  columns: List<Int>,
+  rows: List<Int>,
+  kept: List<Label> = [],
+}
 
-pub fn Revision.new(map: Grid<Tile>) -> Revision {
+pub fn Revision.new(edited: Edit) -> Revision {
+  Edit { map, explanation, .. } = edited
   Revision {
+    explanation,
     cells: Grid.filled_by(map.width, map.height, at => Cell { tile: map.at(at), origin: at }),
     columns: List.filled_by(map.width, x => x),
     rows: List.filled_by(map.height, y => y),
   }
 }
 
-pub fn Revision.map(self) -> Grid<Tile> { @cells.map(cell => cell.tile) }
+pub fn Revision.as_edit(self) -> Edit {
+  var fill_ins = Set<Point>()
+  @cells.bounds().each_point(at => if @cells.at(at).is_fill_in { fill_ins.add(at) })
+  Edit { map: @cells.map(cell => cell.tile), explanation: @explanation, fill_ins }
+}
 
 // Where one of its lines was in the copy that was read.
 pub fn Revision.origin_of(self, direction: Direction, line: Int) -> Int {
   direction.pick(@columns, @rows)[line]
-}
-
-pub fn Revision.fill_ins(self) -> Set<Point> {
-  var found = Set<Point>()
-  @cells.bounds().each_point(at => if @cells.at(at).is_fill_in { found.add(at) })
-  found
 }
 
 // Notes that a change won at a named tile.
@@ -55,7 +72,7 @@ pub fn Revision.keeps(self, inventory: Inventory, change: Change) -> Bool {
     or inventory.footprint(change).any(at => @cells.at(inventory.in_copy(at)).is_kept)
 }
 
-// A later search may find a change a little larger or smaller than it was.
+// Runs of lines can slide, and can join up when what was between them is given up.
 fn overlap(one: Label, other: Label) -> Bool {
   match (one, other) {
     (:deleted(a), :deleted(b)) | (:inserted(a), :inserted(b)) =>

@@ -7,7 +7,7 @@ import ./disputes { Disputes }
 import ./draft { Draft }
 import ./grid { Point }
 import ./level { Level }
-import ./merge { Basis, Merged, Reading }
+import ./merge { Basis, Merged }
 import ./overlay { Overlay }
 import ./revision { Revision }
 import ./tiles { Tile }
@@ -32,15 +32,12 @@ pub fn settle(base: Level, ours: Level, theirs: Level, wanted: [Choice]) -> Sett
   Settled { merged: Merged { ..merged, ours: our_work, theirs: their_work }, losses: table.losses }
 }
 
-// One person's copy as it now stands, and what the search made of that.
-data Hand { revision: Revision, reading: Reading }
-
 // The two copies as they now stand, and their merge. `crossings` has the tile of each + that was
 // settled, by its column and its row.
 type Table {
   basis: Basis,
-  ours: Hand,
-  theirs: Hand,
+  ours: Revision,
+  theirs: Revision,
   overlay: Overlay,
   draft: Draft,
   losses: List<Loss> = [],
@@ -48,15 +45,15 @@ type Table {
 }
 
 fn Table.new(take basis: Basis, our_level: Level, their_level: Level) -> Table {
-  (our_map, their_map) = (basis.glossary.tiles(our_level), basis.glossary.tiles(their_level))
-  ours = Hand { revision: Revision(our_map), reading: basis.search(our_map) }
-  theirs = Hand { revision: Revision(their_map), reading: basis.search(their_map) }
-  overlay = basis.lay_over(ours.reading, theirs.reading)
+  (our_edit, their_edit) =
+    basis.search(basis.glossary.tiles(our_level), basis.glossary.tiles(their_level))
+  (ours, theirs) = (Revision(our_edit), Revision(their_edit))
+  overlay = basis.lay_over(our_edit, their_edit)
   draft = overlay.draft()
   Table { basis, ours, theirs, overlay, draft }
 }
 
-fn Table.hand(self, side: Side) -> read Hand {
+fn Table.revision(self, side: Side) -> read Revision {
   if side is :ours { @ours } else { @theirs }
 }
 
@@ -81,7 +78,7 @@ fn Table.settle_named(edit self, named: [Choice]) {
 
     edit winner = if choice.winner is :ours { @ours } else { @theirs }
     for change in Set.of(settled.flat_map(at => disputes.causes(choice.winner, at))) {
-      winner.revision.keep(disputes.inventory(choice.winner), change)
+      winner.keep(disputes.inventory(choice.winner), change)
     }
   }
 
@@ -90,7 +87,7 @@ fn Table.settle_named(edit self, named: [Choice]) {
     var given_up = Set<Change>()
     for (choice, lost) in stakes {
       if choice.winner == loser { continue }
-      if lost.any(change => @hand(loser).revision.keeps(disputes.inventory(loser), change)) {
+      if lost.any(change => @revision(loser).keeps(disputes.inventory(loser), change)) {
         fail Refusal.contradiction(choice)
       }
 
@@ -109,8 +106,8 @@ fn Table.settle_named(edit self, named: [Choice]) {
 fn Table.settle_rest(edit self, winner: Side) {
   loser = winner.other()
 
-  // The search could read a revised copy so that the same change is back, and never finish.
-  var seen: List<Revision> = [@hand(loser).revision]
+  // If giving something up ever changed nothing, its conflict would stay, and this would never end.
+  var seen: List<Revision> = [@revision(loser)]
   loop {
     @settle_crossings(@draft.conflicts_where(reason => reason is :crossing))
     forfeit = @forfeit_of_rest(loser) else return
@@ -126,7 +123,7 @@ fn Table.forfeit_of_rest(self, loser: Side) -> Forfeit? {
   conflicts = @draft.conflicts_where(_ => true)
   if conflicts.is_empty() { return none }
   disputes = Disputes(@overlay, @draft)
-  (before, inventory) = (@hand(loser).revision, disputes.inventory(loser))
+  (before, inventory) = (@revision(loser), disputes.inventory(loser))
   var given_up = Set<Change>()
   for causes in Set.of(conflicts.map(at => disputes.causes(loser, at))) {
     lost = inventory.with_dependents(causes)
@@ -141,24 +138,21 @@ fn Table.forfeit_of_rest(self, loser: Side) -> Forfeit? {
 data Forfeit { side: Side, revision: Revision, losses: List<Loss> }
 
 fn Table.forfeit(self, disputes: Disputes, side: Side, given_up: Set<Change>) -> Forfeit {
-  (before, inventory) = (@hand(side).revision, disputes.inventory(side))
+  (before, inventory) = (@revision(side), disputes.inventory(side))
   Forfeit {
     side,
-    revision: before.without(inventory, given_up),
+    revision: before.without(@basis, inventory, given_up),
     losses: before.labels(inventory, given_up).map(label => Loss { side, label }),
   }
 }
 
 fn Table.accept(edit self, take forfeit: Forfeit) {
-  var reading = @basis.search(forfeit.revision.map())
-  reading.fill_ins = forfeit.revision.fill_ins()
-  hand = Hand { reading, revision: forfeit.revision }
-  if forfeit.side is :ours { @ours = hand } else { @theirs = hand }
+  if forfeit.side is :ours { @ours = forfeit.revision } else { @theirs = forfeit.revision }
   @losses += forfeit.losses
 }
 
 fn Table.merge_again(edit self) {
-  @overlay = @basis.lay_over(@ours.reading, @theirs.reading)
+  @overlay = @basis.lay_over(@ours.as_edit(), @theirs.as_edit())
   @draft = @overlay.draft()
   if @crossings.is_empty() { return }
   @draft.outcomes.bounds().each_point(at => {
@@ -190,7 +184,7 @@ fn Table.line_as_read(self, direction: Direction, at: Int) -> Line {
   if line.base is not none { return Line { base: line.base, ours: none, theirs: none } }
   Line {
     base: none,
-    ours: line.ours.map(index => @ours.revision.origin_of(direction, index)),
-    theirs: line.theirs.map(index => @theirs.revision.origin_of(direction, index)),
+    ours: line.ours.map(index => @ours.origin_of(direction, index)),
+    theirs: line.theirs.map(index => @theirs.origin_of(direction, index)),
   }
 }

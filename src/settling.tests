@@ -1,3 +1,5 @@
+import random { Rng }
+import ./grid { Grid }
 import ./helpers { level_of }
 import ./report
 
@@ -601,6 +603,13 @@ test "only its mover can win against an unclear move" {
   expect refusal(twins, "theirs:2,3") == "--take theirs:2,3: an unclear move can't be given up"
 }
 
+test "only its mover can win an X where an unclear move began" {
+  scene = twins.replace("#o$#", "+o.#")
+  expect refusal(scene, "theirs:2,1").ends_with("an unclear move can't be given up")
+  expect marks(settle_scene(scene, "theirs")) == "X"
+  expect marks(settle_scene(scene, "ours")) == ""
+}
+
 test "an unclear move isn't given up as a patch, where something landed on its new place" {
   scene = """
     ####..####...1 | .............1 | ####..####...1
@@ -723,4 +732,55 @@ test "what comes back needn't be in the loser's legend any more" {
     ~~~ |     | ~~~ | ~~~ | ...
     ~~~ |     | ~$~ | ~$~ | ...
     """)
+}
+
+fn scribble(edit rng: Rng) -> Level {
+  level_of(Grid.filled_by(1 + rng.below(7), 1 + rng.below(7), _ => u32(".#$"[rng.below(3)])))
+}
+
+// With so few kinds of tile, chance likenesses are common, and so is every kind of conflict.
+test "on any small maps, a plain choice leaves only what can't be won" {
+  var rng = random.new(each(0..2000))
+  (base, ours, theirs) = (scribble(edit rng), scribble(edit rng), scribble(edit rng))
+  settled = settle(base, ours, theirs, read_choices("ours"))
+  expect settled.losses.all(loss => loss.side is :theirs)
+  expect settled.losses.is_empty() or not merge.merge(base, ours, theirs).conflicts.is_empty()
+  expect marks(settled).trim_chars("0") == ""
+    or settled.merged.theirs?.moves.unclear.is_empty() == false
+}
+
+test "new lines that slid past a patch are the last of their like again, once it's given up" {
+  scene = """
+    a......A | a........A | a......A | a........A | ..........
+    b......B | b........B | b...###+ | b........B | ..........
+    c......C | d........D | c......o | d........D | ..........
+    d......D | e........E | d......D | e....k...E | ..........
+    e......E |            | e....k.E |            |
+    """
+  expect report.summary(settle_scene(scene, "ours")).has("ours: inserted columns 5-6")
+  check("ours", ["theirs gave up: changed 5 tiles from row 2, column 5"], scene)
+}
+
+test "new lines stay where they were found, though the item that showed it is given up" {
+  check("theirs", ["ours gave up: changed 1 tile from row 2, column 3"], """
+    1.....A | 1......A | 1.....A | 1......A | ........
+    2.....B | 2.$....B | 3...k.C | 3....k.C | ........
+    3.....C | 3......C |         |          |
+    """)
+}
+
+test "a row that both inserted is given up at a ?, where the mover deleted the column" {
+  expect marks(
+    settle_scene(
+      """
+        .$$#.$ | ## | ####
+        $..#.# | $# | .$#.
+        $$#.#. | #$ | #..$
+               | .. | .#$$
+               | $# | .#..
+               | .. | ...$
+        """,
+      "ours",
+    )
+  ) == ""
 }

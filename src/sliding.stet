@@ -9,6 +9,7 @@ import ./grid { Grid, Point, Rect }
 import ./overlay { Overlay }
 import ./pairing { Pairing, Run }
 import ./routes
+import ./tiles { Tile }
 
 // Where each person's lines are.
 pub data Placing { ours: Alignment, theirs: Alignment }
@@ -74,7 +75,7 @@ fn Slider.slide(self, run: Run, edit placing: Placing) {
 
   if @is_laid_over(run, placing) or not @cuts(run, placing) { return }
   lines = placing.lines(@side, @direction)
-  (first, last) = @range_of(run, lines)
+  (first, last) = range_of(@overlay.edit_by(@side).map, @direction, run, lines)
   rooms = @rooms_lengthened(run, placing)
   for start in reverse first..=last {
     slid = placing.with_lines(@side, @direction, lines.with_run_at(run, start))
@@ -117,29 +118,28 @@ fn Slider.is_in(self, run: Run, line: Line) -> Bool {
 
 // The first and last line of the copy that the run could start at. It can pass an old line that's
 // just like the one at its far end, since the copy is then the same.
-fn Slider.range_of(self, run: Run, lines: Pairing) -> (Int, Int) {
+fn range_of(map: Grid<Tile>, direction: Direction, run: Run, lines: Pairing) -> (Int, Int) {
   origins = lines.backward()
   var first = run.start, last = run.start
   while first > 0
       and origins[first - 1] is not none
-      and @are_alike(first - 1, first - 1 + run.size()) {
+      and are_alike(map, direction, first - 1, first - 1 + run.size()) {
     first -= 1
   }
 
   while last + run.size() < origins.size
       and origins[last + run.size()] is not none
-      and @are_alike(last, last + run.size()) {
+      and are_alike(map, direction, last, last + run.size()) {
     last += 1
   }
 
   (first, last)
 }
 
-fn Slider.are_alike(self, one: Int, other: Int) -> Bool {
-  map = @overlay.edit_by(@side).map
-  for along in 0..@direction.pick(map.height, map.width) {
-    meaning = map.at(@direction.point(one, along)).meaning
-    if meaning != map.at(@direction.point(other, along)).meaning { return false }
+fn are_alike(map: Grid<Tile>, direction: Direction, one: Int, other: Int) -> Bool {
+  for along in 0..direction.pick(map.height, map.width) {
+    meaning = map.at(direction.point(one, along)).meaning
+    if meaning != map.at(direction.point(other, along)).meaning { return false }
   }
 
   true
@@ -208,6 +208,34 @@ fn Slider.cuts_a_room(self, canvas: Canvas, foreign: [Int]) -> Bool {
   }
 
   false
+}
+
+// For each line of a copy, how far it is from where the search put it, if it's a new one that slid.
+pub fn ways_back(searched: Pairing, slid: Pairing) -> List<Int> {
+  var ways = List.filled(slid.after_size, 0)
+  homes = unpaired_lines(searched)
+  for nth, line in unpaired_lines(slid) { ways[line] = homes[nth] - line }
+  ways
+}
+
+fn unpaired_lines(lines: Pairing) -> List<Int> {
+  origins = lines.backward()
+  List.filled_by(origins.size, line => line).filter(line => origins[line] is none)
+}
+
+// Slides each run of new lines back by its way, or as far as the copy now lets it.
+pub fn slid_back(map: Grid<Tile>, direction: Direction, lines: Pairing, ways: [Int]) -> Pairing {
+  var placed = copy lines, end = ways.size
+  for start in reverse 0..ways.size {
+    if start > 0 and ways[start - 1] == ways[start] { continue }
+    run = Run { start, end }
+    end = start
+    if ways[start] == 0 { continue }
+    (first, last) = range_of(map, direction, run, placed)
+    placed = placed.with_run_at(run, (start + ways[start]).clamp(first, last))
+  }
+
+  placed
 }
 
 // Whether a copy in which the search found nothing still has its lines where they were.

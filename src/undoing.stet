@@ -1,7 +1,12 @@
 // Takes the changes that were given up out of a copy.
 part of revision
 
-pub fn Revision.without(self, inventory: Inventory, given_up: Set<Change>) -> Revision {
+pub fn Revision.without(
+  self,
+  basis: Basis,
+  inventory: Inventory,
+  given_up: Set<Change>,
+) -> Revision {
   Inventory { overlay, side, .. } = inventory
   canvas = overlay.canvas
   var sheet = Sheet {
@@ -20,7 +25,22 @@ pub fn Revision.without(self, inventory: Inventory, given_up: Set<Change>) -> Re
   sheet.bring_back_lines()
   for change in given_up { sheet.redraw_tiles(change) }
   sheet.put_rooms_in_place()
-  sheet.cut_out(@kept)
+  (columns, rows) = (sheet.lines(:columns), sheet.lines(:rows))
+  cells = sheet.cut_out(columns, rows)
+  map = cells.map(cell => cell.tile)
+  Alignment { columns: searched_columns, rows: searched_rows } = @explanation.alignment
+  alignment = Alignment {
+    columns: sheet.pairing(:columns, searched_columns, map),
+    rows: sheet.pairing(:rows, searched_rows, map),
+  }
+
+  Revision {
+    cells,
+    explanation: basis.recheck(map, Explanation { alignment, moves: sheet.moves(columns, rows) }),
+    columns: columns.map(x => sheet.column_origins[x]),
+    rows: rows.map(y => sheet.row_origins[y]),
+    kept: @kept,
+  }
 }
 
 // A copy that's being revised, laid on the canvas. It has no cell where a tile has to be guessed.
@@ -97,7 +117,11 @@ fn Sheet.redraw_tiles(edit self, change: Change) {
     :edits(_) | :erasure(_) | :patch(_) | :lone_tile(_) => for at in @inventory.footprint(change) {
       @take_back(at)
     }
-    :clash(_, at) => @draw(at, @yielded_tile(at))
+    :clash(_, at) => {
+      cell = @new_cell(at, @yielded_tile(at))
+      is_on_new_line = @inventory.overlay.original.at(at) is none
+      @cells.set(at, Cell { ..cell, is_fill_in: is_on_new_line })
+    }
     :deleted(_) | :inserted(_) | :move(_) => {}
     :unclear_move => panic("an unclear move is never given up")
   }
@@ -135,12 +159,7 @@ fn Sheet.put_rooms_in_place(edit self) {
   var vacated = List<(Point, Tile?)>(), placed = List<(Point, Cell?)>()
   for move, block in @inventory.moves() {
     steps = @inventory.steps(move)
-    corner = steps[0].1
-    first = Point {
-      x: columns.partition_point(x => x < corner.x),
-      y: rows.partition_point(y => y < corner.y),
-    }
-
+    first = in_revision(columns, rows, steps[0].1)
     (is_given_up, filler) = (@given_up.has(:move(move)), @inventory.filler(move))
     for index, (from, to) in steps {
       width = block.source.width()
@@ -161,13 +180,12 @@ fn Sheet.put_rooms_in_place(edit self) {
 }
 
 // Leaves out the lines that the revised copy lacks, and guesses its missing tiles as at a crossing.
-fn Sheet.cut_out(self, kept: [Label]) -> Revision {
+fn Sheet.cut_out(self, columns: [Int], rows: [Int]) -> Grid<Cell> {
   Inventory { overlay, side, .. } = @inventory
   outcomes =
     @cells.map(cell => if cell is some(drawn) { Outcome.settled(drawn.tile) } else { :blank })
   usual = usual_tile(overlay.edit_by(side).map)
-  (columns, rows) = (@lines(:columns), @lines(:rows))
-  cells = Grid.filled_by(columns.size, rows.size, point => {
+  Grid.filled_by(columns.size, rows.size, point => {
     at = Point { x: columns[point.x], y: rows[point.y] }
     if @cells.at(at) is some(cell) { return cell }
     guess = crossing.filled(overlay.canvas, outcomes, at).shown() else usual
@@ -176,16 +194,53 @@ fn Sheet.cut_out(self, kept: [Label]) -> Revision {
     is_back = guess.meaning == overlay.work(side).actions.at(at).tile()?.meaning
     Cell { ..@new_cell(at, if is_back { usual } else { guess }), is_fill_in: true }
   })
-
-  Revision {
-    cells,
-    columns: columns.map(x => @column_origins[x]),
-    rows: rows.map(y => @row_origins[y]),
-    kept,
-  }
 }
 
 fn usual_tile(map: Grid<Tile>) -> Tile {
   usual = tiles.commonest(map.values().map(tile => tile.meaning))
   map.values().first_where(tile => tile.meaning == usual) else panic("a map isn't empty")
+}
+
+// Where a position on the canvas is in the revised copy, which has these of its lines.
+fn in_revision(columns: [Int], rows: [Int], at: Point) -> Point {
+  Point { x: columns.partition_point(x => x < at.x), y: rows.partition_point(y => y < at.y) }
+}
+
+// Pairs the revised copy's lines with the original's. New lines that had slid go back to where
+// they were `searched`, since they may have slid because of something that was given up.
+fn Sheet.pairing(self, direction: Direction, searched: Pairing, map: Grid<Tile>) -> Pairing {
+  Inventory { overlay, side, .. } = @inventory
+  slid = overlay.edit_by(side).explanation.alignment
+  ways_back = sliding.ways_back(searched, direction.pick(slid.columns, slid.rows))
+  lines = @lines(direction).map(at => overlay.canvas.axis(direction).lines[at])
+  var pairs = List<Pair>()
+  for after, line in lines {
+    if line.base is some(before) { pairs.push(Pair { before, after }) }
+  }
+
+  paired = Pairing { before_size: searched.before_size, after_size: lines.size, pairs }
+  sliding.slid_back(
+    map,
+    direction,
+    paired,
+    lines.map(line => ways_back[line.index(side) else return 0]),
+  )
+}
+
+// The moves that are left. One that raised no doubt may be unclear, and be gone with its new lines.
+fn Sheet.moves(self, columns: [Int], rows: [Int]) -> Moves {
+  var recognized = List<Block>()
+  for move, block in @inventory.moves() {
+    if not @given_up.has(:move(move)) { recognized.push(@renumbered(block, columns, rows)) }
+  }
+
+  removed = @given_up.filter_map(change => if change is :inserted(lines) { lines } else { none })
+  unclear = @inventory.overlay.edit_by(@inventory.side).explanation.moves.unclear
+    .filter(block => not removed.any(lines => lines.run_through(block.target())))
+  Moves { recognized, unclear: unclear.map(block => @renumbered(block, columns, rows)) }
+}
+
+fn Sheet.renumbered(self, block: Block, columns: [Int], rows: [Int]) -> Block {
+  corner = routes.target_of(@inventory.overlay.canvas, @inventory.side, block).corner()
+  Block { ..block, offset: in_revision(columns, rows, corner).minus(block.source.corner()) }
 }
