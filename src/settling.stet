@@ -124,8 +124,11 @@ fn Table.forfeit_of_rest(self, loser: Side) -> Forfeit? {
   if conflicts.is_empty() { return none }
   disputes = Disputes(@overlay, @draft)
   (before, inventory) = (@revision(loser), disputes.inventory(loser))
-  var given_up = Set<Change>()
-  for causes in Set.of(conflicts.map(at => disputes.causes(loser, at))) {
+  var given_up = Set<Change>(), judged = Set<List<Change>>()
+  for at in conflicts {
+    causes = disputes.causes(loser, at)
+    if judged.has(causes) { continue }
+    judged.add(causes)
     lost = inventory.with_dependents(causes)
     if lost.has(:unclear_move) or lost.any(change => before.keeps(inventory, change)) { continue }
     given_up.extend(lost)

@@ -1,13 +1,14 @@
 #!/bin/sh
 # Merges a map of 1,000 by 1,000 tiles with 1,200 rooms. One person widens it and moves 50 rooms, and
-# the other puts treasure in every room.
+# the other puts treasure in every room. Then the other also moves those 50 rooms, and loses.
 set -eu
 
 draw() {
-  awk -v is_rearranged="$1" -v has_treasure="$2" 'BEGIN {
+  awk -v is_rearranged="$1" -v has_treasure="$2" -v is_rival="${3:-0}" 'BEGIN {
     for (room = 0; room < 1200; room++) {
       width = 5 + room % 11; height = 6 + int(room / 11) % 10
       plot = is_rearranged && room < 50 ? 2 * (room * 37 % 1200) + 1 : 2 * room
+      if (is_rival && room < 50) plot = 2 * (room * 11 + 601) + 1
       left = plot % 49 * 20 + 2; top = int(plot / 49) * 20 + 2
       if (is_rearranged && left > 500) left += 30
       for (y = 0; y < height; y++) for (x = 0; x < width; x++)
@@ -35,3 +36,10 @@ start=$(date +%s)
 echo "the merge took $(( $(date +%s) - start )) s"
 head -n "$(wc -l < expected)" merged | cmp - expected
 [ "$(grep -c moved summary)" = 50 ]
+
+draw 0 1 1 > rival
+start=$(date +%s)
+"$PROGRAM" base ours rival --take ours --out merged 2> summary
+echo "taking a side took $(( $(date +%s) - start )) s"
+head -n "$(wc -l < expected)" merged | cmp - expected
+[ "$(grep -c 'theirs gave up: moved' summary)" = 50 ]
