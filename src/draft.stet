@@ -4,7 +4,6 @@ import ./canvas { Axis, Canvas, Line }
 import ./crossing
 import ./grid { Grid, Point }
 import ./rules { Outcome, Reason }
-import ./tiles { Tile }
 
 // The merged map, before it has symbols. `columns` and `rows` say where its lines are on the
 // canvas.
@@ -34,7 +33,11 @@ pub fn Draft.conflicts_where(self, is_wanted: fn(Reason) -> Bool) -> List<Point>
   found
 }
 
-pub fn Draft.settle(edit self, at: Point, tile: Tile) { @outcomes.set(at, :settled(tile)) }
+pub fn Draft.with_outcomes(self, take outcomes: Grid<Outcome>) -> Draft {
+  require outcomes.bounds() == @outcomes.bounds()
+
+  Draft { ..self, outcomes }
+}
 
 // What has to be marked at a position, whatever was decided there.
 pub data Damage { is_stretched: Bool = false, is_torn: Bool = false, is_gap: Bool = false }

@@ -5,7 +5,7 @@ import ./changes { Change, Loss }
 import ./choices { Choice, Refusal }
 import ./disputes { Disputes }
 import ./draft { Draft }
-import ./grid { Point }
+import ./grid { Grid, Point }
 import ./level { Level }
 import ./merge { Basis, Merged }
 import ./overlay { Overlay }
@@ -28,7 +28,7 @@ pub fn settle(base: Level, ours: Level, theirs: Level, wanted: [Choice]) -> Sett
     (table.overlay.our_edit.explanation, table.overlay.their_edit.explanation)
   if not named.is_empty() { table.settle_named(named) }
   if winner_of_rest is some(winner) { table.settle_rest(winner) }
-  merged = table.basis.draw(table.overlay, table.draft)
+  merged = table.basis.draw(table.overlay, table.final_draft())
   Settled { merged: Merged { ..merged, ours: our_work, theirs: their_work }, losses: table.losses }
 }
 
@@ -157,23 +157,41 @@ fn Table.accept(edit self, take forfeit: Forfeit) {
 fn Table.merge_again(edit self) {
   @overlay = @basis.lay_over(@ours.as_edit(), @theirs.as_edit())
   @draft = @overlay.draft()
-  if @crossings.is_empty() { return }
-  @draft.outcomes.bounds().each_point(at => {
-    tile = @crossings.get(@lines_through(at)) else return
-    is_guess = @overlay.outcome_at(@draft.place_of(at)) is :blank
-    if is_guess and @draft.reason_at(at) is none | some(:crossing) { @draft.settle(at, tile) }
-  })
 }
 
-// Leaves each of these tiles as it's drawn, now and in any later merge.
+// Notes how each of these tiles is drawn, unless it was settled before.
 fn Table.settle_crossings(edit self, marked: [Point]) {
   if marked.is_empty() { return }
   placeholder = @basis.placeholder(@overlay)
   for at in marked {
-    tile = @draft.outcomes.at(at).shown() else placeholder
-    @crossings[@lines_through(at)] = tile
-    @draft.settle(at, tile)
+    lines = @lines_through(at)
+    if not @crossings.has(lines) {
+      @crossings[lines] = @draft.outcomes.at(at).shown() else placeholder
+    }
   }
+}
+
+// The draft, with each + that was settled as it was drawn then.
+fn Table.final_draft(self) -> Draft {
+  // It only differs where nobody has a tile.
+  claim result.columns == @draft.columns and result.rows == @draft.rows
+  claim every at: Point {
+    if result.outcomes.contains(at) and result.outcomes.cell(at) != @draft.outcomes.cell(at) {
+      @overlay.outcome_at(@draft.place_of(at)) is :blank
+    }
+  }
+
+  if @crossings.is_empty() { return @draft }
+  @draft.with_outcomes(Grid.filled_by(@draft.outcomes.width, @draft.outcomes.height, at => {
+    outcome = @draft.outcomes.at(at)
+    tile = @crossings.get(@lines_through(at)) else return outcome
+    is_guess = @overlay.outcome_at(@draft.place_of(at)) is :blank
+    if is_guess and outcome is :settled(_) | :conflict(:crossing, _) {
+      :settled(tile)
+    } else {
+      outcome
+    }
+  }))
 }
 
 // The column and the row of a tile of the merged map, in terms that outlast a revision.
