@@ -223,8 +223,14 @@ fn Inventory.is_filler(self, at: Point, move: Int) -> Bool {
 
 // These changes, and all that go with them.
 pub fn Inventory.with_dependents(self, causes: [Change]) -> List<Change> {
+  // Each is a cause, or goes with one that's before it.
+  claim every cause in causes { result.has(cause) }
+  claim @stems_from(result, causes)
+
   var found = Set.of(causes), done = 0
   while done < found.size {
+    invariant @stems_from(found.keys(), causes) and every cause in causes { found.has(cause) }
+
     found.extend(@dependents(found.key_at(done)))
     done += 1
   }
@@ -316,4 +322,14 @@ fn Inventory.is_edit(self, from: Point, to: Point) -> Bool {
   was = @overlay.original.at(from) else panic("a room comes from the original")
   now = @work().actions.at(to).tile()?.meaning
   now != was.meaning and now != @left_alone(was).meaning
+}
+
+spec fn Inventory.stems_from(self, found: [Change], causes: [Change]) -> Bool {
+  every i, change in found {
+    causes.has(change) or any j in 0..i { @goes_with(change, found[j]) }
+  }
+}
+
+spec fn Inventory.goes_with(self, change: Change, other: Change) -> Bool {
+  @dependents(other) returns _ and @dependents(other).has(change)
 }

@@ -2,7 +2,6 @@
 
 import ./canvas { Side }
 import ./grid { Point }
-import ./rules { Reason }
 
 // One value of --take. `at` is a tile of the merge without --take, or none for all the rest.
 pub data Choice { winner: Side, at: Point? = none }
@@ -35,7 +34,8 @@ fn read_line(digits: Str) -> Int? {
 pub type Refusal =
   | both_sides
   | no_conflict(Choice)
-  | unwinnable(Choice, Reason)
+  | emptied(Choice)        // it names a 0
+  | unclear_move(Choice)   // it would have one given up
   | contradiction(Choice)  // it gives up what another choice keeps
 
 // The side that wins the conflicts that aren't named, if any does.

@@ -1285,9 +1285,9 @@ test "named choices are refused for a reason, or leave each item there, in confl
   settled = settling.settle(base, copies[0], copies[1], wanted) catch Refusal(refusal) {
     expect match refusal {
       :contradiction(_) => wanted[0].winner != wanted[1].winner and wanted[1].at is not none
-      :unwinnable(choice, _) =>
+      :unclear_move(choice) =>
         has_unclear_move(merge.merge(base, copies[0], copies[1]), choice.winner.other())
-      :both_sides | :no_conflict(_) => false
+      :both_sides | :no_conflict(_) | :emptied(_) => false
     }
 
     return

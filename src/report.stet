@@ -71,8 +71,8 @@ pub fn refusal(reason: Refusal) -> Text {
   match reason {
     :both_sides => "--take ours and --take theirs can't both be given"
     :no_conflict(choice) => "--take {choice}: there's no conflict at that tile"
-    :unwinnable(choice, :emptied) => "--take {choice}: nobody can win a 0"
-    :unwinnable(choice, _) => "--take {choice}: an unclear move can't be given up"
+    :emptied(choice) => "--take {choice}: nobody can win a 0"
+    :unclear_move(choice) => "--take {choice}: an unclear move can't be given up"
     :contradiction(choice) => "--take {choice}: that gives up what another --take keeps"
   }
 }

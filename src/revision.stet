@@ -37,6 +37,8 @@ pub type Revision {
 }
 
 pub fn Revision.new(edited: Edit) -> Revision {
+  claim result.has_tiles(edited.map)
+
   Edit { map, explanation, .. } = edited
   Revision {
     explanation,
@@ -47,6 +49,8 @@ pub fn Revision.new(edited: Edit) -> Revision {
 }
 
 pub fn Revision.as_edit(self) -> Edit {
+  claim @has_tiles(result.map)
+
   var fill_ins = Set<Point>()
   @cells.bounds().each_point(at => if @cells.at(at).is_fill_in { fill_ins.add(at) })
   Edit { map: @cells.map(cell => cell.tile), explanation: @explanation, fill_ins }
@@ -59,6 +63,8 @@ pub fn Revision.origin_of(self, direction: Direction, line: Int) -> Int {
 
 // Notes that a change won at a named tile.
 pub fn Revision.keep(edit self, inventory: Inventory, change: Change) {
+  claim @has_same_tiles(old self)
+
   if @label_of(inventory, change) is some(label) { @kept.push_unique(label) }
   for at in inventory.substance(change) {
     point = inventory.in_copy(at)
@@ -105,6 +111,13 @@ fn Revision.label_of(self, inventory: Inventory, change: Change) -> Label? {
 
 // Names the changes that are about to be given up. A single tile isn't named if it goes with more.
 pub fn Revision.labels(self, inventory: Inventory, given_up: Set<Change>) -> List<Label> {
+  // Each move and each run of lines is named, and so is each patch, erasure or room that has tiles.
+  claim every change in given_up {
+    if change is not :clash(_, _) | :lone_tile(_) and @name_of(inventory, change) is some(label) {
+      result.has(label)
+    }
+  }
+
   wholes = given_up.filter(change => change is not :clash(_, _) | :lone_tile(_)).keys()
   var counted = Set.of(wholes.flat_map(change => inventory.footprint(change)))
   var clashes = Map<Int, List<Point>>(), lone_tiles = List<Point>()
@@ -119,11 +132,12 @@ pub fn Revision.labels(self, inventory: Inventory, given_up: Set<Change>) -> Lis
   }
 
   groups = clashes.values() + Groups(lone_tiles).members
-  labels = wholes.filter_map(change => {
-    @label_of(inventory, change) else @label_of_tiles(inventory, inventory.footprint(change))
-  })
-
+  labels = wholes.filter_map(change => @name_of(inventory, change))
   (labels + groups.filter_map(places => @label_of_tiles(inventory, places))).sorted_by(rank)
+}
+
+fn Revision.name_of(self, inventory: Inventory, change: Change) -> Label? {
+  @label_of(inventory, change) else @label_of_tiles(inventory, inventory.footprint(change))
 }
 
 // It's none for the edits inside a room that has none.
@@ -140,4 +154,14 @@ fn rank(label: Label) -> (Int, Int, Int) {
     :moved(block) => (4, block.source.top, block.source.left)
     :tiles(_, first) => (5, first.y, first.x)
   }
+}
+
+pub spec fn Revision.has_tiles(self, map: Grid<Tile>) -> Bool {
+  @cells.bounds() == map.bounds() and every at: Point {
+    if map.contains(at) { @cells.cell(at).tile == map.cell(at) }
+  }
+}
+
+pub spec fn Revision.has_same_tiles(self, other: Revision) -> Bool {
+  @cells.is_like(other.cells, (one, another) => one.tile == another.tile)
 }

@@ -1,14 +1,16 @@
 // Settles conflicts by taking a side. The loser's copy is revised, and the merge is done again.
 
 import ./canvas { Direction, Line, Side }
-import ./changes { Change, Loss }
+import ./changes { Change, Inventory, Label, Loss }
 import ./choices { Choice, Refusal }
 import ./disputes { Disputes }
 import ./draft { Draft }
+import ./explain { Explanation }
 import ./grid { Grid, Point }
 import ./level { Level }
 import ./merge { Basis, Merged }
 import ./overlay { Overlay }
+import ./promises
 import ./revision { Revision }
 import ./tiles { Tile }
 
@@ -16,26 +18,41 @@ import ./tiles { Tile }
 pub data Settled { merged: Merged, losses: List<Loss> = [] }
 
 pub fn settle(base: Level, ours: Level, theirs: Level, wanted: [Choice]) -> Settled {
-  winner_of_rest = choices.winner_of_rest(wanted)
+  // Without --take, it's the merge as it is.
+  claim if succeeds and wanted.is_empty() {
+    result.losses.is_empty() and last merge.merge returned merged and result.merged == merged
+  }
+
+  rest = choices.winner_of_rest(wanted)
   named = wanted.filter(choice => choice.at is not none)
   if wanted.is_empty() or ours == base or theirs == base {
     if named.first() is some(choice) { fail Refusal.no_conflict(choice) }
     return Settled { merged: merge.merge(base, ours, theirs) }
   }
 
-  var table = Table(Basis(base, ours, theirs), ours, theirs)
-  (our_work, their_work) =
-    (table.overlay.our_edit.explanation, table.overlay.their_edit.explanation)
-  if not named.is_empty() { table.settle_named(named) }
-  if winner_of_rest is some(winner) { table.settle_rest(winner) }
+  table = play(base, ours, theirs, named, rest)
+  (our_work, their_work) = table.recognized
   merged = table.basis.draw(table.overlay, table.final_draft())
   Settled { merged: Merged { ..merged, ours: our_work, theirs: their_work }, losses: table.losses }
 }
 
+// Makes the named choices, and then lets `rest` win what's left.
+fn play(base: Level, ours: Level, theirs: Level, named: [Choice], rest: Side?) -> Table {
+  // Rule 13. A side that no choice goes against gives up nothing, and is merged as it was read.
+  claim if succeeds and never_loses(:ours, named, rest) { result.has_all_of(:ours, ours) }
+  claim if succeeds and never_loses(:theirs, named, rest) { result.has_all_of(:theirs, theirs) }
+
+  var table = Table(Basis(base, ours, theirs), ours, theirs)
+  if not named.is_empty() { table.settle_named(named) }
+  if rest is some(winner) { table.settle_rest(winner) }
+  table
+}
+
 // The two copies as they now stand, and their merge. `crossings` has the tile of each + that was
-// settled, by its column and its row.
+// settled, by its column and its row. `recognized` has what was found in the copies that were read.
 type Table {
   basis: Basis,
+  recognized: (Explanation, Explanation),
   ours: Revision,
   theirs: Revision,
   overlay: Overlay,
@@ -43,14 +60,23 @@ type Table {
   losses: List<Loss> = [],
   crossings: Map<(Line, Line), Tile> = Map(),
 }
+  // Whatever is left of either copy is in the merged map, or is marked.
+  claim every side: Side {
+    every at: Point {
+      if @overlay.canvas.contains(at) { promises.nothing_is_lost(@overlay, @draft, side, at) }
+    }
+  }
 
 fn Table.new(take basis: Basis, our_level: Level, their_level: Level) -> Table {
+  claim result.has_all_of(:ours, our_level) and result.has_all_of(:theirs, their_level)
+
   (our_edit, their_edit) =
     basis.search(basis.glossary.tiles(our_level), basis.glossary.tiles(their_level))
   (ours, theirs) = (Revision(our_edit), Revision(their_edit))
   overlay = basis.lay_over(our_edit, their_edit)
   draft = overlay.draft()
-  Table { basis, ours, theirs, overlay, draft }
+  recognized = (overlay.our_edit.explanation, overlay.their_edit.explanation)
+  Table { basis, recognized, ours, theirs, overlay, draft }
 }
 
 fn Table.revision(self, side: Side) -> read Revision {
@@ -59,56 +85,72 @@ fn Table.revision(self, side: Side) -> read Revision {
 
 // Makes the choices that name a tile, all together.
 fn Table.settle_named(edit self, named: [Choice]) {
+  claim every side: Side {
+    if succeeds and never_loses(side, named, none) { @spares(side, old self) }
+  }
+
   disputes = Disputes(@overlay, @draft)
-  var stakes = List<(Choice, List<Change>)>(), crossings = List<Point>()
-  for choice in named {
-    marked = choice.at else panic("each choice names a tile")
-    reason = @draft.reason_at(marked) else fail Refusal.no_conflict(choice)
-    settled = disputes.settled_with(marked)
-    if reason is :crossing {
-      crossings += settled
-      continue
-    }
-
-    loser = choice.winner.other()
-    lost =
-      disputes.inventory(loser).with_dependents(settled.flat_map(at => disputes.causes(loser, at)))
-    if lost.is_empty() or lost.has(:unclear_move) { fail Refusal.unwinnable(choice, reason) }
-    stakes.push((choice, lost))
-
-    edit winner = if choice.winner is :ours { @ours } else { @theirs }
-    for change in Set.of(settled.flat_map(at => disputes.causes(choice.winner, at))) {
-      winner.keep(disputes.inventory(choice.winner), change)
-    }
-  }
-
-  var forfeits = List<Forfeit>()
-  for loser in Side.all {
-    var given_up = Set<Change>()
-    for (choice, lost) in stakes {
-      if choice.winner == loser { continue }
-      if lost.any(change => @revision(loser).keeps(disputes.inventory(loser), change)) {
-        fail Refusal.contradiction(choice)
-      }
-
-      given_up.extend(lost)
-    }
-
-    if not given_up.is_empty() { forfeits.push(@forfeit(disputes, loser, given_up)) }
-  }
-
-  @settle_crossings(crossings)
-  for forfeit in take forfeits { @accept(forfeit) }
+  ours = @forfeit_of_named(disputes, :ours, named)
+  theirs = @forfeit_of_named(disputes, :theirs, named)
+  tiles = named.flat_map(choice => disputes.settled_with(choice.at else panic("it names a tile")))
+  @settle_crossings(tiles.filter(at => @draft.reason_at(at) == :crossing))
+  @accept(ours)
+  @accept(theirs)
   @merge_again()
+}
+
+// One person's copy, with a note of what they win at named tiles, and without what they lose there.
+fn Table.forfeit_of_named(self, disputes: Disputes, side: Side, named: [Choice]) -> Forfeit {
+  claim if succeeds { result.side == side }
+  claim if succeeds and never_loses(side, named, none) { @is_harmless(result) }
+
+  inventory = disputes.inventory(side)
+  var kept = copy @revision(side)
+  for choice in named {
+    invariant kept.has_same_tiles(@revision(side))
+
+    if choice.winner != side { continue }
+    for change in stakes(disputes, side, choice) {
+      invariant kept.has_same_tiles(@revision(side))
+
+      kept.keep(inventory, change)
+    }
+  }
+
+  var given_up = Set<Change>()
+  for choice in named {
+    invariant given_up.is_empty() or not never_loses(side, named, none)
+
+    if choice.winner == side { continue }
+    lost = inventory.with_dependents(stakes(disputes, side, choice))
+    if lost.has(:unclear_move) { fail Refusal.unclear_move(choice) }
+    if lost.any(change => kept.keeps(inventory, change)) { fail Refusal.contradiction(choice) }
+    given_up.extend(lost)
+  }
+
+  if given_up.is_empty() { return Forfeit { side, revision: kept, labels: [] } }
+  @forfeit(side, kept, inventory, given_up)
+}
+
+// This person's changes in the conflict that a choice names.
+fn stakes(disputes: Disputes, side: Side, choice: Choice) -> List<Change> {
+  marked = choice.at else panic("it names a tile")
+  reason = disputes.draft.reason_at(marked) else fail Refusal.no_conflict(choice)
+  if reason is :emptied { fail Refusal.emptied(choice) }
+  Set.of(disputes.settled_with(marked).flat_map(at => disputes.causes(side, at))).keys()
 }
 
 // Settles every conflict that it can at once, and again any that arise.
 fn Table.settle_rest(edit self, winner: Side) {
+  claim @spares(winner, old self)
+
   loser = winner.other()
 
   // If giving something up ever changed nothing, its conflict would stay, and this would never end.
   var seen: List<Revision> = [@revision(loser)]
   loop {
+    invariant @spares(winner, old self)
+
     @settle_crossings(@draft.conflicts_where(reason => reason is :crossing))
     forfeit = @forfeit_of_rest(loser) else return
     if seen.has(forfeit.revision) { return }
@@ -120,6 +162,8 @@ fn Table.settle_rest(edit self, winner: Side) {
 
 // What the loser gives up for all the conflicts that they can lose, if there are any.
 fn Table.forfeit_of_rest(self, loser: Side) -> Forfeit? {
+  claim result is not some(found) or found.side == loser
+
   conflicts = @draft.conflicts_where(_ => true)
   if conflicts.is_empty() { return none }
   disputes = Disputes(@overlay, @draft)
@@ -134,33 +178,47 @@ fn Table.forfeit_of_rest(self, loser: Side) -> Forfeit? {
     given_up.extend(lost)
   }
 
-  if given_up.is_empty() { none } else { @forfeit(disputes, loser, given_up) }
+  if given_up.is_empty() { none } else { @forfeit(loser, before, inventory, given_up) }
 }
 
 // A copy without some changes, and the names of those.
-data Forfeit { side: Side, revision: Revision, losses: List<Loss> }
+data Forfeit { side: Side, revision: Revision, labels: List<Label> }
 
-fn Table.forfeit(self, disputes: Disputes, side: Side, given_up: Set<Change>) -> Forfeit {
-  (before, inventory) = (@revision(side), disputes.inventory(side))
+fn Table.forfeit(
+  self,
+  side: Side,
+  before: Revision,
+  inventory: Inventory,
+  given_up: Set<Change>,
+) -> Forfeit {
   Forfeit {
     side,
     revision: before.without(@basis, inventory, given_up),
-    losses: before.labels(inventory, given_up).map(label => Loss { side, label }),
+    labels: before.labels(inventory, given_up),
   }
 }
 
 fn Table.accept(edit self, take forfeit: Forfeit) {
+  claim @spares(forfeit.side.other(), old self)
+  claim if (old self).is_harmless(forfeit) { @spares(forfeit.side, old self) }
+  claim identical(@revision(forfeit.side.other()), (old self).revision(forfeit.side.other()))
+
   if forfeit.side is :ours { @ours = forfeit.revision } else { @theirs = forfeit.revision }
-  @losses += forfeit.losses
+  @losses += forfeit.labels.map(label => Loss { side: forfeit.side, label })
 }
 
 fn Table.merge_again(edit self) {
-  @overlay = @basis.lay_over(@ours.as_edit(), @theirs.as_edit())
-  @draft = @overlay.draft()
+  claim every side: Side { @spares(side, old self) }
+
+  overlay = @basis.lay_over(@ours.as_edit(), @theirs.as_edit())
+  draft = overlay.draft()
+  (@overlay, @draft) = (overlay, draft)
 }
 
 // Notes how each of these tiles is drawn, unless it was settled before.
 fn Table.settle_crossings(edit self, marked: [Point]) {
+  claim identical(self, Table { ..old self, crossings: @crossings })
+
   if marked.is_empty() { return }
   placeholder = @basis.placeholder(@overlay)
   for at in marked {
@@ -208,4 +266,27 @@ fn Table.line_as_read(self, direction: Direction, at: Int) -> Line {
     ours: line.ours.map(index => @ours.origin_of(direction, index)),
     theirs: line.theirs.map(index => @theirs.origin_of(direction, index)),
   }
+}
+
+// The terms of the claims above.
+
+spec fn never_loses(side: Side, named: [Choice], rest: Side?) -> Bool {
+  rest != side.other() and every choice in named { choice.winner == side }
+}
+
+// Whether this person has given up nothing, and the map that's merged for them is this level's.
+spec fn Table.has_all_of(self, side: Side, level: Level) -> Bool {
+  @basis.glossary.reads(level, @overlay.edit_by(side).map)
+    and @revision(side).has_tiles(@overlay.edit_by(side).map)
+    and every loss in @losses { loss.side != side }
+}
+
+spec fn Table.spares(self, side: Side, before: Table) -> Bool {
+  every level: Level {
+    if before.has_all_of(side, level) { @has_all_of(side, level) }
+  }
+}
+
+spec fn Table.is_harmless(self, forfeit: Forfeit) -> Bool {
+  forfeit.labels.is_empty() and forfeit.revision.has_same_tiles(@revision(forfeit.side))
 }
