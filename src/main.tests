@@ -431,3 +431,16 @@ test "a --take that's malformed, or names no conflict, writes nothing" with scen
     expect read_file("earlier") == "an earlier result\n"
   })
 }
+
+test "standard error has what was recognized, then what was given up, and then the count"
+    with scenarios {
+  with_levels(() => {
+    run = run_command("hut moved wider --take theirs:3,9")
+    expect run.stdout.starts_with(wider_hut) and run.exit_code == 0
+    expect run.stderr.lines() == [
+      "ours: moved a 5x4 block from row 3, column 4 to row 5, column 13",
+      "ours gave up: moved a 5x4 block from row 3, column 4 to row 5, column 13",
+      "no conflicts",
+    ]
+  })
+}

@@ -784,3 +784,114 @@ test "a row that both inserted is given up at a ?, where the mover deleted the c
     )
   ) == ""
 }
+
+test "a named M is settled, and an X elsewhere stays" {
+  check(
+    "theirs:3,11",
+    ["ours gave up: moved a 5x4 block from row 3, column 3 to row 3, column 11"],
+    """
+      ######################## | ######################## | ######################## | ######################## | ........................
+      #......................# | #......................# | #......................# | #......................# | ........................
+      #.#####................# | #.........#####........# | #......................# | #......................# | ........................
+      #.#...#................# | #.........#k..#........# | #......................# | #......................# | ........................
+      #.#...+................# | #.........#...+........# | #................#####.# | #................#####.# | ........................
+      #.#####................# | #.........#####........# | #................#..$#.# | #................#k.$#.# | ........................
+      #......................# | #......................# | #................#...+.# | #................#...+.# | ........................
+      #......................# | #..~~..................# | #...^^...........#####.# | #..~~^...........#####.# | ....X...................
+      #......................# | #..~~..................# | #...^^.................# | #..~~^.................# | ....X...................
+      #..#.##.###.####.#####.# | #..#.##.###.####.#####.# | #..#.##.###.####.#####.# | #..#.##.###.####.#####.# | ........................
+      ######################## | ######################## | ######################## | ######################## | ........................
+      """,
+  )
+}
+
+test "one side wins a named X, and the other wins the M" {
+  check(
+    "ours theirs:9,5",
+    [
+      "ours gave up: changed 2 tiles from row 8, column 5",
+      "theirs gave up: moved a 5x4 block from row 3, column 3 to row 5, column 18",
+    ],
+    """
+      ######################## | ######################## | ######################## | ######################## | ........................
+      #......................# | #......................# | #......................# | #......................# | ........................
+      #.#####................# | #.........#####........# | #......................# | #.........#####........# | ........................
+      #.#...#................# | #.........#k..#........# | #......................# | #.........#k.$#........# | ........................
+      #.#...+................# | #.........#...+........# | #................#####.# | #.........#...+........# | ........................
+      #.#####................# | #.........#####........# | #................#..$#.# | #.........#####........# | ........................
+      #......................# | #......................# | #................#...+.# | #......................# | ........................
+      #......................# | #..~~..................# | #...^^...........#####.# | #..~^^.................# | ........................
+      #......................# | #..~~..................# | #...^^.................# | #..~^^.................# | ........................
+      #..#.##.###.####.#####.# | #..#.##.###.####.#####.# | #..#.##.###.####.#####.# | #..#.##.###.####.#####.# | ........................
+      ######################## | ######################## | ######################## | ######################## | ........................
+      """,
+  )
+}
+
+test "both can't win one M, though each names its own end" {
+  scene = """
+    ######################## | ######################## | ########################
+    #......................# | #......................# | #......................#
+    #.#####................# | #.........#####........# | #......................#
+    #.#...#................# | #.........#k..#........# | #......................#
+    #.#...+................# | #.........#...+........# | #................#####.#
+    #.#####................# | #.........#####........# | #................#..$#.#
+    #......................# | #......................# | #................#...+.#
+    #......................# | #..~~..................# | #...^^...........#####.#
+    #......................# | #..~~..................# | #...^^.................#
+    #..#.##.###.####.#####.# | #..#.##.###.####.#####.# | #..#.##.###.####.#####.#
+    ######################## | ######################## | ########################
+    """
+  expect refusal(scene, "ours:3,11 theirs:5,18").ends_with("gives up what another --take keeps")
+}
+
+test "an erasure beats a moved room and its gold, but not a trap elsewhere" {
+  check(
+    "theirs",
+    [
+      "ours gave up: moved a 5x4 block from row 3, column 3 to row 4, column 14",
+      "ours gave up: changed 1 tile from row 5, column 15",
+    ],
+    """
+      ###################### | ###################### | ###################### | ###################### | ......................
+      #....................# | #..................^.# | #....................# | #..................^.# | ......................
+      #.#####..............# | #....................# | #....................# | #....................# | ......................
+      #.#...#..............# | #............#####...# | #....................# | #....................# | ......................
+      #.#...#..............# | #............#$..#...# | #....................# | #....................# | ......................
+      #.##+##..............# | #............#...#...# | #....................# | #....................# | ......................
+      #....................# | #............##+##...# | #....................# | #....................# | ......................
+      #....................# | #....................# | #.k..................# | #.k..................# | ......................
+      #..#.##.###.####.###.# | #..#.##.###.####.###.# | #..#.##.###.####.###.# | #..#.##.###.####.###.# | ......................
+      ###################### | ###################### | ###################### | ###################### | ......................
+      """,
+  )
+}
+
+test "a plain choice leaves a ? marked, and settles an X" {
+  check("theirs", ["ours gave up: changed 1 tile from row 9, column 3"], """
+    ########################## | ########################## | ########################## | ########################## | ..........................
+    #........................# | #........................# | #........................# | #........................# | ..........................
+    #.####..####.............# | #........................# | #.####..####.............# | #........................# | ..........................
+    #.#..+..#..+.............# | #........................# | #.#$.+..#..+.............# | #........................# | ...?......................
+    #.####..####.............# | #...................####.# | #.####..####.............# | #...................####.# | ..........................
+    #........................# | #...................#..+.# | #........................# | #...................#..+.# | ..........................
+    #........................# | #............####...####.# | #........................# | #............####...####.# | ..........................
+    #........................# | #............#..+........# | #........................# | #............#..+........# | ..........................
+    #........................# | #.~..........####........# | #.^......................# | #.^..........####........# | ..........................
+    #..#.##.###.####.#####...# | #..#.##.###.####.#####...# | #..#.##.###.####.#####...# | #..#.##.###.####.#####...# | ..........................
+    ########################## | ########################## | ########################## | ########################## | ..........................
+    """)
+}
+
+test "a room doesn't go back if that would take along a patch that won at a named tile" {
+  scene = """
+    ####.......1 | .......####1 | ####.......1 | .......####1 | ............
+    #k.#.......2 | .......#k.#2 | #k.#.......2 | .......#k.#2 | ............
+    ####.......3 | ~......####3 | ####....$..3 | ~......####3 | ........C...
+    ...........4 | ~..........4 | ...........5 | ~..........4 | ............
+    ...........5 | ...........5 | ABCDEFGHIJKL | ...........5 | ............
+    ABCDEFGHIJKL | ABCDEFGHIJKL |              | ABCDEFGHIJKL | ............
+    """
+  check("ours:4,1 theirs", ["theirs gave up: deleted row 4"], scene)
+  expect refusal(scene, "ours:4,1 theirs:3,9").ends_with("gives up what another --take keeps")
+}
