@@ -124,8 +124,7 @@ fn Disputes.came_from(self, mover: Side, at: Point) -> Point {
   @overlay.work(mover).routes.at(at).came_from else panic("a room arrived here")
 }
 
-// What was left where an unclear move began is part of that move. Giving it up would only leave a
-// ?.
+// What was left where an unclear move began is part of that move, and would be in doubt anyway.
 fn Disputes.causes_of_clash(self, side: Side, at: Point, group: Int) -> List<Change> {
   @clashing_tiles(side, at).map(tile => {
     route = @overlay.work(side).routes.at(tile)

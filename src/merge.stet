@@ -243,7 +243,7 @@ spec fn Basis.is_unchanged(self, map: Grid<Tile>) -> Bool {
   }
 }
 
-spec fn has_meanings(level: Level, outcomes: Grid<Outcome>, glossary: Glossary) -> Bool {
+pub spec fn has_meanings(level: Level, outcomes: Grid<Outcome>, glossary: Glossary) -> Bool {
   level.map.bounds() == outcomes.bounds() and every at: Point {
     if outcomes.get(at)?.shown() is some(tile) {
       glossary.means(tile.meaning, level.meaning_at(at))
@@ -251,7 +251,7 @@ spec fn has_meanings(level: Level, outcomes: Grid<Outcome>, glossary: Glossary) 
   }
 }
 
-spec fn are_conflicts_of(conflicts: [Conflict], outcomes: Grid<Outcome>) -> Bool {
+pub spec fn are_conflicts_of(conflicts: [Conflict], outcomes: Grid<Outcome>) -> Bool {
   lists_up_to(conflicts, outcomes, 0, outcomes.height)
 }
 

@@ -23,6 +23,18 @@ pub fn settle(base: Level, ours: Level, theirs: Level, wanted: [Choice]) -> Sett
     result.losses.is_empty() and last merge.merge returned merged and result.merged == merged
   }
 
+  // Otherwise it has the tiles, the conflicts and the losses of the last round.
+  claim if succeeds and not wanted.is_empty() and ours != base and theirs != base {
+    last play returned table
+      and result.losses == table.losses
+      and merge.has_meanings(
+        result.merged.level,
+        table.final_draft().outcomes,
+        table.basis.glossary,
+      )
+      and merge.are_conflicts_of(result.merged.conflicts, table.final_draft().outcomes)
+  }
+
   rest = choices.winner_of_rest(wanted)
   named = wanted.filter(choice => choice.at is not none)
   if wanted.is_empty() or ours == base or theirs == base {
