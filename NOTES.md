@@ -104,6 +104,7 @@ All of these are about `--take`.
   So does a tile that's given up alone on a new line, which then counts as filler.
 - An edit inside a moved room is given up alone if the winner deleted its line at both ends. Tiles that are
   given up alone, at the same time, are counted together if they're joined.
+- At a `?` on the loser's new line, the whole run is given up, unless the mover has a tile there too.
 - A mover who loses at a `T` gives up every move that takes some of that patch along.
 - A tile that goes with a larger change at the same time is named only as part of that.
 - A `+` that's settled keeps the tile that it had then, for as long as both of its lines are there.

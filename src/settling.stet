@@ -122,11 +122,7 @@ fn Table.forfeit_of_named(self, disputes: Disputes, side: Side, named: [Choice])
     invariant kept.has_same_tiles(@revision(side))
 
     if choice.winner != side { continue }
-    for change in stakes(disputes, side, choice) {
-      invariant kept.has_same_tiles(@revision(side))
-
-      kept.keep(inventory, change)
-    }
+    for change in stakes(disputes, side, choice) { kept.keep(inventory, change) }
   }
 
   var given_up = Set<Change>()

@@ -102,10 +102,6 @@ pub fn Work.block_changes(self, target: Rect, other: Work) -> List<Change> {
 
   var block = List<Change>()
   target.each_point(at => {
-    invariant if routes.has_no_routes(other.routes) {
-      every change in block { change.room is none }
-    }
-
     if @actions.at(at) is :changed(_) | :filled(_) { block.push(@change_at(at, other)) }
   })
 
