@@ -1,17 +1,10 @@
 # Notes
 
 ## Open questions
-All of these are about `--take`.
-- Both ends of an unclear move are patches too. May one be given up, say for a `C` at its new place? We
-  assume not, since the room would be lost or doubled. Nor may new lines that such a move stands on. A
-  patch that holds both ends may. An `X` at its new place can be won by either side, but one at its old
-  place only by its mover, since it would just become a `?`.
-- Deleted lines come back through a room that their deleter moved there. Is the move given up? We assume
-  not. By rule 7 the room stays whole, with its top left corner where it was.
-- Are "the original's tiles" what they meant then, if the loser redefined their symbol? We assume that they
-  have the new meaning, since the legend's changes stay. If the symbol was only reused, they have the old.
-- Is giving up one tile of a patch, or of new lines, that won at a named tile giving up that change? We
-  assume so. An edit inside a moved room isn't part of the move, and nothing wins at a `+`.
+- May `--conflicts` name an input, or the file that the level goes to? We assume not, by rules 6 and 15.
+  It exits with 2.
+- Is the level still written if the `--conflicts` file can't be? We assume not, since it would have no marks
+  beside it, or old ones.
 
 ## Rules that must always hold
 1. If only one person changed anything, the result has exactly that person's tiles.
@@ -31,6 +24,8 @@ All of these are about `--take`.
 13. Taking one side never loses a change of that side's.
 14. Every change that's given up is named on standard error, and was in a conflict or went with one
     that was.
+15. After a merge with `--conflicts`, the level, a blank line and that file are together exactly the result
+    that the merge gives without it.
 
 ## Other rules that a user would notice
 - Meanings are compared as exact text, apart from spaces at their ends. Redefining a symbol changes
@@ -108,3 +103,13 @@ All of these are about `--take`.
 - A mover who loses at a `T` gives up every move that takes some of that patch along.
 - A tile that goes with a larger change at the same time is named only as part of that.
 - A `+` that's settled keeps the tile that it had then, for as long as both of its lines are there.
+- Both ends of an unclear move are patches too, but neither can be given up, and nor can new lines that
+  such a move stands on. A patch that holds both ends can. An `X` at its new place can be won by either
+  side, but one at its old place only by its mover.
+- If deleted lines come back through a room that their deleter moved there, the move isn't given up. The
+  room stays whole, with its top left corner where it was.
+- The original's tiles come back with the meaning that the loser redefined their symbol to. If the symbol
+  was only reused, they have the old one.
+- Giving up one tile of a patch, or of new lines, that won at a named tile counts as giving up that change.
+  An edit inside a moved room isn't part of the move, and nothing wins at a `+`.
+- A stream, such as a terminal or /dev/null, may take both the conflicts and the level, in that order.
