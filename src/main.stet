@@ -6,6 +6,7 @@ import system
 import ./choices { Choice }
 import ./legend
 import ./level { Level }
+import ./merge { Merged }
 import ./report
 import ./settling
 
@@ -16,6 +17,7 @@ data Options {
   ours: cli.File,         // one edited copy, whose tile is shown where there's a conflict
   theirs: cli.File,       // the other edited copy
   out: cli.File?,         // write the result to FILE, and not to standard output
+  conflicts: cli.File?,   // write the [conflicts] section to FILE, and not after the level
   choices: List<Choice>,  // let ours or theirs win all the conflicts, or one at :ROW,COLUMN
 }
 
@@ -24,6 +26,7 @@ Options is cli.Cli {
   ours as "OURS",
   theirs as "THEIRS",
   out as "-o --out FILE",
+  conflicts as "--conflicts FILE",
   choices as "--take SIDE[:ROW,COLUMN]"
 }
 
@@ -33,7 +36,7 @@ const exit_trouble: u8 = 2
 
 data Trouble { message: Text }
 
-// A merge never damages its inputs. It writes only its output, and only after every file that it
+// A merge never damages its inputs. It writes only its outputs, and only after every file that it
 // has read was found to be some other file.
 claim never uses files except [io.read_text, io.is_same_file, io.save_or_print]
 
@@ -43,15 +46,36 @@ claim before io.save_or_print(out, _) {
   }
 }
 
-fn read_level(path: Path, name: Str, out: Path?) -> Level {
+fn read_level(path: Path, name: Str, out: Path?, conflicts: Path?) -> Level {
   text = io.read_text(path)
   if out is some(target) and io.is_same_file(path, target) {
     fail Trouble { message: "{name} is an input, so --out can't replace it" }
   }
 
+  if conflicts is some(target) and io.is_same_file(path, target) {
+    fail Trouble { message: "{name} is an input, so --conflicts can't replace it" }
+  }
+
   level.parse(text) catch e {
     fail Trouble { message: "{name}:{e.line}: {e.problem.message()}" }
   }
+}
+
+// The conflicts are saved once the level's output is open, and before the level is written. So if
+// either can't be opened, neither changes, and a new level never has old marks beside it.
+fn write_result(merged: Merged, out: Path?, conflicts: Path?) {
+  level_text = merged.level.to_text()
+  section = report.conflicts_section(merged)
+  io.save_or_print(out, add => {
+    if conflicts is some(file) {
+      io.save_or_print(file, add_to_file => add_to_file(section))
+      add(level_text)
+    } else {
+      add(level_text)
+      add("\n")
+      add(section)
+    }
+  })
 }
 
 fn run(options: Options) -> u8 {
@@ -62,9 +86,10 @@ fn run(options: Options) -> u8 {
   }
 
   out = options.out?.path()
-  base = read_level(options.base.path(), "{options.base}", out)
-  ours = read_level(options.ours.path(), "{options.ours}", out)
-  theirs = read_level(options.theirs.path(), "{options.theirs}", out)
+  conflicts = options.conflicts?.path()
+  base = read_level(options.base.path(), "{options.base}", out, conflicts)
+  ours = read_level(options.ours.path(), "{options.ours}", out, conflicts)
+  theirs = read_level(options.theirs.path(), "{options.theirs}", out, conflicts)
   settled = settling.settle(base, ours, theirs, options.choices) catch e {
     message = match e {
       legend.OutOfSymbols(_) => "the legends use every character, and another is needed"
@@ -74,7 +99,7 @@ fn run(options: Options) -> u8 {
     fail Trouble { message }
   }
 
-  io.save_or_print(out, add => add(report.merged_file(settled.merged)))
+  write_result(settled.merged, out, conflicts)
   for line in report.summary(settled) { io.print_error(line) }
   if settled.merged.conflicts.is_empty() { exit_clean } else { exit_conflicts }
 }

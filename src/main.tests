@@ -1,5 +1,5 @@
 // These tests run the real main on a simulated machine.
-import server/scenarios { CommandResult, check_all_or_nothing, read_file, run_command }
+import server/scenarios { CommandResult, check_all_or_nothing, read_file, run_command, write_file }
 
 const plain = "[legend]\n# = wall\n. = floor\n\n[map]\n#...#\n"
 const with_gold = "[legend]\n# = wall\n. = floor\n$ = gold\n\n[map]\n#$..#\n"
@@ -443,4 +443,85 @@ test "standard error has what was recognized, then what was given up, and then t
       "no conflicts",
     ]
   })
+}
+
+// Runs a merge that replaces an earlier file of conflicts, and compares it with the usual merge.
+fn expect_split(arguments: Str) {
+  whole = run_command(arguments)
+  write_file("marks", "[conflicts]\n" + "XXXXXXXX\n".repeat(200))
+  split = run_command("{arguments} --conflicts marks")
+  marks = read_file("marks") else panic("the file is gone")
+  expect marks.starts_with("[conflicts]\n")
+  expect CommandResult { ..split, stdout: "{split.stdout}\n{marks}" } == whole
+}
+
+test "the level, a blank line and the file of conflicts are the usual result" with scenarios {
+  with_levels(() => {
+    operands = each(
+      "plain gold shop",
+      "plain gold trap",
+      "plain gold plain",
+      "hall wing row",
+      "hut moved wider",
+      "yard fenced longer",
+      "base.txt wider.txt treasure.txt",
+    )
+    expect_split(operands + each("", " --take theirs"))
+  })
+}
+
+test "--conflicts isn't misled by a row of the map that reads like its heading" with scenarios {
+  with_levels(() => {
+    entries = "[conflits]".char_list().map(symbol => "{symbol} = letter {symbol}\n").join("")
+    sign = "[legend]\n{entries}\n[map]\n[conflicts]\n"
+    write_file("sign", sign)
+    expect run_command("sign sign sign --conflicts marks").stdout == sign
+    expect read_file("marks") == "[conflicts]\n...........\n"
+  })
+}
+
+test "--conflicts never replaces an input" with scenarios {
+  with_levels(() => {
+    (name, text) = each(("plain", plain), ("gold", with_gold), ("shop", with_shop))
+    expect run_command("plain gold shop --conflicts ./{name}")
+      == trouble("{name} is an input, so --conflicts can't replace it")
+    expect read_file(name) == text
+  })
+}
+
+test "a merge that can't be done leaves the file of conflicts as it was" with scenarios {
+  with_levels(() => {
+    arguments = each(
+      "plain broken gold",
+      "plain gold lost",
+      "plain gold trap --take ours:1,1",
+      "plain gold trap --take ours --take theirs",
+      "plain gold trap -o gold",
+      "plain gold trap -o lost/merged",
+    )
+    run = run_command("{arguments} --conflicts {each("earlier", "marks")}")
+    expect run.exit_code == 2 and run == run_command(arguments)
+    expect read_file("earlier") == "an earlier result\n" and read_file("marks") is none
+  })
+}
+
+test "if the conflicts can't be written, it says why and writes no level" with scenarios {
+  with_levels(() => {
+    expect run_command("plain gold trap --conflicts lost/marks{each("", " -o earlier")}")
+      == trouble("lost/marks: no such file or folder")
+    expect read_file("earlier") == "an earlier result\n"
+  })
+}
+
+test "--conflicts is in the help, and doesn't take a dash" with scenarios {
+  with_levels(() => {
+    expect run_command("--help").stdout.contains("--conflicts FILE")
+    run = run_command("plain gold shop {each("--conflicts -", "--conflicts=-")}")
+    expect (run.exit_code, run.stdout) == (2, "")
+    expect read_file("-") is none
+  })
+}
+
+test "whatever fails, the file of conflicts is the old one or the new one" with scenarios {
+  with_levels(() => check_all_or_nothing("plain gold shop --conflicts earlier"))
 }

@@ -10,10 +10,9 @@ import ./merge { Conflict, Merged }
 import ./pairing { Pairing }
 import ./settling { Settled }
 
-// The merged level, a grid that marks its conflicts, and a line about each of them.
-pub fn merged_file(merged: Merged) -> Text {
-  var text = merged.level.to_text()
-  text.add("\n{level.conflicts_heading}\n{level.draw(conflict_grid(merged))}")
+// A grid that marks the merged level's conflicts, and a line about each of them.
+pub fn conflicts_section(merged: Merged) -> Text {
+  var text = "{level.conflicts_heading}\n{level.draw(conflict_grid(merged))}"
   if not merged.conflicts.is_empty() { text.push('\n') }
   for conflict in merged.conflicts {
     text.add("{conflict.reason.mark} at {position(conflict.at)}: {conflict.reason.description}")

@@ -1,5 +1,5 @@
 #!/bin/sh
-# On a real file system, no link lets --out replace an input.
+# On a real file system, no link lets --out or --conflicts replace an input.
 set -eu
 
 level() { printf '[legend]\n# = wall\n. = floor\n$ = gold\n\n[map]\n%s\n' "$1"; }
@@ -13,11 +13,13 @@ ln -s levels shortcut
 
 # Takes the three inputs and the output.
 is_refused() {
-  code=0
-  "$PROGRAM" "$1" "$2" "$3" --out "$4" 2> message || code=$?
-  [ "$code" = 2 ] || { echo "$*: exited with $code"; exit 1; }
-  grep -q "is an input, so --out can't replace it" message || { cat message; exit 1; }
-  diff -r levels untouched
+  for option in --out --conflicts; do
+    code=0
+    "$PROGRAM" "$1" "$2" "$3" "$option" "$4" 2> message || code=$?
+    [ "$code" = 2 ] || { echo "$option $*: exited with $code"; exit 1; }
+    grep -q "is an input, so $option can't replace it" message || { cat message; exit 1; }
+    diff -r levels untouched
+  done
 }
 
 for name in base ours theirs; do
