@@ -1,5 +1,8 @@
 // These tests run the real main on a simulated machine.
+import random
 import server/scenarios { CommandResult, check_all_or_nothing, read_file, run_command, write_file }
+import ./grid { Grid }
+import ./helpers
 
 const plain = "[legend]\n# = wall\n. = floor\n\n[map]\n#...#\n"
 const with_gold = "[legend]\n# = wall\n. = floor\n$ = gold\n\n[map]\n#$..#\n"
@@ -524,4 +527,124 @@ test "--conflicts is in the help, and doesn't take a dash" with scenarios {
 
 test "whatever fails, the file of conflicts is the old one or the new one" with scenarios {
   with_levels(() => check_all_or_nothing("plain gold shop --conflicts earlier"))
+}
+
+const cell = hall_legend + """
+  ##################
+  #................#
+  #.#####..........#
+  #.#...#..........#
+  #.#...+..........#
+  #.#####..........#
+  #................#
+  #..#.##.###.####.#
+  ##################
+
+  """
+
+const moved_cell = hall_legend + """
+  ##################
+  #................#
+  #.........#####..#
+  #.........#k..#..#
+  #.........#...+..#
+  #.........#####..#
+  #................#
+  #..#.##.###.####.#
+  ##################
+
+  """
+
+// A level whose two rows of floor are walled in.
+fn corridor(upper: Str, lower: Str) -> Text {
+  hall_legend + "##########\n#{upper}#\n#{lower}#\n##########\n"
+}
+
+fn with_copies(base: Str, ours: Str, theirs: Str, scene: fn()) {
+  files: [(Str, [u8])] = [("base", base), ("ours", ours), ("theirs", theirs)]
+  scenarios.run(main, autostart: false, files: files, scene)
+}
+
+// Both change the same two tiles, and each changes one more.
+fn with_two_clashes(scene: fn()) {
+  base = corridor("........", "........")
+  with_copies(base, corridor(".$....$.", "k......."), corridor(".^....^.", "....~..."), scene)
+}
+
+test "a clean merge's file of conflicts is a grid of dots" with scenarios {
+  with_copies(cell, moved_cell, cell.replace("#...+", "#..$+"), () => {
+    run = run_command("base ours theirs --conflicts marks")
+    expect (run.exit_code, run.stdout) == (0, moved_cell.replace("#...+", "#..$+"))
+    expect run.stderr.lines().last() == "no conflicts"
+    expect read_file("marks") == "[conflicts]\n" + "..................\n".repeat(9)
+  })
+}
+
+test "with --conflicts, the result is only the level, and can be merged again" with scenarios {
+  with_two_clashes(() => {
+    merged = corridor(".$....$.", "k...~...")
+    marks = """
+      [conflicts]
+      ..........
+      ..X....X..
+      ..........
+      ..........
+
+      X at row 2, column 3: both changed this tile (ours: gold, theirs: trap)
+      X at row 2, column 8: both changed this tile (ours: gold, theirs: trap)
+
+      """
+    expect run_command("base ours theirs --conflicts marks")
+      == CommandResult { exit_code: 1, stdout: merged, stderr: "2 conflicts\n" }
+    expect read_file("marks") == marks
+
+    write_file("marks", "[conflicts]\n..\nX.\n")
+    expect run_command("base ours theirs -o merged --conflicts marks")
+      == CommandResult { exit_code: 1, stderr: "2 conflicts\n" }
+    expect read_file("merged") == merged and read_file("marks") == marks
+
+    again = run_command("base merged base")
+    expect (again.exit_code, again.stdout)
+      == (0, merged + "\n[conflicts]\n" + "..........\n".repeat(4))
+  })
+}
+
+test "with --take, the file has the conflicts that are left" with scenarios {
+  with_two_clashes(() => {
+    refused = run_command("base ours theirs --take ours:3,2 --conflicts marks")
+    expect refused == trouble("--take ours:3,2: there's no conflict at that tile")
+    expect read_file("marks") is none
+
+    expect run_command("base ours theirs --take theirs:2,3 --conflicts marks") == CommandResult {
+      exit_code: 1,
+      stdout: corridor(".^....$.", "k...~..."),
+      stderr: "ours gave up: changed 1 tile from row 2, column 3\n1 conflict\n",
+    }
+
+    expect read_file("marks")
+      == "[conflicts]\n..........\n.......X..\n..........\n..........\n\n"
+        + "X at row 2, column 8: both changed this tile (ours: gold, theirs: trap)\n"
+  })
+}
+
+fn in_void(row: Str) -> Text {
+  "[legend]\n# = wall\n. = floor\n  = void\n$ = gold\nk = key\n\n[map]\n"
+    + "######  \n#{row}#  \n######  \n        \n"
+}
+
+test "a level without its conflicts keeps a last row of spaces" with scenarios {
+  with_copies(in_void("...."), in_void("$..."), in_void("...k"), () => {
+    run = run_command("base ours theirs --conflicts marks")
+    expect (run.exit_code, run.stdout) == (0, in_void("$..k"))
+  })
+}
+
+test "any small merge is split exactly" with scenarios {
+  var rng = random.new(each(0..50))
+  [base, ours, theirs] = List.filled_by(3, _ => {
+    (width, height) = (1 + rng.below(4), 1 + rng.below(3))
+    helpers.level_of(Grid.filled_by(width, height, _ => u32("~.#"[rng.below(3)]))).to_text()
+  }) else panic("there are three")
+
+  with_copies(base, ours, theirs, () => expect_split("base ours theirs{each("", " --take ours")}"))
 }
