@@ -38,7 +38,14 @@ data Trouble { message: Text }
 
 // A merge never damages its inputs. It writes only its outputs, and only after every file that it
 // has read was found to be some other file.
-claim never uses files except [io.read_text, io.is_same_file, io.save_or_print]
+claim never uses files except [
+  io.read_text,
+  io.is_same_file,
+  io.is_within,
+  io.exists,
+  io.stat,
+  io.save_or_print,
+]
 
 claim before io.save_or_print(out, _) {
   if out is some(target) {
@@ -61,6 +68,22 @@ fn read_level(path: Path, name: Str, out: Path?, conflicts: Path?) -> Level {
   }
 }
 
+// Fails if saving one would replace the other. A stream, such as a terminal, can take both.
+fn check_apart(out: Path?, conflicts: Path) {
+  level_path: Path = out else "/dev/stdout"
+  is_one_file = match io.stat(conflicts) {
+    some(stat) => stat.kind is :file and io.is_same_file(level_path, conflicts)
+    none => out is some(path)
+      and not io.exists(path)
+      and io.is_within(path, conflicts)
+      and io.is_within(conflicts, path)
+  }
+
+  if is_one_file {
+    fail Trouble { message: "--conflicts names the file that the level goes to" }
+  }
+}
+
 // The conflicts are saved once the level's output is open, and before the level is written. So if
 // either can't be opened, neither changes, and a new level never has old marks beside it.
 fn write_result(merged: Merged, out: Path?, conflicts: Path?) {
@@ -68,7 +91,9 @@ fn write_result(merged: Merged, out: Path?, conflicts: Path?) {
   section = report.conflicts_section(merged)
   io.save_or_print(out, add => {
     if conflicts is some(file) {
+      check_apart(out, file)
       io.save_or_print(file, add_to_file => add_to_file(section))
+      check_apart(out, file)  // A link to a new file only leads there now.
       add(level_text)
     } else {
       add(level_text)

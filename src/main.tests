@@ -492,6 +492,15 @@ test "--conflicts never replaces an input" with scenarios {
   })
 }
 
+test "the level and the conflicts can't share a file, whether it's old or new" with scenarios {
+  with_levels(() => {
+    name = each("earlier", "new")
+    expect run_command("plain gold trap -o {name} --conflicts {each("", "./")}{name}")
+      == trouble("--conflicts names the file that the level goes to")
+    expect read_file("earlier") == "an earlier result\n" and read_file("new") is none
+  })
+}
+
 test "a merge that can't be done leaves the file of conflicts as it was" with scenarios {
   with_levels(() => {
     arguments = each(
