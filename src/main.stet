@@ -53,6 +53,9 @@ claim before io.save_or_print(out, _) {
   }
 }
 
+// A merge that can't be done writes nothing.
+claim before io.save_or_print(_, _) { settling.settle returned _ }
+
 fn read_level(path: Path, name: Str, out: Path?, conflicts: Path?) -> Level {
   text = io.read_text(path)
   if out is some(target) and io.is_same_file(path, target) {
@@ -87,6 +90,9 @@ fn check_apart(out: Path?, conflicts: Path) {
 // The conflicts are saved once the level's output is open, and before the level is written. So if
 // either can't be opened, neither changes, and a new level never has old marks beside it.
 fn write_result(merged: Merged, out: Path?, conflicts: Path?) {
+  // Old marks never linger, even after a clean merge.
+  claim if succeeds and conflicts is some(file) { io.save_or_print(file, _) returned _ }
+
   level_text = merged.level.to_text()
   section = report.conflicts_section(merged)
   io.save_or_print(out, add => {

@@ -657,3 +657,23 @@ test "any small merge is split exactly" with scenarios {
 
   with_copies(base, ours, theirs, () => expect_split("base ours theirs{each("", " --take ours")}"))
 }
+
+test "whatever fails, a new level never has old marks beside it" with scenarios {
+  with_levels(() => {
+    old_text = "an earlier result\n"
+    write_file("marks", old_text)
+    var exit_code: Int? = none
+    simulate(() => {
+      exit_code = run_command("plain gold trap -o earlier --conflicts marks").exit_code
+    })
+
+    merged = read_file("earlier") else panic("the level is gone")
+    marks = read_file("marks") else panic("the marks are gone")
+    if merged == old_text {
+      expect exit_code != 0 and exit_code != 1
+      expect marks == old_text or marks == gold_or_trap.cut_text("#$..#\n\n").1
+    } else {
+      expect "{merged}\n{marks}" == gold_or_trap
+    }
+  })
+}
