@@ -90,7 +90,11 @@ fn check_apart(out: Path?, conflicts: Path) {
 // The conflicts are saved once the level's output is open, and before the level is written. So if
 // either can't be opened, neither changes, and a new level never has old marks beside it.
 fn write_result(merged: Merged, out: Path?, conflicts: Path?) {
-  // Old marks never linger, even after a clean merge.
+  // The usual result is the two parts, with a blank line between them.
+  claim if succeeds and out is none and conflicts is none {
+    io.printed() == (merged.level.to_text() + "\n" + report.conflicts_section(merged)).bytes
+  }
+
   claim if succeeds and conflicts is some(file) { io.save_or_print(file, _) returned _ }
 
   level_text = merged.level.to_text()
@@ -114,6 +118,11 @@ fn run(options: Options) -> u8 {
   claim if succeeds {
     last settling.settle returned settled
       and result == if settled.merged.conflicts.is_empty() { 0 } else { 1 }
+  }
+
+  // Old marks never linger, even after a clean merge.
+  claim if succeeds and options.conflicts is some(file) {
+    io.save_or_print(file.path(), _) returned _
   }
 
   out = options.out?.path()
