@@ -113,3 +113,5 @@
 - Giving up one tile of a patch, or of new lines, that won at a named tile counts as giving up that change.
   An edit inside a moved room isn't part of the move, and nothing wins at a `+`.
 - A stream, such as a terminal or /dev/null, may take both the conflicts and the level, in that order.
+- If `-o` and `--conflicts` turn out to be one new file only once it's made, as through a link to a missing
+  file, the refusal leaves the conflicts in it.
