@@ -8,8 +8,15 @@ fn merge_pictures(base: Picture, ours: Picture, theirs: Picture) -> Merged {
 
 // A scene has five pictures side by side: the base, ours, theirs, the merged map and
 // its conflict grid.
-fn check(scene: Str) {
-  panels = helpers.panels(scene)
+fn check(scene: Str) { check_panels(helpers.panels(scene)) }
+
+// Checks it again with its rows as columns.
+fn check_both_ways(scene: Str) {
+  check(scene)
+  check_panels(helpers.panels(scene).map(panel => panel.transposed()))
+}
+
+fn check_panels(panels: [Picture]) {
   merged = merge_pictures(panels[0], panels[1], panels[2])
   expect level.draw(merged.level.map) == level.draw(level_of(panels[3]).map)
   expect level.draw(report.conflict_grid(merged)) == level.draw(level_of(panels[4]).map)
@@ -52,6 +59,49 @@ test "lines that both inserted are there once, though each also dropped an item 
     #b......# | #b.........# | #b...^.....# | #b...^.....# | ............
     #.......# | #..........# | #..........# | #..........# | ............
     ######### | ############ | ############ | ############ | ............
+    """)
+}
+
+test "a cave in rock that both widened is widened once" {
+  check_both_ways("""
+    ######## | ########## | ########## | ########## | ..........
+    ######## | ########## | ########## | ########## | ..........
+    #......# | #........# | #........# | #........# | ..........
+    #......# | #........# | #.$......# | #.$......# | ..........
+    #......# | #........# | #........# | #........# | ..........
+    ######## | ########## | ########## | ########## | ..........
+    ######## | ########## | ########## | ########## | ..........
+    """)
+}
+
+test "gold that both put in a cave is there once, though one widened the cave" {
+  check_both_ways("""
+    ######## | ########## | ######## | ########## | ..........
+    ######## | ########## | ######## | ########## | ..........
+    #......# | #........# | #......# | #........# | ..........
+    #......# | #.$......# | #.$....# | #.$......# | ..........
+    #......# | #........# | #......# | #........# | ..........
+    ######## | ########## | ######## | ########## | ..........
+    ######## | ########## | ######## | ########## | ..........
+    """)
+}
+
+test "a hall that both narrowed is narrowed once, though one took a key out of it" {
+  check_both_ways("""
+    ######## | ####### | ####### | ####### | .......
+    #......# | #.....# | #.....# | #.....# | .......
+    #.k....# | #.....# | #.k...# | #.....# | .......
+    #......# | #.....# | #.....# | #.....# | .......
+    ######## | ####### | ####### | ####### | .......
+    """)
+
+  // Here the column can't be the last.
+  check_both_ways("""
+    ######## | ####### | ####### | ####### | .......
+    #......# | #.....# | #.....# | #.....# | .......
+    #...k..# | #.....# | #..k..# | #.....# | .......
+    #......# | #.....# | #.....# | #.....# | .......
+    ######## | ####### | ####### | ####### | .......
     """)
 }
 
