@@ -184,6 +184,92 @@ test "both enlarge the map alike, and each scatters items, and it's enlarged onc
   }
 }
 
+// A map whose columns were doubled or deleted inside a room. `places` has tiles of its bare floor,
+// where each was and where it is, if those columns were the last of their like.
+data Resizing { base: Picture, resized: Picture, places: List<(Point, Point)> }
+
+// It adds up to 3 columns, or deletes 1 if `may_narrow`, and leaves a key in the room.
+fn new_resizing(edit rng: Rng, may_narrow: Bool) -> Resizing {
+  var dungeon = Dungeon { style: styles[rng.below(styles.size)], width: 32, height: 16, rooms: [] }
+  for (width, height) in [(9, 4 + rng.below(3)), (4, 3), (5, 4)] {
+    dungeon.rooms.push(Room {
+      place: dungeon.free_place(edit rng, width, height, none),
+      items: Map(),
+    })
+  }
+
+  dungeon.rooms[0].items[Point { x: 1 + rng.below(7), y: 1 }] = 'k'
+  (base, inside) = (dungeon.picture(), dungeon.rooms[0].place.widened(-1))
+  turned = base.transposed()
+  repeated = columns_of(inside).filter(x => turned.row(x) == turned.row(x - 1))
+  var last = rng.choice(repeated) else return new_resizing(edit rng, may_narrow)
+  while turned.row(last + 1) == turned.row(last) { last += 1 }
+
+  var columns = columns_of(base.bounds())
+  if may_narrow and rng.below(2) == 0 {
+    _ = columns.remove(last)
+  } else {
+    for _ in 0..1 + rng.below(3) { columns.insert(last, last) }
+  }
+
+  // No two are side by side, since new lines would slide away from between two items.
+  var places = List<(Point, Point)>()
+  parity = rng.below(2)
+  inside.each_point(at => {
+    x = columns.find(at.x) else return
+    if base.at(at) == '.' and (at.x + at.y) % 2 == parity { places.push((at, Point { ..at, x })) }
+  })
+
+  rng.shuffle(edit places)
+  Resizing { base, resized: base.select(columns, rows_of(base.bounds())), places }
+}
+
+// Merges the story as it is or with its rows as columns, and with either copy as ours.
+fn Story.expect_to_come_true(self, edit rng: Rng) {
+  is_turned = rng.below(2) == 0
+  levels = [@base, @ours, @theirs, @expected].map(map => {
+    level_of(if is_turned { map.transposed() } else { map })
+  })
+
+  first = 1 + rng.below(2)
+  merged = merge.merge(levels[0], levels[first], levels[3 - first])
+  var shown = copy merged.level.map
+  for conflict in merged.conflicts {
+    shown.set(
+      conflict.at,
+      if conflict.reason is :clash { Char(clash) } else { conflict.reason.mark },
+    )
+  }
+
+  expect level.draw(shown) == level.draw(levels[3].map)
+}
+
+test "a change that both made is made once, whatever else each drew or erased in that room" {
+  set_time_limit(120s)
+  var rng = random.new(each(0..200))
+  Resizing { base, resized, places } = new_resizing(edit rng, true)
+
+  // Theirs has our lines, or our gold, or both.
+  (has_lines, has_gold) = [(true, false), (false, true), (true, true)][rng.below(3)]
+  var ours = copy resized, theirs = if has_lines { resized } else { base }
+  ours.set(places[0].1, '$')
+  if has_gold {
+    theirs.set(if has_lines { places[0].1 } else { places[0].0 }, '$')
+  }
+
+  if has_lines and rng.below(2) == 0 {
+    ours = ours.map(tile => if tile == 'k' { u32('.') } else { tile })
+  }
+
+  var expected = copy ours
+  for (from, to) in places[1..1 + rng.below(3)] {
+    theirs.set(if has_lines { to } else { from }, '^')
+    expected.set(to, '^')
+  }
+
+  Story { base, ours, theirs, expected }.expect_to_come_true(edit rng)
+}
+
 test "if each moved a different room, a copy is read as it would be alone" {
   set_time_limit(120s)
   var rng = random.new(each(0..200))
