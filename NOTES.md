@@ -1,10 +1,7 @@
 # Notes
 
 ## Open questions
-- May `--conflicts` name an input, or the file that the level goes to? We assume not, by rules 6 and 15.
-  It exits with 2.
-- Is the level still written if the `--conflicts` file can't be? We assume not, since it would have no marks
-  beside it, or old ones.
+None.
 
 ## Rules that must always hold
 1. If only one person changed anything, the result has exactly that person's tiles.
@@ -26,6 +23,7 @@
     that was.
 15. After a merge with `--conflicts`, the level, a blank line and that file are together exactly the result
     that the merge gives without it.
+16. A change that both people made is made once.
 
 ## Other rules that a user would notice
 - Meanings are compared as exact text, apart from spaces at their ends. Redefining a symbol changes
@@ -35,7 +33,9 @@
 - A legend entry that either person removed is gone, unless the merged map still needs its meaning.
 - A line that's inserted or deleted among identical lines is taken to be the last of them. If they differ
   only in what that person drew or erased, it's taken to be where that is, unless taking the last gives
-  the two people more changes in common. The tiles of a move that only one of them made don't count.
+  the two people the same lines, or more changes in common. The tiles of a move that only one of them
+  made don't count. If both changed as many lines, and one's could just as well be where the other's are,
+  they're there. A line of 3 or more tiles that's all new, from edge to edge, stays where it is.
 - If a run of new lines causes a `G` or an `S`, and could stand elsewhere among lines that are identical
   in its author's copy, it takes the last place at which it causes neither. If there's none, or if it's
   laid over the other's new lines, it stays. Columns are placed before rows, from the left and the top.

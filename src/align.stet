@@ -11,16 +11,14 @@ pub data Alignment { rows: Pairing, columns: Pairing }
 
 pub fn Alignment.changed_lines(self) -> Int { @rows.unpaired_count() + @columns.unpaired_count() }
 
+pub fn Alignment.transposed(self) -> Alignment { Alignment { rows: @columns, columns: @rows } }
+
 // Whether lines may be both inserted and deleted in the same direction.
 pub type Freedom = size_change_only | any_lines
 
-// Where a new or deleted line is taken to be, among lines that differ only in a few things: where
-// it accounts for most of those, or as late as possible.
-pub type Placement = by_content | last
-
 // How much a person would have had to do, in tiles drawn or erased. Ties go to the alignment that
-// changes fewer tiles in place, or to the one that pairs earlier lines, depending on the placement.
-pub data Cost { effort: Int, tie_breaker: Int }
+// changes fewer tiles in place.
+pub data Cost { effort: Int, changed_tiles: Int }
 
 Cost is Ordered
 
@@ -35,15 +33,14 @@ const least_slack = 16
 const max_rounds = 4
 
 // `background` is what an empty line is made of.
-pub data Maps {
-  before: Grid<Meaning>,
-  after: Grid<Meaning>,
-  background: Meaning,
-  placement: Placement = :by_content,
+pub data Maps { before: Grid<Meaning>, after: Grid<Meaning>, background: Meaning }
+
+pub fn Maps.transposed(self) -> Maps {
+  Maps { ..self, before: @before.transposed(), after: @after.transposed() }
 }
 
 pub fn align(maps: Maps, freedom: Freedom) -> Alignment {
-  turned = Maps { ..maps, before: maps.before.transposed(), after: maps.after.transposed() }
+  turned = maps.transposed()
   column_guesses = [
     pairing.in_place(maps.before.width, maps.after.width),
     turned.pair_rows_by_profile(freedom),
@@ -68,24 +65,18 @@ fn improve(maps: Maps, turned: Maps, guess: Pairing, freedom: Freedom) -> Alignm
 
 pub fn Maps.cost(self, alignment: Alignment) -> Cost {
   Alignment { rows, columns } = alignment
-  before =
-    @before.select(columns.pairs.map(pair => pair.before), rows.pairs.map(pair => pair.before))
-  after = @after.select(columns.pairs.map(pair => pair.after), rows.pairs.map(pair => pair.after))
+  before = @before.select(columns.lines_before(), rows.lines_before())
+  after = @after.select(columns.lines_after(), rows.lines_after())
   changed_tiles = count_differences(before.values(), after.values())
   erased = @ink(@before.values()) - @ink(before.values())
   drawn = @ink(@after.values()) - @ink(after.values())
   lines = alignment.changed_lines()
-  tie_breaker = match @placement {
-    :by_content => changed_tiles
-    :last => (rows.pairs + columns.pairs).sum(pair => pair.before + pair.after)
-  }
-
-  Cost { effort: changed_tiles + erased + drawn + lines * line_effort, tie_breaker }
+  Cost { effort: changed_tiles + erased + drawn + lines * line_effort, changed_tiles }
 }
 
 fn Maps.ink(self, meanings: [Meaning]) -> Int { meanings.count(meaning => meaning != @background) }
 
-fn count_differences(before: [Meaning], after: [Meaning]) -> Int {
+pub fn count_differences(before: [Meaning], after: [Meaning]) -> Int {
   require before.size == after.size
 
   var count = 0
@@ -105,8 +96,8 @@ fn Maps.slack(self, freedom: Freedom) -> Size {
 
 // Returns the cheapest pairing of rows, given that of the columns.
 fn Maps.pair_rows(self, columns: Pairing, freedom: Freedom) -> Pairing {
-  before = @before.select(columns.pairs.map(pair => pair.before), every_row(@before))
-  after = @after.select(columns.pairs.map(pair => pair.after), every_row(@after))
+  before = @before.select(columns.lines_before(), every_row(@before))
+  after = @after.select(columns.lines_after(), every_row(@after))
   efforts_before = List.filled_by(before.height, y => line_effort + @ink(before.row(y)))
   efforts_after = List.filled_by(after.height, y => line_effort + @ink(after.row(y)))
   pairing.best(before.height, after.height, @slack(freedom), pair => {
@@ -114,11 +105,11 @@ fn Maps.pair_rows(self, columns: Pairing, freedom: Freedom) -> Pairing {
     effort_saved = efforts_before[pair.before] + efforts_after[pair.after] - changed
 
     // A row's changed tiles weigh less than any effort, so they only break ties.
-    effort_saved * (before.width + 1) - (if @placement is :by_content { changed } else { 0 })
+    effort_saved * (before.width + 1) - changed
   })
 }
 
-fn every_row(map: Grid<Meaning>) -> List<Int> { List.filled_by(map.height, y => y) }
+pub fn every_row(map: Grid<Meaning>) -> List<Int> { List.filled_by(map.height, y => y) }
 
 // Pairs rows by what they hold, wherever in the row it is. This needs no pairing of the columns.
 fn Maps.pair_rows_by_profile(self, freedom: Freedom) -> Pairing {

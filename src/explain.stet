@@ -7,6 +7,7 @@
 import ./align { Alignment, Cost, Freedom, Maps }
 import ./blocks { Block, Differences }
 import ./grid { Grid, Rect }
+import ./latest
 import ./moves { Moves }
 import ./pairing
 import ./tiles { Meaning }
@@ -36,42 +37,45 @@ pub fn explain(before: Grid<Meaning>, after: Grid<Meaning>) -> Explanation {
     return Explanation { alignment: in_place(before, after), moves: Moves {} }
   }
 
-  background = tiles.commonest(before.values()) else panic("a map isn't empty")
-  search(Maps { before, after, background })
+  search(maps_of(before, after))
 }
 
 // A second account, in which the things that lie on open ground don't decide where the lines are.
+// They're last, or where `preferred` has them if that's just as likely.
 pub fn with_lines_last(
   before: Grid<Meaning>,
   after: Grid<Meaning>,
   first: Explanation,
+  preferred: Alignment? = none,
 ) -> Explanation {
   claim if first.finds_nothing() { result.finds_nothing() }
 
   if first.alignment.changed_lines() == 0 { return first }
+  maps = maps_of(before, after)
 
-  // With any other background, an item would cost no more on a new line than the ground there does.
-  Alignment { rows, columns } = first.alignment
-  on_lines = unpaired_tiles(before, columns.forward(), rows.forward())
-    + unpaired_tiles(after, columns.backward(), rows.backward())
-  background = tiles.commonest(on_lines) else panic("a line isn't empty")
-  search(Maps { before, after, background, placement: :last })
+  // New lines through a cave can pass for lines of rock, beside a piece of it that moved.
+  if not first.moves.recognized.is_empty() {
+    alignment = latest.place_lines(maps, first.alignment, preferred)
+    differences = Differences(maps, alignment)
+    if not first.moves.recognized.any(block => differences.evidence(block).is_enough()) {
+      return Explanation { alignment, moves: moves.find(differences) }
+    }
+  }
+
+  rest = without_moves(maps, first.moves)
+  Explanation { ..first, alignment: latest.place_lines(rest, first.alignment, preferred) }
 }
 
 // An account of a revised copy, without the doubts that only what was given up had raised.
 pub fn recheck(before: Grid<Meaning>, after: Grid<Meaning>, account: Explanation) -> Explanation {
   if account.moves.unclear.is_empty() { return account }
-  background = tiles.commonest(before.values()) else panic("a map isn't empty")
-  differences = Differences(Maps { before, after, background }, account.alignment)
+  differences = Differences(maps_of(before, after), account.alignment)
   Explanation { ..account, moves: moves.recheck(differences, account.moves) }
 }
 
-// The tiles on the lines that have no place in the other map.
-fn unpaired_tiles(map: Grid<Meaning>, columns: [Int?], rows: [Int?]) -> List<Meaning> {
-  var found = List<Meaning>()
-  map.bounds()
-    .each_point(at => if columns[at.x] is none or rows[at.y] is none { found.push(map.at(at)) })
-  found
+fn maps_of(before: Grid<Meaning>, after: Grid<Meaning>) -> Maps {
+  background = tiles.commonest(before.values()) else panic("a map isn't empty")
+  Maps { before, after, background }
 }
 
 fn in_place(before: Grid<Meaning>, after: Grid<Meaning>) -> Alignment {
@@ -118,13 +122,7 @@ fn attempt_with(maps: Maps, alignment: Alignment) -> Attempt {
 
 fn attempt_from(maps: Maps, alignment: Alignment, differences: Differences) -> Attempt {
   found = moves.find(differences)
-  rest = Maps {
-    before: without(maps.before, found.recognized.map(block => block.source), maps.background),
-    after: without(maps.after, found.recognized.map(block => block.target()), maps.background),
-    background: maps.background,
-    placement: maps.placement,
-  }
-
+  rest = without_moves(maps, found)
   var cost = rest.cost(alignment)
   for block in found.recognized {
     is_huge = block.source.area() * 3 > maps.before.bounds().area()
@@ -133,6 +131,14 @@ fn attempt_from(maps: Maps, alignment: Alignment, differences: Differences) -> A
   }
 
   Attempt { explanation: Explanation { alignment, moves: found }, rest, cost }
+}
+
+fn without_moves(maps: Maps, found: Moves) -> Maps {
+  Maps {
+    before: without(maps.before, found.recognized.map(block => block.source), maps.background),
+    after: without(maps.after, found.recognized.map(block => block.target()), maps.background),
+    background: maps.background,
+  }
 }
 
 // Fills each hole with the tile that's commonest around it.

@@ -89,28 +89,29 @@ pub fn Basis.search(self, take our_map: Grid<Tile>, take their_map: Grid<Tile>) 
   claim if @is_unchanged(our_map) { result.0.explanation.finds_nothing() }
   claim if @is_unchanged(their_map) { result.1.explanation.finds_nothing() }
 
-  (our_accounts, their_accounts) = (@accounts_of(our_map), @accounts_of(their_map))
+  ((before, our_after), (_, their_after)) = (@as_searched(our_map), @as_searched(their_map))
+  firsts = [explain.explain(before, our_after), explain.explain(before, their_after)]
+  our_last = explain.with_lines_last(before, our_after, firsts[0])
+  their_last = explain.with_lines_last(before, their_after, firsts[1])
+
+  // If one person erased the thing that shows where their lines are, the other's may still show it.
+  lasts = [
+    explain.with_lines_last(before, our_after, our_last, their_last.alignment),
+    explain.with_lines_last(before, their_after, their_last, our_last.alignment),
+  ]
 
   // An item on open ground can pass for part of a new line, and then a change that both made would
-  // be made twice. So the second accounts are used if the two people then have more in common.
-  in_common = [0, 1].map(which => {
-    (our_account, their_account) = (our_accounts[which], their_accounts[which])
-    canvas = Canvas(our_account.alignment, their_account.alignment)
+  // be made twice. So the second accounts are used if the two people then have the same lines, or
+  // more changes in common.
+  in_common = [firsts, lasts].map(accounts => {
+    canvas = Canvas(accounts[0].alignment, accounts[1].alignment)
     maps = crosscheck.Maps { canvas, base: @base, ours: our_map, theirs: their_map }
-    maps.common_changes(our_account.moves, their_account.moves)
+    maps.common_changes(accounts[0].moves, accounts[1].moves)
   })
 
-  chosen = if in_common[1] > in_common[0] { 1 } else { 0 }
-  ours = Edit { map: our_map, explanation: our_accounts[chosen] }
-  (ours, Edit { map: their_map, explanation: their_accounts[chosen] })
-}
-
-fn Basis.accounts_of(self, map: Grid<Tile>) -> [Explanation; 2] {
-  claim if @is_unchanged(map) { result[0].finds_nothing() and result[1].finds_nothing() }
-
-  (before, after) = @as_searched(map)
-  first = explain.explain(before, after)
-  [first, explain.with_lines_last(before, after, first)]
+  have_same_lines = lasts[0].alignment == lasts[1].alignment
+  chosen = if have_same_lines or in_common[1] > in_common[0] { lasts } else { firsts }
+  (Edit { map: our_map, explanation: chosen[0] }, Edit { map: their_map, explanation: chosen[1] })
 }
 
 pub fn Basis.recheck(self, map: Grid<Tile>, account: Explanation) -> Explanation {

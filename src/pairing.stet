@@ -29,6 +29,10 @@ pub spec fn Pairing.is_identity(self) -> Bool {
 
 pub fn Pairing.unpaired_count(self) -> Int { @before_size + @after_size - 2 * @pairs.size }
 
+// The original's lines that are paired, and the copy's.
+pub fn Pairing.lines_before(self) -> List<Int> { @pairs.map(pair => pair.before) }
+pub fn Pairing.lines_after(self) -> List<Int> { @pairs.map(pair => pair.after) }
+
 // For each line of the original, where it is in the copy.
 pub fn Pairing.forward(self) -> List<Int?> {
   var places: List<Int?> = List.filled(@before_size, none)
