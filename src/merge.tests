@@ -105,6 +105,39 @@ test "a hall that both narrowed is narrowed once, though one took a key out of i
     """)
 }
 
+test "two items on one tile are a conflict, though one person also widened the hall" {
+  check_both_ways("""
+    ####### | ######### | ####### | ######### | .........
+    #.....# | #.......# | #.....# | #.......# | .........
+    #.....# | #.$.....# | #.^...# | #.$.....# | ..X......
+    #.....# | #.......# | #.....# | #.......# | .........
+    ####### | ######### | ####### | ######### | .........
+    """)
+
+  check_both_ways("#.....# | #.$.....# | #.^...# | #.$.....# | ..X......")
+}
+
+test "in a hall where the two drew on different tiles, an item is still on its author's new line" {
+  check_both_ways("""
+    ############# | ############### | ############# | ############### | ...............
+    #.....#.....# | #......#......# | #.....#.....# | #......#......# | ...............
+    #.....#.....# | #.$....#.$....# | #.^...#...^.# | #.$....#.$..^.# | ..X............
+    #.....#.....# | #......#......# | #.....#.....# | #......#......# | ...............
+    ############# | ############### | ############# | ############### | ...............
+    """)
+}
+
+test "two items on one tile of a moved room are a conflict, though one person also widened it" {
+  check_both_ways("""
+    .#######.1 | .........1 | .########.1 | ..........1 | ...........
+    .#....k#.2 | .........2 | .#.^...k#.2 | ..........2 | ...........
+    .#######.3 | .........3 | .########.3 | ..........3 | ...........
+    .........4 | .#######.4 | ..........4 | .########.4 | ...........
+    .........5 | .#.$..k#.5 | ..........5 | .#.$...k#.5 | ...X.......
+    .........6 | .#######.6 | ..........6 | .########.6 | ...........
+    """)
+}
+
 test "unrelated work isn't taken for a change that both made" {
   [base, ours] = helpers.panels("""
     ################################# | #####################################
