@@ -270,6 +270,29 @@ test "a change that both made is made once, whatever else each drew or erased in
   Story { base, ours, theirs, expected }.expect_to_come_true(edit rng)
 }
 
+test "two things that are drawn on one tile are a conflict, whoever also enlarged that room" {
+  set_time_limit(120s)
+  var rng = random.new(each(0..200))
+  Resizing { base, resized, places } = new_resizing(edit rng, false)
+  is_alike = rng.below(4) == 0
+  var ours = copy resized, theirs = if is_alike { resized } else { base }
+  var expected = copy resized
+
+  // Both draw on the first tile, and one of them on each of the others. If only ours has new lines,
+  // theirs draws no more, since our other items can pass for part of those lines, and so shift it.
+  for nth, (from, to) in places[..1 + rng.below(4)] {
+    is_ours = not is_alike or rng.below(2) == 0
+    if nth == 0 or is_ours { ours.set(to, '$') }
+    if nth == 0 or not is_ours {
+      theirs.set(if is_alike { to } else { from }, '^')
+    }
+
+    expected.set(to, if nth == 0 { clash } else if is_ours { our_treasure } else { their_treasure })
+  }
+
+  Story { base, ours, theirs, expected }.expect_to_come_true(edit rng)
+}
+
 test "if each moved a different room, a copy is read as it would be alone" {
   set_time_limit(120s)
   var rng = random.new(each(0..200))
