@@ -1,12 +1,14 @@
 # Notes
 
 ## Open questions
-None.
+- If both drew on one tile, are all of a person's new lines last, or only those that would hide it? We assume
+  only those, since the rest are where the two drew on different tiles.
 
 ## Rules that must always hold
 1. If only one person changed anything, the result has exactly that person's tiles.
 2. An edit inside a uniquely recognized moved room travels with the room.
-3. Two different changes to the same tile are always shown as a conflict, until one is given up.
+3. Two different changes to the same tile are always shown as a conflict, until one is given up. That's
+   so even if either person also enlarged the map.
 4. Nobody's change disappears silently: it's in the merged map, it's marked as a conflict, or it was
    given up.
 5. Every tile keeps its meaning, whatever happened to the symbols.
@@ -42,7 +44,8 @@ None.
   A run that lengthens the other's moved room never slides out of that room's old place. One that slides
   to where the other person inserted lines is laid over them.
 - An item that's dropped on open ground is taken to be on its author's new line, if it can be. That
-  shifts the other's items on that ground.
+  shifts the other's items on that ground. But new lines are last if both people then drew on one tile,
+  and their other place would shift that tile. A move isn't drawing, though an edit of the moved room is.
 - Lines that both people insert at one place are laid over each other, and tiles that differ are
   conflicts.
 - A deleted line that's kept for a conflict is drawn from end to end, so it can show part of a room

@@ -6,7 +6,7 @@
 
 import ./align { Alignment, Cost, Freedom, Maps }
 import ./blocks { Block, Differences }
-import ./grid { Grid, Rect }
+import ./grid { Grid, Point, Rect }
 import ./latest
 import ./moves { Moves }
 import ./pairing
@@ -64,6 +64,48 @@ pub fn with_lines_last(
 
   rest = without_moves(maps, first.moves)
   Explanation { ..first, alignment: latest.place_lines(rest, first.alignment, preferred) }
+}
+
+// Whether the person drew on each tile of the original. A move isn't drawing, but an edit of the
+// moved room is.
+pub fn drawn_tiles(
+  before: Grid<Meaning>,
+  after: Grid<Meaning>,
+  account: Explanation,
+) -> Grid<Bool> {
+  (columns, rows) = (account.alignment.columns.forward(), account.alignment.rows.forward())
+  var is_target = after.map(_ => false)
+  for block in account.moves.recognized { is_target.fill(block.target(), true) }
+  var is_drawn = Grid.filled_by(before.width, before.height, at => {
+    (some(x), some(y)) = (columns[at.x], rows[at.y]) else return false
+    not is_target.at(Point { x, y }) and after.at(Point { x, y }) != before.at(at)
+  })
+
+  for block in account.moves.recognized {
+    block.source.each_point(
+      at => is_drawn.set(at, after.at(at.plus(block.offset)) != before.at(at))
+    )
+  }
+
+  is_drawn
+}
+
+// The first account, but with its lines last wherever that changes what's on these tiles of the
+// original.
+pub fn with_lines_last_at(places: [Point], first: Explanation, last: Explanation) -> Explanation {
+  claim if first.finds_nothing() { result.finds_nothing() }
+
+  if first.alignment.changed_lines() == 0 { return first }
+  Alignment { rows, columns } = first.alignment
+  alignment = Alignment {
+    rows: rows.with_parts_of(last.alignment.rows, Set.of(places.map(at => at.y))),
+    columns: columns.with_parts_of(last.alignment.columns, Set.of(places.map(at => at.x))),
+  }
+
+  if alignment == first.alignment { return first }
+
+  // Moves that were found with all the lines last may make no sense with only some of them.
+  if last.moves == first.moves { Explanation { ..first, alignment } } else { last }
 }
 
 // An account of a revised copy, without the doubts that only what was given up had raised.

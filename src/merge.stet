@@ -110,8 +110,35 @@ pub fn Basis.search(self, take our_map: Grid<Tile>, take their_map: Grid<Tile>) 
   })
 
   have_same_lines = lasts[0].alignment == lasts[1].alignment
-  chosen = if have_same_lines or in_common[1] > in_common[0] { lasts } else { firsts }
+  chosen = if have_same_lines or in_common[1] > in_common[0] {
+    lasts
+  } else {
+    with_clashes_shown(before, our_after, their_after, firsts, lasts)
+  }
+
   (Edit { map: our_map, explanation: chosen[0] }, Edit { map: their_map, explanation: chosen[1] })
+}
+
+// An item that passes for part of a new line can also hide that both drew on one tile. Returns the
+// first accounts, but with the lines last that would hide that.
+fn with_clashes_shown(
+  before: Grid<Meaning>,
+  our_after: Grid<Meaning>,
+  their_after: Grid<Meaning>,
+  firsts: [Explanation; 2],
+  lasts: [Explanation; 2],
+) -> [Explanation; 2] {
+  claim if firsts[0].finds_nothing() { result[0].finds_nothing() }
+  claim if firsts[1].finds_nothing() { result[1].finds_nothing() }
+
+  ours = explain.drawn_tiles(before, our_after, lasts[0])
+  theirs = explain.drawn_tiles(before, their_after, lasts[1])
+  var both = List<Point>()
+  before.bounds().each_point(at => if ours.at(at) and theirs.at(at) { both.push(at) })
+  [
+    explain.with_lines_last_at(both, firsts[0], lasts[0]),
+    explain.with_lines_last_at(both, firsts[1], lasts[1]),
+  ]
 }
 
 pub fn Basis.recheck(self, map: Grid<Tile>, account: Explanation) -> Explanation {

@@ -76,6 +76,28 @@ pub fn Pairing.with_run_at(self, run: Run, start: Int) -> Pairing {
   Pairing { ..self, pairs }
 }
 
+// Pairs some of the original's lines as `other` does, with those around them as far as the two
+// pairings differ. A line that this one deleted stays as it is.
+pub fn Pairing.with_parts_of(self, other: Pairing, lines: Set<Int>) -> Pairing {
+  (places, other_places) = (@forward(), other.forward())
+  var pairs = List<Pair>(), start = 0, is_taken = false
+  for line in 0..=@before_size {
+    if line < @before_size and (places[line] is none or places[line] != other_places[line]) {
+      if lines.has(line) and places[line] is not none { is_taken = true }
+      continue
+    }
+
+    for before in start..min(line + 1, @before_size) {
+      place = if is_taken { other_places[before] } else { places[before] }
+      if place is some(after) { pairs.push(Pair { before, after }) }
+    }
+
+    (start, is_taken) = (line + 1, false)
+  }
+
+  Pairing { ..self, pairs }
+}
+
 type Step = pair | delete | insert
 
 // Returns the pairing with the highest total score. In a tie, lines are inserted or deleted as late
