@@ -492,6 +492,17 @@ test "edits travel with two rooms of the same shape that trade places" {
     """)
 }
 
+test "an edit between a room's wide openings travels with it" {
+  check_both_ways("""
+    ................... | ................... | ................... | ................... | ...................
+    .##...##........... | ...........##...##. | .##...##........... | ...........##...##. | ...................
+    .#.....#........... | ...........#.....#. | .#..$..#........... | ...........#..$..#. | ...................
+    .#.....#........... | ...........#.....#. | .#.....#........... | ...........#.....#. | ...................
+    .##...##........... | ...........##...##. | .##...##........... | ...........##...##. | ...................
+    ................... | ................... | ................... | ................... | ...................
+    """)
+}
+
 test "two changes to one tile of a moved room are a conflict where the room now is" {
   check("""
     #####...... | ......##### | #####...... | ......##### | ...........
