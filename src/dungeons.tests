@@ -58,6 +58,13 @@ fn Room.add(edit self, edit rng: Rng, item: u8) {
   }
 }
 
+// A tile inside the room that has no item, counted from the room's corner.
+fn Room.bare_floor(self, edit rng: Rng) -> Point? {
+  var bare = List<Point>()
+  @place.widened(-1).each_point(at => bare.push(at.minus(@place.corner())))
+  rng.choice(bare.filter(at => not @items.has(at)))
+}
+
 // Each room has a size of its own, so that it can be recognized.
 fn new_dungeon(edit rng: Rng, style: Style) -> Dungeon {
   var dungeon = Dungeon { style, width: 48, height: 26, rooms: [] }
@@ -134,6 +141,50 @@ test "one nudges a room by a tile or two, and the other puts treasure in every r
   is_free = base.picture().bounds().widened(-1).encloses(around)
     and base.rooms.count(other => other.place.overlaps(around)) == 1
   if is_free { expect_treasure_to_arrive(base, ours, edit rng) }
+}
+
+// A hut in a field, with an opening of 3 to 8 tiles in its top wall and in its bottom one.
+fn Dungeon.open_hut(self, edit rng: Rng) -> Room {
+  (left, gap) = (2 + rng.below(2), 3 + rng.below(6))
+  place = @free_place(edit rng, left + gap + 2 + rng.below(2), 4 + rng.below(4), none)
+  var items = Map<Point, u8>()
+  for x in left..left + gap {
+    for y in [0, place.height() - 1] { items[Point { x, y }] = @style.ground }
+  }
+
+  Room { place, items }
+}
+
+// The story in which one turns `base` into `moved`, and the other puts a trap inside each room.
+fn story_of_moves(base: Dungeon, moved: Dungeon, edit rng: Rng) -> Story {
+  var theirs = copy base, expected = copy moved
+  for index, room in moved.rooms {
+    at = room.bare_floor(edit rng) else continue
+    theirs.rooms[index].items[at] = their_treasure
+    expected.rooms[index].items[at] = their_treasure
+  }
+
+  Story {
+    base: base.picture(),
+    ours: moved.picture(),
+    theirs: theirs.picture(),
+    expected: expected.picture(),
+  }
+}
+
+test "an edit anywhere in a room with wide openings travels with it, though its mover edited it too" {
+  set_time_limit(120s)
+  var rng = random.new(each(0..100))
+  var base = Dungeon { style: styles[0], width: 48, height: 26, rooms: [] }
+  base.rooms.push(base.open_hut(edit rng))
+  place = base.rooms[0].place
+  var moved = copy base
+  moved.rooms[0].place = base.free_place(edit rng, place.width(), place.height(), none)
+  if rng.below(2) == 0 {
+    moved.rooms[0].items[Point { x: 1 + rng.below(place.width() - 2), y: 1 }] = our_treasure
+  }
+
+  story_of_moves(base, moved, edit rng).expect_to_come_true(edit rng)
 }
 
 // Puts items on bare ground, away from every room that any of the dungeons has.
