@@ -3,6 +3,8 @@
 ## Open questions
 - If both drew on one tile, are all of a person's new lines last, or only those that would hide it? We assume
   only those, since the rest are where the two drew on different tiles.
+- Are two rooms "open toward each other" if only their doorways face? We assume not. A side is open if its gap
+  is over 2 tiles wide, or is most of the side between its corners.
 
 ## Rules that must always hold
 1. If only one person changed anything, the result has exactly that person's tiles.
@@ -65,6 +67,8 @@
   most an unclear move. Rotating or mirroring a room isn't recognized.
 - A move takes no bare ground along its edges. Rooms that went the same way, with at most two lines of
   ground between them, can be one move, with the ground in their rectangle.
+- Two pieces that went the same way, span the same rows or columns, and are open toward each other are one
+  move, with the ground between them, however wide it is. That's not so if much stayed put between them.
 - Any edit of a room whose move is unclear is `?`, even taking something out of it, inserting a plain
   line through it or moving it elsewhere. If both moved it to the same place, it's in no doubt.
 - Two rooms of the same shape that trade contents count as having traded places.

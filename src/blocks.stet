@@ -240,7 +240,7 @@ fn changed_squares(version: Version, size: Int) -> Map<Pattern, List<Point>> {
 }
 
 // Growth can cross a doorway this wide, or a stretch that loses this much, to reach more evidence.
-const max_gap = 2
+pub const max_gap = 2
 const max_loss = 2 * mismatch_penalty
 
 fn Differences.grow(self, seed: Block, ground: Meaning?) -> Block {

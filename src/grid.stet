@@ -143,6 +143,13 @@ pub data Rect { left: Int, top: Int, right: Int, bottom: Int }
 
 pub type Edge = left | top | right | bottom
 
+pub table Edge.opposite(self) -> Edge {
+  :left   => :right
+  :top    => :bottom
+  :right  => :left
+  :bottom => :top
+}
+
 pub fn Rect.square(corner: Point, size: Int) -> Rect {
   Rect { left: corner.x, top: corner.y, right: corner.x + size, bottom: corner.y + size }
 }
@@ -188,6 +195,16 @@ pub fn Rect.widened(self, lines: Int) -> Rect {
   Rect { left: @left - lines, top: @top - lines, right: @right + lines, bottom: @bottom + lines }
 }
 
+// The smallest rectangle that holds both.
+pub fn Rect.joined(self, other: Rect) -> Rect {
+  Rect {
+    left: min(@left, other.left),
+    top: min(@top, other.top),
+    right: max(@right, other.right),
+    bottom: max(@bottom, other.bottom),
+  }
+}
+
 // The outermost row or column at one edge.
 pub fn Rect.line_at(self, edge: Edge) -> Rect {
   match edge {
@@ -202,6 +219,12 @@ pub fn Rect.each_point(self, visit: fn(Point)) {
   for y in @top..@bottom {
     for x in @left..@right { visit(Point { x, y }) }
   }
+}
+
+pub fn Rect.points(self) -> List<Point> {
+  var points = List<Point>()
+  @each_point(at => points.push(at))
+  points
 }
 
 pub fn Rect.any(self, is_wanted: fn(Point) -> Bool) -> Bool {

@@ -2,6 +2,7 @@
 
 import ./blocks { Block, Differences, Version, footprint }
 import ./grid { Edge, Grid, Point, Rect }
+import ./openings
 import ./swaps
 import ./tiles { Meaning }
 
@@ -10,7 +11,8 @@ import ./tiles { Meaning }
 pub data Moves { recognized: List<Block> = [], unclear: List<Block> = [] }
 
 pub fn find(take differences: Differences) -> Moves {
-  candidates = differences.candidates().sorted_by(block => -rank(differences, block))
+  candidates = openings.join(differences, differences.candidates())
+    .sorted_by(block => -rank(differences, block))
   var chooser = Chooser { differences, recognized: [] }
 
   // Each move that's recognized accounts for changes that may have cast doubt on another.

@@ -125,6 +125,59 @@ test "rooms that shared a wall can go separate ways" {
     == "3x3 at 11,0 by 7,3, 5x3 at 6,0 by -6,3"
 }
 
+test "pieces that went the same way and are open toward each other are one move" {
+  expect moves_in("""
+    ###.....####.....## | ...................
+    #k................# | ...................
+    #.................# | ...................
+    ###.....####.....## | ...................
+    ................... | ...................
+    ................... | ###.....####.....##
+    ................... | #k................#
+    ................... | #..........$......#
+    ................... | ###.....####.....##
+    """)
+    == "19x4 at 0,0 by 0,5"
+}
+
+test "so are the four corners of a room that's open on every side" {
+  expect moves_in("""
+    ###...###.... | .............
+    #k......#.... | .............
+    ............. | .............
+    ............. | .............
+    ............. | .............
+    #.......#.... | .............
+    ###...###.... | .............
+    ............. | .............
+    ............. | ....###...###
+    ............. | ....#k......#
+    ............. | .............
+    ............. | ........$....
+    ............. | .............
+    ............. | ....#.......#
+    ............. | ....###...###
+    """)
+    == "9x7 at 0,0 by 4,8"
+}
+
+test "closed rooms that went the same way are two moves, even if their doorways face each other" {
+  expect moves_in("""
+    ####...#####..... | .................
+    #k.#...#...#..... | .................
+    #..........#..... | .................
+    #..#...#.o.#..... | .................
+    ####...#####..... | .................
+    ................. | .................
+    ................. | .....####...#####
+    ................. | .....#k.#...#...#
+    ................. | .....#..........#
+    ................. | .....#..#...#.o.#
+    ................. | .....####...#####
+    """)
+    == "4x5 at 0,0 by 5,6, 5x5 at 7,0 by 5,6"
+}
+
 test "a room isn't taken for a new one of another size" {
   expect moves_in("""
     .#####.......... | ........#######.
