@@ -492,6 +492,41 @@ test "edits travel with two rooms of the same shape that trade places" {
     """)
 }
 
+test "a room that takes a similar room's place keeps its edits" {
+  check_both_ways("""
+    ................................ | ................................ | ................................ | ................................ | ................................
+    .#######....########............ | ............#######....########. | .#######....########............ | ............#######....########. | ................................
+    .#.....#....#......+............ | ............#.....#....#......+. | .#.....#....#......+............ | ............#.....#....#......+. | ................................
+    .+.....#....#......#............ | ............+.....#....#......#. | .+$....#....#......#............ | ............+$....#....#......#. | ................................
+    .#k....#....#k.....#............ | ............#k....#....#k.....#. | .#k....#....#k.....#............ | ............#k....#....#k.....#. | ................................
+    .#######....########............ | ............#######....########. | .#######....########............ | ............#######....########. | ................................
+    ................................ | ................................ | ................................ | ................................ | ................................
+    """)
+}
+
+test "edits travel with rooms that trade places, though only parts of them seem to have moved" {
+  check_both_ways("""
+    ................... | ................... | ................... | ................... | ...................
+    .#######...#######. | .#######...#######. | .#######...#######. | .#######...#######. | ...................
+    .#.oko.#...#mm...#. | .#mm...#...#.oko.#. | .#.oko$#...#mm...#. | .#mm...#...#.oko$#. | ...................
+    .#.....#...#m.k..#. | .#m.k..#...#.....#. | .#.....#...#m.k..#. | .#m.k..#...#.....#. | ...................
+    .#km...#...#o....#. | .#o....#...#km...#. | .#km...#...#o....#. | .#o....#...#km...#. | ...................
+    .###+###...##+####. | .##+####...###+###. | .###+###...##+####. | .##+####...###+###. | ...................
+    ................... | ................... | ................... | ................... | ...................
+    """)
+}
+
+test "edits travel with rooms that trade places, though no part of them seems to have moved" {
+  check_both_ways("""
+    ................... | ................... | ................... | ................... | ...................
+    .#######...#######. | .#######...#######. | .#######...#######. | .#######...#######. | ...................
+    .#.....#...#.....#. | .#.....#...#.....#. | .#.$...#...#.....#. | .#.....#...#.$...#. | ...................
+    .+...k.#...#^....+. | .#^....+...+...k.#. | .+...k.#...#^....+. | .#^....+...+...k.#. | ...................
+    .#######...#######. | .#######...#######. | .#######...#######. | .#######...#######. | ...................
+    ................... | ................... | ................... | ................... | ...................
+    """)
+}
+
 test "an edit between a room's wide openings travels with it" {
   check_both_ways("""
     ................... | ................... | ................... | ................... | ...................
