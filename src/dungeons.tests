@@ -187,6 +187,57 @@ test "an edit anywhere in a room with wide openings travels with it, though its 
   story_of_moves(base, moved, edit rng).expect_to_come_true(edit rng)
 }
 
+// Each room has an item and a door of its own, so any two differ in at least 3 tiles.
+fn similar_rooms(edit rng: Rng, count: Int) -> Dungeon {
+  var dungeon = Dungeon { style: styles[rng.below(styles.size)], width: 48, height: 26, rooms: [] }
+  (width, height) = (6 + rng.below(3), 5 + rng.below(2))
+  for nth in 0..count {
+    var room = Room { place: dungeon.free_place(edit rng, width, height, none), items: Map() }
+    room.items[Point { x: 1 + nth, y: 0 }] = '+'
+    for item in ["kom"[nth], '~'][..1 + rng.below(2)] {
+      room.items[room.bare_floor(edit rng) else panic("it has room")] = item
+    }
+
+    dungeon.rooms.push(room)
+  }
+
+  dungeon
+}
+
+test "edits travel with similar rooms that each take the next one's place" {
+  set_time_limit(120s)
+  var rng = random.new(each(0..150))
+  var base = similar_rooms(edit rng, 2 + rng.below(2))
+
+  // The last goes to the first one's place, or to a free one. Some are a tile narrower.
+  first = base.rooms[0].place
+  free = base.free_place(edit rng, first.width(), first.height(), none)
+  places = base.rooms[1..].map(room => room.place) + [[first, free][rng.below(2)]]
+  var moved = copy base
+  for index, place in places {
+    moved.rooms[index].place = place
+    if rng.below(4) > 0 { continue }
+    base.rooms[index].place.left += 1
+    moved.rooms[index].place.left += 1
+  }
+
+  story_of_moves(base, moved, edit rng).expect_to_come_true(edit rng)
+}
+
+test "an edit travels with a room that has wide openings, however little it moved" {
+  set_time_limit(120s)
+  var rng = random.new(each(0..50))
+  var base = Dungeon { style: styles[0], width: 36, height: 18, rooms: [] }
+  base.rooms.push(base.open_hut(edit rng))
+  place = base.rooms[0].place
+  var moved = copy base
+  while moved == base or not moved.rooms[0].place.overlaps(place) {
+    moved.rooms[0].place = base.free_place(edit rng, place.width(), place.height(), place)
+  }
+
+  story_of_moves(base, moved, edit rng).expect_to_come_true(edit rng)
+}
+
 // Puts items on bare ground, away from every room that any of the dungeons has.
 fn scatter(edit map: Picture, edit rng: Rng, item: u8, dungeons: [Dungeon]) {
   rooms = dungeons.flat_map(dungeon => copy dungeon.rooms)
