@@ -28,6 +28,7 @@
 15. After a merge with `--conflicts`, the level, a blank line and that file are together exactly the result
     that the merge gives without it.
 16. A change that both people made is made once.
+17. An edit inside a whole room that moved unchanged, to one clear place, travels with it or is marked.
 
 ## Other rules that a user would notice
 - Meanings are compared as exact text, apart from spaces at their ends. Redefining a symbol changes
@@ -65,6 +66,10 @@
 - A move is of a rectangle, at least 2 by 2, which accounts for at least 3 changed tiles at each end.
   It may have a few edits. A copied room isn't a move. A resized one, or one amid a redrawn area, is at
   most an unclear move. Rotating or mirroring a room isn't recognized.
+- If a whole room, with its outline and contents, has left its place and stands unchanged at exactly one
+  other, that's its move, before any reading as parts of rooms or as edits. A twin that stayed put doesn't
+  count as a place. The other terms for a move stay, so carrying two tiles between twin rooms is no trade,
+  but carrying three is. Where rooms of two sizes take each other's places, changes right around them count too.
 - A move takes no bare ground along its edges. Rooms that went the same way, with at most two lines of
   ground between them, can be one move, with the ground in their rectangle.
 - Two pieces that went the same way, span the same rows or columns, and are open toward each other are one

@@ -17,6 +17,11 @@ pub fn Block.collides_with(self, other: Block) -> Bool {
   @source.overlaps(other.source) or @target().overlaps(other.target())
 }
 
+// Whether the other block went along as part of this one.
+pub fn Block.carries(self, other: Block) -> Bool {
+  @offset == other.offset and @source.encloses(other.source)
+}
+
 // One of two aligned maps. `columns` and `rows` say where its lines are in the other.
 pub data Version {
   map: Grid<Meaning>,
@@ -93,7 +98,7 @@ const mismatch_penalty = 3
 pub fn Evidence.gain(self) -> Int { @vanished + @appeared - mismatch_penalty * @mismatches }
 
 // A move has to account for this many tiles at each end, or it could well be chance.
-const least_evidence = 3
+pub const least_evidence = 3
 
 pub fn Evidence.is_enough(self) -> Bool {
   min(@vanished, @appeared) >= least_evidence and @gain() > 0

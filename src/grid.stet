@@ -157,6 +157,7 @@ pub fn Rect.square(corner: Point, size: Int) -> Rect {
 pub fn Rect.width(self) -> Int { @right - @left }
 pub fn Rect.height(self) -> Int { @bottom - @top }
 pub fn Rect.area(self) -> Int { @width() * @height() }
+pub fn Rect.size(self) -> Point { Point { x: @width(), y: @height() } }
 pub fn Rect.corner(self) -> Point { Point { x: @left, y: @top } }
 
 pub fn Rect.shifted(self, offset: Point) -> Rect {
@@ -226,6 +227,9 @@ pub fn Rect.points(self) -> List<Point> {
   @each_point(at => points.push(at))
   points
 }
+
+// The points of its four outermost lines. Each corner is in two of those.
+pub fn Rect.border(self) -> List<Point> { Edge.all.flat_map(edge => @line_at(edge).points()) }
 
 pub fn Rect.any(self, is_wanted: fn(Point) -> Bool) -> Bool {
   for y in @top..@bottom {

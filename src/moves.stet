@@ -3,6 +3,7 @@
 import ./blocks { Block, Differences, Version, footprint }
 import ./grid { Edge, Grid, Point, Rect }
 import ./openings
+import ./rooms
 import ./swaps
 import ./tiles { Meaning }
 
@@ -10,10 +11,30 @@ import ./tiles { Meaning }
 // but perhaps not to their targets.
 pub data Moves { recognized: List<Block> = [], unclear: List<Block> = [] }
 
-pub fn find(take differences: Differences) -> Moves {
+pub fn find(differences: Differences) -> Moves {
   candidates = openings.join(differences, differences.candidates())
     .sorted_by(block => -rank(differences, block))
+  whole = rooms.moved_whole(differences)
+
+  // A whole room's move comes before any other reading. But it's only put first if it would be
+  // missed, since it may be part of a larger move.
+  var first = List<Block>()
+  loop {
+    chooser = choose(copy differences, first, candidates)
+    missed =
+      beyond_doubt(differences, whole.filter(room => chooser.misses(room)), whole, candidates)
+    if missed.is_empty() {
+      return Moves { recognized: chooser.recognized, unclear: chooser.leftovers(candidates) }
+    }
+
+    first += missed
+  }
+}
+
+// Recognizes the `first` moves, and then those of the candidates that are convincing.
+fn choose(take differences: Differences, first: [Block], candidates: [Block]) -> Chooser {
   var chooser = Chooser { differences, recognized: [] }
+  for block in first { chooser.recognize(block) }
 
   // Each move that's recognized accounts for changes that may have cast doubt on another.
   loop {
@@ -22,10 +43,37 @@ pub fn find(take differences: Differences) -> Moves {
     if chooser.recognized.size == count { break }
   }
 
-  Moves {
-    recognized: swaps.widen(chooser.differences, chooser.recognized),
-    unclear: chooser.leftovers(candidates),
-  }
+  chooser.recognized = swaps.widen(chooser.differences, chooser.recognized, first)
+  chooser
+}
+
+// Whether a room's move was left out, or broken up. The space beside a room can look like a cave
+// that moved the other way, but then the room's own move accounts for all that changed there.
+fn Chooser.misses(self, room: Block) -> Bool {
+  Differences { before, after, .. } = @differences
+  if @recognized.any(block => block.carries(room)) { return false }
+  not @is_unclaimed(room)
+    or room.source.any(at => before.is_changed.at(at))
+    or room.target().any(at => after.is_changed.at(at))
+}
+
+// Those of the `missed` rooms that fit nowhere else, and aren't amid more changes than the `whole`
+// rooms account for.
+fn beyond_doubt(
+  differences: Differences,
+  missed: [Block],
+  whole: [Block],
+  candidates: [Block],
+) -> List<Block> {
+  if missed.is_empty() { return [] }
+  var chooser = Chooser { differences, recognized: [] }
+  unrivaled = missed.filter(room => {
+    chooser.recognized = whole.filter(other => other != room)
+    not candidates.any(rival => chooser.fits_as_well(room, rival))
+  })
+
+  for room in whole { chooser.recognize(room) }
+  unrivaled.filter(room => not chooser.is_amid_upheaval(room))
 }
 
 // Leaves out the unclear moves that no longer have evidence, now that the copy has been revised.

@@ -101,7 +101,17 @@ test "rooms of the same shape trade places whole, even if their doors differ" {
     == "7x5 at 0,0 by 8,0, 7x5 at 8,0 by -8,0"
 }
 
-test "furniture that's taken to an empty room leaves its own room behind" {
+test "furniture that's taken to an empty room leaves its own room behind, unless they're twins" {
+  expect moves_in("""
+    ######.###+## | ######.###+##
+    #....#.#....# | #....#.#....#
+    #.ab.#.#....# | #....#.#.ab.#
+    #.cd.#.#....# | #....#.#.cd.#
+    #....#.#....# | #....#.#....#
+    ######.###### | ######.######
+    """)
+    == "2x2 at 2,2 by 7,0"
+
   expect moves_in("""
     ######.###### | ######.######
     #....#.#....# | #....#.#....#
@@ -110,7 +120,57 @@ test "furniture that's taken to an empty room leaves its own room behind" {
     #....#.#....# | #....#.#....#
     ######.###### | ######.######
     """)
-    == "2x2 at 2,2 by 7,0"
+    == "6x6 at 0,0 by 7,0, 6x6 at 7,0 by -7,0"
+}
+
+test "carrying a key or two between twin rooms is no trade" {
+  expect moves_in("""
+    .............. | ..............
+    .#####..#####. | .#####..#####.
+    .#.k.#..#...#. | .#...#..#.k.#.
+    .#k..#..#...#. | .#...#..#k..#.
+    .##+##..##+##. | .##+##..##+##.
+    .............. | ..............
+    """)
+    == ""
+}
+
+test "a room that was copied and then furnished didn't move" {
+  expect moves_in("""
+    .............. | ..............
+    .#####........ | .#####..#####.
+    .#...#........ | .#a.b#..#...#.
+    .#...#........ | .#.c.#..#...#.
+    .##+##........ | .##+##..##+##.
+    .............. | ..............
+    """)
+    == ""
+}
+
+test "rooms trade places whole, though a corridor joins them" {
+  expect moves_in("""
+    _________________ | _________________
+    _######___######_ | _######___######_
+    _#k...#####....#_ | _#....#####k...#_
+    _+....+...+..o.+_ | _+..o.+...+....+_
+    _#....#####m...#_ | _#m...#####....#_
+    _######___######_ | _######___######_
+    _________________ | _________________
+    """)
+    == "6x5 at 1,1 by 9,0, 6x5 at 10,1 by -9,0"
+}
+
+test "so do round rooms" {
+  expect moves_in("""
+    ................. | .................
+    ..####.....####.. | ..####.....####..
+    .##..##...##..##. | .##..##...##..##.
+    .+k...#...#..o.+. | .#..o.+...+k...#.
+    .##..##...##..##. | .##..##...##..##.
+    ..####.....####.. | ..####.....####..
+    ................. | .................
+    """)
+    == "6x5 at 1,1 by 9,0, 6x5 at 10,1 by -9,0"
 }
 
 test "rooms that shared a wall can go separate ways" {

@@ -4,16 +4,17 @@
 import ./blocks { Block, Differences }
 import ./grid { Edge, Rect }
 
-pub fn widen(differences: Differences, recognized: [Block]) -> List<Block> {
+// Those in `whole` are whole already.
+pub fn widen(differences: Differences, recognized: [Block], whole: [Block]) -> List<Block> {
   var moves = copy recognized
   for block in recognized {
+    if whole.has(block) { continue }
     if not moves.has(block) or not recognized.any(other => is_swap(differences, block, other)) {
       continue
     }
 
     room = whole_room(differences, block) else continue
-    others =
-      moves.filter(other => other.offset != room.offset or not room.source.encloses(other.source))
+    others = moves.filter(other => not room.carries(other))
     if not others.any(other => other.collides_with(room)) { moves = others + [room] }
   }
 
