@@ -69,7 +69,8 @@
 - If a whole room, with its outline and contents, has left its place and stands unchanged at exactly one
   other, that's its move, before any reading as parts of rooms or as edits. A twin that stayed put doesn't
   count as a place. The other terms for a move stay, so carrying two tiles between twin rooms is no trade,
-  but carrying three is. Where rooms of two sizes take each other's places, changes right around them count too.
+  but carrying three is. Where rooms of two sizes take each other's places, changes right around them
+  count too.
 - A move takes no bare ground along its edges. Rooms that went the same way, with at most two lines of
   ground between them, can be one move, with the ground in their rectangle.
 - Two pieces that went the same way, span the same rows or columns, and are open toward each other are one
