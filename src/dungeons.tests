@@ -346,9 +346,12 @@ fn Story.expect_to_come_true(self, edit rng: Rng) {
   expect level.draw(shown) == level.draw(levels[3].map)
 }
 
+// The last two found a bug.
+const resizing_seeds = List.filled_by(200, seed => seed) + [264, 322]
+
 test "a change that both made is made once, whatever else each drew or erased in that room" {
   set_time_limit(120s)
-  var rng = random.new(each(0..200))
+  var rng = random.new(each(resizing_seeds))
   Resizing { base, resized, places } = new_resizing(edit rng, true)
 
   // Theirs has our lines, or our gold, or both.

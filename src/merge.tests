@@ -105,6 +105,33 @@ test "a hall that both narrowed is narrowed once, though one took a key out of i
     """)
 }
 
+test "a hall that both widened is widened once, though one erased a key and put gold beside it" {
+  check_both_ways("""
+    ######## | ######### | ######### | ######### | .........
+    #..k...# | #...$...# | #..k....# | #...$...# | .........
+    #......# | #.......# | #.......# | #.......# | .........
+    ######## | ######### | ######### | ######### | .........
+    """)
+}
+
+test "a hall that each widened on their own side of a key is widened twice" {
+  check_both_ways("""
+    ######## | ######### | ######### | ########## | ..........
+    #..k...# | #...k...# | #..k....# | #...k....# | ..........
+    #......# | #.......# | #.......# | #........# | ..........
+    ######## | ######### | ######### | ########## | ..........
+    """)
+}
+
+test "a cave that one widened and the rock that the other added beside it are both kept" {
+  check_both_ways("""
+    ######## | ######### | ######### | ########## | ..........
+    #....### | #.....### | #....#### | #.....#### | ..........
+    #....### | #.....### | #....#### | #.....#### | ..........
+    ######## | ######### | ######### | ########## | ..........
+    """)
+}
+
 test "two items on one tile are a conflict, though one person also widened the hall" {
   check_both_ways("""
     ####### | ######### | ####### | ######### | .........
