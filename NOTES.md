@@ -39,8 +39,9 @@
 - A line that's inserted or deleted among identical lines is taken to be the last of them. If they differ
   only in what that person drew or erased, it's taken to be where that is, unless taking the last gives
   the two people the same lines, or more changes in common. The tiles of a move that only one of them
-  made don't count. If both changed as many lines, and one's could just as well be where the other's are,
-  they're there. A line of 3 or more tiles that's all new, from edge to edge, stays where it is.
+  made don't count. If both changed as many lines, and one's could be where the other's are with at most
+  one more changed tile, they're there, unless they go on with different terrain. A line of 3 or more tiles
+  that's all new, from edge to edge, stays where it is.
 - If a run of new lines causes a `G` or an `S`, and could stand elsewhere among lines that are identical
   in its author's copy, it takes the last place at which it causes neither. If there's none, or if it's
   laid over the other's new lines, it stays. Columns are placed before rows, from the left and the top.

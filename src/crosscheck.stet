@@ -33,6 +33,28 @@ pub fn Maps.common_changes(self, our_moves: Moves, their_moves: Moves) -> Int {
   is_common.values().count(is_both => is_both)
 }
 
+// At how many positions on the lines that both inserted they go on with different things, as where
+// one widened a cave and the other the rock beside it. An item or a moved room there doesn't count.
+pub fn Maps.clashes_of_terrain(self, our_moves: Moves, their_moves: Moves) -> Int {
+  var is_clash = Grid.filled_by(@canvas.width(), @canvas.height(), at => {
+    (ours, theirs) = (@drawn(:ours, at), @drawn(:theirs, at))
+    if @original(at) is not none or ours is none or theirs is none or ours == theirs {
+      return false
+    }
+
+    beside = @canvas.columns.neighbors_of(at.x).map(x => @original(Point { ..at, x }))
+      + @canvas.rows.neighbors_of(at.y).map(y => @original(Point { ..at, y }))
+    beside.has(ours) and beside.has(theirs)
+  })
+
+  for side in Side.all {
+    moves = if side is :ours { our_moves } else { their_moves }
+    for block in moves.recognized { is_clash.fill(routes.target_of(@canvas, side, block), false) }
+  }
+
+  is_clash.values().count(is_so => is_so)
+}
+
 // Whether the other person made most of this person's changes to the original's tiles here too.
 fn Maps.is_mostly_common(self, side: Side, area: Rect) -> Bool {
   var lead = 0

@@ -7,7 +7,7 @@
 import ./align { Alignment, Cost, Freedom, Maps }
 import ./blocks { Block, Differences }
 import ./grid { Grid, Point, Rect }
-import ./latest
+import ./latest { Hint }
 import ./moves { Moves }
 import ./pairing
 import ./tiles { Meaning }
@@ -41,21 +41,22 @@ pub fn explain(before: Grid<Meaning>, after: Grid<Meaning>) -> Explanation {
 }
 
 // A second account, in which the things that lie on open ground don't decide where the lines are.
-// They're last, or where `preferred` has them if that's just as likely.
+// They're last, or where the hint has them.
 pub fn with_lines_last(
   before: Grid<Meaning>,
   after: Grid<Meaning>,
   first: Explanation,
-  preferred: Alignment? = none,
+  hint: Hint? = none,
 ) -> Explanation {
   claim if first.finds_nothing() { result.finds_nothing() }
 
   if first.alignment.changed_lines() == 0 { return first }
+  if hint is some(given) and not given.applies_to(first.alignment) { return first }
   maps = maps_of(before, after)
 
   // New lines through a cave can pass for lines of rock, beside a piece of it that moved.
   if not first.moves.recognized.is_empty() {
-    alignment = latest.place_lines(maps, first.alignment, preferred)
+    alignment = latest.place_lines(maps, first.alignment, hint)
     differences = Differences(maps, alignment)
     if not first.moves.recognized.any(block => differences.evidence(block).is_enough()) {
       return Explanation { alignment, moves: moves.find(differences) }
@@ -63,7 +64,7 @@ pub fn with_lines_last(
   }
 
   rest = without_moves(maps, first.moves)
-  Explanation { ..first, alignment: latest.place_lines(rest, first.alignment, preferred) }
+  Explanation { ..first, alignment: latest.place_lines(rest, first.alignment, hint) }
 }
 
 // Whether the person drew on each tile of the original. A move isn't drawing, but an edit of the

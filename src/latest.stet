@@ -10,39 +10,53 @@ import ./grid { Grid }
 import ./pairing { Pair, Pairing }
 import ./tiles { Meaning }
 
-// As many lines are inserted and deleted as in `found`. They're where `preferred` has them instead
-// of last, if that's just as likely.
-pub fn place_lines(maps: Maps, found: Alignment, preferred: Alignment?) -> Alignment {
+// Where the other person has their lines. They're taken over if there are as many, and if that has
+// at most `leeway` more tiles change.
+pub data Hint { lines: Alignment, leeway: Int }
+
+// Whether it could move any of these lines.
+pub fn Hint.applies_to(self, found: Alignment) -> Bool {
+  is_rival(@lines.rows, found.rows) or is_rival(@lines.columns, found.columns)
+}
+
+fn is_rival(one: Pairing, other: Pairing) -> Bool { one != other and have_as_many(one, other) }
+
+fn have_as_many(one: Pairing, other: Pairing) -> Bool {
+  one.after_size == other.after_size and one.pairs.size == other.pairs.size
+}
+
+// As many lines are inserted and deleted as in `found`.
+pub fn place_lines(maps: Maps, found: Alignment, hint: Hint?) -> Alignment {
   turned = maps.transposed()
+  turned_hint = hint.map(given => Hint { ..given, lines: given.lines.transposed() })
   var placed = copy found
 
   // Where the lines of one direction are decides which tiles are compared in the other.
   for _ in 0..2 {
-    placed.columns = place_rows(turned, placed.transposed(), preferred?.columns)
-    placed.rows = place_rows(maps, placed, preferred?.rows)
+    placed.columns = place_rows(turned, placed.transposed(), turned_hint)
+    placed.rows = place_rows(maps, placed, hint)
   }
 
   placed
 }
 
-fn place_rows(maps: Maps, found: Alignment, preferred: Pairing?) -> Pairing {
+fn place_rows(maps: Maps, found: Alignment, hint: Hint?) -> Pairing {
   Alignment { rows, columns } = found
   if rows.unpaired_count() == 0 { return rows }
   (old_columns, new_columns) = (columns.lines_before(), columns.lines_after())
-  is_alike = preferred?.after_size == rows.after_size and preferred?.pairs.size == rows.pairs.size
-  like = if is_alike { preferred } else { none }
+  usable = if hint is some(given) and have_as_many(given.lines.rows, rows) { hint } else { none }
 
   // The new rows are placed as if none had been deleted, and then the other way around.
   after = rows_to_keep(
     maps.after.select(new_columns, every_row(maps.after)),
     maps.before.select(old_columns, rows.lines_before()),
-    like?.lines_after(),
+    usable.map(given => (given.lines.rows.lines_after(), given.leeway)),
   )
 
   before = rows_to_keep(
     maps.before.select(old_columns, every_row(maps.before)),
     maps.after.select(new_columns, after),
-    like?.lines_before(),
+    usable.map(given => (given.lines.rows.lines_before(), given.leeway)),
   )
 
   pairs = List.filled_by(before.size, nth => Pair { before: before[nth], after: after[nth] })
@@ -50,7 +64,11 @@ fn place_rows(maps: Maps, found: Alignment, preferred: Pairing?) -> Pairing {
 }
 
 // For each row of the shorter map, the one of the longer map that it's paired with.
-fn rows_to_keep(longer: Grid<Meaning>, shorter: Grid<Meaning>, preferred: List<Int>?) -> List<Int> {
+fn rows_to_keep(
+  longer: Grid<Meaning>,
+  shorter: Grid<Meaning>,
+  hint: (List<Int>, Int)?,
+) -> List<Int> {
   if shorter.height == 0 or shorter.height == longer.height { return every_row(shorter) }
   prices = prices_of(longer, shorter)
   last = pairing
@@ -59,10 +77,12 @@ fn rows_to_keep(longer: Grid<Meaning>, shorter: Grid<Meaning>, preferred: List<I
     })
     .lines_after()
 
-  rival = preferred else return last
-  [rival, last].min_by(rows => every_row(shorter).sum(y => {
+  (hinted, leeway) = hint else return last
+  efforts = [hinted, last].map(rows => every_row(shorter).sum(y => {
     count_differences(shorter.row(y), longer.row(rows[y])) - prices[rows[y]]
-  })) else panic("there are two")
+  }))
+
+  if efforts[0] <= efforts[1] + leeway { hinted } else { last }
 }
 
 // How far to look for a row that's alike.

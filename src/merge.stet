@@ -1,7 +1,7 @@
 // The three-way merge of levels.
 
-import ./canvas { Canvas, Side }
-import ./crosscheck
+import ./accounts { Accounts, Source, Sources }
+import ./canvas { Side }
 import ./draft { Draft }
 import ./explain { Explanation }
 import ./grid { Grid, Point }
@@ -90,55 +90,21 @@ pub fn Basis.search(self, take our_map: Grid<Tile>, take their_map: Grid<Tile>) 
   claim if @is_unchanged(their_map) { result.1.explanation.finds_nothing() }
 
   ((before, our_after), (_, their_after)) = (@as_searched(our_map), @as_searched(their_map))
-  firsts = [explain.explain(before, our_after), explain.explain(before, their_after)]
-  our_last = explain.with_lines_last(before, our_after, firsts[0])
-  their_last = explain.with_lines_last(before, their_after, firsts[1])
-
-  // If one person erased the thing that shows where their lines are, the other's may still show it.
-  lasts = [
-    explain.with_lines_last(before, our_after, our_last, their_last.alignment),
-    explain.with_lines_last(before, their_after, their_last, our_last.alignment),
-  ]
-
-  // An item on open ground can pass for part of a new line, and then a change that both made would
-  // be made twice. So the second accounts are used if the two people then have the same lines, or
-  // more changes in common.
-  in_common = [firsts, lasts].map(accounts => {
-    canvas = Canvas(accounts[0].alignment, accounts[1].alignment)
-    maps = crosscheck.Maps { canvas, base: @base, ours: our_map, theirs: their_map }
-    maps.common_changes(accounts[0].moves, accounts[1].moves)
-  })
-
-  have_same_lines = lasts[0].alignment == lasts[1].alignment
-  chosen = if have_same_lines or in_common[1] > in_common[0] {
-    lasts
-  } else {
-    with_clashes_shown(before, our_after, their_after, firsts, lasts)
+  firsts = Accounts {
+    ours: explain.explain(before, our_after),
+    theirs: explain.explain(before, their_after),
   }
 
-  (Edit { map: our_map, explanation: chosen[0] }, Edit { map: their_map, explanation: chosen[1] })
-}
+  chosen = Sources {
+    base: Source { tiles: @base, meanings: before },
+    ours: Source { tiles: our_map, meanings: our_after },
+    theirs: Source { tiles: their_map, meanings: their_after },
+  }.choose(firsts)
 
-// An item that passes for part of a new line can also hide that both drew on one tile. Returns the
-// first accounts, but with the lines last that would hide that.
-fn with_clashes_shown(
-  before: Grid<Meaning>,
-  our_after: Grid<Meaning>,
-  their_after: Grid<Meaning>,
-  firsts: [Explanation; 2],
-  lasts: [Explanation; 2],
-) -> [Explanation; 2] {
-  claim if firsts[0].finds_nothing() { result[0].finds_nothing() }
-  claim if firsts[1].finds_nothing() { result[1].finds_nothing() }
-
-  ours = explain.drawn_tiles(before, our_after, lasts[0])
-  theirs = explain.drawn_tiles(before, their_after, lasts[1])
-  var both = List<Point>()
-  before.bounds().each_point(at => if ours.at(at) and theirs.at(at) { both.push(at) })
-  [
-    explain.with_lines_last_at(both, firsts[0], lasts[0]),
-    explain.with_lines_last_at(both, firsts[1], lasts[1]),
-  ]
+  (
+    Edit { map: our_map, explanation: chosen.ours },
+    Edit { map: their_map, explanation: chosen.theirs },
+  )
 }
 
 pub fn Basis.recheck(self, map: Grid<Tile>, account: Explanation) -> Explanation {
