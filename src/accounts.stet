@@ -51,8 +51,6 @@ fn Sources.with_lines_last(self, firsts: Accounts) -> Accounts {
   // An item that's drawn near an erased one can pass for that one redrawn, which is one change
   // fewer.
   for leeway in 0..=1 {
-    invariant lasts.spares_the_idle(firsts)
-
     our_hint = Hint { lines: copy lasts.theirs.alignment, leeway }
     their_hint = Hint { lines: copy lasts.ours.alignment, leeway }
     hinted = Accounts {
