@@ -34,8 +34,10 @@ pub fn Sources.choose(self, firsts: Accounts) -> Accounts {
   var both = List<Point>()
   ours.bounds().each_point(at => if ours.at(at) and theirs.at(at) { both.push(at) })
   Accounts {
-    ours: explain.with_lines_last_at(both, firsts.ours, lasts.ours),
-    theirs: explain.with_lines_last_at(both, firsts.theirs, lasts.theirs),
+    ours: explain.with_lines_last_at(@base.meanings, @ours.meanings, both, firsts.ours, lasts.ours),
+    theirs: explain.with_lines_last_at(
+      @base.meanings, @theirs.meanings, both, firsts.theirs, lasts.theirs,
+    ),
   }
 }
 

@@ -64,7 +64,9 @@ pub fn with_lines_last(
   }
 
   rest = without_moves(maps, first.moves)
-  Explanation { ..first, alignment: latest.place_lines(rest, first.alignment, hint) }
+  alignment = latest.place_lines(rest, first.alignment, hint)
+  if alignment == first.alignment { return first }
+  recheck(before, after, Explanation { ..first, alignment })
 }
 
 // Whether the person drew on each tile of the original. A move isn't drawing, but an edit of the
@@ -93,7 +95,13 @@ pub fn drawn_tiles(
 
 // The first account, but with its lines last wherever that changes what's on these tiles of the
 // original.
-pub fn with_lines_last_at(places: [Point], first: Explanation, last: Explanation) -> Explanation {
+pub fn with_lines_last_at(
+  before: Grid<Meaning>,
+  after: Grid<Meaning>,
+  places: [Point],
+  first: Explanation,
+  last: Explanation,
+) -> Explanation {
   claim if first.finds_nothing() { result.finds_nothing() }
 
   if first.alignment.changed_lines() == 0 { return first }
@@ -106,10 +114,12 @@ pub fn with_lines_last_at(places: [Point], first: Explanation, last: Explanation
   if alignment == first.alignment { return first }
 
   // Moves that were found with all the lines last may make no sense with only some of them.
-  if last.moves == first.moves { Explanation { ..first, alignment } } else { last }
+  if last.moves.recognized != first.moves.recognized { return last }
+  recheck(before, after, Explanation { ..first, alignment })
 }
 
-// An account of a revised copy, without the doubts that only what was given up had raised.
+// An account without the doubts that have no evidence left, now that its lines were placed again or
+// some of the copy was given up.
 pub fn recheck(before: Grid<Meaning>, after: Grid<Meaning>, account: Explanation) -> Explanation {
   if account.moves.unclear.is_empty() { return account }
   differences = Differences(maps_of(before, after), account.alignment)

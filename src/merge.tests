@@ -1412,6 +1412,12 @@ test "if both made the same changes, they're made once" (base: Doodle, edited: D
   expect meanings(merged.level) == meanings(changed)
 }
 
+test "equal copies agree, though a move seemed unclear before their lines were taken to be last" {
+  base = helpers.picture(".....# .$$#.. $.#.#$")
+  edited = helpers.picture("..... ..... ###.. ..... ..... $$$#$ ..##$")
+  expect merge_pictures(base, edited, edited).conflicts == []
+}
+
 test "swapping the copies gives the same conflicts" (base: Doodle, ours: Doodle, theirs: Doodle) {
   merged = merge_pictures(base.picture(), ours.picture(), theirs.picture())
   swapped = merge_pictures(base.picture(), theirs.picture(), ours.picture())
