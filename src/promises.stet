@@ -86,7 +86,7 @@ pub spec fn lone_edit_is_taken(overlay: Overlay, draft: Draft, side: Side) -> Bo
     })
 }
 
-// Rules 2 and 8. If the mover took this tile along as it was, and nothing is in its way or in
+// Rule 2. If the mover took this tile along as it was, and nothing is in its way or in
 // doubt, the merged map has the other person's version at its new place, even if that's marked.
 // Erasing the whole room isn't an edit.
 pub spec fn edit_travels(overlay: Overlay, draft: Draft, mover: Side, from: Point) -> Bool {
@@ -142,7 +142,7 @@ pub spec fn nothing_is_lost(overlay: Overlay, draft: Draft, side: Side, at: Poin
   mine == before(overlay, at) or is_displaced or shows_or_marks(draft, to, mine)
 }
 
-// Rule 4 again. If it's unclear where a room went, the other person's edit of it can't follow, and
+// Rule 4. If it's unclear where a room went, the other person's edit of it can't follow, and
 // is a conflict. So is a line that only they inserted through it.
 pub spec fn doubt_is_shown(overlay: Overlay, draft: Draft, mover: Side, at: Point) -> Bool {
   (mine, others) = (route(overlay, mover, at), route(overlay, mover.other(), at))
@@ -154,7 +154,7 @@ pub spec fn doubt_is_shown(overlay: Overlay, draft: Draft, mover: Side, at: Poin
   not is_stranded or not is_edited or draft.has_conflict_for(at)
 }
 
-// Rule 9. If some of this person's changed tiles are joined, but don't all travel together, each of
+// Rule 8. If some of this person's changed tiles are joined, but don't all travel together, each of
 // them has a conflict where it ends up.
 pub spec fn tears_are_shown(overlay: Overlay, draft: Draft, side: Side) -> Bool {
   opaque
@@ -186,7 +186,7 @@ pub spec fn gap_is_shown(overlay: Overlay, draft: Draft, side: Side, at: Point) 
       and overlay.canvas.is_deleted(at))
 }
 
-// Rule 11. If the other person covered a moved room's old place with its mover's filler, each tile
+// Rule 4. If the other person covered a moved room's old place with its mover's filler, each tile
 // that they covered is a conflict at its new place, unless the mover has that filler there too.
 pub spec fn erasure_is_shown(overlay: Overlay, draft: Draft, mover: Side, from: Point) -> Bool {
   opaque
@@ -203,7 +203,7 @@ pub spec fn erasure_is_shown(overlay: Overlay, draft: Draft, mover: Side, from: 
   not is_erased or moved == filler or draft.has_conflict_for(to)
 }
 
-// Rule 12. No new line leaves an unmarked gap in what this person drew.
+// Rule 9. No new line leaves an unmarked gap in what this person drew.
 pub spec fn joints_are_whole(overlay: Overlay, draft: Draft, drawer: Side) -> Bool {
   opaque
 

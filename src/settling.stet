@@ -50,7 +50,7 @@ pub fn settle(base: Level, ours: Level, theirs: Level, wanted: [Choice]) -> Sett
 
 // Makes the named choices, and then lets `rest` win what's left.
 fn play(base: Level, ours: Level, theirs: Level, named: [Choice], rest: Side?) -> Table {
-  // Rule 13. A side that no choice goes against gives up nothing, and is merged as it was read.
+  // Rule 10. A side that no choice goes against gives up nothing, and is merged as it was read.
   claim if succeeds and never_loses(:ours, named, rest) { result.has_all_of(:ours, ours) }
   claim if succeeds and never_loses(:theirs, named, rest) { result.has_all_of(:theirs, theirs) }
 
