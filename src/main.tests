@@ -4,10 +4,34 @@ import server/scenarios { CommandResult, check_all_or_nothing, read_file, run_co
 import ./grid { Grid }
 import ./helpers
 
+// Each file's name, and what it holds.
+type Files = List<(Str, [u8])>
+
+fn with_files(files: Files, scene: fn()) {
+  scenarios.run(main, autostart: false, files: files, scene)
+}
+
+fn copies(base: Str, ours: Str, theirs: Str) -> Files {
+  [("base", base), ("ours", ours), ("theirs", theirs)]
+}
+
+fn trouble(message: Str) -> CommandResult {
+  CommandResult { exit_code: 2, stderr: "levelmerge: {message}\n" }
+}
+
 const plain = "[legend]\n# = wall\n. = floor\n\n[map]\n#...#\n"
 const with_gold = "[legend]\n# = wall\n. = floor\n$ = gold\n\n[map]\n#$..#\n"
 const with_shop = "[legend]\n# = wall\n. = floor\n$ = shop\n\n[map]\n#..$#\n"
 const with_trap = "[legend]\n# = wall\n. = floor\n^ = trap\n\n[map]\n#^..#\n"
+
+const small_levels: Files = [
+  ("plain", plain),
+  ("gold", with_gold),
+  ("shop", with_shop),
+  ("trap", with_trap),
+  ("broken", "[legend]\n# = wall\n[map]\n#?\n"),
+  ("earlier", "an earlier result\n"),
+]
 
 const gold_and_shop = """
   [legend]
@@ -55,6 +79,99 @@ const hall_legend = """
   [map]
 
   """
+
+// Merging, and what it says.
+
+test "a clean merge exits with 0" with scenarios {
+  with_files(small_levels, () => {
+    expect run_command("plain gold shop") == CommandResult {
+      stdout: gold_and_shop,
+      stderr: "legend: shop is now '!', since '$' is taken\nno conflicts\n",
+    }
+  })
+}
+
+test "a conflict is marked and described, and exits with 1" with scenarios {
+  with_files(small_levels, () => {
+    expect run_command("plain gold trap")
+      == CommandResult { exit_code: 1, stdout: gold_or_trap, stderr: "1 conflict\n" }
+  })
+}
+
+test "if only one person changed anything, their level is written as it is" with scenarios {
+  with_files(small_levels, () => {
+    expect run_command(each("plain gold plain", "plain plain gold"))
+      == CommandResult { stdout: with_gold + "\n[conflicts]\n.....\n", stderr: "no conflicts\n" }
+  })
+}
+
+test "the summary says whose lines were inserted and deleted" with scenarios {
+  short = "[legend]\n# = wall\n. = floor\n[map]\n#..#\n####\n"
+  with_files(small_levels + [("short", short)], () => {
+    expect run_command("plain gold short").stderr
+      == "theirs: inserted row 2\ntheirs: deleted column 4\nno conflicts\n"
+  })
+}
+
+test "the summary names the place that new lines were slid to" with scenarios {
+  files: Files = [
+    ("field", hall_legend + "#.....#\n#.....#\n"),
+    ("broader", hall_legend + "#.......#\n#.......#\n"),
+    ("walled", hall_legend + "#..####\n#.....#\n"),
+  ]
+
+  with_files(files, () => {
+    expect run_command("field broader walled").stderr
+      == "ours: inserted columns 4-5\nno conflicts\n"
+    expect run_command("field walled broader").stderr
+      == "theirs: inserted columns 4-5\nno conflicts\n"
+  })
+}
+
+test "trouble exits with 2, and says where it is" with scenarios {
+  with_files(small_levels + [("binary", [0xff])], () => {
+    expect run_command("plain broken gold") == trouble("broken:4: '?' isn't in the legend")
+    expect run_command("plain gold lost") == trouble("lost: no such file or folder")
+    expect run_command("binary gold shop").exit_code == 2
+    expect run_command("plain gold shop -o lost/merged").exit_code == 2
+    expect run_command("plain gold").exit_code == 2
+  })
+}
+
+const example_base: [u8] = embed "../examples/base.txt"
+const example_wider: [u8] = embed "../examples/wider.txt"
+const example_treasure: [u8] = embed "../examples/treasure.txt"
+const example_merged: [u8] = embed "../examples/merged.txt"
+
+const examples: Files = [
+  ("base.txt", example_base),
+  ("wider.txt", example_wider),
+  ("treasure.txt", example_treasure),
+  ("merged.txt", example_merged),
+]
+
+test "one widens the map and moves a room, and the other adds treasure and reuses a symbol"
+    with scenarios {
+  with_files(examples, () => {
+    run = run_command("base.txt wider.txt treasure.txt")
+    expect run.exit_code == 0
+    expect run.stdout.bytes == example_merged
+    expect run.stderr.lines() == [
+      "ours: inserted columns 14-20",
+      "ours: moved a 5x4 block from row 3, column 3 to row 4, column 15",
+      "legend: water is now '!', since '~' is taken",
+      "no conflicts",
+    ]
+  })
+}
+
+test "merging a result with a copy that it already has changes nothing" with scenarios {
+  with_files(examples, () => {
+    run = run_command("base.txt merged.txt {each("wider.txt", "treasure.txt")}")
+    expect run.exit_code == 0
+    expect level.parse(run.stdout).map == level.parse(example_merged.utf8_lossy()).map
+  })
+}
 
 const hall = hall_legend + """
   ##########
@@ -105,6 +222,8 @@ const with_row = hall_legend + """
 
   """
 
+const halls: Files = [("hall", hall), ("wing", with_wing), ("row", with_row)]
+
 const wing_and_row = hall_legend + """
   #################
   #...............#
@@ -136,6 +255,22 @@ const wing_and_row = hall_legend + """
   .................
 
   """
+
+test "a room that's stretched in a new wing is a conflict, though nobody drew there"
+    with scenarios {
+  with_files(halls, () => {
+    run = run_command(each("hall wing row", "hall row wing"))
+    var expected = wing_and_row + "\n"
+    for column in 11..=15 {
+      expected.add("S at row 9, column {column}: one moved a room, and the other inserted a line")
+      expected.add(" through one of its ends (ours: no tile, theirs: no tile)\n")
+    }
+
+    expect run.exit_code == 1
+    expect run.stdout == expected
+    expect run.stderr.lines().last() == "5 conflicts"
+  })
+}
 
 const hut = hall_legend + """
   ######################
@@ -182,6 +317,8 @@ const wider_hut = hall_legend + """
 
   """
 
+const huts: Files = [("hut", hut), ("moved", moved_hut), ("wider", wider_hut)]
+
 const torn_hut = hall_legend + """
   ######################
   #....................#
@@ -210,95 +347,8 @@ const torn_hut = hall_legend + """
 
   """
 
-const example_base: [u8] = embed "../examples/base.txt"
-const example_wider: [u8] = embed "../examples/wider.txt"
-const example_treasure: [u8] = embed "../examples/treasure.txt"
-const example_merged: [u8] = embed "../examples/merged.txt"
-
-fn with_levels(scene: fn()) {
-  files: [(Str, [u8])] = [
-    ("plain", plain),
-    ("gold", with_gold),
-    ("shop", with_shop),
-    ("trap", with_trap),
-    ("short", "[legend]\n# = wall\n. = floor\n[map]\n#..#\n####\n"),
-    ("hall", hall),
-    ("wing", with_wing),
-    ("row", with_row),
-    ("hut", hut),
-    ("moved", moved_hut),
-    ("wider", wider_hut),
-    ("yard", hall_legend + "~....\n.~...\n~~...\n"),
-    ("fenced", hall_legend + "~..#.\n.~.#.\n~~.#.\n"),
-    ("longer", hall_legend + "~....\n.~...\n.....\n~~...\n"),
-    ("field", hall_legend + "#.....#\n#.....#\n"),
-    ("broader", hall_legend + "#.......#\n#.......#\n"),
-    ("walled", hall_legend + "#..####\n#.....#\n"),
-    ("base.txt", example_base),
-    ("wider.txt", example_wider),
-    ("treasure.txt", example_treasure),
-    ("merged.txt", example_merged),
-    ("broken", "[legend]\n# = wall\n[map]\n#?\n"),
-    ("binary", [0xff]),
-    ("earlier", "an earlier result\n"),
-  ]
-
-  scenarios.run(main, autostart: false, files: files, scene)
-}
-
-fn trouble(message: Str) -> CommandResult {
-  CommandResult { exit_code: 2, stderr: "levelmerge: {message}\n" }
-}
-
-test "a clean merge exits with 0" with scenarios {
-  with_levels(() => {
-    expect run_command("plain gold shop") == CommandResult {
-      stdout: gold_and_shop,
-      stderr: "legend: shop is now '!', since '$' is taken\nno conflicts\n",
-    }
-  })
-}
-
-test "a conflict is marked and described, and exits with 1" with scenarios {
-  with_levels(() => {
-    expect run_command("plain gold trap")
-      == CommandResult { exit_code: 1, stdout: gold_or_trap, stderr: "1 conflict\n" }
-  })
-}
-
-test "one widens the map and moves a room, and the other adds treasure and reuses a symbol"
-    with scenarios {
-  with_levels(() => {
-    run = run_command("base.txt wider.txt treasure.txt")
-    expect run.exit_code == 0
-    expect run.stdout.bytes == example_merged
-    expect run.stderr.lines() == [
-      "ours: inserted columns 14-20",
-      "ours: moved a 5x4 block from row 3, column 3 to row 4, column 15",
-      "legend: water is now '!', since '~' is taken",
-      "no conflicts",
-    ]
-  })
-}
-
-test "a room that's stretched in a new wing is a conflict, though nobody drew there"
-    with scenarios {
-  with_levels(() => {
-    run = run_command(each("hall wing row", "hall row wing"))
-    var expected = wing_and_row + "\n"
-    for column in 11..=15 {
-      expected.add("S at row 9, column {column}: one moved a room, and the other inserted a line")
-      expected.add(" through one of its ends (ours: no tile, theirs: no tile)\n")
-    }
-
-    expect run.exit_code == 1
-    expect run.stdout == expected
-    expect run.stderr.lines().last() == "5 conflicts"
-  })
-}
-
 test "a torn patch is explained with each person's tile, whichever copy is ours" with scenarios {
-  with_levels(() => {
+  with_files(huts, () => {
     is_mover_ours = each(true, false)
     run = run_command(if is_mover_ours { "hut moved wider" } else { "hut wider moved" })
     var expected = torn_hut + "\n"
@@ -315,8 +365,14 @@ test "a torn patch is explained with each person's tile, whichever copy is ours"
   })
 }
 
+const yards: Files = [
+  ("yard", hall_legend + "~....\n.~...\n~~...\n"),
+  ("fenced", hall_legend + "~..#.\n.~.#.\n~~.#.\n"),
+  ("longer", hall_legend + "~....\n.~...\n.....\n~~...\n"),
+]
+
 test "a gap in a new wall is explained with each person's tile" with scenarios {
-  with_levels(() => {
+  with_files(yards, () => {
     run = run_command("yard fenced longer")
     expect run.exit_code == 1
     expect run.stdout.lines().last()
@@ -325,47 +381,18 @@ test "a gap in a new wall is explained with each person's tile" with scenarios {
   })
 }
 
-test "the summary names the place that new lines were slid to" with scenarios {
-  with_levels(() => {
-    expect run_command("field broader walled").stderr
-      == "ours: inserted columns 4-5\nno conflicts\n"
-    expect run_command("field walled broader").stderr
-      == "theirs: inserted columns 4-5\nno conflicts\n"
-  })
-}
-
-test "the summary says whose lines were inserted and deleted" with scenarios {
-  with_levels(() => {
-    expect run_command("plain gold short").stderr
-      == "theirs: inserted row 2\ntheirs: deleted column 4\nno conflicts\n"
-  })
-}
-
-test "if only one person changed anything, their level is written as it is" with scenarios {
-  with_levels(() => {
-    expect run_command(each("plain gold plain", "plain plain gold"))
-      == CommandResult { stdout: with_gold + "\n[conflicts]\n.....\n", stderr: "no conflicts\n" }
-  })
-}
+// The option --out.
 
 test "--out saves a result that can be merged again" with scenarios {
-  with_levels(() => {
+  with_files(small_levels, () => {
     expect run_command("plain gold shop -o merged").stdout == ""
     expect read_file("merged") == gold_and_shop
     expect run_command("plain merged gold").stdout == gold_and_shop
   })
 }
 
-test "merging a result with a copy that it already has changes nothing" with scenarios {
-  with_levels(() => {
-    run = run_command("base.txt merged.txt {each("wider.txt", "treasure.txt")}")
-    expect run.exit_code == 0
-    expect level.parse(run.stdout).map == level.parse(example_merged.utf8_lossy()).map
-  })
-}
-
 test "--out never replaces an input" with scenarios {
-  with_levels(() => {
+  with_files(small_levels, () => {
     (name, text) = each(("plain", plain), ("gold", with_gold), ("shop", with_shop))
     expect run_command("plain gold shop -o ./{name}")
       == trouble("{name} is an input, so --out can't replace it")
@@ -374,21 +401,13 @@ test "--out never replaces an input" with scenarios {
 }
 
 test "whatever fails, the output is the old file or the new one" with scenarios {
-  with_levels(() => check_all_or_nothing("plain gold shop -o earlier"))
+  with_files(small_levels, () => check_all_or_nothing("plain gold shop -o earlier"))
 }
 
-test "trouble exits with 2, and says where it is" with scenarios {
-  with_levels(() => {
-    expect run_command("plain broken gold") == trouble("broken:4: '?' isn't in the legend")
-    expect run_command("plain gold lost") == trouble("lost: no such file or folder")
-    expect run_command("binary gold shop").exit_code == 2
-    expect run_command("plain gold shop -o lost/merged").exit_code == 2
-    expect run_command("plain gold").exit_code == 2
-  })
-}
+// The option --take.
 
 test "--take settles a conflict, and says what was given up" with scenarios {
-  with_levels(() => {
+  with_files(small_levels, () => {
     expect run_command("plain gold trap --take theirs") == CommandResult {
       stdout: "[legend]\n# = wall\n. = floor\n$ = gold\n^ = trap\n\n[map]\n#^..#\n\n"
         + "[conflicts]\n.....\n",
@@ -398,14 +417,14 @@ test "--take settles a conflict, and says what was given up" with scenarios {
 }
 
 test "--take changes nothing in a clean merge" with scenarios {
-  with_levels(() => {
+  with_files(small_levels + examples, () => {
     operands = each("plain gold shop", "plain gold plain", "base.txt wider.txt treasure.txt")
     expect run_command("--take {each("ours", "theirs")} {operands}") == run_command(operands)
   })
 }
 
 test "both sides can't win everything" with scenarios {
-  with_levels(() => {
+  with_files(small_levels, () => {
     expect run_command("plain gold trap --take ours --take theirs -o earlier")
       == trouble("--take ours and --take theirs can't both be given")
     expect read_file("earlier") == "an earlier result\n"
@@ -413,7 +432,7 @@ test "both sides can't win everything" with scenarios {
 }
 
 test "a --take that's malformed, or names no conflict, writes nothing" with scenarios {
-  with_levels(() => {
+  with_files(small_levels, () => {
     value = each(
       "mine",
       "ours:",
@@ -437,7 +456,7 @@ test "a --take that's malformed, or names no conflict, writes nothing" with scen
 
 test "standard error has what was recognized, then what was given up, and then the count"
     with scenarios {
-  with_levels(() => {
+  with_files(huts, () => {
     run = run_command("hut moved wider --take theirs:3,9")
     expect run.stdout.starts_with(wider_hut) and run.exit_code == 0
     expect run.stderr.lines() == [
@@ -447,6 +466,8 @@ test "standard error has what was recognized, then what was given up, and then t
     ]
   })
 }
+
+// The option --conflicts.
 
 // Runs a merge that replaces an earlier file of conflicts, and compares it with the usual merge.
 fn expect_split(arguments: Str) {
@@ -459,7 +480,7 @@ fn expect_split(arguments: Str) {
 }
 
 test "the level, a blank line and the file of conflicts are the usual result" with scenarios {
-  with_levels(() => {
+  with_files(small_levels + halls + huts + yards + examples, () => {
     operands = each(
       "plain gold shop",
       "plain gold trap",
@@ -473,69 +494,17 @@ test "the level, a blank line and the file of conflicts are the usual result" wi
   })
 }
 
-test "--conflicts isn't misled by a row of the map that reads like its heading" with scenarios {
-  with_levels(() => {
-    entries = "[conflits]".char_list().map(symbol => "{symbol} = letter {symbol}\n").join("")
-    sign = "[legend]\n{entries}\n[map]\n[conflicts]\n"
-    write_file("sign", sign)
-    expect run_command("sign sign sign --conflicts marks").stdout == sign
-    expect read_file("marks") == "[conflicts]\n...........\n"
-  })
-}
+test "any small merge is split exactly" with scenarios {
+  var rng = random.new(each(0..50))
+  [base, ours, theirs] = List.filled_by(3, _ => {
+    (width, height) = (1 + rng.below(4), 1 + rng.below(3))
+    helpers.level_of(Grid.filled_by(width, height, _ => u32("~.#"[rng.below(3)]))).to_text()
+  }) else panic("there are three")
 
-test "--conflicts never replaces an input" with scenarios {
-  with_levels(() => {
-    (name, text) = each(("plain", plain), ("gold", with_gold), ("shop", with_shop))
-    expect run_command("plain gold shop --conflicts ./{name}")
-      == trouble("{name} is an input, so --conflicts can't replace it")
-    expect read_file(name) == text
-  })
-}
-
-test "the level and the conflicts can't share a file, whether it's old or new" with scenarios {
-  with_levels(() => {
-    name = each("earlier", "new")
-    expect run_command("plain gold trap -o {name} --conflicts {each("", "./")}{name}")
-      == trouble("--conflicts names the file that the level goes to")
-    expect read_file("earlier") == "an earlier result\n" and read_file("new") is none
-  })
-}
-
-test "a merge that can't be done leaves the file of conflicts as it was" with scenarios {
-  with_levels(() => {
-    arguments = each(
-      "plain broken gold",
-      "plain gold lost",
-      "plain gold trap --take ours:1,1",
-      "plain gold trap --take ours --take theirs",
-      "plain gold trap -o gold",
-      "plain gold trap -o lost/merged",
-    )
-    run = run_command("{arguments} --conflicts {each("earlier", "marks")}")
-    expect run.exit_code == 2 and run == run_command(arguments)
-    expect read_file("earlier") == "an earlier result\n" and read_file("marks") is none
-  })
-}
-
-test "if the conflicts can't be written, it says why and writes no level" with scenarios {
-  with_levels(() => {
-    expect run_command("plain gold trap --conflicts lost/marks{each("", " -o earlier")}")
-      == trouble("lost/marks: no such file or folder")
-    expect read_file("earlier") == "an earlier result\n"
-  })
-}
-
-test "--conflicts is in the help, and doesn't take a dash" with scenarios {
-  with_levels(() => {
-    expect run_command("--help").stdout.contains("--conflicts FILE")
-    run = run_command("plain gold shop {each("--conflicts -", "--conflicts=-")}")
-    expect (run.exit_code, run.stdout) == (2, "")
-    expect read_file("-") is none
-  })
-}
-
-test "whatever fails, the file of conflicts is the old one or the new one" with scenarios {
-  with_levels(() => check_all_or_nothing("plain gold shop --conflicts earlier"))
+  with_files(
+    copies(base, ours, theirs),
+    () => expect_split("base ours theirs{each("", " --take ours")}"),
+  )
 }
 
 const cell = hall_legend + """
@@ -564,24 +533,8 @@ const moved_cell = hall_legend + """
 
   """
 
-// A level whose two rows of floor are walled in.
-fn corridor(upper: Str, lower: Str) -> Text {
-  hall_legend + "##########\n#{upper}#\n#{lower}#\n##########\n"
-}
-
-fn with_copies(base: Str, ours: Str, theirs: Str, scene: fn()) {
-  files: [(Str, [u8])] = [("base", base), ("ours", ours), ("theirs", theirs)]
-  scenarios.run(main, autostart: false, files: files, scene)
-}
-
-// Both change the same two tiles, and each changes one more.
-fn with_two_clashes(scene: fn()) {
-  base = corridor("........", "........")
-  with_copies(base, corridor(".$....$.", "k......."), corridor(".^....^.", "....~..."), scene)
-}
-
 test "a clean merge's file of conflicts is a grid of dots" with scenarios {
-  with_copies(cell, moved_cell, cell.replace("#...+", "#..$+"), () => {
+  with_files(copies(cell, moved_cell, cell.replace("#...+", "#..$+")), () => {
     run = run_command("base ours theirs --conflicts marks")
     expect (run.exit_code, run.stdout) == (0, moved_cell.replace("#...+", "#..$+"))
     expect run.stderr.lines().last() == "no conflicts"
@@ -589,8 +542,20 @@ test "a clean merge's file of conflicts is a grid of dots" with scenarios {
   })
 }
 
+// A level whose two rows of floor are walled in.
+fn corridor(upper: Str, lower: Str) -> Text {
+  hall_legend + "##########\n#{upper}#\n#{lower}#\n##########\n"
+}
+
+// Both change the same two tiles, and each changes one more.
+const two_clashes = copies(
+  corridor("........", "........"),
+  corridor(".$....$.", "k......."),
+  corridor(".^....^.", "....~..."),
+)
+
 test "with --conflicts, the result is only the level, and can be merged again" with scenarios {
-  with_two_clashes(() => {
+  with_files(two_clashes, () => {
     merged = corridor(".$....$.", "k...~...")
     marks = """
       [conflicts]
@@ -619,7 +584,7 @@ test "with --conflicts, the result is only the level, and can be merged again" w
 }
 
 test "with --take, the file has the conflicts that are left" with scenarios {
-  with_two_clashes(() => {
+  with_files(two_clashes, () => {
     refused = run_command("base ours theirs --take ours:3,2 --conflicts marks")
     expect refused == trouble("--take ours:3,2: there's no conflict at that tile")
     expect read_file("marks") is none
@@ -642,24 +607,78 @@ fn in_void(row: Str) -> Text {
 }
 
 test "a level without its conflicts keeps a last row of spaces" with scenarios {
-  with_copies(in_void("...."), in_void("$..."), in_void("...k"), () => {
+  with_files(copies(in_void("...."), in_void("$..."), in_void("...k")), () => {
     run = run_command("base ours theirs --conflicts marks")
     expect (run.exit_code, run.stdout) == (0, in_void("$..k"))
   })
 }
 
-test "any small merge is split exactly" with scenarios {
-  var rng = random.new(each(0..50))
-  [base, ours, theirs] = List.filled_by(3, _ => {
-    (width, height) = (1 + rng.below(4), 1 + rng.below(3))
-    helpers.level_of(Grid.filled_by(width, height, _ => u32("~.#"[rng.below(3)]))).to_text()
-  }) else panic("there are three")
+test "--conflicts isn't misled by a row of the map that reads like its heading" with scenarios {
+  entries = "[conflits]".char_list().map(symbol => "{symbol} = letter {symbol}\n").join("")
+  sign = "[legend]\n{entries}\n[map]\n[conflicts]\n"
+  with_files([("sign", sign)], () => {
+    expect run_command("sign sign sign --conflicts marks").stdout == sign
+    expect read_file("marks") == "[conflicts]\n...........\n"
+  })
+}
 
-  with_copies(base, ours, theirs, () => expect_split("base ours theirs{each("", " --take ours")}"))
+test "--conflicts never replaces an input" with scenarios {
+  with_files(small_levels, () => {
+    (name, text) = each(("plain", plain), ("gold", with_gold), ("shop", with_shop))
+    expect run_command("plain gold shop --conflicts ./{name}")
+      == trouble("{name} is an input, so --conflicts can't replace it")
+    expect read_file(name) == text
+  })
+}
+
+test "the level and the conflicts can't share a file, whether it's old or new" with scenarios {
+  with_files(small_levels, () => {
+    name = each("earlier", "new")
+    expect run_command("plain gold trap -o {name} --conflicts {each("", "./")}{name}")
+      == trouble("--conflicts names the file that the level goes to")
+    expect read_file("earlier") == "an earlier result\n" and read_file("new") is none
+  })
+}
+
+test "a merge that can't be done leaves the file of conflicts as it was" with scenarios {
+  with_files(small_levels, () => {
+    arguments = each(
+      "plain broken gold",
+      "plain gold lost",
+      "plain gold trap --take ours:1,1",
+      "plain gold trap --take ours --take theirs",
+      "plain gold trap -o gold",
+      "plain gold trap -o lost/merged",
+    )
+    run = run_command("{arguments} --conflicts {each("earlier", "marks")}")
+    expect run.exit_code == 2 and run == run_command(arguments)
+    expect read_file("earlier") == "an earlier result\n" and read_file("marks") is none
+  })
+}
+
+test "if the conflicts can't be written, it says why and writes no level" with scenarios {
+  with_files(small_levels, () => {
+    expect run_command("plain gold trap --conflicts lost/marks{each("", " -o earlier")}")
+      == trouble("lost/marks: no such file or folder")
+    expect read_file("earlier") == "an earlier result\n"
+  })
+}
+
+test "--conflicts is in the help, and doesn't take a dash" with scenarios {
+  with_files(small_levels, () => {
+    expect run_command("--help").stdout.contains("--conflicts FILE")
+    run = run_command("plain gold shop {each("--conflicts -", "--conflicts=-")}")
+    expect (run.exit_code, run.stdout) == (2, "")
+    expect read_file("-") is none
+  })
+}
+
+test "whatever fails, the file of conflicts is the old one or the new one" with scenarios {
+  with_files(small_levels, () => check_all_or_nothing("plain gold shop --conflicts earlier"))
 }
 
 test "whatever fails, a new level never has old marks beside it" with scenarios {
-  with_levels(() => {
+  with_files(small_levels, () => {
     old_text = "an earlier result\n"
     write_file("marks", old_text)
     var exit_code: Int? = none
