@@ -696,3 +696,164 @@ test "whatever fails, a new level never has old marks beside it" with scenarios 
     }
   })
 }
+
+// Single cases, each with its exact output.
+
+const usual_legend =
+  "[legend]\n# = wall\n. = floor\n+ = door\n$ = gold\n^ = trap\nk = key\n~ = water\n\n[map]\n"
+
+// Reads maps that are side by side, and gives each the usual legend.
+fn levels_in(scene: Str) -> List<Text> {
+  helpers.panels(scene).map(map => usual_legend + level.draw(helpers.level_of(map).map))
+}
+
+fn without_conflicts(merged: Str, width: Size, height: Size) -> Text {
+  "{merged}\n[conflicts]\n" + "{".".repeat(width)}\n".repeat(height)
+}
+
+test "a room that both moved is described tile by tile, at both of its places" with scenarios {
+  levels = levels_in("""
+    ################# | ################# | ################# | #################
+    #...............# | #...............# | #...............# | #...............#
+    #......###......# | #.###...........# | #...........###.# | #.###.......###.#
+    #......#k+......# | #.#k+...........# | #...........#k+.# | #.#k+.......#k+.#
+    #......###......# | #.###...........# | #...........###.# | #.###.......###.#
+    #...............# | #...............# | #...............# | #...............#
+    #.#.##..###.#.#.# | #.#.##..###.#.#.# | #.#.##..###.#.#.# | #.#.##..###.#.#.#
+    ################# | ################# | ################# | #################
+    """)
+  var expected = levels[3] + "\n[conflicts]\n" + ".................\n".repeat(2)
+  expected.add("..MMM.......MMM..\n".repeat(3) + ".................\n".repeat(3) + "\n")
+  for y, row in [["wall", "wall", "wall"], ["wall", "key", "door"], ["wall", "wall", "wall"]] {
+    for left in [3, 13] {
+      for x, tile in row {
+        (ours, theirs) = if left == 3 { (tile, "floor") } else { ("floor", tile) }
+        expected.add("M at row {3 + y}, column {left + x}: both moved this room, to different")
+        expected.add(" places (ours: {ours}, theirs: {theirs})\n")
+      }
+    }
+  }
+
+  with_files(copies(levels[0], levels[1], levels[2]), () => {
+    run = run_command("base ours theirs")
+    expect (run.exit_code, run.stdout) == (1, expected)
+    expect run.stderr.lines().last() == "18 conflicts"
+  })
+}
+
+test "a crossing is described as nobody's tile" with scenarios {
+  levels = levels_in("""
+    k..$ | k.~.$ | k..$ | k.~.$
+    .... | ..~.. | .... | ..~..
+    .... | ..~.. | #### | #####
+    ^..+ | ^.~.+ | .... | ..~..
+         |       | ^..+ | ^.~.+
+    """)
+  expected = levels[3]
+    + "\n[conflicts]\n.....\n.....\n..+..\n.....\n.....\n\n"
+    + "+ at row 3, column 3: it's unclear what goes where these lines cross"
+    + " (ours: no tile, theirs: no tile)\n"
+  with_files(copies(levels[0], levels[1], levels[2]), () => {
+    run = run_command("base ours theirs")
+    expect (run.exit_code, run.stdout) == (1, expected)
+    expect run.stderr.lines().last() == "1 conflict"
+  })
+}
+
+test "a map that was deleted between them is described with what each left" with scenarios {
+  levels = levels_in("$k | $ | k")
+  expected = levels[0] + """
+
+    [conflicts]
+    00
+
+    0 at row 1, column 1: between them, they deleted the whole map (ours: gold, theirs: no tile)
+    0 at row 1, column 2: between them, they deleted the whole map (ours: no tile, theirs: key)
+
+    """
+  with_files(copies(levels[0], levels[1], levels[2]), () => {
+    run = run_command("base ours theirs")
+    expect (run.exit_code, run.stdout) == (1, expected)
+    expect run.stderr.lines().last() == "2 conflicts"
+  })
+}
+
+test "one's new wall is drawn with the symbol that the other gave to walls" with scenarios {
+  base = "[legend]\n# = wall\n. = floor\n\n[map]\n#######\n#.....#\n#.....#\n#######\n"
+  ours =
+    "[legend]\nX = wall\n. = floor\n$ = gold\n\n[map]\n" + "XXXXXXX\nX$....X\nX.....X\nXXXXXXX\n"
+  theirs =
+    "[legend]\n# = wall\n. = floor\n$ = shop\n\n[map]\n" + "#######\n#..#..#\n#....$#\n#######\n"
+  merged = "[legend]\nX = wall\n. = floor\n$ = gold\n! = shop\n\n[map]\n"
+    + "XXXXXXX\nX$.X..X\nX....!X\nXXXXXXX\n"
+  with_files(copies(base, ours, theirs), () => {
+    expect run_command("base ours theirs") == CommandResult {
+      stdout: without_conflicts(merged, 7, 4),
+      stderr: "legend: shop is now '!', since '$' is taken\nno conflicts\n",
+    }
+  })
+}
+
+test "a copy may have a byte-order mark, CR LF and stripped spaces" with scenarios {
+  base = "[legend]\n# = wall\n. = floor\n  = void\n$ = gold\nk = key\n\n[map]\n"
+    + "####  \n#..###\n#....#\n######\n"
+  ours =
+    "\u{feff}[legend]\r\n# = wall\r\n. = floor\r\n  = void\r\n$ = gold\r\nk = key\r\n\r\n[map]\r\n"
+      + "####\r\n#$.###\r\n#....#\r\n######\r\n"
+  theirs = "[legend]\n# = wall\n. = floor\n  = void\n$ = gold\nk = key\n\n[map]\n"
+    + "####  \n#..###\n#...k#\n######\n"
+  merged = "[legend]\n# = wall\n. = floor\n  = void\n$ = gold\nk = key\n\n[map]\n"
+    + "####  \n#$.###\n#...k#\n######\n"
+  with_files(copies(base, ours, theirs), () => {
+    expect run_command("base ours theirs")
+      == CommandResult { stdout: without_conflicts(merged, 6, 4), stderr: "no conflicts\n" }
+  })
+}
+
+test "a result that still has conflicts can't be merged again" with scenarios {
+  levels = levels_in("#...# | #$..# | #..k#")
+  unresolved = levels[1]
+    + "\n[conflicts]\n.X...\n\n"
+    + "X at row 1, column 2: both changed this tile (ours: gold, theirs: trap)\n"
+  with_files(copies(levels[0], unresolved, levels[2]), () => {
+    expect run_command("base ours theirs")
+      == trouble("ours:14: resolve the conflicts, and then delete the [conflicts] section")
+  })
+}
+
+test "furniture that's cut outside the winner's moved room goes back into it" with scenarios {
+  levels = levels_in("""
+    ........................ | ........................ | ........................
+    .########............... | .########............... | ............########....
+    .#$k....#............... | .#......#............... | ............#$k....#....
+    .#^+....#............... | .#......#............... | ............#^+....#....
+    .########............... | .########............... | ............########....
+    ......................~. | ......................~. | ......................~.
+    .....................~.. | ....$k...............~.. | .....................~..
+    ....................~... | ....^+..............~... | ..........^^^^^^^^......
+    .#.##.###..#.##.#..###.# | .#.##.###..#.##.#..###.# | ....................~...
+                             |                          | .#.##.###..#.##.#..###.#
+    """)
+  with_files(copies(levels[0], levels[1], levels[2]), () => {
+    run = run_command("base ours theirs --take theirs")
+    expect (run.exit_code, run.stdout) == (0, without_conflicts(levels[2], 24, 10))
+    expect run.stderr.lines()
+      .has("ours gave up: moved a 2x2 block from row 3, column 3 to row 7, column 5")
+  })
+}
+
+test "a row that comes back has the loser's new meaning for its symbol" with scenarios {
+  levels = levels_in("""
+    ######## | ######## | ########
+    #~~~..k# | #~~~..k# | #~~~..k#
+    #.~..#.# | #^...+.# | #.~.$#.#
+    #^...+.# | ######## | #^...+.#
+    ######## |          | ########
+    """)
+  with_lava = levels.map(text => text.replace("water", "lava"))
+  with_files(copies(levels[0], with_lava[1], levels[2]), () => {
+    run = run_command("base ours theirs --take theirs")
+    expect (run.exit_code, run.stdout) == (0, without_conflicts(with_lava[2], 8, 5))
+    expect run.stderr.lines().has("ours gave up: deleted row 3")
+  })
+}
