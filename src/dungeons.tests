@@ -60,9 +60,8 @@ fn Room.add(edit self, edit rng: Rng, item: u8) {
 
 // A tile inside the room that has no item, counted from the room's corner.
 fn Room.bare_floor(self, edit rng: Rng) -> Point? {
-  var bare = List<Point>()
-  @place.widened(-1).each_point(at => bare.push(at.minus(@place.corner())))
-  rng.choice(bare.filter(at => not @items.has(at)))
+  inside = @place.widened(-1).points().map(at => at.minus(@place.corner()))
+  rng.choice(inside.filter(at => not @items.has(at)))
 }
 
 // Each room has a size of its own, so that it can be recognized.
@@ -145,10 +144,10 @@ test "one nudges a room by a tile or two, and the other puts treasure in every r
 
 // A hut in a field, with an opening of 3 to 8 tiles in its top wall and in its bottom one.
 fn Dungeon.open_hut(self, edit rng: Rng) -> Room {
-  (left, gap) = (2 + rng.below(2), 3 + rng.below(6))
-  place = @free_place(edit rng, left + gap + 2 + rng.below(2), 4 + rng.below(4), none)
+  (left, opening) = (2 + rng.below(2), 3 + rng.below(6))
+  place = @free_place(edit rng, left + opening + 2 + rng.below(2), 4 + rng.below(4), none)
   var items = Map<Point, u8>()
-  for x in left..left + gap {
+  for x in left..left + opening {
     for y in [0, place.height() - 1] { items[Point { x, y }] = @style.ground }
   }
 
@@ -277,7 +276,7 @@ test "both enlarge the map alike, and each scatters items, and it's enlarged onc
 
   expect merged.level.map == level_of(shown).map
 
-  // Taking a side there changes only those tiles, though the loser's lines are searched for again.
+  // Taking a side there changes only those tiles.
   for (winner, map) in [(Side.ours, ours), (Side.theirs, theirs)] {
     for conflict in merged.conflicts { shown.set(conflict.at, map.at(conflict.at)) }
     levels = [base.picture(), ours, theirs].map(level_of)
@@ -326,15 +325,39 @@ fn new_resizing(edit rng: Rng, may_narrow: Bool) -> Resizing {
   Resizing { base, resized: base.select(columns, rows_of(base.bounds())), places }
 }
 
-// Merges the story as it is or with its rows as columns, and with either copy as ours.
-fn Story.expect_to_come_true(self, edit rng: Rng) {
-  is_turned = rng.below(2) == 0
-  levels = [@base, @ours, @theirs, @expected].map(map => {
-    level_of(if is_turned { map.transposed() } else { map })
-  })
+fn Story.redrawn(self, redraw: fn(Picture) -> Picture) -> Story {
+  Story {
+    base: redraw(@base),
+    ours: redraw(@ours),
+    theirs: redraw(@theirs),
+    expected: redraw(@expected),
+  }
+}
 
-  first = 1 + rng.below(2)
-  merged = merge.merge(levels[0], levels[first], levels[3 - first])
+// The story as it is, or with its rows as columns.
+fn Story.maybe_turned(self, edit rng: Rng) -> Story {
+  if rng.below(2) == 0 { @redrawn(map => map.transposed()) } else { self }
+}
+
+// The story with either copy as ours.
+fn Story.maybe_swapped(self, edit rng: Rng) -> Story {
+  if rng.below(2) == 0 { self } else { Story { ..self, ours: @theirs, theirs: @ours } }
+}
+
+fn Story.any_way_around(self, edit rng: Rng) -> Story {
+  @maybe_turned(edit rng).maybe_swapped(edit rng)
+}
+
+fn Story.merged(self) -> merge.Merged {
+  merge.merge(level_of(@base), level_of(@ours), level_of(@theirs))
+}
+
+fn Story.expected_map(self) -> Grid<Char> { level_of(@expected).map }
+
+// The merge has to be just what's expected, with no conflicts but the clashes.
+fn Story.expect_to_come_true(self, edit rng: Rng) {
+  story = @any_way_around(edit rng)
+  merged = story.merged()
   var shown = copy merged.level.map
   for conflict in merged.conflicts {
     shown.set(
@@ -343,7 +366,7 @@ fn Story.expect_to_come_true(self, edit rng: Rng) {
     )
   }
 
-  expect level.draw(shown) == level.draw(levels[3].map)
+  expect level.draw(shown) == level.draw(story.expected_map())
 }
 
 // The last two found a bug.
@@ -426,14 +449,14 @@ test "if each moved a different room, a copy is read as it would be alone" {
 
 fn old_lines(map: Grid<Char>, alignment: Alignment) -> Grid<Char> {
   Alignment { rows, columns } = alignment
-  map.select(columns.pairs.map(pair => pair.after), rows.pairs.map(pair => pair.after))
+  map.select(columns.lines_after(), rows.lines_after())
 }
 
 // Doubles or deletes a row, even if it runs through rooms.
 fn with_a_row_changed(map: Picture, at: Int, edit rng: Rng) -> Picture {
-  var rows = List.filled_by(map.height, y => y)
+  var rows = rows_of(map.bounds())
   if rng.below(2) == 0 { rows.insert(at, at) } else { _ = rows.remove(at) }
-  map.select(List.filled_by(map.width, x => x), rows)
+  map.select(columns_of(map.bounds()), rows)
 }
 
 // `works` has both ends of each room's move, and each line that was doubled or deleted. `drift`
@@ -526,15 +549,10 @@ fn Room.paint_walls(edit self, wall: u8) {
 
 // The smallest rectangle that holds every `symbol`.
 fn extent_of(map: Grid<Char>, symbol: Char) -> Rect? {
-  var points = List<Point>()
-  map.bounds().each_point(at => if map.at(at) == symbol { points.push(at) })
-  (xs, ys) = (points.map(at => at.x), points.map(at => at.y))
-  Rect {
-    left: try xs.min(),
-    top: try ys.min(),
-    right: (try xs.max()) + 1,
-    bottom: (try ys.max()) + 1,
-  }
+  places = map.bounds().points().filter(at => map.at(at) == symbol)
+  var extent = Rect.square(try places.first(), 1)
+  for at in places { extent = extent.joined(Rect.square(at, 1)) }
+  extent
 }
 
 fn crop(map: Grid<Char>, area: Rect) -> Grid<Char> { map.select(columns_of(area), rows_of(area)) }
@@ -678,7 +696,7 @@ test "the lines that stretch a moved room are marked from wall to wall, and its 
   merged = merge.merge(level_of(base.picture()), copies[0], copies[1])
 
   marks = report.conflict_grid(merged)
-  var gaps = Set<Point>()
+  var stretched = Set<Point>()
   for index in 0..base.rooms.size {
     room = find_room(merged.level.map, index)
 
@@ -687,15 +705,15 @@ test "the lines that stretch a moved room are marked from wall to wall, and its 
     rows = rows_of(room).filter(y => marks.at(Point { x: room.left, y }) == '.')
     expect merged.level.map.select(columns, rows) == room_in(with_treasure.map, index)
     room.each_point(at => {
-      if not columns.has(at.x) or not rows.has(at.y) { gaps.add(at) }
-      expect marks.at(at) == (if gaps.has(at) { 'S' } else { '.' })
+      if not columns.has(at.x) or not rows.has(at.y) { stretched.add(at) }
+      expect marks.at(at) == (if stretched.has(at) { 'S' } else { '.' })
     })
   }
 
   // Nothing else is an S, unless the search took some ground to have moved along with a room.
   blocks = [merged.ours, merged.theirs].flat_map(found => found?.moves.recognized else [])
   if blocks.all(block => base.rooms.any(room => room.place == block.source)) {
-    expect merged.conflicts.count(conflict => conflict.reason is :split) == gaps.size
+    expect merged.conflicts.count(conflict => conflict.reason is :split) == stretched.size
   }
 }
 
@@ -750,13 +768,17 @@ test "a clean merge has a room as one lengthened it, whatever its mover cut from
   var longer = rows_of(original.bounds())
   longer.insert(old_place.top + 1, old_place.top + 1)
   lengthened = original.select(columns_of(original.bounds()), longer)
-  is_turned = rng.below(2) == 0
-  levels = [original, moved.select(columns, rows), lengthened].map(map => {
-    level_of(if is_turned { map.transposed() } else { map })
-  })
+  story = Story {
+    base: original,
+    ours: moved.select(columns, rows),
+    theirs: lengthened,
+    expected: lengthened,  // Only its room is expected.
+  }.maybe_turned(edit rng)
 
-  merged = merge.merge(levels[0], levels[1], levels[2])
-  if merged.conflicts.is_empty() { expect has_room(merged.level.map, room_in(levels[2].map, 0)) }
+  merged = story.merged()
+  if merged.conflicts.is_empty() {
+    expect has_room(merged.level.map, room_in(story.expected_map(), 0))
+  }
 }
 
 test "in a clean merge, a room that was built in a new wing has all its walls and its treasure" {
@@ -828,22 +850,20 @@ test "new lines through a room that the other built are marked just where they o
   both = with_columns_of(ground, built, start, count)
 
   // A hut's floor is the ground, so it's only opened up between two pieces of wall.
-  gaps = Grid.filled_by(both.width, both.height, at => {
+  expected = Grid.filled_by(both.width, both.height, at => {
     is_inside = start <= at.x < start + count and [start - 1, start].all(x => {
       place.contains(Point { ..at, x }) and built.at(Point { ..at, x }) != ground
     })
 
-    u32(if is_inside { 'G' } else { '.' })
+    if is_inside { u32('G') } else { both.at(at) }
   })
 
-  is_turned = rng.below(2) == 0
-  levels = [original, built, with_columns_of(ground, original, start, count), both, gaps].map(
-    map => level_of(if is_turned { map.transposed() } else { map })
-  )
-  first = 1 + rng.below(2)
-  merged = merge.merge(levels[0], levels[first], levels[3 - first])
-  expect merged.level.map == levels[3].map
-  expect report.conflict_grid(merged) == levels[4].map
+  // Each gap is marked, and still has the ground that its author drew.
+  theirs = with_columns_of(ground, original, start, count)
+  story = Story { base: original, ours: built, theirs, expected }.any_way_around(edit rng)
+  (merged, with_gaps) = (story.merged(), story.expected_map())
+  expect merged.level.map == with_gaps.map(tile => if tile == 'G' { Char(ground) } else { tile })
+  expect report.conflict_grid(merged) == with_gaps.map(tile => if tile == 'G' { tile } else { '.' })
 }
 
 // Inserts columns of ground, and goes on with the outer wall at their ends.
@@ -884,17 +904,16 @@ test "blank lines go at the last place among their like that's not inside the ot
   is_avoidable = is_cut and first <= place.left
   start = if is_avoidable { place.left } else { last }
   (ground, count) = (base.style.ground, 1 + rng.below(3))
-  is_turned = rng.below(2) == 0
-  levels = [
-    original,
-    other.picture(),
-    with_a_wider_hall(original, ground, last, count),
-    with_a_wider_hall(other.picture(), ground, start, count),
-  ].map(map => level_of(if is_turned { map.transposed() } else { map }))
-  ours = 1 + rng.below(2)
-  merged = merge.merge(levels[0], levels[ours], levels[3 - ours])
+  story = Story {
+    base: original,
+    ours: other.picture(),
+    theirs: with_a_wider_hall(original, ground, last, count),
+    expected: with_a_wider_hall(other.picture(), ground, start, count),
+  }.any_way_around(edit rng)
+
+  merged = story.merged()
   expect merged.conflicts.is_empty() == (not is_cut or is_avoidable)
-  expect merged.level.map == levels[3].map
+  expect merged.level.map == story.expected_map()
 }
 
 test "in a narrow hall, a clean merge has each room and each item where somebody put it" {
@@ -923,26 +942,21 @@ test "in a narrow hall, a clean merge has each room and each item where somebody
   // Rooms that went the same way may have been moved as one rectangle, with the ground in it.
   (a, b) = (base.rooms[0].place, base.rooms[1].place)
   is_one_move = theirs.rooms[1].place == b.shifted(theirs.rooms[0].place.corner().minus(a.corner()))
-  around_both = Rect {
-    left: min(a.left, b.left),
-    top: min(a.top, b.top),
-    right: max(a.right, b.right),
-    bottom: max(a.bottom, b.bottom),
-  }
-
   gold.bounds().each_point(at => {
-    if gold.at(at) != '$' or (is_one_move and around_both.contains(at)) { return }
+    if gold.at(at) != '$' or (is_one_move and a.joined(b).contains(at)) { return }
     with_gold.set(at, '$')
     expected.set(at, '$')
   })
 
-  is_turned = rng.below(2) == 0
-  levels = [base.picture(), with_gold, theirs.picture(), expected].map(
-    map => level_of(with_numbered_lines(if is_turned { map.transposed() } else { map }))
-  )
-  first = 1 + rng.below(2)
-  merged = merge.merge(levels[0], levels[first], levels[3 - first])
-  if merged.conflicts.is_empty() { expect merged.level.map == levels[3].map }
+  story = Story {
+    base: base.picture(),
+    ours: with_gold,
+    theirs: theirs.picture(),
+    expected,
+  }.any_way_around(edit rng).redrawn(with_numbered_lines)
+
+  merged = story.merged()
+  if merged.conflicts.is_empty() { expect merged.level.map == story.expected_map() }
 }
 
 test "whatever one draws on their moved room's old place is in the merged map, or is marked" {
@@ -1233,8 +1247,7 @@ test "a stroke keeps its shape, or else it crosses a moved room's edge and is ma
   ) == []
 }
 
-// The rest of the tests start from the answer. They draw a site that has both people's lines, and
-// leave some out to get each map.
+// Where one line of a site came from, and who deleted it.
 type Origin = shared_line | inserted_by(Side) | deleted_by(Side)
 
 // Each person inserts a run of lines, and may delete one elsewhere.
@@ -1258,6 +1271,8 @@ fn draw_lines(edit rng: Rng, count: Size, longest_run: Int) -> List<Origin> {
   lines
 }
 
+// A site has every line of a story's four maps, and each map leaves some of them out. So the right
+// merge is known without working it out.
 data Site { columns: List<Origin>, rows: List<Origin> }
 
 const frame = 3
@@ -1368,7 +1383,7 @@ test "both change lines, move rooms and add treasure, and only their clashes are
   set_time_limit(120s)
   var rng = random.new(each(0..100))
   story = new_story(edit rng)
-  merged = merge.merge(level_of(story.base), level_of(story.ours), level_of(story.theirs))
+  merged = story.merged()
   shown = story.expected.map(tile => if tile == clash { our_treasure } else { tile })
   expect merged.level.map == level_of(shown).map
   expect report.conflict_grid(merged) == story.marks()
@@ -1518,8 +1533,8 @@ test "named choices are refused for a reason, or leave each item there, in confl
   }
 }
 
-// Which of the loser's moves are given up, from the ticket's words: those of a room that the winner
-// moved elsewhere, those that land on the winner's, and those onto a room that goes back.
+// A model of which rooms the loser has to take back: those that the winner moved elsewhere, those
+// that land on a room that the winner moved, and those that land where a room goes back to.
 fn lost_moves(base: Dungeon, winner: Dungeon, loser: Dungeon) -> Set<Int> {
   all = List.filled_by(base.rooms.size, index => index)
   won = all.filter(index => winner.rooms[index].place != base.rooms[index].place)
