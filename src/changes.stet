@@ -1,6 +1,6 @@
 // Divides one person's work into the changes that they can give up.
 
-import ./actions { Work }
+import ./work { Work }
 import ./blocks { Block }
 import ./canvas { Canvas, Direction, Line, Side }
 import ./grid { Point, Rect }

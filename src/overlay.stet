@@ -1,7 +1,7 @@
 // Lays both people's work over the original, and decides what the merged map has.
 part proofs/overlay, proofs/lone_edit
 
-import ./actions { Work }
+import ./work { Work }
 import ./align { Alignment }
 import ./canvas { Axis, Canvas, Side }
 import ./crosscheck

@@ -1,5 +1,5 @@
 // Works out which of a person's changes are in patches, and which of those the other's moves tear.
-part of actions
+part of work
 
 // Finds this person's edits that the other's moves tear, and returns where their tiles end up.
 pub fn Work.torn_tiles(self, other: Work, canvas: Canvas, base: Grid<Tile>) -> List<Point> {

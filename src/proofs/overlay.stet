@@ -294,7 +294,7 @@ proof fn Overlay.keeps_redrawn(self, merged: Draft, side: Side, at: Point) {
 proof fn Overlay.lands_in_target(self, side: Side, from: Point, at: Point) {
   require promises.route(self, side, at).came_from == from,
     promises.drawn(self, side, at) is not none
-  claim actions.is_in_any(@work(side).targets, at)
+  claim work.is_in_any(@work(side).targets, at)
 
   blocks = @edit_by(side).explanation.moves.recognized
   prove @work(side).has_ends(@canvas, side, blocks)
