@@ -1,5 +1,6 @@
 // Combines what two people did at one position of the canvas. travel.stet allows for moves first.
 
+import ./actions { Action }
 import ./tiles { Tile }
 
 pub table Reason | mark: Char | description: Str {
@@ -49,30 +50,6 @@ pub fn Outcome.marked(self, reason: Reason) -> Outcome {
   claim if self is :conflict(_, _) { result == self }
 
   if self is :conflict(_, _) { self } else { :conflict(reason, @shown()) }
-}
-
-// What one person did at a position.
-pub type Action =
-  | kept(Tile)     // left the meaning as it was
-  | changed(Tile)  // changed the tile, or put something of note on a new line
-  | filled(Tile)   // put mere filler on a new line, or where a moved room was
-  | arrived(Tile)  // moved a room here
-  | deleted        // deleted the row or the column
-  | unaware        // never saw it, since it's on a line that the other inserted
-
-pub fn Action.tile(self) -> Tile? {
-  match self {
-    :kept(tile) | :changed(tile) | :filled(tile) | :arrived(tile) => tile
-    :deleted | :unaware => none
-  }
-}
-
-// The tile that this person put here on purpose, if any.
-pub fn Action.new_tile(self) -> Tile? {
-  match self {
-    :changed(tile) | :arrived(tile) => tile
-    :kept(_) | :filled(_) | :deleted | :unaware => none
-  }
 }
 
 pub fn combine(base: Tile?, ours: Action, theirs: Action) -> Outcome {

@@ -1,6 +1,7 @@
 // Decides what goes at one position of the canvas, when edits travel with the rooms that moved.
 
-import ./rules { Action, Outcome, Reason }
+import ./actions { Action }
+import ./rules { Outcome, Reason }
 import ./tiles { Meaning, Tile }
 
 // All that's known of one person's work at a position.

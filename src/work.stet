@@ -1,6 +1,7 @@
 // Works out what a person did at each position of the canvas.
 part tears
 
+import ./actions { Action }
 import ./blocks { Block }
 import ./canvas { Canvas, Side }
 import ./gaps { Stroke }
@@ -8,7 +9,6 @@ import ./grid { Grid, Point, Rect }
 import ./moves { Moves }
 import ./patches { Change }
 import ./routes { Route }
-import ./rules { Action }
 import ./terrain
 import ./tiles { Meaning, Tile }
 import ./travel { Arrival, Fate, Part }
