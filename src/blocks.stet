@@ -188,12 +188,12 @@ fn Differences.outline(self, seed: Block) -> (Rect, Block?) {
 
 // Whether a band of ground that's wider than a doorway runs right across this part of the original.
 fn Differences.spans(self, area: Rect, ground: Meaning?) -> Bool {
-  for left in area.left..area.right - max_gap {
-    if @is_all(Rect { ..area, left, right: left + max_gap + 1 }, ground) { return true }
+  for left in area.left..area.right - widest_doorway {
+    if @is_all(Rect { ..area, left, right: left + widest_doorway + 1 }, ground) { return true }
   }
 
-  for top in area.top..area.bottom - max_gap {
-    if @is_all(Rect { ..area, top, bottom: top + max_gap + 1 }, ground) { return true }
+  for top in area.top..area.bottom - widest_doorway {
+    if @is_all(Rect { ..area, top, bottom: top + widest_doorway + 1 }, ground) { return true }
   }
 
   false
@@ -245,7 +245,7 @@ fn changed_squares(version: Version, size: Int) -> Map<Pattern, List<Point>> {
 }
 
 // Growth can cross a doorway this wide, or a stretch that loses this much, to reach more evidence.
-pub const max_gap = 2
+pub const widest_doorway = 2
 const max_loss = 2 * mismatch_penalty
 
 fn Differences.grow(self, seed: Block, ground: Meaning?) -> Block {
@@ -259,20 +259,22 @@ fn Differences.grow(self, seed: Block, ground: Meaning?) -> Block {
 
 // Moves one edge out to where the block gains most.
 fn Differences.grow_at(self, block: Block, edge: Edge, ground: Meaning?) -> Block {
-  var best = block, reach = block, gain_over_best = 0, gap = 0
+  var best = block, reach = block, gain_over_best = 0, bare_lines = 0
 
-  // A seed may already reach into the gap.
+  // A seed may already reach into the doorway.
   var inner = block
-  while inner.source.area() > 0 and gap <= max_gap and @is_bare(inner.line_at(edge), ground) {
+  while inner.source.area() > 0
+      and bare_lines <= widest_doorway
+      and @is_bare(inner.line_at(edge), ground) {
     inner.source = inner.source.grown(edge, -1)
-    gap += 1
+    bare_lines += 1
   }
 
-  while gap <= max_gap and gain_over_best >= -max_loss {
+  while bare_lines <= widest_doorway and gain_over_best >= -max_loss {
     reach.source = reach.source.grown(edge, 1)
     if not @fits(reach) { break }
     line = reach.line_at(edge)
-    gap = if @is_bare(line, ground) { gap + 1 } else { 0 }
+    bare_lines = if @is_bare(line, ground) { bare_lines + 1 } else { 0 }
     gain_over_best += @evidence(line).gain()
     if gain_over_best > 0 { (best, gain_over_best) = (reach, 0) }
   }

@@ -24,7 +24,7 @@ fn fill(canvas: Canvas, outcomes: Grid<Outcome>, at: Point) -> Outcome {
   beside = columns.map(x => terrain_at(outcomes, Point { ..at, x }))
   above_and_below = rows.map(y => terrain_at(outcomes, Point { ..at, y }))
 
-  // A line votes for itself if it's the same on both sides of the gap.
+  // A line votes for itself if it's the same on both sides of the crossing.
   var votes = List<Tile>()
   for ends in [beside, above_and_below] {
     if ends is [some(one), some(other)] and one.meaning == other.meaning { votes.push(one) }

@@ -1,7 +1,7 @@
 // A room with wide openings on opposite sides is found in pieces, since the ground between them
 // shows no sign of having moved. This joins them up again.
 
-import ./blocks { Block, Differences, max_gap }
+import ./blocks { Block, Differences, widest_doorway }
 import ./grid { Edge, Point, Rect }
 import ./tiles
 
@@ -61,16 +61,19 @@ fn mouth(differences: Differences, block: Block, edge: Edge) -> List<Point>? {
   // It may be just a corner, or have walls only along its other edges.
   if not piece.widened(-1).grown(edge, 1).any(at => map.at(at) == wall) { return line.points() }
 
-  // Otherwise it's the first gap between two walls that can be seen from that side.
+  // Otherwise it's the first opening between two walls that can be seen from that side.
   var in_sight = List.filled_by(line.area(), nth => nth)
   while piece.encloses(line) {
     points = line.points()
     in_sight.retain(nth => map.at(points[nth]) != wall)
     if points.find_where(at => map.at(at) == wall) is some(first)
         and points.find_last_where(at => map.at(at) == wall) is some(last) {
-      gap = in_sight.filter(nth => first < nth < last).map(nth => points[nth])
-      if gap.size > max_gap or gap.size * 2 >= max(last - first, 1) { return gap }
-      if not gap.is_empty() { return none }
+      opening = in_sight.filter(nth => first < nth < last).map(nth => points[nth])
+      if opening.size > widest_doorway or opening.size * 2 >= max(last - first, 1) {
+        return opening
+      }
+
+      if not opening.is_empty() { return none }
     }
 
     line = line.grown(edge.opposite(), 1).line_at(edge.opposite())

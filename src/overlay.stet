@@ -135,7 +135,7 @@ pub fn Overlay.draft(self) -> Draft {
   }
 
   claim every side: Side {
-    every at: Point { promises.gap_is_shown(self, result, side, at) }
+    every at: Point { promises.stretch_is_shown(self, result, side, at) }
   }
 
   claim every side: Side {
@@ -181,7 +181,7 @@ pub fn Overlay.strokes(self, drawer: Side) -> Grid<Stroke?> {
 }
 
 fn Overlay.damage(self, outcomes: Grid<Outcome>) -> Grid<Damage> {
-  claim @has_gaps(result)
+  claim @has_stretches(result)
   claim if @is_at_rest(:ours) or @is_at_rest(:theirs) { has_no_tears(result) }
   claim every side: Side {
     if @is_at_rest(side) and @keeps_lines(side) { has_no_gaps(result) }

@@ -176,9 +176,9 @@ pub spec fn marks_torn_groups(draft: Draft, changes: Grid<Change?>) -> Bool {
   }
 }
 
-// Rule 7. Wherever the other's new line opens a gap in a moved room, the merged map has a conflict,
+// Rule 7. Wherever the other's new line stretches a moved room, the merged map has a conflict,
 // unless that tile's other line was deleted.
-pub spec fn gap_is_shown(overlay: Overlay, draft: Draft, side: Side, at: Point) -> Bool {
+pub spec fn stretch_is_shown(overlay: Overlay, draft: Draft, side: Side, at: Point) -> Bool {
   not route(overlay, side, at).is_stretched
     or draft.has_conflict_for(at)
     or (draft.outcome_for(at) is none

@@ -10,7 +10,7 @@ pub data Route {
   came_from: Point? = none,
   is_unclear: Bool = false,
   is_split: Bool = false,      // the other's new line cuts a moved room here, at either end
-  is_stretched: Bool = false,  // it does so at the room's new place, which leaves a gap in the room
+  is_stretched: Bool = false,  // it does so at the room's new place, which pulls the room apart
 }
 
 // `reworked` has those of my blocks that the other person changed or moved.
@@ -167,19 +167,19 @@ fn link(edit routes: Grid<Route>, from: Point, to: Point) {
   routes.set(to, Route { ..routes.at(to), came_from: from })
 }
 
-fn stretch(edit routes: Grid<Route>, target: Rect, is_in_gap: fn(Point) -> Bool) {
-  claim is_stretched_where(old routes, routes, at => target.contains(at) and is_in_gap(at))
+fn stretch(edit routes: Grid<Route>, target: Rect, is_on_new_line: fn(Point) -> Bool) {
+  claim is_stretched_where(old routes, routes, at => target.contains(at) and is_on_new_line(at))
 
   for y in target.top..target.bottom {
     for x in target.left..target.right {
       invariant is_stretched_where(
         old routes,
         routes,
-        at => target.contains(at) and at.precedes(x, y) and is_in_gap(at),
+        at => target.contains(at) and at.precedes(x, y) and is_on_new_line(at),
       )
 
       at = Point { x, y }
-      if is_in_gap(at) {
+      if is_on_new_line(at) {
         routes.set(at, Route { ..routes.at(at), is_stretched: true })
       }
     }
@@ -315,11 +315,11 @@ pub spec fn has_no_routes(routes: Grid<Route>) -> Bool {
 }
 
 pub spec fn is_laid(routes: Grid<Route>, canvas: Canvas, side: Side, block: Block) -> Bool {
-  has_routes(routes, canvas, side, block) and has_no_hidden_gap(routes, canvas, side, block)
+  has_routes(routes, canvas, side, block) and has_no_hidden_stretch(routes, canvas, side, block)
 }
 
 // Whether every tile of the block's new place either came with it, or is marked as stretched.
-pub spec fn has_no_hidden_gap(
+pub spec fn has_no_hidden_stretch(
   routes: Grid<Route>,
   canvas: Canvas,
   side: Side,
@@ -418,12 +418,12 @@ spec fn has_step(routes: Grid<Route>, column: Step, row: Step) -> Bool {
 spec fn is_stretched_where(
   before: Grid<Route>,
   after: Grid<Route>,
-  is_in_gap: fn(Point) -> Bool,
+  is_on_new_line: fn(Point) -> Bool,
 ) -> Bool {
   before.bounds() == after.bounds() and every at: Point {
     if after.contains(at) {
       route = before.cell(at)
-      after.cell(at) == Route { ..route, is_stretched: route.is_stretched or is_in_gap(at) }
+      after.cell(at) == Route { ..route, is_stretched: route.is_stretched or is_on_new_line(at) }
     }
   }
 }

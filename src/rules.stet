@@ -32,7 +32,7 @@ pub fn Outcome.shown(self) -> Tile? {
   }
 }
 
-// The outcome for a tile in the gap that a new line opens in a moved room.
+// The outcome for a tile of a new line that stretches a moved room.
 pub fn Outcome.in_stretched_room(self) -> Outcome {
   // It's always a conflict, and what's drawn stays the same, so marking it can't lose an edit.
   claim result is :conflict(_, _) and result.shown() == @shown()

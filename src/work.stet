@@ -188,7 +188,7 @@ pub fn Work.part_at(self, at: Point, other: Work, original: Grid<Tile?>) -> Part
   }
 }
 
-// Whether the other's new line opens a gap here in a room that this person moved.
+// Whether the other's new line stretches a room here that this person moved.
 pub fn Work.is_stretched(self, at: Point) -> Bool { @routes.at(at).is_stretched }
 
 // What this person did with a tile that the other moved.

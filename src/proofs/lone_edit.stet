@@ -109,7 +109,7 @@ proof fn Overlay.takes_lone_edit(
   damage: Grid<Damage>,
   editor: Side,
 ) {
-  require @canvas.is_size_of(outcomes), @has_gaps(damage)
+  require @canvas.is_size_of(outcomes), @has_stretches(damage)
   require every at: Point {
     if @canvas.contains(at) {
       @outcome_at(at) returns _ and outcomes.cell(at) == @outcome_at(at)

@@ -184,7 +184,7 @@ proof fn Overlay.keeps_in_a_room(self, merged: Draft, side: Side, at: Point, to:
   cases side
 }
 
-spec fn Overlay.has_gaps(self, damage: Grid<Damage>) -> Bool {
+spec fn Overlay.has_stretches(self, damage: Grid<Damage>) -> Bool {
   @canvas.is_size_of(damage) and every at: Point {
     if @canvas.contains(at) {
       damage.cell(at).is_stretched
