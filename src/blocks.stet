@@ -52,12 +52,10 @@ pub fn Version.counterpart(self, at: Point) -> Point? {
 }
 
 // Where one end of a block lies in the other map, leaving out what the other end covers there.
-pub fn footprint(version: Version, end: Rect, other_end: Rect) -> List<Point> {
+pub fn Version.counterparts(self, end: Rect, other_end: Rect) -> List<Point> {
   var points = List<Point>()
   end.each_point(at => {
-    if version.counterpart(at) is some(point) and not other_end.contains(point) {
-      points.push(point)
-    }
+    if @counterpart(at) is some(point) and not other_end.contains(point) { points.push(point) }
   })
 
   points
@@ -146,8 +144,9 @@ pub fn Differences.ground(self, block: Block) -> Meaning? {
 // corridor that the block only moved along.
 fn Differences.open_ground(self, block: Block) -> Meaning? {
   ground = try @ground(block)
-  is_open = footprint(@before, block.source, block.target()).any(at => @after.map.at(at) == ground)
-    or footprint(@after, block.target(), block.source).any(at => @before.map.at(at) == ground)
+  is_open = @before.counterparts(block.source, block.target())
+      .any(at => @after.map.at(at) == ground)
+    or @after.counterparts(block.target(), block.source).any(at => @before.map.at(at) == ground)
   if is_open { ground } else { none }
 }
 

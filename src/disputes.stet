@@ -40,11 +40,11 @@ fn Party.new(overlay: Overlay, side: Side) -> Party {
 fn find_tears(inventory: Inventory) -> Map<Point, List<Frozen<Tear>>> {
   (mine, other) = (inventory.work(), inventory.overlay.work(inventory.side.other()))
   var wholes = inventory.all_patches().map(patch => {
-    (patch, inventory.footprint(patch).map(at => mine.change_at(at, other)))
+    (patch, inventory.footprint(patch).map(at => mine.changed_tile_at(at, other)))
   })
 
   for move, target in mine.targets {
-    wholes.push((:move(move), mine.block_changes(target, other)))
+    wholes.push((:move(move), mine.tiles_of_move(target, other)))
   }
 
   var tears = Map<Point, List<Frozen<Tear>>>()

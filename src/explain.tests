@@ -1,13 +1,13 @@
 import ./helpers { describe, describe_lines, panels }
 
-fn account_of(scene: Str) -> Text {
+fn explanation_of(scene: Str) -> Text {
   [before, after] = panels(scene) else panic("a scene has two pictures")
   Explanation { alignment, moves: found } = explain(before, after)
   ([describe_lines(alignment)] + found.recognized.map(describe)).join(" ")
 }
 
 test "a room that moved on an empty map shifted no lines" {
-  expect account_of("""
+  expect explanation_of("""
     ............ | ............
     .####....... | ..####......
     .#..#....... | ..#..#......
@@ -18,7 +18,7 @@ test "a room that moved on an empty map shifted no lines" {
 }
 
 test "a room that an inserted column pushed along didn't move" {
-  expect account_of("""
+  expect explanation_of("""
     ............ | .............
     .###...####. | .###....####.
     .#.#...#..#. | .#.#....#..#.
@@ -29,7 +29,7 @@ test "a room that an inserted column pushed along didn't move" {
 }
 
 test "a room moved into new columns, past things that stayed" {
-  expect account_of("""
+  expect explanation_of("""
     ########## | ################
     #........# | #..............#
     #.####...# | #........####..#
@@ -43,7 +43,7 @@ test "a room moved into new columns, past things that stayed" {
 }
 
 test "most of a map that shifted is a deleted row and an inserted one" {
-  expect account_of("""
+  expect explanation_of("""
     ########## | ##########
     #........# | #.##.~~..#
     #.##.~~..# | #.#..~.^.#

@@ -193,7 +193,7 @@ fn with_fewer_cuts(take overlay: Overlay) -> Overlay {
     result.their_edit.explanation.finds_nothing()
   }
 
-  placing = sliding.place_lines(overlay)
+  placing = sliding.slide_lines(overlay)
   if placing.ours == overlay.our_edit.explanation.alignment
       and placing.theirs == overlay.their_edit.explanation.alignment {
     return overlay

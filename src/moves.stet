@@ -1,6 +1,6 @@
 // Decides which of the candidate blocks really moved.
 
-import ./blocks { Block, Differences, Version, footprint }
+import ./blocks { Block, Differences, Version }
 import ./grid { Edge, Grid, Point, Rect }
 import ./openings
 import ./rooms
@@ -87,8 +87,8 @@ pub fn recheck(take differences: Differences, moves: Moves) -> Moves {
 // it, which can account for just as many tiles by moving the other way.
 fn rank(differences: Differences, block: Block) -> Int {
   Differences { before, after, .. } = differences
-  left_behind = footprint(before, block.source, block.target())
-  built_on = footprint(after, block.target(), block.source)
+  left_behind = before.counterparts(block.source, block.target())
+  built_on = after.counterparts(block.target(), block.source)
   differences.evidence(block).gain()
     - clutter(after.map, left_behind)
     - clutter(before.map, built_on)
@@ -204,8 +204,8 @@ fn Chooser.is_alternative(self, block: Block, other: Block) -> Bool {
 }
 
 fn Chooser.recognize(edit self, block: Block) {
-  left_behind = footprint(@differences.before, block.source, block.target())
-  built_on = footprint(@differences.after, block.target(), block.source)
+  left_behind = @differences.before.counterparts(block.source, block.target())
+  built_on = @differences.after.counterparts(block.target(), block.source)
   account_for(edit @differences.before, block.source, built_on)
   account_for(edit @differences.after, block.target(), left_behind)
   @recognized.push(block)

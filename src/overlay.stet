@@ -10,7 +10,7 @@ import ./explain { Explanation }
 import ./gaps { Stroke }
 import ./grid { Grid, Point }
 import ./pairing { Pairing }
-import ./patches { Change }
+import ./patches { ChangedTile }
 import ./promises
 import ./routes
 import ./rules { Outcome }

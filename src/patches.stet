@@ -4,11 +4,11 @@ import ./grid { Grid, Point }
 
 // A tile of the original that one person changed. `room` says which of the other's moved rooms it
 // travels with, if any, and `ends_at` is its position on the canvas after that.
-pub data Change { room: Int?, ends_at: Point }
+pub data ChangedTile { room: Int?, ends_at: Point }
 
 // Returns the tiles of the original that are in torn patches. `changes` is the size of the
 // original, so lines that either person inserted don't divide a patch.
-pub fn torn_tiles(changes: Grid<Change?>) -> List<Point> {
+pub fn torn_tiles(changes: Grid<ChangedTile?>) -> List<Point> {
   // A tile is found exactly if it's joined to two that don't travel together.
   claim every group: List<Point> {
     if is_torn_group(changes, group) {
@@ -28,7 +28,7 @@ pub fn torn_tiles(changes: Grid<Change?>) -> List<Point> {
       start = Point { x, y }
       if changes.at(start) is none or is_seen.at(start) { continue }
       patch = gather(changes, edit is_seen, start)
-      if is_torn(patch.map(at => change_at(changes, at))) {
+      if is_torn(patch.map(at => changed_tile_at(changes, at))) {
         prove is_torn_group(changes, patch)
         found += patch
       }
@@ -46,11 +46,11 @@ pub fn torn_tiles(changes: Grid<Change?>) -> List<Point> {
   found
 }
 
-pub fn change_at(changes: Grid<Change?>, at: Point) -> Change {
+pub fn changed_tile_at(changes: Grid<ChangedTile?>, at: Point) -> ChangedTile {
   changes.at(at) else panic("a patch has only changed tiles")
 }
 
-pub fn is_torn(patch: [Change]) -> Bool {
+pub fn is_torn(patch: [ChangedTile]) -> Bool {
   // Some of its tiles travel with a room, and some don't travel with that room.
   claim result
     == patch.any(one => one.room is not none and patch.any(other => other.room != one.room))
@@ -59,7 +59,7 @@ pub fn is_torn(patch: [Change]) -> Bool {
 }
 
 // Returns the change at `start`, and all that are joined to it by sides or corners.
-fn gather(changes: Grid<Change?>, edit is_seen: Grid<Bool>, start: Point) -> List<Point> {
+fn gather(changes: Grid<ChangedTile?>, edit is_seen: Grid<Bool>, start: Point) -> List<Point> {
   proved require is_changed(changes, start) and is_seen.get(start) == false
   claim is_gathered(changes, old is_seen, is_seen, result) and result.has(start)
   claim every at in result { has_seen_around(changes, is_seen, at) }
@@ -107,33 +107,33 @@ fn gather(changes: Grid<Change?>, edit is_seen: Grid<Bool>, start: Point) -> Lis
 
 // The terms of the claims above.
 
-pub spec fn is_changed(changes: Grid<Change?>, at: Point) -> Bool {
+pub spec fn is_changed(changes: Grid<ChangedTile?>, at: Point) -> Bool {
   changes.contains(at) and changes.cell(at) is not none
 }
 
-pub spec fn room_at(changes: Grid<Change?>, at: Point) -> Int? {
+pub spec fn room_at(changes: Grid<ChangedTile?>, at: Point) -> Int? {
   if changes.contains(at) { changes.cell(at)?.room } else { none }
 }
 
 // Whether both tiles were changed, and they share a side or a corner.
-spec fn touch(changes: Grid<Change?>, one: Point, other: Point) -> Bool {
+spec fn touch(changes: Grid<ChangedTile?>, one: Point, other: Point) -> Bool {
   is_changed(changes, one) and is_changed(changes, other) and one.is_within(1, other)
 }
 
 // Whether these are changed tiles, each of which touches one that's listed before it.
-spec fn is_joined(changes: Grid<Change?>, group: [Point]) -> Bool {
+spec fn is_joined(changes: Grid<ChangedTile?>, group: [Point]) -> Bool {
   every i, at in group {
     is_changed(changes, at) and (i == 0 or any j in 0..i { touch(changes, group[j], at) })
   }
 }
 
-pub spec fn is_torn_group(changes: Grid<Change?>, group: [Point]) -> Bool {
+pub spec fn is_torn_group(changes: Grid<ChangedTile?>, group: [Point]) -> Bool {
   is_joined(changes, group)
     and any at in group { room_at(changes, at) != room_at(changes, group[0]) }
 }
 
 // Whether `places` has the place where each tile of a torn patch ends up.
-pub spec fn has_torn_ends(changes: Grid<Change?>, places: [Point]) -> Bool {
+pub spec fn has_torn_ends(changes: Grid<ChangedTile?>, places: [Point]) -> Bool {
   every group: List<Point> {
     if is_torn_group(changes, group) {
       every at in group {
@@ -143,11 +143,11 @@ pub spec fn has_torn_ends(changes: Grid<Change?>, places: [Point]) -> Bool {
   }
 }
 
-pub spec fn is_in_torn_group(changes: Grid<Change?>, at: Point) -> Bool {
+pub spec fn is_in_torn_group(changes: Grid<ChangedTile?>, at: Point) -> Bool {
   any group: List<Point> { is_torn_group(changes, group) and group.has(at) }
 }
 
-spec fn has_seen_around(changes: Grid<Change?>, is_seen: Grid<Bool>, at: Point) -> Bool {
+spec fn has_seen_around(changes: Grid<ChangedTile?>, is_seen: Grid<Bool>, at: Point) -> Bool {
   every near: Point {
     if touch(changes, at, near) { is_seen.get(near) == true }
   }
@@ -155,7 +155,7 @@ spec fn has_seen_around(changes: Grid<Change?>, is_seen: Grid<Bool>, at: Point) 
 
 // Whether `patch` is joined, and is just what has been seen since `before`.
 spec fn is_gathered(
-  changes: Grid<Change?>,
+  changes: Grid<ChangedTile?>,
   before: Grid<Bool>,
   after: Grid<Bool>,
   patch: [Point],
@@ -169,14 +169,14 @@ spec fn is_gathered(
 }
 
 // Whether two tiles that touch were both found, or else neither was and they travel together.
-spec fn agree(changes: Grid<Change?>, found: [Point], one: Point, other: Point) -> Bool {
+spec fn agree(changes: Grid<ChangedTile?>, found: [Point], one: Point, other: Point) -> Bool {
   found.has(one) == found.has(other)
     and (found.has(one) or room_at(changes, one) == room_at(changes, other))
 }
 
 // Whether every patch that begins before `x` and `y` has been dealt with.
 spec fn has_searched(
-  changes: Grid<Change?>,
+  changes: Grid<ChangedTile?>,
   is_seen: Grid<Bool>,
   found: [Point],
   x: Int,
@@ -197,7 +197,7 @@ spec fn has_searched(
 }
 
 // What holds of every two tiles that touch holds of a whole group.
-proof fn spreads(changes: Grid<Change?>, found: [Point], group: [Point], count: Int) {
+proof fn spreads(changes: Grid<ChangedTile?>, found: [Point], group: [Point], count: Int) {
   require is_joined(changes, group), 0 <= count <= group.size
   require every one: Point {
     every other: Point {

@@ -6,7 +6,7 @@ import ./draft { Draft }
 import ./gaps
 import ./grid { Grid, Point }
 import ./overlay { Overlay }
-import ./patches { Change }
+import ./patches { ChangedTile }
 import ./routes { Route }
 import ./tiles { Meaning, Tile }
 
@@ -159,14 +159,14 @@ pub spec fn doubt_is_shown(overlay: Overlay, draft: Draft, mover: Side, at: Poin
 pub spec fn tears_are_shown(overlay: Overlay, draft: Draft, side: Side) -> Bool {
   opaque
 
-  any changes: Grid<Change?> {
+  any changes: Grid<ChangedTile?> {
     overlay.work(side)
         .has_patches(overlay.work(side.other()), overlay.canvas, overlay.base, changes)
       and marks_torn_groups(draft, changes)
   }
 }
 
-pub spec fn marks_torn_groups(draft: Draft, changes: Grid<Change?>) -> Bool {
+pub spec fn marks_torn_groups(draft: Draft, changes: Grid<ChangedTile?>) -> Bool {
   every group: List<Point> {
     if patches.is_torn_group(changes, group) {
       every at in group {

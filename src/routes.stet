@@ -4,6 +4,7 @@ import ./blocks { Block }
 import ./canvas { Axis, Canvas, Line, Side }
 import ./grid { Grid, Point, Rect }
 import ./moves { Moves }
+import ./pairing { Run }
 
 pub data Route {
   went_to: Point? = none,
@@ -127,8 +128,8 @@ fn add_move(edit routes: Grid<Route>, canvas: Canvas, side: Side, block: Block) 
 
 fn passages(canvas: Canvas, side: Side, block: Block) -> (Passage, Passage) {
   Block { source, offset } = block
-  columns = Passage(canvas.columns, side, Span { start: source.left, end: source.right }, offset.x)
-  rows = Passage(canvas.rows, side, Span { start: source.top, end: source.bottom }, offset.y)
+  columns = Passage(canvas.columns, side, Run { start: source.left, end: source.right }, offset.x)
+  rows = Passage(canvas.rows, side, Run { start: source.top, end: source.bottom }, offset.y)
   (columns, rows)
 }
 
@@ -188,26 +189,23 @@ fn stretch(edit routes: Grid<Route>, target: Rect, is_on_new_line: fn(Point) -> 
 
 data Step { from: Int, to: Int }
 
-// Some of the original's rows or columns. `end` is just outside them.
-data Span { start: Int, end: Int }
-
 // Where each of a block's rows goes, or each of its columns. The other person may have inserted
 // lines through either end. Those travel too if both ends have them at the same places, and
 // otherwise they're `cuts`.
 data Passage { steps: List<Step>, cuts: Set<Int> }
 
-fn Passage.new(axis: Axis, side: Side, span: Span, offset: Int) -> Passage {
-  require span.start < span.end
-  claim every step in result.steps { is_step(axis, side, span, offset, step.from, step.to) }
+fn Passage.new(axis: Axis, side: Side, run: Run, offset: Int) -> Passage {
+  require run.start < run.end
+  claim every step in result.steps { is_step(axis, side, run, offset, step.from, step.to) }
   claim every at, line in axis.lines {
-    if line.base is some(index) and span.start <= index < span.end {
+    if line.base is some(index) and run.start <= index < run.end {
       any step in result.steps { step.from == at }
     }
   }
 
   claim every at, line in axis.lines {
-    first = axis.find(span.start + offset, other => other.index(side))
-    last = axis.find(span.end - 1 + offset, other => other.index(side))
+    first = axis.find(run.start + offset, other => other.index(side))
+    last = axis.find(run.end - 1 + offset, other => other.index(side))
     if first <= at <= last and not line.is_deleted_by(side) {
       result.cuts.has(at) or any step in result.steps { step.to == at }
     }
@@ -216,20 +214,20 @@ fn Passage.new(axis: Axis, side: Side, span: Span, offset: Int) -> Passage {
   claim every at in result.cuts { is_foreign_at(axis, side, at) }
 
   proof axis.is_ordered()
-  var steps = List.filled_by(span.end - span.start, i => Step {
-    from: axis.find(span.start + i, line => line.base),
-    to: axis.find(span.start + i + offset, line => line.index(side)),
+  var steps = List.filled_by(run.size(), i => Step {
+    from: axis.find(run.start + i, line => line.base),
+    to: axis.find(run.start + i + offset, line => line.index(side)),
   })
 
   prove every at, line in axis.lines {
-    if line.base is some(index) and span.start <= index < span.end {
-      steps[index - span.start].from == at
+    if line.base is some(index) and run.start <= index < run.end {
+      steps[index - run.start].from == at
     }
   }
 
   prove every at, line in axis.lines {
-    if line.index(side) is some(index) and span.start <= index - offset < span.end {
-      steps[index - offset - span.start].to == at
+    if line.index(side) is some(index) and run.start <= index - offset < run.end {
+      steps[index - offset - run.start].to == at
     }
   }
 
@@ -253,7 +251,7 @@ fn Passage.new(axis: Axis, side: Side, span: Span, offset: Int) -> Passage {
   spec own_steps = steps
   for i, at in to {
     invariant own_steps.is_prefix_of(steps)
-    invariant every step in steps { is_step(axis, side, span, offset, step.from, step.to) }
+    invariant every step in steps { is_step(axis, side, run, offset, step.from, step.to) }
     invariant every done in to[..i] {
       if is_foreign_at(axis, side, done) {
         any step in steps { step.to == done }
@@ -368,7 +366,7 @@ pub spec fn carries(canvas: Canvas, side: Side, block: Block, from: Point, to: P
   is_step(
     canvas.columns,
     side,
-    Span { start: source.left, end: source.right },
+    Run { start: source.left, end: source.right },
     offset.x,
     from.x,
     to.x,
@@ -376,17 +374,17 @@ pub spec fn carries(canvas: Canvas, side: Side, block: Block, from: Point, to: P
     and is_step(
       canvas.rows,
       side,
-      Span { start: source.top, end: source.bottom },
+      Run { start: source.top, end: source.bottom },
       offset.y,
       from.y,
       to.y,
     )
 }
 
-spec fn is_step(axis: Axis, side: Side, span: Span, offset: Int, from: Int, to: Int) -> Bool {
+spec fn is_step(axis: Axis, side: Side, run: Run, offset: Int, from: Int, to: Int) -> Bool {
   (some(old_line), some(new_line)) = (axis.lines.get(from), axis.lines.get(to)) else return false
   index = old_line.base else return is_foreign(old_line, side) and is_foreign(new_line, side)
-  span.start <= index < span.end and new_line.index(side) is some(moved) and moved == index + offset
+  run.start <= index < run.end and new_line.index(side) is some(moved) and moved == index + offset
 }
 
 spec fn is_small_in(end: Rect, room: Rect) -> Bool {

@@ -14,7 +14,7 @@ import ./tiles { Tile }
 // Where each person's lines are.
 pub data Placing { ours: Alignment, theirs: Alignment }
 
-pub fn place_lines(overlay: Overlay) -> Placing {
+pub fn slide_lines(overlay: Overlay) -> Placing {
   claim result.spares_the_idle(overlay)
 
   var placing = Placing {

@@ -3,7 +3,7 @@ part of work
 
 // Finds this person's edits that the other's moves tear, and returns where their tiles end up.
 pub fn Work.torn_tiles(self, other: Work, canvas: Canvas, base: Grid<Tile>) -> List<Point> {
-  claim any changes: Grid<Change?> {
+  claim any changes: Grid<ChangedTile?> {
     @has_patches(other, canvas, base, changes) and patches.has_torn_ends(changes, result)
   }
 
@@ -14,7 +14,7 @@ pub fn Work.torn_tiles(self, other: Work, canvas: Canvas, base: Grid<Tile>) -> L
     every at: Point { patches.room_at(changes, at) is none }
   }
 
-  in_patches = patches.torn_tiles(changes).map(at => patches.change_at(changes, at).ends_at)
+  in_patches = patches.torn_tiles(changes).map(at => patches.changed_tile_at(changes, at).ends_at)
   in_patches + @torn_furniture(other)
 }
 
@@ -35,7 +35,7 @@ pub fn Work.strokes(self, other: Work, canvas: Canvas, base: Grid<Tile>) -> Grid
 }
 
 // The tiles of the original that are in this person's patches.
-pub fn Work.patch_tiles(self, other: Work, canvas: Canvas, base: Grid<Tile>) -> Grid<Change?> {
+pub fn Work.patch_tiles(self, other: Work, canvas: Canvas, base: Grid<Tile>) -> Grid<ChangedTile?> {
   require canvas.is_size_of(@actions)
   claim @has_patches(other, canvas, base, result)
 
@@ -43,7 +43,7 @@ pub fn Work.patch_tiles(self, other: Work, canvas: Canvas, base: Grid<Tile>) -> 
   proof canvas.rows.is_ordered()
   is_own_move = @moved_tiles()
   replaced = @replaced_symbols(canvas, base)
-  var changes = Grid.filled_by<Change?>(base.width, base.height, _ => none)
+  var changes = Grid.filled_by<ChangedTile?>(base.width, base.height, _ => none)
   for y in 0..canvas.height() {
     invariant @has_patch_tiles(other, canvas, base, changes, 0, y)
 
@@ -54,7 +54,7 @@ pub fn Work.patch_tiles(self, other: Work, canvas: Canvas, base: Grid<Tile>) -> 
       (:changed(tile), some(point)) = (@actions.at(at), canvas.in_base(at)) else continue
       is_redefined = tile.symbol == base.at(point).symbol and not replaced.has(tile.symbol)
       if is_redefined or is_own_move.at(at) or @erased_with(at) is not none { continue }
-      changes.set(point, @change_at(at, other))
+      changes.set(point, @changed_tile_at(at, other))
     }
   }
 
@@ -87,7 +87,7 @@ fn Work.torn_furniture(self, other: Work) -> List<Point> {
 
   var found = List<Point>()
   for target in @targets {
-    block = @block_changes(target, other)
+    block = @tiles_of_move(target, other)
     if patches.is_torn(block) { found += block.map(change => change.ends_at) }
   }
 
@@ -95,14 +95,14 @@ fn Work.torn_furniture(self, other: Work) -> List<Point> {
 }
 
 // The tiles that this person changed by moving a block to `target`.
-pub fn Work.block_changes(self, target: Rect, other: Work) -> List<Change> {
+pub fn Work.tiles_of_move(self, target: Rect, other: Work) -> List<ChangedTile> {
   claim if routes.has_no_routes(other.routes) {
     every change in result { change.room is none }
   }
 
-  var block = List<Change>()
+  var block = List<ChangedTile>()
   target.each_point(at => {
-    if @actions.at(at) is :changed(_) | :filled(_) { block.push(@change_at(at, other)) }
+    if @actions.at(at) is :changed(_) | :filled(_) { block.push(@changed_tile_at(at, other)) }
   })
 
   block
@@ -130,15 +130,18 @@ fn Work.moved_tiles(self) -> Grid<Bool> {
   is_moved
 }
 
-pub fn Work.change_at(self, at: Point, other: Work) -> Change {
+pub fn Work.changed_tile_at(self, at: Point, other: Work) -> ChangedTile {
   require @routes.contains(at)
-  claim @is_change_at(at, other, result)
+  claim @is_changed_tile_at(at, other, result)
 
   if other.routes.at(at).went_to is some(to) and @fate(at, to) is :left_in_place(_) {
-    return Change { room: other.sources.find_where(source => source.contains(at)), ends_at: to }
+    return ChangedTile {
+      room: other.sources.find_where(source => source.contains(at)),
+      ends_at: to,
+    }
   }
 
-  Change { room: none, ends_at: at }
+  ChangedTile { room: none, ends_at: at }
 }
 
 // The terms of the claims above.
@@ -152,7 +155,7 @@ pub spec fn Work.has_patches(
   other: Work,
   canvas: Canvas,
   base: Grid<Tile>,
-  changes: Grid<Change?>,
+  changes: Grid<ChangedTile?>,
 ) -> Bool {
   opaque
 
@@ -166,7 +169,7 @@ pub spec fn Work.has_patch_tiles(
   other: Work,
   canvas: Canvas,
   base: Grid<Tile>,
-  changes: Grid<Change?>,
+  changes: Grid<ChangedTile?>,
   x: Int,
   y: Int,
 ) -> Bool {
@@ -178,7 +181,7 @@ pub spec fn Work.has_patch_tiles(
             and (@has_new_symbol(canvas, base, at)
               or @has_replaced(canvas, base, base.cell(point).symbol))
             and canvas.in_base(at) == point
-            and @is_change_at(at, other, change)
+            and @is_changed_tile_at(at, other, change)
         }
       }
     })
@@ -247,7 +250,7 @@ spec fn Work.has_replaced(self, canvas: Canvas, base: Grid<Tile>, symbol: Char) 
 }
 
 // A change goes with the other's room, unless a move of this person's own begins or ends there.
-pub spec fn Work.is_change_at(self, at: Point, other: Work, change: Change) -> Bool {
+pub spec fn Work.is_changed_tile_at(self, at: Point, other: Work, change: ChangedTile) -> Bool {
   (some(mine), some(theirs)) = (@routes.get(at), other.routes.get(at)) else return false
   is_still = mine.went_to is none and mine.came_from is none and not mine.is_unclear
   if is_still and theirs.went_to is some(to) {

@@ -88,7 +88,7 @@ fn Sheet.restore(edit self, at: Point, tile: Tile?) {
 }
 
 // What's at a position where this person drew nothing. It's none on their new lines.
-fn Sheet.ground(self, at: Point) -> Tile? {
+fn Sheet.bare_tile(self, at: Point) -> Tile? {
   original = try @inventory.overlay.original.at(at)
   if @inventory.move_from(at) is some(move) and not @given_up.has(:move(move)) {
     return @inventory.filler(move) else original
@@ -107,7 +107,7 @@ fn Sheet.bring_back_lines(edit self) {
   for y in @lines(:rows) {
     for x in columns {
       at = Point { x, y }
-      if @cells.at(at) is none { @restore(at, @ground(at)) }
+      if @cells.at(at) is none { @restore(at, @bare_tile(at)) }
     }
   }
 }
@@ -138,7 +138,7 @@ fn Sheet.take_back(edit self, at: Point) {
 
 // The same as the ground, unless this person moved a room here.
 fn Sheet.unedited(self, at: Point) -> Tile? {
-  move = @inventory.move_to(at) else return @ground(at)
+  move = @inventory.move_to(at) else return @bare_tile(at)
   @inventory.overlay.base.at(@inventory.in_copy(at).minus(@inventory.moves()[move].offset))
 }
 
@@ -170,7 +170,7 @@ fn Sheet.put_rooms_in_place(edit self) {
       }
 
       if place == to and not is_given_up { continue }
-      vacated.push((to, @ground(to) else filler))
+      vacated.push((to, @bare_tile(to) else filler))
       placed.push((place, @cells.at(to)))
     }
   }

@@ -7,7 +7,7 @@ import ./canvas { Canvas, Side }
 import ./gaps { Stroke }
 import ./grid { Grid, Point, Rect }
 import ./moves { Moves }
-import ./patches { Change }
+import ./patches { ChangedTile }
 import ./routes { Route }
 import ./terrain
 import ./tiles { Meaning, Tile }
@@ -50,7 +50,7 @@ pub fn Work.new(
 
   sources = routes.sources_of(canvas, moves)
   targets = moves.recognized.map(block => routes.target_of(canvas, side, block))
-  actions = lay_out(canvas, side, original, edited, fill_ins)
+  actions = actions_of(canvas, side, original, edited, fill_ins)
   fillers = List.filled_by(sources.size, index => {
     border = base.around(moves.recognized[index].source).map(at => base.at(at).meaning)
     choose_filler(left_behind(canvas, actions, sources[index], targets), border)
@@ -199,7 +199,7 @@ fn Work.fate(self, from: Point, to: Point) -> Fate {
   if route.came_from is not none { :covered } else { :left_in_place(@actions.at(from)) }
 }
 
-fn lay_out(
+fn actions_of(
   canvas: Canvas,
   side: Side,
   original: Grid<Tile?>,

@@ -193,17 +193,17 @@ spec fn Overlay.has_stretches(self, damage: Grid<Damage>) -> Bool {
   }
 }
 
-spec fn Overlay.has_patches(self, side: Side, changes: Grid<Change?>) -> Bool {
+spec fn Overlay.has_patches(self, side: Side, changes: Grid<ChangedTile?>) -> Bool {
   @work(side).has_patches(@work(side.other()), @canvas, @base, changes)
 }
 
 spec fn Overlay.has_tears(self, damage: Grid<Damage>, side: Side) -> Bool {
   opaque
 
-  any changes: Grid<Change?> { @has_patches(side, changes) and is_noted(damage, changes) }
+  any changes: Grid<ChangedTile?> { @has_patches(side, changes) and is_noted(damage, changes) }
 }
 
-spec fn is_noted(damage: Grid<Damage>, changes: Grid<Change?>) -> Bool {
+spec fn is_noted(damage: Grid<Damage>, changes: Grid<ChangedTile?>) -> Bool {
   every group: List<Point> {
     if patches.is_torn_group(changes, group) {
       every at in group {
@@ -233,7 +233,7 @@ spec fn marks_tears(merged: Draft, damage: Grid<Damage>) -> Bool {
 }
 
 proof fn Overlay.notes_tears(self, damage: Grid<Damage>, side: Side, places: [Point]) {
-  require any changes: Grid<Change?> {
+  require any changes: Grid<ChangedTile?> {
     @has_patches(side, changes) and patches.has_torn_ends(changes, places)
   }
 
@@ -245,7 +245,7 @@ proof fn Overlay.shows_tears(self, merged: Draft, damage: Grid<Damage>, side: Si
   require @all_reach(merged), @has_tears(damage, side), marks_tears(merged, damage)
   claim promises.tears_are_shown(self, merged, side)
 
-  prove every changes: Grid<Change?> {
+  prove every changes: Grid<ChangedTile?> {
     if @has_patches(side, changes) and is_noted(damage, changes) {
       promises.marks_torn_groups(merged, changes)
     }
@@ -260,7 +260,7 @@ proof fn Overlay.marks_patches(
   merged: Draft,
   damage: Grid<Damage>,
   side: Side,
-  changes: Grid<Change?>,
+  changes: Grid<ChangedTile?>,
 ) {
   require @all_reach(merged),
     is_noted(damage, changes),
