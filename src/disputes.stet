@@ -223,15 +223,11 @@ fn Disputes.cuts_at(self, mover: Side, at: Point) -> List<(Int, Direction)> {
   work = inventory.work()
   var found = List<(Int, Direction)>()
   for move in [inventory.move_from(at), inventory.move_to(at)].filter_map(end => end) {
-    // Furniture has no routes, and can only be cut where it has left the other's room.
-    is_furniture = work.routes.at(work.sources[move].corner()).went_to is none
     for direction in Direction.all {
-      is_cut = if is_furniture {
-        work.is_stretched(at)
-          and work.targets[move].contains(at)
-          and @is_own_line(mover.other(), direction, at)
-      } else {
-        direction.pick(cuts[move].0, cuts[move].1).has(direction.pick(at.x, at.y))
+      is_cut = match work.roles[move] {
+        :room => direction.pick(cuts[move].0, cuts[move].1).has(direction.pick(at.x, at.y))
+        :furniture => false
+        :taken_out => work.targets[move].contains(at) and @is_own_line(mover.other(), direction, at)
       }
 
       if is_cut { found.push((move, direction)) }

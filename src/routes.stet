@@ -14,6 +14,27 @@ pub data Route {
   is_stretched: Bool = false,  // it does so at the room's new place, which pulls the room apart
 }
 
+// How a moved block is merged. Moving something small within, into or out of a room that the other
+// person moved is just an edit of that room, so it needs no routes to travel as any other does.
+pub type Role =
+  | room       // it has routes, and the other's new lines can cut it at either end
+  | furniture  // it ends up in the other's room, where nothing cuts it
+  | taken_out  // furniture that has left that room, so their new lines cut it at its new place
+
+// `rooms` are the old places of the other's moves. An edit can't carry the other's work along, so
+// furniture that they `reworked` is laid out as a room after all.
+pub fn role_of(
+  canvas: Canvas,
+  side: Side,
+  block: Block,
+  rooms: [Rect],
+  reworked: Set<Block>,
+) -> Role {
+  if not is_furniture(canvas, side, block, rooms) or reworked.has(block) { return :room }
+  target = target_of(canvas, side, block)
+  if rooms.any(room => room.encloses(target)) { :furniture } else { :taken_out }
+}
+
 // `reworked` has those of my blocks that the other person changed or moved.
 pub fn lay_out(
   canvas: Canvas,
@@ -35,7 +56,7 @@ pub fn lay_out(
   for block in mine.unclear {
     invariant are_routes(routes, canvas, side, [])
 
-    if is_furniture(canvas, side, block, rooms) and not reworked.has(block) { continue }
+    if role_of(canvas, side, block, rooms, reworked) is not :room { continue }
     source_of(canvas, block).each_point(at => routes.set(at, Route { is_unclear: true }))
   }
 
@@ -45,21 +66,20 @@ pub fn lay_out(
         or (is_furniture(canvas, side, done, rooms) and not reworked.has(done))
     }
 
-    target = target_of(canvas, side, block)
-    if not is_furniture(canvas, side, block, rooms) or reworked.has(block) {
-      add_move(edit routes, canvas, side, block)
-    } else if not rooms.any(room => room.encloses(target)) {
-      // It has left the other's room, so it stays where their new lines can run through it.
-      stretch(edit routes, target, at => is_on_foreign_line(canvas, side, at))
+    match role_of(canvas, side, block, rooms, reworked) {
+      :room => add_move(edit routes, canvas, side, block)
+      :furniture => {}
+      :taken_out => {
+        target = target_of(canvas, side, block)
+        stretch(edit routes, target, at => is_on_foreign_line(canvas, side, at))
+      }
     }
   }
 
   routes
 }
 
-// Moving something small within, into or out of a room that the other person moved is just an edit
-// of that room, so it travels as any other does. But an edit can't carry the other's work along, so
-// if they reworked that thing, it's laid out as a move after all.
+// Whether either end of the block is a small part of one of these rooms.
 pub fn is_furniture(canvas: Canvas, side: Side, block: Block, rooms: [Rect]) -> Bool {
   claim if result {
     any room in rooms {

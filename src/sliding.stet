@@ -187,7 +187,6 @@ fn Slider.as_searched(self, line: Line) -> Int {
 
 fn Slider.cuts_a_room(self, canvas: Canvas, foreign: [Int]) -> Bool {
   mover = @side.other()
-  work = @overlay.work(mover)
   for index, block in @overlay.edit_by(mover).explanation.moves.recognized {
     (source, target) = (routes.source_of(canvas, block), routes.target_of(canvas, mover, block))
     is_at_target = foreign.any(line => @direction.runs_through(line, target))
@@ -195,13 +194,13 @@ fn Slider.cuts_a_room(self, canvas: Canvas, foreign: [Int]) -> Bool {
       continue
     }
 
-    // Furniture has no routes, and can only be cut where it has left my room.
-    is_cut = if work.routes.at(work.sources[index].corner()).went_to is none {
-      is_at_target
-        and not @overlay.work(@side).sources.any(room => room.encloses(work.targets[index]))
-    } else {
-      (columns, rows) = routes.cuts_of(canvas, mover, block)
-      foreign.any(line => @direction.pick(columns, rows).has(line))
+    is_cut = match @overlay.work(mover).roles[index] {
+      :room => {
+        (columns, rows) = routes.cuts_of(canvas, mover, block)
+        foreign.any(line => @direction.pick(columns, rows).has(line))
+      }
+      :furniture => false
+      :taken_out => is_at_target
     }
 
     if is_cut { return true }

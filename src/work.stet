@@ -8,20 +8,21 @@ import ./gaps { Stroke }
 import ./grid { Grid, Point, Rect }
 import ./moves { Moves }
 import ./patches { ChangedTile }
-import ./routes { Route }
+import ./routes { Role, Route }
 import ./terrain
 import ./tiles { Meaning, Tile }
 import ./travel { Arrival, Fate, Part }
 
 // One person's work. Both grids are the size of the canvas. `sources` and `targets` are the ends of
-// all their recognized moves, including those of furniture, which has no routes. `fillers` has
-// the tile that counts as filler in each source, if any does. `erasures` are the other's moved
-// rooms that this person erased.
+// all their recognized moves, and `roles` says which of those have routes. `fillers` has the tile
+// that counts as filler in each source, if any does. `erasures` are the other's moved rooms that
+// this person erased.
 pub type Work {
   pub readonly actions: Grid<Action>,
   pub readonly routes: Grid<Route>,
   pub readonly sources: List<Rect>,
   pub readonly targets: List<Rect>,
+  pub readonly roles: List<Role>,
   pub readonly fillers: List<Meaning?>,
   pub readonly erasures: List<Erasure> = [],
 }
@@ -50,6 +51,8 @@ pub fn Work.new(
 
   sources = routes.sources_of(canvas, moves)
   targets = moves.recognized.map(block => routes.target_of(canvas, side, block))
+  rooms = routes.sources_of(canvas, others)
+  roles = moves.recognized.map(block => routes.role_of(canvas, side, block, rooms, reworked))
   actions = actions_of(canvas, side, original, edited, fill_ins)
   fillers = List.filled_by(sources.size, index => {
     border = base.around(moves.recognized[index].source).map(at => base.at(at).meaning)
@@ -61,6 +64,7 @@ pub fn Work.new(
     routes: routes.lay_out(canvas, side, moves, others, reworked),
     sources,
     targets,
+    roles,
     fillers,
   }
 
