@@ -41,6 +41,9 @@ pub fn Line.is_deleted_by(self, side: Side) -> Bool { @base is not none and @ind
 
 pub fn Line.is_deleted(self) -> Bool { @is_deleted_by(:ours) or @is_deleted_by(:theirs) }
 
+// Whether only the other person has this line.
+pub fn Line.is_foreign_to(self, side: Side) -> Bool { @base is none and @index(side) is none }
+
 fn Line.is_in_every_map(self) -> Bool { @base is not none and not @is_deleted() }
 
 // All of the canvas's rows, or all of its columns. Each map's lines are on it once each, in order.
@@ -184,6 +187,11 @@ pub fn Canvas.new(ours: Alignment, theirs: Alignment) -> Canvas {
 }
 
 pub fn Canvas.axis(self, direction: Direction) -> read Axis { direction.pick(@columns, @rows) }
+
+// The column or the row that a position is on.
+pub fn Canvas.line_at(self, direction: Direction, at: Point) -> Line {
+  @axis(direction).lines[direction.pick(at.x, at.y)]
+}
 
 pub fn Canvas.width(self) -> Size { @columns.lines.size }
 pub fn Canvas.height(self) -> Size { @rows.lines.size }

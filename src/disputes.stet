@@ -3,7 +3,7 @@
 import ./canvas { Direction, Side }
 import ./changes { Change, Inventory }
 import ./draft { Draft }
-import ./gaps
+import ./gaps { Partings }
 import ./grid { Point }
 import ./groups { Groups }
 import ./overlay { Overlay }
@@ -12,13 +12,11 @@ import ./routes
 import ./rules { Reason }
 import ./travel { Part }
 
-// One person's changes. For each line that only the other inserted, `parted_columns` and
-// `parted_rows` have the two lines of the original that it parts. `cuts` has the columns and rows
-// of the other's that cut each of their moves, and `tears` says which tears end at each position.
+// One person's changes. `cuts` has the columns and rows of the other's that cut each of their
+// moves, and `tears` says which tears end at each position.
 data Party {
   inventory: Inventory,
-  parted_columns: List<(Int, Int)?>,
-  parted_rows: List<(Int, Int)?>,
+  partings: Partings,
   cuts: List<(Set<Int>, Set<Int>)>,
   tears: Map<Point, List<Frozen<Tear>>>,
 }
@@ -32,8 +30,7 @@ fn Party.new(overlay: Overlay, side: Side) -> Party {
     cuts: inventory.moves().map(block => routes.cuts_of(overlay.canvas, side, block)),
     tears: find_tears(inventory),
     inventory,
-    parted_columns: gaps.parted_lines(overlay.canvas.columns, side),
-    parted_rows: gaps.parted_lines(overlay.canvas.rows, side),
+    partings: Partings(overlay.canvas, side),
   }
 }
 
@@ -224,10 +221,11 @@ fn Disputes.cuts_at(self, mover: Side, at: Point) -> List<(Int, Direction)> {
   var found = List<(Int, Direction)>()
   for move in [inventory.move_from(at), inventory.move_to(at)].filter_map(end => end) {
     for direction in Direction.all {
+      line = @overlay.canvas.line_at(direction, at)
       is_cut = match work.roles[move] {
         :room => direction.pick(cuts[move].0, cuts[move].1).has(direction.pick(at.x, at.y))
         :furniture => false
-        :taken_out => work.targets[move].contains(at) and @is_own_line(mover.other(), direction, at)
+        :taken_out => work.targets[move].contains(at) and line.is_foreign_to(mover)
       }
 
       if is_cut { found.push((move, direction)) }
@@ -249,24 +247,14 @@ fn Disputes.causes_of_tear(self, side: Side, at: Point) -> List<Change> {
 
 // A gap is on one person's new line, between two tiles that the other's patch has joined.
 fn Disputes.causes_of_gap(self, side: Side, at: Point) -> List<Change> {
-  Party { inventory, parted_columns, parted_rows, .. } = @party(side)
-  joined = match (parted_columns[at.x], parted_rows[at.y]) {
-    (some((left, right)), _) => [Point { ..at, x: left }, Point { ..at, x: right }]
-    (_, some((top, bottom))) => [Point { ..at, y: top }, Point { ..at, y: bottom }]
-    else => return @lines_of_ones_own(side, at)
-  }
-
-  joined.filter_map(end => inventory.patch_at(end))
+  Party { inventory, partings, .. } = @party(side)
+  (first, last) = partings.tiles_around(at) else return @lines_of_ones_own(side, at)
+  [first, last].filter_map(end => inventory.patch_at(end))
 }
 
 // The new lines through a position that only this person has.
 fn Disputes.lines_of_ones_own(self, side: Side, at: Point) -> List<Change> {
   Direction.all
-    .filter(direction => @is_own_line(side, direction, at))
+    .filter(direction => @overlay.canvas.line_at(direction, at).is_foreign_to(side.other()))
     .filter_map(direction => @inventory(side).line_at(direction, at))
-}
-
-fn Disputes.is_own_line(self, side: Side, direction: Direction, at: Point) -> Bool {
-  line = @overlay.canvas.axis(direction).lines[direction.pick(at.x, at.y)]
-  line.base is none and line.index(side.other()) is none
 }

@@ -43,18 +43,31 @@ pub fn find(
     }
   }
 
-  columns = parted_lines(canvas.columns, drawer)
-  rows = parted_lines(canvas.rows, drawer)
+  partings = Partings(canvas, drawer)
   Grid.filled_by(canvas.width(), canvas.height(), at => {
-    (first, last) = match (columns[at.x], rows[at.y]) {
-      (some((left, right)), _) => (Point { ..at, x: left }, Point { ..at, x: right })
-      (_, some((top, bottom))) => (Point { ..at, y: top }, Point { ..at, y: bottom })
-      else => return false
-    }
-
+    (first, last) = partings.tiles_around(at) else return false
     joint = joint_of(strokes, first, last) else return false
     crossing.filled(canvas, outcomes, at).shown() is some(tile) and joint.is_broken_by(tile.meaning)
   })
+}
+
+// What the other person's new columns and rows part, in one person's drawing.
+pub data Partings { columns: List<(Int, Int)?>, rows: List<(Int, Int)?> }
+
+pub fn Partings.new(canvas: Canvas, drawer: Side) -> Partings {
+  Partings {
+    columns: parted_lines(canvas.columns, drawer),
+    rows: parted_lines(canvas.rows, drawer),
+  }
+}
+
+// The two positions that a new line parts here, if one does.
+pub fn Partings.tiles_around(self, at: Point) -> (Point, Point)? {
+  match (@columns[at.x], @rows[at.y]) {
+    (some((left, right)), _) => (Point { ..at, x: left }, Point { ..at, x: right })
+    (_, some((top, bottom))) => (Point { ..at, y: top }, Point { ..at, y: bottom })
+    else => none
+  }
 }
 
 // For each line that only the other person inserted, the two lines of the original that it parts.
@@ -93,7 +106,8 @@ pub spec fn has_no_patch(strokes: Grid<Stroke?>) -> Bool {
   }
 }
 
-// Whether only the other person has this line.
+// Whether only the other person has this line. The claims say that for themselves, and don't rely
+// on the code's Line.is_foreign_to.
 pub spec fn is_foreign(axis: Axis, drawer: Side, at: Int) -> Bool {
   axis.lines.get(at) is some(line) and line.base is none and line.index(drawer) is none
 }

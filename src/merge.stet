@@ -130,10 +130,10 @@ pub fn Basis.lay_over(self, take ours: Edit, take theirs: Edit) -> Overlay {
   with_fewer_cuts(Overlay(@base, ours, theirs))
 }
 
-// Something has to be drawn even at a conflict where nobody has a tile.
+// Something has to be drawn even at a conflict where nobody has a tile. It belongs to neither copy,
+// so the legends choose its symbol.
 pub fn Basis.placeholder(self, overlay: Overlay) -> Tile {
-  usual = tiles.commonest(overlay.our_edit.map.values().map(tile => tile.meaning))
-  @legends.all().first_where(tile => tile.meaning == usual) else panic("a map isn't empty")
+  tiles.usual_tile(overlay.our_edit.map, @legends.all())
 }
 
 // Gives a draft its symbols, and lists its conflicts.

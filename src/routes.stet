@@ -257,7 +257,7 @@ fn Passage.new(axis: Axis, side: Side, run: Run, offset: Int) -> Passage {
     axis,
     first.from,
     last.from,
-    line => line.base is not none or is_foreign(line, side),
+    line => line.base is not none or line.is_foreign_to(side),
   )
   to = lines_within(axis, first.to, last.to, line => not line.is_deleted_by(side))
   if from.map(at => is_foreign_at(axis, side, at)) != to.map(at => is_foreign_at(axis, side, at)) {
@@ -283,9 +283,6 @@ fn Passage.new(axis: Axis, side: Side, run: Run, offset: Int) -> Passage {
 
   Passage { steps, cuts: Set() }
 }
-
-// Whether only the other person has this line.
-fn is_foreign(line: Line, side: Side) -> Bool { line.base is none and line.index(side) is none }
 
 fn lines_within(axis: Axis, first: Int, last: Int, is_wanted: fn(Line) -> Bool) -> List<Int> {
   claim every at in result { 0 <= at < axis.lines.size }
@@ -403,7 +400,7 @@ pub spec fn carries(canvas: Canvas, side: Side, block: Block, from: Point, to: P
 
 spec fn is_step(axis: Axis, side: Side, run: Run, offset: Int, from: Int, to: Int) -> Bool {
   (some(old_line), some(new_line)) = (axis.lines.get(from), axis.lines.get(to)) else return false
-  index = old_line.base else return is_foreign(old_line, side) and is_foreign(new_line, side)
+  index = old_line.base else return old_line.is_foreign_to(side) and new_line.is_foreign_to(side)
   run.start <= index < run.end and new_line.index(side) is some(moved) and moved == index + offset
 }
 
@@ -419,7 +416,7 @@ spec fn is_small_in(end: Rect, room: Rect) -> Bool {
 spec fn is_cut(route: Route) -> Bool { route.is_split or route.is_stretched }
 
 fn is_foreign_at(axis: Axis, side: Side, at: Int) -> Bool {
-  axis.lines.get(at) is some(line) and is_foreign(line, side)
+  axis.lines.get(at) is some(line) and line.is_foreign_to(side)
 }
 
 fn is_on_foreign_line(canvas: Canvas, side: Side, at: Point) -> Bool {

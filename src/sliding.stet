@@ -151,7 +151,7 @@ fn Slider.cuts(self, run: Run, placing: Placing) -> Bool {
   axis = @direction.pick(canvas.columns, canvas.rows)
   var foreign = List<Int>()
   for at, line in axis.lines {
-    if @is_in(run, line) and line.index(@side.other()) is none { foreign.push(at) }
+    if @is_in(run, line) and line.is_foreign_to(@side.other()) { foreign.push(at) }
   }
 
   @leaves_a_gap(axis, foreign) or @cuts_a_room(canvas, foreign)

@@ -92,3 +92,10 @@ pub fn commonest(meanings: [Meaning]) -> Meaning? {
   for meaning in meanings { counts.increment(meaning) }
   counts.into_list().min_by(((_, count)) => -count)?.0
 }
+
+// A tile with the map's commonest meaning, for where something has to be drawn. Several symbols may
+// mean that, so it's the first such tile of the `choices`.
+pub fn usual_tile(map: Grid<Tile>, choices: [Tile]) -> Tile {
+  usual = commonest(map.values().map(tile => tile.meaning))
+  choices.first_where(tile => tile.meaning == usual) else panic("a map isn't empty")
+}

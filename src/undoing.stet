@@ -184,7 +184,10 @@ fn Sheet.cut_out(self, columns: [Int], rows: [Int]) -> Grid<Cell> {
   Inventory { overlay, side, .. } = @inventory
   outcomes =
     @cells.map(cell => if cell is some(drawn) { Outcome.settled(drawn.tile) } else { :blank })
-  usual = usual_tile(overlay.edit_by(side).map)
+
+  // The guess becomes part of this copy, so it has a symbol that the copy is drawn with.
+  map = overlay.edit_by(side).map
+  usual = tiles.usual_tile(map, map.values())
   Grid.filled_by(columns.size, rows.size, point => {
     at = Point { x: columns[point.x], y: rows[point.y] }
     if @cells.at(at) is some(cell) { return cell }
@@ -194,11 +197,6 @@ fn Sheet.cut_out(self, columns: [Int], rows: [Int]) -> Grid<Cell> {
     is_back = guess.meaning == overlay.work(side).actions.at(at).tile()?.meaning
     Cell { ..@new_cell(at, if is_back { usual } else { guess }), is_fill_in: true }
   })
-}
-
-fn usual_tile(map: Grid<Tile>) -> Tile {
-  usual = tiles.commonest(map.values().map(tile => tile.meaning))
-  map.values().first_where(tile => tile.meaning == usual) else panic("a map isn't empty")
 }
 
 // Where a position on the canvas is in the revised copy, which has these of its lines.
