@@ -74,7 +74,7 @@ pub fn Inventory.new(overlay: Overlay, side: Side) -> Inventory {
     rows: line_changes(overlay, side, :rows),
     of_base: Places(overlay.canvas, line => line.base),
     of_copy: Places(overlay.canvas, line => line.index(side)),
-    redefined: redefined_symbols(overlay, side),
+    redefined: overlay.work(side).redefined_symbols(overlay.original),
     unclear: overlay.edit_by(side).explanation.moves.unclear.filter(block => {
       routes.source_of(overlay.canvas, block).any(at => overlay.work(side).routes.at(at).is_unclear)
     }),
@@ -82,26 +82,6 @@ pub fn Inventory.new(overlay: Overlay, side: Side) -> Inventory {
 
   inventory.halves = Set.of(inventory.unclear.flat_map(block => inventory.halves_of(block)))
   inventory
-}
-
-// The symbols whose tiles mostly changed along with the legend. One that was only reused has none.
-fn redefined_symbols(overlay: Overlay, side: Side) -> Map<Char, Tile> {
-  work = overlay.work(side)
-  var leads = Map<Char, Int>(), found = Map<Char, Tile>()
-  work.actions.bounds().each_point(at => {
-    route = work.routes.at(at)
-    if route.went_to is not none and route.came_from is none { return }
-    (some(was), some(now)) =
-      (overlay.original.at(route.came_from else at), work.actions.at(at).tile()) else return
-    if now.symbol == was.symbol and now.meaning != was.meaning {
-      leads.get_or_insert(was.symbol, 0) += 1
-      found[was.symbol] = now
-    } else if now.symbol != was.symbol and now.meaning == was.meaning {
-      leads.get_or_insert(was.symbol, 0) -= 1
-    }
-  })
-
-  found.filter((symbol, _) => leads[symbol] > 0)
 }
 
 // Giving up one of these patches would lose the room, or double it.

@@ -61,26 +61,6 @@ pub fn Work.patch_tiles(self, other: Work, canvas: Canvas, base: Grid<Tile>) -> 
   changes
 }
 
-// The symbols that this person mostly replaced on the map, so that their tiles kept their meaning.
-// A tile that still has one didn't change along with the legend, but was drawn with it on purpose.
-fn Work.replaced_symbols(self, canvas: Canvas, base: Grid<Tile>) -> Set<Char> {
-  claim every symbol in result { @has_replaced(canvas, base, symbol) }
-
-  var leads = Map<Char, Int>()
-  @actions.bounds().each_point(at => {
-    invariant every symbol, lead in leads { lead <= 0 or @has_replaced(canvas, base, symbol) }
-
-    symbol = base.at(canvas.in_base(at) else return).symbol
-    match @actions.at(at) {
-      :kept(tile) if tile.symbol != symbol => leads.get_or_insert(symbol, 0) += 1
-      :changed(tile) if tile.symbol == symbol => leads.get_or_insert(symbol, 0) -= 1
-      else => {}
-    }
-  })
-
-  Set.of(leads.keys().filter(symbol => leads[symbol] > 0))
-}
-
 // Furniture is in no patch, but it travels with the other's room, so the edge can tear it too.
 fn Work.torn_furniture(self, other: Work) -> List<Point> {
   claim if routes.has_no_routes(other.routes) or @targets.is_empty() { result.is_empty() }
@@ -238,15 +218,6 @@ pub spec fn Work.has_redrawn(self, canvas: Canvas, base: Grid<Tile>, at: Point) 
 
 spec fn Work.has_new_symbol(self, canvas: Canvas, base: Grid<Tile>, at: Point) -> Bool {
   canvas.contains(at) and @actions.get(at)?.tile()?.symbol != base.get(canvas.in_base(at))?.symbol
-}
-
-// Whether this person drew some tile that had this symbol with another that means the same.
-spec fn Work.has_replaced(self, canvas: Canvas, base: Grid<Tile>, symbol: Char) -> Bool {
-  any at: Point {
-    @has_new_symbol(canvas, base, at)
-      and @actions.get(at) is some(:kept(_))
-      and base.get(canvas.in_base(at))?.symbol == symbol
-  }
 }
 
 // A change goes with the other's room, unless a move of this person's own begins or ends there.

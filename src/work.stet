@@ -1,5 +1,5 @@
 // Works out what a person did at each position of the canvas.
-part tears
+part symbols, tears
 
 import ./actions { Action }
 import ./blocks { Block }
