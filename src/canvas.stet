@@ -4,13 +4,7 @@
 import ./align { Alignment }
 import ./grid { Grid, Point, Rect }
 import ./pairing { Pair, Pairing }
-
-pub type Side = ours | theirs
-
-pub table Side.other(self) -> Side {
-  :ours   => :theirs
-  :theirs => :ours
-}
+import ./sides { Side }
 
 pub type Direction = columns | rows
 

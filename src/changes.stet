@@ -1,14 +1,15 @@
 // Divides one person's work into the changes that they can give up.
 
-import ./work { Work }
 import ./blocks { Block }
-import ./canvas { Canvas, Direction, Line, Side }
+import ./canvas { Canvas, Direction, Line }
 import ./grid { Point, Rect }
 import ./groups { Groups }
 import ./overlay { Overlay }
 import ./pairing { Run }
 import ./routes
+import ./sides { Side }
 import ./tiles { Tile }
+import ./work { Work }
 
 pub data Lines { direction: Direction, run: Run }
 

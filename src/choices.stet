@@ -1,7 +1,7 @@
 // Who the user wants to win the conflicts.
 
-import ./canvas { Side }
 import ./grid { Point }
+import ./sides { Side }
 
 // One value of --take. `at` is a tile of the merge without --take, or none for all the rest.
 pub data Choice { winner: Side, at: Point? = none }

@@ -1,10 +1,11 @@
 // Each copy is searched by itself. This holds what was found in one against the other.
 
 import ./blocks { Block }
-import ./canvas { Canvas, Side }
+import ./canvas { Canvas }
 import ./grid { Grid, Point, Rect }
 import ./moves { Moves }
 import ./routes
+import ./sides { Side }
 import ./tiles { Meaning, Tile }
 
 pub data Maps {

@@ -1,6 +1,6 @@
 // Traces each conflict of a merge to the changes that cause it.
 
-import ./canvas { Direction, Side }
+import ./canvas { Direction }
 import ./changes { Change, Inventory }
 import ./draft { Draft }
 import ./gaps { Partings }
@@ -10,6 +10,7 @@ import ./overlay { Overlay }
 import ./patches
 import ./routes
 import ./rules { Reason }
+import ./sides { Both, Side }
 import ./travel { Part }
 
 // One person's changes. `cuts` has the columns and rows of the other's that cut each of their
@@ -59,8 +60,7 @@ fn find_tears(inventory: Inventory) -> Map<Point, List<Frozen<Tear>>> {
 pub data Disputes {
   overlay: read Overlay,
   draft: read Draft,
-  ours: Party,
-  theirs: Party,
+  parties: Both<Party>,
   clashes: Groups,
   crossings: Groups,
 }
@@ -69,18 +69,13 @@ pub fn Disputes.new(overlay: Overlay, draft: Draft) -> Disputes {
   Disputes {
     overlay,
     draft,
-    ours: Party(overlay, :ours),
-    theirs: Party(overlay, :theirs),
+    parties: Both.by(side => Party(overlay, side)),
     clashes: Groups(draft.conflicts_where(reason => reason is :clash)),
     crossings: Groups(draft.conflicts_where(reason => reason is :crossing)),
   }
 }
 
-pub fn Disputes.inventory(self, side: Side) -> read Inventory { @party(side).inventory }
-
-fn Disputes.party(self, side: Side) -> read Party {
-  if side is :ours { @ours } else { @theirs }
-}
+pub fn Disputes.inventory(self, side: Side) -> read Inventory { @parties.of(side).inventory }
 
 // The tiles of the merged map that are settled when this one is named.
 pub fn Disputes.settled_with(self, marked: Point) -> List<Point> {
@@ -105,8 +100,7 @@ pub fn Disputes.causes(self, side: Side, marked: Point) -> List<Change> {
 
 // This person's part at a position, and the other's.
 fn Disputes.parts(self, side: Side, at: Point) -> (Part, Part) {
-  (ours, theirs) = @overlay.parts_at(at)
-  if side is :ours { (ours, theirs) } else { (theirs, ours) }
+  (@overlay.part_at(side, at), @overlay.part_at(side.other(), at))
 }
 
 // Whose rooms couldn't bring their tile here, for this reason.
@@ -138,7 +132,8 @@ fn Disputes.clashing_tiles(self, side: Side, at: Point) -> List<Point> {
   movers = @hindered_movers(at, :clash)
   if movers.is_empty() { return [at] }
   movers.map(mover => {
-    is_brought = mover != side and @parts(mover, at).0.arrival?.fate is some(:left_in_place(_))
+    is_brought =
+      mover != side and @overlay.part_at(mover, at).arrival?.fate is some(:left_in_place(_))
     if is_brought { @came_from(mover, at) } else { at }
   })
 }
@@ -216,7 +211,7 @@ fn Disputes.causes_of_split(self, side: Side, at: Point) -> List<Change> {
 
 // Each move of this person's that's cut here, and which of the two lines cuts it.
 fn Disputes.cuts_at(self, mover: Side, at: Point) -> List<(Int, Direction)> {
-  Party { inventory, cuts, .. } = @party(mover)
+  Party { inventory, cuts, .. } = @parties.of(mover)
   work = inventory.work()
   var found = List<(Int, Direction)>()
   for move in [inventory.move_from(at), inventory.move_to(at)].filter_map(end => end) {
@@ -237,8 +232,8 @@ fn Disputes.cuts_at(self, mover: Side, at: Point) -> List<(Int, Direction)> {
 
 fn Disputes.causes_of_tear(self, side: Side, at: Point) -> List<Change> {
   var found = List<Change>()
-  if @party(side).tears.get(at) is some(tears) { found += tears.map(tear => tear.torn) }
-  if @party(side.other()).tears.get(at) is some(tears) {
+  if @parties.of(side).tears.get(at) is some(tears) { found += tears.map(tear => tear.torn) }
+  if @parties.of(side.other()).tears.get(at) is some(tears) {
     for tear in tears { found.extend(tear.moves) }
   }
 
@@ -247,7 +242,7 @@ fn Disputes.causes_of_tear(self, side: Side, at: Point) -> List<Change> {
 
 // A gap is on one person's new line, between two tiles that the other's patch has joined.
 fn Disputes.causes_of_gap(self, side: Side, at: Point) -> List<Change> {
-  Party { inventory, partings, .. } = @party(side)
+  Party { inventory, partings, .. } = @parties.of(side)
   (first, last) = partings.tiles_around(at) else return @lines_of_ones_own(side, at)
   [first, last].filter_map(end => inventory.patch_at(end))
 }

@@ -1,9 +1,10 @@
 // Finds the gaps that one person's new lines leave in what the other drew.
 
-import ./canvas { Axis, Canvas, Side }
+import ./canvas { Axis, Canvas }
 import ./crossing
 import ./grid { Grid, Point }
 import ./rules { Outcome }
+import ./sides { Side }
 import ./tiles { Meaning }
 
 // What a tile of the original meant, and what it means in the drawer's copy.

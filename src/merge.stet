@@ -1,7 +1,6 @@
 // The three-way merge of levels.
 
 import ./accounts { Accounts, Source, Sources }
-import ./canvas { Side }
 import ./draft { Draft }
 import ./explain { Explanation }
 import ./grid { Grid, Point }
@@ -10,6 +9,7 @@ import ./level { Level }
 import ./overlay { Edit, Overlay }
 import ./promises
 import ./rules { Outcome, Reason }
+import ./sides { Both, Side }
 import ./sliding
 import ./tiles { Glossary, Meaning, Tile }
 import ./travel { Part }
@@ -84,10 +84,10 @@ pub fn Basis.new(base_level: Level, our_level: Level, their_level: Level) -> Bas
 }
 
 // What was recognized in our map and in theirs, before any new lines slide.
-pub fn Basis.search(self, take our_map: Grid<Tile>, take their_map: Grid<Tile>) -> (Edit, Edit) {
-  claim identical((result.0.map, result.1.map), (our_map, their_map))
-  claim if @is_unchanged(our_map) { result.0.explanation.finds_nothing() }
-  claim if @is_unchanged(their_map) { result.1.explanation.finds_nothing() }
+pub fn Basis.search(self, take our_map: Grid<Tile>, take their_map: Grid<Tile>) -> Both<Edit> {
+  claim identical((result.ours.map, result.theirs.map), (our_map, their_map))
+  claim if @is_unchanged(our_map) { result.ours.explanation.finds_nothing() }
+  claim if @is_unchanged(their_map) { result.theirs.explanation.finds_nothing() }
 
   ((before, our_after), (_, their_after)) = (@as_searched(our_map), @as_searched(their_map))
   firsts = Accounts {
@@ -101,10 +101,10 @@ pub fn Basis.search(self, take our_map: Grid<Tile>, take their_map: Grid<Tile>) 
     theirs: Source { tiles: their_map, meanings: their_after },
   }.choose(firsts)
 
-  (
-    Edit { map: our_map, explanation: chosen.ours },
-    Edit { map: their_map, explanation: chosen.theirs },
-  )
+  Both {
+    ours: Edit { map: our_map, explanation: chosen.ours },
+    theirs: Edit { map: their_map, explanation: chosen.theirs },
+  }
 }
 
 pub fn Basis.recheck(self, map: Grid<Tile>, account: Explanation) -> Explanation {
@@ -117,23 +117,17 @@ fn Basis.as_searched(self, map: Grid<Tile>) -> (Grid<Meaning>, Grid<Meaning>) {
   (@base.map(tile => tile.meaning), map.map(tile => @earlier.get(tile.meaning) else tile.meaning))
 }
 
-pub fn Basis.lay_over(self, take ours: Edit, take theirs: Edit) -> Overlay {
-  claim identical(
-    (result.base, result.our_edit.map, result.their_edit.map),
-    (@base, ours.map, theirs.map),
-  )
-
-  claim if ours.explanation.finds_nothing() { result.our_edit.explanation.finds_nothing() }
-  claim if theirs.explanation.finds_nothing() { result.their_edit.explanation.finds_nothing() }
+pub fn Basis.lay_over(self, take edits: Both<Edit>) -> Overlay {
+  claim has_maps_of(result, @base, edits)
   claim every side: Side { promises.follows_the_search(result, side) }
 
-  with_fewer_cuts(Overlay(@base, ours, theirs))
+  with_fewer_cuts(Overlay(@base, edits))
 }
 
 // Something has to be drawn even at a conflict where nobody has a tile. It belongs to neither copy,
 // so the legends choose its symbol.
 pub fn Basis.placeholder(self, overlay: Overlay) -> Tile {
-  tiles.usual_tile(overlay.our_edit.map, @legends.all())
+  tiles.usual_tile(overlay.edits.ours.map, @legends.all())
 }
 
 // Gives a draft its symbols, and lists its conflicts.
@@ -154,8 +148,8 @@ pub fn Basis.draw(self, overlay: Overlay, draft: Draft) -> Merged {
     level: drawing.level,
     conflicts: list_conflicts(draft, overlay, @glossary),
     reassignments: drawing.reassignments,
-    ours: overlay.our_edit.explanation,
-    theirs: overlay.their_edit.explanation,
+    ours: overlay.edits.ours.explanation,
+    theirs: overlay.edits.theirs.explanation,
   }
 }
 
@@ -164,15 +158,15 @@ data Workings { basis: Basis, overlay: Overlay }
 
 fn Workings.new(base_level: Level, our_level: Level, their_level: Level) -> Workings {
   claim result.basis.glossary.reads(base_level, result.overlay.base)
-    and result.basis.glossary.reads(our_level, result.overlay.our_edit.map)
-    and result.basis.glossary.reads(their_level, result.overlay.their_edit.map)
+    and result.basis.glossary.reads(our_level, result.overlay.edits.ours.map)
+    and result.basis.glossary.reads(their_level, result.overlay.edits.theirs.map)
   claim if our_level.means_the_same(base_level) { promises.is_idle(result.overlay, :ours) }
   claim if their_level.means_the_same(base_level) { promises.is_idle(result.overlay, :theirs) }
   claim every side: Side { promises.follows_the_search(result.overlay, side) }
 
   basis = Basis(base_level, our_level, their_level)
-  (ours, theirs) = basis.search(basis.glossary.tiles(our_level), basis.glossary.tiles(their_level))
-  overlay = basis.lay_over(ours, theirs)
+  edits = basis.search(basis.glossary.tiles(our_level), basis.glossary.tiles(their_level))
+  overlay = basis.lay_over(edits)
   Workings { basis, overlay }
 }
 
@@ -180,29 +174,18 @@ fn Workings.new(base_level: Level, our_level: Level, their_level: Level) -> Work
 fn with_fewer_cuts(take overlay: Overlay) -> Overlay {
   proved require every side: Side { promises.follows_the_search(overlay, side) }
   claim every side: Side { promises.follows_the_search(result, side) }
-  claim identical(
-    (result.base, result.our_edit.map, result.their_edit.map),
-    (overlay.base, overlay.our_edit.map, overlay.their_edit.map),
-  )
-
-  claim if overlay.our_edit.explanation.finds_nothing() {
-    result.our_edit.explanation.finds_nothing()
-  }
-
-  claim if overlay.their_edit.explanation.finds_nothing() {
-    result.their_edit.explanation.finds_nothing()
-  }
+  claim has_maps_of(result, overlay.base, overlay.edits)
 
   placing = sliding.slide_lines(overlay)
-  if placing.ours == overlay.our_edit.explanation.alignment
-      and placing.theirs == overlay.their_edit.explanation.alignment {
+  if placing.ours == overlay.edits.ours.explanation.alignment
+      and placing.theirs == overlay.edits.theirs.explanation.alignment {
     return overlay
   }
 
-  var ours = copy overlay.our_edit, theirs = copy overlay.their_edit
-  ours.explanation.alignment = placing.ours
-  theirs.explanation.alignment = placing.theirs
-  Overlay(overlay.base, ours, theirs)
+  var edits = copy overlay.edits
+  edits.ours.explanation.alignment = placing.ours
+  edits.theirs.explanation.alignment = placing.theirs
+  Overlay(overlay.base, edits)
 }
 
 fn list_conflicts(draft: Draft, overlay: Overlay, glossary: Glossary) -> List<Conflict> {
@@ -216,9 +199,9 @@ fn list_conflicts(draft: Draft, overlay: Overlay, glossary: Glossary) -> List<Co
 
       at = Point { x, y }
       :conflict(reason, _) = draft.outcomes.at(at) else continue
-      (our_part, their_part) = overlay.parts_at(draft.place_of(at))
-      ours = names_at_stake(our_part, their_part, glossary)
-      theirs = names_at_stake(their_part, our_part, glossary)
+      parts = Both.by(side => overlay.part_at(side, draft.place_of(at)))
+      ours = names_at_stake(parts.ours, parts.theirs, glossary)
+      theirs = names_at_stake(parts.theirs, parts.ours, glossary)
       conflicts.push(Conflict { at, reason, ours, theirs })
     }
   }
@@ -228,6 +211,15 @@ fn list_conflicts(draft: Draft, overlay: Overlay, glossary: Glossary) -> List<Co
 
 fn names_at_stake(mine: Part, other: Part, glossary: Glossary) -> List<Text> {
   travel.tiles_at_stake(mine, other).map(tile => glossary.name(tile.meaning))
+}
+
+// Whether the overlay has just these maps, and a copy in which nothing was found still has nothing.
+pub spec fn has_maps_of(overlay: Overlay, base: Grid<Tile>, edits: Both<Edit>) -> Bool {
+  identical(overlay.base, base) and every side: Side {
+    (laid, given) = (overlay.edit_by(side), edits.of(side))
+    identical(laid.map, given.map)
+      and (laid.explanation.finds_nothing() or not given.explanation.finds_nothing())
+  }
 }
 
 // Whether the search sees this map just as it sees the original.

@@ -1,9 +1,8 @@
 // Lays both people's work over the original, and decides what the merged map has.
 part proofs/overlay, proofs/lone_edit
 
-import ./work { Work }
 import ./align { Alignment }
-import ./canvas { Axis, Canvas, Side }
+import ./canvas { Axis, Canvas }
 import ./crosscheck
 import ./draft { Damage, Draft }
 import ./explain { Explanation }
@@ -14,8 +13,10 @@ import ./patches { ChangedTile }
 import ./promises
 import ./routes
 import ./rules { Outcome }
+import ./sides { Both, Side }
 import ./tiles { Tile }
 import ./travel { Part }
+import ./work { Work }
 
 // One person's map, and what was recognized in it. `fill_ins` are tiles of its new lines that
 // nobody drew, since they only stand in for something that was given up.
@@ -30,12 +31,10 @@ fn Edit.has_all_lines(self) -> Bool {
 // `original` is the base map, laid on the canvas.
 pub type Overlay {
   pub readonly base: Grid<Tile>,
-  pub readonly our_edit: Edit,
-  pub readonly their_edit: Edit,
+  pub readonly edits: Both<Edit>,
   pub readonly canvas: Canvas,
   pub readonly original: Grid<Tile?>,
-  pub readonly ours: Work,
-  pub readonly theirs: Work,
+  pub readonly works: Both<Work>,
 }
   claim @canvas.is_size_of(@original) and every at: Point {
     if @canvas.contains(at) {
@@ -43,70 +42,66 @@ pub type Overlay {
         and (@original.cell(at) is none) == (@canvas.in_base(at) is none)
     }
   }
-  claim @ours.is_true_to(@canvas, :ours, @original, @our_edit.map, @our_edit.explanation.moves)
-  claim @theirs.is_true_to(
-    @canvas, :theirs, @original, @their_edit.map, @their_edit.explanation.moves,
+  claim @works.ours.is_true_to(
+    @canvas, :ours, @original, @edits.ours.map, @edits.ours.explanation.moves,
   )
-  claim has_lines_of(@canvas, :ours, @our_edit, @ours)
-    and has_lines_of(@canvas, :theirs, @their_edit, @theirs)
-  claim @ours.knows_erasures(@canvas, @theirs.sources, @theirs.fillers)
-    and @theirs.knows_erasures(@canvas, @ours.sources, @ours.fillers)
+  claim @works.theirs.is_true_to(
+    @canvas, :theirs, @original, @edits.theirs.map, @edits.theirs.explanation.moves,
+  )
+  claim has_lines_of(@canvas, :ours, @edits.ours, @works.ours)
+    and has_lines_of(@canvas, :theirs, @edits.theirs, @works.theirs)
+  claim @works.ours.knows_erasures(@canvas, @works.theirs.sources, @works.theirs.fillers)
+    and @works.theirs.knows_erasures(@canvas, @works.ours.sources, @works.ours.fillers)
 
-pub fn Overlay.new(take base: Grid<Tile>, take our_edit: Edit, take their_edit: Edit) -> Overlay {
-  require our_edit.has_all_lines(), their_edit.has_all_lines()
-  claim identical((result.base, result.our_edit, result.their_edit), (base, our_edit, their_edit))
+pub fn Overlay.new(take base: Grid<Tile>, take edits: Both<Edit>) -> Overlay {
+  require edits.ours.has_all_lines(), edits.theirs.has_all_lines()
+  claim identical((result.base, result.edits), (base, edits))
   claim every side: Side { promises.follows_the_search(result, side) }
 
-  canvas = Canvas(our_edit.explanation.alignment, their_edit.explanation.alignment)
+  canvas = Canvas(edits.ours.explanation.alignment, edits.theirs.explanation.alignment)
   original = Grid.filled_by(canvas.width(), canvas.height(), at => {
     canvas.in_base(at).map(point => base.at(point))
   })
 
-  maps = crosscheck.Maps { canvas, base, ours: our_edit.map, theirs: their_edit.map }
-  our_moves = maps.without_shared_doubts(:ours, our_edit.explanation.moves)
-  their_moves = maps.without_shared_doubts(:theirs, their_edit.explanation.moves)
+  maps = crosscheck.Maps { canvas, base, ours: edits.ours.map, theirs: edits.theirs.map }
+  our_moves = maps.without_shared_doubts(:ours, edits.ours.explanation.moves)
+  their_moves = maps.without_shared_doubts(:theirs, edits.theirs.explanation.moves)
   our_reworked = maps.reworked(:ours, our_moves, their_moves)
   their_reworked = maps.reworked(:theirs, their_moves, our_moves)
   var ours = Work(
-    canvas, :ours, base, original, our_edit.map, our_edit.fill_ins, our_moves, their_moves,
+    canvas, :ours, base, original, edits.ours.map, edits.ours.fill_ins, our_moves, their_moves,
     our_reworked,
   )
   var theirs = Work(
-    canvas, :theirs, base, original, their_edit.map, their_edit.fill_ins, their_moves, our_moves,
-    their_reworked,
+    canvas, :theirs, base, original, edits.theirs.map, edits.theirs.fill_ins, their_moves,
+    our_moves, their_reworked,
   )
   ours.note_erasures(theirs, canvas)
   theirs.note_erasures(ours, canvas)
-  prove if our_edit.explanation.finds_nothing() {
+  prove if edits.ours.explanation.finds_nothing() {
     routes.has_no_routes(ours.routes) and ours.targets.is_empty()
   }
 
-  prove if their_edit.explanation.finds_nothing() {
+  prove if edits.theirs.explanation.finds_nothing() {
     routes.has_no_routes(theirs.routes) and theirs.targets.is_empty()
   }
 
-  overlay = Overlay { base, our_edit, their_edit, canvas, original, ours, theirs }
+  overlay = Overlay { base, edits, canvas, original, works: Both { ours, theirs } }
   prove promises.follows_the_search(overlay, :ours)
   prove promises.follows_the_search(overlay, :theirs)
   overlay
 }
 
-pub fn Overlay.work(self, side: Side) -> read Work {
-  if side is :ours { @ours } else { @theirs }
-}
+pub fn Overlay.work(self, side: Side) -> read Work { @works.of(side) }
 
-pub fn Overlay.edit_by(self, side: Side) -> read Edit {
-  if side is :ours { @our_edit } else { @their_edit }
-}
+pub fn Overlay.edit_by(self, side: Side) -> read Edit { @edits.of(side) }
 
-// Our part at a position, and theirs.
-pub fn Overlay.parts_at(self, at: Point) -> (Part, Part) {
-  (@ours.part_at(at, @theirs, @original), @theirs.part_at(at, @ours, @original))
+pub fn Overlay.part_at(self, side: Side, at: Point) -> Part {
+  @work(side).part_at(at, @work(side.other()), @original)
 }
 
 pub fn Overlay.outcome_at(self, at: Point) -> Outcome {
-  (ours, theirs) = @parts_at(at)
-  travel.decide(@original.at(at), ours, theirs)
+  travel.decide(@original.at(at), @part_at(:ours, at), @part_at(:theirs, at))
 }
 
 pub fn Overlay.draft(self) -> Draft {
@@ -196,13 +191,13 @@ fn Overlay.damage(self, outcomes: Grid<Outcome>) -> Grid<Damage> {
   their_gaps = gaps.find(@canvas, :theirs, their_strokes, outcomes)
   var damage = Grid.filled_by(@canvas.width(), @canvas.height(), at => {
     Damage {
-      is_stretched: @ours.is_stretched(at) or @theirs.is_stretched(at),
+      is_stretched: @works.ours.is_stretched(at) or @works.theirs.is_stretched(at),
       is_gap: our_gaps.at(at) or their_gaps.at(at),
     }
   })
 
-  our_tears = @ours.torn_tiles(@theirs, @canvas, @base)
-  their_tears = @theirs.torn_tiles(@ours, @canvas, @base)
+  our_tears = @works.ours.torn_tiles(@works.theirs, @canvas, @base)
+  their_tears = @works.theirs.torn_tiles(@works.ours, @canvas, @base)
   mark_torn(edit damage, our_tears)
   mark_torn(edit damage, their_tears)
   proof @notes_tears(damage, :ours, our_tears)

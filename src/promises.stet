@@ -1,13 +1,13 @@
 // What a merge promises, in terms of the three maps and the merged one. overlay.stet claims each of
 // these for both people, at every position of the canvas. The numbers are those in NOTES.md.
 
-import ./canvas { Side }
 import ./draft { Draft }
 import ./gaps
 import ./grid { Grid, Point }
 import ./overlay { Overlay }
 import ./patches { ChangedTile }
 import ./routes { Route }
+import ./sides { Side }
 import ./tiles { Meaning, Tile }
 
 // The canvas has the lines that were found in this person's copy, each room that they were found

@@ -6,7 +6,7 @@ part undoing
 
 import ./align { Alignment }
 import ./blocks { Block }
-import ./canvas { Axis, Direction, Side }
+import ./canvas { Axis, Direction }
 import ./changes { Change, Inventory, Label, Lines }
 import ./crossing
 import ./explain { Explanation }
@@ -18,6 +18,7 @@ import ./overlay { Edit }
 import ./pairing { Pair, Pairing, Run }
 import ./routes
 import ./rules { Outcome }
+import ./sides { Side }
 import ./sliding
 import ./tiles { Tile }
 

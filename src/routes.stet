@@ -1,10 +1,11 @@
 // Lays one person's moves on the canvas, a tile at a time.
 
 import ./blocks { Block }
-import ./canvas { Axis, Canvas, Line, Side }
+import ./canvas { Axis, Canvas, Line }
 import ./grid { Grid, Point, Rect }
 import ./moves { Moves }
 import ./pairing { Run }
+import ./sides { Side }
 
 pub data Route {
   went_to: Point? = none,

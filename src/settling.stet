@@ -1,6 +1,6 @@
 // Settles conflicts by taking a side. The loser's copy is revised, and the merge is done again.
 
-import ./canvas { Direction, Line, Side }
+import ./canvas { Direction, Line }
 import ./changes { Change, Inventory, Label, Loss }
 import ./choices { Choice, Refusal }
 import ./disputes { Disputes }
@@ -12,6 +12,7 @@ import ./merge { Basis, Merged }
 import ./overlay { Overlay }
 import ./promises
 import ./revision { Revision }
+import ./sides { Both, Side }
 import ./tiles { Tile }
 
 // `merged` still says what was recognized in the copies that were read.
@@ -65,8 +66,7 @@ fn play(base: Level, ours: Level, theirs: Level, named: [Choice], rest: Side?) -
 type Table {
   basis: Basis,
   recognized: (Explanation, Explanation),
-  ours: Revision,
-  theirs: Revision,
+  revisions: Both<Revision>,
   overlay: Overlay,
   draft: Draft,
   losses: List<Loss> = [],
@@ -82,17 +82,12 @@ type Table {
 fn Table.new(take basis: Basis, our_level: Level, their_level: Level) -> Table {
   claim result.has_all_of(:ours, our_level) and result.has_all_of(:theirs, their_level)
 
-  (our_edit, their_edit) =
-    basis.search(basis.glossary.tiles(our_level), basis.glossary.tiles(their_level))
-  (ours, theirs) = (Revision(our_edit), Revision(their_edit))
-  overlay = basis.lay_over(our_edit, their_edit)
+  edits = basis.search(basis.glossary.tiles(our_level), basis.glossary.tiles(their_level))
+  revisions = Both.by(side => Revision(edits.of(side)))
+  overlay = basis.lay_over(edits)
   draft = overlay.draft()
-  recognized = (overlay.our_edit.explanation, overlay.their_edit.explanation)
-  Table { basis, recognized, ours, theirs, overlay, draft }
-}
-
-fn Table.revision(self, side: Side) -> read Revision {
-  if side is :ours { @ours } else { @theirs }
+  recognized = (overlay.edits.ours.explanation, overlay.edits.theirs.explanation)
+  Table { basis, recognized, revisions, overlay, draft }
 }
 
 // Makes the choices that name a tile, all together.
@@ -117,9 +112,9 @@ fn Table.forfeit_of_named(self, disputes: Disputes, side: Side, named: [Choice])
   claim if succeeds and never_loses(side, named, none) { @is_harmless(result) }
 
   inventory = disputes.inventory(side)
-  var kept = copy @revision(side)
+  var kept = copy @revisions.of(side)
   for choice in named {
-    invariant kept.has_same_tiles(@revision(side))
+    invariant kept.has_same_tiles(@revisions.of(side))
 
     if choice.winner != side { continue }
     for change in stakes(disputes, side, choice) { kept.keep(inventory, change) }
@@ -155,7 +150,7 @@ fn Table.settle_rest(edit self, winner: Side) {
   loser = winner.other()
 
   // If giving something up ever changed nothing, its conflict would stay, and this would never end.
-  var seen: List<Revision> = [@revision(loser)]
+  var seen: List<Revision> = [@revisions.of(loser)]
   loop {
     invariant @spares(winner, old self)
 
@@ -175,7 +170,7 @@ fn Table.forfeit_of_rest(self, loser: Side) -> Forfeit? {
   conflicts = @draft.conflicts_where(_ => true)
   if conflicts.is_empty() { return none }
   disputes = Disputes(@overlay, @draft)
-  (before, inventory) = (@revision(loser), disputes.inventory(loser))
+  (before, inventory) = (@revisions.of(loser), disputes.inventory(loser))
   var given_up = Set<Change>(), judged = Set<List<Change>>()
   for at in conflicts {
     causes = disputes.causes(loser, at)
@@ -209,16 +204,19 @@ fn Table.forfeit(
 fn Table.accept(edit self, take forfeit: Forfeit) {
   claim @spares(forfeit.side.other(), old self)
   claim if (old self).is_harmless(forfeit) { @spares(forfeit.side, old self) }
-  claim identical(@revision(forfeit.side.other()), (old self).revision(forfeit.side.other()))
+  claim identical(
+    @revisions.of(forfeit.side.other()),
+    (old self).revisions.of(forfeit.side.other()),
+  )
 
-  if forfeit.side is :ours { @ours = forfeit.revision } else { @theirs = forfeit.revision }
+  @revisions.of(forfeit.side) = forfeit.revision
   @losses += forfeit.labels.map(label => Loss { side: forfeit.side, label })
 }
 
 fn Table.merge_again(edit self) {
   claim every side: Side { @spares(side, old self) }
 
-  overlay = @basis.lay_over(@ours.as_edit(), @theirs.as_edit())
+  overlay = @basis.lay_over(Both.by(side => @revisions.of(side).as_edit()))
   draft = overlay.draft()
   (@overlay, @draft) = (overlay, draft)
 }
@@ -271,8 +269,8 @@ fn Table.line_as_read(self, direction: Direction, at: Int) -> Line {
   if line.base is not none { return Line { base: line.base, ours: none, theirs: none } }
   Line {
     base: none,
-    ours: line.ours.map(index => @ours.origin_of(direction, index)),
-    theirs: line.theirs.map(index => @theirs.origin_of(direction, index)),
+    ours: line.ours.map(index => @revisions.ours.origin_of(direction, index)),
+    theirs: line.theirs.map(index => @revisions.theirs.origin_of(direction, index)),
   }
 }
 
@@ -285,7 +283,7 @@ spec fn never_loses(side: Side, named: [Choice], rest: Side?) -> Bool {
 // Whether this person has given up nothing, and the map that's merged for them is this level's.
 spec fn Table.has_all_of(self, side: Side, level: Level) -> Bool {
   @basis.glossary.reads(level, @overlay.edit_by(side).map)
-    and @revision(side).has_tiles(@overlay.edit_by(side).map)
+    and @revisions.of(side).has_tiles(@overlay.edit_by(side).map)
     and every loss in @losses { loss.side != side }
 }
 
@@ -296,5 +294,5 @@ spec fn Table.spares(self, side: Side, before: Table) -> Bool {
 }
 
 spec fn Table.is_harmless(self, forfeit: Forfeit) -> Bool {
-  forfeit.labels.is_empty() and forfeit.revision.has_same_tiles(@revision(forfeit.side))
+  forfeit.labels.is_empty() and forfeit.revision.has_same_tiles(@revisions.of(forfeit.side))
 }

@@ -3,12 +3,13 @@
 
 import ./align { Alignment }
 import ./blocks { Block }
-import ./canvas { Axis, Canvas, Direction, Line, Side }
+import ./canvas { Axis, Canvas, Direction, Line }
 import ./gaps { Stroke }
-import ./grid { Grid, Point, Rect }
+import ./grid { Grid }
 import ./overlay { Overlay }
 import ./pairing { Pairing, Run }
 import ./routes
+import ./sides { Side }
 import ./tiles { Tile }
 
 // Where each person's lines are.
@@ -18,8 +19,8 @@ pub fn slide_lines(overlay: Overlay) -> Placing {
   claim result.spares_the_idle(overlay)
 
   var placing = Placing {
-    ours: overlay.our_edit.explanation.alignment,
-    theirs: overlay.their_edit.explanation.alignment,
+    ours: overlay.edits.ours.explanation.alignment,
+    theirs: overlay.edits.theirs.explanation.alignment,
   }
 
   for direction in Direction.all {
@@ -239,7 +240,7 @@ pub fn slid_back(map: Grid<Tile>, direction: Direction, lines: Pairing, ways: [I
 
 // Whether a copy in which the search found nothing still has its lines where they were.
 pub spec fn Placing.spares_the_idle(self, overlay: Overlay) -> Bool {
-  (ours, theirs) = (overlay.our_edit.explanation, overlay.their_edit.explanation)
+  (ours, theirs) = (overlay.edits.ours.explanation, overlay.edits.theirs.explanation)
   (not ours.finds_nothing() or @ours == ours.alignment)
     and (not theirs.finds_nothing() or @theirs == theirs.alignment)
 }

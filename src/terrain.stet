@@ -1,7 +1,8 @@
 // Tells the tiles that merely fill out a new line from those that were put there on purpose.
 
-import ./canvas { Canvas, Side }
+import ./canvas { Canvas }
 import ./grid { Grid, Point }
+import ./sides { Side }
 import ./tiles { Tile }
 
 // A run across just one line may only end there, as a new room's wall does at an old one.

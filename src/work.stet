@@ -3,12 +3,13 @@ part symbols, tears
 
 import ./actions { Action }
 import ./blocks { Block }
-import ./canvas { Canvas, Side }
+import ./canvas { Canvas }
 import ./gaps { Stroke }
 import ./grid { Grid, Point, Rect }
 import ./moves { Moves }
 import ./patches { ChangedTile }
 import ./routes { Role, Route }
+import ./sides { Side }
 import ./terrain
 import ./tiles { Meaning, Tile }
 import ./travel { Arrival, Fate, Part }

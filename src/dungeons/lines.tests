@@ -1,12 +1,12 @@
 // Dungeons in which lines were inserted or deleted.
 import random { Rng }
-import ../canvas { Side }
 import ../choices { Choice }
 import ../grid { Edge, Grid, Point, Rect }
 import ../helpers { Picture, level_of }
 import ../merge
 import ../report
 import ../settling
+import ../sides { Side }
 import ./generator { Dungeon, Room, new_dungeon, scatter, sparse_dungeon, styles }
 import ./pictures { columns_of, has_room, rows_of, with_columns_of, with_numbered_lines }
 import ./stories { Story, clash, our_treasure, their_treasure }

@@ -1,10 +1,10 @@
 // Merges whose right answer is drawn along with the three maps.
 import random { Rng }
-import ../canvas { Side }
 import ../grid { Grid, Rect }
 import ../helpers { Picture, level_of }
 import ../level
 import ../merge
+import ../sides { Side }
 import ./generator { Dungeon, Room, styles }
 
 // The three maps of a merge, and the one that it should give.

@@ -1,13 +1,13 @@
 // Dungeons whose conflicts are settled with --take.
 import random
 import ../blocks { Block }
-import ../canvas { Side }
 import ../changes { Label }
 import ../choices { Choice, Refusal }
 import ../grid { Grid, Point, Rect }
 import ../helpers { level_of }
 import ../merge
 import ../settling { Settled }
+import ../sides { Side }
 import ./generator { Dungeon, new_dungeon, styles }
 import ./pictures { extent_of }
 import ./wild_edits { our_items, their_items, wild_edit, wild_seeds }

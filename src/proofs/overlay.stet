@@ -87,7 +87,7 @@ proof fn Overlay.shows_erasure(self, merged: Draft, side: Side, from: Point) {
 
     prove @reaches(merged, to)
     unfold @reaches(merged, to)
-    mine = @work(side).part_at(to, @work(other), @original)
+    mine = @part_at(side, to)
     prove travel.erasure_is_shown(mine, @outcome_at(to)) by { cases side }
   }
 }
@@ -105,11 +105,11 @@ proof fn Overlay.shows_clash(self, merged: Draft, at: Point) {
   require @all_reach(merged), @canvas.contains(at)
   claim promises.clash_is_shown(self, merged, at)
 
-  place = (@ours.routes.cell(at).went_to else @theirs.routes.cell(at).went_to) else at
+  place = (@works.ours.routes.cell(at).went_to else @works.theirs.routes.cell(at).went_to) else at
   prove @canvas.contains(place)
   prove @reaches(merged, place)
   unfold @reaches(merged, place)
-  cases @ours.routes.cell(at).went_to is none, @theirs.routes.cell(at).went_to is none
+  cases @works.ours.routes.cell(at).went_to is none, @works.theirs.routes.cell(at).went_to is none
 }
 
 proof fn Overlay.loses_nothing(self, merged: Draft, side: Side, at: Point) {
@@ -136,8 +136,8 @@ proof fn Overlay.keeps_a_room(self, merged: Draft, side: Side, from: Point, at: 
     and @work(side).routes.cell(from).went_to == at
   other = side.other()
   prove @acts(side, at) and @acts(other, at) and @acts(other, from)
-  mine = @work(side).part_at(at, @work(other), @original)
-  theirs = @work(other).part_at(at, @work(side), @original)
+  mine = @part_at(side, at)
+  theirs = @part_at(other, at)
   prove mine.arrival is some(arrival) and arrival.original?.meaning == promises.before(self, from)
   prove @outcome_at(at) is :conflict(_, _)
       or (travel.room_arrives(mine, theirs, @outcome_at(at))
@@ -163,8 +163,8 @@ proof fn Overlay.keeps_in_place(self, merged: Draft, side: Side, at: Point) {
 
   other = side.other()
   prove @acts(side, at) and @acts(other, at)
-  mine = @work(side).part_at(at, @work(other), @original)
-  theirs = @work(other).part_at(at, @work(side), @original)
+  mine = @part_at(side, at)
+  theirs = @part_at(other, at)
   prove travel.filler_is_kept(mine, theirs, @outcome_at(at))
     and travel.nothing_is_lost(mine, theirs, @outcome_at(at))
 
@@ -188,7 +188,7 @@ spec fn Overlay.has_stretches(self, damage: Grid<Damage>) -> Bool {
   @canvas.is_size_of(damage) and every at: Point {
     if @canvas.contains(at) {
       damage.cell(at).is_stretched
-        == (@ours.routes.cell(at).is_stretched or @theirs.routes.cell(at).is_stretched)
+        == (@works.ours.routes.cell(at).is_stretched or @works.theirs.routes.cell(at).is_stretched)
     }
   }
 }
