@@ -17,14 +17,12 @@ import ./travel { Part }
 // `ours` and `theirs` are the meanings that each person has there.
 pub data Conflict { at: Point, reason: Reason, ours: List<Text>, theirs: List<Text> }
 
-// `ours` and `theirs` say what was recognized in each copy. They're none if there was no need to
-// look.
+// `recognized` is what was found in each copy. It's none if there was no need to look.
 pub data Merged {
   level: Level,
   conflicts: List<Conflict> = [],
   reassignments: List<Reassignment> = [],
-  ours: Explanation? = none,
-  theirs: Explanation? = none,
+  recognized: Both<Explanation>? = none,
 }
 
 pub fn merge(base_level: Level, our_level: Level, their_level: Level) -> Merged {
@@ -148,8 +146,7 @@ pub fn Basis.draw(self, overlay: Overlay, draft: Draft) -> Merged {
     level: drawing.level,
     conflicts: list_conflicts(draft, overlay, @glossary),
     reassignments: drawing.reassignments,
-    ours: overlay.edits.ours.explanation,
-    theirs: overlay.edits.theirs.explanation,
+    recognized: overlay.explanations(),
   }
 }
 
@@ -176,15 +173,11 @@ fn with_fewer_cuts(take overlay: Overlay) -> Overlay {
   claim every side: Side { promises.follows_the_search(result, side) }
   claim has_maps_of(result, overlay.base, overlay.edits)
 
-  placing = sliding.slide_lines(overlay)
-  if placing.ours == overlay.edits.ours.explanation.alignment
-      and placing.theirs == overlay.edits.theirs.explanation.alignment {
-    return overlay
-  }
-
+  alignments = sliding.slide_lines(overlay)
+  if alignments == overlay.alignments() { return overlay }
   var edits = copy overlay.edits
-  edits.ours.explanation.alignment = placing.ours
-  edits.theirs.explanation.alignment = placing.theirs
+  edits.ours.explanation.alignment = alignments.ours
+  edits.theirs.explanation.alignment = alignments.theirs
   Overlay(overlay.base, edits)
 }
 

@@ -96,6 +96,12 @@ pub fn Overlay.work(self, side: Side) -> read Work { @works.of(side) }
 
 pub fn Overlay.edit_by(self, side: Side) -> read Edit { @edits.of(side) }
 
+pub fn Overlay.explanations(self) -> Both<Explanation> { @edits.map(edited => edited.explanation) }
+
+pub fn Overlay.alignments(self) -> Both<Alignment> {
+  @edits.map(edited => edited.explanation.alignment)
+}
+
 pub fn Overlay.part_at(self, side: Side, at: Point) -> Part {
   @work(side).part_at(at, @work(side.other()), @original)
 }

@@ -9,6 +9,7 @@ import ./level
 import ./merge { Conflict, Merged }
 import ./pairing { Pairing }
 import ./settling { Settled }
+import ./sides { Side }
 
 // A grid that marks the merged level's conflicts, and a line about each of them.
 pub fn conflicts_section(merged: Merged) -> Text {
@@ -48,9 +49,10 @@ spec fn marks_just(marks: Grid<Char>, conflicts: [Conflict]) -> Bool {
 pub fn summary(settled: Settled) -> List<Text> {
   Settled { merged, losses } = settled
   var lines = List<Text>()
-  for (who, found) in [("ours", merged.ours), ("theirs", merged.theirs)] {
-    explanation = found else continue
-    for change in recognized(explanation) { lines.push("{who}: {change}") }
+  if merged.recognized is some(found) {
+    for side in Side.all {
+      for change in recognized(found.of(side)) { lines.push("{side.name}: {change}") }
+    }
   }
 
   for change in merged.reassignments {

@@ -44,9 +44,8 @@ pub fn settle(base: Level, ours: Level, theirs: Level, wanted: [Choice]) -> Sett
   }
 
   table = play(base, ours, theirs, named, rest)
-  (our_work, their_work) = table.recognized
   merged = table.basis.draw(table.overlay, table.final_draft())
-  Settled { merged: Merged { ..merged, ours: our_work, theirs: their_work }, losses: table.losses }
+  Settled { merged: Merged { ..merged, recognized: table.recognized }, losses: table.losses }
 }
 
 // Makes the named choices, and then lets `rest` win what's left.
@@ -65,7 +64,7 @@ fn play(base: Level, ours: Level, theirs: Level, named: [Choice], rest: Side?) -
 // settled, by its column and its row. `recognized` has what was found in the copies that were read.
 type Table {
   basis: Basis,
-  recognized: (Explanation, Explanation),
+  recognized: Both<Explanation>,
   revisions: Both<Revision>,
   overlay: Overlay,
   draft: Draft,
@@ -83,10 +82,10 @@ fn Table.new(take basis: Basis, our_level: Level, their_level: Level) -> Table {
   claim result.has_all_of(:ours, our_level) and result.has_all_of(:theirs, their_level)
 
   edits = basis.search(basis.glossary.tiles(our_level), basis.glossary.tiles(their_level))
-  revisions = Both.by(side => Revision(edits.of(side)))
+  revisions = edits.map(edited => Revision(edited))
   overlay = basis.lay_over(edits)
   draft = overlay.draft()
-  recognized = (overlay.edits.ours.explanation, overlay.edits.theirs.explanation)
+  recognized = overlay.explanations()
   Table { basis, recognized, revisions, overlay, draft }
 }
 
@@ -216,7 +215,7 @@ fn Table.accept(edit self, take forfeit: Forfeit) {
 fn Table.merge_again(edit self) {
   claim every side: Side { @spares(side, old self) }
 
-  overlay = @basis.lay_over(Both.by(side => @revisions.of(side).as_edit()))
+  overlay = @basis.lay_over(@revisions.map(revised => revised.as_edit()))
   draft = overlay.draft()
   (@overlay, @draft) = (overlay, draft)
 }

@@ -746,7 +746,7 @@ test "on any small maps, a plain choice leaves only what can't be won" {
   expect settled.losses.all(loss => loss.side is :theirs)
   expect settled.losses.is_empty() or not merge.merge(base, ours, theirs).conflicts.is_empty()
   expect marks(settled).trim_chars("0") == ""
-    or settled.merged.theirs?.moves.unclear.is_empty() == false
+    or settled.merged.recognized?.theirs.moves.unclear.is_empty() == false
 }
 
 test "new lines that slid past a patch are the last of their like again, once it's given up" {

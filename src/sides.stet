@@ -16,3 +16,7 @@ pub fn Both.by<T>(value_of: fn(Side) -> T) -> Both<T> {
 pub fn Both.of(self, side: Side) -> edit T {
   if side is :ours { @ours } else { @theirs }
 }
+
+pub fn Both.map<T, U>(self, convert: fn(T) -> U) -> Both<U> {
+  Both { ours: convert(@ours), theirs: convert(@theirs) }
+}

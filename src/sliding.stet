@@ -9,40 +9,40 @@ import ./grid { Grid }
 import ./overlay { Overlay }
 import ./pairing { Pairing, Run }
 import ./routes
-import ./sides { Side }
+import ./sides { Both, Side }
 import ./tiles { Tile }
 
-// Where each person's lines are.
-pub data Placing { ours: Alignment, theirs: Alignment }
+// Returns where each person's lines are after that.
+pub fn slide_lines(overlay: Overlay) -> Both<Alignment> {
+  claim spares_the_idle(result, overlay)
 
-pub fn slide_lines(overlay: Overlay) -> Placing {
-  claim result.spares_the_idle(overlay)
-
-  var placing = Placing {
-    ours: overlay.edits.ours.explanation.alignment,
-    theirs: overlay.edits.theirs.explanation.alignment,
-  }
-
+  var alignments = overlay.alignments()
   for direction in Direction.all {
-    runs = new_runs(overlay, placing, direction)
+    runs = new_runs(overlay, alignments, direction)
     if runs.is_empty() { continue }
-    (our_strokes, their_strokes) = (overlay.strokes(:ours), overlay.strokes(:theirs))
+    strokes = Both.by(side => overlay.strokes(side))
     for (side, run) in runs {
-      strokes = if side is :ours { their_strokes } else { our_strokes }
-      Slider { overlay, side, direction, strokes }.slide(run, edit placing)
+      Slider { overlay, side, direction, strokes: strokes.of(side.other()) }.slide(
+        run,
+        edit alignments,
+      )
     }
   }
 
-  placing
+  alignments
 }
 
 // Both people's runs, in the order of the canvas, which doesn't depend on which copy is ours.
-fn new_runs(overlay: Overlay, placing: Placing, direction: Direction) -> List<(Side, Run)> {
-  claim every (side, _) in result { not placing.lines(side, direction).is_identity() }
+fn new_runs(
+  overlay: Overlay,
+  alignments: Both<Alignment>,
+  direction: Direction,
+) -> List<(Side, Run)> {
+  claim every (side, _) in result { not lines_of(alignments.of(side), direction).is_identity() }
 
   var runs = List<(Side, Run)>()
   for side in Side.all {
-    lines = placing.lines(side, direction)
+    lines = lines_of(alignments.of(side), direction)
     if lines.pairs.size == lines.after_size { continue }
     for run in pairing.unpaired_runs(lines.backward()) { runs.push((side, run)) }
   }
@@ -51,53 +51,48 @@ fn new_runs(overlay: Overlay, placing: Placing, direction: Direction) -> List<(S
   runs.sorted_by(((side, run)) => axis.find(run.start, line => line.index(side)))
 }
 
-fn Placing.lines(self, side: Side, direction: Direction) -> read Pairing {
-  alignment = if side is :ours { @ours } else { @theirs }
+fn lines_of(alignment: Alignment, direction: Direction) -> read Pairing {
   direction.pick(alignment.columns, alignment.rows)
-}
-
-fn Placing.with_lines(self, side: Side, direction: Direction, lines: Pairing) -> Placing {
-  var placing = copy self
-  edit alignment = if side is :ours { placing.ours } else { placing.theirs }
-  if direction is :columns { alignment.columns = lines } else { alignment.rows = lines }
-  placing
 }
 
 // Slides one person's runs, in one direction. `overlay` has the lines where the search put them,
 // and `strokes` are the other person's, on its canvas.
 data Slider { overlay: read Overlay, side: Side, direction: Direction, strokes: read Grid<Stroke?> }
 
-fn Slider.slide(self, run: Run, edit placing: Placing) {
-  claim if @side is :ours {
-    placing.theirs == old placing.theirs
-  } else {
-    placing.ours == old placing.ours
-  }
+fn Slider.slide(self, run: Run, edit alignments: Both<Alignment>) {
+  claim alignments.of(@side.other()) == (old alignments).of(@side.other())
 
-  if @is_laid_over(run, placing) or not @cuts(run, placing) { return }
-  lines = placing.lines(@side, @direction)
+  if @is_laid_over(run, alignments) or not @cuts(run, alignments) { return }
+  lines = lines_of(alignments.of(@side), @direction)
   (first, last) = range_of(@overlay.edit_by(@side).map, @direction, run, lines)
-  rooms = @rooms_lengthened(run, placing)
+  rooms = @rooms_lengthened(run, alignments)
   for start in reverse first..=last {
-    slid = placing.with_lines(@side, @direction, lines.with_run_at(run, start))
+    slid = @with_lines(alignments, lines.with_run_at(run, start))
     moved = run.moved_to(start)
     if not @cuts(moved, slid) and @rooms_lengthened(moved, slid).has_all(rooms) {
-      placing = slid
+      alignments = slid
       return
     }
   }
 }
 
-fn Slider.is_laid_over(self, run: Run, placing: Placing) -> Bool {
-  canvas = Canvas(placing.ours, placing.theirs)
+fn Slider.with_lines(self, alignments: Both<Alignment>, lines: Pairing) -> Both<Alignment> {
+  var slid = copy alignments
+  edit mine = slid.of(@side)
+  if @direction is :columns { mine.columns = lines } else { mine.rows = lines }
+  slid
+}
+
+fn Slider.is_laid_over(self, run: Run, alignments: Both<Alignment>) -> Bool {
+  canvas = Canvas(alignments.ours, alignments.theirs)
   @direction.pick(canvas.columns, canvas.rows).lines
     .any(line => @is_in(run, line) and line.index(@side.other()) is not none)
 }
 
 // The other's moved rooms that the run adds to at their old places. It mustn't slide out of those,
 // or that edit would be left behind, or lost, without a conflict.
-fn Slider.rooms_lengthened(self, run: Run, placing: Placing) -> Set<Block> {
-  canvas = Canvas(placing.ours, placing.theirs)
+fn Slider.rooms_lengthened(self, run: Run, alignments: Both<Alignment>) -> Set<Block> {
+  canvas = Canvas(alignments.ours, alignments.theirs)
   map = @overlay.edit_by(@side).map
   var rooms = Set<Block>()
   for index, block in @overlay.edit_by(@side.other()).explanation.moves.recognized {
@@ -147,8 +142,8 @@ fn are_alike(map: Grid<Tile>, direction: Direction, one: Int, other: Int) -> Boo
 }
 
 // Whether the run would cause a G or an S. Only its lines that the other person lacks can.
-fn Slider.cuts(self, run: Run, placing: Placing) -> Bool {
-  canvas = Canvas(placing.ours, placing.theirs)
+fn Slider.cuts(self, run: Run, alignments: Both<Alignment>) -> Bool {
+  canvas = Canvas(alignments.ours, alignments.theirs)
   axis = @direction.pick(canvas.columns, canvas.rows)
   var foreign = List<Int>()
   for at, line in axis.lines {
@@ -239,8 +234,9 @@ pub fn slid_back(map: Grid<Tile>, direction: Direction, lines: Pairing, ways: [I
 }
 
 // Whether a copy in which the search found nothing still has its lines where they were.
-pub spec fn Placing.spares_the_idle(self, overlay: Overlay) -> Bool {
-  (ours, theirs) = (overlay.edits.ours.explanation, overlay.edits.theirs.explanation)
-  (not ours.finds_nothing() or @ours == ours.alignment)
-    and (not theirs.finds_nothing() or @theirs == theirs.alignment)
+pub spec fn spares_the_idle(alignments: Both<Alignment>, overlay: Overlay) -> Bool {
+  every side: Side {
+    found = overlay.edit_by(side).explanation
+    not found.finds_nothing() or alignments.of(side) == found.alignment
+  }
 }

@@ -30,7 +30,7 @@ test "both enlarge the map alike, and each scatters items, and it's enlarged onc
   merged = merge.merge(level_of(base.picture()), level_of(ours), level_of(theirs))
 
   // On a line that both inserted, one's item is in conflict with the other's ground.
-  lines = merged.ours?.alignment else panic("both changed something")
+  lines = merged.recognized?.ours.alignment else panic("both changed something")
   var shown = copy expected
   for conflict in merged.conflicts {
     at = conflict.at

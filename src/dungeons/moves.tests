@@ -165,9 +165,10 @@ test "if each moved a different room, a copy is read as it would be alone" {
   (original, enlarged) = (level_of(base.picture()), level_of(ours.picture()))
   var idle = copy original
   idle.legend['%'] = "unused"
-  alone = merge.merge(original, enlarged, idle).ours else panic("both changed something")
+  alone =
+    merge.merge(original, enlarged, idle).recognized?.ours else panic("both changed something")
   merged = merge.merge(original, enlarged, level_of(theirs.picture()))
-  found = merged.ours else panic("both changed something")
+  found = merged.recognized?.ours else panic("both changed something")
   expect found.moves == alone.moves
 
   // New lines may slide among their like, which leaves the old ones as they were.

@@ -6,6 +6,7 @@ import ../helpers { Picture, level_of }
 import ../level { Level }
 import ../merge
 import ../report
+import ../sides { Side }
 import ./generator { Dungeon, Room, find_room, new_dungeon, room_in, sparse_dungeon, styles }
 import ./pictures { columns_of, crop, has_room, rows_of, with_a_row_changed }
 import ./stories { Story }
@@ -43,7 +44,7 @@ test "the lines that stretch a moved room are marked from wall to wall, and its 
   }
 
   // Nothing else is an S, unless the search took some ground to have moved along with a room.
-  blocks = [merged.ours, merged.theirs].flat_map(found => found?.moves.recognized else [])
+  blocks = Side.all.flat_map(side => merged.recognized?.of(side).moves.recognized else [])
   if blocks.all(block => base.rooms.any(room => room.place == block.source)) {
     expect merged.conflicts.count(conflict => conflict.reason is :split) == stretched.size
   }
@@ -255,7 +256,7 @@ test "a stroke keeps its shape, or else it crosses a moved room's edge and is ma
   copies = [level_of(mover.picture()), level_of(painted)]
   first = rng.below(2)
   merged = merge.merge(level_of(base.picture()), copies[first], copies[1 - first])
-  moves = [merged.ours, merged.theirs][first]?.moves.recognized else []
+  moves = merged.recognized?.of(Side.all[first]).moves.recognized else []
   map = merged.level.map
   marks = report.conflict_grid(merged)
   var torn = Set<Point>()

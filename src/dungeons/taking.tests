@@ -37,8 +37,7 @@ fn is_named(at: Point, losses: [Label]) -> Bool {
 
 // Whether the search found a move that it couldn't follow.
 fn has_unclear_move(merged: merge.Merged, side: Side) -> Bool {
-  found = if side is :ours { merged.ours } else { merged.theirs }
-  found?.moves.unclear.is_empty() == false
+  merged.recognized?.of(side).moves.unclear.is_empty() == false
 }
 
 test "whatever both do, the winner has all of their items, and the loser's are there or are named" {
@@ -168,8 +167,8 @@ test "if both move rooms and add treasure, the loser gives up just the moves tha
     settling.settle(levels[0], levels[1], levels[2], [Choice { winner: :ours }])
 
   // The model only applies if the search found what each person did.
-  for (found, dungeon) in [(merged.ours, winner), (merged.theirs, loser)] {
-    explanation = found else panic("both changed something")
+  found = merged.recognized else panic("both changed something")
+  for (explanation, dungeon) in [(found.ours, winner), (found.theirs, loser)] {
     if Set.of(explanation.moves.recognized) != moves_between(base, dungeon) { return }
   }
 
