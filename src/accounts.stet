@@ -5,10 +5,11 @@
 // has a first account, which is the search's, and a second, which has its lines last.
 
 import ./canvas { Canvas }
-import ./crosscheck
+import ./comparison { Comparison }
 import ./explain { Explanation }
 import ./grid { Grid, Point }
 import ./latest { Hint }
+import ./sides { Both }
 import ./tiles { Meaning, Tile }
 
 // A map's tiles, and their meanings as the search sees them.
@@ -71,17 +72,22 @@ fn Sources.with_lines_last(self, firsts: Accounts) -> Accounts {
 }
 
 fn Sources.common_changes(self, accounts: Accounts) -> Int {
-  @on(accounts.canvas()).common_changes(accounts.ours.moves, accounts.theirs.moves)
+  @on(accounts.canvas(), accounts).common_changes()
 }
 
 fn Sources.clashes_of_terrain(self, accounts: Accounts) -> Int {
-  @on(accounts.canvas()).clashes_of_terrain(accounts.ours.moves, accounts.theirs.moves)
+  @on(accounts.canvas(), accounts).clashes_of_terrain()
 }
 
 fn Accounts.canvas(self) -> Canvas { Canvas(@ours.alignment, @theirs.alignment) }
 
-fn Sources.on(self, canvas: Canvas) -> crosscheck.Maps {
-  crosscheck.Maps { canvas, base: @base.tiles, ours: @ours.tiles, theirs: @theirs.tiles }
+fn Sources.on(self, canvas: Canvas, accounts: Accounts) -> Comparison {
+  Comparison {
+    canvas,
+    base: @base.tiles,
+    maps: Both { ours: @ours.tiles, theirs: @theirs.tiles },
+    moves: Both { ours: accounts.ours.moves, theirs: accounts.theirs.moves },
+  }
 }
 
 // Whether a copy in which the search found nothing still has nothing.

@@ -3,7 +3,7 @@ part proofs/overlay, proofs/lone_edit
 
 import ./align { Alignment }
 import ./canvas { Axis, Canvas }
-import ./crosscheck
+import ./comparison { Comparison }
 import ./draft { Damage, Draft }
 import ./explain { Explanation }
 import ./gaps { Stroke }
@@ -63,30 +63,25 @@ pub fn Overlay.new(take base: Grid<Tile>, take edits: Both<Edit>) -> Overlay {
     canvas.in_base(at).map(point => base.at(point))
   })
 
-  maps = crosscheck.Maps { canvas, base, ours: edits.ours.map, theirs: edits.theirs.map }
-  our_moves = maps.without_shared_doubts(:ours, edits.ours.explanation.moves)
-  their_moves = maps.without_shared_doubts(:theirs, edits.theirs.explanation.moves)
-  our_reworked = maps.reworked(:ours, our_moves, their_moves)
-  their_reworked = maps.reworked(:theirs, their_moves, our_moves)
-  var ours = Work(
-    canvas, :ours, base, original, edits.ours.map, edits.ours.fill_ins, our_moves, their_moves,
-    our_reworked,
-  )
-  var theirs = Work(
-    canvas, :theirs, base, original, edits.theirs.map, edits.theirs.fill_ins, their_moves,
-    our_moves, their_reworked,
-  )
-  ours.note_erasures(theirs, canvas)
-  theirs.note_erasures(ours, canvas)
+  compared = Comparison {
+    canvas,
+    base,
+    maps: Both { ours: edits.ours.map, theirs: edits.theirs.map },
+    moves: edits.map(edited => edited.explanation.moves),
+  }.without_shared_doubts()
+
+  var works = Both.by(side => Work(compared, side, original, edits.of(side).fill_ins))
+  works.ours.note_erasures(works.theirs, canvas)
+  works.theirs.note_erasures(works.ours, canvas)
   prove if edits.ours.explanation.finds_nothing() {
-    routes.has_no_routes(ours.routes) and ours.targets.is_empty()
+    routes.has_no_routes(works.ours.routes) and works.ours.targets.is_empty()
   }
 
   prove if edits.theirs.explanation.finds_nothing() {
-    routes.has_no_routes(theirs.routes) and theirs.targets.is_empty()
+    routes.has_no_routes(works.theirs.routes) and works.theirs.targets.is_empty()
   }
 
-  overlay = Overlay { base, edits, canvas, original, works: Both { ours, theirs } }
+  overlay = Overlay { base, edits, canvas, original, works }
   prove promises.follows_the_search(overlay, :ours)
   prove promises.follows_the_search(overlay, :theirs)
   overlay

@@ -4,6 +4,7 @@ part symbols, tears
 import ./actions { Action }
 import ./blocks { Block }
 import ./canvas { Canvas }
+import ./comparison { Comparison }
 import ./gaps { Stroke }
 import ./grid { Grid, Point, Rect }
 import ./moves { Moves }
@@ -33,28 +34,40 @@ pub data Erasure { site: Rect, filler: Meaning }
 
 fn is_vacated(route: Route) -> Bool { route.went_to is not none and route.came_from is none }
 
-// `original` is the base map, laid on the canvas. `others` are the other person's moves, and
-// `reworked` has those of this person's blocks that the other changed or moved.
+// `original` is the base map, laid on the canvas, and `fill_ins` are those of this person's Edit.
 pub fn Work.new(
-  canvas: Canvas,
+  compared: Comparison,
   side: Side,
-  base: Grid<Tile>,
   original: Grid<Tile?>,
-  edited: Grid<Tile>,
   fill_ins: Set<Point>,
-  moves: Moves,
-  others: Moves,
-  reworked: Set<Block>,
 ) -> Work {
-  require canvas.is_size_of(original)
-  claim result.is_true_to(canvas, side, original, edited, moves)
-  claim identical(result.routes, routes.lay_out(canvas, side, moves, others, reworked))
+  require compared.canvas.is_size_of(original)
+  claim result.is_true_to(
+    compared.canvas,
+    side,
+    original,
+    compared.maps.of(side),
+    compared.moves.of(side),
+  )
+  claim identical(
+    result.routes,
+    routes.lay_out(
+      compared.canvas,
+      side,
+      compared.moves.of(side),
+      compared.moves.of(side.other()),
+      compared.reworked(side),
+    ),
+  )
 
+  Comparison { canvas, base, .. } = compared
+  (moves, others) = (compared.moves.of(side), compared.moves.of(side.other()))
+  reworked = compared.reworked(side)
   sources = routes.sources_of(canvas, moves)
   targets = moves.recognized.map(block => routes.target_of(canvas, side, block))
   rooms = routes.sources_of(canvas, others)
   roles = moves.recognized.map(block => routes.role_of(canvas, side, block, rooms, reworked))
-  actions = actions_of(canvas, side, original, edited, fill_ins)
+  actions = actions_of(canvas, side, original, compared.maps.of(side), fill_ins)
   fillers = List.filled_by(sources.size, index => {
     border = base.around(moves.recognized[index].source).map(at => base.at(at).meaning)
     choose_filler(left_behind(canvas, actions, sources[index], targets), border)

@@ -5,26 +5,26 @@ import ./canvas { Canvas }
 import ./grid { Grid, Point, Rect }
 import ./moves { Moves }
 import ./routes
-import ./sides { Side }
+import ./sides { Both, Side }
 import ./tiles { Meaning, Tile }
 
-pub data Maps {
+// The three maps on one canvas, and the moves that were found in each copy.
+pub data Comparison {
   canvas: read Canvas,
   base: read Grid<Tile>,
-  ours: read Grid<Tile>,
-  theirs: read Grid<Tile>,
+  maps: Both<read Grid<Tile>>,
+  moves: Both<Moves>,
 }
 
 // At how many positions both made the same change. The ends of a move that only one of them made
 // don't count, since some of their tiles are bound to match whatever else was done there.
-pub fn Maps.common_changes(self, our_moves: Moves, their_moves: Moves) -> Int {
+pub fn Comparison.common_changes(self) -> Int {
   var is_common = Grid.filled_by(@canvas.width(), @canvas.height(), at => {
     @is_changed(:ours, at) and @drawn(:ours, at) == @drawn(:theirs, at)
   })
 
   for side in Side.all {
-    moves = if side is :ours { our_moves } else { their_moves }
-    for block in moves.recognized {
+    for block in @moves.of(side).recognized {
       ends = [routes.source_of(@canvas, block), routes.target_of(@canvas, side, block)]
       if ends.all(end => @is_mostly_common(side, end)) { continue }
       for end in ends { is_common.fill(end, false) }
@@ -36,7 +36,7 @@ pub fn Maps.common_changes(self, our_moves: Moves, their_moves: Moves) -> Int {
 
 // At how many positions on the lines that both inserted they go on with different things, as where
 // one widened a cave and the other the rock beside it. An item or a moved room there doesn't count.
-pub fn Maps.clashes_of_terrain(self, our_moves: Moves, their_moves: Moves) -> Int {
+pub fn Comparison.clashes_of_terrain(self) -> Int {
   var is_clash = Grid.filled_by(@canvas.width(), @canvas.height(), at => {
     (ours, theirs) = (@drawn(:ours, at), @drawn(:theirs, at))
     if @original(at) is not none or ours is none or theirs is none or ours == theirs {
@@ -49,15 +49,16 @@ pub fn Maps.clashes_of_terrain(self, our_moves: Moves, their_moves: Moves) -> In
   })
 
   for side in Side.all {
-    moves = if side is :ours { our_moves } else { their_moves }
-    for block in moves.recognized { is_clash.fill(routes.target_of(@canvas, side, block), false) }
+    for block in @moves.of(side).recognized {
+      is_clash.fill(routes.target_of(@canvas, side, block), false)
+    }
   }
 
   is_clash.values().count(is_so => is_so)
 }
 
 // Whether the other person made most of this person's changes to the original's tiles here too.
-fn Maps.is_mostly_common(self, side: Side, area: Rect) -> Bool {
+fn Comparison.is_mostly_common(self, side: Side, area: Rect) -> Bool {
   var lead = 0
   area.each_point(at => {
     if @original(at) is none or not @is_changed(side, at) { return }
@@ -67,18 +68,24 @@ fn Maps.is_mostly_common(self, side: Side, area: Rect) -> Bool {
   lead >= 0
 }
 
-// Leaves out the unclear moves that the other person made too, since those can't strand an edit.
-pub fn Maps.without_shared_doubts(self, side: Side, moves: Moves) -> Moves {
-  claim result.recognized == moves.recognized
-  claim result.unclear.size <= moves.unclear.size
-  claim every block in result.unclear { moves.unclear.has(block) }
+// Leaves out the unclear moves that both made, since those can't strand an edit.
+pub fn Comparison.without_shared_doubts(self) -> Comparison {
+  Comparison { ..self, moves: Both.by(side => @moves_without_shared_doubts(side)) }
+}
 
+fn Comparison.moves_without_shared_doubts(self, side: Side) -> Moves {
+  spec found = @moves.of(side)
+  claim result.recognized == found.recognized
+  claim result.unclear.size <= found.unclear.size
+  claim every block in result.unclear { found.unclear.has(block) }
+
+  moves = @moves.of(side)
   Moves { ..moves, unclear: moves.unclear.filter(block => not @is_shared(side, block)) }
 }
 
 // Whether the other person also cleared the block's old place, and also has its tiles at the new
 // one. Either of them may have added a few things at either end.
-fn Maps.is_shared(self, side: Side, block: Block) -> Bool {
+fn Comparison.is_shared(self, side: Side, block: Block) -> Bool {
   var cleared = 0, kept = 0
   routes.source_of(@canvas, block).each_point(at => {
     if @original(at) is none or not @is_changed(side, at) { return }
@@ -95,7 +102,8 @@ fn Maps.is_shared(self, side: Side, block: Block) -> Bool {
 // Those of this person's blocks that the other changed or moved. Taking one along as it was, inside
 // a larger room, doesn't count, unless it's taken to the same place. As an edit of that room, it
 // would then be moved twice.
-pub fn Maps.reworked(self, side: Side, mine: Moves, others: Moves) -> Set<Block> {
+pub fn Comparison.reworked(self, side: Side) -> Set<Block> {
+  (mine, others) = (@moves.of(side), @moves.of(side.other()))
   Set.of((mine.recognized + mine.unclear).filter(block => {
     room = others.recognized.first_where(room => routes.is_small_part(block.source, room.source))
       else return routes.source_of(@canvas, block).any(at => @is_changed(side.other(), at))
@@ -107,15 +115,13 @@ pub fn Maps.reworked(self, side: Side, mine: Moves, others: Moves) -> Set<Block>
   }))
 }
 
-fn Maps.is_changed(self, side: Side, at: Point) -> Bool { @drawn(side, at) != @original(at) }
+fn Comparison.is_changed(self, side: Side, at: Point) -> Bool { @drawn(side, at) != @original(at) }
 
-fn Maps.original(self, at: Point) -> Meaning? { @base.at(try @canvas.in_base(at)).meaning }
+fn Comparison.original(self, at: Point) -> Meaning? { @base.at(try @canvas.in_base(at)).meaning }
 
-fn Maps.drawn(self, side: Side, at: Point) -> Meaning? {
+fn Comparison.drawn(self, side: Side, at: Point) -> Meaning? {
   @meaning_in(side, try @canvas.in_copy(side, at))
 }
 
 // `at` is a position in that person's copy.
-fn Maps.meaning_in(self, side: Side, at: Point) -> Meaning {
-  (if side is :ours { @ours.at(at) } else { @theirs.at(at) }).meaning
-}
+fn Comparison.meaning_in(self, side: Side, at: Point) -> Meaning { @maps.of(side).at(at).meaning }
