@@ -3,11 +3,16 @@
 // Rows can only be compared once the columns are lined up, and the other way around. So the search
 // starts from a few guesses, and improves each direction in turn.
 
+import ./canvas { Direction }
 import ./grid { Grid }
 import ./pairing { Pairing }
 import ./tiles { Meaning }
 
 pub data Alignment { rows: Pairing, columns: Pairing }
+
+pub fn Alignment.lines(self, direction: Direction) -> read Pairing {
+  direction.pick(@columns, @rows)
+}
 
 pub fn Alignment.changed_lines(self) -> Int { @rows.unpaired_count() + @columns.unpaired_count() }
 
@@ -34,6 +39,11 @@ const max_rounds = 4
 
 // `background` is what an empty line is made of.
 pub data Maps { before: Grid<Meaning>, after: Grid<Meaning>, background: Meaning }
+
+pub fn Maps.new(before: Grid<Meaning>, after: Grid<Meaning>) -> Maps {
+  background = tiles.commonest(before.values()) else panic("a map isn't empty")
+  Maps { before, after, background }
+}
 
 pub fn Maps.transposed(self) -> Maps {
   Maps { ..self, before: @before.transposed(), after: @after.transposed() }

@@ -99,8 +99,7 @@ fn Inventory.patches_in(self, area: Rect) -> Set<Change> {
 }
 
 fn line_changes(overlay: Overlay, side: Side, direction: Direction) -> List<Change?> {
-  alignment = overlay.edit_by(side).explanation.alignment
-  lines = direction.pick(alignment.columns, alignment.rows)
+  lines = overlay.edit_by(side).explanation.alignment.lines(direction)
   (deleted, inserted) = (runs_by_line(lines.forward()), runs_by_line(lines.backward()))
   overlay.canvas.axis(direction).lines.map(line => match (line.base, line.index(side)) {
     (some(index), _) => deleted[index].map(run => Change.deleted(Lines { direction, run }))

@@ -2,7 +2,7 @@
 
 import ./blocks { Block }
 import ./canvas { Canvas }
-import ./grid { Grid, Point, Rect }
+import ./grid { Grid, Point }
 import ./moves { Moves }
 import ./routes
 import ./sides { Both, Side }
@@ -14,58 +14,6 @@ pub data Comparison {
   base: read Grid<Tile>,
   maps: Both<read Grid<Tile>>,
   moves: Both<Moves>,
-}
-
-// At how many positions both made the same change. The ends of a move that only one of them made
-// don't count, since some of their tiles are bound to match whatever else was done there.
-pub fn Comparison.common_changes(self) -> Int {
-  var is_common = Grid.filled_by(@canvas.width(), @canvas.height(), at => {
-    @is_changed(:ours, at) and @drawn(:ours, at) == @drawn(:theirs, at)
-  })
-
-  for side in Side.all {
-    for block in @moves.of(side).recognized {
-      ends = [routes.source_of(@canvas, block), routes.target_of(@canvas, side, block)]
-      if ends.all(end => @is_mostly_common(side, end)) { continue }
-      for end in ends { is_common.fill(end, false) }
-    }
-  }
-
-  is_common.values().count(is_both => is_both)
-}
-
-// At how many positions on the lines that both inserted they go on with different things, as where
-// one widened a cave and the other the rock beside it. An item or a moved room there doesn't count.
-pub fn Comparison.clashes_of_terrain(self) -> Int {
-  var is_clash = Grid.filled_by(@canvas.width(), @canvas.height(), at => {
-    (ours, theirs) = (@drawn(:ours, at), @drawn(:theirs, at))
-    if @original(at) is not none or ours is none or theirs is none or ours == theirs {
-      return false
-    }
-
-    beside = @canvas.columns.neighbors_of(at.x).map(x => @original(Point { ..at, x }))
-      + @canvas.rows.neighbors_of(at.y).map(y => @original(Point { ..at, y }))
-    beside.has(ours) and beside.has(theirs)
-  })
-
-  for side in Side.all {
-    for block in @moves.of(side).recognized {
-      is_clash.fill(routes.target_of(@canvas, side, block), false)
-    }
-  }
-
-  is_clash.values().count(is_so => is_so)
-}
-
-// Whether the other person made most of this person's changes to the original's tiles here too.
-fn Comparison.is_mostly_common(self, side: Side, area: Rect) -> Bool {
-  var lead = 0
-  area.each_point(at => {
-    if @original(at) is none or not @is_changed(side, at) { return }
-    lead += if @drawn(side, at) == @drawn(side.other(), at) { 1 } else { -1 }
-  })
-
-  lead >= 0
 }
 
 // Leaves out the unclear moves that both made, since those can't strand an edit.
@@ -115,11 +63,16 @@ pub fn Comparison.reworked(self, side: Side) -> Set<Block> {
   }))
 }
 
-fn Comparison.is_changed(self, side: Side, at: Point) -> Bool { @drawn(side, at) != @original(at) }
+// These three take a position on the canvas.
+pub fn Comparison.is_changed(self, side: Side, at: Point) -> Bool {
+  @drawn(side, at) != @original(at)
+}
 
-fn Comparison.original(self, at: Point) -> Meaning? { @base.at(try @canvas.in_base(at)).meaning }
+pub fn Comparison.original(self, at: Point) -> Meaning? {
+  @base.at(try @canvas.in_base(at)).meaning
+}
 
-fn Comparison.drawn(self, side: Side, at: Point) -> Meaning? {
+pub fn Comparison.drawn(self, side: Side, at: Point) -> Meaning? {
   @meaning_in(side, try @canvas.in_copy(side, at))
 }
 

@@ -1,13 +1,12 @@
-// Finds the simplest account of how a copy came from the original: which lines were inserted and
-// deleted, and which blocks moved.
+// Finds the simplest explanation of how a copy came from the original: which lines were inserted
+// and deleted, and which blocks moved.
 //
 // Each can pass for the other. A moved room can drag the alignment with it, and an inserted column
-// makes every room beyond it seem to have moved. So several accounts are tried, and priced.
+// makes every room beyond it seem to have moved. So several explanations are priced.
 
 import ./align { Alignment, Cost, Freedom, Maps }
-import ./blocks { Block, Differences }
-import ./grid { Grid, Point, Rect }
-import ./latest { Hint }
+import ./blocks { Differences }
+import ./grid { Grid, Rect }
 import ./moves { Moves }
 import ./pairing
 import ./tiles { Meaning }
@@ -37,98 +36,15 @@ pub fn explain(before: Grid<Meaning>, after: Grid<Meaning>) -> Explanation {
     return Explanation { alignment: in_place(before, after), moves: Moves {} }
   }
 
-  search(maps_of(before, after))
+  search(Maps(before, after))
 }
 
-// A second account, in which the things that lie on open ground don't decide where the lines are.
-// They're last, or where the hint has them.
-pub fn with_lines_last(
-  before: Grid<Meaning>,
-  after: Grid<Meaning>,
-  first: Explanation,
-  hint: Hint? = none,
-) -> Explanation {
-  claim if first.finds_nothing() { result.finds_nothing() }
-
-  if first.alignment.changed_lines() == 0 { return first }
-  if hint is some(given) and not given.applies_to(first.alignment) { return first }
-  maps = maps_of(before, after)
-
-  // New lines through a cave can pass for lines of rock, beside a piece of it that moved.
-  if not first.moves.recognized.is_empty() {
-    alignment = latest.place_lines(maps, first.alignment, hint)
-    differences = Differences(maps, alignment)
-    if not first.moves.recognized.any(block => differences.evidence(block).is_enough()) {
-      return Explanation { alignment, moves: moves.find(differences) }
-    }
-  }
-
-  rest = without_moves(maps, first.moves)
-  alignment = latest.place_lines(rest, first.alignment, hint)
-  if alignment == first.alignment { return first }
-  recheck(before, after, Explanation { ..first, alignment })
-}
-
-// Whether the person drew on each tile of the original. A move isn't drawing, but an edit of the
-// moved room is.
-pub fn drawn_tiles(
-  before: Grid<Meaning>,
-  after: Grid<Meaning>,
-  account: Explanation,
-) -> Grid<Bool> {
-  (columns, rows) = (account.alignment.columns.forward(), account.alignment.rows.forward())
-  var is_target = after.map(_ => false)
-  for block in account.moves.recognized { is_target.fill(block.target(), true) }
-  var is_drawn = Grid.filled_by(before.width, before.height, at => {
-    (some(x), some(y)) = (columns[at.x], rows[at.y]) else return false
-    not is_target.at(Point { x, y }) and after.at(Point { x, y }) != before.at(at)
-  })
-
-  for block in account.moves.recognized {
-    block.source.each_point(
-      at => is_drawn.set(at, after.at(at.plus(block.offset)) != before.at(at))
-    )
-  }
-
-  is_drawn
-}
-
-// The first account, but with its lines last wherever that changes what's on these tiles of the
-// original.
-pub fn with_lines_last_at(
-  before: Grid<Meaning>,
-  after: Grid<Meaning>,
-  places: [Point],
-  first: Explanation,
-  last: Explanation,
-) -> Explanation {
-  claim if first.finds_nothing() { result.finds_nothing() }
-
-  if first.alignment.changed_lines() == 0 { return first }
-  Alignment { rows, columns } = first.alignment
-  alignment = Alignment {
-    rows: rows.with_parts_of(last.alignment.rows, Set.of(places.map(at => at.y))),
-    columns: columns.with_parts_of(last.alignment.columns, Set.of(places.map(at => at.x))),
-  }
-
-  if alignment == first.alignment { return first }
-
-  // Moves that were found with all the lines last may make no sense with only some of them.
-  if last.moves.recognized != first.moves.recognized { return last }
-  recheck(before, after, Explanation { ..first, alignment })
-}
-
-// An account without the doubts that have no evidence left, now that its lines were placed again or
-// some of the copy was given up.
-pub fn recheck(before: Grid<Meaning>, after: Grid<Meaning>, account: Explanation) -> Explanation {
-  if account.moves.unclear.is_empty() { return account }
-  differences = Differences(maps_of(before, after), account.alignment)
-  Explanation { ..account, moves: moves.recheck(differences, account.moves) }
-}
-
-fn maps_of(before: Grid<Meaning>, after: Grid<Meaning>) -> Maps {
-  background = tiles.commonest(before.values()) else panic("a map isn't empty")
-  Maps { before, after, background }
+// An explanation without the doubts that have no evidence left, now that its lines were placed
+// again or some of the copy was given up.
+pub fn recheck(before: Grid<Meaning>, after: Grid<Meaning>, found: Explanation) -> Explanation {
+  if found.moves.unclear.is_empty() { return found }
+  differences = Differences(Maps(before, after), found.alignment)
+  Explanation { ..found, moves: moves.recheck(differences, found.moves) }
 }
 
 fn in_place(before: Grid<Meaning>, after: Grid<Meaning>) -> Alignment {
@@ -186,7 +102,8 @@ fn attempt_from(maps: Maps, alignment: Alignment, differences: Differences) -> A
   Attempt { explanation: Explanation { alignment, moves: found }, rest, cost }
 }
 
-fn without_moves(maps: Maps, found: Moves) -> Maps {
+// The maps as they would be if the blocks that moved had never been there.
+pub fn without_moves(maps: Maps, found: Moves) -> Maps {
   Maps {
     before: without(maps.before, found.recognized.map(block => block.source), maps.background),
     after: without(maps.after, found.recognized.map(block => block.target()), maps.background),

@@ -6,6 +6,7 @@
 // counts as the background, so it doesn't matter how much of a line is rock.
 
 import ./align { Alignment, Maps, count_differences, every_row }
+import ./canvas { Direction }
 import ./grid { Grid }
 import ./pairing { Pair, Pairing }
 import ./tiles { Meaning }
@@ -25,38 +26,58 @@ fn have_as_many(one: Pairing, other: Pairing) -> Bool {
   one.after_size == other.after_size and one.pairs.size == other.pairs.size
 }
 
-// As many lines are inserted and deleted as in `found`.
-pub fn place_lines(maps: Maps, found: Alignment, hint: Hint?) -> Alignment {
+// Each of these two has as many lines inserted and deleted as `found` has.
+pub fn lines_last(maps: Maps, found: Alignment) -> Alignment {
+  place_both_ways(maps, found, (_, surplus) => surplus.kept_if_last())
+}
+
+// Where the hint doesn't fit, the lines are last.
+pub fn lines_as_hinted(maps: Maps, found: Alignment, hint: Hint) -> Alignment {
+  place_both_ways(maps, found, (direction, surplus) => {
+    last = surplus.kept_if_last()
+    lines = hint.lines.lines(direction)
+    if not have_as_many(lines, found.lines(direction)) { return last }
+    hinted = if surplus.is_inserted { lines.lines_after() } else { lines.lines_before() }
+    if surplus.effort(hinted) <= surplus.effort(last) + hint.leeway { hinted } else { last }
+  })
+}
+
+// `choose` returns the lines to keep. It's given columns as rows.
+fn place_both_ways(
+  maps: Maps,
+  found: Alignment,
+  choose: fn(Direction, Surplus) -> List<Int>,
+) -> Alignment {
   turned = maps.transposed()
-  turned_hint = hint.map(given => Hint { ..given, lines: given.lines.transposed() })
   var placed = copy found
 
   // Where the lines of one direction are decides which tiles are compared in the other.
   for _ in 0..2 {
-    placed.columns = place_rows(turned, placed.transposed(), turned_hint)
-    placed.rows = place_rows(maps, placed, hint)
+    placed.columns = place_rows(turned, placed.transposed(), surplus => choose(:columns, surplus))
+    placed.rows = place_rows(maps, placed, surplus => choose(:rows, surplus))
   }
 
   placed
 }
 
-fn place_rows(maps: Maps, found: Alignment, hint: Hint?) -> Pairing {
+fn place_rows(maps: Maps, found: Alignment, choose: fn(Surplus) -> List<Int>) -> Pairing {
   Alignment { rows, columns } = found
   if rows.unpaired_count() == 0 { return rows }
   (old_columns, new_columns) = (columns.lines_before(), columns.lines_after())
-  usable = if hint is some(given) and have_as_many(given.lines.rows, rows) { hint } else { none }
 
   // The new rows are placed as if none had been deleted, and then the other way around.
   after = rows_to_keep(
     maps.after.select(new_columns, every_row(maps.after)),
     maps.before.select(old_columns, rows.lines_before()),
-    usable.map(given => (given.lines.rows.lines_after(), given.leeway)),
+    is_inserted: true,
+    choose,
   )
 
   before = rows_to_keep(
     maps.before.select(old_columns, every_row(maps.before)),
     maps.after.select(new_columns, after),
-    usable.map(given => (given.lines.rows.lines_before(), given.leeway)),
+    is_inserted: false,
+    choose,
   )
 
   pairs = List.filled_by(before.size, nth => Pair { before: before[nth], after: after[nth] })
@@ -67,22 +88,35 @@ fn place_rows(maps: Maps, found: Alignment, hint: Hint?) -> Pairing {
 fn rows_to_keep(
   longer: Grid<Meaning>,
   shorter: Grid<Meaning>,
-  hint: (List<Int>, Int)?,
+  is_inserted: Bool,
+  choose: fn(Surplus) -> List<Int>,
 ) -> List<Int> {
   if shorter.height == 0 or shorter.height == longer.height { return every_row(shorter) }
-  prices = prices_of(longer, shorter)
-  last = pairing
-    .best(shorter.height, longer.height, 0, pair => {
-      prices[pair.after] - count_differences(shorter.row(pair.before), longer.row(pair.after))
-    })
+  choose(Surplus { longer, shorter, prices: prices_of(longer, shorter), is_inserted })
+}
+
+// Two maps, of which the longer has rows that were inserted, or else rows that were deleted.
+data Surplus {
+  longer: read Grid<Meaning>,
+  shorter: read Grid<Meaning>,
+  prices: List<Int>,
+  is_inserted: Bool,
+}
+
+// The rows to keep for the least effort. In a tie, those that are left over come last.
+fn Surplus.kept_if_last(self) -> List<Int> {
+  pairing
+    .best(@shorter.height, @longer.height, 0, pair => -@effort_of_pair(pair.before, pair.after))
     .lines_after()
+}
 
-  (hinted, leeway) = hint else return last
-  efforts = [hinted, last].map(rows => every_row(shorter).sum(y => {
-    count_differences(shorter.row(y), longer.row(rows[y])) - prices[rows[y]]
-  }))
+fn Surplus.effort(self, kept: [Int]) -> Int {
+  every_row(@shorter).sum(y => @effort_of_pair(y, kept[y]))
+}
 
-  if efforts[0] <= efforts[1] + leeway { hinted } else { last }
+// A row that's kept saves its price, but has to be redrawn where it differs.
+fn Surplus.effort_of_pair(self, short_row: Int, long_row: Int) -> Int {
+  count_differences(@shorter.row(short_row), @longer.row(long_row)) - @prices[long_row]
 }
 
 // How far to look for a row that's alike.

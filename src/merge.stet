@@ -1,12 +1,12 @@
 // The three-way merge of levels.
 
-import ./accounts { Accounts, Source, Sources }
 import ./draft { Draft }
 import ./explain { Explanation }
 import ./grid { Grid, Point }
 import ./legend { Legends, Reassignment }
 import ./level { Level }
 import ./overlay { Edit, Overlay }
+import ./placing { Source, Sources }
 import ./promises
 import ./rules { Outcome, Reason }
 import ./sides { Both, Side }
@@ -88,26 +88,26 @@ pub fn Basis.search(self, take our_map: Grid<Tile>, take their_map: Grid<Tile>) 
   claim if @is_unchanged(their_map) { result.theirs.explanation.finds_nothing() }
 
   ((before, our_after), (_, their_after)) = (@as_searched(our_map), @as_searched(their_map))
-  firsts = Accounts {
+  firsts = Both {
     ours: explain.explain(before, our_after),
     theirs: explain.explain(before, their_after),
   }
 
-  chosen = Sources {
-    base: Source { tiles: @base, meanings: before },
+  copies = Both {
     ours: Source { tiles: our_map, meanings: our_after },
     theirs: Source { tiles: their_map, meanings: their_after },
-  }.choose(firsts)
+  }
 
+  placed = Sources { base: Source { tiles: @base, meanings: before }, copies }.place_lines(firsts)
   Both {
-    ours: Edit { map: our_map, explanation: chosen.ours },
-    theirs: Edit { map: their_map, explanation: chosen.theirs },
+    ours: Edit { map: our_map, explanation: placed.ours },
+    theirs: Edit { map: their_map, explanation: placed.theirs },
   }
 }
 
-pub fn Basis.recheck(self, map: Grid<Tile>, account: Explanation) -> Explanation {
+pub fn Basis.recheck(self, map: Grid<Tile>, found: Explanation) -> Explanation {
   (before, after) = @as_searched(map)
-  explain.recheck(before, after, account)
+  explain.recheck(before, after, found)
 }
 
 // The original and a copy, as the search sees them.

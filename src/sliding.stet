@@ -38,21 +38,17 @@ fn new_runs(
   alignments: Both<Alignment>,
   direction: Direction,
 ) -> List<(Side, Run)> {
-  claim every (side, _) in result { not lines_of(alignments.of(side), direction).is_identity() }
+  claim every (side, _) in result { not alignments.of(side).lines(direction).is_identity() }
 
   var runs = List<(Side, Run)>()
   for side in Side.all {
-    lines = lines_of(alignments.of(side), direction)
+    lines = alignments.of(side).lines(direction)
     if lines.pairs.size == lines.after_size { continue }
     for run in pairing.unpaired_runs(lines.backward()) { runs.push((side, run)) }
   }
 
   axis = direction.pick(overlay.canvas.columns, overlay.canvas.rows)
   runs.sorted_by(((side, run)) => axis.find(run.start, line => line.index(side)))
-}
-
-fn lines_of(alignment: Alignment, direction: Direction) -> read Pairing {
-  direction.pick(alignment.columns, alignment.rows)
 }
 
 // Slides one person's runs, in one direction. `overlay` has the lines where the search put them,
@@ -63,7 +59,7 @@ fn Slider.slide(self, run: Run, edit alignments: Both<Alignment>) {
   claim alignments.of(@side.other()) == (old alignments).of(@side.other())
 
   if @is_laid_over(run, alignments) or not @cuts(run, alignments) { return }
-  lines = lines_of(alignments.of(@side), @direction)
+  lines = alignments.of(@side).lines(@direction)
   (first, last) = range_of(@overlay.edit_by(@side).map, @direction, run, lines)
   rooms = @rooms_lengthened(run, alignments)
   for start in reverse first..=last {

@@ -209,7 +209,7 @@ fn in_revision(columns: [Int], rows: [Int], at: Point) -> Point {
 fn Sheet.pairing(self, direction: Direction, searched: Pairing, map: Grid<Tile>) -> Pairing {
   Inventory { overlay, side, .. } = @inventory
   slid = overlay.edit_by(side).explanation.alignment
-  ways_back = sliding.ways_back(searched, direction.pick(slid.columns, slid.rows))
+  ways_back = sliding.ways_back(searched, slid.lines(direction))
   lines = @lines(direction).map(at => overlay.canvas.axis(direction).lines[at])
   var pairs = List<Pair>()
   for after, line in lines {
