@@ -17,6 +17,10 @@ pub fn Block.collides_with(self, other: Block) -> Bool {
   @source.overlaps(other.source) or @target().overlaps(other.target())
 }
 
+pub fn Block.collides_with_any(self, others: [Block]) -> Bool {
+  others.any(other => @collides_with(other))
+}
+
 // Whether the other block went along as part of this one.
 pub fn Block.carries(self, other: Block) -> Bool {
   @offset == other.offset and @source.encloses(other.source)

@@ -101,6 +101,35 @@ test "rooms of the same shape trade places whole, even if their doors differ" {
     == "7x5 at 0,0 by 8,0, 7x5 at 8,0 by -8,0"
 }
 
+test "rooms trade places whole, though their mover also edited one" {
+  expect moves_in("""
+    ................. | .................
+    .#######.#######. | .#######.#######.
+    .#.....#.#.....#. | .#.....#.#.....#.
+    .#.abe.#.#.~~~.#. | .#.~~~.#.#.abe.#.
+    .#.cdf.#.#.~o~.#. | .#.~o~.#.#.cdk.#.
+    .#.ghi.#.#.~~~.#. | .#.~~~.#.#.ghi.#.
+    .#.....#.#.....#. | .#.....#.#.....#.
+    .#######.#######. | .#######.#######.
+    ................. | .................
+    """)
+    == "7x7 at 1,1 by 8,0, 7x7 at 9,1 by -8,0"
+}
+
+test "rooms trade places whole, though their walls are part of a larger building" {
+  expect moves_in("""
+    ################### | ###################
+    #.....#.....#.....# | #.....#.....#.....#
+    #.ab..#.....#.~~..# | #.~~..#.....#.ab..#
+    #.cd..#.....#.~~..# | #.~~..#.....#.cd..#
+    #.....#.....#.....# | #.....#.....#.....#
+    ################### | ###################
+    #.................# | #.................#
+    ################### | ###################
+    """)
+    == "7x6 at 0,0 by 12,0, 7x6 at 12,0 by -12,0"
+}
+
 test "furniture that's taken to an empty room leaves its own room behind, unless they're twins" {
   expect moves_in("""
     ######.###+## | ######.###+##

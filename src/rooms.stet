@@ -25,7 +25,7 @@ pub fn moved_whole(differences: Differences) -> List<Block> {
   // What's inside a room goes with that room.
   var found = List<Block>()
   for block in matches.sorted_by(block => -block.source.area()) {
-    if found.any(other => other.collides_with(block)) { continue }
+    if block.collides_with_any(found) { continue }
     if differences.evidence(block).is_enough()
         or matches.any(other => changes_places_with(differences, block, other)) {
       found.push(block)

@@ -1,24 +1,17 @@
 // When two rooms of the same shape trade places, their walls don't change, and only their contents
-// seem to have moved. This widens such moves to the whole rooms.
+// seem to have moved. This finds the room around such contents.
+//
+// rooms.stet finds a trade only if each room has an outline of its own and arrives unchanged. So
+// this is for the rest: a room that its mover also edited, one whose walls are shared or go on
+// beyond it, and one whose look isn't unique.
 
 import ./blocks { Block, Differences }
 import ./grid { Edge, Rect }
 
-// Those in `whole` are whole already.
-pub fn widen(differences: Differences, recognized: [Block], whole: [Block]) -> List<Block> {
-  var moves = copy recognized
-  for block in recognized {
-    if whole.has(block) { continue }
-    if not moves.has(block) or not recognized.any(other => is_swap(differences, block, other)) {
-      continue
-    }
-
-    room = whole_room(differences, block) else continue
-    others = moves.filter(other => not room.carries(other))
-    if not others.any(other => other.collides_with(room)) { moves = others + [room] }
-  }
-
-  moves
+// The whole room's move, if these contents traded places with one of the other `moves`.
+pub fn traded_room(differences: Differences, contents: Block, moves: [Block]) -> Block? {
+  if not moves.any(other => is_swap(differences, contents, other)) { return none }
+  whole_room(differences, contents)
 }
 
 fn is_swap(differences: Differences, block: Block, other: Block) -> Bool {
