@@ -5,6 +5,7 @@
 
 import ./canvas { Direction }
 import ./grid { Grid }
+import ./grounds
 import ./pairing { Pairing }
 import ./tiles { Meaning }
 
@@ -37,12 +38,11 @@ const least_slack = 16
 
 const max_rounds = 4
 
-// `background` is what an empty line is made of.
+// grounds.stet says what the `background` is.
 pub data Maps { before: Grid<Meaning>, after: Grid<Meaning>, background: Meaning }
 
 pub fn Maps.new(before: Grid<Meaning>, after: Grid<Meaning>) -> Maps {
-  background = tiles.commonest(before.values()) else panic("a map isn't empty")
-  Maps { before, after, background }
+  Maps { before, after, background: grounds.background(before) }
 }
 
 pub fn Maps.transposed(self) -> Maps {

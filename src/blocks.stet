@@ -3,6 +3,7 @@
 
 import ./align { Alignment, Maps }
 import ./grid { Edge, Grid, Point, Rect }
+import ./grounds
 import ./tiles { Meaning }
 
 // `source` is in the original, and `offset` takes it to its place in the copy.
@@ -65,30 +66,14 @@ pub fn Version.counterparts(self, end: Rect, other_end: Rect) -> List<Point> {
   points
 }
 
-// `backdrop` is the tile that most often borders on a change.
+// grounds.stet says what the `backdrop` is.
 pub data Differences { before: Version, after: Version, backdrop: Meaning? }
 
 pub fn Differences.new(maps: Maps, alignment: Alignment) -> Differences {
   Alignment { rows, columns } = alignment
   before = Version(maps.before, maps.after, columns.forward(), rows.forward())
   after = Version(maps.after, maps.before, columns.backward(), rows.backward())
-  backdrop = tiles.commonest(before.bordering_tiles() + after.bordering_tiles())
-  Differences { before, after, backdrop }
-}
-
-// The unchanged tiles that have a changed one next to them.
-fn Version.bordering_tiles(self) -> List<Meaning> {
-  var found = List<Meaning>()
-  @map.bounds().each_point(at => {
-    is_bordering = not @is_changed.at(at) and Edge.all.any(edge => {
-      near = Rect.square(at, 1).grown(edge, 1).line_at(edge).corner()
-      @map.contains(near) and @is_changed.at(near)
-    })
-
-    if is_bordering { found.push(@map.at(at)) }
-  })
-
-  found
+  Differences { before, after, backdrop: grounds.backdrop(before, after) }
 }
 
 // How well a move would account for the differences. Only tiles that are the same at both ends
@@ -136,24 +121,6 @@ pub fn Differences.evidence(self, block: Block) -> Evidence {
   evidence
 }
 
-// What the block mostly stands on, at its two ends. It's none if the block fills both maps.
-pub fn Differences.ground(self, block: Block) -> Meaning? {
-  tiles.commonest(
-    @before.map.around(block.source).map(at => @before.map.at(at))
-      + @after.map.around(block.target()).map(at => @after.map.at(at))
-  )
-}
-
-// The same, if the block left some of it behind or landed on some. So it's not the walls of a
-// corridor that the block only moved along.
-fn Differences.open_ground(self, block: Block) -> Meaning? {
-  ground = try @ground(block)
-  is_open = @before.counterparts(block.source, block.target())
-      .any(at => @after.map.at(at) == ground)
-    or @after.counterparts(block.target(), block.source).any(at => @before.map.at(at) == ground)
-  if is_open { ground } else { none }
-}
-
 // A search starts from a square that's the same at both ends. Large squares are rarer, so they
 // still work among many changes. Small ones still fit in a little room that was edited as it moved.
 const seed_sizes = [3, 2]
@@ -182,7 +149,7 @@ fn Differences.outline(self, seed: Block) -> (Rect, Block?) {
 
   // Ground seems to move too, if a room landed on it at one end and another left it at the other.
   // What's ground is only known from a whole block, so one that crossed much of it is grown again.
-  ground = @open_ground(trimmed)
+  ground = grounds.open_ground(self, trimmed)
   if not @spans(trimmed.source, ground) { return (grown.source, @without_ground(trimmed, ground)) }
   regrown = @grow(seed, ground)
   smaller = @trim(regrown) else return (regrown.source, none)
@@ -328,7 +295,7 @@ fn goes_on(map: Grid<Meaning>, line: Rect, edge: Edge) -> Bool {
 
 // When a room moves one way, a patch of bare ground seems to move the other way.
 fn Differences.is_candidate(self, block: Block) -> Bool {
-  @evidence(block).is_enough() and @carries_more_than(@ground(block), block)
+  @evidence(block).is_enough() and @carries_more_than(grounds.ground(self, block), block)
 }
 
 // Whether some tile that isn't ground is the same at both ends.

@@ -2,6 +2,7 @@
 
 import ./blocks { Block, Differences, Version }
 import ./grid { Rect }
+import ./grounds
 import ./tiles { Meaning }
 
 const least_margin = 6
@@ -9,7 +10,7 @@ const loose_end_penalty = 3
 
 // Changes right next to a block suggest that it's a chance likeness within some larger change.
 pub fn is_convincing(differences: Differences, block: Block) -> Bool {
-  ground = differences.ground(block)
+  ground = grounds.ground(differences, block)
   loose_ends = count_loose_ends(differences.before, block.source, ground)
     + count_loose_ends(differences.after, block.target(), ground)
   differences.evidence(block).gain() - loose_end_penalty * loose_ends >= least_margin

@@ -3,6 +3,7 @@
 
 import ./blocks { Block, Differences, widest_doorway }
 import ./grid { Edge, Point, Rect }
+import ./grounds
 import ./tiles
 
 // Replaces the pieces that went the same way, span the same lines and are open toward each other.
@@ -43,7 +44,7 @@ fn joined(differences: Differences, one: Block, other: Block, edge: Edge) -> Blo
   mouths = (try mouth(differences, one, edge)) + (try mouth(differences, other, edge.opposite()))
 
   // An item that fills one mouth looks like a door. Only two doors close the way.
-  ground = differences.ground(one)
+  ground = grounds.ground(differences, one)
   if not mouths.any(at => differences.before.map.at(at) == ground) { return none }
 
   room = Block { ..one, source: one.source.joined(other.source) }
@@ -53,7 +54,7 @@ fn joined(differences: Differences, one: Block, other: Block, edge: Edge) -> Blo
 
 // Where a piece is open toward an edge. It's none if it has a wall there, even one with a doorway.
 fn mouth(differences: Differences, block: Block, edge: Edge) -> List<Point>? {
-  (piece, ground) = (block.source, differences.ground(block))
+  (piece, ground) = (block.source, grounds.ground(differences, block))
   map = differences.before.map
   wall = try tiles.commonest(piece.points().map(at => map.at(at)).filter(tile => tile != ground))
   var line = piece.line_at(edge)

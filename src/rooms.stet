@@ -5,15 +5,16 @@
 
 import ./blocks { Block, Differences, Version, least_evidence }
 import ./grid { Rect }
+import ./grounds
 import ./shapes { Look }
 import ./tiles { Meaning }
 
 // No two of them collide.
 pub fn moved_whole(differences: Differences) -> List<Block> {
-  grounds = shapes.grounds_of(differences.before.map)
-  sources = changed_rooms(differences.before, grounds)
+  likely_grounds = grounds.likely_grounds(differences.before.map)
+  sources = changed_rooms(differences.before, likely_grounds)
   if sources.is_empty() { return [] }
-  targets = changed_rooms(differences.after, grounds)
+  targets = changed_rooms(differences.after, likely_grounds)
   var matches = List<Block>()
   for look, places in sources {
     [source] = places else continue
@@ -55,9 +56,9 @@ fn has_changed(version: Version, area: Rect) -> Bool {
 }
 
 // The rooms that have changes in or right around them. So a twin that stayed put isn't among them.
-fn changed_rooms(version: Version, grounds: Set<Meaning>) -> Map<Look, List<Rect>> {
+fn changed_rooms(version: Version, likely_grounds: Set<Meaning>) -> Map<Look, List<Rect>> {
   var rooms = Map<Look, List<Rect>>()
-  for place in shapes.rooms_in(version.map, grounds) {
+  for place in shapes.rooms_in(version.map, likely_grounds) {
     if not has_changed(version, place.widened(1)) { continue }
     look = shapes.look_of(version.map, place) else continue
     rooms.get_or_insert(look, []).push(place)

@@ -6,22 +6,14 @@ import ./tiles { Meaning }
 const least_area = 9
 
 // Some of them may lie inside others. But a room's floor is no room without its walls.
-pub fn rooms_in(map: Grid<Meaning>, grounds: Set<Meaning>) -> Set<Rect> {
+pub fn rooms_in(map: Grid<Meaning>, likely_grounds: Set<Meaning>) -> Set<Rect> {
   boxes = Set.of(rectangles(map).filter(place => not is_divided(map, place)))
   var places = copy boxes
-  for ground in grounds { places.extend(islands(map, ground)) }
+  for ground in likely_grounds { places.extend(islands(map, ground)) }
   places.filter(place => {
     is_large = place.area() >= least_area and min(place.width(), place.height()) >= 2
     is_large and not boxes.has(place.widened(1))
   })
-}
-
-// The tiles that might be the ground. In a small or crowded map, walls or floors may be
-// commoner than it is.
-pub fn grounds_of(map: Grid<Meaning>) -> Set<Meaning> {
-  usual = tiles.commonest(map.values())
-  next = tiles.commonest(map.values().filter(tile => tile != usual))
-  Set.of([usual, next, commonest_at(map, map.bounds().border())].filter_map(tile => tile))
 }
 
 // The extent of each group of tiles that has only ground around it. It may have any shape.
