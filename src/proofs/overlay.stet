@@ -30,6 +30,14 @@ spec fn Overlay.acts(self, side: Side, at: Point) -> Bool {
 
 proof fn Overlay.keeps_changes(self, merged: Draft) {
   require @all_reach(merged)
+  claim every side: Side {
+    every at: Point {
+      if @canvas.contains(at) { promises.edit_travels(self, merged, side, at) }
+    }
+  } by {
+    @carries_edit(merged, side, at)
+  }
+
   claim every at: Point {
     if @canvas.contains(at) { promises.clash_is_shown(self, merged, at) }
   } by {
@@ -92,6 +100,34 @@ proof fn Overlay.shows_erasure(self, merged: Draft, side: Side, from: Point) {
   }
 }
 
+proof fn Overlay.carries_edit(self, merged: Draft, side: Side, from: Point) {
+  require @all_reach(merged), @canvas.contains(from)
+  claim promises.edit_travels(self, merged, side, from)
+
+  other = side.other()
+  if promises.route(self, side, from).went_to is some(to)
+      and promises.is_still(self, other, from)
+      and promises.is_still(self, other, to) {
+    prove @canvas.contains(to) and @work(side).routes.cell(to).came_from == from
+    prove @acts(side, to) and @acts(other, from) and @acts(other, to)
+    prove @reaches(merged, to)
+    unfold @reaches(merged, to)
+    prove not @canvas.is_deleted_by(side, to)
+    prove @canvas.is_deleted(to) == @canvas.is_deleted_by(other, to) by { cases side }
+    prove if @work(other).actions.cell(from).tile() is some(edited)
+        and promises.drawn(self, side, to) == promises.before(self, from)
+        and @work(other).erased_with(from) is none
+        and @work(other).actions.cell(to) is :kept(_) | :unaware
+        and not promises.route(self, side, to).is_split
+        and not promises.route(self, other, to).is_split
+        and not promises.route(self, side, to).is_unclear {
+      @outcome_at(to) is :settled(tile) and tile.meaning == edited.meaning
+    } by {
+      cases side, promises.before(self, from) is none
+    }
+  }
+}
+
 proof fn Overlay.shows_doubt(self, merged: Draft, side: Side, at: Point) {
   require @all_reach(merged), @canvas.contains(at)
   claim promises.doubt_is_shown(self, merged, side, at)
@@ -107,6 +143,7 @@ proof fn Overlay.shows_clash(self, merged: Draft, at: Point) {
 
   place = (@works.ours.routes.cell(at).went_to else @works.theirs.routes.cell(at).went_to) else at
   prove @canvas.contains(place)
+  prove @acts(:ours, at) and @acts(:theirs, at) and @acts(:ours, place) and @acts(:theirs, place)
   prove @reaches(merged, place)
   unfold @reaches(merged, place)
   cases @works.ours.routes.cell(at).went_to is none, @works.theirs.routes.cell(at).went_to is none
