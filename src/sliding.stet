@@ -42,9 +42,11 @@ fn new_runs(
 
   var runs = List<(Side, Run)>()
   for side in Side.all {
+    invariant every (owner, _) in runs { not alignments.of(owner).lines(direction).is_identity() }
+
     lines = alignments.of(side).lines(direction)
     if lines.pairs.size == lines.after_size { continue }
-    for run in pairing.unpaired_runs(lines.backward()) { runs.push((side, run)) }
+    runs += pairing.unpaired_runs(lines.backward()).map(run => (side, run))
   }
 
   axis = direction.pick(overlay.canvas.columns, overlay.canvas.rows)
