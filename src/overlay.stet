@@ -146,15 +146,22 @@ pub fn Overlay.draft(self) -> Draft {
   outcomes = @outcomes()
   damage = @damage(outcomes)
   merged = draft.cut_out(@canvas, outcomes, damage)
+
+  // What was decided at each position is what the merged map has, and the promises follow.
   prove @all_reach(merged)
   proof @keeps_changes(merged)
   proof @shows_erasures(merged)
   proof @keeps_joints(merged, outcomes, damage, :ours)
-  proof @keeps_joints(merged, outcomes, damage, :theirs)
   proof @shows_tears(merged, damage, :ours)
-  proof @shows_tears(merged, damage, :theirs)
   proof @takes_lone_edit(merged, outcomes, damage, :ours)
-  proof @takes_lone_edit(merged, outcomes, damage, :theirs)
+
+  // The last three are about one person, and hold for the other in the same way.
+  proof {
+    @keeps_joints(merged, outcomes, damage, :theirs)
+    @shows_tears(merged, damage, :theirs)
+    @takes_lone_edit(merged, outcomes, damage, :theirs)
+  }
+
   merged
 }
 

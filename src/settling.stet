@@ -121,8 +121,6 @@ fn Table.forfeit_of_named(self, disputes: Disputes, side: Side, named: [Choice])
 
   var given_up = Set<Change>()
   for choice in named {
-    invariant given_up.is_empty() or not never_loses(side, named, none)
-
     if choice.winner == side { continue }
     lost = inventory.with_dependents(stakes(disputes, side, choice))
     if lost.has(:unclear_move) { fail Refusal.unclear_move(choice) }

@@ -42,8 +42,6 @@ fn new_runs(
 
   var runs = List<(Side, Run)>()
   for side in Side.all {
-    invariant every (owner, _) in runs { not alignments.of(owner).lines(direction).is_identity() }
-
     lines = alignments.of(side).lines(direction)
     if lines.pairs.size == lines.after_size { continue }
     runs += pairing.unpaired_runs(lines.backward()).map(run => (side, run))

@@ -83,11 +83,7 @@ pub fn Work.new(
   }
 
   spec laid = work
-  for index, source in sources {
-    invariant work.differs_only_in_filler(laid)
-
-    work.mark_filler(source, fillers[index])
-  }
+  for index, source in sources { work.mark_filler(source, fillers[index]) }
 
   for target in targets {
     invariant work.differs_only_in_filler(laid)

@@ -111,9 +111,8 @@ proof fn Overlay.carries_edit(self, merged: Draft, side: Side, from: Point) {
     prove @canvas.contains(to) and @work(side).routes.cell(to).came_from == from
     prove @acts(side, to) and @acts(other, from) and @acts(other, to)
     prove @reaches(merged, to)
-    unfold @reaches(merged, to)
     prove not @canvas.is_deleted_by(side, to)
-    prove @canvas.is_deleted(to) == @canvas.is_deleted_by(other, to) by { cases side }
+    prove @canvas.is_deleted(to) == @canvas.is_deleted_by(other, to)
     prove if @work(other).actions.cell(from).tile() is some(edited)
         and promises.drawn(self, side, to) == promises.before(self, from)
         and @work(other).erased_with(from) is none
@@ -122,8 +121,6 @@ proof fn Overlay.carries_edit(self, merged: Draft, side: Side, from: Point) {
         and not promises.route(self, other, to).is_split
         and not promises.route(self, side, to).is_unclear {
       @outcome_at(to) is :settled(tile) and tile.meaning == edited.meaning
-    } by {
-      cases side, promises.before(self, from) is none
     }
   }
 }
@@ -382,8 +379,6 @@ proof fn Overlay.copies_gaps(
   }
 
   claim @notes_gaps(outcomes, damage, side)
-
-  unfold gaps.has_every_gap(@canvas, side, strokes, outcomes, found)
 }
 
 proof fn Overlay.keeps_joints(
