@@ -15,6 +15,10 @@ fn copies(base: Str, ours: Str, theirs: Str) -> Files {
   [("base", base), ("ours", ours), ("theirs", theirs)]
 }
 
+fn without_conflicts(merged: Str, width: Size, height: Size) -> Text {
+  "{merged}\n[conflicts]\n" + "{".".repeat(width)}\n".repeat(height)
+}
+
 fn trouble(message: Str) -> CommandResult {
   CommandResult { exit_code: 2, stderr: "levelmerge: {message}\n" }
 }
@@ -141,12 +145,14 @@ test "trouble exits with 2, and says where it is" with scenarios {
 const example_base: [u8] = embed "../examples/base.txt"
 const example_wider: [u8] = embed "../examples/wider.txt"
 const example_treasure: [u8] = embed "../examples/treasure.txt"
+const example_traps: [u8] = embed "../examples/traps.txt"
 const example_merged: [u8] = embed "../examples/merged.txt"
 
 const examples: Files = [
   ("base.txt", example_base),
   ("wider.txt", example_wider),
   ("treasure.txt", example_treasure),
+  ("traps.txt", example_traps),
   ("merged.txt", example_merged),
 ]
 
@@ -412,6 +418,36 @@ test "--take settles a conflict, and says what was given up" with scenarios {
       stdout: "[legend]\n# = wall\n. = floor\n$ = gold\n^ = trap\n\n[map]\n#^..#\n\n"
         + "[conflicts]\n.....\n",
       stderr: "ours gave up: changed 1 tile from row 1, column 2\nno conflicts\n",
+    }
+  })
+}
+
+test "the example's trap is in conflict with the treasure, until --take lets it win"
+    with scenarios {
+  with_files(examples, () => {
+    marked = run_command("base.txt treasure.txt traps.txt")
+    expect marked.exit_code == 1
+    (merged, some(section)) = marked.stdout.cut_text("\n[conflicts]\n") else panic("it has both")
+    expect level.parse(merged).map
+      == helpers.level_of(helpers.picture("""
+        ##############
+        #~~..........#
+        #.#####......#
+        #.#$..#......#
+        #.#..$+......#
+        #.#####......#
+        #.......^....#
+        #..##.##.##..#
+        ##############
+        """)).map
+    expect section.lines().filter(line => line.contains("X")) == [
+      "...X..........",
+      "X at row 4, column 4: both changed this tile (ours: treasure, theirs: trap)",
+    ]
+
+    expect run_command("base.txt treasure.txt traps.txt --take theirs:4,4") == CommandResult {
+      stdout: without_conflicts(merged.replace("#$..#", "#^..#"), 14, 9),
+      stderr: "ours gave up: changed 1 tile from row 4, column 4\nno conflicts\n",
     }
   })
 }
@@ -705,10 +741,6 @@ const usual_legend =
 // Reads maps that are side by side, and gives each the usual legend.
 fn levels_in(scene: Str) -> List<Text> {
   helpers.panels(scene).map(map => usual_legend + level.draw(helpers.level_of(map).map))
-}
-
-fn without_conflicts(merged: Str, width: Size, height: Size) -> Text {
-  "{merged}\n[conflicts]\n" + "{".".repeat(width)}\n".repeat(height)
 }
 
 test "a room that both moved is described tile by tile, at both of its places" with scenarios {

@@ -1,0 +1,17 @@
+[legend]
+# = wall
+. = floor
++ = door
+~ = water
+^ = trap
+
+[map]
+##############
+#............#
+#.#####......#
+#.#^..#...~~.#
+#.#...+...~~.#
+#.#####......#
+#.......^....#
+#..##.##.##..#
+##############
